@@ -1,0 +1,55 @@
+// The things that a teacher arranges on the timeline.
+import json { Json }
+import ./phrases { PhraseId }
+import ./times { Length }
+
+pub type ClipId = Int
+
+pub type Speaker = a | b
+
+// One line of a dialogue.
+pub data Turn { speaker: Speaker, phrase: PhraseId }
+
+pub data Narration { text: Text, length: Length }
+
+// The narrator sets the scene, and then the student only listens. So a dialogue may have phrases
+// that haven't been taught yet.
+pub data Dialogue { scene: Narration, turns: List<Turn> }
+
+pub type Content =
+  | teaching(PhraseId)
+  | dialogue(Dialogue)
+  | narration(Narration)
+  // The lesson waits for any review that falls due within this long.
+  | practice(Length)
+
+pub data Clip { key id: ClipId, content: Content }
+
+Speaker is Json
+Turn is Json
+Narration is Json
+Dialogue is Json
+Content is Json
+Clip is Json
+
+// The phrases that are spoken in the clip.
+pub fn Content.phrases(self) -> List<PhraseId> {
+  match self {
+    :teaching(phrase) => [phrase]
+    :dialogue(dialogue) => dialogue.turns.map(turn => turn.phrase)
+    :narration(_) | :practice(_) => []
+  }
+}
+
+// What's left of the clip once a phrase has been deleted, if anything is.
+pub fn Clip.without(self, phrase: PhraseId) -> Clip? {
+  match @content {
+    :teaching(taught) if taught == phrase => none
+    :dialogue(dialogue) => {
+      turns = dialogue.turns.filter(turn => turn.phrase != phrase)
+      if turns.is_empty() { return none }
+      Clip { id: @id, content: :dialogue(Dialogue { ..dialogue, turns }) }
+    }
+    else => self
+  }
+}

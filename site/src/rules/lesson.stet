@@ -1,0 +1,109 @@
+// A lesson as the teacher writes it. It has no reviews, since those are woven in afresh after every
+// change, and so no edit can leave one in the wrong place.
+import json { Json }
+import ./clips { Clip, ClipId, Content }
+import ./pace { Pace }
+import ./phrases { Phrase, PhraseId, Phrases }
+
+pub type Lesson {
+  pub title: Text,
+  pub pace: Pace = Pace {},
+  pub readonly phrases: Phrases = Map(),
+  // These are in the order that they play.
+  pub readonly clips: List<Clip> = [],
+  next_id: Int = 1,
+}
+  // Nothing refers to a phrase that has gone.
+  // allow(slow-guard): The inner loop looks each link up just once.
+  claim every _, phrase in @phrases { has_all(@phrases, phrase.builds_on) }
+  // allow(slow-guard): The inner loop looks each line up just once.
+  claim every clip in @clips { has_all(@phrases, clip.content.phrases()) }
+  // No two phrases or clips share an id.
+  claim every id, _ in @phrases { id < @next_id }
+  claim every clip in @clips { clip.id < @next_id }
+  // allow(slow-guard): Clips are arranged by hand, so there are a few hundred at most.
+  claim every later in 0..@clips.size {
+    every earlier in 0..later { @clips[earlier].id != @clips[later].id }
+  }
+
+pub Lesson is Json
+
+fn has_all(phrases: Phrases, ids: [PhraseId]) -> Bool { ids.all(id => phrases.has(id)) }
+
+pub fn Lesson.new(title: Str) -> Lesson { Lesson { title } }
+
+pub fn Lesson.phrase(self, id: PhraseId) -> read Phrase {
+  @phrases.get(id) else panic("no phrase has this id")
+}
+
+pub fn Lesson.position_of(self, id: ClipId) -> Size? { @clips.find_where(clip => clip.id == id) }
+
+pub fn Lesson.position_of_teaching(self, phrase: PhraseId) -> Size? {
+  @clips.find_where(clip => clip.content == :teaching(phrase))
+}
+
+// A form may have been open while another tab deleted a phrase, so links to those are dropped.
+fn with_known_words(phrases: Phrases, phrase: Phrase) -> Phrase {
+  Phrase { ..phrase, builds_on: phrase.builds_on.filter(word => phrases.has(word)) }
+}
+
+pub fn Lesson.add_phrase(edit self, phrase: Phrase) -> PhraseId {
+  @phrases[@next_id] = with_known_words(@phrases, phrase)
+  @next_id += 1
+  @next_id - 1
+}
+
+pub fn Lesson.change_phrase(edit self, id: PhraseId, phrase: Phrase) {
+  if @phrases.has(id) { @phrases[id] = with_known_words(@phrases, phrase) }
+}
+
+// Its teaching clip, its lines in dialogues and other phrases' links to it all go too.
+pub fn Lesson.remove_phrase(edit self, id: PhraseId) {
+  @clips = @clips.filter_map(clip => clip.without(id))
+  @phrases = without_phrase(@phrases, id)
+}
+
+fn without_phrase(phrases: Phrases, gone: PhraseId) -> Phrases {
+  claim every id: PhraseId { result.has(id) == (phrases.has(id) and id != gone) }
+  claim every _, phrase in result { has_all(result, phrase.builds_on) }
+
+  var kept: Phrases = Map()
+  for id, phrase in phrases {
+    invariant every other: PhraseId {
+      kept.has(other) == (phrases.has(other) and other != gone and not _rest.has(other))
+    }
+
+    invariant every _, left in kept {
+      every word in left.builds_on { phrases.has(word) and word != gone }
+    }
+
+    if id == gone { continue }
+    builds_on = phrase.builds_on.filter(word => phrases.has(word) and word != gone)
+    kept[id] = Phrase { ..phrase, builds_on }
+  }
+
+  kept
+}
+
+// Does nothing if the clip has a phrase that has gone, or would teach one for a second time.
+pub fn Lesson.insert_clip(edit self, position: Size, content: Content) {
+  if not has_all(@phrases, content.phrases()) { return }
+  if content is :teaching(phrase) and @position_of_teaching(phrase) is not none { return }
+  @clips.insert(min(position, @clips.size), Clip { id: @next_id, content })
+  @next_id += 1
+}
+
+pub fn Lesson.change_clip(edit self, id: ClipId, content: Content) {
+  position = @position_of(id) else return
+  if has_all(@phrases, content.phrases()) { @clips[position].content = content }
+}
+
+// `position` is how many of the other clips come before it afterward.
+pub fn Lesson.move_clip(edit self, id: ClipId, position: Size) {
+  claim is_permutation(@clips, old @clips)
+
+  clip = @clips.remove(@position_of(id) else return)
+  @clips.insert(min(position, @clips.size), clip)
+}
+
+pub fn Lesson.remove_clip(edit self, id: ClipId) { @clips.retain(clip => clip.id != id) }

@@ -1,0 +1,45 @@
+import ./helpers { chat, coffee, contents, lesson_of, talk, want, want_coffee }
+import ./phrases { words_in }
+
+test "a phrase has the words that its own parts build on" {
+  var lesson = lesson_of([])
+  polite =
+    lesson.add_phrase(helpers.phrase("بدي قهوة لو سمحت", "", "Coffee, please", [want_coffee]))
+  expect words_in(lesson.phrases, polite) == [polite, want_coffee, want, coffee]
+  expect words_in(lesson.phrases, coffee) == [coffee]
+}
+
+test "two phrases that build on each other each need both" {
+  var lesson = lesson_of([])
+  lesson.change_phrase(want, helpers.phrase("بدي", "biddi", "I want", [want_coffee]))
+  expect words_in(lesson.phrases, want) == [want, want_coffee, coffee]
+}
+
+test "deleting a phrase takes it out of clips and other phrases" {
+  var lesson = lesson_of([:teaching(want), :teaching(coffee), chat([want, coffee]), chat([coffee])])
+  lesson.remove_phrase(coffee)
+  expect lesson.phrases.keys() == [want, want_coffee]
+  expect lesson.phrase(want_coffee).builds_on == [want]
+  expect contents(lesson) == [:teaching(want), chat([want])]
+}
+
+test "a phrase is taught once, and only if it exists" {
+  expect contents(lesson_of([:teaching(want), :teaching(want), :teaching(99)])) == [:teaching(want)]
+}
+
+test "clips can be moved, changed and removed" {
+  var lesson = lesson_of([talk(1), talk(2), talk(3)])
+  lesson.move_clip(4, 1)
+  expect contents(lesson) == [talk(2), talk(1), talk(3)]
+  lesson.move_clip(5, 99)
+  lesson.change_clip(6, talk(7))
+  lesson.remove_clip(4)
+  expect contents(lesson) == [talk(7), talk(2)]
+}
+
+test "a saved lesson reads back, unless it names a phrase that it lacks" {
+  lesson = lesson_of([:teaching(want), chat([want, coffee]), :practice(600)])
+  saved = json.encode(lesson)
+  expect json.try_decode<Lesson>(saved) == lesson
+  expect json.try_decode<Lesson>(saved.replace(`"teaching":1`, `"teaching":9`)) is none
+}

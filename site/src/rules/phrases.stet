@@ -1,0 +1,55 @@
+// The phrases of a lesson. A word is just a phrase that builds on nothing.
+import json { Json }
+import ./times { Length }
+
+pub type PhraseId = Int
+
+pub data Phrase {
+  arabic: Text,
+  // How it sounds, in Latin letters. This may be empty.
+  sound: Text = "",
+  meaning: Text,
+  arabic_length: Length,
+  meaning_length: Length,
+  builds_on: List<PhraseId> = [],
+}
+
+Phrase is Json
+
+pub type Phrases = Map<PhraseId, Phrase>
+
+// What the page calls the phrase in a label or an English sentence.
+pub fn Phrase.name(self) -> Text {
+  if @sound.is_empty() { @arabic } else { @sound }
+}
+
+// Whatever one of these builds on is also one of them.
+pub spec fn is_complete(phrases: Phrases, words: [PhraseId]) -> Bool {
+  every word in words {
+    if phrases.get(word) is some(phrase) {
+      every part in phrase.builds_on { words.has(part) }
+    }
+  }
+}
+
+// All that a student has to say to answer a prompt for this phrase: the phrase itself, the words
+// that it builds on, the words that those build on, and so on.
+pub fn words_in(phrases: Phrases, id: PhraseId) -> List<PhraseId> {
+  claim result.has(id) and is_complete(phrases, result)
+
+  var words: List<PhraseId> = [id]
+  loop { words.push(missing_part(phrases, words) else return words) }
+}
+
+fn missing_part(phrases: Phrases, words: [PhraseId]) -> PhraseId? {
+  claim if result is none { is_complete(phrases, words) }
+
+  for word in words {
+    phrase = phrases.get(word) else continue
+    for part in phrase.builds_on {
+      if not words.has(part) { return part }
+    }
+  }
+
+  none
+}
