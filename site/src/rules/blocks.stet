@@ -1,0 +1,128 @@
+// A block is a run of lines that play back to back, and that nothing can come between: one of the
+// teacher's clips, a review, or a quiet wait.
+import ./clips { Clip, Content, Turn }
+import ./lesson { Lesson }
+import ./phrases { PhraseId }
+import ./times { Span, Tenths, second }
+
+// How long the narrator's own words take, before the phrase's meaning.
+const teaching_lead = 2 * second
+const prompt_lead = 1 * second
+
+// Repeating takes less thought than recalling, so its silence has less to spare.
+const echo_spare = 1 * second
+
+const practice_words = "Keep walking, and answer when you’re asked."
+const practice_lead = 3 * second
+
+pub type Says =
+  | narration(Text)
+  | turn(Turn)
+  // A teaching clip gives a meaning, and then examples, each with a silence in which to echo it.
+  | meaning(PhraseId)
+  | example(PhraseId)
+  | echo(PhraseId)
+  // These three are a review.
+  | prompt(PhraseId)
+  | silence(PhraseId)
+  | answer(PhraseId)
+  | quiet
+
+pub data Line { says: Says, span: Span }
+
+pub type Kind = clip(Clip) | review(phrase: PhraseId, round: Size) | quiet
+
+pub type Block { pub readonly kind: Kind, pub readonly span: Span, pub readonly lines: List<Line> }
+  claim are_back_to_back(@lines, @span)
+  // A prompt, its silence and its answer are the whole of a review, and are found nowhere else.
+  claim has_right_lines(@kind, @lines.map(line => line.says))
+
+// The lines fill the span, each beginning just as the one before it ends.
+spec fn are_back_to_back(lines: [Line], span: Span) -> Bool {
+  lines.size > 0
+    and lines[0].span.start == span.start
+    and lines[lines.size - 1].span.end == span.end
+    and every at in 1..lines.size { lines[at - 1].span.end == lines[at].span.start }
+    and every line in lines { span.start <= line.span.start < line.span.end <= span.end }
+}
+
+spec fn has_right_lines(kind: Kind, said: [Says]) -> Bool {
+  match kind {
+    :review(phrase, _) => said == [:prompt(phrase), :silence(phrase), :answer(phrase)]
+    else => every says in said { says is not :prompt(_) | :silence(_) | :answer(_) }
+  }
+}
+
+// A line that hasn't been given its place yet.
+data Part { says: Says, length: Tenths } where length > 0
+
+fn lay_out(kind: Kind, start: Tenths, parts: [Part]) -> Block {
+  proved require parts.size > 0 and has_right_lines(kind, parts.map(part => part.says))
+  claim result.kind == kind and result.span.start == start < result.span.end
+
+  var lines = List<Line>(), now = start
+  for at, part in parts {
+    invariant lines.size == at and every done in 0..at { lines[done].says == parts[done].says }
+    invariant if at == 0 { now == start } else { are_back_to_back(lines, Span { start, end: now }) }
+
+    lines.push(Line { says: part.says, span: Span { start: now, end: now + part.length } })
+    now += part.length
+  }
+
+  Block { kind, span: Span { start, end: now }, lines }
+}
+
+pub fn Block.review(lesson: Lesson, id: PhraseId, round: Size, start: Tenths) -> Block {
+  claim result.kind == :review(id, round) and result.span.start == start < result.span.end
+
+  phrase = lesson.phrase(id)
+  thinking = lesson.pace.thinking_seconds * second
+  lay_out(:review(id, round), start, [
+    Part { says: :prompt(id), length: prompt_lead + phrase.meaning_length },
+    Part { says: :silence(id), length: phrase.arabic_length + thinking },
+    Part { says: :answer(id), length: phrase.arabic_length },
+  ])
+}
+
+pub fn Block.quiet(start: Tenths, end: Tenths) -> Block {
+  proved require start < end
+  claim result.kind == :quiet and result.span == Span { start, end }
+
+  span = Span { start, end }
+  Block { kind: :quiet, span, lines: [Line { says: :quiet, span }] }
+}
+
+pub fn Block.clip(lesson: Lesson, clip: Clip, start: Tenths) -> Block {
+  claim result.kind == :clip(clip) and result.span.start == start < result.span.end
+
+  lay_out(:clip(clip), start, parts_of(lesson, clip.content))
+}
+
+fn parts_of(lesson: Lesson, content: Content) -> List<Part> {
+  claim result.size > 0
+  claim every part in result { part.says is not :prompt(_) | :silence(_) | :answer(_) }
+
+  match content {
+    :teaching(id) => {
+      phrase = lesson.phrase(id)
+      meaning = Part { says: :meaning(id), length: teaching_lead + phrase.meaning_length }
+      example = Part { says: :example(id), length: phrase.arabic_length }
+      echo = Part { says: :echo(id), length: phrase.arabic_length + echo_spare }
+      [meaning, example, echo, example, echo]
+    }
+    :dialogue(dialogue) => {
+      turns = dialogue.turns.map(turn => Part {
+        says: :turn(turn),
+        length: lesson.phrase(turn.phrase).arabic_length,
+      })
+
+      [Part { says: :narration(dialogue.scene.text), length: dialogue.scene.length }] + turns
+    }
+    :narration(narration) => [Part { says: :narration(narration.text), length: narration.length }]
+    :practice(_) => [Part { says: :narration(practice_words), length: practice_lead }]
+  }
+}
+
+pub fn Block.teaches(self, phrase: PhraseId) -> Bool {
+  @kind is :clip(clip) and clip.content == :teaching(phrase)
+}
