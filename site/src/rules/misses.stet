@@ -1,0 +1,70 @@
+// The reviews that didn't fit their windows, listed by phrase, with what got in the way of each.
+import ./clips { Clip }
+import ./phrases { PhraseId, words_in }
+import ./timeline { Timeline }
+import ./tracks { Review, Track }
+
+pub type Obstacle =
+  // This word hadn't been taught by the time that the window closed.
+  | untaught(PhraseId)
+  | lesson_ends
+  // This clip plays for the whole of the window.
+  | covered(Clip)
+  | crowded
+
+// The rounds that each phrase missed. A phrase that missed none is left out.
+pub fn by_phrase(timeline: Timeline) -> Map<PhraseId, List<Size>> {
+  claim every phrase, track in timeline.tracks { lists_just_misses(result, phrase, track) }
+  claim every phrase, rounds in result { timeline.tracks.has(phrase) and not rounds.is_empty() }
+
+  var found = Map<PhraseId, List<Size>>()
+  for phrase, track in timeline.tracks {
+    invariant every done, its_track in timeline.tracks {
+      if _rest.has(done) { not found.has(done) } else { lists_just_misses(found, done, its_track) }
+    }
+
+    rounds = missed_rounds(track)
+    if not rounds.is_empty() { found[phrase] = rounds }
+  }
+
+  found
+}
+
+// Every missed review is listed under its phrase, and no review that was asked is.
+spec fn lists_just_misses(
+  listed: Map<PhraseId, List<Size>>,
+  phrase: PhraseId,
+  track: Track,
+) -> Bool {
+  every round, review in track.reviews {
+    (review.asked is none) == (listed.get(phrase) is some(rounds) and rounds.has(round))
+  }
+}
+
+fn missed_rounds(track: Track) -> List<Size> {
+  claim every round in result { round < track.reviews.size }
+  claim every round, review in track.reviews { result.has(round) == (review.asked is none) }
+
+  var rounds = List<Size>()
+  for round, review in track.reviews {
+    if review.asked is none { rounds.push(round) }
+  }
+
+  rounds
+}
+
+// Why a missed review of this phrase didn't fit.
+pub fn obstacle(timeline: Timeline, phrase: PhraseId, review: Review) -> Obstacle {
+  for word in words_in(timeline.lesson.phrases, phrase) {
+    track = timeline.tracks.get(word) else return :untaught(word)
+    if track.taught.end > review.closes() { return :untaught(word) }
+  }
+
+  if review.closes() >= timeline.end { return :lesson_ends }
+  for block in timeline.blocks {
+    covers = block.span.start < review.opens() and review.closes() < block.span.end
+    if covers and block.kind is :clip(clip) { return :covered(clip) }
+  }
+
+  :crowded
+}
