@@ -1,0 +1,33 @@
+// All of a teacher's lessons. There's always at least one, so that there's something to show.
+import json { Json }
+import ./lesson { Lesson }
+
+pub type LessonId = Int
+
+pub type Shelf {
+  pub readonly lessons: Map<LessonId, Lesson>,
+  // The lesson that the next visit begins with.
+  pub last_opened: LessonId,
+  next_id: LessonId,
+}
+  claim @lessons.size > 0
+  claim every id, _ in @lessons { id < @next_id }
+
+pub Shelf is Json
+
+pub fn Shelf.new(take first: Lesson) -> Shelf {
+  var lessons = Map<LessonId, Lesson>()
+  lessons[1] = first
+  Shelf { lessons, last_opened: 1, next_id: 2 }
+}
+
+// Returns `wanted`, or another lesson if that one has been deleted.
+pub fn Shelf.nearest(self, wanted: LessonId) -> LessonId {
+  claim @lessons.has(result)
+
+  if @lessons.has(wanted) { wanted } else { @lessons.keys()[0] }
+}
+
+pub fn Shelf.put(edit self, id: LessonId, take lesson: Lesson) {
+  if @lessons.has(id) { @lessons[id] = lesson }
+}

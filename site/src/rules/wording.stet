@@ -1,0 +1,34 @@
+// What the page calls the parts of a lesson.
+import ./clips { Content }
+import ./lesson { Lesson }
+import ./times { in_words }
+
+pub table ClipKind | label: Str {
+  teaching         | "Teach"
+  dialogue         | "Dialogue"
+  narration        | "Narration"
+  practice         | "Practice"
+}
+
+pub fn kind_of(content: Content) -> ClipKind {
+  match content {
+    :teaching(_) => :teaching
+    :dialogue(_) => :dialogue
+    :narration(_) => :narration
+    :practice(_) => :practice
+  }
+}
+
+pub fn clip_title(lesson: Lesson, content: Content) -> Text {
+  label = kind_of(content).label
+  if content is :teaching(id) { "{label} {lesson.phrase(id).name()}" } else { label }
+}
+
+pub fn clip_detail(lesson: Lesson, content: Content) -> Text {
+  match content {
+    :teaching(id) => lesson.phrase(id).meaning
+    :dialogue(dialogue) => dialogue.scene.text
+    :narration(narration) => narration.text
+    :practice(length) => "Reviews for up to {in_words(length)}"
+  }
+}

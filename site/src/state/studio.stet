@@ -1,0 +1,55 @@
+// The lesson that's being written. Every change goes through here, to be saved and to be undone.
+import storage
+import extra/undo { History }
+import ../rules/lesson { Lesson }
+import ../rules/sample
+import ../rules/shelf { Shelf }
+import ../rules/weave { weave }
+
+// Undo would erase what another tab has done, so its changes clear the history.
+live saved = storage.slot(
+  "lessons",
+  Shelf(sample.coffee_lesson()),
+  area: :unsent,
+  on.outside_change: @history.clear(),
+)
+
+var history = History<Lesson>.new(max_steps: 200)
+
+pub live open_id = @saved.value.nearest(@saved.value.last_opened)
+
+pub live current: Lesson =
+  @saved.value.lessons.get(@open_id) else panic("the open lesson is on the shelf")
+
+pub live timeline = weave(@current)
+pub live can_undo = @history.can_undo()
+pub live can_redo = @history.can_redo()
+
+pub fn change(make_change: pure fn(edit Lesson)) {
+  id = copy @open_id
+  before = @saved.change(all => {
+    was = copy (try all.lessons.get(id))
+    var changed = copy was
+    make_change(edit changed)
+    if changed == was { return none }
+    all.put(id, changed)
+    some(was)
+  })
+
+  if before is some(was) { @history.record(was) }
+}
+
+pub fn undo_change() {
+  var restored = copy @current
+  if @history.undo(edit restored) { save(restored) }
+}
+
+pub fn redo_change() {
+  var restored = copy @current
+  if @history.redo(edit restored) { save(restored) }
+}
+
+fn save(version: Lesson) {
+  id = copy @open_id
+  @saved.change(all => all.put(id, copy version))
+}

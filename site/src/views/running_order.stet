@@ -1,0 +1,72 @@
+// The teacher's clips as a list, which she puts in order by dragging or with the keys.
+import icons { Icon }
+import extra/sortable { Sortable }
+import ../rules/clips { Clip }
+import ../rules/times { Span, clock }
+import ../rules/wording { clip_detail, clip_title, kind_of }
+import ../state/studio
+import ./parts { IconButton, hue }
+
+data Row { clip: Clip, span: Span, title: Text, detail: Text }
+
+live rows = studio.timeline.blocks.filter_map(block => {
+  :clip(clip) = block.kind else return none
+  some(Row {
+    clip,
+    span: block.span,
+    title: clip_title(studio.current, clip.content),
+    detail: clip_detail(studio.current, clip.content),
+  })
+})
+
+// Two dialogues have the same title, so a label has the time as well.
+fn Row.label(self) -> Text { "{@title} at {clock(@span.start)}" }
+
+pub view RunningOrder() {
+  <section class="panel order" aria-label="Clips">
+    <header><h2>"Clips"</h2></header>
+    if @rows.is_empty() {
+      <p class="hint">
+        "Nothing is on the timeline yet. Teach a phrase, and its reviews are woven in for you."
+      </p>
+    }
+    <Sortable
+      items={@rows}
+      id={row => row.clip.id}
+      name={row => row.label()}
+      label="Running order"
+      on.move={studio.change(lesson => lesson.move_clip(value.id, value.to.index))}
+    >
+      view row(row) { <ClipRow row={row}/> }
+    </Sortable>
+  </section>
+}
+
+view ClipRow(row: Row) {
+  <div class="clip-row">
+    <ClipBadge clip={row.clip}/>
+    <div class="clip-words">
+      <strong>{row.title}</strong>
+      <small>{row.detail}</small>
+    </div>
+    <time>{clock(row.span.start)}</time>
+    <IconButton
+      icon={icons.x}
+      label="Remove {row.label()}"
+      on.click={studio.change(lesson => lesson.remove_clip(row.clip.id))}
+    />
+  </div>
+}
+
+view ClipBadge(clip: Clip) {
+  tint = if clip.content is :teaching(phrase) { hue(phrase) } else { 0 }
+
+  <span class="clip-badge tinted is-{kind_of(clip.content).name}" style.--hue={tint}>
+    match clip.content {
+      :teaching(_) => <Icon name={icons.speech}/>
+      :dialogue(_) => <Icon name={icons.messages_square}/>
+      :narration(_) => <Icon name={icons.mic}/>
+      :practice(_) => <Icon name={icons.footprints}/>
+    }
+  </span>
+}

@@ -1,0 +1,16 @@
+// What the page tests share.
+import json
+import test_tabs { BrowserTab, css, open_tab }
+import ./rules/clips { Content }
+import ./rules/helpers { lesson_of }
+import ./rules/shelf { Shelf }
+
+// Opens the page on the small lesson of rules/helpers.tests, with these clips.
+pub fn open_with(contents: [Content]) -> BrowserTab {
+  tab = open_tab("/")
+  tab.store(:unsent, "lessons", json.encode(Shelf(lesson_of(contents))))
+  tab.reload()
+  tab
+}
+
+pub fn clip_titles(tab: BrowserTab) -> List<Text> { tab.texts(css(".clip-row strong")) }
