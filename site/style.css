@@ -12,7 +12,7 @@
   --missed: light-dark(#b3261e, #ff8f85);
 }
 
-body { background: var(--limestone) }
+html, body { background: var(--limestone) }
 
 .app { max-width: 110rem; margin-inline: auto; padding: 0 1.25rem 2rem }
 .app > main { padding: 0 }
@@ -23,6 +23,9 @@ body { background: var(--limestone) }
 .top-bar h1 { margin: 0; font-size: 1.45rem; line-height: 1.15; overflow-wrap: anywhere }
 .logo { display: grid; place-items: center; width: 2.6rem; height: 2.6rem; border-radius: 0.75rem; font-size: 1.25rem; background: var(--primary); color: var(--primary-foreground) }
 .tools { display: flex; flex-wrap: wrap; align-items: center; gap: 0.25rem; margin-inline-start: auto }
+
+.desk { display: grid; grid-template-columns: minmax(0, 1fr) 23rem; align-items: start; gap: 0.9rem }
+.work { display: grid; grid-template-columns: minmax(0, 1fr); gap: 0.9rem }
 
 .panel { min-width: 0; padding: 0.9rem 1rem; border: 1px solid var(--rule); border-radius: 0.9rem; background: var(--paper) }
 .panel > header { display: flex; flex-wrap: wrap; align-items: center; gap: 0.4rem 0.75rem; min-height: 2rem; margin-block-end: 0.6rem }
@@ -36,6 +39,10 @@ time { font-variant-numeric: tabular-nums }
 .tinted { --tint: light-dark(oklch(0.56 0.13 var(--hue)), oklch(0.75 0.12 var(--hue))) }
 .tinted.is-dialogue { --tint: light-dark(#33414a, #c3d0d8) }
 .tinted.is-narration, .tinted.is-practice { --tint: light-dark(#857863, #a3967f) }
+
+@media (max-width: 68rem) {
+  .desk { grid-template-columns: minmax(0, 1fr) }
+}
 
 @media (max-width: 40rem) {
   .app { padding-inline: 0.6rem }

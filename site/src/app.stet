@@ -1,6 +1,7 @@
 import icons { Icon }
 import widgets/tooltips
 import ./state/studio
+import ./views/chart { Chart }
 import ./views/parts { IconButton }
 import ./views/running_order { RunningOrder }
 
@@ -8,7 +9,12 @@ view Page() {
   <div class="app">
     <TopBar/>
     <main>
-      <RunningOrder/>
+      <div class="desk">
+        <div class="work">
+          <Chart/>
+        </div>
+        <RunningOrder/>
+      </div>
     </main>
     <tooltips.Tooltips/>
   </div>

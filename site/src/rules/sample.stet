@@ -13,6 +13,7 @@ fn narration(text: Str) -> Narration { Narration { text, length: guess_english(t
 
 pub fn coffee_lesson() -> Lesson {
   var made = Lesson("Coffee on Rainbow Street")
+  made.pace.growth = 25
   hello = made.add_phrase(phrase("مرحبا", "marhaba", "hello"))
   want = made.add_phrase(phrase("بدي", "biddi", "I want"))
   coffee = made.add_phrase(phrase("قهوة", "gahwe", "coffee"))
@@ -49,7 +50,7 @@ pub fn coffee_lesson() -> Lesson {
     :teaching(no_sugar),
     :teaching(thanks),
     :dialogue(Dialogue { scene: narration("Here’s Layla again. How much can you follow?"), turns }),
-    :practice(3 * minute),
+    :practice(2 * minute),
     :narration(narration("That’s all for today. Order your next coffee in Arabic!")),
   ]
 

@@ -1,7 +1,9 @@
 // What the page calls the parts of a lesson.
+import ./blocks { Kind }
 import ./clips { Content }
 import ./lesson { Lesson }
-import ./times { in_words }
+import ./times { clock, in_words }
+import ./tracks { Review }
 
 pub table ClipKind | label: Str {
   teaching         | "Teach"
@@ -32,3 +34,13 @@ pub fn clip_detail(lesson: Lesson, content: Content) -> Text {
     :practice(length) => "Reviews for up to {in_words(length)}"
   }
 }
+
+pub fn block_title(lesson: Lesson, kind: Kind) -> Text {
+  match kind {
+    :clip(clip) => clip_title(lesson, clip.content)
+    :review(id, round) => "Review {round + 1} of {lesson.phrase(id).name()}"
+    :quiet => "Quiet"
+  }
+}
+
+pub fn window_of(review: Review) -> Text { "{clock(review.opens())}–{clock(review.closes())}" }

@@ -5,7 +5,7 @@ import ../rules/clips { Clip }
 import ../rules/times { Span, clock }
 import ../rules/wording { clip_detail, clip_title, kind_of }
 import ../state/studio
-import ./parts { IconButton, hue }
+import ./parts { ClipIcon, IconButton, clip_hue }
 
 data Row { clip: Clip, span: Span, title: Text, detail: Text }
 
@@ -44,7 +44,12 @@ pub view RunningOrder() {
 
 view ClipRow(row: Row) {
   <div class="clip-row">
-    <ClipBadge clip={row.clip}/>
+    <span
+      class="clip-badge tinted is-{kind_of(row.clip.content).name}"
+      style.--hue={clip_hue(row.clip.content)}
+    >
+      <ClipIcon content={row.clip.content}/>
+    </span>
     <div class="clip-words">
       <strong>{row.title}</strong>
       <small>{row.detail}</small>
@@ -56,17 +61,4 @@ view ClipRow(row: Row) {
       on.click={studio.change(lesson => lesson.remove_clip(row.clip.id))}
     />
   </div>
-}
-
-view ClipBadge(clip: Clip) {
-  tint = if clip.content is :teaching(phrase) { hue(phrase) } else { 0 }
-
-  <span class="clip-badge tinted is-{kind_of(clip.content).name}" style.--hue={tint}>
-    match clip.content {
-      :teaching(_) => <Icon name={icons.speech}/>
-      :dialogue(_) => <Icon name={icons.messages_square}/>
-      :narration(_) => <Icon name={icons.mic}/>
-      :practice(_) => <Icon name={icons.footprints}/>
-    }
-  </span>
 }

@@ -1,0 +1,15 @@
+.frame { --ruler-height: 1.5rem; --lane-height: 2.9rem; --thread-height: 1.9rem; display: grid; grid-template-columns: 10.8rem minmax(0, 1fr) }
+
+.names { padding-block-start: var(--ruler-height) }
+.lane-name { display: grid; align-items: center; height: var(--lane-height); margin: 0; padding-inline-end: 0.6rem; font-size: 0.8rem; line-height: 1.2; text-align: end; color: var(--muted-foreground) }
+
+.scroller { overflow-x: auto }
+.cloth { position: relative; overflow: clip; user-select: none }
+
+.ruler { height: var(--ruler-height) }
+.tick { position: absolute; inset-block: 0; padding-inline-start: 0.3rem; border-inline-start: 1px solid var(--rule); font-size: 0.72rem; color: var(--muted-foreground) }
+
+@media (max-width: 40rem) {
+  .frame { grid-template-columns: 6.2rem minmax(0, 1fr) }
+  .tick:nth-child(even) { color: transparent }
+}

@@ -1,0 +1,48 @@
+import test_tabs { BrowserTab, css }
+import ../rules/helpers { coffee, talk, want }
+import ../visits { open_with }
+
+with test_tabs
+
+// Measures where these marks are drawn, in whole seconds of a lesson that's `length` seconds long.
+fn drawn(tab: BrowserTab, selector: Str, length: F64) -> List<(F64, F64)> {
+  cloth = tab.bounding_box(css("#cloth"))
+  tab.bounding_boxes(css(selector)).map(box => {
+    start = (box.x - cloth.x) / cloth.width * length
+    (start.round(), (start + box.width / cloth.width * length).round())
+  })
+}
+
+test "clips, reviews and windows are drawn at their times" {
+  tab = open_with([:teaching(want), :practice(1200)])
+  expect tab.texts(css(".totals")) == ["2:11 long · 3 of 4 reviews woven in"]
+  expect drawn(tab, ".lane .clip", 131.0) == [(0.0, 9.0), (9.0, 12.0)]
+  expect drawn(tab, ".lane .review", 131.0) == [(17.0, 23.0), (47.0, 53.0), (125.0, 131.0)]
+  expect drawn(tab, ".thread .taught", 131.0) == [(0.0, 9.0)]
+  expect drawn(tab, ".thread .asked", 131.0) == [(17.0, 23.0), (47.0, 53.0), (125.0, 131.0)]
+  expect drawn(tab, ".thread .window", 131.0) == [(17.0, 25.0), (47.0, 71.0), (125.0, 131.0)]
+  expect drawn(tab, ".thread path", 131.0) == [(9.0, 17.0), (23.0, 47.0), (53.0, 125.0)]
+  expect drawn(tab, ".tick", 131.0).map(it => it.0) == [0.0, 30.0, 60.0, 90.0, 120.0]
+  expect tab.texts(css(".tick")) == ["0:00", "0:30", "1:00", "1:30", "2:00"]
+}
+
+test "a missed window is drawn where it was" {
+  tab = open_with([:teaching(want), talk(300), talk(50)])
+  expect drawn(tab, ".thread .missed", 50.0) == [(17.0, 25.0)]
+}
+
+test "each thread says how many of its reviews fit, and when they are" {
+  tab = open_with([:teaching(want), :teaching(coffee), talk(10)])
+  expect tab.texts(css(".thread-name .arabic")) == ["بدي", "قهوة"]
+  expect tab.texts(css(".thread-name small")) == ["1/4", "0/4"]
+  expect tab.count(css(`[aria-label="biddi: taught at 0:00, reviewed at 0:18"]`)) == 1
+  expect tab.count(css(`[aria-label="gahwe: taught at 0:09, never reviewed"]`)) == 1
+}
+
+test "zooming in doubles the chart's width" {
+  tab = open_with([:teaching(want), :practice(1200)])
+  expect tab.is_disabled("Zoom out")
+  before = tab.bounding_box(css("#cloth")).width
+  tab.click("Zoom in")
+  expect (tab.bounding_box(css("#cloth")).width - 2.0 * before).abs() < 1.0
+}
