@@ -26,6 +26,7 @@ html, body { background: var(--limestone) }
 
 .desk { display: grid; grid-template-columns: minmax(0, 1fr) 23rem; align-items: start; gap: 0.9rem }
 .work { display: grid; grid-template-columns: minmax(0, 1fr); gap: 0.9rem }
+.pair { display: grid; grid-template-columns: minmax(0, 1fr) 21rem; align-items: start; gap: 0.9rem }
 
 .panel { min-width: 0; padding: 0.9rem 1rem; border: 1px solid var(--rule); border-radius: 0.9rem; background: var(--paper) }
 .panel > header { display: flex; flex-wrap: wrap; align-items: center; gap: 0.4rem 0.75rem; min-height: 2rem; margin-block-end: 0.6rem }
@@ -42,6 +43,10 @@ time { font-variant-numeric: tabular-nums }
 
 @media (max-width: 68rem) {
   .desk { grid-template-columns: minmax(0, 1fr) }
+}
+
+@media (max-width: 48rem) {
+  .pair { grid-template-columns: minmax(0, 1fr) }
 }
 
 @media (max-width: 40rem) {

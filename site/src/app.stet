@@ -2,6 +2,8 @@ import icons { Icon }
 import widgets/tooltips
 import ./state/studio
 import ./views/chart { Chart }
+import ./views/due { DueList }
+import ./views/stage { Stage }
 import ./views/parts { IconButton }
 import ./views/running_order { RunningOrder }
 
@@ -11,6 +13,7 @@ view Page() {
     <main>
       <div class="desk">
         <div class="work">
+          <div class="pair"><Stage/><DueList/></div>
           <Chart/>
         </div>
         <RunningOrder/>

@@ -4,10 +4,14 @@
 .lane-name { display: grid; align-items: center; height: var(--lane-height); margin: 0; padding-inline-end: 0.6rem; font-size: 0.8rem; line-height: 1.2; text-align: end; color: var(--muted-foreground) }
 
 .scroller { overflow-x: auto }
-.cloth { position: relative; overflow: clip; user-select: none }
+.cloth { position: relative; overflow: clip; user-select: none; touch-action: pan-y; cursor: col-resize }
 
 .ruler { height: var(--ruler-height) }
 .tick { position: absolute; inset-block: 0; padding-inline-start: 0.3rem; border-inline-start: 1px solid var(--rule); font-size: 0.72rem; color: var(--muted-foreground) }
+
+.playhead { position: absolute; inset-block: 0; width: 2px; margin-inline-start: -1px; background: var(--foreground); pointer-events: none }
+.playhead::before { content: ""; position: absolute; left: -5px; border: 6px solid transparent; border-top: 9px solid var(--foreground) }
+input:focus-visible + .playhead { outline: 2px solid var(--ring); outline-offset: 2px }
 
 @media (max-width: 40rem) {
   .frame { grid-template-columns: 6.2rem minmax(0, 1fr) }

@@ -1,8 +1,10 @@
 // The timeline as a picture. The top lane has all that the student hears, and under it each phrase
 // has a thread, which hops from its teaching clip to each of its reviews.
+import browser
 import icons
 import ../rules/scale { Scale }
-import ../rules/times { clock }
+import ../rules/times { clock, second }
+import ../state/player
 import ../state/studio
 import ./lane { Lane }
 import ./parts { IconButton }
@@ -11,12 +13,38 @@ import ./thread { Legend, Thread, ThreadName }
 const most_zoom = 16
 
 var zoom = 1
+var is_scrubbing = false
 
 live axis = Scale { end: studio.timeline.end }
 live planned_count = studio.timeline.tracks.size * studio.current.pace.rounds
 live asked_count = studio.timeline.blocks.count(block => block.kind is :review(_, _))
 
+fn start_scrubbing(event: PointerEvent) {
+  @is_scrubbing = event.button == 0
+  scrub(event)
+}
+
+fn scrub(event: PointerEvent) {
+  if @is_scrubbing { player.seek(@axis.time_at(event.x, event.width)) }
+}
+
+// This scrolls only the chart, since scroll_into_view would pull the whole page back to it.
+fn scroll_to_playhead() {
+  box = document.element("div#scroller")
+  x = @axis.percent(player.position) / 100.0 * F64(box.scroll_width)
+  width = F64(box.client_width)
+  if not (box.scroll_left <= x <= box.scroll_left + width) { box.scroll_left = x - width / 4.0 }
+}
+
 pub view Chart() {
+  task follow_playhead {
+    run while @zoom > 1 and not @is_scrubbing
+    restart on @zoom, player.position
+
+    await next_draw()
+    scroll_to_playhead()
+  }
+
   <section class="panel chart" aria-label="Timeline">
     <header>
       <h2>"Timeline"</h2>
@@ -43,13 +71,22 @@ pub view Chart() {
         <p class="lane-name">"The student hears"</p>
         for phrase, track in studio.timeline.tracks { <ThreadName id={phrase} track={track}/> }
       </div>
-      <div class="scroller">
-        <div class="cloth" id="cloth" style.width="{@zoom * 100}%">
+      <div class="scroller" id="scroller">
+        <div
+          class="cloth"
+          id="cloth"
+          style.width="{@zoom * 100}%"
+          on.pointerdown={start_scrubbing(event)}
+          on.pointermove={scrub(event)}
+          on.pointerup={@is_scrubbing = false}
+          on.pointercancel={@is_scrubbing = false}
+        >
           <Ruler/>
           <Lane scale={@axis}/>
           for phrase, track in studio.timeline.tracks {
             <Thread id={phrase} track={track} scale={@axis}/>
           }
+          <Playhead/>
         </div>
       </div>
     </div>
@@ -63,4 +100,19 @@ view Ruler() {
       <span class="tick" style.left="{@axis.percent(tick)}%">{clock(tick)}</span>
     }
   </div>
+}
+
+// The slider is for the keyboard and for screen readers. It counts whole seconds.
+view Playhead() {
+  <input
+    type="range"
+    class="sr-only"
+    aria-label="Playhead"
+    aria-valuetext={clock(player.position)}
+    min="0"
+    max={studio.timeline.end.ceil_div(second)}
+    value={player.position / second}
+    on.input={player.seek(value * second)}
+  />
+  <div class="playhead" style.left="{@axis.percent(player.position)}%"></div>
 }

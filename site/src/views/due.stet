@@ -1,0 +1,44 @@
+// What's due for review at the playhead, and what will be next.
+import ../rules/playhead { Upcoming, upcoming_at }
+import ../rules/times { clock }
+import ../state/player
+import ../state/studio
+import ./parts { hue }
+
+pub view DueList() {
+  live upcoming = upcoming_at(studio.timeline, player.position)
+
+  <section class="panel due" aria-label="Due for review">
+    <header><h2>"Due for review"</h2></header>
+    if not @upcoming.is_empty() {
+      <ul>
+        for next in @upcoming { <DueRow next={next}/> }
+      </ul>
+    } else if studio.timeline.tracks.any((_, track) => track.taught.end <= player.position) {
+      <p class="hint">"Nothing is waiting for a review."</p>
+    } else {
+      <p class="hint">
+        "Nothing has been taught yet. Press Play, or drag along the timeline, to watch each phrase fall due."
+      </p>
+    }
+  </section>
+}
+
+view DueRow(next: Upcoming) {
+  phrase = studio.current.phrases.get(next.phrase) else return
+
+  <li class="tinted is-{next.urgency.name}" style.--hue={hue(next.phrase)}>
+    <bdi>{phrase.name()}</bdi>
+    <small class.lost={next.review.asked is none}>{status(next)}</small>
+  </li>
+}
+
+fn status(next: Upcoming) -> Text {
+  match (next.urgency, next.review.asked) {
+    (:asking, _) => "asking now"
+    (:due, some(asked)) => "due now, asked at {clock(asked.start)}"
+    (:due, none) => "due now, won’t fit"
+    (:later, some(_)) => "due at {clock(next.review.opens())}"
+    (:later, none) => "due at {clock(next.review.opens())}, won’t fit"
+  }
+}
