@@ -4,6 +4,7 @@ import ./state/studio
 import ./views/chart { Chart }
 import ./views/due { DueList }
 import ./views/stage { Stage }
+import ./views/missed { MissedReviews }
 import ./views/parts { IconButton }
 import ./views/running_order { RunningOrder }
 
@@ -15,6 +16,7 @@ view Page() {
         <div class="work">
           <div class="pair"><Stage/><DueList/></div>
           <Chart/>
+          <MissedReviews/>
         </div>
         <RunningOrder/>
       </div>

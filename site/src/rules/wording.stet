@@ -2,6 +2,7 @@
 import ./blocks { Kind }
 import ./clips { Content }
 import ./lesson { Lesson }
+import ./misses { Obstacle }
 import ./times { clock, in_words }
 import ./tracks { Review }
 
@@ -44,3 +45,12 @@ pub fn block_title(lesson: Lesson, kind: Kind) -> Text {
 }
 
 pub fn window_of(review: Review) -> Text { "{clock(review.opens())}–{clock(review.closes())}" }
+
+pub fn explain(lesson: Lesson, obstacle: Obstacle) -> Text {
+  match obstacle {
+    :untaught(word) => "“{lesson.phrase(word).name()}” hasn’t been taught by then."
+    :lesson_ends => "The lesson ends first."
+    :covered(clip) => "“{clip_title(lesson, clip.content)}” plays right through it."
+    :crowded => "Other reviews take all the room."
+  }
+}

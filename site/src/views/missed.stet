@@ -1,0 +1,86 @@
+// The reviews that didn't fit, by phrase, each with its cause and a way to deal with it.
+import icons { Icon }
+import ../rules/misses { Obstacle }
+import ../rules/phrases { PhraseId }
+import ../rules/remedies
+import ../rules/times { in_words }
+import ../rules/tracks { Review }
+import ../rules/wording { explain, window_of }
+import ../state/player
+import ../state/studio
+import ./parts { Arabic, hue }
+
+pub view MissedReviews() {
+  live missed = misses.by_phrase(studio.timeline)
+  live count = @missed.values().sum(rounds => rounds.size)
+
+  <section class="panel missed-reviews" aria-label="Didn’t fit" tabindex="-1">
+    <header>
+      <h2>"Didn’t fit"</h2>
+      if @count > 0 {
+        <span class="badge danger">{@count.with_noun("review", "reviews")}</span>
+        <PracticeOffer/>
+      }
+    </header>
+    if studio.timeline.tracks.is_empty() {
+      <p class="hint">"A review that can’t fit its window will be listed here."</p>
+    } else if @count == 0 {
+      <p class="success"><Icon name={icons.circle_check}/>" Every review fits its window."</p>
+    }
+    <div class="phrases">
+      for id, rounds in @missed { <PhraseMisses id={id} rounds={rounds}/> }
+    </div>
+  </section>
+}
+
+view PracticeOffer() {
+  live needed = remedies.practice_needed(studio.current)
+
+  length = @needed else return
+
+  <button
+    class="small tools"
+    on.click={studio.change(lesson => remedies.end_with_practice(edit lesson, length))}
+  >
+    "End with {in_words(length)} of practice"
+  </button>
+}
+
+view PhraseMisses(id: PhraseId, rounds: [Size]) {
+  phrase = studio.current.phrases.get(id) else return
+  track = studio.timeline.tracks.get(id) else return
+
+  <div class="phrase tinted" style.--hue={hue(id)}>
+    <h3>{phrase.sound}" "<Arabic text={phrase.arabic}/></h3>
+    <ul>
+      for round in rounds {
+        review = track.reviews.get(round) else continue
+        obstacle = misses.obstacle(studio.timeline, id, review)
+        <li>
+          <span>
+            <b>"Review {round + 1}, {window_of(review)}."</b>" {explain(studio.current, obstacle)}"
+          </span>
+          <Remedy id={id} review={review} obstacle={obstacle}/>
+        </li>
+      }
+    </ul>
+  </div>
+}
+
+view Remedy(id: PhraseId, review: Review, obstacle: Obstacle) {
+  fn show() {
+    player.seek(review.opens())
+    Window.scroll_into_view("scroller")
+  }
+
+  match obstacle {
+    :untaught(word) => <button
+      class="link"
+      on.click={studio.change(lesson => remedies.teach_first(edit lesson, word, id))}
+    >
+      "Teach it first"
+    </button>
+    :covered(_) | :crowded => <button class="link" on.click={show()}>"Show me"</button>
+    :lesson_ends => {}
+  }
+}
