@@ -5,6 +5,7 @@ import ./views/chart { Chart }
 import ./views/due { DueList }
 import ./views/stage { Stage }
 import ./views/missed { MissedReviews }
+import ./views/pacing { Pacing }
 import ./views/parts { IconButton }
 import ./views/running_order { RunningOrder }
 
@@ -16,7 +17,7 @@ view Page() {
         <div class="work">
           <div class="pair"><Stage/><DueList/></div>
           <Chart/>
-          <MissedReviews/>
+          <div class="pair"><MissedReviews/><Pacing/></div>
         </div>
         <RunningOrder/>
       </div>

@@ -15,6 +15,7 @@ live saved = storage.slot(
 )
 
 var history = History<Lesson>.new(max_steps: 200)
+var is_adjusting = false
 
 pub live open_id = @saved.value.nearest(@saved.value.last_opened)
 
@@ -26,8 +27,23 @@ pub live can_undo = @history.can_undo()
 pub live can_redo = @history.can_redo()
 
 pub fn change(make_change: pure fn(edit Lesson)) {
+  if save_change(make_change) is some(before) { @history.record(before) }
+  finish_adjusting()
+}
+
+// A run of these changes, as from one drag of a slider, is undone as a single step.
+pub fn adjust(make_change: pure fn(edit Lesson)) {
+  before = save_change(make_change) else return
+  if not @is_adjusting { @history.record(before) }
+  @is_adjusting = true
+}
+
+pub fn finish_adjusting() { @is_adjusting = false }
+
+// Returns the lesson as it was before, or none if nothing changed.
+fn save_change(make_change: pure fn(edit Lesson)) -> Lesson? {
   id = copy @open_id
-  before = @saved.change(all => {
+  @saved.change(all => {
     was = copy (try all.lessons.get(id))
     var changed = copy was
     make_change(edit changed)
@@ -35,8 +51,6 @@ pub fn change(make_change: pure fn(edit Lesson)) {
     all.put(id, changed)
     some(was)
   })
-
-  if before is some(was) { @history.record(was) }
 }
 
 pub fn undo_change() {
@@ -52,4 +66,5 @@ pub fn redo_change() {
 fn save(version: Lesson) {
   id = copy @open_id
   @saved.change(all => all.put(id, copy version))
+  finish_adjusting()
 }
