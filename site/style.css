@@ -15,13 +15,8 @@
 html, body { background: var(--limestone) }
 
 .app { max-width: 110rem; margin-inline: auto; padding: 0 1.25rem 2rem }
-.app > main { padding: 0 }
+.app > main, .app [role="tabpanel"] { margin: 0; padding: 0 }
 
-.top-bar { display: flex; flex-wrap: wrap; align-items: center; gap: 0.5rem 0.75rem; padding-block: 0.8rem }
-.top-bar hgroup { display: block; min-width: 0 }
-.top-bar hgroup p { margin: 0; font-size: 0.72rem; font-weight: 600; letter-spacing: 0.08em; text-transform: uppercase; color: var(--primary-text) }
-.top-bar h1 { margin: 0; font-size: 1.45rem; line-height: 1.15; overflow-wrap: anywhere }
-.logo { display: grid; place-items: center; width: 2.6rem; height: 2.6rem; border-radius: 0.75rem; font-size: 1.25rem; background: var(--primary); color: var(--primary-foreground) }
 .tools { display: flex; flex-wrap: wrap; align-items: center; gap: 0.25rem; margin-inline-start: auto }
 
 .desk { display: grid; grid-template-columns: minmax(0, 1fr) 23rem; align-items: start; gap: 0.9rem }

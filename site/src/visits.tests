@@ -14,3 +14,13 @@ pub fn open_with(contents: [Content]) -> BrowserTab {
 }
 
 pub fn clip_titles(tab: BrowserTab) -> List<Text> { tab.texts(css(".clip-row strong")) }
+
+// The cells that aren't empty, from the first row of the table that has a cell with this text.
+pub fn table_row(tab: BrowserTab, text: Str) -> List<Text> {
+  cells = tab.texts(css("tbody tr > :is(td, th):not([colspan])"))
+  for row in cells.chunks(tab.count(css("thead th"))) {
+    if row.any(cell => cell == text) { return row.filter(cell => not cell.is_empty()) }
+  }
+
+  []
+}

@@ -44,6 +44,8 @@ pub fn Track.pending(self) -> Review? {
   Review { since: heard_before(@taught, @reviews, round), wait: try @waits.get(round) }
 }
 
+pub fn Track.asked_count(self) -> Int { @reviews.count(review => review.asked is not none) }
+
 pub fn Track.ask(edit self, asked: Span) {
   proved require @pending() is some(due) and due.opens() <= asked.start <= due.closes()
 

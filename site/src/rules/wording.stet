@@ -3,6 +3,7 @@ import ./blocks { Kind }
 import ./clips { Content }
 import ./lesson { Lesson }
 import ./misses { Obstacle }
+import ./phrases { PhraseId }
 import ./times { clock, in_words }
 import ./tracks { Review }
 
@@ -53,4 +54,23 @@ pub fn explain(lesson: Lesson, obstacle: Obstacle) -> Text {
     :covered(clip) => "“{clip_title(lesson, clip.content)}” plays right through it."
     :crowded => "Other reviews take all the room."
   }
+}
+
+// What else changes if this phrase is deleted. This is empty if nothing does.
+pub fn what_goes_with(lesson: Lesson, id: PhraseId) -> Text {
+  dialogues = lesson.clips.filter(clip => clip.content is :dialogue(_))
+  lines = dialogues.sum(clip => clip.content.phrases().count(spoken => spoken == id))
+  builders = lesson.phrases.count((_, phrase) => phrase.builds_on.has(id))
+
+  var sentences = List<Text>()
+  if lesson.position_of_teaching(id) is not none { sentences.push("Its teaching clip goes too.") }
+  if lines > 0 {
+    sentences.push("Dialogues lose {lines.with_noun("line", "lines")}.")
+  }
+
+  if builders > 0 {
+    sentences.push("{builders.with_noun("phrase", "phrases")} will no longer build on it.")
+  }
+
+  sentences.join(" ")
 }

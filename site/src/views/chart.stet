@@ -45,7 +45,7 @@ pub view Chart() {
     scroll_to_playhead()
   }
 
-  <section class="panel chart" aria-label="Timeline">
+  <section class="panel chart">
     <header>
       <h2>"Timeline"</h2>
       <p class="hint totals">

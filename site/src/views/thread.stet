@@ -9,7 +9,7 @@ import ./parts { Arabic, hue }
 
 pub view ThreadName(id: PhraseId, track: Track) {
   phrase = studio.current.phrases.get(id) else return
-  asked = track.reviews.count(review => review.asked is not none)
+  asked = track.asked_count()
 
   <p class="thread-name tinted" style.--hue={hue(id)} data-tip="{phrase.name()}: {phrase.meaning}">
     <Arabic text={phrase.arabic}/>

@@ -1,0 +1,31 @@
+// The changes to a lesson that take more than a line, or that several views make.
+import widgets/dialog
+import ../rules/clips { Content }
+import ../rules/phrases { PhraseId }
+import ../rules/remedies { end_position }
+import ../rules/wording { what_goes_with }
+import ./studio
+
+pub fn add_clip(content: Content) {
+  studio.change(lesson => lesson.insert_clip(end_position(lesson), content))
+}
+
+// This asks first if the deletion would change anything that isn't in the phrase's own row.
+pub action delete_phrase(id: PhraseId) {
+  skip if running
+
+  name = (studio.current.phrases.get(id) else return).name()
+  detail = what_goes_with(studio.current, id)
+  asked_about = copy studio.open_id
+  if not detail.is_empty() {
+    is_sure = await dialog.confirm(
+      "Delete “{name}”?",
+      detail: detail,
+      accept: "Delete",
+      is_destructive: true,
+    )
+    if not is_sure or studio.open_id != asked_about { return }
+  }
+
+  studio.change(lesson => lesson.remove_phrase(id))
+}

@@ -1,0 +1,104 @@
+// Every phrase of the lesson, with what became of it on the timeline.
+import fields
+import icons
+import extra/data_table { column }
+import ../rules/phrases { Phrase, PhraseId }
+import ../rules/times { Tenths, clock, in_seconds }
+import ../state/edits
+import ../state/studio
+import ./parts { Arabic, IconButton, hue }
+
+data Row {
+  id: PhraseId,
+  name: Text,
+  arabic: Text,
+  sound: Text,
+  meaning: Text,
+  builds_on: Text,
+  length: Tenths,
+  taught_at: Tenths?,
+  reviews: Int,
+}
+
+Row is fields.Fields
+
+fn row_for(id: PhraseId, phrase: Phrase) -> Row {
+  track = studio.timeline.tracks.get(id)
+  Row {
+    id,
+    name: phrase.name(),
+    arabic: phrase.arabic,
+    sound: phrase.sound,
+    meaning: phrase.meaning,
+    builds_on: phrase.builds_on.map(word => studio.current.phrase(word).name()).join(" + "),
+    length: phrase.arabic_length,
+    taught_at: track?.taught.start,
+    reviews: track?.asked_count() else 0,
+  }
+}
+
+pub view PhraseTable() {
+  live rows = studio.current.phrases.map((id, phrase) => row_for(id, phrase))
+  live columns = [
+    column("arabic", "Arabic", cell_class: "wrap"),
+    column("sound", "Sounds like", cell_class: "wrap"),
+    column("meaning", "Meaning", cell_class: "wrap"),
+    column("builds_on", "Builds on", cell_class: "wrap"),
+    column("length", "Length", searchable: false),
+    column("taught_at", "Taught at", searchable: false),
+    column("reviews", "Reviews", searchable: false),
+    data_table.actions_column("Actions", width: 96),
+  ]
+
+  live table = data_table.table(@rows, row => "{row.id}", @columns, is_paged: false)
+
+  <section class="panel">
+    <header>
+      <h2>"Phrases"</h2>
+      <p class="hint">
+        "A phrase is asked for only once it, and all that it builds on, have been taught."
+      </p>
+      <div class="tools">
+        <data_table.Search table={@table}/>
+      </div>
+    </header>
+    <data_table.Table
+      table={@table}
+      label="The lesson’s phrases"
+      empty="There are no phrases yet. Begin with a single word."
+    >
+      view cell(row, field) {
+        <Cell row={row} field={field} text={@table.cell_text(row, field)}/>
+      }
+    </data_table.Table>
+  </section>
+}
+
+view Cell(row: Row, field: Str, text: Str) {
+  match field {
+    "arabic" => <span class="headword tinted" style.--hue={hue(row.id)}>
+      <Arabic text={row.arabic}/>
+    </span>
+    "length" => "{in_seconds(row.length)} s"
+    "taught_at" => if row.taught_at is some(time) {
+      {clock(time)}
+    } else {
+      <button
+        class="small"
+        aria-label="Teach {row.name}"
+        on.click={edits.add_clip(:teaching(row.id))}
+      >
+        "Teach"
+      </button>
+    }
+    "reviews" => if row.taught_at is not none { "{row.reviews} of {studio.current.pace.rounds}" }
+    "actions" => {
+      <IconButton
+        icon={icons.trash_2}
+        label="Delete {row.name}"
+        on.click={edits.delete_phrase(row.id)}
+      />
+    }
+    else => "{text}"
+  }
+}

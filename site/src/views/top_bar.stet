@@ -1,0 +1,45 @@
+// The lesson's title, the tabs for its screens, and Undo.
+import icons { Icon }
+import widgets/tabs
+import ../state/studio
+import ./parts { IconButton }
+
+pub table Screen | label: Str {
+  phrases        | "Phrases"
+  timeline       | "Timeline"
+}
+
+pub view TopBar(edit screen: Screen) {
+  <header class="top-bar">
+    <div class="title">
+      <span class="logo"><Icon name={icons.footprints}/></span>
+      <hgroup>
+        <p>"Listen and Repeat"</p>
+        <h1 dir="auto">{studio.current.title}</h1>
+      </hgroup>
+    </div>
+    <tabs.Tabs
+      id="screens"
+      aria-label="Screens"
+      items={Screen.all}
+      selected={@screen}
+      on.select={@screen = value}
+    >
+      view label(tab) { {tab.label} }
+    </tabs.Tabs>
+    <div class="tools">
+      <IconButton
+        icon={icons.undo_2}
+        label="Undo"
+        disabled={not studio.can_undo}
+        on.click={studio.undo_change()}
+      />
+      <IconButton
+        icon={icons.redo_2}
+        label="Redo"
+        disabled={not studio.can_redo}
+        on.click={studio.redo_change()}
+      />
+    </div>
+  </header>
+}
