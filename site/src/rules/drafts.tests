@@ -1,0 +1,34 @@
+import ./helpers { coffee, contents, lesson_of, talk, want, want_coffee }
+
+test "a draft builds on the largest phrases that are found in it" {
+  made = lesson_of([])
+  expect PhraseDraft { arabic: "بدي قهوة لو سمحت" }.builds_on(made) == [want_coffee]
+  expect PhraseDraft { arabic: "بدي شاي أو قهوة" }.builds_on(made) == [want, coffee]
+}
+
+test "a word that's taken out stays out, even when the phrase is opened again" {
+  var made = lesson_of([]), draft = PhraseDraft { arabic: "بدي شاي أو قهوة", meaning: "either" }
+  draft.choose_words(made, [coffee])
+  draft.save(edit made)
+  expect PhraseDraft.of(made, 4).builds_on(made) == [coffee]
+}
+
+test "a phrase can't build on itself, or on what builds on it" {
+  made = lesson_of([])
+  expect PhraseDraft.of(made, want).possible_words(made) == [coffee]
+}
+
+test "a new word is linked to the phrases that have it, and taught ahead of them" {
+  var made = lesson_of([talk(10), talk(20)])
+  PhraseDraft { arabic: "بدي شاي", meaning: "I want tea" }.save(edit made)
+  PhraseDraft { arabic: "شاي", meaning: "tea" }.save(edit made)
+  (want_tea, tea) = (6, 8)
+  expect made.phrase(want_tea).builds_on == [want, tea]
+  expect contents(made) == [talk(10), :teaching(tea), :teaching(want_tea), talk(20)]
+}
+
+test "opening a phrase and saving it changes nothing" {
+  var made = lesson_of([])
+  PhraseDraft.of(made, each(want, coffee, want_coffee)).save(edit made)
+  expect made == lesson_of([])
+}
