@@ -1,6 +1,8 @@
 import widgets/dialog
 import widgets/tabs
 import widgets/tooltips
+import ./state/forms
+import ./views/phrase_form { PhraseForm }
 import ./views/chart { Chart }
 import ./views/due { DueList }
 import ./views/missed { MissedReviews }
@@ -23,6 +25,7 @@ view Page() {
         }
       </tabs.Panel>
     </main>
+    <OpenForm/>
     <dialog.ConfirmDialog/>
     <tooltips.Tooltips/>
   </div>
@@ -37,4 +40,12 @@ view Desk() {
     </div>
     <RunningOrder/>
   </div>
+}
+
+view OpenForm() {
+  form = forms.showing else return
+
+  match form {
+    :phrase(id) => <PhraseForm id={id}/>
+  }
 }

@@ -1,10 +1,11 @@
 // Every phrase of the lesson, with what became of it on the timeline.
 import fields
-import icons
+import icons { Icon }
 import extra/data_table { column }
 import ../rules/phrases { Phrase, PhraseId }
 import ../rules/times { Tenths, clock, in_seconds }
 import ../state/edits
+import ../state/forms
 import ../state/studio
 import ./parts { Arabic, IconButton, hue }
 
@@ -60,6 +61,9 @@ pub view PhraseTable() {
       </p>
       <div class="tools">
         <data_table.Search table={@table}/>
+        <button class="primary" on.click={forms.open(:phrase(none))}>
+          <Icon name={icons.plus}/>"Add a phrase"
+        </button>
       </div>
     </header>
     <data_table.Table
@@ -93,6 +97,11 @@ view Cell(row: Row, field: Str, text: Str) {
     }
     "reviews" => if row.taught_at is not none { "{row.reviews} of {studio.current.pace.rounds}" }
     "actions" => {
+      <IconButton
+        icon={icons.pencil}
+        label="Edit {row.name}"
+        on.click={forms.open(:phrase(row.id))}
+      />
       <IconButton
         icon={icons.trash_2}
         label="Delete {row.name}"

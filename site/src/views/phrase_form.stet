@@ -1,0 +1,92 @@
+// The form that adds or changes a phrase.
+import text_search
+import widgets/combobox { MultiSelect, Option }
+import ../rules/drafts { PhraseDraft }
+import ../rules/phrases { PhraseId }
+import ../rules/times { guess_arabic, guess_english }
+import ../state/studio
+import ./form_parts { FormDialog, LengthField }
+
+pub view PhraseForm(id: PhraseId?) {
+  var draft = PhraseDraft.of(studio.current, id)
+  live wholes =
+    @draft.wholes(studio.current).map(whole => "“{studio.current.phrase(whole).name()}”")
+
+  fn save() {
+    finished = copy @draft
+    studio.change(lesson => finished.save(edit lesson))
+  }
+
+  <FormDialog
+    title={if id is none { "New phrase" } else { "Edit phrase" }}
+    can_save={@draft.is_complete()}
+    on.save={save()}
+  >
+    <div class="with-length">
+      <label>
+        "Arabic" <input class="arabic" lang="ar" dir="rtl" autofocus value={edit @draft.arabic}/>
+      </label>
+      <LengthField
+        label="Seconds in Arabic"
+        length={edit @draft.arabic_length}
+        guess={guess_arabic(@draft.arabic)}
+      />
+    </div>
+    <div class="with-length">
+      <label>"English" <input value={edit @draft.meaning}/></label>
+      <LengthField
+        label="Seconds in English"
+        length={edit @draft.meaning_length}
+        guess={guess_english(@draft.meaning)}
+      />
+    </div>
+    <label>
+      "In Latin letters (optional)" <input spellcheck="false" value={edit @draft.sound}/>
+    </label>
+    <WordPicker draft={edit @draft}/>
+    if not @wholes.is_empty() {
+      <label>
+        <input type="checkbox" checked={edit @draft.links_wholes}/>
+        "Make {@wholes.join(" and ")} build on this"
+      </label>
+    }
+    if id is none {
+      <label>
+        <input type="checkbox" checked={edit @draft.is_taught_now}/>
+        "Add a teaching clip to the timeline"
+      </label>
+    }
+  </FormDialog>
+}
+
+fn option_for(id: PhraseId) -> Option {
+  phrase = studio.current.phrase(id)
+  Option { value: "{id}", label: "{phrase.name()} ({phrase.meaning})" }
+}
+
+fn is_match(id: PhraseId, search: Str) -> Bool {
+  phrase = studio.current.phrase(id)
+  text_search.contains("{phrase.arabic} {phrase.sound} {phrase.meaning}", search)
+}
+
+view WordPicker(edit draft: PhraseDraft) {
+  var search = ""
+  live offered = @draft.possible_words(studio.current).filter(id => is_match(id, @search))
+
+  <div class="word-picker">
+    <label for="builds-on">"Words it builds on"</label>
+    <MultiSelect
+      id="builds-on"
+      chosen={@draft.builds_on(studio.current).map(id => option_for(id))}
+      options={@offered.map(id => option_for(id))}
+      on.search={@search = value}
+      on.change={@draft.choose_words(
+        studio.current,
+        value.filter_map(option => option.value.to_int()),
+      )}
+    />
+    <p class="hint">
+      "Words that are found in the Arabic are filled in for you. It won’t be asked for until they’ve all been taught."
+    </p>
+  </div>
+}

@@ -1,0 +1,84 @@
+import test_tabs { BrowserTab, css, role, wait }
+import ../rules/helpers { coffee, want }
+import ../visits { open_with, table_row }
+
+with test_tabs
+
+fn begin_phrase(tab: BrowserTab, arabic: Str, english: Str) {
+  tab.click("Phrases")
+  tab.click("Add a phrase")
+  tab.type(role(:field, "Arabic"), arabic)
+  tab.type("English", english)
+}
+
+test "a new phrase finds its words, and goes on the timeline" {
+  tab = open_with([:teaching(want)])
+  begin_phrase(tab, " بدي شاي ", "I want tea")
+  tab.type("In Latin letters (optional)", "biddi shāy")
+  tab.type("Seconds in Arabic", "2.5")
+  tab.click("Save")
+  expect table_row(tab, "I want tea")
+    == ["بدي شاي", "biddi shāy", "I want tea", "biddi", "2.5 s", "0:09", "0 of 4"]
+}
+
+test "a word can be picked by hand, and a phrase kept off the timeline" {
+  tab = open_with([])
+  begin_phrase(tab, "قهوتي", "my coffee")
+  tab.type("Words it builds on", "gah")
+  tab.click(role(:option, "gahwe (coffee)"))
+  tab.press("tab")
+  tab.click("Add a teaching clip to the timeline")
+  tab.click("Save")
+  expect table_row(tab, "my coffee") == ["قهوتي", "my coffee", "gahwe", "1.1 s", "Teach"]
+}
+
+test "a word that's entered after its phrase is linked to it" {
+  tab = open_with([])
+  begin_phrase(tab, "بدي شاي", "I want tea")
+  tab.click("Save")
+  begin_phrase(tab, "شاي", "tea")
+  expect tab.is_checked("Make “بدي شاي” build on this")
+  tab.click("Save")
+  expect table_row(tab, "I want tea")[2] == "biddi + شاي"
+}
+
+test "a phrase needs its Arabic, its English and a length that makes sense" {
+  tab = open_with([])
+  begin_phrase(tab, "شاي", "  ")
+  expect tab.is_disabled("Save")
+  tab.type("English", "tea")
+  tab.type("Seconds in Arabic", each("0", "-1", "601", "soon"))
+  tab.click("Save")
+  expect tab.is_visible(css("dialog"))
+  tab.click("Cancel")
+  expect tab.count(css(".headword")) == 3
+}
+
+test "a form that was abandoned starts empty the next time" {
+  tab = open_with([])
+  begin_phrase(tab, "شاي", "tea")
+  tab.press("escape")
+  tab.click("Add a phrase")
+  expect tab.value("English") == ""
+}
+
+test "the stopwatch fills in a length" {
+  tab = open_with([])
+  begin_phrase(tab, "شاي", "tea")
+  tab.click(css(".with-length:first-child button"))
+  wait(2.38s)
+  tab.click("Stop")
+  wait(5s)
+  expect tab.value("Seconds in Arabic") == "2.3"
+  tab.click("Save")
+  expect table_row(tab, "tea")[2] == "2.3 s"
+}
+
+test "making a phrase longer moves the clips after it" {
+  tab = open_with([:teaching(want), :teaching(coffee)])
+  tab.click("Phrases")
+  tab.click("Edit biddi")
+  tab.type("Seconds in English", "4")
+  tab.click("Save")
+  expect table_row(tab, "coffee")[4] == "0:12"
+}
