@@ -4,6 +4,7 @@ import widgets/tooltips
 import ./state/forms
 import ./views/phrase_form { PhraseForm }
 import ./views/chart { Chart }
+import ./views/clip_forms { DialogueForm, NarrationForm, PracticeForm }
 import ./views/due { DueList }
 import ./views/missed { MissedReviews }
 import ./views/pacing { Pacing }
@@ -47,5 +48,8 @@ view OpenForm() {
 
   match form {
     :phrase(id) => <PhraseForm id={id}/>
+    :dialogue(id, dialogue) => <DialogueForm id={id} dialogue={dialogue}/>
+    :narration(id, narration) => <NarrationForm id={id} narration={narration}/>
+    :practice(id, length) => <PracticeForm id={id} length={length}/>
   }
 }

@@ -1,6 +1,6 @@
 import test_tabs { css, open_tab }
 import ./rules/helpers { coffee, talk, want }
-import ./visits { clip_titles, open_with }
+import ./visits { clip_titles, open_with, pick_for_clip }
 
 with test_tabs
 
@@ -28,7 +28,7 @@ test "a clip can be moved with the keys, and stays there after a reload" {
 test "removing a clip can be undone and redone" {
   tab = open_with([:teaching(want), talk(10)])
   expect tab.is_disabled("Undo")
-  tab.click("Remove Teach biddi at 0:00")
+  pick_for_clip(tab, "Teach biddi at 0:00", "Remove")
   expect clip_titles(tab) == ["Narration"]
   tab.click("Undo")
   expect clip_titles(tab) == ["Teach biddi", "Narration"]
@@ -39,8 +39,8 @@ test "removing a clip can be undone and redone" {
 test "two tabs keep each other's changes, and neither can undo the other's" {
   tab = open_with([:teaching(want), :teaching(coffee), talk(10)])
   other = open_tab("/")
-  tab.click("Remove Teach biddi at 0:00")
-  other.click("Remove Narration at 0:09")
+  pick_for_clip(tab, "Teach biddi at 0:00", "Remove")
+  pick_for_clip(other, "Narration at 0:09", "Remove")
   expect clip_titles(tab) == ["Teach gahwe"] and clip_titles(other) == ["Teach gahwe"]
   expect tab.is_disabled("Undo")
 }

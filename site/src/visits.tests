@@ -24,3 +24,8 @@ pub fn table_row(tab: BrowserTab, text: Str) -> List<Text> {
 
   []
 }
+
+pub fn pick_for_clip(tab: BrowserTab, clip: Str, item: Str) {
+  tab.click("Options for {clip}")
+  tab.click(item)
+}

@@ -1,7 +1,7 @@
 // The things that a teacher arranges on the timeline.
 import json { Json }
 import ./phrases { PhraseId }
-import ./times { Length }
+import ./times { Length, guess_english }
 
 pub type ClipId = Int
 
@@ -11,6 +11,8 @@ pub type Speaker = a | b
 pub data Turn { speaker: Speaker, phrase: PhraseId }
 
 pub data Narration { text: Text, length: Length }
+
+pub fn Narration.of(text: Str) -> Narration { Narration { text, length: guess_english(text) } }
 
 // The narrator sets the scene, and then the student only listens. So a dialogue may have phrases
 // that haven't been taught yet.

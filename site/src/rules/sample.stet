@@ -9,8 +9,6 @@ fn phrase(arabic: Str, sound: Str, meaning: Str, builds_on: List<PhraseId> = [])
   Phrase { arabic, sound, meaning, arabic_length, meaning_length, builds_on }
 }
 
-fn narration(text: Str) -> Narration { Narration { text, length: guess_english(text) } }
-
 pub fn coffee_lesson() -> Lesson {
   var made = Lesson("Coffee on Rainbow Street")
   made.pace.growth = 25
@@ -40,7 +38,10 @@ pub fn coffee_lesson() -> Lesson {
   ]
 
   contents: List<Content> = [
-    :dialogue(Dialogue { scene: narration("Layla stops at a coffee stand. Just listen."), turns }),
+    :dialogue(Dialogue {
+      scene: Narration.of("Layla stops at a coffee stand. Just listen."),
+      turns,
+    }),
     :teaching(hello),
     :teaching(want),
     :teaching(coffee),
@@ -49,9 +50,12 @@ pub fn coffee_lesson() -> Lesson {
     :teaching(order),
     :teaching(no_sugar),
     :teaching(thanks),
-    :dialogue(Dialogue { scene: narration("Here’s Layla again. How much can you follow?"), turns }),
+    :dialogue(Dialogue {
+      scene: Narration.of("Here’s Layla again. How much can you follow?"),
+      turns,
+    }),
     :practice(2 * minute),
-    :narration(narration("That’s all for today. Order your next coffee in Arabic!")),
+    :narration(Narration.of("That’s all for today. Order your next coffee in Arabic!")),
   ]
 
   for content in contents { made.insert_clip(made.clips.size, content) }

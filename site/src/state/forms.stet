@@ -1,13 +1,28 @@
 // Which form is open.
+import ../rules/clips { Clip, ClipId, Dialogue, Narration }
 import ../rules/phrases { PhraseId }
+import ../rules/times { Length }
 import ./studio
 
 // An id that's none stands for something new.
-pub type Form = phrase(PhraseId?)
+pub type Form =
+  | phrase(PhraseId?)
+  | dialogue(ClipId?, Dialogue)
+  | narration(ClipId?, Narration)
+  | practice(ClipId?, Length)
 
 pub var showing: Form? = none
 
 pub fn open(form: Form) { @showing = form }
+
+pub fn open_clip(clip: Clip) {
+  match clip.content {
+    :teaching(phrase) => open(:phrase(phrase))
+    :dialogue(dialogue) => open(:dialogue(clip.id, dialogue))
+    :narration(narration) => open(:narration(clip.id, narration))
+    :practice(length) => open(:practice(clip.id, length))
+  }
+}
 
 pub fn close() { @showing = none }
 

@@ -24,6 +24,11 @@ pub fn toggle() {
   @is_playing = not @is_playing
 }
 
+pub fn play_from(time: Tenths) {
+  seek(time)
+  @is_playing = true
+}
+
 pub fn next_line() { seek(@heard?.line.span.end else studio.timeline.end) }
 
 // While it's playing, the playhead has always just left the start of a line, so this looks past

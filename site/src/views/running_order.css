@@ -10,3 +10,5 @@
 .clip-words > * { overflow: hidden; text-overflow: ellipsis; white-space: nowrap }
 .clip-words strong { font-size: 0.92rem; font-weight: 600 }
 .clip-words small { color: var(--muted-foreground) }
+
+.playing :is(strong, time) { font-weight: 700; color: var(--primary-text) }

@@ -1,11 +1,12 @@
 // The teacher's clips as a list, which she puts in order by dragging or with the keys.
-import icons { Icon }
 import extra/sortable { Sortable }
 import ../rules/clips { Clip }
 import ../rules/times { Span, clock }
 import ../rules/wording { clip_detail, clip_title, kind_of }
+import ../state/player
 import ../state/studio
-import ./parts { ClipIcon, IconButton, clip_hue }
+import ./clip_menus { AddMenu, ClipMenu }
+import ./parts { ClipIcon, clip_hue }
 
 data Row { clip: Clip, span: Span, title: Text, detail: Text }
 
@@ -24,7 +25,7 @@ fn Row.label(self) -> Text { "{@title} at {clock(@span.start)}" }
 
 pub view RunningOrder() {
   <section class="panel order" aria-label="Clips">
-    <header><h2>"Clips"</h2></header>
+    <header><h2>"Clips"</h2><div class="tools"><AddMenu/></div></header>
     if @rows.is_empty() {
       <p class="hint">
         "Nothing is on the timeline yet. Teach a phrase, and its reviews are woven in for you."
@@ -43,7 +44,7 @@ pub view RunningOrder() {
 }
 
 view ClipRow(row: Row) {
-  <div class="clip-row">
+  <div class="clip-row" class.playing={row.span.has(player.position)}>
     <span
       class="clip-badge tinted is-{kind_of(row.clip.content).name}"
       style.--hue={clip_hue(row.clip.content)}
@@ -55,10 +56,6 @@ view ClipRow(row: Row) {
       <small>{row.detail}</small>
     </div>
     <time>{clock(row.span.start)}</time>
-    <IconButton
-      icon={icons.x}
-      label="Remove {row.label()}"
-      on.click={studio.change(lesson => lesson.remove_clip(row.clip.id))}
-    />
+    <ClipMenu clip={row.clip} start={row.span.start} name={row.label()}/>
   </div>
 }

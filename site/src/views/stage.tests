@@ -1,6 +1,6 @@
 import test_tabs { BrowserTab, css, wait }
 import ../rules/helpers { chat, coffee, talk, want }
-import ../visits { open_with }
+import ../visits { open_with, pick_for_clip }
 
 with test_tabs
 
@@ -59,7 +59,7 @@ test "removing the clip that's playing ends the lesson cleanly" {
   tab = open_with([talk(300)])
   tab.click("Play")
   wait(5s)
-  tab.click("Remove Narration at 0:00")
+  pick_for_clip(tab, "Narration at 0:00", "Remove")
   wait(1s)
   expect shown(tab) == ["There’s nothing to hear yet."] and tab.is_disabled("Play")
 }
