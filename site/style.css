@@ -47,3 +47,9 @@ time { font-variant-numeric: tabular-nums }
 @media (max-width: 40rem) {
   .app { padding-inline: 0.6rem }
 }
+
+@media print {
+  html, body, .panel { border: 0; background: none }
+  .app, .panel { padding: 0 }
+  .tools, [role="tablist"] { display: none }
+}

@@ -10,6 +10,7 @@ import ./views/missed { MissedReviews }
 import ./views/pacing { Pacing }
 import ./views/phrase_table { PhraseTable }
 import ./views/running_order { RunningOrder }
+import ./views/script_table { ScriptTable }
 import ./views/stage { Stage }
 import ./views/top_bar { Screen, TopBar }
 
@@ -23,6 +24,7 @@ view Page() {
         match @screen {
           :phrases => <PhraseTable/>
           :timeline => <Desk/>
+          :script => <ScriptTable/>
         }
       </tabs.Panel>
     </main>

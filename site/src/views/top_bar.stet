@@ -7,6 +7,7 @@ import ./parts { IconButton }
 pub table Screen | label: Str {
   phrases        | "Phrases"
   timeline       | "Timeline"
+  script         | "Script"
 }
 
 pub view TopBar(edit screen: Screen) {

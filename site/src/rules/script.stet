@@ -1,0 +1,109 @@
+// The recording script, which is every line of the timeline with its words, and the files that it
+// can be saved as.
+import csv
+import ./blocks { Block, Line }
+import ./cues { Cue, cue_for, role_of }
+import ./lesson { Lesson }
+import ./misses
+import ./timeline { Timeline }
+import ./times { clock, in_seconds, timecode }
+import ./wording { block_title, explain, window_of }
+
+pub data Entry {
+  line: Line,
+  cue: Cue,
+  // The title of the clip or review that the line is in, and whether it's the first line of that.
+  section: Text,
+  is_first: Bool,
+}
+
+pub fn entries(timeline: Timeline) -> List<Entry> {
+  // The script has the timeline's lines, in order, with none added or left out.
+  claim result.map(entry => entry.line) == timeline.blocks.flat_map(block => block.lines)
+
+  timeline.blocks.flat_map(block => entries_of(timeline.lesson, block))
+}
+
+fn entries_of(lesson: Lesson, block: Block) -> List<Entry> {
+  claim result.map(entry => entry.line) == block.lines
+
+  section = block_title(lesson, block.kind)
+  block.lines.map(line => Entry {
+    line,
+    cue: cue_for(lesson, line.says),
+    section,
+    is_first: line.span.start == block.span.start,
+  })
+}
+
+// What to say or do, on one line.
+fn direction(entry: Entry) -> Text {
+  cue = entry.cue
+  if cue.voice == :nobody {
+    return "({in_seconds(entry.line.span.length())} s) {cue.english}"
+  }
+
+  if cue.arabic.is_empty() { return cue.english }
+  if cue.sound.is_empty() { cue.arabic } else { "{cue.sound} / {cue.arabic}" }
+}
+
+// The script to read from in the studio.
+pub fn as_text(timeline: Timeline) -> Text {
+  var text = "{timeline.lesson.title}\nRecording script, {clock(timeline.end)} long\n"
+  for entry in entries(timeline) {
+    if entry.is_first { text.add("\n{entry.section}\n") }
+    start = timecode(entry.line.span.start)
+    text.add("{start.pad_start(8)}  {entry.cue.voice.label.pad_end(9)}  {direction(entry)}\n")
+  }
+
+  text + missed_text(timeline)
+}
+
+fn missed_text(timeline: Timeline) -> Text {
+  var text = ""
+  for id, rounds in misses.by_phrase(timeline) {
+    track = timeline.tracks.get(id) else panic("a phrase that's listed has a track")
+    text.add("\n{timeline.lesson.phrase(id).name()}\n")
+    for round in rounds {
+      review = track.reviews[round]
+      cause = explain(timeline.lesson, misses.obstacle(timeline, id, review))
+      text.add("  Review {round + 1}, {window_of(review)}. {cause}\n")
+    }
+  }
+
+  if text.is_empty() { "" } else { "\nReviews that didn’t fit\n{text}" }
+}
+
+pub fn as_csv(timeline: Timeline) -> Text {
+  var sheet = csv.Writer.for_people(',')
+  sheet.write_row([
+    "Start (s)", "Length (s)", "Section", "Part", "Voice", "Arabic", "Latin letters", "English",
+  ])
+  for entry in entries(timeline) {
+    (span, cue) = (entry.line.span, entry.cue)
+    sheet.write_row([
+      in_seconds(span.start),
+      in_seconds(span.length()),
+      entry.section,
+      role_of(entry.line.says),
+      cue.voice.label,
+      cue.arabic,
+      cue.sound,
+      cue.english,
+    ])
+  }
+
+  // Without this mark, Excel garbles the Arabic.
+  "\u{feff}{sheet.take_text()}"
+}
+
+// A label track for Audacity, which shows each line over the place where it's to be recorded.
+pub fn as_labels(timeline: Timeline) -> Text {
+  var text = ""
+  for entry in entries(timeline) {
+    (start, end) = (in_seconds(entry.line.span.start), in_seconds(entry.line.span.end))
+    text.add("{start}\t{end}\t{entry.cue.voice.label}: {direction(entry)}\n")
+  }
+
+  text
+}

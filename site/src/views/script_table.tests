@@ -1,0 +1,87 @@
+import csv
+import test_tabs { css }
+import ../rules/helpers { want }
+import ../visits { open_with, table_row }
+
+with test_tabs
+
+fn downloaded(item: Str) -> Text {
+  tab = open_with([:teaching(want), :practice(100)])
+  tab.type("Reviews of each phrase", "2")
+  tab.click("Script")
+  tab.click("Download")
+  tab.click(item)
+  tab.downloads()[0].text()
+}
+
+test "the script has a review's three lines, with their times" {
+  tab = open_with([:teaching(want), :practice(100)])
+  tab.click("Script")
+  expect tab.is_visible("10 lines · 0:23 long")
+  expect table_row(tab, "0:17.0")
+    == ["0:17.0", "Review 1 of biddi", "Prompt", "Narrator", "How do you say “I want”?", "2.0 s"]
+  expect table_row(tab, "0:19.0")
+    == ["0:19.0", "Silence", "Silence", "The student answers.", "3.0 s"]
+  expect table_row(tab, "0:22.0") == ["0:22.0", "Answer", "Teacher", "بدي biddi", "1.0 s"]
+}
+
+test "an empty lesson has nothing to download" {
+  tab = open_with([])
+  tab.click("Script")
+  expect tab.has_text(css(".script"), "Put a clip on the timeline")
+    and not tab.is_visible("Download")
+}
+
+test "the text has every line, and then the reviews that didn't fit" {
+  expect downloaded("Text to read from") == """
+    Coffee
+    Recording script, 0:23 long
+
+    Teach biddi
+      0:00.0  Narrator   Here’s how to say “I want”.
+      0:03.0  Teacher    biddi / بدي
+      0:04.0  Silence    (2.0 s) The student repeats it.
+      0:06.0  Teacher    biddi / بدي
+      0:07.0  Silence    (2.0 s) The student repeats it.
+
+    Practice
+      0:09.0  Narrator   Keep walking, and answer when you’re asked.
+
+    Quiet
+      0:12.0  Silence    (5.0 s) The student walks on.
+
+    Review 1 of biddi
+      0:17.0  Narrator   How do you say “I want”?
+      0:19.0  Silence    (3.0 s) The student answers.
+      0:22.0  Teacher    biddi / بدي
+
+    Reviews that didn’t fit
+
+    biddi
+      Review 2, 0:47–1:11. The lesson ends first.
+
+    """
+}
+
+data SheetRow { start: Text, length: Text, part: Text, arabic: Text, english: Text }
+
+SheetRow is csv.Csv {
+  start as "Start (s)"
+  length as "Length (s)"
+  part as "Part"
+  arabic as "Arabic"
+  english as "English"
+}
+
+test "the spreadsheet has a row for each line" {
+  rows = csv.decode<SheetRow>(downloaded("Spreadsheet"), ',')
+  expect rows.size == 10
+  expect rows[9]
+    == SheetRow { start: "22.0", length: "1.0", part: "Answer", arabic: "بدي", english: "I want" }
+}
+
+test "each label has its start and its end" {
+  labels = downloaded("Labels for Audacity")
+  expect labels.lines()[8..]
+    == ["19.0\t22.0\tSilence: (3.0 s) The student answers.", "22.0\t23.0\tTeacher: biddi / بدي"]
+}
