@@ -51,5 +51,5 @@ time { font-variant-numeric: tabular-nums }
 @media print {
   html, body, .panel { border: 0; background: none }
   .app, .panel { padding: 0 }
-  .tools, [role="tablist"] { display: none }
+  .tools, .top-bar button, [role="tablist"] { display: none }
 }

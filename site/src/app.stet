@@ -1,11 +1,14 @@
 import widgets/dialog
 import widgets/tabs
+import widgets/toasts
 import widgets/tooltips
 import ./state/forms
 import ./views/phrase_form { PhraseForm }
 import ./views/chart { Chart }
 import ./views/clip_forms { DialogueForm, NarrationForm, PracticeForm }
 import ./views/due { DueList }
+import ./views/lessons { LessonsDialog, TitleForm }
+import ./state/studio
 import ./views/missed { MissedReviews }
 import ./views/pacing { Pacing }
 import ./views/phrase_table { PhraseTable }
@@ -20,6 +23,11 @@ view Page() {
   <div class="app">
     <TopBar screen={edit @screen}/>
     <main>
+      if studio.is_unreadable {
+        <p class="alert warning">
+          "The lessons that were saved in this browser couldn’t be read, so this is the sample."
+        </p>
+      }
       <tabs.Panel id="screens">
         match @screen {
           :phrases => <PhraseTable/>
@@ -30,6 +38,7 @@ view Page() {
     </main>
     <OpenForm/>
     <dialog.ConfirmDialog/>
+    <toasts.ToastList/>
     <tooltips.Tooltips/>
   </div>
 }
@@ -53,5 +62,8 @@ view OpenForm() {
     :dialogue(id, dialogue) => <DialogueForm id={id} dialogue={dialogue}/>
     :narration(id, narration) => <NarrationForm id={id} narration={narration}/>
     :practice(id, length) => <PracticeForm id={id} length={length}/>
+    :lessons => <LessonsDialog/>
+    :new_lesson => <TitleForm is_new={true}/>
+    :rename => <TitleForm is_new={false}/>
   }
 }

@@ -31,3 +31,20 @@ pub fn Shelf.nearest(self, wanted: LessonId) -> LessonId {
 pub fn Shelf.put(edit self, id: LessonId, take lesson: Lesson) {
   if @lessons.has(id) { @lessons[id] = lesson }
 }
+
+pub fn Shelf.add(edit self, take lesson: Lesson) -> LessonId {
+  claim every id, kept in old @lessons { @lessons.get(id) == kept }
+
+  @lessons[@next_id] = lesson
+  @next_id += 1
+  @next_id - 1
+}
+
+// An empty lesson takes the place of the last one.
+pub fn Shelf.remove(edit self, id: LessonId) {
+  @lessons.retain((other, _) => other != id)
+  if @lessons.is_empty() {
+    @lessons[@next_id] = Lesson("Untitled lesson")
+    @next_id += 1
+  }
+}

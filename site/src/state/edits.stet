@@ -3,6 +3,7 @@ import widgets/dialog
 import ../rules/clips { ClipId, Content }
 import ../rules/phrases { PhraseId }
 import ../rules/remedies { end_position }
+import ../rules/shelf { LessonId }
 import ../rules/wording { what_goes_with }
 import ./studio
 
@@ -37,4 +38,17 @@ pub action delete_phrase(id: PhraseId) {
   }
 
   studio.change(lesson => lesson.remove_phrase(id))
+}
+
+pub action delete_lesson(id: LessonId, title: Text) {
+  skip if running
+
+  if await dialog.confirm(
+    "Delete “{title}”?",
+    detail: "This can’t be undone.",
+    accept: "Delete",
+    is_destructive: true,
+  ) {
+    studio.remove_lesson(id)
+  }
 }

@@ -10,6 +10,9 @@ pub type Form =
   | dialogue(ClipId?, Dialogue)
   | narration(ClipId?, Narration)
   | practice(ClipId?, Length)
+  | lessons
+  | new_lesson
+  | rename
 
 pub var showing: Form? = none
 

@@ -52,3 +52,9 @@ task advance {
 
   @is_playing = false
 }
+
+task rewind_for_each_lesson {
+  restart on studio.open_id
+
+  (@wanted, @is_playing) = (0, false)
+}

@@ -3,7 +3,7 @@ import storage
 import extra/undo { History }
 import ../rules/lesson { Lesson }
 import ../rules/sample
-import ../rules/shelf { Shelf }
+import ../rules/shelf { LessonId, Shelf }
 import ../rules/weave { weave }
 
 // Undo would erase what another tab has done, so its changes clear the history.
@@ -17,7 +17,12 @@ live saved = storage.slot(
 var history = History<Lesson>.new(max_steps: 200)
 var is_adjusting = false
 
-pub live open_id = @saved.value.nearest(@saved.value.last_opened)
+// Each tab has a lesson of its own open.
+var wanted_id = @saved.value.last_opened
+
+pub live lessons = @saved.value.lessons
+pub live is_unreadable = @saved.is_unreadable
+pub live open_id = @saved.value.nearest(@wanted_id)
 
 pub live current: Lesson =
   @saved.value.lessons.get(@open_id) else panic("the open lesson is on the shelf")
@@ -67,4 +72,17 @@ fn save(version: Lesson) {
   id = copy @open_id
   @saved.change(all => all.put(id, copy version))
   finish_adjusting()
+}
+
+pub fn open_lesson(id: LessonId) {
+  if id != @open_id { @history.clear() }
+  @wanted_id = id
+  @saved.change(all => all.last_opened = id)
+}
+
+pub fn add_lesson(added: Lesson) { open_lesson(@saved.change(all => all.add(copy added))) }
+
+pub fn remove_lesson(id: LessonId) {
+  if id == @open_id { @history.clear() }
+  @saved.change(all => all.remove(id))
 }

@@ -1,6 +1,7 @@
 // The lesson's title, the tabs for its screens, and Undo.
 import icons { Icon }
 import widgets/tabs
+import ../state/forms
 import ../state/studio
 import ./parts { IconButton }
 
@@ -18,6 +19,7 @@ pub view TopBar(edit screen: Screen) {
         <p>"Listen and Repeat"</p>
         <h1 dir="auto">{studio.current.title}</h1>
       </hgroup>
+      <IconButton icon={icons.pencil} label="Rename" on.click={forms.open(:rename)}/>
     </div>
     <tabs.Tabs
       id="screens"
@@ -41,6 +43,9 @@ pub view TopBar(edit screen: Screen) {
         disabled={not studio.can_redo}
         on.click={studio.redo_change()}
       />
+      <button class="ghost" aria-label="Lessons" on.click={forms.open(:lessons)}>
+        <Icon name={icons.library}/><span class="wide-only">"Lessons"</span>
+      </button>
     </div>
   </header>
 }

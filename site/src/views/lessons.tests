@@ -1,0 +1,90 @@
+import test_tabs { BrowserTab, css, open_tab, wait }
+import ../rules/helpers { talk, want }
+import ../visits { clip_titles, open_with, pick_for_clip }
+
+with test_tabs
+
+fn begin_lesson(tab: BrowserTab, title: Str) {
+  tab.click("Lessons")
+  tab.click("New lesson")
+  tab.type("Title", title)
+  tab.click("Save")
+}
+
+fn open_file(tab: BrowserTab, contents: [u8]) {
+  tab.click("Lessons")
+  tab.add_file("given.json", "application/json", contents)
+  tab.type(css("input[type=file]"), "given.json")
+}
+
+test "a new lesson starts empty, is there after a reload, and leaves the old one alone" {
+  tab = open_with([:teaching(want)])
+  begin_lesson(tab, "Taxis")
+  tab.reload()
+  expect tab.texts(css("h1")) == ["Taxis"] and clip_titles(tab).is_empty()
+  tab.click("Lessons")
+  expect tab.texts(css(".lessons small")) == ["3 phrases · 1 clip", "0 phrases · 0 clips"]
+  tab.click("Open Coffee")
+  expect clip_titles(tab) == ["Teach biddi"]
+}
+
+test "neither Undo nor the playhead carries over to another lesson" {
+  tab = open_with([talk(10), talk(600)])
+  pick_for_clip(tab, "Narration at 0:00", "Remove")
+  tab.click("Play")
+  wait(5s)
+  begin_lesson(tab, "Taxis")
+  expect tab.is_disabled("Undo")
+  tab.click("Lessons")
+  tab.click("Open Coffee")
+  expect tab.value("Playhead") == "0" and tab.is_visible("Play")
+}
+
+test "a lesson can be renamed" {
+  tab = open_with([])
+  tab.click("Rename")
+  tab.type("Title", " Tea ")
+  tab.press("enter")
+  expect tab.texts(css("h1")) == ["Tea"]
+}
+
+test "deleting the last lesson leaves an empty one, and closes another tab's form" {
+  tab = open_with([talk(10)])
+  other = open_tab("/")
+  pick_for_clip(other, "Narration at 0:00", "Edit…")
+  tab.click("Lessons")
+  tab.click("Delete Coffee")
+  tab.click("Delete")
+  expect other.texts(css("h1")) == ["Untitled lesson"] and not other.is_visible(css("dialog"))
+}
+
+test "two tabs can work on different lessons" {
+  tab = open_with([talk(10)])
+  other = open_tab("/")
+  begin_lesson(other, "Taxis")
+  pick_for_clip(tab, "Narration at 0:00", "Add a copy")
+  expect clip_titles(tab).size == 2 and clip_titles(other).is_empty()
+}
+
+test "a downloaded lesson opens in another browser" {
+  tab = open_with([:teaching(want), talk(10)])
+  tab.click("Lessons")
+  tab.click("Download Coffee")
+  other = open_tab("/", browser: "phone")
+  open_file(other, tab.downloads()[0].body)
+  expect clip_titles(other) == ["Teach biddi", "Narration"]
+}
+
+test "a file that isn't a lesson is refused" {
+  tab = open_with([talk(10)])
+  open_file(tab, each("", `{"title":"Shopping"}`).bytes)
+  expect tab.is_visible("“given.json” isn’t a lesson that this page can read.")
+  expect tab.count(css(".lessons li")) == 1
+}
+
+test "saved lessons that can't be read are reported" {
+  tab = open_tab("/")
+  tab.store(:unsent, "lessons", "damaged")
+  tab.reload()
+  expect tab.has_text(css(".alert"), "couldn’t be read")
+}
