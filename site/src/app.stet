@@ -8,6 +8,7 @@ import ./views/chart { Chart }
 import ./views/clip_forms { DialogueForm, NarrationForm, PracticeForm }
 import ./views/due { DueList }
 import ./views/lessons { LessonsDialog, TitleForm }
+import ./state/speech { BrowserSpeech, Speech }
 import ./state/studio
 import ./views/missed { MissedReviews }
 import ./views/pacing { Pacing }
@@ -16,6 +17,8 @@ import ./views/running_order { RunningOrder }
 import ./views/script_table { ScriptTable }
 import ./views/stage { Stage }
 import ./views/top_bar { Screen, TopBar }
+
+with Speech = BrowserSpeech {}
 
 var screen = Screen.timeline
 

@@ -6,6 +6,7 @@ import ../rules/playhead { Heard }
 import ../rules/times { clock }
 import ../rules/wording { block_title }
 import ../state/player
+import ../state/speech
 import ../state/studio
 import ./parts { Arabic, IconButton }
 
@@ -76,6 +77,12 @@ view Transport() {
     </button>
     <IconButton icon={icons.skip_back} label="Previous line" on.click={player.previous_line()}/>
     <IconButton icon={icons.skip_forward} label="Next line" on.click={player.next_line()}/>
+    <IconButton
+      icon={if speech.is_on { icons.volume_2 } else { icons.volume_x }}
+      label="Read aloud"
+      aria-pressed={speech.is_on}
+      on.click={speech.toggle()}
+    />
     <time>"{clock(player.position)} / {clock(studio.timeline.end)}"</time>
   </div>
 }
