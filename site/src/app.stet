@@ -7,6 +7,7 @@ import ./views/phrase_form { PhraseForm }
 import ./views/chart { Chart }
 import ./views/clip_forms { DialogueForm, NarrationForm, PracticeForm }
 import ./views/due { DueList }
+import ./views/keys { HelpDialog }
 import ./views/lessons { LessonsDialog, TitleForm }
 import ./state/speech { BrowserSpeech, Speech }
 import ./state/studio
@@ -23,7 +24,7 @@ with Speech = BrowserSpeech {}
 var screen = Screen.timeline
 
 view Page() {
-  <div class="app">
+  <div class="app" on.keydown={keys.press(event)}>
     <TopBar screen={edit @screen}/>
     <main>
       if studio.is_unreadable {
@@ -68,5 +69,6 @@ view OpenForm() {
     :lessons => <LessonsDialog/>
     :new_lesson => <TitleForm is_new={true}/>
     :rename => <TitleForm is_new={false}/>
+    :help => <HelpDialog/>
   }
 }

@@ -1,4 +1,4 @@
-// Which form is open.
+// Which form, or other dialog, is open.
 import ../rules/clips { Clip, ClipId, Dialogue, Narration }
 import ../rules/phrases { PhraseId }
 import ../rules/times { Length }
@@ -13,6 +13,7 @@ pub type Form =
   | lessons
   | new_lesson
   | rename
+  | help
 
 pub var showing: Form? = none
 

@@ -43,6 +43,7 @@ pub view TopBar(edit screen: Screen) {
         disabled={not studio.can_redo}
         on.click={studio.redo_change()}
       />
+      <IconButton icon={icons.info} label="Help" class="wide-only" on.click={forms.open(:help)}/>
       <button class="ghost" aria-label="Lessons" on.click={forms.open(:lessons)}>
         <Icon name={icons.library}/><span class="wide-only">"Lessons"</span>
       </button>
