@@ -38,6 +38,12 @@ pub fn PhraseDraft.of(lesson: Lesson, id: PhraseId?) -> PhraseDraft {
   }
 }
 
+// The phrases that are in this one's Arabic, but that its prompts don't wait for.
+pub fn unlinked_words(lesson: Lesson, id: PhraseId) -> List<PhraseId> {
+  linked = words_in(lesson.phrases, id)
+  parts_of(lesson, lesson.phrase(id).arabic).filter(word => not linked.has(word))
+}
+
 pub fn unless_guessed(length: Length, guess: Length) -> Length? {
   if length == guess { none } else { length }
 }

@@ -57,7 +57,8 @@ pub fn Lesson.change_phrase(edit self, id: PhraseId, phrase: Phrase) {
   if @phrases.has(id) { @phrases[id] = with_known_words(@phrases, phrase) }
 }
 
-// Its teaching clip, its lines in dialogues and other phrases' links to it all go too.
+// Its teaching clip and its lines in dialogues go too. A phrase that built on it still has its
+// words in it, and so builds on those from now on.
 pub fn Lesson.remove_phrase(edit self, id: PhraseId) {
   @clips = @clips.filter_map(clip => clip.without(id))
   @phrases = without_phrase(@phrases, id)
@@ -78,11 +79,18 @@ fn without_phrase(phrases: Phrases, gone: PhraseId) -> Phrases {
     }
 
     if id == gone { continue }
-    builds_on = phrase.builds_on.filter(word => phrases.has(word) and word != gone)
+    words = with_words_of(phrases, gone, phrase.builds_on)
+    builds_on = words.filter(word => phrases.has(word) and word != gone)
     kept[id] = Phrase { ..phrase, builds_on }
   }
 
   kept
+}
+
+fn with_words_of(phrases: Phrases, part: PhraseId, builds_on: [PhraseId]) -> List<PhraseId> {
+  if not builds_on.has(part) { return builds_on }
+  phrase = phrases.get(part) else return builds_on
+  builds_on + phrase.builds_on.filter(word => not builds_on.has(word))
 }
 
 // Does nothing if the clip has a phrase that has gone, or would teach one for a second time.

@@ -23,6 +23,14 @@ test "deleting a phrase takes it out of clips and other phrases" {
   expect contents(lesson) == [:teaching(want), chat([want])]
 }
 
+test "a phrase still waits for its words once the part that had them is deleted" {
+  var lesson = lesson_of([])
+  polite =
+    lesson.add_phrase(helpers.phrase("بدي قهوة لو سمحت", "", "Coffee, please", [want_coffee, want]))
+  lesson.remove_phrase(want_coffee)
+  expect lesson.phrase(polite).builds_on == [want, coffee]
+}
+
 test "a phrase is taught once, and only if it exists" {
   expect contents(lesson_of([:teaching(want), :teaching(want), :teaching(99)])) == [:teaching(want)]
 }

@@ -82,3 +82,12 @@ test "making a phrase longer moves the clips after it" {
   tab.click("Save")
   expect table_row(tab, "coffee")[4] == "0:12"
 }
+
+test "a word that she unlinks is pointed out in the table" {
+  tab = open_with([])
+  tab.click("Phrases")
+  tab.click("Edit biddi gahwe")
+  tab.click("Remove: gahwe (coffee)")
+  tab.click("Save")
+  expect tab.texts(css("td .warning")) == ["Has gahwe, but isn’t linked"]
+}

@@ -2,6 +2,8 @@
 import fields
 import icons { Icon }
 import extra/data_table { column }
+import ../rules/drafts { unlinked_words }
+import ../rules/tracks { Track }
 import ../rules/phrases { Phrase, PhraseId }
 import ../rules/times { Tenths, clock, in_seconds }
 import ../state/edits
@@ -16,6 +18,7 @@ data Row {
   sound: Text,
   meaning: Text,
   builds_on: Text,
+  unlinked: Text,
   length: Tenths,
   taught_at: Tenths?,
   reviews: Int,
@@ -23,15 +26,20 @@ data Row {
 
 Row is fields.Fields
 
+fn names(words: [PhraseId]) -> Text {
+  words.map(word => studio.current.phrase(word).name()).join(" + ")
+}
+
 fn row_for(id: PhraseId, phrase: Phrase) -> Row {
-  track = studio.timeline.tracks.get(id)
+  track: read Track? = studio.timeline.tracks.get(id)
   Row {
     id,
     name: phrase.name(),
     arabic: phrase.arabic,
     sound: phrase.sound,
     meaning: phrase.meaning,
-    builds_on: phrase.builds_on.map(word => studio.current.phrase(word).name()).join(" + "),
+    builds_on: names(phrase.builds_on),
+    unlinked: names(unlinked_words(studio.current, id)),
     length: phrase.arabic_length,
     taught_at: track?.taught.start,
     reviews: track?.asked_count() else 0,
@@ -83,6 +91,12 @@ view Cell(row: Row, field: Str, text: Str) {
     "arabic" => <span class="headword tinted" style.--hue={hue(row.id)}>
       <Arabic text={row.arabic}/>
     </span>
+    "builds_on" => {
+      {row.builds_on}
+      if not row.unlinked.is_empty() {
+        <small class="warning">"Has {row.unlinked}, but isn’t linked"</small>
+      }
+    }
     "length" => "{in_seconds(row.length)} s"
     "taught_at" => if row.taught_at is some(time) {
       {clock(time)}
