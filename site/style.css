@@ -19,11 +19,15 @@ html, body { background: var(--limestone) }
 
 .tools { display: flex; flex-wrap: wrap; align-items: center; gap: 0.25rem; margin-inline-start: auto }
 
-.desk { display: grid; grid-template-columns: minmax(0, 1fr) 23rem; align-items: start; gap: 0.9rem }
-.work { display: grid; grid-template-columns: minmax(0, 1fr); gap: 0.9rem }
-.pair { display: grid; grid-template-columns: minmax(0, 1fr) 21rem; align-items: start; gap: 0.9rem }
+.desk { display: grid; grid-template: "stage due order" "chart chart order" "missed pacing order" 1fr / minmax(0, 1fr) 21rem 23rem; align-items: start; gap: 0.9rem }
+.stage { grid-area: stage }
+.due { grid-area: due }
+.chart { grid-area: chart }
+.order { grid-area: order }
+.missed-reviews { grid-area: missed }
+.pacing { grid-area: pacing }
 
-.panel { min-width: 0; padding: 0.9rem 1rem; border: 1px solid var(--rule); border-radius: 0.9rem; background: var(--paper) }
+.panel { --background: var(--paper); min-width: 0; padding: 0.9rem 1rem; border: 1px solid var(--rule); border-radius: 0.9rem; background: var(--paper) }
 .panel > header { display: flex; flex-wrap: wrap; align-items: center; gap: 0.4rem 0.75rem; min-height: 2rem; margin-block-end: 0.6rem }
 .panel h2 { margin: 0; font-size: 1.2rem }
 .hint { margin: 0; font-size: 0.88rem; color: var(--muted-foreground) }
@@ -36,12 +40,12 @@ time { font-variant-numeric: tabular-nums }
 .tinted.is-dialogue { --tint: light-dark(#33414a, #c3d0d8) }
 .tinted.is-narration, .tinted.is-practice { --tint: light-dark(#857863, #a3967f) }
 
-@media (max-width: 68rem) {
-  .desk { grid-template-columns: minmax(0, 1fr) }
+@media (max-width: 72rem) {
+  .desk { grid-template: "stage due" "chart chart" "order missed" "order pacing" 1fr / minmax(0, 1fr) 21rem }
 }
 
 @media (max-width: 48rem) {
-  .pair { grid-template-columns: minmax(0, 1fr) }
+  .desk { grid-template: "stage" "due" "chart" "order" "missed" "pacing" / minmax(0, 1fr) }
 }
 
 @media (max-width: 40rem) {
@@ -49,6 +53,7 @@ time { font-variant-numeric: tabular-nums }
 }
 
 @media print {
+  :root { --font-size: 13px }
   html, body, .panel { border: 0; background: none }
   .app, .panel { padding: 0 }
   .tools, .top-bar button, [role="tablist"] { display: none }

@@ -9,6 +9,7 @@ import ./views/clip_forms { DialogueForm, NarrationForm, PracticeForm }
 import ./views/due { DueList }
 import ./views/keys { HelpDialog }
 import ./views/lessons { LessonsDialog, TitleForm }
+import ./state/player
 import ./state/speech { BrowserSpeech, Speech }
 import ./state/studio
 import ./views/missed { MissedReviews }
@@ -22,6 +23,13 @@ import ./views/top_bar { Screen, TopBar }
 with Speech = BrowserSpeech {}
 
 var screen = Screen.timeline
+
+// The other screens have no Pause button.
+task pause_between_screens {
+  restart on @screen
+
+  player.pause()
+}
 
 view Page() {
   <div class="app" on.keydown={keys.press(event)}>
@@ -49,12 +57,12 @@ view Page() {
 
 view Desk() {
   <div class="desk">
-    <div class="work">
-      <div class="pair"><Stage/><DueList/></div>
-      <Chart/>
-      <div class="pair"><MissedReviews/><Pacing/></div>
-    </div>
+    <Stage/>
+    <DueList/>
+    <Chart/>
     <RunningOrder/>
+    <MissedReviews/>
+    <Pacing/>
   </div>
 }
 

@@ -44,3 +44,25 @@ test "two tabs keep each other's changes, and neither can undo the other's" {
   expect clip_titles(tab) == ["Teach gahwe"] and clip_titles(other) == ["Teach gahwe"]
   expect tab.is_disabled("Undo")
 }
+
+test "leaving the timeline pauses it" {
+  tab = open_with([talk(600)])
+  tab.click("Play")
+  tab.click("Script")
+  tab.click("Timeline")
+  expect tab.is_visible("Play")
+}
+
+test "every screen fits a phone" {
+  tab = open_tab("/")
+  tab.resize(360, 740)
+  for name in ["Phrases", "Timeline", "Script"] {
+    tab.click(name)
+    expect not tab.overflows_horizontally(css("html"))
+  }
+}
+
+test "clicking and typing at random breaks nothing" {
+  set_time_limit(3m)
+  open_tab("/").run_random_steps(150)
+}

@@ -33,16 +33,12 @@ pub fn end_with_practice(edit lesson: Lesson, length: Length) {
 // is none if no amount fits more than the lesson has now.
 pub fn practice_needed(lesson: Lesson) -> Length? {
   most = count_with_practice(lesson, times.longest)
-  if most <= count_asked(lesson) { return none }
+  if most <= weave(lesson).asked_count() { return none }
   lengths = List.filled_by(times.longest / minute, at => (at + 1) * minute)
   lengths[lengths.partition_point(length => count_with_practice(copy lesson, length) < most)]
 }
 
 fn count_with_practice(take lesson: Lesson, length: Length) -> Int {
   end_with_practice(edit lesson, length)
-  count_asked(lesson)
-}
-
-fn count_asked(lesson: Lesson) -> Int {
-  weave(lesson).blocks.count(block => block.kind is :review(_, _))
+  weave(lesson).asked_count()
 }

@@ -63,6 +63,8 @@ pub fn Timeline.clips(self) -> List<Clip> {
   @blocks.filter_map(block => if block.kind is :clip(clip) { clip } else { none })
 }
 
+pub fn Timeline.asked_count(self) -> Int { @blocks.count(block => block.kind is :review(_, _)) }
+
 pub fn Timeline.add_clip(edit self, clip: Clip) {
   claim identical(@lesson, old @lesson) and @clips() == old @clips() + [clip]
 

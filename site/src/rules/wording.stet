@@ -4,7 +4,8 @@ import ./clips { Content }
 import ./lesson { Lesson }
 import ./misses { Obstacle }
 import ./phrases { PhraseId }
-import ./times { clock, in_words }
+import ./timeline { Timeline }
+import ./times { clock, in_words, second }
 import ./tracks { Review }
 
 pub table ClipKind | label: Str {
@@ -73,4 +74,11 @@ pub fn what_goes_with(lesson: Lesson, id: PhraseId) -> Text {
   }
 
   sentences.join(" ")
+}
+
+pub fn totals(timeline: Timeline) -> Text {
+  planned = (timeline.tracks.size * timeline.lesson.pace.rounds).with_noun("review", "reviews")
+  quiet = timeline.blocks.sum(block => if block.kind is :quiet { block.span.length() } else { 0 })
+  text = "{clock(timeline.end)} long · {timeline.asked_count()} of {planned} woven in"
+  if quiet < second { text } else { "{text} · {in_words(quiet)} of quiet" }
 }

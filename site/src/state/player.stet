@@ -24,6 +24,8 @@ pub fn toggle() {
   @is_playing = not @is_playing
 }
 
+pub fn pause() { @is_playing = false }
+
 pub fn play_from(time: Tenths) {
   seek(time)
   @is_playing = true

@@ -4,6 +4,7 @@ import browser
 import icons
 import ../rules/scale { Scale }
 import ../rules/times { clock, second }
+import ../rules/wording { totals }
 import ../state/player
 import ../state/studio
 import ./lane { Lane }
@@ -12,12 +13,13 @@ import ./thread { Legend, Thread, ThreadName }
 
 const most_zoom = 16
 
+// A label on the ruler needs about this much of the width that's in view, or it would be cut off.
+const tick_label_percent = 8.0
+
 var zoom = 1
 var is_scrubbing = false
 
 live axis = Scale { end: studio.timeline.end }
-live planned_count = studio.timeline.tracks.size * studio.current.pace.rounds
-live asked_count = studio.timeline.blocks.count(block => block.kind is :review(_, _))
 
 fn start_scrubbing(event: PointerEvent) {
   @is_scrubbing = event.button == 0
@@ -48,9 +50,7 @@ pub view Chart() {
   <section class="panel chart">
     <header>
       <h2>"Timeline"</h2>
-      <p class="hint totals">
-        "{clock(studio.timeline.end)} long · {@asked_count} of {@planned_count.with_noun("review", "reviews")} woven in"
-      </p>
+      <p class="hint totals">{totals(studio.timeline)}</p>
       <div class="tools">
         <IconButton
           icon={icons.zoom_out}
@@ -74,6 +74,7 @@ pub view Chart() {
       <div class="scroller" id="scroller">
         <div
           class="cloth"
+          class.zoomed={@zoom > 1}
           id="cloth"
           style.width="{@zoom * 100}%"
           on.pointerdown={start_scrubbing(event)}
@@ -97,7 +98,11 @@ pub view Chart() {
 view Ruler() {
   <div class="ruler" aria-hidden="true">
     for tick in @axis.ticks(@zoom) {
-      <span class="tick" style.left="{@axis.percent(tick)}%">{clock(tick)}</span>
+      left = @axis.percent(tick)
+      has_room = (100.0 - left) * F64(@zoom) > tick_label_percent
+      <span class="tick" style.left="{left}%">
+        if has_room { {clock(tick)} }
+      </span>
     }
   </div>
 }

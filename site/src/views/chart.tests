@@ -1,4 +1,4 @@
-import test_tabs { BrowserTab, css }
+import test_tabs { BrowserTab, css, wait }
 import ../rules/helpers { coffee, talk, want }
 import ../visits { open_with }
 
@@ -15,7 +15,7 @@ fn drawn(tab: BrowserTab, selector: Str, length: F64) -> List<(F64, F64)> {
 
 test "clips, reviews and windows are drawn at their times" {
   tab = open_with([:teaching(want), :practice(1200)])
-  expect tab.texts(css(".totals")) == ["2:11 long · 3 of 4 reviews woven in"]
+  expect tab.texts(css(".totals")) == ["2:11 long · 3 of 4 reviews woven in · 1 min 41 s of quiet"]
   expect drawn(tab, ".lane .clip", 131.0) == [(0.0, 9.0), (9.0, 12.0)]
   expect drawn(tab, ".lane .review", 131.0) == [(17.0, 23.0), (47.0, 53.0), (125.0, 131.0)]
   expect drawn(tab, ".thread .taught", 131.0) == [(0.0, 9.0)]
@@ -45,4 +45,12 @@ test "zooming in doubles the chart's width" {
   before = tab.bounding_box(css("#cloth")).width
   tab.click("Zoom in")
   expect (tab.bounding_box(css("#cloth")).width - 2.0 * before).abs() < 1.0
+}
+
+test "a chart that's zoomed in follows the playhead" {
+  tab = open_with([:teaching(want), :practice(1200)])
+  for _ in 0..3 { tab.click("Zoom in") }
+  tab.type("Playhead", "100")
+  wait(1s)
+  expect tab.bounding_box(css(".playhead")).overlaps(tab.bounding_box(css("#scroller")))
 }

@@ -1,5 +1,5 @@
 // The chart's top lane, which has every clip and review in the order that they're heard. The clips
-// can be dragged along it.
+// can be dragged along it. The list of clips does the same jobs for the keyboard.
 import page
 import extra/sortable/dragging
 import ../rules/blocks { Block }
@@ -52,6 +52,7 @@ pub view Lane(scale: Scale) {
       match block.kind {
         :clip(clip) => <div
           class="clip tinted is-{kind_of(clip.content).name}"
+          role="presentation"
           class.held={@held == clip.id}
           style.--hue={clip_hue(clip.content)}
           style.left="{scale.percent(if @held == clip.id { @pointer_time } else { block.span.start })}%"

@@ -86,7 +86,7 @@ view WordPicker(edit draft: PhraseDraft) {
       )}
     />
     <p class="hint">
-      "Words that are found in the Arabic are filled in for you. It won’t be asked for until they’ve all been taught."
+      "The phrase isn’t asked for until these have all been taught. Any of your words that are found in its Arabic are filled in for you."
     </p>
   </div>
 }

@@ -2,3 +2,5 @@
 .headword::before { content: ""; flex: none; width: 0.6rem; height: 0.6rem; border-radius: 50%; background: var(--tint) }
 
 .warning { display: block }
+.row-buttons { display: flex; justify-content: end }
+.row-buttons :global(button) { margin-inline: 0 }

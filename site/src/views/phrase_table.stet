@@ -50,12 +50,12 @@ pub view PhraseTable() {
   live rows = studio.current.phrases.map((id, phrase) => row_for(id, phrase))
   live columns = [
     column("arabic", "Arabic", cell_class: "wrap"),
-    column("sound", "Sounds like", cell_class: "wrap"),
-    column("meaning", "Meaning", cell_class: "wrap"),
+    column("sound", "In Latin letters", cell_class: "wrap"),
+    column("meaning", "English", cell_class: "wrap"),
     column("builds_on", "Builds on", cell_class: "wrap"),
-    column("length", "Length", searchable: false),
-    column("taught_at", "Taught at", searchable: false),
-    column("reviews", "Reviews", searchable: false),
+    column("length", "Length", width: 90, searchable: false),
+    column("taught_at", "Taught at", width: 110, searchable: false),
+    column("reviews", "Reviews", width: 100, searchable: false),
     data_table.actions_column("Actions", width: 96),
   ]
 
@@ -110,7 +110,7 @@ view Cell(row: Row, field: Str, text: Str) {
       </button>
     }
     "reviews" => if row.taught_at is not none { "{row.reviews} of {studio.current.pace.rounds}" }
-    "actions" => {
+    "actions" => <span class="row-buttons">
       <IconButton
         icon={icons.pencil}
         label="Edit {row.name}"
@@ -121,7 +121,7 @@ view Cell(row: Row, field: Str, text: Str) {
         label="Delete {row.name}"
         on.click={edits.delete_phrase(row.id)}
       />
-    }
+    </span>
     else => "{text}"
   }
 }

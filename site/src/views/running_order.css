@@ -1,4 +1,4 @@
-.order :global(ul) { gap: 0 }
+.order :global(ul) { gap: 0; max-height: max(44rem, 100vh - 10rem); overflow-y: auto }
 .order :global(li) { gap: 0.1rem; padding: 0.3rem 0; border: 0; background: var(--paper) }
 
 .clip-row { display: flex; flex: 1; align-items: center; gap: 0.5rem; min-width: 0 }

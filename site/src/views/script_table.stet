@@ -47,12 +47,12 @@ pub view ScriptTable() {
 
   // Sorting would part a prompt from its answer, so no column allows it.
   live columns = [
-    column("start", "Start", sortable: false, width: 90),
-    column("section", "Section", sortable: false, cell_class: "wrap"),
-    column("part", "Part", sortable: false, width: 110),
-    column("voice", "Voice", sortable: false, width: 110),
+    column("start", "Start", sortable: false, width: 76),
+    column("section", "Section", sortable: false, width: 170, cell_class: "wrap"),
+    column("part", "Part", sortable: false, width: 92, cell_class: "wide-only"),
+    column("voice", "Voice", sortable: false, width: 100, cell_class: "card-top"),
     column("english", "Words", sortable: false, cell_class: "wrap"),
-    column("length", "Length", sortable: false, width: 90, numeric: true),
+    column("length", "Length", sortable: false, width: 80, numeric: true, cell_class: "card-top"),
   ]
 
   live table = data_table.table(@rows, row => row.start, @columns, is_paged: false)

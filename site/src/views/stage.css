@@ -17,7 +17,10 @@
 
 .transport { display: flex; align-items: center; gap: 0.25rem }
 .transport time { margin-inline-start: auto; white-space: nowrap; color: #cfe2de }
-.play { min-width: 6.2rem; border: 0; border-radius: 2rem; background: var(--sand); color: #23190a; font-weight: 700 }
+.transport :global(.icon) { background: none; color: #cfe2de }
+.transport :global(.icon:hover) { background: #ffffff1f }
+.begin { justify-self: center; margin-block-start: 0.8rem }
+.play, .begin { min-width: 6.2rem; border: 0; border-radius: 2rem; background: var(--sand); color: #23190a; font-weight: 700 }
 
 @media (max-width: 40rem) {
   .words { font-size: 1.35rem }

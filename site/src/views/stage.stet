@@ -5,6 +5,7 @@ import ../rules/cues { cue_for, role_of }
 import ../rules/playhead { Heard }
 import ../rules/times { clock }
 import ../rules/wording { block_title }
+import ../state/forms
 import ../state/player
 import ../state/speech
 import ../state/studio
@@ -15,15 +16,12 @@ pub view Stage() {
     if player.heard is some(heard) {
       <CurrentLine heard={heard}/>
       <Progress block={heard.block}/>
+    } else if studio.timeline.end > 0 {
+      <div class="line"><p class="words">"That’s the end of the lesson."</p></div>
     } else {
       <div class="line">
-        <p class="words">
-          if studio.timeline.end == 0 {
-            "There’s nothing to hear yet."
-          } else {
-            "That’s the end of the lesson."
-          }
-        </p>
+        <p class="words">"There’s nothing to hear yet."</p>
+        <button class="begin" on.click={forms.open(:phrase(none))}>"Teach a first phrase"</button>
       </div>
     }
     <Transport/>

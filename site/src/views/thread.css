@@ -1,4 +1,4 @@
-.thread-name { display: flex; align-items: center; justify-content: end; gap: 0.5rem; height: var(--thread-height); margin: 0; padding-inline-end: 0.6rem }
+.thread-name { display: flex; align-items: center; justify-content: end; gap: 0.5rem; height: var(--thread-height); margin: 0; padding: 0.4rem 0.6rem 0 0 }
 .thread-name :global(.arabic) { overflow: hidden; text-overflow: ellipsis; white-space: nowrap; font-size: 0.95rem }
 .thread-name small { flex: none; font-size: 0.72rem; font-variant-numeric: tabular-nums; color: var(--muted-foreground) }
 .thread-name .short { font-weight: 700; color: var(--missed) }
@@ -10,7 +10,7 @@
 
 .taught { height: 1.05rem; border-radius: 0.25rem; background: var(--tint) }
 .asked { height: 0.7rem; border-radius: 1rem; background: var(--tint) }
-.window { height: 0.7rem; border-radius: 1rem; background: color-mix(in srgb, var(--tint) 15%, transparent) }
+.window { height: 0.7rem; border-radius: 1rem; background: color-mix(in srgb, var(--tint) 18%, transparent) }
 .missed { height: 0.7rem; border: 1.5px dashed var(--missed); border-radius: 1rem }
 
 .legend { --hue: 185; display: flex; flex-wrap: wrap; justify-content: end; gap: 0.2rem 1.1rem; margin: 0.7rem 0 0; padding: 0; font-size: 0.78rem; color: var(--muted-foreground) }
