@@ -37,12 +37,36 @@ pub spec fn is_complete(phrases: Phrases, words: [PhraseId]) -> Bool {
 pub fn words_in(phrases: Phrases, id: PhraseId) -> List<PhraseId> {
   claim result.has(id) and is_complete(phrases, result)
 
+  // It ends even if some phrases build on one another in a circle.
+  claim terminates
+
   var words: List<PhraseId> = [id]
-  loop { words.push(missing_part(phrases, words) else return words) }
+  spec links = phrases.values().flat_map(phrase => phrase.builds_on)
+  loop {
+    decreases count_outside(links, words)
+
+    part = missing_part(phrases, words) else return words
+    proof fewer_outside(links, words, part)
+    words.push(part)
+  }
+}
+
+spec fn count_outside(links: [PhraseId], words: [PhraseId]) -> Int {
+  links.count(link => not words.has(link))
+}
+
+proof fn fewer_outside(links: [PhraseId], words: [PhraseId], part: PhraseId) {
+  require not words.has(part)
+  claim count_outside(links, words + [part]) + Int(links.has(part)) <= count_outside(links, words)
+
+  if links.size > 0 { fewer_outside(links[..links.size - 1], words, part) }
 }
 
 fn missing_part(phrases: Phrases, words: [PhraseId]) -> PhraseId? {
   claim if result is none { is_complete(phrases, words) }
+  claim if result is some(part) {
+    not words.has(part) and any _, phrase in phrases { phrase.builds_on.has(part) }
+  }
 
   for word in words {
     phrase = phrases.get(word) else continue
