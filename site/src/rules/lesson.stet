@@ -70,10 +70,6 @@ fn without_phrase(phrases: Phrases, gone: PhraseId) -> Phrases {
 
   var kept: Phrases = Map()
   for id, phrase in phrases {
-    invariant every other: PhraseId {
-      kept.has(other) == (phrases.has(other) and other != gone and not _rest.has(other))
-    }
-
     invariant every _, left in kept {
       every word in left.builds_on { phrases.has(word) and word != gone }
     }

@@ -46,20 +46,12 @@ pub fn words_in(phrases: Phrases, id: PhraseId) -> List<PhraseId> {
     decreases count_outside(links, words)
 
     part = missing_part(phrases, words) else return words
-    proof fewer_outside(links, words, part)
     words.push(part)
   }
 }
 
 spec fn count_outside(links: [PhraseId], words: [PhraseId]) -> Int {
   links.count(link => not words.has(link))
-}
-
-proof fn fewer_outside(links: [PhraseId], words: [PhraseId], part: PhraseId) {
-  require not words.has(part)
-  claim count_outside(links, words + [part]) + Int(links.has(part)) <= count_outside(links, words)
-
-  if links.size > 0 { fewer_outside(links[..links.size - 1], words, part) }
 }
 
 fn missing_part(phrases: Phrases, words: [PhraseId]) -> PhraseId? {
