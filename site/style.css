@@ -17,9 +17,21 @@ html, body { background: var(--limestone) }
 .app { max-width: 110rem; margin-inline: auto; padding: 0 1.25rem 2rem }
 .app > main, .app [role="tabpanel"] { margin: 0; padding: 0 }
 
-.tools { display: flex; flex-wrap: wrap; align-items: center; gap: 0.25rem; margin-inline-start: auto }
+.tools {
+  display: flex;
+  flex-wrap: wrap;
+  align-items: center;
+  gap: 0.25rem;
+  margin-inline-start: auto;
+}
 
-.desk { display: grid; grid-template: "stage due order" "chart chart order" "missed pacing order" 1fr / minmax(0, 1fr) 21rem 23rem; align-items: start; gap: 0.9rem }
+.desk {
+  display: grid;
+  grid-template: "stage due order" "chart chart order" "missed pacing order" 1fr / minmax(0, 1fr) 21rem 23rem;
+  align-items: start;
+  gap: 0.9rem;
+}
+
 .stage { grid-area: stage }
 .due { grid-area: due }
 .chart { grid-area: chart }
@@ -27,8 +39,24 @@ html, body { background: var(--limestone) }
 .missed-reviews { grid-area: missed }
 .pacing { grid-area: pacing }
 
-.panel { --background: var(--paper); min-width: 0; padding: 0.9rem 1rem; border: 1px solid var(--rule); border-radius: 0.9rem; background: var(--paper) }
-.panel > header { display: flex; flex-wrap: wrap; align-items: center; gap: 0.4rem 0.75rem; min-height: 2rem; margin-block-end: 0.6rem }
+.panel {
+  --background: var(--paper);
+  min-width: 0;
+  padding: 0.9rem 1rem;
+  border: 1px solid var(--rule);
+  border-radius: 0.9rem;
+  background: var(--paper);
+}
+
+.panel > header {
+  display: flex;
+  flex-wrap: wrap;
+  align-items: center;
+  gap: 0.4rem 0.75rem;
+  min-height: 2rem;
+  margin-block-end: 0.6rem;
+}
+
 .panel h2 { margin: 0; font-size: 1.2rem }
 .hint { margin: 0; font-size: 0.88rem; color: var(--muted-foreground) }
 
@@ -41,7 +69,9 @@ time { font-variant-numeric: tabular-nums }
 .tinted.is-narration, .tinted.is-practice { --tint: light-dark(#857863, #a3967f) }
 
 @media (max-width: 72rem) {
-  .desk { grid-template: "stage due" "chart chart" "order missed" "order pacing" 1fr / minmax(0, 1fr) 21rem }
+  .desk {
+    grid-template: "stage due" "chart chart" "order missed" "order pacing" 1fr / minmax(0, 1fr) 21rem;
+  }
 }
 
 @media (max-width: 48rem) {

@@ -4,7 +4,16 @@
 .clip-row { display: flex; flex: 1; align-items: center; gap: 0.5rem; min-width: 0 }
 .clip-row time { font-size: 0.8rem; color: var(--muted-foreground) }
 
-.clip-badge { display: grid; flex: none; place-items: center; width: 1.9rem; height: 1.9rem; border-radius: 0.5rem; background: var(--tint); color: var(--paper) }
+.clip-badge {
+  display: grid;
+  flex: none;
+  place-items: center;
+  width: 1.9rem;
+  height: 1.9rem;
+  border-radius: 0.5rem;
+  background: var(--tint);
+  color: var(--paper);
+}
 
 .clip-words { display: grid; flex: 1; min-width: 0; line-height: 1.3; text-align: start }
 .clip-words > * { overflow: hidden; text-overflow: ellipsis; white-space: nowrap }
