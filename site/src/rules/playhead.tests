@@ -27,3 +27,9 @@ test "a review that doesn't fit is due until its window closes" {
   expect due_at(woven, 250) == [(want, 0, :due)]
   expect due_at(woven, 251) == [(want, 1, :later)]
 }
+
+test "of two reviews that are due, the one that closes sooner is listed first" {
+  // The windows are 0:47 to 1:11, and 0:48 to 0:56.
+  woven = weave(lesson_of([:teaching(want), talk(80), talk(80), :teaching(coffee), talk(100)]))
+  expect due_at(woven, 490) == [(coffee, 0, :due), (want, 1, :due)]
+}

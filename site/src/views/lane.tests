@@ -45,3 +45,10 @@ test "a click on a clip takes the playhead to its start" {
   tab.click(css(".lane .clip:nth-child(2)"))
   expect tab.value("Playhead") == "9"
 }
+
+test "a mark shows where the clip will land" {
+  tab = open_with([:teaching(want), :teaching(coffee), :teaching(want_coffee)])
+  carry_first_clip(tab, 27.0 / 33.0)
+  (lane, mark) = (tab.bounding_box(css("#lane")), tab.bounding_box(css(".landing")))
+  expect ((mark.x - lane.x) / lane.width * 33.0).round() == 24.0
+}

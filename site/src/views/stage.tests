@@ -94,3 +94,26 @@ test "dragging along the chart moves the playhead, until the button is let go" {
   expect time_shown(tab) == "1:10 / 1:40"
   expect (tab.bounding_box(css(".playhead")).x - cloth.x - cloth.width * 0.705).abs() < 3.0
 }
+
+test "the bars fill as a review plays" {
+  tab = open_with([:teaching(want), :practice(100)])
+  tab.type("Playhead", "20")
+  (bars, fills) = (tab.bounding_boxes(css(".bar")), tab.bounding_boxes(css(".bar span")))
+  expect [0, 1, 2].map(at => (100.0 * fills[at].width / bars[at].width).round())
+    == [100.0, 33.0, 0.0]
+}
+
+test "the list of clips marks the one that's playing" {
+  tab = open_with([:teaching(want), :teaching(coffee), talk(10)])
+  tab.type("Playhead", "9")
+  expect tab.texts(css(".playing strong")) == ["Teach gahwe"]
+}
+
+test "an empty lesson offers to teach a first phrase" {
+  tab = open_with([])
+  tab.click("Teach a first phrase")
+  tab.type("Arabic", "شاي")
+  tab.type("English", "tea")
+  tab.press("enter")
+  expect shown(tab) == ["Narrator · Teach شاي", "Here’s how to say “tea”."]
+}
