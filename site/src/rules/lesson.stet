@@ -25,10 +25,19 @@ pub type Lesson {
   claim every later in 0..@clips.size {
     every earlier in 0..later { @clips[earlier].id != @clips[later].id }
   }
+  // A phrase has at most one teaching clip.
+  // allow(slow-guard): Clips are arranged by hand, so there are a few hundred at most.
+  claim every later in 0..@clips.size {
+    every earlier in 0..later { not teach_the_same(@clips[earlier], @clips[later]) }
+  }
 
 pub Lesson is Json
 
 fn has_all(phrases: Phrases, ids: [PhraseId]) -> Bool { ids.all(id => phrases.has(id)) }
+
+fn teach_the_same(one: Clip, other: Clip) -> Bool {
+  one.content is :teaching(_) and one.content == other.content
+}
 
 pub fn Lesson.new(title: Str) -> Lesson { Lesson { title } }
 
@@ -89,17 +98,22 @@ fn with_words_of(phrases: Phrases, part: PhraseId, builds_on: [PhraseId]) -> Lis
   builds_on + phrase.builds_on.filter(word => not builds_on.has(word))
 }
 
-// Does nothing if the clip has a phrase that has gone, or would teach one for a second time.
+// A clip can't have a phrase that has gone, or teach one for a second time.
+fn Lesson.can_have(self, content: Content) -> Bool {
+  if content is :teaching(phrase) and @position_of_teaching(phrase) is not none { return false }
+  has_all(@phrases, content.phrases())
+}
+
+// This and change_clip do nothing if the lesson can't have the clip.
 pub fn Lesson.insert_clip(edit self, position: Size, content: Content) {
-  if not has_all(@phrases, content.phrases()) { return }
-  if content is :teaching(phrase) and @position_of_teaching(phrase) is not none { return }
+  if not @can_have(content) { return }
   @clips.insert(min(position, @clips.size), Clip { id: @next_id, content })
   @next_id += 1
 }
 
 pub fn Lesson.change_clip(edit self, id: ClipId, content: Content) {
   position = @position_of(id) else return
-  if has_all(@phrases, content.phrases()) { @clips[position].content = content }
+  if @can_have(content) { @clips[position].content = content }
 }
 
 // `position` is how many of the other clips come before it afterward.
@@ -111,3 +125,36 @@ pub fn Lesson.move_clip(edit self, id: ClipId, position: Size) {
 }
 
 pub fn Lesson.remove_clip(edit self, id: ClipId) { @clips.retain(clip => clip.id != id) }
+
+// A lesson as the page first kept it. One that came from a file could teach a phrase twice.
+pub type LessonV1 {
+  title: Text,
+  pace: Pace = Pace {},
+  phrases: Phrases = Map(),
+  clips: List<Clip> = [],
+  next_id: Int = 1,
+}
+  // allow(slow-guard): The inner loop looks each link up just once.
+  claim every _, phrase in @phrases { has_all(@phrases, phrase.builds_on) }
+  // allow(slow-guard): The inner loop looks each line up just once.
+  claim every clip in @clips { has_all(@phrases, clip.content.phrases()) }
+  claim every id, _ in @phrases { id < @next_id }
+  claim every clip in @clips { clip.id < @next_id }
+  // allow(slow-guard): Clips are arranged by hand, so there are a few hundred at most.
+  claim every later in 0..@clips.size {
+    every earlier in 0..later { @clips[earlier].id != @clips[later].id }
+  }
+
+pub LessonV1 is Json
+
+// Keeps the first teaching clip of each phrase, which is the one that its reviews counted from.
+pub fn LessonV1.upgraded(self) -> Lesson {
+  var clips = List<Clip>()
+  for at, clip in @clips {
+    invariant every kept in clips { @clips[..at].has(kept) }
+
+    if not clips.any(kept => teach_the_same(kept, clip)) { clips.push(clip) }
+  }
+
+  Lesson { title: @title, pace: @pace, phrases: @phrases, clips, next_id: @next_id }
+}

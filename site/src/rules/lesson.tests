@@ -35,6 +35,14 @@ test "a phrase is taught once, and only if it exists" {
   expect contents(lesson_of([:teaching(want), :teaching(want), :teaching(99)])) == [:teaching(want)]
 }
 
+test "a clip can't be changed to teach a phrase for a second time" {
+  var lesson = lesson_of([:teaching(want), talk(10)])
+  lesson.change_clip(5, :teaching(want))
+  expect contents(lesson) == [:teaching(want), talk(10)]
+  lesson.change_clip(5, :teaching(coffee))
+  expect contents(lesson) == [:teaching(want), :teaching(coffee)]
+}
+
 test "clips can be moved, changed and removed" {
   var lesson = lesson_of([talk(1), talk(2), talk(3)])
   lesson.move_clip(4, 1)

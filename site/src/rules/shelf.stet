@@ -1,6 +1,6 @@
 // All of a teacher's lessons. There's always at least one, so that there's something to show.
 import json { Json }
-import ./lesson { Lesson }
+import ./lesson { Lesson, LessonV1 }
 
 pub type LessonId = Int
 
@@ -13,7 +13,23 @@ pub type Shelf {
   claim @lessons.size > 0
   claim every id, _ in @lessons { id < @next_id }
 
-pub Shelf is Json
+// One lesson that can't be read would lose all the others, so an old one is mended.
+pub Shelf is Json {
+  is_saved = true
+  version = 2
+
+  fn upgrade(take old: ShelfV1) -> Shelf {
+    var lessons = Map<LessonId, Lesson>()
+    for id, lesson in old.lessons { lessons[id] = lesson.upgraded() }
+    Shelf { lessons, last_opened: old.last_opened, next_id: old.next_id }
+  }
+}
+
+type ShelfV1 { lessons: Map<LessonId, LessonV1>, last_opened: LessonId, next_id: LessonId }
+  claim @lessons.size > 0
+  claim every id, _ in @lessons { id < @next_id }
+
+pub ShelfV1 is Json
 
 pub fn Shelf.new(take first: Lesson) -> Shelf {
   var lessons = Map<LessonId, Lesson>()

@@ -1,5 +1,6 @@
+import json
 import test_tabs { BrowserTab, css, open_tab, wait }
-import ../rules/helpers { talk, want }
+import ../rules/helpers { coffee, lesson_of, talk, want }
 import ../visits { clip_titles, open_with, pick_for_clip }
 
 with test_tabs
@@ -80,6 +81,29 @@ test "a file that isn't a lesson is refused" {
   open_file(tab, each("", `{"title":"Shopping"}`).bytes)
   expect tab.is_visible("“given.json” isn’t a lesson that this page can read.")
   expect tab.count(css(".lessons li")) == 1
+}
+
+// The page can't make this lesson, so it's as if someone had edited a file by hand.
+fn taught_twice() -> Text {
+  json.encode(lesson_of([:teaching(want), talk(10), :teaching(coffee)]))
+    .replace(`"teaching":2`, `"teaching":1`)
+}
+
+test "a file that teaches a phrase twice is refused" {
+  tab = open_with([talk(10)])
+  open_file(tab, (`{"listen_and_repeat_lesson":` + taught_twice() + "}").bytes)
+  expect tab.is_visible("“given.json” isn’t a lesson that this page can read.")
+  expect tab.count(css(".lessons li")) == 1
+}
+
+test "such a lesson that an earlier page kept loses its second clip, and nothing else" {
+  tab = open_tab("/")
+  lessons = "[[1,{taught_twice()}],[2,{json.encode(lesson_of([talk(10)]))}]]"
+  tab.store(:unsent, "lessons", `{"lessons":` + lessons + `,"last_opened":1,"next_id":3}`)
+  tab.reload()
+  expect clip_titles(tab) == ["Teach biddi", "Narration"]
+  tab.click("Lessons")
+  expect tab.texts(css(".lessons small")) == ["3 phrases · 2 clips", "3 phrases · 1 clip"]
 }
 
 test "saved lessons that can't be read are reported" {
