@@ -2,6 +2,7 @@
 // change, and so no edit can leave one in the wrong place.
 import json { Json }
 import ./clips { Clip, ClipId, Content }
+import ./links { handing_over_keeps_words, others_keep_their_words, with_heirs, without_phrase }
 import ./pace { Pace }
 import ./phrases { Phrase, PhraseId, Phrases }
 
@@ -62,40 +63,38 @@ pub fn Lesson.add_phrase(edit self, phrase: Phrase) -> PhraseId {
   @next_id - 1
 }
 
+// A phrase that builds on this one still has the words that it had, so it takes over any link that
+// this one drops.
 pub fn Lesson.change_phrase(edit self, id: PhraseId, phrase: Phrase) {
-  if @phrases.has(id) { @phrases[id] = with_known_words(@phrases, phrase) }
+  claim others_keep_their_words(old @phrases, @phrases, id)
+
+  changed = with_known_words(@phrases, phrase)
+  dropped = (@phrases.get(id) else return).builds_on.filter(word => not changed.builds_on.has(word))
+  spec before = @phrases
+  var heirs = with_heirs(@phrases, id, dropped)
+  prove every word in dropped { before.has(word) }
+  prove every _, heir in heirs {
+    every word in heir.builds_on { before.has(word) }
+  }
+
+  heirs[id] = changed
+  @phrases = heirs
+  proof handing_over_keeps_words(before, @phrases, id)
 }
 
 // Its teaching clip and its lines in dialogues go too. A phrase that built on it still has its
 // words in it, and so builds on those from now on.
 pub fn Lesson.remove_phrase(edit self, id: PhraseId) {
-  @clips = @clips.filter_map(clip => clip.without(id))
-  @phrases = without_phrase(@phrases, id)
-}
-
-fn without_phrase(phrases: Phrases, gone: PhraseId) -> Phrases {
-  claim every id: PhraseId { result.has(id) == (phrases.has(id) and id != gone) }
-  claim every _, phrase in result { has_all(result, phrase.builds_on) }
-
-  var kept: Phrases = Map()
-  for id, phrase in phrases {
-    invariant every _, left in kept {
-      every word in left.builds_on { phrases.has(word) and word != gone }
-    }
-
-    if id == gone { continue }
-    words = with_words_of(phrases, gone, phrase.builds_on)
-    builds_on = words.filter(word => phrases.has(word) and word != gone)
-    kept[id] = Phrase { ..phrase, builds_on }
+  claim others_keep_their_words(old @phrases, @phrases, id)
+  claim every other: PhraseId {
+    @phrases.has(other) == ((old @phrases).has(other) and other != id)
   }
 
-  kept
-}
-
-fn with_words_of(phrases: Phrases, part: PhraseId, builds_on: [PhraseId]) -> List<PhraseId> {
-  if not builds_on.has(part) { return builds_on }
-  phrase = phrases.get(part) else return builds_on
-  builds_on + phrase.builds_on.filter(word => not builds_on.has(word))
+  dropped = copy (@phrases.get(id) else return).builds_on
+  spec before = @phrases
+  @clips = @clips.filter_map(clip => clip.without(id))
+  @phrases = without_phrase(with_heirs(@phrases, id, dropped), id)
+  proof handing_over_keeps_words(before, @phrases, id)
 }
 
 // A clip can't have a phrase that has gone, or teach one for a second time.

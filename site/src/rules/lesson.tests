@@ -31,6 +31,16 @@ test "a phrase still waits for its words once the part that had them is deleted"
   expect lesson.phrase(polite).builds_on == [want, coffee]
 }
 
+test "a phrase takes over the link that its part drops, and no other" {
+  var lesson = lesson_of([])
+  polite =
+    lesson.add_phrase(helpers.phrase("بدي قهوة لو سمحت", "", "Coffee, please", [want_coffee]))
+  lesson.change_phrase(want_coffee, helpers.phrase("بدي شاي", "", "I want tea", [want]))
+  expect lesson.phrase(want_coffee).builds_on == [want]
+  expect lesson.phrase(polite).builds_on == [want_coffee, coffee]
+  expect lesson.phrase(want).builds_on.is_empty()
+}
+
 test "a phrase is taught once, and only if it exists" {
   expect contents(lesson_of([:teaching(want), :teaching(want), :teaching(99)])) == [:teaching(want)]
 }

@@ -32,10 +32,22 @@ pub spec fn is_complete(phrases: Phrases, words: [PhraseId]) -> Bool {
   }
 }
 
+// Whether `word` is the phrase itself, or can be reached from it by following links. That's so just
+// if no list that has the phrase is complete without the word.
+pub spec fn needs(phrases: Phrases, id: PhraseId, word: PhraseId) -> Bool {
+  every words: Words {
+    if words.ids.has(id) and is_complete(phrases, words.ids) { words.ids.has(word) }
+  }
+}
+
+// A list in a spec record may be of any size.
+pub spec data Words { ids: List<PhraseId> }
+
 // All that a student has to say to answer a prompt for this phrase: the phrase itself, the words
 // that it builds on, the words that those build on, and so on.
 pub fn words_in(phrases: Phrases, id: PhraseId) -> List<PhraseId> {
   claim result.has(id) and is_complete(phrases, result)
+  claim every word in result { needs(phrases, id, word) }
 
   // It ends even if some phrases build on one another in a circle.
   claim terminates
@@ -57,7 +69,8 @@ spec fn count_outside(links: [PhraseId], words: [PhraseId]) -> Int {
 fn missing_part(phrases: Phrases, words: [PhraseId]) -> PhraseId? {
   claim if result is none { is_complete(phrases, words) }
   claim if result is some(part) {
-    not words.has(part) and any _, phrase in phrases { phrase.builds_on.has(part) }
+    not words.has(part)
+      and any word, phrase in phrases { words.has(word) and phrase.builds_on.has(part) }
   }
 
   for word in words {

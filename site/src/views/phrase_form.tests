@@ -1,6 +1,6 @@
-import test_tabs { BrowserTab, css, role, wait }
+import test_tabs { BrowserTab, css, open_tab, role, wait }
 import ../rules/helpers { coffee, want }
-import ../visits { open_with, table_row }
+import ../visits { clip_titles, open_with, table_row }
 
 with test_tabs
 
@@ -90,4 +90,28 @@ test "a word that she unlinks is pointed out in the table" {
   tab.click("Remove: gahwe (coffee)")
   tab.click("Save")
   expect tab.texts(css("td .warning")) == ["Has gahwe, but isn’t linked"]
+}
+
+test "changing the middle of a phrase doesn't let the whole be asked for too soon" {
+  tab = open_tab("/")
+  tab.click("Phrases")
+  tab.click("Edit biddi gahwe")
+  tab.type(role(:field, "Arabic"), "بدي شاي")
+  tab.click("Remove: gahwe (coffee)")
+  tab.click("Save")
+  expect table_row(tab, "I’d like a coffee, please")[3] == "biddi gahwe + law samaht + gahwe"
+
+  tab.click("Timeline")
+  tab.press_in(css(".order li:nth-child(4) > button"), "space")
+  for _ in 0..7 { tab.press("down") }
+  tab.press("space")
+  expect clip_titles(tab)[10..] == ["Teach gahwe", "Narration"]
+
+  tab.click("Script")
+  tab.click("Download")
+  tab.click("Text to read from")
+  text = tab.downloads()[0].text()
+  before = text.cut_text("Teach gahwe\n").0
+  expect before.contains("Teach biddi gahwe law samaht") and before.contains("How do you say")
+  expect not before.contains("How do you say “I’d like a coffee, please”?")
 }
