@@ -24,7 +24,8 @@ pub data PhraseDraft {
 }
 
 pub fn PhraseDraft.of(lesson: Lesson, id: PhraseId?) -> PhraseDraft {
-  phrase = lesson.phrases.get(id else return PhraseDraft {}) else return PhraseDraft {}
+  own = id else return PhraseDraft {}
+  phrase = lesson.phrases.get(own) else return PhraseDraft {}
   PhraseDraft {
     id,
     arabic: phrase.arabic,
@@ -33,7 +34,7 @@ pub fn PhraseDraft.of(lesson: Lesson, id: PhraseId?) -> PhraseDraft {
     arabic_length: unless_guessed(phrase.arabic_length, guess_arabic(phrase.arabic)),
     meaning_length: unless_guessed(phrase.meaning_length, guess_english(phrase.meaning)),
     picked: phrase.builds_on,
-    declined: parts_of(lesson, phrase.arabic).filter(word => not phrase.builds_on.has(word)),
+    declined: unlinked_words(lesson, own),
     is_taught_now: false,
   }
 }
@@ -58,17 +59,22 @@ pub fn PhraseDraft.possible_words(self, lesson: Lesson) -> List<PhraseId> {
   lesson.phrases.keys().filter(other => not words_in(lesson.phrases, other).has(own))
 }
 
-// The words that were picked, and those that were found and that no other of them already has.
+// The words that were picked, and those that were found and that no other of them already has. A
+// word that's found is linked even if it builds on this phrase, as it may after an edit.
 pub fn PhraseDraft.builds_on(self, lesson: Lesson) -> List<PhraseId> {
-  possible = @possible_words(lesson)
-  picked = @picked.filter(word => lesson.phrases.has(word))
+  picked = @picked.filter(word => lesson.phrases.has(word) and word != @id)
   found = parts_of(lesson, @arabic)
-    .filter(word => possible.has(word) and not picked.has(word) and not @declined.has(word))
+    .filter(word => word != @id and not picked.has(word) and not @declined.has(word))
 
-  both = picked + found
-  picked + found.filter(
-    word => not both.any(other => other != word and words_in(lesson.phrases, other).has(word))
-  )
+  // They're left out one at a time, so that two that build on each other don't both go.
+  var links = picked + found
+  for word in found {
+    if links.any(other => other != word and words_in(lesson.phrases, other).has(word)) {
+      links.retain(other => other != word)
+    }
+  }
+
+  links
 }
 
 pub fn PhraseDraft.choose_words(edit self, lesson: Lesson, words: [PhraseId]) {

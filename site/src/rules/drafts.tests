@@ -32,3 +32,25 @@ test "opening a phrase and saving it changes nothing" {
   PhraseDraft.of(made, each(want, coffee, want_coffee)).save(edit made)
   expect made == lesson_of([])
 }
+
+test "taking out a part brings back the words that it stood for" {
+  var made = lesson_of([])
+  PhraseDraft { arabic: "بدي قهوة لو سمحت", meaning: "Coffee, please" }.save(edit made)
+  var draft = PhraseDraft.of(made, 4)
+  draft.choose_words(made, [])
+  expect draft.builds_on(made) == [want, coffee]
+}
+
+test "of two words that build on each other, one is linked" {
+  var made = lesson_of([])
+  made.change_phrase(want, helpers.phrase("بدي", "biddi", "I want", [coffee]))
+  made.change_phrase(coffee, helpers.phrase("قهوة", "gahwe", "coffee", [want]))
+  expect PhraseDraft { arabic: "بدي شاي أو قهوة" }.builds_on(made) == [coffee]
+}
+
+test "a word is linked even if it still builds on what this phrase used to be" {
+  var made = lesson_of([])
+  PhraseDraft { ..PhraseDraft.of(made, want_coffee), arabic: "شاي" }.save(edit made)
+  expect PhraseDraft { ..PhraseDraft.of(made, coffee), arabic: "شاي حلو" }.builds_on(made)
+    == [want_coffee]
+}
