@@ -2,7 +2,8 @@
 // a draft links itself to the phrases that it shares words with, unless the teacher says not to.
 import unicode
 import ./lesson { Lesson }
-import ./phrases { Phrase, PhraseId, words_in }
+import ./links { keeping_twice, others_keep_their_words }
+import ./phrases { Phrase, PhraseId, Phrases, needs, words_in }
 import ./remedies { end_position }
 import ./spelling { has_part }
 import ./times { Length, guess_arabic, guess_english }
@@ -24,6 +25,9 @@ pub data PhraseDraft {
 }
 
 pub fn PhraseDraft.of(lesson: Lesson, id: PhraseId?) -> PhraseDraft {
+  // No word that the phrase waits for is mistaken for one that she took out.
+  claim every word in result.declined { id is some(own) and not needs(lesson.phrases, own, word) }
+
   own = id else return PhraseDraft {}
   phrase = lesson.phrases.get(own) else return PhraseDraft {}
   PhraseDraft {
@@ -41,6 +45,12 @@ pub fn PhraseDraft.of(lesson: Lesson, id: PhraseId?) -> PhraseDraft {
 
 // The phrases that are in this one's Arabic, but that its prompts don't wait for.
 pub fn unlinked_words(lesson: Lesson, id: PhraseId) -> List<PhraseId> {
+  claim every word in result { lesson.phrases.has(word) }
+  claim every word, part in lesson.phrases {
+    result.has(word)
+      == (has_part(lesson.phrase(id).arabic, part.arabic) and not needs(lesson.phrases, id, word))
+  }
+
   linked = words_in(lesson.phrases, id)
   parts_of(lesson, lesson.phrase(id).arabic).filter(word => not linked.has(word))
 }
@@ -50,25 +60,48 @@ pub fn unless_guessed(length: Length, guess: Length) -> Length? {
 }
 
 fn parts_of(lesson: Lesson, arabic: Str) -> List<PhraseId> {
+  claim every id in result { lesson.phrases.has(id) }
+  claim every id, phrase in lesson.phrases { result.has(id) == has_part(arabic, phrase.arabic) }
+
   lesson.phrases.keys().filter(id => has_part(arabic, lesson.phrase(id).arabic))
 }
 
 // The phrases that this one could build on, which leaves out itself and those that build on it.
 pub fn PhraseDraft.possible_words(self, lesson: Lesson) -> List<PhraseId> {
   own = @id else return lesson.phrases.keys()
+  if not lesson.phrases.has(own) { return lesson.phrases.keys() }
   lesson.phrases.keys().filter(other => not words_in(lesson.phrases, other).has(own))
+}
+
+// She picked this other phrase, or it's in the Arabic and she didn't take it out.
+spec fn PhraseDraft.calls_for(self, word: PhraseId, phrase: Phrase) -> Bool {
+  word != @id
+    and (@picked.has(word) or (has_part(@arabic, phrase.arabic) and not @declined.has(word)))
 }
 
 // The words that were picked, and those that were found and that no other of them already has. A
 // word that's found is linked even if it builds on this phrase, as it may after an edit.
 pub fn PhraseDraft.builds_on(self, lesson: Lesson) -> List<PhraseId> {
+  claim every link in result { lesson.phrases.has(link) and link != @id }
+  claim every word, phrase in lesson.phrases {
+    if @calls_for(word, phrase) {
+      any link in result { needs(lesson.phrases, link, word) }
+    }
+  }
+
   picked = @picked.filter(word => lesson.phrases.has(word) and word != @id)
   found = parts_of(lesson, @arabic)
     .filter(word => word != @id and not picked.has(word) and not @declined.has(word))
 
   // They're left out one at a time, so that two that build on each other don't both go.
   var links = picked + found
+  spec both = links
   for word in found {
+    invariant every link in links { both.has(link) }
+    invariant every wanted in both {
+      any link in links { needs(lesson.phrases, link, wanted) }
+    }
+
     if links.any(other => other != word and words_in(lesson.phrases, other).has(word)) {
       links.retain(other => other != word)
     }
@@ -82,12 +115,27 @@ pub fn PhraseDraft.choose_words(edit self, lesson: Lesson, words: [PhraseId]) {
   @picked = words
 }
 
-// The other phrases that have this one in them, and didn't before it was typed.
+// The whole has this phrase in it, and didn't before it was typed.
+spec fn PhraseDraft.is_new_in(self, phrases: Phrases, whole: Phrase) -> Bool {
+  has_part(whole.arabic, @arabic)
+    and not (@id is some(own)
+      and phrases.get(own) is some(was)
+      and has_part(whole.arabic, was.arabic))
+}
+
+// The other phrases that this one is new in, and that don't wait for it yet.
 pub fn PhraseDraft.wholes(self, lesson: Lesson) -> List<PhraseId> {
-  before = if @id is some(id) { lesson.phrases.get(id)?.arabic else "" } else { "" }
+  claim every whole in result { lesson.phrases.has(whole) and whole != @id }
+  claim every other, whole in lesson.phrases {
+    if @is_new_in(lesson.phrases, whole) and not result.has(other) {
+      @id is some(own) and lesson.phrases.has(own) and needs(lesson.phrases, other, own)
+    }
+  }
+
+  before: read Phrase? = if @id is some(id) { lesson.phrases.get(id) } else { none }
   @possible_words(lesson).filter(other => {
     whole = lesson.phrase(other).arabic
-    has_part(whole, @arabic) and not has_part(whole, before)
+    has_part(whole, @arabic) and not (before is some(was) and has_part(whole, was.arabic))
   })
 }
 
@@ -96,20 +144,64 @@ pub fn PhraseDraft.is_complete(self) -> Bool {
 }
 
 // If another tab has deleted the phrase meanwhile, it's added again, so that no typing is lost.
-pub fn PhraseDraft.save(self, edit lesson: Lesson) {
+pub fn PhraseDraft.save(self, edit lesson: Lesson) -> PhraseId {
+  spec before = (old lesson).phrases
+  claim if @id is some(own) and before.has(own) { result == own } else { not before.has(result) }
+
+  // The lengths that she entered are the ones that are kept.
+  claim lesson.phrases.get(result) is some(saved)
+    and (@arabic_length is none or @arabic_length == saved.arabic_length)
+    and (@meaning_length is none or @meaning_length == saved.meaning_length)
+
+  // It waits for each word that it calls for, and the phrases that have it wait for it.
+  claim every word, phrase in before {
+    if @calls_for(word, phrase) { needs(lesson.phrases, result, word) }
+  }
+
+  claim every other, whole in before {
+    if @links_wholes and other != result and @is_new_in(before, whole) {
+      needs(lesson.phrases, other, result)
+    }
+  }
+
+  claim others_keep_their_words(before, lesson.phrases, result)
+
   wholes = if @links_wholes { @wholes(lesson) } else { [] }
   phrase = @to_phrase(lesson)
   id = if @id is some(own) and lesson.phrases.has(own) { own } else { lesson.add_phrase(phrase) }
+  spec added = lesson.phrases
   lesson.change_phrase(id, phrase)
-  for other in wholes {
-    whole = copy lesson.phrase(other)
-    lesson.change_phrase(other, Phrase { ..whole, builds_on: whole.builds_on + [id] })
+  proof keeping_twice(before, added, lesson.phrases, id)
+  prove every link in phrase.builds_on { needs(lesson.phrases, id, link) }
+  prove every word, its in before {
+    if @calls_for(word, its) { needs(lesson.phrases, id, word) }
+  } by {
+    if phrase.builds_on.first_where(link => needs(before, link, word)) is some(link) {
+      prove needs(lesson.phrases, link, word)
+    }
   }
 
+  spec changed = lesson.phrases
+  for at, whole in wholes {
+    invariant lesson.phrases.get(id) == changed.get(id)
+    invariant every other: PhraseId { lesson.phrases.has(other) == changed.has(other) }
+    invariant every done in wholes[..at] { needs(lesson.phrases, done, id) }
+    invariant every one: PhraseId {
+      every other: PhraseId {
+        if needs(changed, one, other) { needs(lesson.phrases, one, other) }
+      }
+    }
+
+    lesson.link(whole, id)
+  }
+
+  proof keeping_twice(before, changed, lesson.phrases, id)
   if @is_taught_now {
     first_use = wholes.filter_map(other => lesson.position_of_teaching(other)).min()
     lesson.insert_clip(first_use else end_position(lesson), :teaching(id))
   }
+
+  id
 }
 
 fn PhraseDraft.to_phrase(self, lesson: Lesson) -> Phrase {

@@ -9,7 +9,7 @@ test "a draft builds on the largest phrases that are found in it" {
 test "a word that's taken out stays out, even when the phrase is opened again" {
   var made = lesson_of([]), draft = PhraseDraft { arabic: "بدي شاي أو قهوة", meaning: "either" }
   draft.choose_words(made, [coffee])
-  draft.save(edit made)
+  _ = draft.save(edit made)
   expect PhraseDraft.of(made, 4).builds_on(made) == [coffee]
 }
 
@@ -20,8 +20,8 @@ test "a phrase can't build on itself, or on what builds on it" {
 
 test "a new word is linked to the phrases that have it, and taught ahead of them" {
   var made = lesson_of([talk(10), talk(20)])
-  PhraseDraft { arabic: "بدي شاي", meaning: "I want tea" }.save(edit made)
-  PhraseDraft { arabic: "شاي", meaning: "tea" }.save(edit made)
+  _ = PhraseDraft { arabic: "بدي شاي", meaning: "I want tea" }.save(edit made)
+  _ = PhraseDraft { arabic: "شاي", meaning: "tea" }.save(edit made)
   (want_tea, tea) = (6, 8)
   expect made.phrase(want_tea).builds_on == [want, tea]
   expect contents(made) == [talk(10), :teaching(tea), :teaching(want_tea), talk(20)]
@@ -29,13 +29,13 @@ test "a new word is linked to the phrases that have it, and taught ahead of them
 
 test "opening a phrase and saving it changes nothing" {
   var made = lesson_of([])
-  PhraseDraft.of(made, each(want, coffee, want_coffee)).save(edit made)
+  _ = PhraseDraft.of(made, each(want, coffee, want_coffee)).save(edit made)
   expect made == lesson_of([])
 }
 
 test "taking out a part brings back the words that it stood for" {
   var made = lesson_of([])
-  PhraseDraft { arabic: "بدي قهوة لو سمحت", meaning: "Coffee, please" }.save(edit made)
+  _ = PhraseDraft { arabic: "بدي قهوة لو سمحت", meaning: "Coffee, please" }.save(edit made)
   var draft = PhraseDraft.of(made, 4)
   draft.choose_words(made, [])
   expect draft.builds_on(made) == [want, coffee]
@@ -50,7 +50,7 @@ test "of two words that build on each other, one is linked" {
 
 test "a word is linked even if it still builds on what this phrase used to be" {
   var made = lesson_of([])
-  PhraseDraft { ..PhraseDraft.of(made, want_coffee), arabic: "شاي" }.save(edit made)
+  _ = PhraseDraft { ..PhraseDraft.of(made, want_coffee), arabic: "شاي" }.save(edit made)
   expect PhraseDraft { ..PhraseDraft.of(made, coffee), arabic: "شاي حلو" }.builds_on(made)
     == [want_coffee]
 }

@@ -4,7 +4,7 @@ import json { Json }
 import ./clips { Clip, ClipId, Content }
 import ./links { handing_over_keeps_words, others_keep_their_words, with_heirs, without_phrase }
 import ./pace { Pace }
-import ./phrases { Phrase, PhraseId, Phrases }
+import ./phrases { Phrase, PhraseId, Phrases, needs }
 
 pub type Lesson {
   pub title: Text,
@@ -58,6 +58,10 @@ fn with_known_words(phrases: Phrases, phrase: Phrase) -> Phrase {
 }
 
 pub fn Lesson.add_phrase(edit self, phrase: Phrase) -> PhraseId {
+  claim not (old @phrases).has(result) and @phrases.has(result)
+  claim every id, kept in old @phrases { @phrases.get(id) == kept }
+  claim others_keep_their_words(old @phrases, @phrases, result)
+
   @phrases[@next_id] = with_known_words(@phrases, phrase)
   @next_id += 1
   @next_id - 1
@@ -67,6 +71,8 @@ pub fn Lesson.add_phrase(edit self, phrase: Phrase) -> PhraseId {
 // this one drops.
 pub fn Lesson.change_phrase(edit self, id: PhraseId, phrase: Phrase) {
   claim others_keep_their_words(old @phrases, @phrases, id)
+  claim every other: PhraseId { @phrases.has(other) == (old @phrases).has(other) }
+  claim if @phrases.has(id) { @phrases.get(id) == with_known_words(old @phrases, phrase) }
 
   changed = with_known_words(@phrases, phrase)
   dropped = (@phrases.get(id) else return).builds_on.filter(word => not changed.builds_on.has(word))
@@ -80,6 +86,21 @@ pub fn Lesson.change_phrase(edit self, id: PhraseId, phrase: Phrase) {
   heirs[id] = changed
   @phrases = heirs
   proof handing_over_keeps_words(before, @phrases, id)
+}
+
+// Adds one link, and changes nothing else.
+pub fn Lesson.link(edit self, whole: PhraseId, word: PhraseId) {
+  proved require @phrases.has(whole) and @phrases.has(word)
+  claim every id: PhraseId { id == whole or @phrases.get(id) == (old @phrases).get(id) }
+  claim @phrases.get(whole) is some(linked) and linked.builds_on.has(word)
+  claim every id: PhraseId {
+    every other: PhraseId {
+      if needs(old @phrases, id, other) { needs(@phrases, id, other) }
+    }
+  }
+
+  phrase = copy @phrase(whole)
+  @phrases[whole] = Phrase { ..phrase, builds_on: phrase.builds_on + [word] }
 }
 
 // Its teaching clip and its lines in dialogues go too. A phrase that built on it still has its

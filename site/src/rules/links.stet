@@ -145,3 +145,11 @@ proof fn stays_in(
     prove is_complete(before, Words { ids: others }.ids)
   }
 }
+
+// What holds across two steps of an edit holds across both, if nothing is deleted in the first.
+pub proof fn keeping_twice(first: Phrases, second: Phrases, third: Phrases, edited: PhraseId) {
+  require others_keep_their_words(first, second, edited)
+  require others_keep_their_words(second, third, edited)
+  require every id, _ in first { second.has(id) } and every id, _ in third { second.has(id) }
+  claim others_keep_their_words(first, third, edited)
+}

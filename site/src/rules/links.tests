@@ -65,8 +65,7 @@ fn fill_in(edit made: Lesson, own: PhraseId?, changes: [Change]) -> (PhraseId, L
   }
 
   left = if draft.links_wholes { [] } else { draft.wholes(made) }
-  draft.save(edit made)
-  id = own else made.phrases.keys().last() else panic("it was just added")
+  id = draft.save(edit made)
   (id, taken_out.map(word => (id, word)) + left.map(whole => (whole, id)))
 }
 

@@ -47,7 +47,7 @@ pub spec data Words { ids: List<PhraseId> }
 // that it builds on, the words that those build on, and so on.
 pub fn words_in(phrases: Phrases, id: PhraseId) -> List<PhraseId> {
   claim result.has(id) and is_complete(phrases, result)
-  claim every word in result { needs(phrases, id, word) }
+  claim every word: PhraseId { result.has(word) == needs(phrases, id, word) }
 
   // It ends even if some phrases build on one another in a circle.
   claim terminates

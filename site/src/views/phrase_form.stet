@@ -14,7 +14,7 @@ pub view PhraseForm(id: PhraseId?) {
 
   fn save() {
     finished = copy @draft
-    studio.change(lesson => finished.save(edit lesson))
+    studio.change(lesson => _ = finished.save(edit lesson))
   }
 
   <FormDialog
