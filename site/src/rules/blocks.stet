@@ -2,7 +2,7 @@
 // teacher's clips, a review, or a quiet wait.
 import ./clips { Clip, Content, Turn }
 import ./lesson { Lesson }
-import ./phrases { PhraseId }
+import ./phrases { PhraseId, Phrases }
 import ./times { Span, Tenths, second }
 
 // How long the narrator's own words take, before the phrase's meaning.
@@ -53,16 +53,60 @@ spec fn has_right_lines(kind: Kind, said: [Says]) -> Bool {
   }
 }
 
+spec fn lasts(line: Line, says: Says, length: Tenths) -> Bool {
+  line.says == says and line.span.end - line.span.start == length
+}
+
+// The block has the lines that the lesson calls for, and each takes as long as the teacher entered,
+// plus the time for the narrator's own words or for the student to think. Those times are written
+// out here, in tenths, so that a slip in a constant above is caught.
+pub spec fn is_as_entered(lesson: Lesson, block: Block) -> Bool {
+  lines = block.lines
+  match block.kind {
+    :review(id, _) => lesson.phrases.get(id) is some(phrase)
+      and lines.size == 3
+      and lasts(lines[0], :prompt(id), 10 + phrase.meaning_length)
+      and lasts(lines[1], :silence(id), phrase.arabic_length + 10 * lesson.pace.thinking_seconds)
+      and lasts(lines[2], :answer(id), phrase.arabic_length)
+    :clip(clip) => is_clip_as_entered(lesson.phrases, clip.content, lines)
+    :quiet => lines.size == 1 and lines[0].says == :quiet
+  }
+}
+
+spec fn is_clip_as_entered(phrases: Phrases, content: Content, lines: [Line]) -> Bool {
+  match content {
+    :teaching(id) => phrases.get(id) is some(phrase)
+      and lines.size == 5
+      and lasts(lines[0], :meaning(id), 20 + phrase.meaning_length)
+      and every at in [1, 3] {
+        lasts(lines[at], :example(id), phrase.arabic_length)
+          and lasts(lines[at + 1], :echo(id), phrase.arabic_length + 10)
+      }
+    :dialogue(dialogue) => lines.size == 1 + dialogue.turns.size
+      and lasts(lines[0], :narration(dialogue.scene.text), dialogue.scene.length)
+      and every at, turn in dialogue.turns {
+        phrases.get(turn.phrase) is some(phrase)
+          and lasts(lines[at + 1], :turn(turn), phrase.arabic_length)
+      }
+    :narration(narration) =>
+      lines.size == 1 and lasts(lines[0], :narration(narration.text), narration.length)
+    :practice(_) => lines.size == 1 and lasts(lines[0], :narration(practice_words), 30)
+  }
+}
+
 // A line that hasn't been given its place yet.
 data Part { says: Says, length: Tenths } where length > 0
 
 fn lay_out(kind: Kind, start: Tenths, parts: [Part]) -> Block {
   proved require parts.size > 0 and has_right_lines(kind, parts.map(part => part.says))
   claim result.kind == kind and result.span.start == start < result.span.end
+  claim result.lines.size == parts.size
+  claim every at, part in parts { lasts(result.lines[at], part.says, part.length) }
 
   var lines = List<Line>(), now = start
   for at, part in parts {
-    invariant lines.size == at and every done in 0..at { lines[done].says == parts[done].says }
+    invariant lines.size == at
+      and every done in 0..at { lasts(lines[done], parts[done].says, parts[done].length) }
     invariant if at == 0 { now == start } else { are_back_to_back(lines, Span { start, end: now }) }
 
     lines.push(Line { says: part.says, span: Span { start: now, end: now + part.length } })
@@ -74,6 +118,7 @@ fn lay_out(kind: Kind, start: Tenths, parts: [Part]) -> Block {
 
 pub fn Block.review(lesson: Lesson, id: PhraseId, round: Size, start: Tenths) -> Block {
   claim result.kind == :review(id, round) and result.span.start == start < result.span.end
+  claim is_as_entered(lesson, result)
 
   phrase = lesson.phrase(id)
   thinking = lesson.pace.thinking_seconds * second
@@ -87,6 +132,7 @@ pub fn Block.review(lesson: Lesson, id: PhraseId, round: Size, start: Tenths) ->
 pub fn Block.quiet(start: Tenths, end: Tenths) -> Block {
   proved require start < end
   claim result.kind == :quiet and result.span == Span { start, end }
+  claim result.lines == [Line { says: :quiet, span: result.span }]
 
   span = Span { start, end }
   Block { kind: :quiet, span, lines: [Line { says: :quiet, span }] }
@@ -94,6 +140,7 @@ pub fn Block.quiet(start: Tenths, end: Tenths) -> Block {
 
 pub fn Block.clip(lesson: Lesson, clip: Clip, start: Tenths) -> Block {
   claim result.kind == :clip(clip) and result.span.start == start < result.span.end
+  claim is_as_entered(lesson, result)
 
   lay_out(:clip(clip), start, parts_of(lesson, clip.content))
 }

@@ -1,8 +1,9 @@
-// The brief's first rule, as a student would put it. Timeline's own claims speak of tracks and of
-// words_in. This speaks of what's heard, so a mistake in one of those can't hide here.
+// The brief's rules, as a student would put them. Timeline's own claims speak of tracks and of
+// words_in. These speak of what's heard, so a mistake in one of those can't hide here.
 import ./blocks { Block, Line }
 import ./phrases { PhraseId, Phrases, is_complete, words_in }
 import ./timeline { Timeline }
+import ./times { second }
 
 // Each of these builds on the next.
 spec fn is_chain(phrases: Phrases, chain: [PhraseId]) -> Bool {
@@ -35,4 +36,18 @@ proof fn chain_stays_in(phrases: Phrases, words: [PhraseId], chain: [PhraseId], 
   claim words.has(chain[at])
 
   if at > 0 { chain_stays_in(phrases, words, chain, at - 1) }
+}
+
+// If I hear a prompt, then straight after it there's a silence in which I can say the whole phrase
+// with at least a second to spare, and straight after that I hear all of the answer.
+pub proof fn has_time_to_answer(timeline: Timeline, block: Block, at: Size, id: PhraseId) {
+  require timeline.blocks.has(block) and at < block.lines.size
+  require block.lines[at].says == :prompt(id)
+  claim at + 2 < block.lines.size
+
+  spec (prompt, silence, answer) = (block.lines[at], block.lines[at + 1], block.lines[at + 2])
+  claim silence.says == :silence(id) and silence.span.start == prompt.span.end
+  claim answer.says == :answer(id) and answer.span.start == silence.span.end
+  claim timeline.lesson.phrases.get(id)?.arabic_length == answer.span.length()
+  claim silence.span.length() >= answer.span.length() + second
 }

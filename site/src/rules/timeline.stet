@@ -1,6 +1,6 @@
 // The timeline that a student hears. Its claims are the page's rules, and it can only grow by the
 // methods here. So they hold whichever reviews weave.stet chooses to ask for.
-import ./blocks { Block }
+import ./blocks { Block, is_as_entered }
 import ./clips { Clip }
 import ./lesson { Lesson }
 import ./phrases { PhraseId, words_in }
@@ -17,6 +17,8 @@ pub type Timeline {
   // The blocks follow one another from 0:00, with no overlap and no hole.
   claim every at, block in @blocks { block.span.start == end_of_first(@blocks, at) }
   claim @end == end_of_first(@blocks, @blocks.size)
+  // Every line is as long as the teacher said.
+  claim every block in @blocks { is_as_entered(@lesson, block) }
   // No prompt asks for a word before the clip that teaches it has ended.
   claim every block in @blocks {
     if block.kind is :review(phrase, _) {
