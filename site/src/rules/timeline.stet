@@ -4,6 +4,9 @@ import ./blocks { Block, is_as_entered }
 import ./clips { Clip }
 import ./lesson { Lesson }
 import ./phrases { PhraseId, words_in }
+import ./room {
+  Tracks, are_over_by, is_practice_done, is_ready, past_stays, wastes_no_room, with_block,
+}
 import ./times { Tenths }
 import ./tracks { Track }
 
@@ -11,12 +14,15 @@ pub type Timeline {
   pub readonly lesson: Lesson,
   pub readonly blocks: List<Block> = [],
   // There's a track for each phrase that has been taught, in that order.
-  pub readonly tracks: Map<PhraseId, Track> = Map(),
+  pub readonly tracks: Tracks = Map(),
   pub readonly end: Tenths = 0,
+  // If the last clip is practice, the lesson waits for the reviews that fall due by this time.
+  pub readonly practice_until: Tenths = 0,
+  pub readonly is_over: Bool = false,
 }
   // The blocks follow one another from 0:00, with no overlap and no hole.
   claim every at, block in @blocks { block.span.start == end_of_first(@blocks, at) }
-  claim @end == end_of_first(@blocks, @blocks.size)
+  claim @end == end_of_first(@blocks, @blocks.size) and @end >= 0 and are_over_by(@blocks, @end)
   // Every line is as long as the teacher said.
   claim every block in @blocks { is_as_entered(@lesson, block) }
   // No prompt asks for a word before the clip that teaches it has ended.
@@ -53,6 +59,21 @@ pub type Timeline {
         and track.reviews[round].asked == block.span
     }
   }
+  // A review is placed when there's room for it.
+  claim wastes_no_room(@lesson.phrases, @blocks, @tracks)
+  claim is_practice_done(
+    @lesson.phrases,
+    @blocks,
+    @tracks,
+    @end,
+    if @is_over { 0 } else { @practice_until },
+  )
+  // Until the lesson is over, a review is only given up once its window has closed.
+  claim @is_over or every _, track in @tracks {
+    every review in track.reviews {
+      review.asked is not none or review.since + 2 * review.wait < @end
+    }
+  }
 
 spec fn end_of_first(blocks: [Block], count: Int) -> Tenths {
   if count == 0 { 0 } else { blocks[count - 1].span.end }
@@ -67,15 +88,40 @@ pub fn Timeline.clips(self) -> List<Clip> {
 
 pub fn Timeline.asked_count(self) -> Int { @blocks.count(block => block.kind is :review(_, _)) }
 
+// Each phrase whose words have all been taught has a next review that opens after this time, if
+// any.
+pub spec fn Timeline.has_none_due_by(self, time: Tenths) -> Bool {
+  every phrase, track in @tracks {
+    if is_ready(@lesson.phrases, @tracks, phrase, @end) and track.pending() is some(next) {
+      time < next.since + next.wait
+    }
+  }
+}
+
+// None of those reviews has a window that closes before this time.
+pub spec fn Timeline.can_wait_until(self, time: Tenths) -> Bool {
+  every phrase, track in @tracks {
+    if is_ready(@lesson.phrases, @tracks, phrase, @end) and track.pending() is some(next) {
+      time <= next.since + 2 * next.wait
+    }
+  }
+}
+
 pub fn Timeline.add_clip(edit self, clip: Clip) {
-  claim identical(@lesson, old @lesson) and @clips() == old @clips() + [clip]
+  proved require not @is_over and @has_none_due_by(max(@end, @practice_until))
+  claim identical(@lesson, old @lesson) and @clips() == old @clips() + [clip] and not @is_over
+  claim if clip.content is not :practice(_) { @practice_until == 0 }
 
   block = Block.clip(@lesson, clip, @end)
+  spec before = @tracks
   if clip.content is :teaching(phrase) and not @tracks.has(phrase) {
     @tracks[phrase] = Track(block.span, @lesson.pace)
   }
 
+  proof past_stays(@lesson.phrases, @blocks, before, @tracks, @end, @practice_until)
+  proof with_block(@lesson.phrases, @blocks, @tracks, block, @practice_until)
   @end = block.span.end
+  @practice_until = if clip.content is :practice(length) { @end + length } else { 0 }
   @blocks.push(block)
 }
 
@@ -88,41 +134,78 @@ pub fn Timeline.can_ask(self, phrase: PhraseId) -> Bool {
 
 // Asks for the phrase, after a quiet wait if its window isn't open yet.
 pub fn Timeline.add_review(edit self, phrase: PhraseId) {
-  proved require @can_ask(phrase)
-  claim identical(@lesson, old @lesson) and @clips() == old @clips()
+  proved require not @is_over and @can_ask(phrase)
+  proved require @tracks.get(phrase)?.pending() is some(due)
+    and @can_wait_until(due.since + due.wait)
+  claim identical(@lesson, old @lesson) and @clips() == old @clips() and not @is_over
 
   var track = copy (@tracks.get(phrase) else never)
   review = track.pending() else never
   @wait_until(review.opens())
   block = Block.review(@lesson, phrase, track.reviews.size, @end)
   track.ask(block.span)
+  spec before = @tracks
   @tracks[phrase] = track
+  proof past_stays(@lesson.phrases, @blocks, before, @tracks, @end, @practice_until)
+  proof with_block(@lesson.phrases, @blocks, @tracks, block, @practice_until)
   @end = block.span.end
   @blocks.push(block)
 }
 
 fn Timeline.wait_until(edit self, time: Tenths) {
-  claim identical(@lesson, old @lesson) and @clips() == old @clips()
+  proved require not @is_over and @can_wait_until(time)
+  claim identical(@lesson, old @lesson) and @clips() == old @clips() and not @is_over
   claim identical(@tracks, old @tracks) and @end == max(old @end, time)
 
   if time <= @end { return }
-  @blocks.push(Block.quiet(@end, time))
+  block = Block.quiet(@end, time)
+  proof with_block(@lesson.phrases, @blocks, @tracks, block, @practice_until)
+  @blocks.push(block)
   @end = time
 }
 
-// Gives up the phrase's reviews whose windows have closed, or all that are left if it's over.
-pub fn Timeline.give_up(edit self, phrase: PhraseId, is_over: Bool) {
-  claim identical(@lesson, old @lesson) and @blocks == old @blocks
-  claim every other: PhraseId { @tracks.has(other) == (old @tracks).has(other) }
-  claim every other, track in @tracks {
-    if other != phrase {
-      (old @tracks).get(other) == track
-    } else {
-      not is_over or track.pending() is none
-    }
+// Gives up the reviews whose windows have closed.
+pub fn Timeline.give_up(edit self) {
+  claim identical(@lesson, old @lesson) and @blocks == old @blocks and @is_over == old @is_over
+  claim @can_wait_until(@end)
+
+  spec before = @tracks
+  @tracks = given_up(@tracks, @end)
+  proof past_stays(
+    @lesson.phrases,
+    @blocks,
+    before,
+    @tracks,
+    @end,
+    if @is_over { 0 } else { @practice_until },
+  )
+}
+
+// Ends the lesson, and gives up all the reviews that are left.
+pub fn Timeline.finish(edit self) {
+  proved require @practice_until == 0 or @has_none_due_by(@practice_until)
+  proved require not @is_over
+  claim identical(@lesson, old @lesson) and @blocks == old @blocks and @is_over
+  claim every _, track in @tracks { track.pending() is none }
+
+  spec before = @tracks
+  @tracks = given_up(@tracks, none)
+  @is_over = true
+  proof past_stays(@lesson.phrases, @blocks, before, @tracks, @end, 0)
+}
+
+fn given_up(tracks: Tracks, now: Tenths?) -> Tracks {
+  claim every phrase: PhraseId { result.has(phrase) == tracks.has(phrase) }
+  claim every phrase, track in tracks {
+    result.get(phrase) is some(after) and after.has_given_up(track, now)
   }
 
-  var track = copy (@tracks.get(phrase) else return)
-  track.give_up(if is_over { none } else { @end })
-  @tracks[phrase] = track
+  var after: Tracks = Map()
+  for phrase, track in tracks {
+    var next = copy track
+    next.give_up(now)
+    after[phrase] = next
+  }
+
+  after
 }

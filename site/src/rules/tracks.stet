@@ -46,8 +46,42 @@ pub fn Track.pending(self) -> Review? {
 
 pub fn Track.asked_count(self) -> Int { @reviews.count(review => review.asked is not none) }
 
+// No window of a review that was missed, or that's still to come, is open at any time from `now` to
+// `until`.
+pub spec fn Track.is_clear(self, now: Tenths, until: Tenths) -> Bool {
+  every review in @reviews {
+    review.asked is not none
+      or review.since + 2 * review.wait < now
+      or until < review.since + review.wait
+  } and if @pending() is some(next) { until < next.since + next.wait }
+}
+
+// No such window closes during this span.
+pub spec fn Track.loses_none(self, span: Span) -> Bool {
+  every review in @reviews {
+    review.asked is not none or not (span.start <= review.since + 2 * review.wait < span.end)
+  } and if @pending() is some(next) { span.end <= next.since + 2 * next.wait }
+}
+
+// This is a later state of the same track. Its windows only move on, so none is put in the past.
+pub spec fn Track.follows(self, earlier: Track) -> Bool {
+  @taught == earlier.taught
+    and every review in @reviews {
+      review.asked is not none
+        or earlier.reviews.has(review)
+        or is_no_sooner(review, earlier.pending())
+    }
+    and if @pending() is some(next) { is_no_sooner(next, earlier.pending()) }
+}
+
+spec fn is_no_sooner(review: Review, than: Review?) -> Bool {
+  than is some(other) and review.since >= other.since and review.wait >= other.wait
+}
+
 pub fn Track.ask(edit self, asked: Span) {
   proved require @pending() is some(due) and due.opens() <= asked.start <= due.closes()
+  proved require asked.start < asked.end
+  claim @follows(old self)
 
   if @pending() is some(review) { @reviews.push(Review { ..review, asked }) }
 }
@@ -55,18 +89,28 @@ pub fn Track.ask(edit self, asked: Span) {
 // Gives up each review whose window closed before `now`, or all that are left if that's none. The
 // phrase keeps its later rounds, whose windows are counted from the same last hearing.
 pub fn Track.give_up(edit self, now: Tenths?) {
-  claim @taught == old @taught and @waits == old @waits
-  claim @reviews.size >= old @reviews.size
-  claim every round, review in @reviews {
-    if round < old @reviews.size { review == (old @reviews)[round] } else { review.asked is none }
-  }
-
-  claim if now is none { @reviews.size == @waits.size }
+  claim @has_given_up(old self, now)
 
   while @pending() is some(review) {
+    invariant @follows(old self)
+
     if now is some(time) and time <= review.closes() { return }
     @reviews.push(review)
   }
+}
+
+pub spec fn Track.has_given_up(self, earlier: Track, now: Tenths?) -> Bool {
+  @follows(earlier)
+    and @waits == earlier.waits
+    and @reviews.size >= earlier.reviews.size
+    and every round, review in @reviews {
+      if round < earlier.reviews.size {
+        review == earlier.reviews[round]
+      } else {
+        review.asked is none and if now is some(time) { review.since + 2 * review.wait < time }
+      }
+    }
+    and if @pending() is some(next) { now is some(time) and time <= next.since + 2 * next.wait }
 }
 
 // The time that a student goes without a phrase is longer before each review than before any

@@ -3,8 +3,10 @@
 import ./blocks { Block }
 import ./lesson { Lesson }
 import ./phrases { PhraseId }
+import ./room { is_ready }
 import ./timeline { Timeline }
 import ./times { Tenths, second }
+import ./tracks { Review }
 
 // The lesson pauses for up to this long, if that saves a review that's just about to fall due.
 const patience = 4 * second
@@ -17,34 +19,47 @@ pub fn weave(lesson: Lesson) -> Timeline {
 
   // Every round of every phrase that's taught is accounted for, as asked or as missed.
   claim every _, track in result.tracks { track.reviews.size == lesson.pace.rounds }
+  claim result.is_over
 
   var timeline = Timeline(lesson)
   for at, clip in lesson.clips {
     invariant identical(timeline.lesson, lesson) and timeline.clips() == lesson.clips[..at]
+    invariant not timeline.is_over
+    invariant timeline.practice_until == 0 or timeline.has_none_due_by(timeline.practice_until)
 
     ask_what_is_due(edit timeline, next_length: Block.clip(lesson, clip, 0).span.length())
     timeline.add_clip(clip)
-    if clip.content is :practice(length) {
-      ask_what_is_due(edit timeline, practice_until: timeline.end + length)
-    }
+    if clip.content is :practice(_) { ask_what_is_due(edit timeline) }
   }
 
-  give_up(edit timeline, is_over: true)
+  timeline.finish()
   timeline
 }
 
 // Asks reviews until none is due. `next_length` is the length of the clip that follows them.
-fn ask_what_is_due(edit timeline: Timeline, next_length: Tenths = 0, practice_until: Tenths = 0) {
+fn ask_what_is_due(edit timeline: Timeline, next_length: Tenths = 0) {
+  proved require not timeline.is_over
   claim identical(timeline.lesson, old timeline.lesson) and timeline.clips() == old timeline.clips()
+  claim not timeline.is_over
+    and timeline.has_none_due_by(max(timeline.end, timeline.practice_until))
 
   loop {
-    give_up(edit timeline)
-    timeline.add_review(choose(timeline, next_length, practice_until) else return)
+    timeline.give_up()
+    timeline.add_review(choose(timeline, next_length) else return)
   }
 }
 
-fn choose(timeline: Timeline, next_length: Tenths, practice_until: Tenths) -> PhraseId? {
-  claim if result is some(phrase) { timeline.can_ask(phrase) }
+fn choose(timeline: Timeline, next_length: Tenths) -> PhraseId? {
+  proved require timeline.can_wait_until(timeline.end)
+  claim if result is some(phrase) {
+    timeline.can_ask(phrase)
+      and timeline.tracks.get(phrase)?.pending() is some(due)
+      and timeline.can_wait_until(due.since + due.wait)
+  }
+
+  claim if result is none {
+    timeline.has_none_due_by(max(timeline.end, timeline.practice_until))
+  }
 
   now = timeline.end
   waiting = candidates(timeline)
@@ -59,11 +74,23 @@ fn choose(timeline: Timeline, next_length: Tenths, practice_until: Tenths) -> Ph
   at_risk = waiting.filter(it => it.opens <= now + patience and it.closes < next_end)
   if at_risk.min_by(it => it.closes) is some(urgent) { return urgent.phrase }
   if due is some(next) { return next.phrase }
-  waiting.filter(it => it.opens <= practice_until).min_by(it => it.opens)?.phrase
+  waiting.filter(it => it.opens <= timeline.practice_until).min_by(it => it.opens)?.phrase
 }
 
 fn candidates(timeline: Timeline) -> List<Candidate> {
-  claim every candidate in result { timeline.can_ask(candidate.phrase) }
+  claim every candidate in result {
+    timeline.can_ask(candidate.phrase)
+      and timeline.tracks.get(candidate.phrase)?.pending() is some(review)
+      and is_window_of(candidate, review)
+  }
+
+  claim every phrase, track in timeline.tracks {
+    if is_ready(timeline.lesson.phrases, timeline.tracks, phrase, timeline.end)
+        and track.pending() is some(review)
+        and timeline.end <= review.since + 2 * review.wait {
+      any candidate in result { is_window_of(candidate, review) }
+    }
+  }
 
   var found = List<Candidate>()
   for phrase, track in timeline.tracks {
@@ -76,11 +103,8 @@ fn candidates(timeline: Timeline) -> List<Candidate> {
   found
 }
 
-fn give_up(edit timeline: Timeline, is_over: Bool = false) {
-  claim identical(timeline.lesson, old timeline.lesson) and timeline.blocks == old timeline.blocks
-  claim if is_over {
-    every _, track in timeline.tracks { track.pending() is none }
-  }
-
-  for phrase in timeline.tracks.keys() { timeline.give_up(phrase, is_over) }
+spec fn is_window_of(candidate: Candidate, review: Review) -> Bool {
+  candidate.opens == review.since + review.wait
+    and candidate.closes == review.since + 2 * review.wait
+    and candidate.opens < candidate.closes
 }
