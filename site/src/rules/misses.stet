@@ -1,7 +1,8 @@
 // The reviews that didn't fit their windows, listed by phrase, with what got in the way of each.
 import ./clips { Clip }
-import ./phrases { PhraseId, words_in }
-import ./timeline { Timeline }
+import ./phrases { PhraseId, needs, words_in }
+import ./room { is_ready }
+import ./timeline { Timeline, has_no_hole, never_overlap }
 import ./tracks { Review, Track }
 
 pub type Obstacle =
@@ -10,6 +11,7 @@ pub type Obstacle =
   | lesson_ends
   // This clip plays for the whole of the window.
   | covered(Clip)
+  // Another review is playing as the window closes.
   | crowded
 
 // The rounds that each phrase missed. A phrase that missed none is left out.
@@ -53,8 +55,30 @@ fn missed_rounds(track: Track) -> List<Size> {
   rounds
 }
 
+// What each obstacle tells the teacher, in terms of what's heard.
+spec fn is_true_of(timeline: Timeline, phrase: PhraseId, review: Review, cause: Obstacle) -> Bool {
+  opens = review.since + review.wait
+  closes = review.since + 2 * review.wait
+  match cause {
+    :untaught(word) => needs(timeline.lesson.phrases, phrase, word)
+      and every block in timeline.blocks { not block.teaches(word) or closes < block.span.end }
+    :lesson_ends => timeline.end <= closes
+    :covered(clip) => any block in timeline.blocks {
+      block.kind == :clip(clip) and block.span.start < opens and closes < block.span.end
+    }
+    :crowded => any block in timeline.blocks {
+      block.kind is :review(_, _) and block.span.start <= closes < block.span.end
+    }
+  }
+}
+
 // Why a missed review of this phrase didn't fit.
 pub fn obstacle(timeline: Timeline, phrase: PhraseId, review: Review) -> Obstacle {
+  spec is_missed = timeline.tracks.get(phrase) is some(track)
+    and track.reviews.has(review)
+    and review.asked is none
+  claim if is_missed { is_true_of(timeline, phrase, review, result) }
+
   for word in words_in(timeline.lesson.phrases, phrase) {
     track = timeline.tracks.get(word) else return :untaught(word)
     if track.taught.end > review.closes() { return :untaught(word) }
@@ -64,6 +88,16 @@ pub fn obstacle(timeline: Timeline, phrase: PhraseId, review: Review) -> Obstacl
   for block in timeline.blocks {
     covers = block.span.start < review.opens() and review.closes() < block.span.end
     if covers and block.kind is :clip(clip) { return :covered(clip) }
+  }
+
+  spec closes = review.closes()
+  prove is_ready(timeline.lesson.phrases, timeline.tracks, phrase, closes)
+  proof has_no_hole(timeline, closes)
+  proof never_overlap(timeline)
+  prove every block in timeline.blocks {
+    if block.span.start <= closes < block.span.end {
+      is_ready(timeline.lesson.phrases, timeline.tracks, phrase, block.span.start)
+    }
   }
 
   :crowded

@@ -1,9 +1,11 @@
 // The brief's rules, as a student would put them. Timeline's own claims speak of tracks and of
 // words_in. These speak of what's heard, so a mistake in one of those can't hide here.
 import ./blocks { Block, Line }
-import ./phrases { PhraseId, Phrases, is_complete, words_in }
-import ./timeline { Timeline }
-import ./times { second }
+import ./phrases { PhraseId, Phrases, is_complete, needs, words_in }
+import ./room { is_ready }
+import ./timeline { Timeline, has_no_hole, never_overlap }
+import ./times { Tenths, second }
+import ./tracks { Review }
 
 // Each of these builds on the next.
 spec fn is_chain(phrases: Phrases, chain: [PhraseId]) -> Bool {
@@ -50,4 +52,66 @@ pub proof fn has_time_to_answer(timeline: Timeline, block: Block, at: Size, id: 
   claim answer.says == :answer(id) and answer.span.start == silence.span.end
   claim timeline.lesson.phrases.get(id)?.arabic_length == answer.span.length()
   claim silence.span.length() >= answer.span.length() + second
+}
+
+// I've heard the whole of a teaching clip for the phrase, and for each of its words, by this time.
+spec fn have_learned(timeline: Timeline, phrase: PhraseId, time: Tenths) -> Bool {
+  every word: PhraseId {
+    if needs(timeline.lesson.phrases, phrase, word) {
+      any block in timeline.blocks { block.teaches(word) and block.span.end <= time }
+    }
+  }
+}
+
+// If a clip begins inside the window of a review that I'm ready for, then I get that review.
+pub proof fn asked_when_there_is_room(
+  timeline: Timeline,
+  phrase: PhraseId,
+  round: Size,
+  review: Review,
+  block: Block,
+) {
+  require timeline.tracks.get(phrase)?.reviews.get(round) == review
+  require timeline.blocks.has(block) and block.kind is :clip(_)
+  require review.wait <= block.span.start - review.since <= 2 * review.wait
+  require have_learned(timeline, phrase, block.span.start)
+  claim any asked in timeline.blocks { asked.kind == :review(phrase, round) }
+
+  prove is_ready(timeline.lesson.phrases, timeline.tracks, phrase, block.span.start)
+}
+
+// If a review that I'm ready for falls due during practice, then I get it, unless I'm busy with
+// another as its window closes.
+pub proof fn practice_is_used(
+  timeline: Timeline,
+  phrase: PhraseId,
+  round: Size,
+  review: Review,
+  block: Block,
+) {
+  spec closes = review.since + 2 * review.wait
+
+  require timeline.is_over and timeline.tracks.get(phrase)?.reviews.get(round) == review
+  require timeline.blocks.has(block) and block.span.end <= closes
+  require block.kind is :clip(clip)
+    and clip.content is :practice(length)
+    and review.since + review.wait <= block.span.end + length
+  require have_learned(timeline, phrase, block.span.start)
+
+  claim any asked in timeline.blocks {
+    asked.kind == :review(phrase, round)
+      or (asked.kind is :review(_, _) and asked.span.start <= closes < asked.span.end)
+  }
+
+  prove is_ready(timeline.lesson.phrases, timeline.tracks, phrase, block.span.start)
+  if review.asked is none {
+    has_no_hole(timeline, closes)
+    never_overlap(timeline)
+    prove every last in timeline.blocks {
+      if last.span.start <= closes < last.span.end {
+        is_ready(timeline.lesson.phrases, timeline.tracks, phrase, last.span.start)
+          and last.kind is :review(_, _)
+      }
+    }
+  }
 }

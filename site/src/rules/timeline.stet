@@ -40,7 +40,9 @@ pub type Timeline {
   }
   claim every block in @blocks {
     every phrase: PhraseId {
-      if block.teaches(phrase) { @tracks.has(phrase) }
+      if block.teaches(phrase) {
+        @tracks.get(phrase) is some(track) and track.taught.end <= block.span.end
+      }
     }
   }
   claim every _, track in @tracks { track.waits == @lesson.pace.waits() }
@@ -77,6 +79,39 @@ pub type Timeline {
 
 spec fn end_of_first(blocks: [Block], count: Int) -> Tenths {
   if count == 0 { 0 } else { blocks[count - 1].span.end }
+}
+
+// Of any two blocks, one ends before the other begins.
+pub proof fn never_overlap(timeline: Timeline) {
+  claim every one in timeline.blocks {
+    every other in timeline.blocks {
+      one == other or one.span.end <= other.span.start or other.span.end <= one.span.start
+    }
+  }
+
+  prove every later in 0..timeline.blocks.size {
+    every earlier in 0..later {
+      timeline.blocks[earlier].span.end <= timeline.blocks[later].span.start
+    }
+  } by {
+    ends_before(timeline, earlier, later)
+  }
+}
+
+proof fn ends_before(timeline: Timeline, earlier: Size, later: Size) {
+  require earlier < later < timeline.blocks.size
+  claim timeline.blocks[earlier].span.end <= timeline.blocks[later].span.start
+
+  if earlier + 1 < later { ends_before(timeline, earlier, later - 1) }
+}
+
+// Something is playing at every moment of the lesson.
+pub proof fn has_no_hole(timeline: Timeline, time: Tenths) {
+  require 0 <= time < timeline.end
+  claim any block in timeline.blocks { block.span.start <= time < block.span.end }
+
+  spec at = timeline.blocks.find_where(block => time < block.span.end)
+  prove at is some(found) and timeline.blocks[found].span.start <= time
 }
 
 pub fn Timeline.new(take lesson: Lesson) -> Timeline { Timeline { lesson } }
