@@ -1,7 +1,7 @@
 // The words of each line, and who says them.
 import ./blocks { Says }
 import ./lesson { Lesson }
-import ./phrases { Phrase }
+import ./phrases { Phrase, Phrases }
 
 pub table Voice | label: Str {
   narrator      | "Narrator"
@@ -15,7 +15,38 @@ pub table Voice | label: Str {
 // their Arabic, or what a silence is for.
 pub data Cue { voice: Voice, english: Text, arabic: Text = "", sound: Text = "" }
 
+// Each line has its own phrase's words in the right voice. A prompt and its silence have no Arabic,
+// which would give the answer away.
+pub spec fn has_right_words(phrases: Phrases, says: Says, cue: Cue) -> Bool {
+  match says {
+    :narration(text) => is_english(cue, text.bytes)
+    :meaning(id) => phrases.get(id) is some(phrase)
+      and is_english(cue, "Here’s how to say “{phrase.meaning}”.".bytes)
+    :prompt(id) => phrases.get(id) is some(phrase)
+      and is_english(cue, "How do you say “{phrase.meaning}”?".bytes)
+    :example(id) | :answer(id) => cue.voice == :teacher and is_arabic(cue, phrases.get(id))
+    :turn(turn) => cue.voice == (match turn.speaker {
+      :a => Voice.speaker_a
+      :b => Voice.speaker_b
+    }) and is_arabic(cue, phrases.get(turn.phrase))
+    :echo(_) | :silence(_) | :quiet => cue.voice == :nobody and cue.arabic == "" and cue.sound == ""
+  }
+}
+
+spec fn is_english(cue: Cue, words: [u8]) -> Bool {
+  cue.voice == :narrator and cue.english.bytes == words and cue.arabic == "" and cue.sound == ""
+}
+
+spec fn is_arabic(cue: Cue, said: Phrase?) -> Bool {
+  said is some(phrase)
+    and cue.arabic == phrase.arabic
+    and cue.sound == phrase.sound
+    and cue.english == phrase.meaning
+}
+
 pub fn cue_for(lesson: Lesson, says: Says) -> Cue {
+  claim has_right_words(lesson.phrases, says, result)
+
   match says {
     :narration(text) => narrated(text)
     :turn(turn) =>

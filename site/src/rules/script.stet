@@ -2,7 +2,7 @@
 // can be saved as.
 import csv
 import ./blocks { Block, Line }
-import ./cues { Cue, cue_for, role_of }
+import ./cues { Cue, cue_for, has_right_words, role_of }
 import ./lesson { Lesson }
 import ./misses
 import ./timeline { Timeline }
@@ -20,12 +20,16 @@ pub data Entry {
 pub fn entries(timeline: Timeline) -> List<Entry> {
   // The script has the timeline's lines, in order, with none added or left out.
   claim result.map(entry => entry.line) == timeline.blocks.flat_map(block => block.lines)
+  claim every entry in result {
+    has_right_words(timeline.lesson.phrases, entry.line.says, entry.cue)
+  }
 
   timeline.blocks.flat_map(block => entries_of(timeline.lesson, block))
 }
 
 fn entries_of(lesson: Lesson, block: Block) -> List<Entry> {
   claim result.map(entry => entry.line) == block.lines
+  claim every entry in result { has_right_words(lesson.phrases, entry.line.says, entry.cue) }
 
   section = block_title(lesson, block.kind)
   block.lines.map(line => Entry {
