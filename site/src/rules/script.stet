@@ -40,22 +40,27 @@ fn entries_of(lesson: Lesson, block: Block) -> List<Entry> {
   })
 }
 
-// What to say or do, on one line.
+// A tab can be pasted into a field, and a lesson file can have a line break anywhere. Either would
+// split a label, or a line of the text.
+fn on_one_line(text: Str) -> Text {
+  text.replace("\t", " ").replace("\r", " ").replace("\n", " ")
+}
+
+// What to say or do.
 fn direction(entry: Entry) -> Text {
   cue = entry.cue
-  if cue.voice == :nobody {
-    return "({in_seconds(entry.line.span.length())} s) {cue.english}"
-  }
-
-  if cue.arabic.is_empty() { return cue.english }
-  if cue.sound.is_empty() { cue.arabic } else { "{cue.sound} / {cue.arabic}" }
+  on_one_line(match cue.voice {
+    :nobody => "({in_seconds(entry.line.span.length())} s) {cue.english}"
+    :narrator => cue.english
+    else => if cue.sound.is_empty() { cue.arabic } else { "{cue.sound} / {cue.arabic}" }
+  })
 }
 
 // The script to read from in the studio.
 pub fn as_text(timeline: Timeline) -> Text {
-  var text = "{timeline.lesson.title}\nRecording script, {clock(timeline.end)} long\n"
+  var text = "{on_one_line(timeline.lesson.title)}\nRecording script, {clock(timeline.end)} long\n"
   for entry in entries(timeline) {
-    if entry.is_first { text.add("\n{entry.section}\n") }
+    if entry.is_first { text.add("\n{on_one_line(entry.section)}\n") }
     start = timecode(entry.line.span.start)
     text.add("{start.pad_start(8)}  {entry.cue.voice.label.pad_end(9)}  {direction(entry)}\n")
   }
@@ -67,11 +72,11 @@ fn missed_text(timeline: Timeline) -> Text {
   var text = ""
   for id, rounds in misses.by_phrase(timeline) {
     track = timeline.tracks.get(id) else panic("a phrase that's listed has a track")
-    text.add("\n{timeline.lesson.phrase(id).name()}\n")
+    text.add("\n{on_one_line(timeline.lesson.phrase(id).name())}\n")
     for round in rounds {
       review = track.reviews[round]
       cause = explain(timeline.lesson, misses.obstacle(timeline, id, review))
-      text.add("  Review {round + 1}, {window_of(review)}. {cause}\n")
+      text.add("  Review {round + 1}, {window_of(review)}. {on_one_line(cause)}\n")
     }
   }
 

@@ -1,6 +1,8 @@
 import csv
-import test_tabs { css }
+import test_tabs { css, open_tab }
 import ../rules/helpers { want }
+import ../rules/sample
+import ../rules/weave { weave }
 import ../visits { open_with, table_row }
 
 with test_tabs
@@ -84,4 +86,29 @@ test "each label has its start and its end" {
   labels = downloaded("Labels for Audacity")
   expect labels.lines()[8..]
     == ["19.0\t22.0\tSilence: (3.0 s) The student answers.", "22.0\t23.0\tTeacher: biddi / بدي"]
+}
+
+test "the sample's three files are those of the timeline that's on the page" {
+  tab = open_tab("/")
+  tab.click("Script")
+  for item in ["Text to read from", "Spreadsheet", "Labels for Audacity"] {
+    tab.click("Download")
+    tab.click(item)
+  }
+
+  woven = weave(sample.coffee_lesson())
+  expect tab.downloads().map(file => file.body) == [
+    script.as_text(woven).into_bytes(),
+    script.as_csv(woven).into_bytes(),
+    script.as_labels(woven).into_bytes(),
+  ]
+}
+
+test "a long script is printed with every line, and not just those in view" {
+  tab = open_tab("/")
+  tab.click("Script")
+  tab.set_printing(true)
+  starts =
+    script.entries(weave(sample.coffee_lesson())).map(entry => timecode(entry.line.span.start))
+  expect starts.size > 100 and tab.texts(css("tbody tr > :first-child:not([colspan])")) == starts
 }
