@@ -3,6 +3,7 @@
 import csv
 import ./blocks { Block, Line }
 import ./cues { Cue, cue_for, has_right_words, role_of }
+import ./layouts { is_row_for, label_for, text_for, unbroken, words_of }
 import ./lesson { Lesson }
 import ./misses
 import ./timeline { Timeline }
@@ -30,6 +31,7 @@ pub fn entries(timeline: Timeline) -> List<Entry> {
 fn entries_of(lesson: Lesson, block: Block) -> List<Entry> {
   claim result.map(entry => entry.line) == block.lines
   claim every entry in result { has_right_words(lesson.phrases, entry.line.says, entry.cue) }
+  claim every at, entry in result { entry.is_first == (at == 0) }
 
   section = block_title(lesson, block.kind)
   block.lines.map(line => Entry {
@@ -48,6 +50,8 @@ fn on_one_line(text: Str) -> Text {
 
 // What to say or do.
 fn direction(entry: Entry) -> Text {
+  claim result.bytes == unbroken(words_of(entry))
+
   cue = entry.cue
   on_one_line(match cue.voice {
     :nobody => "({in_seconds(entry.line.span.length())} s) {cue.english}"
@@ -58,14 +62,33 @@ fn direction(entry: Entry) -> Text {
 
 // The script to read from in the studio.
 pub fn as_text(timeline: Timeline) -> Text {
-  var text = "{on_one_line(timeline.lesson.title)}\nRecording script, {clock(timeline.end)} long\n"
-  for entry in entries(timeline) {
-    if entry.is_first { text.add("\n{on_one_line(entry.section)}\n") }
-    start = timecode(entry.line.span.start)
-    text.add("{start.pad_start(8)}  {entry.cue.voice.label.pad_end(9)}  {direction(entry)}\n")
+  claim if entries(timeline) returns all
+      and heading(timeline) returns head
+      and missed_text(timeline) returns foot {
+    result.bytes == head.bytes + all.flat_map(entry => text_for(entry)) + foot.bytes
   }
 
-  text + missed_text(timeline)
+  heading(timeline) + text_lines(entries(timeline)) + missed_text(timeline)
+}
+
+fn heading(timeline: Timeline) -> Text {
+  "{on_one_line(timeline.lesson.title)}\nRecording script, {clock(timeline.end)} long\n"
+}
+
+fn text_lines(all: [Entry]) -> Text {
+  claim result.bytes == all.flat_map(entry => text_for(entry))
+
+  var text = ""
+  for entry in all { text.add(text_line(entry)) }
+  text
+}
+
+fn text_line(entry: Entry) -> Text {
+  claim result.bytes == text_for(entry)
+
+  section = if entry.is_first { "\n{on_one_line(entry.section)}\n" } else { "" }
+  start = timecode(entry.line.span.start)
+  "{section}{start.pad_start(8)}  {entry.cue.voice.label.pad_end(9)}  {direction(entry)}\n"
 }
 
 fn missed_text(timeline: Timeline) -> Text {
@@ -85,34 +108,51 @@ fn missed_text(timeline: Timeline) -> Text {
 
 pub fn as_csv(timeline: Timeline) -> Text {
   var sheet = csv.Writer.for_people(',')
-  sheet.write_row([
-    "Start (s)", "Length (s)", "Section", "Part", "Voice", "Arabic", "Latin letters", "English",
-  ])
-  for entry in entries(timeline) {
-    (span, cue) = (entry.line.span, entry.cue)
-    sheet.write_row([
-      in_seconds(span.start),
-      in_seconds(span.length()),
-      entry.section,
-      role_of(entry.line.says),
-      cue.voice.label,
-      cue.arabic,
-      cue.sound,
-      cue.english,
-    ])
-  }
+  for row in sheet_rows(timeline) { sheet.write_row(row) }
 
   // Without this mark, Excel garbles the Arabic.
   "\u{feff}{sheet.take_text()}"
 }
 
-// A label track for Audacity, which shows each line over the place where it's to be recorded.
-pub fn as_labels(timeline: Timeline) -> Text {
-  var text = ""
-  for entry in entries(timeline) {
-    (start, end) = (in_seconds(entry.line.span.start), in_seconds(entry.line.span.end))
-    text.add("{start}\t{end}\t{entry.cue.voice.label}: {direction(entry)}\n")
+fn sheet_rows(timeline: Timeline) -> List<List<Text>> {
+  claim if entries(timeline) returns all {
+    result.size == 1 + all.size and every at, entry in all { is_row_for(entry, result[at + 1]) }
   }
 
+  rows: List<List<Text>> = [
+    ["Start (s)", "Length (s)", "Section", "Part", "Voice", "Arabic", "Latin letters", "English"],
+  ]
+  rows + entries(timeline).map(entry => sheet_row(entry))
+}
+
+fn sheet_row(entry: Entry) -> List<Text> {
+  claim is_row_for(entry, result)
+
+  (span, cue) = (entry.line.span, entry.cue)
+  [
+    in_seconds(span.start),
+    in_seconds(span.length()),
+    entry.section,
+    role_of(entry.line.says),
+    cue.voice.label,
+    cue.arabic,
+    cue.sound,
+    cue.english,
+  ]
+}
+
+// A label track for Audacity, which shows each line over the place where it's to be recorded.
+pub fn as_labels(timeline: Timeline) -> Text {
+  claim if entries(timeline) returns all { result.bytes == all.flat_map(entry => label_for(entry)) }
+
+  var text = ""
+  for entry in entries(timeline) { text.add(label(entry)) }
   text
+}
+
+fn label(entry: Entry) -> Text {
+  claim result.bytes == label_for(entry)
+
+  (start, end) = (in_seconds(entry.line.span.start), in_seconds(entry.line.span.end))
+  "{start}\t{end}\t{entry.cue.voice.label}: {direction(entry)}\n"
 }

@@ -96,14 +96,14 @@ fn minutes(tenths: Int) -> Text {
   "{tenths / 600}:{seconds(tenths % 600).pad_start(4, fill: '0')}"
 }
 
-fn unbroken(text: Str) -> Text {
+fn spaced(text: Str) -> Text {
   text.replace("\t", " ").replace("\r", " ").replace("\n", " ")
 }
 
 fn Expected.words(self) -> Text {
   if @voice == "Silence" { return "({seconds(@end - @start)} s) {@english}" }
-  if @voice == "Narrator" { return unbroken(@english) }
-  unbroken(if @sound.is_empty() { "{@arabic}" } else { "{@sound} / {@arabic}" })
+  if @voice == "Narrator" { return spaced(@english) }
+  spaced(if @sound.is_empty() { "{@arabic}" } else { "{@sound} / {@arabic}" })
 }
 
 fn check_labels(timeline: Timeline) {
@@ -139,7 +139,7 @@ fn check_text(timeline: Timeline) {
   lesson = timeline.lesson
   var lines: List<Text> = ["Coffee", "Recording script, {minutes(timeline.end).cut('.').0} long"]
   for block in timeline.blocks {
-    lines += ["", unbroken(block_title(lesson, block.kind))]
+    lines += ["", spaced(block_title(lesson, block.kind))]
     for it in block.lines.map(line => expected_line(lesson, line)) {
       lines.push("{minutes(it.start).pad_start(8)}  {it.voice.pad_end(9)}  {it.words()}")
     }
@@ -147,11 +147,11 @@ fn check_text(timeline: Timeline) {
 
   lines += ["", "Reviews that didn’t fit"]
   for id, track in timeline.tracks {
-    if track.asked_count() < 4 { lines += ["", unbroken(lesson.phrase(id).name())] }
+    if track.asked_count() < 4 { lines += ["", spaced(lesson.phrase(id).name())] }
     for round, review in track.reviews {
       if review.asked is not none { continue }
       cause = explain(lesson, misses.obstacle(timeline, id, review))
-      lines.push("  Review {round + 1}, {window_of(review)}. {unbroken(cause)}")
+      lines.push("  Review {round + 1}, {window_of(review)}. {spaced(cause)}")
     }
   }
 
