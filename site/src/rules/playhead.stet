@@ -3,7 +3,7 @@ import ./blocks { Block, Line }
 import ./phrases { PhraseId }
 import ./timeline { Timeline }
 import ./times { Tenths }
-import ./tracks { Review }
+import ./tracks { Review, Track }
 
 pub data Heard { block: Block, line: Line }
 
@@ -29,6 +29,16 @@ pub data Upcoming { key phrase: PhraseId, round: Size, review: Review, urgency: 
 
 // The next review of each phrase that has been taught by this time, most urgent first.
 pub fn upcoming_at(timeline: Timeline, time: Tenths) -> List<Upcoming> {
+  claim every it in result {
+    timeline.tracks.get(it.phrase) is some(track) and is_next(track, it, time)
+  }
+
+  claim every phrase, track in timeline.tracks {
+    if track.taught.end <= time and any review in track.reviews { not has_passed(review, time) } {
+      any it in result { it.phrase == phrase }
+    }
+  }
+
   var found = List<Upcoming>()
   for phrase, track in timeline.tracks {
     if time < track.taught.end { continue }
@@ -40,6 +50,28 @@ pub fn upcoming_at(timeline: Timeline, time: Tenths) -> List<Upcoming> {
   found.sorted_by(
     it => (Int(it.urgency), if it.urgency == :due { it.review.closes() } else { it.review.opens() })
   )
+}
+
+// Its answer has ended, or it wasn't asked and its window has closed.
+spec fn has_passed(review: Review, time: Tenths) -> Bool {
+  if review.asked is some(asked) {
+    asked.end <= time
+  } else {
+    review.since + 2 * review.wait < time
+  }
+}
+
+// It's the first review of a taught phrase that hasn't passed, and its urgency is right.
+spec fn is_next(track: Track, it: Upcoming, time: Tenths) -> Bool {
+  review = it.review
+  is_playing = review.asked is some(asked) and asked.start <= time
+  track.taught.end <= time
+    and it.round < track.reviews.size
+    and track.reviews[it.round] == review
+    and not has_passed(review, time)
+    and every earlier in 0..it.round { has_passed(track.reviews[earlier], time) }
+    and (it.urgency == :asking) == is_playing
+    and (it.urgency == :due) == (not is_playing and review.since + review.wait <= time)
 }
 
 fn is_over(review: Review, time: Tenths) -> Bool {
