@@ -31,6 +31,7 @@ pub spec fn are_widening(waits: [Tenths]) -> Bool {
 // For each round, the least time that passes between last hearing a phrase and being asked for it.
 pub fn Pace.waits(self) -> List<Tenths> {
   claim result.size == @rounds and result[0] == @first_wait_seconds * second
+  claim every round in 1..result.size { result[round] == result[round - 1] * @growth / 10 }
   claim are_widening(result)
 
   var waits = List<Tenths>(), wait = @first_wait_seconds * second

@@ -124,3 +124,22 @@ pub proof fn gaps_widen(track: Track, earlier: Size, later: Size) {
     0 < one.start - first.since < other.start - second.since
   }
 }
+
+// That time is counted from when the phrase was last heard, which is the end of its teaching clip
+// or of the latest review that was asked. This doesn't use heard_before, as Track's claims do.
+pub proof fn counts_from_last_hearing(track: Track, round: Size) {
+  require round < track.reviews.size
+
+  spec since = track.reviews[round].since
+  claim (since == track.taught.end and are_missed(track, 0, round)) or any last in 0..round {
+    track.reviews[last].asked is some(asked)
+      and since == asked.end
+      and are_missed(track, last + 1, round)
+  }
+
+  if round > 0 { counts_from_last_hearing(track, round - 1) }
+}
+
+spec fn are_missed(track: Track, from: Int, to: Int) -> Bool {
+  every round in from..to { track.reviews[round].asked is none }
+}
