@@ -2,7 +2,7 @@
 // a draft links itself to the phrases that it shares words with, unless the teacher says not to.
 import unicode
 import ./lesson { Lesson }
-import ./links { keeping_twice, others_keep_their_words }
+import ./links { keeping_twice, others_keep_their_words, others_say_the_same }
 import ./phrases { Phrase, PhraseId, Phrases, needs, words_in }
 import ./remedies { end_position }
 import ./spelling { has_part }
@@ -165,6 +165,7 @@ pub fn PhraseDraft.save(self, edit lesson: Lesson) -> PhraseId {
   }
 
   claim others_keep_their_words(before, lesson.phrases, result)
+  claim others_say_the_same(before, lesson.phrases, result)
 
   wholes = if @links_wholes { @wholes(lesson) } else { [] }
   phrase = @to_phrase(lesson)
@@ -184,6 +185,7 @@ pub fn PhraseDraft.save(self, edit lesson: Lesson) -> PhraseId {
   spec changed = lesson.phrases
   for at, whole in wholes {
     invariant lesson.phrases.get(id) == changed.get(id)
+    invariant others_say_the_same(before, lesson.phrases, id)
     invariant every other: PhraseId { lesson.phrases.has(other) == changed.has(other) }
     invariant every done in wholes[..at] { needs(lesson.phrases, done, id) }
     invariant every one: PhraseId {

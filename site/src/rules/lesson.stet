@@ -2,7 +2,10 @@
 // change, and so no edit can leave one in the wrong place.
 import json { Json }
 import ./clips { Clip, ClipId, Content }
-import ./links { handing_over_keeps_words, others_keep_their_words, with_heirs, without_phrase }
+import ./links {
+  handing_over_keeps_words, others_keep_their_words, others_say_the_same, with_heirs,
+  without_phrase,
+}
 import ./pace { Pace }
 import ./phrases { Phrase, PhraseId, Phrases, needs }
 
@@ -71,6 +74,7 @@ pub fn Lesson.add_phrase(edit self, phrase: Phrase) -> PhraseId {
 // this one drops.
 pub fn Lesson.change_phrase(edit self, id: PhraseId, phrase: Phrase) {
   claim others_keep_their_words(old @phrases, @phrases, id)
+  claim others_say_the_same(old @phrases, @phrases, id)
   claim every other: PhraseId { @phrases.has(other) == (old @phrases).has(other) }
   claim if @phrases.has(id) { @phrases.get(id) == with_known_words(old @phrases, phrase) }
 
@@ -107,6 +111,7 @@ pub fn Lesson.link(edit self, whole: PhraseId, word: PhraseId) {
 // words in it, and so builds on those from now on.
 pub fn Lesson.remove_phrase(edit self, id: PhraseId) {
   claim others_keep_their_words(old @phrases, @phrases, id)
+  claim others_say_the_same(old @phrases, @phrases, id)
   claim every other: PhraseId {
     @phrases.has(other) == ((old @phrases).has(other) and other != id)
   }

@@ -11,6 +11,17 @@ pub spec fn others_keep_their_words(before: Phrases, after: Phrases, edited: Phr
   }
 }
 
+// Their text and their lengths are as they were.
+pub spec fn others_say_the_same(before: Phrases, after: Phrases, edited: PhraseId) -> Bool {
+  every id, phrase in before {
+    id == edited or after.get(id) is some(kept) and says_the_same(phrase, kept)
+  }
+}
+
+spec fn says_the_same(one: Phrase, other: Phrase) -> Bool {
+  other == Phrase { ..one, builds_on: other.builds_on }
+}
+
 spec fn is_linked(phrases: Phrases, id: PhraseId, word: PhraseId) -> Bool {
   phrases.get(id) is some(phrase) and phrase.builds_on.has(word)
 }
@@ -19,7 +30,9 @@ spec fn is_linked(phrases: Phrases, id: PhraseId, word: PhraseId) -> Bool {
 pub fn with_heirs(phrases: Phrases, part: PhraseId, words: [PhraseId]) -> Phrases {
   claim every id: PhraseId { result.has(id) == phrases.has(id) }
   claim every id, phrase in phrases {
-    result.get(id) is some(heir) and inherits(id, phrase, heir, part, words)
+    result.get(id) is some(heir)
+      and says_the_same(phrase, heir)
+      and inherits(id, phrase, heir, part, words)
   }
 
   var heirs: Phrases = Map()
@@ -43,7 +56,7 @@ spec fn inherits(
 }
 
 fn heir_to(id: PhraseId, phrase: Phrase, part: PhraseId, words: [PhraseId]) -> Phrase {
-  claim inherits(id, phrase, result, part, words)
+  claim says_the_same(phrase, result) and inherits(id, phrase, result, part, words)
 
   if not phrase.builds_on.has(part) { return phrase }
   added = words.filter(word => word != id and not phrase.builds_on.has(word))
@@ -52,6 +65,7 @@ fn heir_to(id: PhraseId, phrase: Phrase, part: PhraseId, words: [PhraseId]) -> P
 
 pub fn without_phrase(phrases: Phrases, gone: PhraseId) -> Phrases {
   claim every id: PhraseId { result.has(id) == (phrases.has(id) and id != gone) }
+  claim others_say_the_same(phrases, result, gone)
   claim every id: PhraseId {
     every word: PhraseId {
       is_linked(result, id, word) == (is_linked(phrases, id, word) and id != gone and word != gone)

@@ -115,3 +115,16 @@ test "changing the middle of a phrase doesn't let the whole be asked for too soo
   expect before.contains("Teach biddi gahwe law samaht") and before.contains("How do you say")
   expect not before.contains("How do you say “I’d like a coffee, please”?")
 }
+
+test "a form that was open while another tab edited its part still saves the link" {
+  tab = open_tab("/")
+  other = open_tab("/")
+  tab.click("Phrases")
+  other.click("Phrases")
+  tab.click("Edit biddi gahwe law samaht")
+  other.click("Edit biddi gahwe")
+  other.click("Remove: gahwe (coffee)")
+  other.click("Save")
+  tab.click("Save")
+  expect table_row(other, "I’d like a coffee, please")[3] == "biddi gahwe + law samaht + gahwe"
+}
