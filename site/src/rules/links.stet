@@ -119,6 +119,8 @@ pub proof fn handing_over_keeps_words(before: Phrases, after: Phrases, edited: P
   }
 }
 
+// A list that's complete afterward was complete before, once the edited phrase is put in or left
+// out, according to whether another phrase in the list built on it.
 proof fn stays_in(
   before: Phrases,
   after: Phrases,
@@ -155,8 +157,6 @@ proof fn stays_in(
         if is_linked(before, one, part) { others.has(part) }
       }
     }
-
-    prove is_complete(before, Words { ids: others }.ids)
   }
 }
 

@@ -134,10 +134,6 @@ pub proof fn with_block(
     block.span.end,
     under_way_after(block, under_way),
   )
-
-  if block.kind is :clip(_) {
-    prove is_practice_done(phrases, blocks, tracks, block.span.start, 0)
-  }
 }
 
 spec fn under_way_after(block: Block, under_way: Tenths) -> Tenths {

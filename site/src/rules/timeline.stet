@@ -93,25 +93,13 @@ pub proof fn never_overlap(timeline: Timeline) {
     every earlier in 0..later {
       timeline.blocks[earlier].span.end <= timeline.blocks[later].span.start
     }
-  } by {
-    ends_before(timeline, earlier, later)
   }
-}
-
-proof fn ends_before(timeline: Timeline, earlier: Size, later: Size) {
-  require earlier < later < timeline.blocks.size
-  claim timeline.blocks[earlier].span.end <= timeline.blocks[later].span.start
-
-  if earlier + 1 < later { ends_before(timeline, earlier, later - 1) }
 }
 
 // Something is playing at every moment of the lesson.
 pub proof fn has_no_hole(timeline: Timeline, time: Tenths) {
   require 0 <= time < timeline.end
   claim any block in timeline.blocks { block.span.start <= time < block.span.end }
-
-  spec at = timeline.blocks.find_where(block => time < block.span.end)
-  prove at is some(found) and timeline.blocks[found].span.start <= time
 }
 
 pub fn Timeline.new(take lesson: Lesson) -> Timeline { Timeline { lesson } }
@@ -123,8 +111,7 @@ pub fn Timeline.clips(self) -> List<Clip> {
 
 pub fn Timeline.asked_count(self) -> Int { @blocks.count(block => block.kind is :review(_, _)) }
 
-// Each phrase whose words have all been taught has a next review that opens after this time, if
-// any.
+// Of the reviews still to come for phrases whose words have been taught, none opens by this time.
 pub spec fn Timeline.has_none_due_by(self, time: Tenths) -> Bool {
   every phrase, track in @tracks {
     if is_ready(@lesson.phrases, @tracks, phrase, @end) and track.pending() is some(next) {

@@ -92,8 +92,6 @@ pub fn Track.give_up(edit self, now: Tenths?) {
   claim @has_given_up(old self, now)
 
   while @pending() is some(review) {
-    invariant @follows(old self)
-
     if now is some(time) and time <= review.closes() { return }
     @reviews.push(review)
   }

@@ -24,7 +24,8 @@ pub fn weave(lesson: Lesson) -> Timeline {
   var timeline = Timeline(lesson)
   for at, clip in lesson.clips {
     invariant identical(timeline.lesson, lesson) and timeline.clips() == lesson.clips[..at]
-    invariant not timeline.is_over
+
+    // Any practice has had all its reviews, so the lesson may end here.
     invariant timeline.practice_until == 0 or timeline.has_none_due_by(timeline.practice_until)
 
     ask_what_is_due(edit timeline, next_length: Block.clip(lesson, clip, 0).span.length())
