@@ -192,7 +192,7 @@ pub fn Timeline.give_up(edit self) {
   claim @can_wait_until(@end)
 
   spec before = @tracks
-  @tracks = given_up(@tracks, @end)
+  give_up_each(edit @tracks, @end)
   proof past_stays(
     @lesson.phrases,
     @blocks,
@@ -211,23 +211,16 @@ pub fn Timeline.finish(edit self) {
   claim every _, track in @tracks { track.pending() is none }
 
   spec before = @tracks
-  @tracks = given_up(@tracks, none)
+  give_up_each(edit @tracks, none)
   @is_over = true
   proof past_stays(@lesson.phrases, @blocks, before, @tracks, @end, 0)
 }
 
-fn given_up(tracks: Tracks, now: Tenths?) -> Tracks {
-  claim every phrase: PhraseId { result.has(phrase) == tracks.has(phrase) }
-  claim every phrase, track in tracks {
-    result.get(phrase) is some(after) and after.has_given_up(track, now)
+fn give_up_each(edit tracks: Tracks, now: Tenths?) {
+  claim every phrase: PhraseId { tracks.has(phrase) == (old tracks).has(phrase) }
+  claim every phrase, track in old tracks {
+    tracks.get(phrase) is some(after) and after.has_given_up(track, now)
   }
 
-  var after: Tracks = Map()
-  for phrase, track in tracks {
-    var next = copy track
-    next.give_up(now)
-    after[phrase] = next
-  }
-
-  after
+  for _, edit track in tracks { track.give_up(now) }
 }
