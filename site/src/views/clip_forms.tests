@@ -58,3 +58,15 @@ test "a clip that another tab removes while it's being edited is saved as a new 
   tab.click("Save")
   expect clip_titles(tab) == ["Narration"]
 }
+
+test "a length that she typed is kept when the text changes, even if it was just what's guessed" {
+  tab = open_with([talk(10), :teaching(want)])
+  pick_for_clip(tab, "Narration at 0:00", "Edit…")
+  tab.type("What the narrator says", "Welcome to lesson two.")
+  tab.type("Seconds to say it", "2")
+  tab.click("Save")
+  pick_for_clip(tab, "Narration at 0:00", "Edit…")
+  tab.type("What the narrator says", "Welcome to lesson 2.1, and good luck to you.")
+  tab.click("Save")
+  expect tab.texts(css(".clip-row time")) == ["0:00", "0:02"]
+}

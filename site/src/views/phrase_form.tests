@@ -128,3 +128,17 @@ test "a form that was open while another tab edited its part still saves the lin
   tab.click("Save")
   expect table_row(other, "I’d like a coffee, please")[3] == "biddi gahwe + law samaht + gahwe"
 }
+
+test "a length that she typed is kept when the text changes, even if it was just what's guessed" {
+  tab = open_with([])
+  begin_phrase(tab, "بدي شاي", "I want some tea")
+  tab.type("Seconds in Arabic", "1.3")
+  tab.type("Seconds in English", "2")
+  tab.click("Save")
+  tab.click("Edit بدي شاي")
+  tab.type(role(:field, "Arabic"), "شاي")
+  tab.type("English", "tea")
+  tab.click("Save")
+  tab.click("Edit شاي")
+  expect (tab.value("Seconds in Arabic"), tab.value("Seconds in English")) == ("1.3", "2.0")
+}
