@@ -153,6 +153,11 @@ pub fn PhraseDraft.save(self, edit lesson: Lesson) -> PhraseId {
     and (@arabic_length is none or @arabic_length == saved.arabic_length)
     and (@meaning_length is none or @meaning_length == saved.meaning_length)
 
+  // The form next opens with each length as she left it, whether entered or to be guessed.
+  claim if PhraseDraft.of(lesson, result) returns next {
+    next.arabic_length == @arabic_length and next.meaning_length == @meaning_length
+  }
+
   // It waits for each word that it calls for, and the phrases that have it wait for it.
   claim every word, phrase in before {
     if @calls_for(word, phrase) { needs(lesson.phrases, result, word) }

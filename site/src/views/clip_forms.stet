@@ -1,27 +1,12 @@
 // The forms that add or change a dialogue, a narration or a stretch of practice.
 import icons { Icon }
-import unicode
+import ../rules/clip_drafts { NarrationDraft }
 import ../rules/clips { ClipId, Dialogue, Narration, Turn }
-import ../rules/drafts { unless_guessed }
 import ../rules/times { Length, guess_english, in_words, longest, second }
 import ../state/edits
 import ../state/studio
 import ./form_parts { FormDialog, LengthField }
 import ./parts { IconButton }
-
-data NarrationDraft { text: Text, length: Length? }
-
-fn NarrationDraft.of(narration: Narration) -> NarrationDraft {
-  length = unless_guessed(narration.length, guess_english(narration.text))
-  NarrationDraft { text: narration.text, length }
-}
-
-fn NarrationDraft.is_complete(self) -> Bool { not unicode.trim(@text).is_empty() }
-
-// A line of the script has to stay on one line, so line breaks become spaces.
-fn NarrationDraft.finish(self) -> Narration {
-  Narration { text: unicode.words(@text).join(" "), length: @length else guess_english(@text) }
-}
 
 view NarrationFields(label: Str, edit draft: NarrationDraft) {
   <label>{label} <textarea dir="auto" autofocus value={edit @draft.text}></textarea></label>
