@@ -1,15 +1,13 @@
 // A clip while it's being typed.
 import unicode
 import ./clips { Narration }
-import ./drafts { unless_guessed }
 import ./times { Length, guess_english }
 
 // A length that's left out is guessed from the text.
 pub data NarrationDraft { text: Text, length: Length? }
 
 pub fn NarrationDraft.of(narration: Narration) -> NarrationDraft {
-  length = unless_guessed(narration.length, guess_english(narration.text))
-  NarrationDraft { text: narration.text, length }
+  NarrationDraft { text: narration.text, length: narration.entered_length() }
 }
 
 pub fn NarrationDraft.is_complete(self) -> Bool { not unicode.trim(@text).is_empty() }
@@ -20,5 +18,6 @@ pub fn NarrationDraft.finish(self) -> Narration {
   claim @length is none or @length == result.length
   claim NarrationDraft.of(result).length == @length
 
-  Narration { text: unicode.words(@text).join(" "), length: @length else guess_english(@text) }
+  text = unicode.words(@text).join(" ")
+  Narration { text, length: @length else guess_english(text), is_timed: @length is not none }
 }

@@ -1,7 +1,7 @@
 // The things that a teacher arranges on the timeline.
 import json { Json }
 import ./phrases { PhraseId }
-import ./times { Length, guess_english }
+import ./times { Length, as_entered, guess_english }
 
 pub type ClipId = Int
 
@@ -10,9 +10,14 @@ pub type Speaker = a | b
 // One line of a dialogue.
 pub data Turn { speaker: Speaker, phrase: PhraseId }
 
-pub data Narration { text: Text, length: Length }
+// `is_timed` means that she typed or timed the length, so it isn't guessed again.
+pub data Narration { text: Text, length: Length, is_timed: Bool = false }
 
 pub fn Narration.of(text: Str) -> Narration { Narration { text, length: guess_english(text) } }
+
+pub fn Narration.entered_length(self) -> Length? {
+  as_entered(@length, @is_timed, guess_english(@text))
+}
 
 // The narrator sets the scene, and then the student only listens. So a dialogue may have phrases
 // that haven't been taught yet.

@@ -35,8 +35,8 @@ pub fn PhraseDraft.of(lesson: Lesson, id: PhraseId?) -> PhraseDraft {
     arabic: phrase.arabic,
     sound: phrase.sound,
     meaning: phrase.meaning,
-    arabic_length: unless_guessed(phrase.arabic_length, guess_arabic(phrase.arabic)),
-    meaning_length: unless_guessed(phrase.meaning_length, guess_english(phrase.meaning)),
+    arabic_length: phrase.entered_arabic_length(),
+    meaning_length: phrase.entered_meaning_length(),
     picked: phrase.builds_on,
     declined: unlinked_words(lesson, own),
     is_taught_now: false,
@@ -53,10 +53,6 @@ pub fn unlinked_words(lesson: Lesson, id: PhraseId) -> List<PhraseId> {
 
   linked = words_in(lesson.phrases, id)
   parts_of(lesson, lesson.phrase(id).arabic).filter(word => not linked.has(word))
-}
-
-pub fn unless_guessed(length: Length, guess: Length) -> Length? {
-  if length == guess { none } else { length }
 }
 
 fn parts_of(lesson: Lesson, arabic: Str) -> List<PhraseId> {
@@ -212,12 +208,16 @@ pub fn PhraseDraft.save(self, edit lesson: Lesson) -> PhraseId {
 }
 
 fn PhraseDraft.to_phrase(self, lesson: Lesson) -> Phrase {
+  arabic: Text = unicode.trim(@arabic)
+  meaning: Text = unicode.trim(@meaning)
   Phrase {
-    arabic: unicode.trim(@arabic),
+    arabic,
     sound: unicode.trim(@sound),
-    meaning: unicode.trim(@meaning),
-    arabic_length: @arabic_length else guess_arabic(@arabic),
-    meaning_length: @meaning_length else guess_english(@meaning),
+    meaning,
+    arabic_length: @arabic_length else guess_arabic(arabic),
+    meaning_length: @meaning_length else guess_english(meaning),
     builds_on: @builds_on(lesson),
+    is_arabic_timed: @arabic_length is not none,
+    is_meaning_timed: @meaning_length is not none,
   }
 }

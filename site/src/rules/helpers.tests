@@ -10,7 +10,16 @@ pub const want_coffee = 3
 
 // Both its Arabic and its English take a second to say.
 pub fn phrase(arabic: Str, sound: Str, meaning: Str, builds_on: List<PhraseId> = []) -> Phrase {
-  Phrase { arabic, sound, meaning, arabic_length: 10, meaning_length: 10, builds_on }
+  Phrase {
+    arabic,
+    sound,
+    meaning,
+    arabic_length: 10,
+    meaning_length: 10,
+    builds_on,
+    is_arabic_timed: true,
+    is_meaning_timed: true,
+  }
 }
 
 // A lesson with the three phrases above. Its clips' ids count from 4.

@@ -1,6 +1,6 @@
 // The phrases of a lesson. A word is just a phrase that builds on nothing.
 import json { Json }
-import ./times { Length }
+import ./times { Length, as_entered, guess_arabic, guess_english }
 
 pub type PhraseId = Int
 
@@ -12,6 +12,9 @@ pub data Phrase {
   arabic_length: Length,
   meaning_length: Length,
   builds_on: List<PhraseId> = [],
+  // She typed or timed the length, so it isn't guessed again when the text changes.
+  is_arabic_timed: Bool = false,
+  is_meaning_timed: Bool = false,
 }
 
 Phrase is Json
@@ -21,6 +24,14 @@ pub type Phrases = Map<PhraseId, Phrase>
 // What the page calls the phrase in a label or an English sentence.
 pub fn Phrase.name(self) -> Text {
   if @sound.is_empty() { @arabic } else { @sound }
+}
+
+pub fn Phrase.entered_arabic_length(self) -> Length? {
+  as_entered(@arabic_length, @is_arabic_timed, guess_arabic(@arabic))
+}
+
+pub fn Phrase.entered_meaning_length(self) -> Length? {
+  as_entered(@meaning_length, @is_meaning_timed, guess_english(@meaning))
 }
 
 // Whatever one of these builds on is also one of them.

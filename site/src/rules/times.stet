@@ -33,6 +33,12 @@ pub fn in_words(length: Tenths) -> Text {
   if seconds % 60 == 0 { "{seconds / 60} min" } else { "{seconds / 60} min {seconds % 60} s" }
 }
 
+// The length that she entered, or none if it was left to the guess. Lessons from before the page
+// noted that have no mark, and there any length but the guess is hers.
+pub fn as_entered(length: Length, is_marked: Bool, guess: Length) -> Length? {
+  if is_marked or length != guess { length } else { none }
+}
+
 // A guess at how long English takes to say, at a narrator's 150 words a minute.
 pub fn guess_english(text: Str) -> Length { (4 + 4 * unicode.words(text).size).clamp(1, longest) }
 

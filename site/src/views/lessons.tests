@@ -112,3 +112,16 @@ test "saved lessons that can't be read are reported" {
   tab.reload()
   expect tab.has_text(css(".alert"), "couldn’t be read")
 }
+
+test "lessons are read as each earlier page wrote them" {
+  phrases = `[[1,{"arabic":"بدي","sound":"biddi","meaning":"I want","arabic_length":25,"meaning_length":12,"builds_on":[]}]]`
+  clips = `[{"id":2,"content":{"narration":{"text":"A story.","length":70}}},{"id":3,"content":{"teaching":1}}]`
+  lesson = `{"title":"Old","phrases":` + phrases + `,"clips":` + clips + `,"next_id":4}`
+  tab = open_tab("/")
+  shelf = `"lessons":[[1,` + lesson + `]],"last_opened":1,"next_id":2}`
+  tab.store(:unsent, "lessons", each("\{", `{"stet_version":2,`) + shelf)
+  tab.reload()
+  expect tab.texts(css(".clip-row time")) == ["0:00", "0:07"]
+  pick_for_clip(tab, "Teach biddi at 0:07", "Edit…")
+  expect (tab.value("Seconds in Arabic"), tab.value("Seconds in English")) == ("2.5", "")
+}
