@@ -142,3 +142,31 @@ test "a length that she typed is kept when the text changes, even if it was just
   tab.click("Edit شاي")
   expect (tab.value("Seconds in Arabic"), tab.value("Seconds in English")) == ("1.3", "2.0")
 }
+
+// The page can't find gahwe in gahwti, so only her link makes the whole wait for it.
+test "a link that a phrase gains in another tab is kept by a form that was already open" {
+  tab = open_with([])
+  begin_phrase(tab, "قهوتي", "my coffee")
+  tab.type("Words it builds on", "gah")
+  tab.click(role(:option, "gahwe (coffee)"))
+  tab.press("tab")
+  tab.click("Save")
+  begin_phrase(tab, "وين قهوتي", "where’s my coffee")
+  tab.click("Save")
+
+  tab.click("Edit وين قهوتي")
+  other = open_tab("/")
+  other.click("Phrases")
+  if each(true, false) {
+    other.click("Edit قهوتي")
+    other.click("Remove: gahwe (coffee)")
+    other.click("Save")
+  } else {
+    other.click("Delete قهوتي")
+    other.click("Delete")
+  }
+
+  expect table_row(other, "where’s my coffee")[2].ends_with("gahwe")
+  tab.click("Save")
+  expect table_row(other, "where’s my coffee")[2].ends_with("gahwe")
+}
