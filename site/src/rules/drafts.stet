@@ -107,6 +107,13 @@ pub fn PhraseDraft.builds_on(self, lesson: Lesson) -> List<PhraseId> {
 }
 
 pub fn PhraseDraft.choose_words(edit self, lesson: Lesson, words: [PhraseId]) {
+  // A word only counts as taken out if it was shown, and she has left it out.
+  claim if (old self).builds_on(lesson) returns shown {
+    every word in @declined {
+      (old @declined).has(word) or (shown.has(word) and not words.has(word))
+    }
+  }
+
   @declined += @builds_on(lesson).filter(word => not words.has(word))
   @picked = words
 }
@@ -157,6 +164,11 @@ pub fn PhraseDraft.save(self, edit lesson: Lesson) -> PhraseId {
   // It waits for each word that it calls for, and the phrases that have it wait for it.
   claim every word, phrase in before {
     if @calls_for(word, phrase) { needs(lesson.phrases, result, word) }
+  }
+
+  // However long the form has been open, it only loses a link that she took out.
+  claim if before.get(result) is some(was) {
+    every word in was.builds_on { @declined.has(word) or needs(lesson.phrases, result, word) }
   }
 
   claim every other, whole in before {

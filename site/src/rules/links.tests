@@ -17,7 +17,14 @@ type Pick = Int where 0 <= it <= 5
 
 type Change = retype(Wording) | unlink(Pick) | link(Pick) | leave_wholes
 
-type Step = add(Wording) | add_and(Wording, Change) | open(Pick, List<Change>) | delete(Pick)
+type Step =
+  | add(Wording)
+  | add_and(Wording, Change)
+  | open(Pick, List<Change>)
+  | delete(Pick)
+  // A second tab opens a form, and saves it some steps later.
+  | leave_open(Pick)
+  | come_back(Change?)
 
 // A phrase, and one that it may have to wait for.
 type Pair = (PhraseId, PhraseId)
@@ -46,8 +53,8 @@ fn waits(made: Lesson) -> Set<Pair> {
 }
 
 // Fills in the form and saves it. Returns the phrase, and the links that the teacher turned down.
-fn fill_in(edit made: Lesson, own: PhraseId?, changes: [Change]) -> (PhraseId, List<Pair>) {
-  var draft = PhraseDraft { ..PhraseDraft.of(made, own), meaning: "it" }
+fn fill_in(edit made: Lesson, opened: PhraseDraft, changes: [Change]) -> (PhraseId, List<Pair>) {
+  var draft = PhraseDraft { ..opened, meaning: "it" }
   var taken_out = List<PhraseId>()
   for change in changes {
     shown = draft.builds_on(made)
@@ -70,11 +77,24 @@ fn fill_in(edit made: Lesson, own: PhraseId?, changes: [Change]) -> (PhraseId, L
 }
 
 // Returns the phrase that the step was about, and the links that the teacher turned down.
-fn take_step(edit made: Lesson, step: Step) -> (PhraseId, List<Pair>)? {
+fn take_step(
+  edit made: Lesson,
+  edit left_open: PhraseDraft?,
+  step: Step,
+) -> (PhraseId, List<Pair>)? {
   match step {
-    :add(words) => fill_in(edit made, none, [:retype(words)])
-    :add_and(words, change) => fill_in(edit made, none, [:retype(words), change])
-    :open(pick, changes) => fill_in(edit made, try one_of(made.phrases.keys(), pick), changes)
+    :add(words) => fill_in(edit made, PhraseDraft {}, [:retype(words)])
+    :add_and(words, change) => fill_in(edit made, PhraseDraft {}, [:retype(words), change])
+    :open(pick, changes) => {
+      opened = PhraseDraft.of(made, try one_of(made.phrases.keys(), pick))
+      fill_in(edit made, opened, changes)
+    }
+    :leave_open(pick) => {
+      left_open = PhraseDraft.of(made, try one_of(made.phrases.keys(), pick))
+      none
+    }
+    :come_back(change) =>
+      fill_in(edit made, try left_open.take(), if change is some(one) { [one] } else { [] })
     :delete(pick) => {
       id = try one_of(made.phrases.keys(), pick)
       made.remove_phrase(id)
@@ -85,14 +105,18 @@ fn take_step(edit made: Lesson, step: Step) -> (PhraseId, List<Pair>)? {
 
 fn check_links(steps: [Step]) {
   var made = Lesson("Generated"), turned_down = List<Pair>()
+  var left_open: PhraseDraft? = none
   for step in steps {
     before = waits(made)
-    (edited, refused) = take_step(edit made, step) else continue
+    (edited, refused) = take_step(edit made, edit left_open, step) else continue
     after = waits(made)
 
-    // No other phrase has stopped waiting for a word.
+    // No phrase has stopped waiting for a word, unless she took a link out of that very phrase.
     for (id, word) in before {
-      if id != edited and id != word and made.phrases.has(word) { expect after.has((id, word)) }
+      is_let_off = id == word or (id == edited and refused.any(pair => pair.0 == id))
+      if not is_let_off and made.phrases.has(id) and made.phrases.has(word) {
+        expect after.has((id, word))
+      }
     }
 
     // A phrase waits for each one that's in it, unless she turned down that very link.
