@@ -11,13 +11,15 @@ import ./times { Length, guess_arabic, guess_english }
 pub data PhraseDraft {
   // This is none for a new phrase.
   id: PhraseId? = none,
+  // The phrase as it was when the form opened. Another tab may have changed it since.
+  opened: Phrase? = none,
   arabic: Text = "",
   sound: Text = "",
   meaning: Text = "",
   // A length that's left out is guessed from the text.
   arabic_length: Length? = none,
   meaning_length: Length? = none,
-  // The words that the teacher has chosen, and those that were found but that she took out.
+  // The words that the teacher has put in, and those that she has taken out, in this form.
   picked: List<PhraseId> = [],
   declined: List<PhraseId> = [],
   links_wholes: Bool = true,
@@ -25,20 +27,19 @@ pub data PhraseDraft {
 }
 
 pub fn PhraseDraft.of(lesson: Lesson, id: PhraseId?) -> PhraseDraft {
-  // No word that the phrase waits for is mistaken for one that she took out.
-  claim every word in result.declined { id is some(own) and not needs(lesson.phrases, own, word) }
+  // Opening a form neither puts a word in nor takes one out.
+  claim result.picked.is_empty() and result.declined.is_empty()
 
   own = id else return PhraseDraft {}
   phrase = lesson.phrases.get(own) else return PhraseDraft {}
   PhraseDraft {
     id,
+    opened: phrase,
     arabic: phrase.arabic,
     sound: phrase.sound,
     meaning: phrase.meaning,
     arabic_length: phrase.entered_arabic_length(),
     meaning_length: phrase.entered_meaning_length(),
-    picked: phrase.builds_on,
-    declined: unlinked_words(lesson, own),
     is_taught_now: false,
   }
 }
@@ -69,28 +70,66 @@ pub fn PhraseDraft.possible_words(self, lesson: Lesson) -> List<PhraseId> {
   lesson.phrases.keys().filter(other => not words_in(lesson.phrases, other).has(own))
 }
 
-// She picked this other phrase, or it's in the Arabic and she didn't take it out.
-spec fn PhraseDraft.calls_for(self, word: PhraseId, phrase: Phrase) -> Bool {
-  word != @id
-    and (@picked.has(word) or (has_part(@arabic, phrase.arabic) and not @declined.has(word)))
+// The phrase as the lesson has it now, or as the form found it if it has been deleted.
+fn PhraseDraft.latest(self, phrases: Phrases) -> Phrase? {
+  if @id is some(own) and phrases.get(own) is some(phrase) { phrase } else { @opened }
 }
 
-// The words that were picked, and those that were found and that no other of them already has. A
-// word that's found is linked even if it builds on this phrase, as it may after an edit.
+fn PhraseDraft.saved_links(self, phrases: Phrases) -> List<PhraseId> {
+  @latest(phrases)?.builds_on else []
+}
+
+// The saved phrase has this one in its Arabic and doesn't wait for it, so she once turned it down.
+spec fn PhraseDraft.was_turned_down(
+  self,
+  phrases: Phrases,
+  word: PhraseId,
+  phrase: Phrase,
+) -> Bool {
+  @id is some(own)
+    and phrases.get(own) is some(saved)
+    and has_part(saved.arabic, phrase.arabic)
+    and not needs(phrases, own, word)
+}
+
+// She picked this other phrase. Or it's already linked or is in the Arabic, and she didn't take it
+// out.
+spec fn PhraseDraft.calls_for(self, phrases: Phrases, word: PhraseId, phrase: Phrase) -> Bool {
+  is_linked = @id is some(own) and phrases.get(own) is some(saved) and saved.builds_on.has(word)
+  is_found = has_part(@arabic, phrase.arabic) and not @was_turned_down(phrases, word, phrase)
+  word != @id and (@picked.has(word) or ((is_linked or is_found) and not @declined.has(word)))
+}
+
+// The words that are linked or were picked, and those that were found and that no other of them
+// already has. A word that's found is linked even if it builds on this phrase, as it may after an
+// edit.
 pub fn PhraseDraft.builds_on(self, lesson: Lesson) -> List<PhraseId> {
   claim every link in result { lesson.phrases.has(link) and link != @id }
   claim every word, phrase in lesson.phrases {
-    if @calls_for(word, phrase) {
+    if @calls_for(lesson.phrases, word, phrase) {
       any link in result { needs(lesson.phrases, link, word) }
     }
   }
 
-  picked = @picked.filter(word => lesson.phrases.has(word) and word != @id)
-  found = parts_of(lesson, @arabic)
-    .filter(word => word != @id and not picked.has(word) and not @declined.has(word))
+  kept = @saved_links(lesson.phrases).filter(word => not @declined.has(word))
+  chosen = (kept + @picked.filter(word => not kept.has(word))).filter(
+    word => lesson.phrases.has(word) and word != @id
+  )
+  turned_down = if @id is some(own) and lesson.phrases.has(own) {
+    unlinked_words(lesson, own)
+  } else {
+    []
+  }
+
+  found = parts_of(lesson, @arabic).filter(
+    word => word != @id
+      and not chosen.has(word)
+      and not @declined.has(word)
+      and not turned_down.has(word)
+  )
 
   // They're left out one at a time, so that two that build on each other don't both go.
-  var links = picked + found
+  var links = chosen + found
   spec both = links
   for word in found {
     invariant every link in links { both.has(link) }
@@ -107,15 +146,21 @@ pub fn PhraseDraft.builds_on(self, lesson: Lesson) -> List<PhraseId> {
 }
 
 pub fn PhraseDraft.choose_words(edit self, lesson: Lesson, words: [PhraseId]) {
-  // A word only counts as taken out if it was shown, and she has left it out.
+  // Each of these is called for. A word only counts as taken out if it was shown, and she has left
+  // it out.
+  claim every word in words {
+    @picked.has(word) or (@saved_links(lesson.phrases).has(word) and not @declined.has(word))
+  }
+
   claim if (old self).builds_on(lesson) returns shown {
     every word in @declined {
       (old @declined).has(word) or (shown.has(word) and not words.has(word))
     }
   }
 
-  @declined += @builds_on(lesson).filter(word => not words.has(word))
-  @picked = words
+  saved = @saved_links(lesson.phrases)
+  @declined = (@declined + @builds_on(lesson)).filter(word => not words.has(word))
+  @picked = words.filter(word => not saved.has(word))
 }
 
 // The whole has this phrase in it, and didn't before it was typed.
@@ -163,7 +208,7 @@ pub fn PhraseDraft.save(self, edit lesson: Lesson) -> PhraseId {
 
   // It waits for each word that it calls for, and the phrases that have it wait for it.
   claim every word, phrase in before {
-    if @calls_for(word, phrase) { needs(lesson.phrases, result, word) }
+    if @calls_for(before, word, phrase) { needs(lesson.phrases, result, word) }
   }
 
   // However long the form has been open, it only loses a link that she took out.
@@ -188,7 +233,7 @@ pub fn PhraseDraft.save(self, edit lesson: Lesson) -> PhraseId {
   proof keeping_twice(before, added, lesson.phrases, id)
   prove every link in phrase.builds_on { needs(lesson.phrases, id, link) }
   prove every word, its in before {
-    if @calls_for(word, its) { needs(lesson.phrases, id, word) }
+    if @calls_for(before, word, its) { needs(lesson.phrases, id, word) }
   } by {
     if phrase.builds_on.first_where(link => needs(before, link, word)) is some(link) {
       prove needs(lesson.phrases, link, word)
