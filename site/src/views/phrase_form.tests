@@ -1,6 +1,6 @@
 import test_tabs { BrowserTab, css, open_tab, role, wait }
 import ../rules/helpers { coffee, want }
-import ../visits { clip_titles, open_with, table_row }
+import ../visits { clip_titles, open_with, pick_for_clip, table_row }
 
 with test_tabs
 
@@ -169,4 +169,17 @@ test "a link that a phrase gains in another tab is kept by a form that was alrea
   expect table_row(other, "where’s my coffee")[2].ends_with("gahwe")
   tab.click("Save")
   expect table_row(other, "where’s my coffee")[2].ends_with("gahwe")
+}
+
+test "a length that's entered in another tab is kept by a form that was already open" {
+  tab = open_with([:teaching(want)])
+  other = open_tab("/")
+  pick_for_clip(tab, "Teach biddi at 0:00", "Edit…")
+  pick_for_clip(other, "Teach biddi at 0:00", "Edit…")
+  other.type("Seconds in Arabic", "2.5")
+  other.click("Save")
+  tab.type("English", "I’d like")
+  tab.click("Save")
+  tab.click("Phrases")
+  expect table_row(tab, "I’d like")[3] == "2.5 s"
 }
