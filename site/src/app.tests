@@ -1,5 +1,5 @@
-import test_tabs { css, open_tab }
-import ./rules/helpers { coffee, talk, want }
+import test_tabs { BrowserTab, css, open_tab }
+import ./rules/helpers { chat, coffee, talk, want }
 import ./visits { clip_titles, open_with, pick_for_clip }
 
 with test_tabs
@@ -65,4 +65,32 @@ test "every screen fits a phone" {
 test "clicking and typing at random breaks nothing" {
   set_time_limit(3m)
   open_tab("/").run_random_steps(150)
+}
+
+// With no clip, this opens the form for the lesson's title.
+fn open_form(tab: BrowserTab, clip: Str) {
+  if clip.is_empty() { tab.click("Rename") } else { pick_for_clip(tab, clip, "Edit…") }
+}
+
+test "saving a form keeps what another tab has put in a field that this one left alone" {
+  set_time_limit(3m)
+  (clip, field, typed) = each(
+    ("Narration at 0:00", "What the narrator says", "Welcome."),
+    ("Narration at 0:00", "Seconds to say it", "2.5"),
+    ("Dialogue at 0:01", "The narrator sets the scene", "At home."),
+    ("Dialogue at 0:01", "Line 1", "gahwe (coffee)"),
+    ("Practice at 0:04", "Up to 1 min", "900"),
+    ("", "Title", "Tea"),
+  )
+
+  tab = open_with([talk(10), chat([want]), :practice(600)])
+  other = open_tab("/")
+  open_form(tab, clip)
+  open_form(other, clip)
+  before = tab.stored(:unsent, "lessons")
+  other.type(field, typed)
+  other.click("Save")
+  after = tab.stored(:unsent, "lessons")
+  tab.click("Save")
+  expect after != before and tab.stored(:unsent, "lessons") == after
 }

@@ -54,3 +54,35 @@ test "a word is linked even if it still builds on what this phrase used to be" {
   expect PhraseDraft { ..PhraseDraft.of(made, coffee), arabic: "شاي حلو" }.builds_on(made)
     == [want_coffee]
 }
+
+type Field = arabic | sound | meaning | arabic_length | meaning_length
+
+fn type_into(edit draft: PhraseDraft, fields: [Field], text: Str, length: Length?) {
+  for field in fields {
+    match field {
+      :arabic => draft.arabic = text
+      :sound => draft.sound = text
+      :meaning => draft.meaning = text
+      :arabic_length => draft.arabic_length = length
+      :meaning_length => draft.meaning_length = length
+    }
+  }
+}
+
+test "two forms that are open at once save the same as one after the other" (
+  first: List<Field>,
+  second: List<Field>,
+  is_cleared: Bool,
+) {
+  var made = lesson_of([])
+  var early = PhraseDraft.of(made, want), other = PhraseDraft.of(made, want)
+  type_into(edit other, first, "شاي", if is_cleared { none } else { 25 })
+  _ = other.save(edit made)
+
+  var in_turn = copy made, late = PhraseDraft.of(made, want)
+  type_into(edit early, second, "مي كتير", 35)
+  type_into(edit late, second, "مي كتير", 35)
+  _ = early.save(edit made)
+  _ = late.save(edit in_turn)
+  expect made == in_turn
+}
