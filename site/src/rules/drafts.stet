@@ -3,6 +3,7 @@
 import unicode
 import ./lesson { Lesson }
 import ./links { keeping_twice, others_keep_their_words, others_say_the_same }
+import ./merging { merged }
 import ./phrases { Phrase, PhraseId, Phrases, needs, words_in }
 import ./remedies { end_position }
 import ./spelling { has_part }
@@ -191,8 +192,43 @@ pub fn PhraseDraft.is_complete(self) -> Bool {
   not unicode.trim(@arabic).is_empty() and not unicode.trim(@meaning).is_empty()
 }
 
-// If another tab has deleted the phrase meanwhile, it's added again, so that no typing is lost.
 pub fn PhraseDraft.save(self, edit lesson: Lesson) -> PhraseId {
+  @caught_up(lesson.phrases).store(edit lesson)
+}
+
+// The draft, with whatever another tab has saved in the fields that she left alone.
+fn PhraseDraft.caught_up(self, phrases: Phrases) -> PhraseDraft {
+  // Her choice of words is untouched, and so is each field that she changed.
+  claim result.id == @id and result.picked == @picked and result.declined == @declined
+  claim result.links_wholes == @links_wholes
+  claim @opened?.arabic == @arabic or result.arabic == @arabic
+  claim result.arabic_length == @arabic_length
+    or @opened is some(was) and was.entered_arabic_length() == @arabic_length
+  claim result.meaning_length == @meaning_length
+    or @opened is some(was) and was.entered_meaning_length() == @meaning_length
+
+  opened = @opened else return self
+  latest = @latest(phrases) else return self
+  PhraseDraft {
+    ..self,
+    arabic: merged(opened.arabic, @arabic, latest.arabic),
+    sound: merged(opened.sound, @sound, latest.sound),
+    meaning: merged(opened.meaning, @meaning, latest.meaning),
+    arabic_length: merged(
+      opened.entered_arabic_length(),
+      @arabic_length,
+      latest.entered_arabic_length(),
+    ),
+    meaning_length: merged(
+      opened.entered_meaning_length(),
+      @meaning_length,
+      latest.entered_meaning_length(),
+    ),
+  }
+}
+
+// If another tab has deleted the phrase meanwhile, it's added again, so that no typing is lost.
+fn PhraseDraft.store(self, edit lesson: Lesson) -> PhraseId {
   spec before = (old lesson).phrases
   claim if @id is some(own) and before.has(own) { result == own } else { not before.has(result) }
 

@@ -1,5 +1,6 @@
 // The changes to a lesson that take more than a line, or that several views make.
 import widgets/dialog
+import ../rules/clip_drafts
 import ../rules/clips { ClipId, Content }
 import ../rules/phrases { PhraseId }
 import ../rules/remedies { end_position }
@@ -11,13 +12,8 @@ pub fn add_clip(content: Content) {
   studio.change(lesson => lesson.insert_clip(end_position(lesson), content))
 }
 
-// If another tab has removed the clip meanwhile, it's added again, so that no typing is lost.
-pub fn save_clip(id: ClipId?, content: Content) {
-  if id is some(clip) and studio.current.position_of(clip) is not none {
-    studio.change(lesson => lesson.change_clip(clip, content))
-  } else {
-    add_clip(content)
-  }
+pub fn save_clip(id: ClipId?, opened: Content, typed: Content) {
+  studio.change(lesson => clip_drafts.save_clip(edit lesson, id, opened, typed))
 }
 
 // This asks first if the deletion would change anything that isn't in the phrase's own row.

@@ -23,7 +23,7 @@ pub view NarrationForm(id: ClipId?, narration: Narration) {
   <FormDialog
     title={if id is none { "New narration" } else { "Edit narration" }}
     can_save={@draft.is_complete()}
-    on.save={edits.save_clip(id, :narration(@draft.finish()))}
+    on.save={edits.save_clip(id, :narration(narration), :narration(@draft.finish()))}
   >
     <NarrationFields label="What the narrator says" draft={edit @draft}/>
   </FormDialog>
@@ -35,7 +35,7 @@ pub view PracticeForm(id: ClipId?, length: Length) {
   <FormDialog
     title={if id is none { "New practice" } else { "Edit practice" }}
     can_save={true}
-    on.save={edits.save_clip(id, :practice(@chosen))}
+    on.save={edits.save_clip(id, :practice(length), :practice(@chosen))}
   >
     <p class="hint">
       "Nothing new is taught. The lesson waits quietly for each review that falls due in this time, and goes on after the last one."
@@ -69,7 +69,11 @@ pub view DialogueForm(id: ClipId?, dialogue: Dialogue) {
   <FormDialog
     title={if id is none { "New dialogue" } else { "Edit dialogue" }}
     can_save={@scene.is_complete() and @has_lines}
-    on.save={edits.save_clip(id, :dialogue(Dialogue { scene: @scene.finish(), turns: @turns }))}
+    on.save={edits.save_clip(
+      id,
+      :dialogue(dialogue),
+      :dialogue(Dialogue { scene: @scene.finish(), turns: @turns }),
+    )}
   >
     <NarrationFields label="The narrator sets the scene" draft={edit @scene}/>
     <div class="turns" tabindex="-1">

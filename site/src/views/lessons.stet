@@ -65,13 +65,14 @@ view LessonRow(id: LessonId, saved: Lesson) {
 }
 
 pub view TitleForm(is_new: Bool) {
-  var typed: Text = if is_new { "" } else { studio.current.title }
+  var opened: Text = if is_new { "" } else { studio.current.title }
+  var typed = @opened
 
   fn save() {
     title: Text = unicode.trim(@typed)
     if is_new {
       studio.add_lesson(Lesson(title))
-    } else {
+    } else if title != @opened {
       studio.change(it => it.title = copy title)
     }
   }
