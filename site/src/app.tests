@@ -1,6 +1,6 @@
-import test_tabs { BrowserTab, css, open_tab }
+import test_tabs { BrowserTab, css, open_tab, role }
 import ./rules/helpers { chat, coffee, talk, want }
-import ./visits { clip_titles, open_with, pick_for_clip }
+import ./visits { clip_titles, open_with, pick_for_clip, table_row }
 
 with test_tabs
 
@@ -93,4 +93,24 @@ test "saving a form keeps what another tab has put in a field that this one left
   after = tab.stored(:unsent, "lessons")
   tab.click("Save")
   expect after != before and tab.stored(:unsent, "lessons") == after
+}
+
+fn add_phrase(tab: BrowserTab, arabic: Str, english: Str) {
+  tab.press("n")
+  tab.type(role(:field, "Arabic"), arabic)
+  tab.type("English", english)
+  tab.click("Save")
+}
+
+test "a form for a phrase that was undone isn't saved over the next one that's added" {
+  tab = open_with([])
+  other = open_tab("/")
+  add_phrase(other, "شاي", "tea")
+  pick_for_clip(tab, "Teach شاي at 0:00", "Edit…")
+  other.click("Undo")
+  add_phrase(other, "مي", "water")
+  tab.type("English", "some tea")
+  tab.click("Save")
+  tab.click("Phrases")
+  expect table_row(tab, "مي")[1] == "water" and table_row(tab, "شاي")[1] == "some tea"
 }
