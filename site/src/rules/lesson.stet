@@ -45,6 +45,9 @@ fn teach_the_same(one: Clip, other: Clip) -> Bool {
 
 pub fn Lesson.new(title: Str) -> Lesson { Lesson { title } }
 
+// No phrase or clip that's added from now on gets an id that the earlier version had given out.
+pub spec fn Lesson.has_used_ids_of(self, earlier: Lesson) -> Bool { @next_id >= earlier.next_id }
+
 pub fn Lesson.phrase(self, id: PhraseId) -> read Phrase {
   @phrases.get(id) else panic("no phrase has this id")
 }

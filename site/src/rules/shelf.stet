@@ -45,6 +45,11 @@ pub fn Shelf.nearest(self, wanted: LessonId) -> LessonId {
 }
 
 pub fn Shelf.put(edit self, id: LessonId, take lesson: Lesson) {
+  // An id that a lesson has given out is never given again, since a form may still be open for it.
+  claim every other, was in old @lessons {
+    @lessons.get(other) is some(now) and now.has_used_ids_of(was)
+  }
+
   if @lessons.has(id) { @lessons[id] = lesson }
 }
 
