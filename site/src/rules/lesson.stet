@@ -48,6 +48,12 @@ pub fn Lesson.new(title: Str) -> Lesson { Lesson { title } }
 // No phrase or clip that's added from now on gets an id that the earlier version had given out.
 pub spec fn Lesson.has_used_ids_of(self, earlier: Lesson) -> Bool { @next_id >= earlier.next_id }
 
+pub fn Lesson.skip_ids_of(edit self, earlier: Lesson) {
+  claim @has_used_ids_of(earlier) and identical(self, Lesson { ..old self, next_id: @next_id })
+
+  @next_id = max(@next_id, earlier.next_id)
+}
+
 pub fn Lesson.phrase(self, id: PhraseId) -> read Phrase {
   @phrases.get(id) else panic("no phrase has this id")
 }

@@ -50,7 +50,8 @@ pub fn Shelf.put(edit self, id: LessonId, take lesson: Lesson) {
     @lessons.get(other) is some(now) and now.has_used_ids_of(was)
   }
 
-  if @lessons.has(id) { @lessons[id] = lesson }
+  lesson.skip_ids_of(@lessons.get(id) else return)
+  @lessons[id] = lesson
 }
 
 pub fn Shelf.add(edit self, take lesson: Lesson) -> LessonId {
