@@ -114,3 +114,17 @@ test "a form for a phrase that was undone isn't saved over the next one that's a
   tab.click("Phrases")
   expect table_row(tab, "مي")[1] == "water" and table_row(tab, "شاي")[1] == "some tea"
 }
+
+// Another tab renames the lesson, while this one is frozen and doesn't hear of it.
+fn rename_unheard(tab: BrowserTab) {
+  saved = tab.stored(:unsent, "lessons") else panic("the lesson has been saved")
+  tab.store(:unsent, "lessons", saved.replace(`"Coffee"`, `"Tea"`), is_heard: false)
+}
+
+test "Undo doesn't erase another tab's work that this one hasn't heard of" {
+  tab = open_with([talk(10), talk(20)])
+  pick_for_clip(tab, "Narration at 0:00", "Remove")
+  rename_unheard(tab)
+  tab.click("Undo")
+  expect tab.texts(css("h1")) == ["Tea"] and tab.is_disabled("Undo")
+}
