@@ -128,3 +128,27 @@ test "Undo doesn't erase another tab's work that this one hasn't heard of" {
   tab.click("Undo")
   expect tab.texts(css("h1")) == ["Tea"] and tab.is_disabled("Undo")
 }
+
+type Move = undo | redo | slide | add_phrase | open_lesson
+
+test "whatever a tab does first, going back doesn't erase work that it hadn't heard of" {
+  set_time_limit(3m)
+  tab = open_with([talk(10), talk(20), talk(30)])
+  for _ in 0..2 { pick_for_clip(tab, "Narration at 0:00", "Remove") }
+  tab.click("Undo")
+  rename_unheard(tab)
+  match each(Move.all) {
+    :undo => tab.click("Undo")
+    :redo => tab.click("Redo")
+    :slide => tab.type("Time to think", "5")
+    :add_phrase => add_phrase(tab, "شاي", "tea")
+    :open_lesson => {
+      tab.click("Lessons")
+      tab.click("Open Coffee")
+    }
+  }
+
+  for _ in 0..3 { tab.press("ctrl+z") }
+  tab.reload()
+  expect tab.texts(css("h1")) == ["Tea"]
+}
