@@ -68,9 +68,16 @@ pub fn redo_change() {
   if @history.redo(edit restored) { save(restored) }
 }
 
+// A frozen tab can miss another's save, and then its history is of a lesson that has moved on.
 fn save(version: Lesson) {
-  id = copy @open_id
-  @saved.change(all => all.put(id, copy version))
+  (id, seen) = (copy @open_id, copy @current)
+  is_saved = @saved.change(all => {
+    is_as_seen = all.lessons.get(id) == seen
+    if is_as_seen { all.put(id, copy version) }
+    is_as_seen
+  })
+
+  if not is_saved { @history.clear() }
   finish_adjusting()
 }
 
