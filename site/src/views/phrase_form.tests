@@ -183,3 +183,10 @@ test "a length that's entered in another tab is kept by a form that was already 
   tab.click("Phrases")
   expect table_row(tab, "I’d like")[3] == "2.5 s"
 }
+
+test "a word is found after any prefix, beside a number, and in pasted text" {
+  tab = open_with([])
+  begin_phrase(tab, each("كيك بقهوة", "قهوة ٢", "\u{fed7}\u{feec}\u{feee}\u{fe93} سادة"), "it")
+  tab.click("Save")
+  expect table_row(tab, "it")[2] == "gahwe"
+}
