@@ -1,8 +1,13 @@
 // Finds one Arabic phrase inside another, however each of them was spelled.
 import unicode
 
-// "The" and "and" are written as part of the word that follows, and so are some prepositions.
-const prefixes: List<Text> = ["", "ال", "و", "وال", "بال", "عال", "لل"]
+// "And", "so", "the", "this" and some prepositions are written as part of the word that follows. A
+// wrong match is there for her to take out, where a missed one is silent, so these are generous.
+const joinings: List<Text> = ["", "و", "ف"]
+
+const prefixes: List<Text> = [
+  "", "ال", "هال", "ب", "بال", "بهال", "ل", "لل", "لهال", "ع", "عال", "كال",
+]
 
 // Whether `part` is some of the words of `whole`, in a row, and not all of them.
 pub fn has_part(whole: Str, part: Str) -> Bool {
@@ -16,24 +21,56 @@ pub fn has_part(whole: Str, part: Str) -> Bool {
 }
 
 fn begins_with(words: [Text], wanted: [Text]) -> Bool {
-  prefixes.any(prefix => words[0] == prefix + wanted[0]) and words[1..wanted.size] == wanted[1..]
+  is_form_of(words[0], wanted[0]) and words[1..wanted.size] == wanted[1..]
 }
 
-// The words without vowel marks or punctuation, and with one form for letters that people mix up.
+// Whether `written` is the word, with or without prefixes.
+fn is_form_of(written: Str, word: Str) -> Bool {
+  // One letter would be found at the end of too many others.
+  if word.char_count() == 1 { return written == word }
+  if written.strip_suffix(word) is some(front) {
+    return joinings.any(
+      joining => front.strip_prefix(joining) is some(rest) and prefixes.any(it => it == rest)
+    )
+  }
+
+  // After "to", the word's own article loses its alef.
+  stem = word.strip_prefix("ال") else return false
+  joinings.any(joining => written == "{joining}لل{stem}")
+}
+
+// The words and numbers without marks or punctuation, and with one form for letters that people mix
+// up. NFKD turns the joined shapes that a PDF gives into letters, and a hamza on one into a mark.
 fn bare_words(text: Str) -> List<Text> {
-  var bare = ""
-  for c in text.chars {
-    match c {
-      // These are the vowel marks, and the stroke that stretches a word.
-      '\u{64b}'..='\u{65f}' | '\u{670}' | '\u{640}' => {}
-      'أ' | 'إ' | 'آ' => bare.push_char('ا')
-      'ة' => bare.push_char('ه')
-      'ى' => bare.push_char('ي')
-      else => bare.push_char(if unicode.is_letter(c) { c } else { ' ' })
-    }
+  var bare = "", is_in_number = false
+  for c in unicode.nfkd(text).chars {
+    if is_silent(c) { continue }
+    digit = unicode.digit_value(c)
+    if is_in_number != (digit is not none) { bare.push(' ') }
+    is_in_number = digit is not none
+    if digit is some(value) { bare.add("{value}") } else { bare.push_char(plain_letter(c)) }
   }
 
   unicode.words(bare).map(word => "{word}")
+}
+
+// A vowel mark, the stroke that stretches a word, or anything invisible but a zero-width space.
+fn is_silent(c: Char) -> Bool {
+  c == '\u{640}'
+    or unicode.mark_category(c) is not none
+    or (unicode.is_default_ignorable(c) and c != '\u{200b}')
+}
+
+fn plain_letter(c: Char) -> Char {
+  match c {
+    'ٱ' => 'ا'
+    'ة' => 'ه'
+    'ى' => 'ي'
+    // These two are from a Persian keyboard.
+    '\u{6cc}' => 'ي'
+    '\u{6a9}' => 'ك'
+    else => if unicode.is_letter(c) { c } else { ' ' }
+  }
 }
 
 test "a word is found through vowel marks, punctuation and the article" {
