@@ -1,5 +1,5 @@
 import test_tabs { BrowserTab, css }
-import ../rules/helpers { chat, coffee, want }
+import ../rules/helpers { chat, coffee, want, want_coffee }
 import ../visits { clip_titles, open_with, table_row }
 
 with test_tabs
@@ -33,4 +33,11 @@ test "deleting a word says what goes with it, and can be declined" {
   expect tab.texts(css(".headword")) == ["بدي", "بدي قهوة"]
   tab.click("Timeline")
   expect clip_titles(tab) == ["Dialogue"]
+}
+
+test "deleting a dialogue's only phrase says that the dialogue goes too" {
+  tab = open_with([chat([want_coffee]), chat([want, want_coffee])])
+  tab.click("Phrases")
+  tab.click("Delete biddi gahwe")
+  expect tab.is_visible("Dialogues lose 2 lines. That’s all of 1 dialogue, which goes too.")
 }
