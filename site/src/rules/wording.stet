@@ -61,12 +61,18 @@ pub fn explain(lesson: Lesson, obstacle: Obstacle) -> Text {
 pub fn what_goes_with(lesson: Lesson, id: PhraseId) -> Text {
   dialogues = lesson.clips.filter(clip => clip.content is :dialogue(_))
   lines = dialogues.sum(clip => clip.content.phrases().count(spoken => spoken == id))
+  emptied = dialogues.count(clip => clip.without(id) is none)
   builders = lesson.phrases.count((_, phrase) => phrase.builds_on.has(id))
 
   var sentences = List<Text>()
   if lesson.position_of_teaching(id) is not none { sentences.push("Its teaching clip goes too.") }
   if lines > 0 {
     sentences.push("Dialogues lose {lines.with_noun("line", "lines")}.")
+  }
+
+  if emptied > 0 {
+    go = if emptied == 1 { "goes" } else { "go" }
+    sentences.push("That’s all of {emptied.with_noun("dialogue", "dialogues")}, which {go} too.")
   }
 
   if builders > 0 {
