@@ -1,6 +1,6 @@
 import csv
-import test_tabs { css, open_tab }
-import ../rules/helpers { want }
+import test_tabs { BrowserTab, css, open_tab }
+import ../rules/helpers { chat, want }
 import ../rules/sample
 import ../rules/weave { weave }
 import ../visits { open_with, table_row }
@@ -111,4 +111,18 @@ test "a long script is printed with every line, and not just those in view" {
   starts =
     script.entries(weave(sample.coffee_lesson())).map(entry => timecode(entry.line.span.start))
   expect starts.size > 100 and tab.texts(css("tbody tr > :first-child:not([colspan])")) == starts
+}
+
+// The form won't save a phrase with no Arabic, but a file may have one.
+fn open_without_arabic() -> BrowserTab {
+  tab = open_with([:teaching(want), chat([want]), :practice(100)])
+  saved = tab.stored(:unsent, "lessons") else panic("the lesson has been saved")
+  tab.store(:unsent, "lessons", saved.replace(`"بدي"`, `""`))
+  tab
+}
+
+test "a phrase with no Arabic doesn't have the teacher say its English" {
+  tab = open_without_arabic()
+  tab.click("Script")
+  expect table_row(tab, "0:03.0") == ["0:03.0", "Listen", "Teacher", "biddi", "1.0 s"]
 }
