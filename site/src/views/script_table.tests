@@ -126,3 +126,18 @@ test "a phrase with no Arabic doesn't have the teacher say its English" {
   tab.click("Script")
   expect table_row(tab, "0:03.0") == ["0:03.0", "Listen", "Teacher", "biddi", "1.0 s"]
 }
+
+test "the playhead and the script only have English for the narrator and the silences" {
+  tab = open_without_arabic()
+  for _ in 0..12 {
+    voice = tab.texts(css(".stage .eyebrow b"))[0]
+    is_english = tab.count(css(".stage .words .arabic")) == 0
+    expect is_english == (voice == "Narrator" or voice == "Silence")
+    tab.click("Next line")
+  }
+
+  tab.click("Script")
+  voices = tab.texts(css("tbody tr > :nth-child(4)"))
+  expect voices.size == 12
+  expect tab.count(css("tbody .spoken")) == voices.count(it => it != "Narrator" and it != "Silence")
+}
