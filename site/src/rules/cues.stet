@@ -11,6 +11,8 @@ pub table Voice | label: Str {
   nobody        | "Silence"
 }
 
+pub fn Voice.speaks_arabic(self) -> Bool { self is :teacher | :speaker_a | :speaker_b }
+
 // `english` is what the narrator says. For other voices it isn't spoken, and is the meaning of
 // their Arabic, or what a silence is for.
 pub data Cue { voice: Voice, english: Text, arabic: Text = "", sound: Text = "" }

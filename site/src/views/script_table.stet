@@ -16,6 +16,7 @@ data Row {
   is_first: Bool,
   part: Text,
   voice: Text,
+  is_arabic: Bool,
   english: Text,
   arabic: Text,
   sound: Text,
@@ -31,6 +32,7 @@ fn row_for(entry: Entry) -> Row {
     is_first: entry.is_first,
     part: role_of(entry.line.says),
     voice: entry.cue.voice.label,
+    is_arabic: entry.cue.voice.speaks_arabic(),
     english: entry.cue.english,
     arabic: entry.cue.arabic,
     sound: entry.cue.sound,
@@ -96,7 +98,7 @@ view Exports() {
 view Cell(row: Row, field: Str, text: Str) {
   match field {
     "section" => if row.is_first { <b class="section">{row.section}</b> }
-    "english" => if row.arabic.is_empty() {
+    "english" => if not row.is_arabic {
       <span class.unspoken={row.voice == Voice.nobody.label}>{row.english}</span>
     } else {
       <span class="spoken"><Arabic text={row.arabic}/>" "<i>{row.sound}</i></span>

@@ -35,7 +35,7 @@ view CurrentLine(heard: Heard) {
     <b>{cue.voice.label}</b>" · {block_title(studio.current, heard.block.kind)}"
   </p>
   <div class="line">
-    if cue.arabic.is_empty() {
+    if not cue.voice.speaks_arabic() {
       <p class="words" class.hushed={cue.voice == :nobody}>{cue.english}</p>
       match heard.line.says {
         :silence(id) => <p class="gloss">"“{studio.current.phrase(id).meaning}”"</p>
