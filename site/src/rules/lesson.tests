@@ -69,3 +69,9 @@ test "a saved lesson reads back, unless it names a phrase that it lacks" {
   expect json.try_decode<Lesson>(saved) == lesson
   expect json.try_decode<Lesson>(saved.replace(`"teaching":1`, `"teaching":9`)) is none
 }
+
+test "deleting a phrase leaves a dialogue that had no lines, as one from a file may" {
+  var lesson = lesson_of([chat([])])
+  lesson.remove_phrase(coffee)
+  expect contents(lesson) == [chat([])]
+}
