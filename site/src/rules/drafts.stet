@@ -260,6 +260,7 @@ fn PhraseDraft.store(self, edit lesson: Lesson) -> PhraseId {
 
   claim others_keep_their_words(before, lesson.phrases, result)
   claim others_say_the_same(before, lesson.phrases, result)
+  claim every clip in (old lesson).clips { lesson.clips.has(clip) }
 
   wholes = if @links_wholes { @wholes(lesson) } else { [] }
   phrase = @to_phrase(lesson)

@@ -125,6 +125,9 @@ pub fn Lesson.remove_phrase(edit self, id: PhraseId) {
     @phrases.has(other) == ((old @phrases).has(other) and other != id)
   }
 
+  // No clip is lost unless the phrase is spoken in it.
+  claim every clip in old @clips { clip.content.phrases().has(id) or @clips.has(clip) }
+
   dropped = copy (@phrases.get(id) else return).builds_on
   spec before = @phrases
   @clips = @clips.filter_map(clip => clip.without(id))
@@ -140,12 +143,17 @@ fn Lesson.can_have(self, content: Content) -> Bool {
 
 // This and change_clip do nothing if the lesson can't have the clip.
 pub fn Lesson.insert_clip(edit self, position: Size, content: Content) {
+  claim every clip in old @clips { @clips.has(clip) }
+
   if not @can_have(content) { return }
   @clips.insert(min(position, @clips.size), Clip { id: @next_id, content })
   @next_id += 1
 }
 
 pub fn Lesson.change_clip(edit self, id: ClipId, content: Content) {
+  claim @clips.size == (old @clips).size
+  claim every at, clip in old @clips { clip.id == id or @clips[at] == clip }
+
   position = @position_of(id) else return
   if @can_have(content) { @clips[position].content = content }
 }
@@ -158,7 +166,11 @@ pub fn Lesson.move_clip(edit self, id: ClipId, position: Size) {
   @clips.insert(min(position, @clips.size), clip)
 }
 
-pub fn Lesson.remove_clip(edit self, id: ClipId) { @clips.retain(clip => clip.id != id) }
+pub fn Lesson.remove_clip(edit self, id: ClipId) {
+  claim every clip in old @clips { @clips.has(clip) == (clip.id != id) }
+
+  @clips.retain(clip => clip.id != id)
+}
 
 // A lesson as the page first kept it. One that came from a file could teach a phrase twice.
 pub type LessonV1 {
