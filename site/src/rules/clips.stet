@@ -50,13 +50,13 @@ pub fn Content.phrases(self) -> List<PhraseId> {
 
 // What's left of the clip once a phrase has been deleted, if anything is.
 pub fn Clip.without(self, phrase: PhraseId) -> Clip? {
-  match @content {
-    :teaching(taught) if taught == phrase => none
-    :dialogue(dialogue) => {
-      turns = dialogue.turns.filter(turn => turn.phrase != phrase)
-      if turns.is_empty() { return none }
-      Clip { id: @id, content: :dialogue(Dialogue { ..dialogue, turns }) }
-    }
-    else => self
+  claim if result is some(left) {
+    every spoken in left.content.phrases() { spoken != phrase and @content.phrases().has(spoken) }
   }
+
+  if not @content.phrases().has(phrase) { return self }
+  :dialogue(dialogue) = @content else return none
+  turns = dialogue.turns.filter(turn => turn.phrase != phrase)
+  if turns.is_empty() { return none }
+  Clip { id: @id, content: :dialogue(Dialogue { ..dialogue, turns }) }
 }
