@@ -19,6 +19,11 @@ pub fn by_phrase(timeline: Timeline) -> Map<PhraseId, List<Size>> {
   claim every phrase, track in timeline.tracks { lists_just_misses(result, phrase, track) }
   claim every phrase, rounds in result { timeline.tracks.has(phrase) and not rounds.is_empty() }
 
+  // None is listed twice, or made up, so the count that's shown is right.
+  claim every phrase, rounds in result {
+    timeline.tracks.get(phrase) is some(track) and are_rounds_of(track, rounds)
+  }
+
   var found = Map<PhraseId, List<Size>>()
   for phrase, track in timeline.tracks {
     invariant every done, its_track in timeline.tracks {
@@ -43,8 +48,13 @@ spec fn lists_just_misses(
   }
 }
 
+spec fn are_rounds_of(track: Track, rounds: [Size]) -> Bool {
+  every round in rounds { round < track.reviews.size }
+    and every at in 1..rounds.size { rounds[at - 1] < rounds[at] }
+}
+
 fn missed_rounds(track: Track) -> List<Size> {
-  claim every round in result { round < track.reviews.size }
+  claim are_rounds_of(track, result)
   claim every round, review in track.reviews { result.has(round) == (review.asked is none) }
 
   var rounds = List<Size>()
