@@ -136,3 +136,8 @@ test "a review is only missed if another review took each of its chances" (
     }
   }
 }
+
+test "the lesson pauses to save a review that its end would lose" {
+  // The window opens at 0:17, two seconds into the last clip, and is open as the lesson ends.
+  expect prompts([:teaching(want), talk(60), talk(30)]) == [(want, 170)]
+}
