@@ -141,3 +141,26 @@ test "the lesson pauses to save a review that its end would lose" {
   // The window opens at 0:17, two seconds into the last clip, and is open as the lesson ends.
   expect prompts([:teaching(want), talk(60), talk(30)]) == [(want, 170)]
 }
+
+test "a review that four seconds' pause would save is only lost to another review" (
+  steps: List<Step>,
+  pace: Pace,
+) {
+  timeline = weave(generated(steps, pace))
+  for id, track in timeline.tracks {
+    for review in track.reviews.filter(it => it.asked is none) {
+      is_in_reach = timeline.blocks.any(block => {
+        start = block.span.start
+        block.kind is :clip(_)
+          and start < review.opens() <= start + 40
+          and is_taught_by(timeline, id, start)
+      })
+
+      if is_in_reach {
+        expect timeline.blocks.any(
+          block => block.kind is :review(_, _) and block.span.has(review.closes())
+        )
+      }
+    }
+  }
+}
