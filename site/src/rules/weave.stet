@@ -28,7 +28,9 @@ pub fn weave(lesson: Lesson) -> Timeline {
     // Any practice has had all its reviews, so the lesson may end here.
     invariant timeline.practice_until == 0 or timeline.has_none_due_by(timeline.practice_until)
 
-    ask_what_is_due(edit timeline, next_length: Block.clip(lesson, clip, 0).span.length())
+    is_last_chance = at == lesson.clips.size - 1 and clip.content is not :practice(_)
+    length = Block.clip(lesson, clip, 0).span.length()
+    ask_what_is_due(edit timeline, next_break: if is_last_chance { none } else { length })
     timeline.add_clip(clip)
     if clip.content is :practice(_) { ask_what_is_due(edit timeline) }
   }
@@ -37,8 +39,9 @@ pub fn weave(lesson: Lesson) -> Timeline {
   timeline
 }
 
-// Asks reviews until none is due. `next_length` is the length of the clip that follows them.
-fn ask_what_is_due(edit timeline: Timeline, next_length: Tenths = 0) {
+// Asks reviews until none is due. `next_break` is how long after them the next chance to ask one
+// comes, and is none if the lesson ends first.
+fn ask_what_is_due(edit timeline: Timeline, next_break: Tenths? = 0) {
   proved require not timeline.is_over
   claim identical(timeline.lesson, old timeline.lesson) and timeline.clips() == old timeline.clips()
   claim not timeline.is_over
@@ -46,11 +49,11 @@ fn ask_what_is_due(edit timeline: Timeline, next_length: Tenths = 0) {
 
   loop {
     timeline.give_up()
-    timeline.add_review(choose(timeline, next_length) else return)
+    timeline.add_review(choose(timeline, next_break) else return)
   }
 }
 
-fn choose(timeline: Timeline, next_length: Tenths) -> PhraseId? {
+fn choose(timeline: Timeline, next_break: Tenths?) -> PhraseId? {
   proved require timeline.can_wait_until(timeline.end)
   claim if result is some(phrase) {
     timeline.can_ask(phrase)
@@ -66,13 +69,15 @@ fn choose(timeline: Timeline, next_length: Tenths) -> PhraseId? {
   waiting = candidates(timeline)
   due = waiting.filter(it => it.opens <= now).min_by(it => it.closes)
 
-  // A window that would close during whatever plays next goes ahead of that.
-  next_end = match due {
+  // A review goes ahead of whatever plays next if it would have no chance after that.
+  next_chance: Tenths? = match due {
     some(next) => Block.review(timeline.lesson, next.phrase, 0, now).span.end
-    none => now + next_length
+    none => next_break.map(length => now + length)
   }
 
-  at_risk = waiting.filter(it => it.opens <= now + patience and it.closes < next_end)
+  at_risk = waiting.filter(
+    it => it.opens <= now + patience and not (next_chance is some(time) and time <= it.closes)
+  )
   if at_risk.min_by(it => it.closes) is some(urgent) { return urgent.phrase }
   if due is some(next) { return next.phrase }
   waiting.filter(it => it.opens <= timeline.practice_until).min_by(it => it.opens)?.phrase

@@ -156,11 +156,10 @@ test "a review that four seconds' pause would save is only lost to another revie
           and is_taught_by(timeline, id, start)
       })
 
-      if is_in_reach {
-        expect timeline.blocks.any(
-          block => block.kind is :review(_, _) and block.span.has(review.closes())
-        )
-      }
+      is_crowded = timeline.blocks.any(
+        block => block.kind is :review(_, _) and block.span.has(review.closes())
+      )
+      expect not is_in_reach or is_crowded
     }
   }
 }

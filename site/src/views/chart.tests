@@ -1,5 +1,5 @@
 import test_tabs { BrowserTab, css, wait }
-import ../rules/helpers { coffee, talk, want }
+import ../rules/helpers { coffee, talk, want, want_coffee }
 import ../visits { open_with }
 
 with test_tabs
@@ -32,11 +32,11 @@ test "a missed window is drawn where it was" {
 }
 
 test "each thread says how many of its reviews fit, and when they are" {
-  tab = open_with([:teaching(want), :teaching(coffee), talk(10)])
-  expect tab.texts(css(".thread-name .arabic")) == ["بدي", "قهوة"]
-  expect tab.texts(css(".thread-name small")) == ["1/4", "0/4"]
+  tab = open_with([:teaching(want), :teaching(coffee), :teaching(want_coffee)])
+  expect tab.texts(css(".thread-name .arabic")) == ["بدي", "قهوة", "بدي قهوة"]
+  expect tab.texts(css(".thread-name small")) == ["1/4", "1/4", "0/4"]
   expect tab.count(css(`[aria-label="biddi: taught at 0:00, reviewed at 0:18"]`)) == 1
-  expect tab.count(css(`[aria-label="gahwe: taught at 0:09, never reviewed"]`)) == 1
+  expect tab.count(css(`[aria-label="biddi gahwe: taught at 0:32, never reviewed"]`)) == 1
 }
 
 test "zooming in doubles the chart's width" {

@@ -24,9 +24,9 @@ test "dragging a word past a phrase's reviews takes those reviews away" {
 }
 
 test "a clip lands after the ones whose middles it has passed" {
-  // The other two clips are at 0:09 to 0:18, and 0:24 to 0:33.
+  // The other two clips are at 0:09 to 0:18, and 0:32 to 0:41.
   tab = open_with([:teaching(want), :teaching(coffee), :teaching(want_coffee)])
-  carry_first_clip(tab, 27.0 / 33.0)
+  carry_first_clip(tab, 35.0 / 41.0)
   tab.pointer_up()
   expect clip_titles(tab) == ["Teach gahwe", "Teach biddi", "Teach biddi gahwe"]
 }
@@ -48,7 +48,7 @@ test "a click on a clip takes the playhead to its start" {
 
 test "a mark shows where the clip will land" {
   tab = open_with([:teaching(want), :teaching(coffee), :teaching(want_coffee)])
-  carry_first_clip(tab, 27.0 / 33.0)
+  carry_first_clip(tab, 35.0 / 41.0)
   (lane, mark) = (tab.bounding_box(css("#lane")), tab.bounding_box(css(".landing")))
-  expect ((mark.x - lane.x) / lane.width * 33.0).round() == 24.0
+  expect ((mark.x - lane.x) / lane.width * 41.0).round() == 32.0
 }
