@@ -193,6 +193,17 @@ pub fn PhraseDraft.is_complete(self) -> Bool {
 }
 
 pub fn PhraseDraft.save(self, edit lesson: Lesson) -> PhraseId {
+  // `store` has the full claims. These are the ones that no other tab's typing can affect.
+  spec before = (old lesson).phrases
+  claim others_keep_their_words(before, lesson.phrases, result)
+  claim others_say_the_same(before, lesson.phrases, result)
+  claim every word in @picked { not before.has(word) or needs(lesson.phrases, result, word) }
+  claim if before.get(result) is some(was) {
+    every word in was.builds_on { @declined.has(word) or needs(lesson.phrases, result, word) }
+  }
+
+  claim every clip in (old lesson).clips { lesson.clips.has(clip) }
+
   @caught_up(lesson.phrases).store(edit lesson)
 }
 
