@@ -29,3 +29,10 @@ pub fn pick_for_clip(tab: BrowserTab, clip: Str, item: Str) {
   tab.click("Options for {clip}")
   tab.click(item)
 }
+
+pub fn begin_lesson(tab: BrowserTab, title: Str) {
+  tab.click("Lessons")
+  tab.click("New lesson")
+  tab.type("Title", title)
+  tab.click("Save")
+}

@@ -86,3 +86,16 @@ test "a number is a word, in either kind of digits" {
 test "a word of one letter isn't found at the end of another" {
   expect has_part("شاي و قهوة", "و") and not has_part("لو سمحت", "و")
 }
+
+test "a phrase is found with an ending on its last word" {
+  expect has_part("شو اسمك؟", "اسم")
+  expect has_part("وين سيارتها", "سيارة")
+  expect has_part("ولبيتنا", "بيت")
+  expect has_part("بدي قهوتي", "بدي قهوة")
+}
+
+test "a word of two letters takes no ending, and no other form of a word is found" {
+  expect not has_part("شوي", "شو")
+  expect not has_part("بيوت", "بيت")
+  expect not has_part("سكران", "سكر")
+}

@@ -1,16 +1,9 @@
 import json
 import test_tabs { BrowserTab, css, open_tab, wait }
 import ../rules/helpers { coffee, lesson_of, talk, want }
-import ../visits { clip_titles, open_with, pick_for_clip }
+import ../visits { begin_lesson, clip_titles, open_with, pick_for_clip }
 
 with test_tabs
-
-fn begin_lesson(tab: BrowserTab, title: Str) {
-  tab.click("Lessons")
-  tab.click("New lesson")
-  tab.type("Title", title)
-  tab.click("Save")
-}
 
 fn open_file(tab: BrowserTab, contents: [u8]) {
   tab.click("Lessons")

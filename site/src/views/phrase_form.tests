@@ -1,6 +1,8 @@
+import json
 import test_tabs { BrowserTab, css, open_tab, role, wait }
-import ../rules/helpers { coffee, want }
-import ../visits { clip_titles, open_with, pick_for_clip, table_row }
+import ../rules/helpers { coffee, lesson_of, want }
+import ../rules/shelf { Shelf }
+import ../visits { begin_lesson, clip_titles, open_with, pick_for_clip, table_row }
 
 with test_tabs
 
@@ -189,4 +191,41 @@ test "a word is found after any prefix, beside a number, and in pasted text" {
   begin_phrase(tab, each("كيك بقهوة", "قهوة ٢", "\u{fed7}\u{feec}\u{feee}\u{fe93} سادة"), "it")
   tab.click("Save")
   expect table_row(tab, "it")[2] == "gahwe"
+}
+
+test "a phrase waits for a word that it has with an ending, though the word is entered later" {
+  tab = open_tab("/")
+  begin_lesson(tab, "Endings")
+  for (arabic, english) in [
+    ("قهوتي سادة", "my coffee is plain"),
+    ("بدي", "I want"),
+    ("شاي", "tea"),
+    ("قهوة", "coffee"),
+  ] {
+    begin_phrase(tab, arabic, english)
+    tab.click("Save")
+  }
+
+  expect table_row(tab, "my coffee is plain")[2] == "قهوة"
+  tab.click("Timeline")
+  expect clip_titles(tab) == ["Teach قهوة", "Teach قهوتي سادة", "Teach بدي", "Teach شاي"]
+  expect tab.count(css(`[aria-label^="قهوتي سادة:"][aria-label*="reviewed at"]`)) == 1
+
+  tab.press_in(css(".order li:first-child > button"), "space")
+  for _ in 0..3 { tab.press("down") }
+  tab.press("space")
+  expect clip_titles(tab)[3] == "Teach قهوة"
+  expect tab.count(css(`[aria-label="قهوتي سادة: taught at 0:00, never reviewed"]`)) == 1
+}
+
+test "a saved phrase whose word is only now found keeps its links, and the table notes the word" {
+  var saved = lesson_of([:teaching(coffee)])
+  _ = saved.add_phrase(helpers.phrase("قهوتي", "gahwti", "my coffee"))
+  tab = open_tab("/")
+  tab.store(:unsent, "lessons", json.encode(Shelf(saved)))
+  tab.click("Phrases")
+  expect tab.texts(css("td .warning")) == ["Has gahwe, but isn’t linked"]
+  tab.click("Edit gahwti")
+  tab.click("Save")
+  expect tab.stored(:unsent, "lessons") == json.encode(Shelf(saved))
 }
