@@ -3,11 +3,12 @@
 import ./drafts { PhraseDraft }
 import ./lesson { Lesson }
 
-// With only three words, phrases are often found in one another.
-table Word | arabic: Str {
-  want     | "بدي"
-  coffee   | "قهوة"
-  tea      | "شاي"
+// With only three words, phrases are often found in one another. One comes with an ending too.
+table Word  | arabic: Str {
+  want      | "بدي"
+  coffee    | "قهوة"
+  my_coffee | "قهوتي"
+  tea       | "شاي"
 }
 
 type Wording = List<Word> where 1 <= it.size <= 3
@@ -33,7 +34,10 @@ fn one_of(ids: [PhraseId], pick: Pick) -> PhraseId? { ids.get(pick % max(ids.siz
 
 fn spelled(words: [Word]) -> Text { words.map(word => "{word.arabic}").join(" ") }
 
-fn has_inside(whole: Str, part: Str) -> Bool { whole != part and whole.contains(part) }
+fn has_inside(whole: Str, part: Str) -> Bool {
+  if part.strip_suffix("قهوة") is some(front) and whole.contains("{front}قهوتي") { return true }
+  whole != part and whole.contains(part)
+}
 
 // Each phrase, with each one that its links lead to.
 fn waits(made: Lesson) -> Set<Pair> {

@@ -41,6 +41,16 @@ table Joining | text: Str {
   so          | "ف"
 }
 
+table Ending  | typed: Str | shaped: Str        | variant: Str {
+  my          | "ي"        | "\u{fef2}"         | "\u{6cc}"
+  your        | "ك"        | "\u{feda}"         | "\u{6a9}"
+  his         | "ه"        | "\u{feea}"         | "ة"
+  her         | "ها"       | "\u{feec}\u{fe8e}" | "هآ"
+  our         | "نا"       | "\u{fee8}\u{fe8e}" | "نأ"
+  your_plural | "كم"       | "\u{fedc}\u{fee2}" | "\u{6a9}م"
+  their       | "هم"       | "\u{feec}\u{fee2}" | "ه\u{652}م"
+}
+
 table Neighbor | text: Str {
   word         | " كتير"
   comma        | "، كتير"
@@ -51,11 +61,18 @@ table Neighbor | text: Str {
 type Shape = typed | shaped | variant
 data Written { word: Word, shape: Shape, filler: Filler }
 
-fn Written.text(self) -> Text {
-  letters = match @shape {
-    :typed => @word.typed
-    :shaped => @word.shaped
-    :variant => @word.variant
+fn Written.text(self, ending: Ending? = none) -> Text {
+  (word, suffix) = match @shape {
+    :typed => (@word.typed, ending?.typed)
+    :shaped => (@word.shaped, ending?.shaped)
+    :variant => (@word.variant, ending?.variant)
+  }
+
+  // Before an ending, a closing ta marbuta is written as a ta, in the same shape.
+  letters: Text = if suffix is some(added) {
+    word.replace("ة", "ت").replace("\u{fe93}", "\u{fe97}") + added
+  } else {
+    word
   }
 
   var text = ""
@@ -68,11 +85,80 @@ test "a word is found however either is written, and no other word is" (
   wanted: Written,
   joining: Joining,
   prefix: Prefix,
+  ending: Ending?,
   neighbor: Neighbor,
 ) {
-  whole = "{joining.text}{prefix.text}{inside.text()}{neighbor.text}"
+  whole = "{joining.text}{prefix.text}{inside.text(ending: ending)}{neighbor.text}"
   expect has_part(whole, Written { ..wanted, word: inside.word }.text())
   expect has_part(whole, wanted.text()) == (wanted.word == inside.word)
+}
+
+// Prefixes and endings are made of these, so a word of them is easily taken for another.
+table Letter | text: Str {
+  alef       | "ا"
+  lam        | "ل"
+  ta         | "ت"
+  ha         | "ه"
+  ya         | "ي"
+  kaf        | "ك"
+  nun        | "ن"
+  mim        | "م"
+}
+
+type Letters = List<Letter> where 1 <= it.size <= 4
+
+fn spelled(letters: [Letter]) -> Text { letters.map(letter => "{letter.text}").join("") }
+
+// A slow model, which lists every way to write a phrase of plain letters.
+fn spellings(words: [List<Letter>]) -> Set<Text> {
+  plain = words.map(word => spelled(word)).join(" ")
+  var ended: List<Text> = [plain]
+  if words[words.size - 1].size >= 3 {
+    for ending in Ending.all {
+      ended.push("{plain}{ending.typed}")
+      if plain.strip_suffix("ه") is some(stem) { ended.push("{stem}ت{ending.typed}") }
+    }
+  }
+
+  if words[0].size == 1 { return Set.of(ended) }
+  var all = Set<Text>()
+  for text in ended {
+    for joining in Joining.all {
+      for prefix in Prefix.all { all.add("{joining.text}{prefix.text}{text}") }
+      if text.strip_prefix("ال") is some(stem) { all.add("{joining.text}لل{stem}") }
+    }
+  }
+
+  all
+}
+
+// The word, and others that are a little longer or that end differently.
+fn lookalikes(word: [Letter]) -> List<Text> {
+  stems: List<Text> = [spelled(word), spelled(word[..word.size - 1]) + "ت"]
+  tails: List<Text> = ["", "ت", "ان", "ين", "تي", "يي", "هما"]
+  stems.flat_map(stem => (tails + Ending.all.map(it => "{it.typed}")).map(tail => stem + tail))
+}
+
+type Wording = List<Letters> where 1 <= it.size <= 2
+
+test "a phrase is found in just the spellings that a model lists" (
+  words: Wording,
+  has_article: Bool,
+  joining: Joining,
+  prefix: Prefix,
+) {
+  var wanted: List<List<Letter>> = words.map(word => word)
+  if has_article { wanted[0] = [Letter.alef, :lam] + words[0] }
+  listed = spellings(wanted)
+  plain = wanted.map(word => spelled(word))
+  for at, word in wanted {
+    for other in lookalikes(word) {
+      var written = copy plain
+      written[at] = other
+      text = "{joining.text}{prefix.text}{written.join(" ")}".replace("لال", "لل")
+      expect has_part("شو {text} بس", plain.join(" ")) == listed.has(text)
+    }
+  }
 }
 
 test "a word that has its article is found after li-, which drops the alef" {
