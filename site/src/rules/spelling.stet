@@ -9,7 +9,10 @@ const prefixes: List<Text> = [
   "", "ال", "هال", "ب", "بال", "بهال", "ل", "لل", "لهال", "ع", "عال", "كال",
 ]
 
-// Whether `part` is some of the words of `whole`, in a row, and not all of them.
+// "My", "your", "his", "her", "our" and "their" are written as part of the word before.
+const endings: List<Text> = ["ي", "ك", "ه", "ها", "نا", "كم", "هم"]
+
+// Whether the words of `part` are in `whole`, in a row, and the two aren't the same phrase.
 pub fn has_part(whole: Str, part: Str) -> Bool {
   (words, wanted) = (bare_words(whole), bare_words(part))
   if wanted.is_empty() or wanted == words { return false }
@@ -20,8 +23,37 @@ pub fn has_part(whole: Str, part: Str) -> Bool {
   false
 }
 
+// The first word may have prefixes, and the last an ending.
 fn begins_with(words: [Text], wanted: [Text]) -> Bool {
-  is_form_of(words[0], wanted[0]) and words[1..wanted.size] == wanted[1..]
+  for at, word in wanted {
+    is_match = if at == wanted.size - 1 and word.char_count() >= 3 {
+      stems_of(words[at]).any(stem => is_word(stem, word, at))
+    } else {
+      is_word(words[at], word, at)
+    }
+
+    if not is_match { return false }
+  }
+
+  true
+}
+
+fn is_word(written: Str, word: Str, position: Size) -> Bool {
+  if position == 0 { is_form_of(written, word) } else { written == word }
+}
+
+// The word as it's written, and each that it could be with its ending taken off.
+fn stems_of(written: Str) -> List<Text> {
+  var stems: List<Text> = [written]
+  for ending in endings {
+    stem = written.strip_suffix(ending) else continue
+    stems.push(stem)
+
+    // A closing ta marbuta, which is a ha by now, becomes a ta before an ending.
+    if stem.strip_suffix("ت") is some(root) { stems.push("{root}ه") }
+  }
+
+  stems
 }
 
 // Whether `written` is the word, with or without prefixes.

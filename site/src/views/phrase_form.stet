@@ -86,7 +86,7 @@ view WordPicker(edit draft: PhraseDraft) {
       )}
     />
     <p class="hint">
-      "The phrase isn’t asked for until these have all been taught. Any of your words that are found in its Arabic are filled in for you."
+      "The phrase isn’t asked for until these have all been taught. Any of your words that are found in its Arabic are filled in for you, even with an ending such as “my” or “your”. Other forms, such as plurals and verbs, must be linked by hand."
     </p>
   </div>
 }

@@ -25,13 +25,14 @@ test "a new phrase finds its words, and goes on the timeline" {
 
 test "a word can be picked by hand, and a phrase kept off the timeline" {
   tab = open_with([])
-  begin_phrase(tab, "قهوتي", "my coffee")
+  begin_phrase(tab, "قهاوي", "coffees")
+  expect tab.has_text(css(".word-picker"), "such as plurals and verbs, must be linked by hand")
   tab.type("Words it builds on", "gah")
   tab.click(role(:option, "gahwe (coffee)"))
   tab.press("tab")
   tab.click("Add a teaching clip to the timeline")
   tab.click("Save")
-  expect table_row(tab, "my coffee") == ["قهوتي", "my coffee", "gahwe", "1.1 s", "Teach"]
+  expect table_row(tab, "coffees") == ["قهاوي", "coffees", "gahwe", "1.1 s", "Teach"]
 }
 
 test "a word that's entered after its phrase is linked to it" {
@@ -145,32 +146,32 @@ test "a length that she typed is kept when the text changes, even if it was just
   expect (tab.value("Seconds in Arabic"), tab.value("Seconds in English")) == ("1.3", "2.0")
 }
 
-// The page can't find gahwe in gahwti, so only her link makes the whole wait for it.
+// The page can't find gahwe in its plural, so only her link makes the whole wait for it.
 test "a link that a phrase gains in another tab is kept by a form that was already open" {
   tab = open_with([])
-  begin_phrase(tab, "قهوتي", "my coffee")
+  begin_phrase(tab, "قهاوي", "coffees")
   tab.type("Words it builds on", "gah")
   tab.click(role(:option, "gahwe (coffee)"))
   tab.press("tab")
   tab.click("Save")
-  begin_phrase(tab, "وين قهوتي", "where’s my coffee")
+  begin_phrase(tab, "وين القهاوي", "where are the coffees")
   tab.click("Save")
 
-  tab.click("Edit وين قهوتي")
+  tab.click("Edit وين القهاوي")
   other = open_tab("/")
   other.click("Phrases")
   if each(true, false) {
-    other.click("Edit قهوتي")
+    other.click("Edit قهاوي")
     other.click("Remove: gahwe (coffee)")
     other.click("Save")
   } else {
-    other.click("Delete قهوتي")
+    other.click("Delete قهاوي")
     other.click("Delete")
   }
 
-  expect table_row(other, "where’s my coffee")[2].ends_with("gahwe")
+  expect table_row(other, "where are the coffees")[2].ends_with("gahwe")
   tab.click("Save")
-  expect table_row(other, "where’s my coffee")[2].ends_with("gahwe")
+  expect table_row(other, "where are the coffees")[2].ends_with("gahwe")
 }
 
 test "a length that's entered in another tab is kept by a form that was already open" {
