@@ -1,4 +1,4 @@
-import test_tabs { wait }
+import test_tabs { css, wait }
 import ../rules/helpers { want }
 import ../visits { open_with }
 
@@ -33,4 +33,17 @@ test "pausing or muting stops the voice at once"
   tab.click(each("Pause", "Read aloud"))
   wait(10s)
   expect Speech.hush.calls.size == hushes + 1 and Speech.say.calls.size == 1
+}
+
+test "K says nothing on the Script screen, and plays on the timeline"
+    with test_tabs, Speech = FakeSpeech { has_arabic: true } {
+  tab = open_with([:teaching(want)])
+  tab.click("Script")
+  tab.press("k")
+  wait(3s)
+  expect Speech.say.calls.is_empty()
+  tab.click("Timeline")
+  expect tab.texts(css(".transport time")).join("") == "0:00 / 0:09"
+  tab.press("k")
+  expect tab.is_visible("Pause") and Speech.say.calls.size == 1
 }
