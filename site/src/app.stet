@@ -25,6 +25,8 @@ with Speech = BrowserSpeech {}
 var screen = Screen.timeline
 
 // The other screens have no Pause button.
+tested claim if player.is_playing { @screen == :timeline }
+
 task pause_between_screens {
   restart on @screen
 

@@ -1,4 +1,4 @@
-import test_tabs { css }
+import test_tabs { css, wait }
 import ../rules/helpers { talk }
 import ../visits { clip_titles, open_with, pick_for_clip }
 
@@ -23,4 +23,21 @@ test "typing in a form runs no shortcut" {
   tab.press_in("English", "k")
   tab.press("escape")
   expect tab.is_visible("Play")
+}
+
+test "no key sets the playhead running on a screen that has no Pause button" {
+  set_time_limit(2m)
+  tab = open_with([talk(300)])
+  tab.click(each("Phrases", "Script"))
+  for key in "abcdefghijklmnopqrstuvwxyz".chars {
+    tab.press("{key}")
+    wait(2s)
+    tab.press("escape")
+
+    // L steps to the end, so this steps back.
+    if key == 'l' { tab.press("j") }
+  }
+
+  tab.click("Timeline")
+  expect tab.value("Playhead") == "0"
 }
