@@ -34,7 +34,7 @@ task pause_between_screens {
 }
 
 view Page() {
-  <div class="app" on.keydown={keys.press(event)}>
+  <div class="app" on.keydown={keys.press(event, @screen)}>
     <TopBar screen={edit @screen}/>
     <main>
       if studio.is_unreadable {

@@ -6,6 +6,7 @@ import ../state/forms
 import ../state/player
 import ../state/speech
 import ../state/studio
+import ./top_bar { Screen }
 
 type Shortcut = play | previous_line | next_line | mute | new_phrase | undo | redo | help
 
@@ -22,10 +23,10 @@ live commands = [
 
 var listener = shortcuts.Listener()
 
-pub fn press(event: KeyEvent) {
+pub fn press(event: KeyEvent, screen: Screen) {
   shortcut = @listener.press(event, @commands) else return
   match shortcut {
-    :play => player.toggle()
+    :play => if screen == :timeline { player.toggle() }
     :previous_line => player.previous_line()
     :next_line => player.next_line()
     :mute => speech.toggle()
