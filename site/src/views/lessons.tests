@@ -118,3 +118,10 @@ test "lessons are read as each earlier page wrote them" {
   pick_for_clip(tab, "Teach biddi at 0:07", "Edit…")
   expect (tab.value("Seconds in Arabic"), tab.value("Seconds in English")) == ("2.5", "")
 }
+
+test "a file that couldn't be added to is refused" {
+  tab = open_with([talk(10)])
+  open_file(tab, `{"listen_and_repeat_lesson":{"title":"Big","next_id":9223372036854775807}}`.bytes)
+  expect tab.is_visible("“given.json” isn’t a lesson that this page can read.")
+  expect tab.count(css(".lessons li")) == 1
+}
