@@ -1,6 +1,6 @@
-import test_tabs { BrowserTab, css, open_tab, role }
+import test_tabs { BrowserTab, css, open_tab }
 import ./rules/helpers { chat, coffee, talk, want }
-import ./visits { clip_titles, open_with, pick_for_clip, table_row }
+import ./visits { add_phrase, clip_titles, open_with, pick_for_clip, table_row }
 
 with test_tabs
 
@@ -93,13 +93,6 @@ test "saving a form keeps what another tab has put in a field that this one left
   after = tab.stored(:unsent, "lessons")
   tab.click("Save")
   expect after != before and tab.stored(:unsent, "lessons") == after
-}
-
-fn add_phrase(tab: BrowserTab, arabic: Str, english: Str) {
-  tab.press("n")
-  tab.type(role(:field, "Arabic"), arabic)
-  tab.type("English", english)
-  tab.click("Save")
 }
 
 test "a form for a phrase that was undone isn't saved over the next one that's added" {

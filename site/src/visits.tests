@@ -1,6 +1,6 @@
 // What the page tests share.
 import json
-import test_tabs { BrowserTab, css, open_tab }
+import test_tabs { BrowserTab, css, open_tab, role }
 import ./rules/clips { Content }
 import ./rules/helpers { lesson_of }
 import ./rules/shelf { Shelf }
@@ -34,5 +34,12 @@ pub fn begin_lesson(tab: BrowserTab, title: Str) {
   tab.click("Lessons")
   tab.click("New lesson")
   tab.type("Title", title)
+  tab.click("Save")
+}
+
+pub fn add_phrase(tab: BrowserTab, arabic: Str, english: Str) {
+  tab.press("n")
+  tab.type(role(:field, "Arabic"), arabic)
+  tab.type("English", english)
   tab.click("Save")
 }

@@ -45,6 +45,9 @@ fn teach_the_same(one: Clip, other: Clip) -> Bool {
 
 pub fn Lesson.new(title: Str) -> Lesson { Lesson { title } }
 
+// Each phrase and clip uses up an id, and nobody will add a billion of them by hand.
+pub fn Lesson.has_ids_to_spare(self) -> Bool { @next_id <= Int.max_value() - 1_000_000_000 }
+
 // No phrase or clip that's added from now on gets an id that the earlier version had given out.
 pub spec fn Lesson.has_used_ids_of(self, earlier: Lesson) -> Bool { @next_id >= earlier.next_id }
 

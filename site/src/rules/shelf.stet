@@ -55,6 +55,7 @@ pub fn Shelf.put(edit self, id: LessonId, take lesson: Lesson) {
 }
 
 pub fn Shelf.add(edit self, take lesson: Lesson) -> LessonId {
+  proved require lesson.has_ids_to_spare()
   claim every id, kept in old @lessons { @lessons.get(id) == kept }
 
   @lessons[@next_id] = lesson

@@ -87,7 +87,11 @@ pub fn open_lesson(id: LessonId) {
   @saved.change(all => all.last_opened = id)
 }
 
-pub fn add_lesson(added: Lesson) { open_lesson(@saved.change(all => all.add(copy added))) }
+pub fn add_lesson(added: Lesson) {
+  proved require added.has_ids_to_spare()
+
+  open_lesson(@saved.change(all => all.add(copy added)))
+}
 
 pub fn remove_lesson(id: LessonId) {
   if id == @open_id { @history.clear() }

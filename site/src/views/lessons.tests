@@ -1,7 +1,7 @@
 import json
 import test_tabs { BrowserTab, css, open_tab, wait }
 import ../rules/helpers { coffee, lesson_of, talk, want }
-import ../visits { begin_lesson, clip_titles, open_with, pick_for_clip }
+import ../visits { add_phrase, begin_lesson, clip_titles, open_with, pick_for_clip }
 
 with test_tabs
 
@@ -124,4 +124,29 @@ test "a file that couldn't be added to is refused" {
   open_file(tab, `{"listen_and_repeat_lesson":{"title":"Big","next_id":9223372036854775807}}`.bytes)
   expect tab.is_visible("“given.json” isn’t a lesson that this page can read.")
   expect tab.count(css(".lessons li")) == 1
+}
+
+test "a file is refused if it's near the last id, and otherwise takes a phrase and its clip" {
+  set_time_limit(2m)
+  last = Int.max_value()
+  (next_id, is_opened) = each(
+    (last - 1, false),
+    (last - 2, false),
+    (last - 1000, false),
+    (last - 1_000_000_000, true),
+    (9_007_199_254_740_993, true),
+    (0, true),
+    (Int.min_value(), true),
+  )
+
+  tab = open_with([])
+  open_file(
+    tab,
+    json.fill(`{"listen_and_repeat_lesson":{"title":"Big","next_id":?}}`, next_id).bytes,
+  )
+  expect tab.texts(css("h1"))[0] == if is_opened { "Big" } else { "Coffee" }
+  if not is_opened { tab.click("Close") }
+  add_phrase(tab, "شاي", "tea")
+  tab.reload()
+  expect clip_titles(tab) == ["Teach شاي"]
 }
