@@ -18,7 +18,7 @@ pub action open(file: File) {
   queue if running
 
   text = await Files.read_text(file) else ""
-  if json.try_decode<LessonFile>(text) is some(found) {
+  if json.try_decode<LessonFile>(text) is some(found) and found.listen_and_repeat_lesson.has_ids_to_spare() {
     studio.add_lesson(found.listen_and_repeat_lesson)
   } else {
     toasts.show("“{Files.name(file)}” isn’t a lesson that this page can read.", kind: :error)
