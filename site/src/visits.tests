@@ -43,3 +43,9 @@ pub fn add_phrase(tab: BrowserTab, arabic: Str, english: Str) {
   tab.type("English", english)
   tab.click("Save")
 }
+
+pub fn open_file(tab: BrowserTab, contents: [u8]) {
+  tab.click("Lessons")
+  tab.add_file("given.json", "application/json", contents)
+  tab.type(css("input[type=file]"), "given.json")
+}

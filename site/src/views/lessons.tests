@@ -1,15 +1,9 @@
 import json
 import test_tabs { BrowserTab, css, open_tab, wait }
 import ../rules/helpers { coffee, lesson_of, talk, want }
-import ../visits { add_phrase, begin_lesson, clip_titles, open_with, pick_for_clip }
+import ../visits { add_phrase, begin_lesson, clip_titles, open_file, open_with, pick_for_clip }
 
 with test_tabs
-
-fn open_file(tab: BrowserTab, contents: [u8]) {
-  tab.click("Lessons")
-  tab.add_file("given.json", "application/json", contents)
-  tab.type(css("input[type=file]"), "given.json")
-}
 
 test "a new lesson starts empty, is there after a reload, and leaves the old one alone" {
   tab = open_with([:teaching(want)])
