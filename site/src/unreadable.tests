@@ -59,3 +59,98 @@ test "opening the download adds the lesson that can be read, and counts the one 
   tab.click("Lessons")
   expect tab.texts(css(".lessons strong")) == ["Mine", "Taxis"] and is_warned(tab)
 }
+
+// With only three, the same text often comes back.
+table Damage | text: Str {
+  blank      | ""
+  cut_short  | `{"stet_version":2,"lessons":[[1,{"title":"قهوة`
+  odd_bytes  | "\u{feff} بدي\r\n\t\u{0}😀 "
+}
+
+type Pick = Int where 0 <= it <= 2
+
+type Step =
+  // The saved lessons are damaged, and the tabs hear of it.
+  | damage(Damage)
+  // They don't hear, and she saves over it.
+  | damage_and_rename(Damage)
+  | rename
+  | reload
+  | discard(Pick)
+  | think_again(Pick)
+
+type Steps = List<(Step, Bool)> where it.size <= 8
+
+// Downloads each text that the warning offers.
+fn offered(tab: BrowserTab) -> List<Text> {
+  before = tab.downloads().size
+  for at in 0..tab.count(css(".alert li")) { tab.click("Download unreadable text {at + 1}") }
+  tab.downloads()[before..].map(file => "{file.body.utf8() else panic("it was saved as text")}")
+}
+
+test "two tabs both offer each unreadable text, exactly, until she discards that one" (
+  steps: Steps,
+) {
+  set_time_limit(3m)
+  tabs = [open_tab("/"), open_tab("/")]
+  var kept = Set<Text>()
+
+  // Each bout of damage follows a save, since one that replaced another would be beyond any page.
+  for at, (step, is_first) in [(Step.damage_and_rename(:cut_short), true)] + steps {
+    tab = tabs[if is_first { 0 } else { 1 }]
+    match step {
+      :damage(damage) => {
+        rename(tab, "Before {at}")
+        tab.store(:unsent, "lessons", damage.text)
+        kept.add(damage.text)
+      }
+      :damage_and_rename(damage) => {
+        rename(tab, "Before {at}")
+        tab.store(:unsent, "lessons", damage.text, is_heard: false)
+        rename(tab, "After {at}")
+        kept.add(damage.text)
+      }
+      :rename => rename(tab, "Title {at}")
+      :reload => tab.reload()
+      :discard(pick) | :think_again(pick) => if offered(tab).get(pick) is some(text) {
+        title = tab.texts(css("h1"))
+        tab.click("Discard unreadable text {pick + 1}")
+        tab.click(if step is :discard(_) { "Discard" } else { "Cancel" })
+        if step is :discard(_) { _ = kept.swap_remove(text) }
+        expect tab.texts(css("h1")) == title
+      }
+    }
+
+    for either in tabs {
+      expect is_warned(either) == not kept.is_empty()
+      texts = offered(either)
+      expect texts.size == kept.size and Set.of(texts) == kept
+    }
+  }
+}
+
+test "texts that an earlier page set aside are offered, each once" {
+  tab = open_tab("/")
+  for (key, text) in [("unread.2", "two"), ("unread.10", "ten"), ("unread.3", "two")] {
+    tab.store(:unsent, "lessons.{key}", text)
+  }
+
+  tab.reload()
+  expect offered(tab) == ["two", "ten"]
+  tab.click("Discard unreadable text 1")
+  tab.click("Discard")
+  tab.reload()
+  expect offered(tab) == ["ten"]
+}
+
+test "a text that there's no room to set aside is offered, and discarding it saves her edits" {
+  set_time_limit(2m)
+  large = "x".repeat(3_000_000)
+  tab = open_on(large)
+  rename(tab, "Mine")
+  expect offered(tab) == [large]
+  tab.click("Discard unreadable text 1")
+  tab.click("Discard")
+  tab.reload()
+  expect not is_warned(tab) and tab.texts(css("h1")) == ["Mine"]
+}
