@@ -12,6 +12,7 @@ import ./views/lessons { LessonsDialog, TitleForm }
 import ./state/player
 import ./state/speech { BrowserSpeech, Speech }
 import ./state/studio
+import ./state/unreadable
 import ./views/missed { MissedReviews }
 import ./views/pacing { Pacing }
 import ./views/phrase_table { PhraseTable }
@@ -19,8 +20,13 @@ import ./views/running_order { RunningOrder }
 import ./views/script_table { ScriptTable }
 import ./views/stage { Stage }
 import ./views/top_bar { Screen, TopBar }
+import ./views/unreadable_warning { UnreadableWarning }
 
 with Speech = BrowserSpeech {}
+
+// Saved work that can't be read is only erased once she has said so.
+claim before unreadable.erase(_) { dialog.confirm returned true }
+claim never uses studio.save_afresh except [unreadable.erase]
 
 var screen = Screen.timeline
 
@@ -37,11 +43,7 @@ view Page() {
   <div class="app" on.keydown={keys.press(event, @screen)}>
     <TopBar screen={edit @screen}/>
     <main>
-      if studio.is_unreadable {
-        <p class="alert warning">
-          "The lessons that were saved in this browser couldn’t be read, so this is the sample."
-        </p>
-      }
+      <UnreadableWarning/>
       <tabs.Panel id="screens">
         match @screen {
           :phrases => <PhraseTable/>

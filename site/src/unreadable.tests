@@ -1,10 +1,11 @@
 // What becomes of saved lessons that the page can't read.
 import json
-import test_tabs { BrowserTab, css, open_tab }
+import test_tabs { BrowserTab, css, open_tab, wait }
 import ./rules/lesson { Lesson }
 import ./rules/sample { coffee_lesson }
 import ./rules/shelf { Shelf }
-import ./visits { open_file }
+import ./state/speech { Speech }
+import ./visits { FakeSpeech, open_file, open_with }
 
 with test_tabs
 
@@ -85,14 +86,17 @@ type Steps = List<(Step, Bool)> where it.size <= 8
 fn offered(tab: BrowserTab) -> List<Text> {
   before = tab.downloads().size
   for at in 0..tab.count(css(".alert li")) { tab.click("Download unreadable text {at + 1}") }
+
+  // Only ten downloads begin in a second, and the rest wait their turn.
+  wait(2s)
   tab.downloads()[before..].map(file => "{file.body.utf8() else panic("it was saved as text")}")
 }
 
-test "two tabs both offer each unreadable text, exactly, until she discards that one" (
-  steps: Steps,
-) {
+// The browser's own voices would move this to Chromium, which is slower.
+test "two tabs both offer each unreadable text, exactly, until she discards that one" (steps: Steps)
+    with Speech = FakeSpeech { has_arabic: true } {
   set_time_limit(3m)
-  tabs = [open_tab("/"), open_tab("/")]
+  tabs = [open_with([]), open_tab("/")]
   var kept = Set<Text>()
 
   // Each bout of damage follows a save, since one that replaced another would be beyond any page.
@@ -153,4 +157,13 @@ test "a text that there's no room to set aside is offered, and discarding it sav
   tab.click("Discard")
   tab.reload()
   expect not is_warned(tab) and tab.texts(css("h1")) == ["Mine"]
+}
+
+test "the warning fits a phone, and isn't printed with the script" {
+  tab = open_on(damaged_shelf())
+  tab.resize(360, 740)
+  tab.click("Script")
+  expect is_warned(tab) and not tab.overflows_horizontally(css("html"))
+  tab.set_printing(true)
+  expect not is_warned(tab)
 }

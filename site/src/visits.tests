@@ -4,6 +4,15 @@ import test_tabs { BrowserTab, css, open_tab, role }
 import ./rules/clips { Content }
 import ./rules/helpers { lesson_of }
 import ./rules/shelf { Shelf }
+import ./state/speech { Speech }
+
+pub data FakeSpeech { has_arabic: Bool }
+
+pub FakeSpeech is Speech {
+  fn has_voice(self, language: Str) -> Bool { language == "en" or @has_arabic }
+  fn say(self, _text: Str, _language: Str) {}
+  fn hush(self) {}
+}
 
 // Opens the page on the small lesson of rules/helpers.tests, with these clips.
 pub fn open_with(contents: [Content]) -> BrowserTab {

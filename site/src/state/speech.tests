@@ -1,14 +1,6 @@
 import test_tabs { css, wait }
 import ../rules/helpers { want }
-import ../visits { open_with }
-
-type FakeSpeech { has_arabic: Bool }
-
-FakeSpeech is Speech {
-  fn has_voice(self, language: Str) -> Bool { language == "en" or @has_arabic }
-  fn say(self, _text: Str, _language: Str) {}
-  fn hush(self) {}
-}
+import ../visits { FakeSpeech, open_with }
 
 test "each line is read once, in its language"
     with test_tabs, Speech = FakeSpeech { has_arabic: true } {

@@ -6,9 +6,11 @@ import ../rules/sample
 import ../rules/shelf { LessonId, Shelf }
 import ../rules/weave { weave }
 
+pub const shelf_key = "lessons"
+
 // Undo would erase what another tab has done, so its changes clear the history.
 live saved = storage.slot(
-  "lessons",
+  shelf_key,
   Shelf(sample.coffee_lesson()),
   area: :unsent,
   on.outside_change: @history.clear(),
@@ -20,6 +22,7 @@ var is_adjusting = false
 // Each tab has a lesson of its own open.
 var wanted_id = @saved.value.last_opened
 
+pub live shelf = @saved.value
 pub live lessons = @saved.value.lessons
 pub live is_unreadable = @saved.is_unreadable
 pub live open_id = @saved.value.nearest(@wanted_id)
@@ -96,4 +99,11 @@ pub fn add_lesson(added: Lesson) {
 pub fn remove_lesson(id: LessonId) {
   if id == @open_id { @history.clear() }
   @saved.change(all => all.remove(id))
+}
+
+// Erases what's saved, so that it isn't set aside, and saves the lessons that are showing, which
+// may be nowhere else.
+pub fn save_afresh() {
+  showing = copy @shelf
+  if Storage.set(:unsent, shelf_key, none) { @saved.set(showing) }
 }
