@@ -61,6 +61,23 @@ test "opening the download adds the lesson that can be read, and counts the one 
   expect tab.texts(css(".lessons strong")) == ["Mine", "Taxis"] and is_warned(tab)
 }
 
+test "a download whose lessons can all be read adds them all" {
+  tab = open_with([])
+  open_file(tab, damaged_shelf().replace(`"growth":24`, `"growth":25`).bytes)
+  expect tab.is_visible("Added 2 lessons from “given.json”. None was left out.")
+  tab.reload()
+  expect tab.texts(css("h1")) == ["Taxis"]
+  tab.click("Lessons")
+  expect tab.texts(css(".lessons strong")) == ["Coffee", "Coffee on Rainbow Street", "Taxis"]
+}
+
+test "a download with no lesson that can be read is refused" {
+  tab = open_with([])
+  open_file(tab, damaged_shelf().replace(`"growth":30`, `"growth":24`).bytes)
+  expect tab.is_visible("“given.json” isn’t a lesson that this page can read.")
+  expect tab.count(css(".lessons li")) == 1
+}
+
 // With only three, the same text often comes back.
 table Damage | text: Str {
   blank      | ""

@@ -3,6 +3,7 @@ import browser
 import json { Json }
 import widgets/toasts
 import ../rules/lesson { Lesson }
+import ../rules/salvage { Salvage, salvage }
 import ./studio
 
 // The long name keeps any other JSON that has a title from passing for an empty lesson.
@@ -18,9 +19,23 @@ pub action open(file: File) {
   queue if running
 
   text = await Files.read_text(file) else ""
-  if json.try_decode<LessonFile>(text) is some(found) and found.listen_and_repeat_lesson.has_ids_to_spare() {
-    studio.add_lesson(found.listen_and_repeat_lesson)
+  if json.try_decode<LessonFile>(text) is some(found)
+      and found.listen_and_repeat_lesson.has_ids_to_spare() {
+    return studio.add_lessons([found.listen_and_repeat_lesson])
+  }
+
+  // It may be the download of saved lessons that couldn't be read.
+  Salvage { lessons, unread_count } = salvage(text)
+  if lessons.is_empty() {
+    return toasts.show("“{Files.name(file)}” isn’t a lesson that this page can read.", kind: :error)
+  }
+
+  studio.add_lessons(lessons)
+  added = "Added {lessons.size.with_noun("lesson", "lessons")} from “{Files.name(file)}”."
+  if unread_count == 0 {
+    toasts.show("{added} None was left out.", kind: :success)
   } else {
-    toasts.show("“{Files.name(file)}” isn’t a lesson that this page can read.", kind: :error)
+    unread = unread_count.with_noun("lesson", "lessons")
+    toasts.show("{added} {unread} couldn’t be read.", kind: :warning, duration: 0s)
   }
 }

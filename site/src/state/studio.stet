@@ -90,10 +90,15 @@ pub fn open_lesson(id: LessonId) {
   @saved.change(all => all.last_opened = id)
 }
 
-pub fn add_lesson(added: Lesson) {
-  proved require added.has_ids_to_spare()
+// Opens the last of them.
+pub fn add_lessons(added: [Lesson]) {
+  proved require every lesson in added { lesson.has_ids_to_spare() }
 
-  open_lesson(@saved.change(all => all.add(copy added)))
+  open_lesson(@saved.change(all => {
+    var last = all.last_opened
+    for lesson in added { last = all.add(copy lesson) }
+    last
+  }))
 }
 
 pub fn remove_lesson(id: LessonId) {

@@ -71,7 +71,7 @@ pub view TitleForm(is_new: Bool) {
   fn save() {
     title: Text = unicode.trim(@typed)
     if is_new {
-      studio.add_lesson(Lesson(title))
+      studio.add_lessons([Lesson(title)])
     } else if title != @opened {
       studio.change(it => it.title = copy title)
     }
