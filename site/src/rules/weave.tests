@@ -55,6 +55,38 @@ test "of two reviews that are due, the one that closes sooner is first" {
   expect prompts(contents) == [(want, 170), (coffee, 500), (want, 560)]
 }
 
+test "practice doesn't wait for a review that falls due just after it" {
+  // The practice runs to 2:02, and the third review would fall due at 2:05.
+  contents: List<Content> = [:teaching(want), :practice(1100)]
+  expect prompts(contents) == [(want, 170), (want, 470)]
+  expect weave(lesson_of(contents)).end == 530
+}
+
+test "of the reviews that a pause could save, the one that closes sooner is first" {
+  contents: List<Content> = [
+    :teaching(want),
+    :teaching(coffee),
+    talk(40),
+    :teaching(want_coffee),
+    talk(40),
+    talk(60),
+  ]
+  expect prompts(contents)
+    == [(want, 180), (coffee, 280), (want_coffee, 510), (want, 570), (coffee, 630)]
+}
+
+test "practice is quiet only until the next review falls due" {
+  // The first phrase's window opens at 0:47 and closes at 1:11, and the second's is inside it.
+  contents: List<Content> = [
+    :teaching(want),
+    talk(70),
+    talk(100),
+    :teaching(coffee),
+    :practice(100),
+  ]
+  expect prompts(contents) == [(want, 170), (want, 470), (coffee, 530)]
+}
+
 test "a phrase isn't asked for while one of its words is untaught" {
   asked = prompts([:teaching(want), :teaching(want_coffee), :practice(6000)])
   expect asked.map(it => it.0) == [want, want, want, want]
