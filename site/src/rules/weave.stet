@@ -65,6 +65,47 @@ fn choose(timeline: Timeline, next_break: Tenths?) -> PhraseId? {
     timeline.has_none_due_by(max(timeline.end, timeline.practice_until))
   }
 
+  // The lesson only waits for a review that falls due during practice, or within four seconds.
+  claim if result is some(phrase) and waiting_review(timeline, phrase) is some(next) {
+    opening(next) <= max(timeline.practice_until, timeline.end + 40)
+  }
+
+  // It's only quiet past one review's opening to save another that's more urgent.
+  claim if result is some(phrase) and waiting_review(timeline, phrase) is some(next) {
+    every other, _ in timeline.tracks {
+      if waiting_review(timeline, other) is some(passed)
+          and opening(passed) < opening(next)
+          and timeline.end < opening(next) {
+        opening(next) <= timeline.end + 40 and closing(next) <= closing(passed)
+      }
+    }
+  }
+
+  // A review that's due only goes ahead of a more urgent one if that isn't due, and is either
+  // beyond a pause's reach or still open afterward.
+  claim if result is some(phrase)
+      and waiting_review(timeline, phrase) is some(next)
+      and opening(next) <= timeline.end {
+    every other, _ in timeline.tracks {
+      if waiting_review(timeline, other) is some(urgent) and closing(urgent) < closing(next) {
+        timeline.end < opening(urgent)
+          and (timeline.end + 40 < opening(urgent)
+            or Block.review(timeline.lesson, phrase, 0, timeline.end).span.end <= closing(urgent))
+      }
+    }
+  }
+
+  // If a pause could save a review from the next clip, then none that closes later is waited for.
+  claim every other, _ in timeline.tracks {
+    if waiting_review(timeline, other) is some(urgent)
+        and opening(urgent) <= timeline.end + 40
+        and not (next_break is some(length) and timeline.end + length <= closing(urgent)) {
+      result is some(phrase)
+        and waiting_review(timeline, phrase) is some(next)
+        and (opening(next) <= timeline.end or closing(next) <= closing(urgent))
+    }
+  }
+
   now = timeline.end
   waiting = candidates(timeline)
   due = waiting.filter(it => it.opens <= now).min_by(it => it.closes)
@@ -98,6 +139,12 @@ fn candidates(timeline: Timeline) -> List<Candidate> {
     }
   }
 
+  claim every phrase, _ in timeline.tracks {
+    if waiting_review(timeline, phrase) is some(review) {
+      any candidate in result { is_window_of(candidate, review) }
+    }
+  }
+
   var found = List<Candidate>()
   for phrase, track in timeline.tracks {
     review = track.pending() else continue
@@ -114,3 +161,11 @@ spec fn is_window_of(candidate: Candidate, review: Review) -> Bool {
     and candidate.closes == review.since + 2 * review.wait
     and candidate.opens < candidate.closes
 }
+
+// The phrase's next review, if its words have been taught and its window hasn't closed.
+spec fn waiting_review(timeline: Timeline, phrase: PhraseId) -> Review? {
+  if timeline.can_ask(phrase) { timeline.tracks.get(phrase)?.pending() } else { none }
+}
+
+spec fn opening(review: Review) -> Int { review.since + review.wait }
+spec fn closing(review: Review) -> Int { review.since + 2 * review.wait }
