@@ -12,6 +12,8 @@ table Harm       | from: Str             | to: Str {
   no_ids_left    | `"next_id":8`         | `"next_id":9223372036854775807`
   not_a_value    | `"growth":30`         | `"growth":3o`
   lost_quote     | `"biddi"`             | `"biddi`
+  lost_start     | `{"title":"`          | `{title":"`
+  lost_end       | `"next_id":8}`        | `"next_id:8}`
   lost_bracket   | `"clips":[`           | `"clips":`
 }
 
