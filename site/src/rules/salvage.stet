@@ -40,9 +40,14 @@ fn lesson_texts(shelf: Str) -> List<Text> {
 // escaped.
 fn cut_out_lessons(shelf: Str) -> List<Text> {
   (_, some(entries)) = shelf.cut_text(`"lessons":[`) else return []
-  entries.split_text(`{"title":`).list()[1..].map(piece => {
+  var texts = entries.split_text(`{"title":`).list()[1..].map(piece => {
     (fields, rest) = piece.cut_text(`"next_id":`)
     (next_id, after) = (rest else "").cut('}')
     if after is none { "" } else { `{"title":` + fields + `"next_id":` + next_id + "}" }
   })
+
+  // A lesson that has lost its start is known by its pace, and counts as one that can't be read.
+  pace_count = entries.split_text(`"pace":`).list().size - 1
+  while texts.size < pace_count { texts.push("") }
+  texts
 }
