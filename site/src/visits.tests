@@ -39,10 +39,29 @@ pub fn pick_for_clip(tab: BrowserTab, clip: Str, item: Str) {
   tab.click(item)
 }
 
-pub fn begin_lesson(tab: BrowserTab, title: Str) {
+pub fn begin_lesson(tab: BrowserTab, title: Str, follows: Str = "None") {
   tab.click("Lessons")
   tab.click("New lesson")
   tab.type("Title", title)
+  tab.type(role(:field, "Follows"), follows)
+  tab.click("Save")
+}
+
+pub fn open_lesson(tab: BrowserTab, title: Str) {
+  tab.click("Lessons")
+  tab.click("Open {title}")
+}
+
+pub fn delete_lesson(tab: BrowserTab, title: Str) {
+  tab.click("Lessons")
+  tab.click("Delete {title}")
+  tab.click("Delete")
+  tab.click("Close")
+}
+
+pub fn follow(tab: BrowserTab, title: Str) {
+  tab.click("Rename")
+  tab.type(role(:field, "Follows"), title)
   tab.click("Save")
 }
 

@@ -9,8 +9,11 @@ import ./links {
 import ./pace { Pace }
 import ./phrases { Phrase, PhraseId, Phrases, needs }
 
+pub type LessonId = Int
+
 pub type Lesson {
   pub title: Text,
+  pub follows: LessonId? = none,
   pub pace: Pace = Pace {},
   pub readonly phrases: Phrases = Map(),
   // These are in the order that they play.

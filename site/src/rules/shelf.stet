@@ -1,8 +1,6 @@
 // All of a teacher's lessons. There's always at least one, so that there's something to show.
 import json { Json }
-import ./lesson { Lesson, LessonV1 }
-
-pub type LessonId = Int
+import ./lesson { Lesson, LessonId, LessonV1 }
 
 pub type Shelf {
   pub readonly lessons: Map<LessonId, Lesson>,
@@ -44,13 +42,37 @@ pub fn Shelf.nearest(self, wanted: LessonId) -> LessonId {
   if @lessons.has(wanted) { wanted } else { @lessons.keys()[0] }
 }
 
+pub fn Shelf.lesson(self, id: LessonId) -> read Lesson {
+  @lessons.get(id) else panic("no lesson has this id")
+}
+
+// The lesson that this one follows, the one before that, and so on. Only a text that was saved by
+// hand could have a circle, or follow a lesson that isn't there, and the list stops short of those.
+pub fn Shelf.earlier_ids(self, id: LessonId) -> List<LessonId> {
+  var found = List<LessonId>(), last = id
+  loop {
+    previous = @lessons.get(last)?.follows else return found
+    if previous == id or found.has(previous) or not @lessons.has(previous) { return found }
+    found.push(previous)
+    last = previous
+  }
+}
+
+pub fn Shelf.can_follow(self, id: LessonId, previous: LessonId?) -> Bool {
+  wanted = previous else return true
+  @lessons.has(wanted) and wanted != id and not @earlier_ids(wanted).has(id)
+}
+
+// If it can't follow the lesson that it names, it goes on following the one that it did.
 pub fn Shelf.put(edit self, id: LessonId, take lesson: Lesson) {
   // An id that a lesson has given out is never given again, since a form may still be open for it.
   claim every other, was in old @lessons {
     @lessons.get(other) is some(now) and now.has_used_ids_of(was)
   }
 
-  lesson.skip_ids_of(@lessons.get(id) else return)
+  was = @lessons.get(id) else return
+  lesson.skip_ids_of(was)
+  if not @can_follow(id, lesson.follows) { lesson.follows = was.follows }
   @lessons[id] = lesson
 }
 
@@ -58,14 +80,20 @@ pub fn Shelf.add(edit self, take lesson: Lesson) -> LessonId {
   proved require lesson.has_ids_to_spare()
   claim every id, kept in old @lessons { @lessons.get(id) == kept }
 
+  if not @can_follow(@next_id, lesson.follows) { lesson.follows = none }
   @lessons[@next_id] = lesson
   @next_id += 1
   @next_id - 1
 }
 
-// An empty lesson takes the place of the last one.
+// Those that followed it follow what it did. An empty lesson takes the place of the last one.
 pub fn Shelf.remove(edit self, id: LessonId) {
+  previous = @earlier_ids(id).first()
   @lessons.retain((other, _) => other != id)
+  for _, edit lesson in @lessons {
+    if lesson.follows == id { lesson.follows = previous }
+  }
+
   if @lessons.is_empty() {
     @lessons[@next_id] = Lesson("Untitled lesson")
     @next_id += 1

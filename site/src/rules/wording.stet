@@ -1,9 +1,10 @@
 // What the page calls the parts of a lesson.
 import ./blocks { Kind }
 import ./clips { Content }
-import ./lesson { Lesson }
+import ./lesson { Lesson, LessonId }
 import ./misses { Obstacle }
 import ./phrases { PhraseId }
+import ./shelf { Shelf }
 import ./timeline { Timeline }
 import ./times { clock, in_words, second }
 import ./tracks { Review }
@@ -87,4 +88,9 @@ pub fn totals(timeline: Timeline) -> Text {
   quiet = timeline.blocks.sum(block => if block.kind is :quiet { block.span.length() } else { 0 })
   text = "{clock(timeline.end)} long · {timeline.asked_count()} of {planned} woven in"
   if quiet < second { text } else { "{text} · {in_words(quiet)} of quiet" }
+}
+
+// This is none for a lesson that follows none.
+pub fn what_it_follows(shelf: Shelf, id: LessonId) -> Text? {
+  "Follows {shelf.lesson(try shelf.earlier_ids(id).first()).title}"
 }

@@ -2,9 +2,9 @@
 import widgets/dialog
 import ../rules/clip_drafts
 import ../rules/clips { ClipId, Content }
+import ../rules/lesson { LessonId }
 import ../rules/phrases { PhraseId }
 import ../rules/remedies { end_position }
-import ../rules/shelf { LessonId }
 import ../rules/wording { what_goes_with }
 import ./studio
 

@@ -1,9 +1,9 @@
 // The lesson that's being written. Every change goes through here, to be saved and to be undone.
 import storage
 import extra/undo { History }
-import ../rules/lesson { Lesson }
+import ../rules/lesson { Lesson, LessonId }
 import ../rules/sample
-import ../rules/shelf { LessonId, Shelf }
+import ../rules/shelf { Shelf }
 import ../rules/weave { weave }
 
 pub const shelf_key = "lessons"

@@ -1,10 +1,11 @@
-// The dialog that lists a teacher's lessons, and the form that names one.
+// The dialog that lists a teacher's lessons, and the form that names one and says which it follows.
 import icons { Icon }
 import unicode
 import uploads
 import widgets/dialog
-import ../rules/lesson { Lesson }
-import ../rules/shelf { LessonId }
+import ../rules/lesson { Lesson, LessonId }
+import ../rules/merging { merged }
+import ../rules/wording { what_it_follows }
 import ../state/edits
 import ../state/forms
 import ../state/lesson_files
@@ -50,6 +51,9 @@ view LessonRow(id: LessonId, saved: Lesson) {
       <small class="muted">
         "{saved.phrases.size.with_noun("phrase", "phrases")} · {saved.clips.size.with_noun("clip", "clips")}"
       </small>
+      if what_it_follows(studio.shelf, id) is some(follows) {
+        <small class="follows muted">{follows}</small>
+      }
     </button>
     <IconButton
       icon={icons.download}
@@ -64,24 +68,57 @@ view LessonRow(id: LessonId, saved: Lesson) {
   </li>
 }
 
+data Heading { title: Text = "", follows: LessonId? = none }
+
+fn heading_of(lesson: Lesson) -> Heading {
+  Heading { title: lesson.title, follows: lesson.follows }
+}
+
 pub view TitleForm(is_new: Bool) {
-  var opened: Text = if is_new { "" } else { studio.current.title }
+  var opened = if is_new { Heading {} } else { heading_of(studio.current) }
   var typed = @opened
+  live choices =
+    studio.lessons.keys().filter(other => is_new or studio.shelf.can_follow(studio.open_id, other))
+
+  // Another tab may delete the one that she chose, or make it follow this one.
+  live is_choice_left = @typed.follows == @opened.follows
+    or @typed.follows is none
+    or @choices.any(it => it == @typed.follows)
 
   fn save() {
-    title: Text = unicode.trim(@typed)
+    was = copy @opened
+    title: Text = unicode.trim(@typed.title)
+    follows = @typed.follows
     if is_new {
-      studio.add_lessons([Lesson(title)])
-    } else if title != @opened {
-      studio.change(it => it.title = copy title)
+      var made = Lesson(title)
+      made.follows = follows
+      studio.add_lessons([made])
+    } else {
+      studio.change(it => {
+        it.title = merged(was.title, title, it.title)
+        it.follows = merged(was.follows, follows, it.follows)
+      })
     }
   }
 
   <FormDialog
     title={if is_new { "New lesson" } else { "Rename the lesson" }}
-    can_save={not unicode.trim(@typed).is_empty()}
+    can_save={not unicode.trim(@typed.title).is_empty() and @is_choice_left}
     on.save={save()}
   >
-    <label>"Title" <input dir="auto" autofocus value={edit @typed}/></label>
+    <label>"Title" <input dir="auto" autofocus value={edit @typed.title}/></label>
+    <label>
+      "Follows"
+      <select value={edit @typed.follows}>
+        <option value="">"None"</option>
+        for id in @choices {
+          lesson = studio.lessons.get(id) else continue
+          <option value={id}>{lesson.title}</option>
+        }
+      </select>
+    </label>
+    <p class="hint">
+      "A lesson can use the phrases of those before it, and recalls what they taught."
+    </p>
   </FormDialog>
 }

@@ -31,6 +31,8 @@ hgroup p {
   color: var(--primary-text);
 }
 
+.follows { display: block; overflow-wrap: anywhere }
+
 h1 { margin: 0; font-size: 1.45rem; line-height: 1.15; overflow-wrap: anywhere }
 
 @media (max-width: 52rem) {

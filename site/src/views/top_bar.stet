@@ -1,6 +1,7 @@
 // The lesson's title, the tabs for its screens, and Undo.
 import icons { Icon }
 import widgets/tabs
+import ../rules/wording { what_it_follows }
 import ../state/forms
 import ../state/studio
 import ./parts { IconButton }
@@ -18,6 +19,9 @@ pub view TopBar(edit screen: Screen) {
       <hgroup>
         <p>"Listen and Repeat"</p>
         <h1 dir="auto">{studio.current.title}</h1>
+        if what_it_follows(studio.shelf, studio.open_id) is some(follows) {
+          <small class="follows muted">{follows}</small>
+        }
       </hgroup>
       <IconButton icon={icons.pencil} label="Rename" on.click={forms.open(:rename)}/>
     </div>
