@@ -172,11 +172,12 @@ spec fn PhraseDraft.is_new_in(self, phrases: Phrases, whole: Phrase) -> Bool {
       and has_part(whole.arabic, was.arabic))
 }
 
-// The other phrases that this one is new in, and that don't wait for it yet.
+// The lesson's other phrases that this one is new in, and that don't wait for it yet. An earlier
+// lesson's are left as they are.
 pub fn PhraseDraft.wholes(self, lesson: Lesson) -> List<PhraseId> {
-  claim every whole in result { lesson.phrases.has(whole) and whole != @id }
+  claim every whole in result { lesson.owns(whole) and whole != @id }
   claim every other, whole in lesson.phrases {
-    if @is_new_in(lesson.phrases, whole) and not result.has(other) {
+    if lesson.owns(other) and @is_new_in(lesson.phrases, whole) and not result.has(other) {
       @id is some(own) and lesson.phrases.has(own) and needs(lesson.phrases, other, own)
     }
   }
@@ -184,7 +185,9 @@ pub fn PhraseDraft.wholes(self, lesson: Lesson) -> List<PhraseId> {
   before: read Phrase? = if @id is some(id) { lesson.phrases.get(id) } else { none }
   @possible_words(lesson).filter(other => {
     whole = lesson.phrase(other).arabic
-    has_part(whole, @arabic) and not (before is some(was) and has_part(whole, was.arabic))
+    lesson.owns(other)
+      and has_part(whole, @arabic)
+      and not (before is some(was) and has_part(whole, was.arabic))
   })
 }
 
@@ -204,7 +207,10 @@ pub fn PhraseDraft.save(self, edit lesson: Lesson) -> PhraseId {
 
   claim every clip in (old lesson).clips { lesson.clips.has(clip) }
 
-  @caught_up(lesson.phrases).store(edit lesson)
+  // If another tab's Undo has given the phrase back to an earlier lesson, her typing is a new one.
+  var draft = @caught_up(lesson.phrases)
+  if @id is some(id) and lesson.sources.has(id) { draft.id = none }
+  draft.store(edit lesson)
 }
 
 // The draft, with whatever another tab has saved in the fields that she left alone.
@@ -264,7 +270,10 @@ fn PhraseDraft.store(self, edit lesson: Lesson) -> PhraseId {
   }
 
   claim every other, whole in before {
-    if @links_wholes and other != result and @is_new_in(before, whole) {
+    if @links_wholes
+        and (old lesson).owns(other)
+        and other != result
+        and @is_new_in(before, whole) {
       needs(lesson.phrases, other, result)
     }
   }

@@ -1,7 +1,9 @@
 // Small lessons for the tests, with round lengths that are easy to add up by hand.
 import ./clips { Content, Dialogue, Narration, Turn }
-import ./lesson { Lesson }
+import ./drafts { PhraseDraft }
+import ./lesson { Lesson, LessonId }
 import ./phrases { Phrase, PhraseId }
+import ./shelf { Shelf }
 import ./times { Length }
 
 pub const want = 1
@@ -45,3 +47,53 @@ pub fn chat(lines: [PhraseId]) -> Content {
 }
 
 pub fn contents(made: Lesson) -> List<Content> { made.clips.map(clip => clip.content) }
+
+// The first two lessons of a course.
+pub const one = 1
+pub const two = 2
+
+// "One" teaches the three phrases above, and "Two" follows it and is empty.
+pub fn course() -> Shelf {
+  var first = lesson_of([:teaching(want), :teaching(coffee), :teaching(want_coffee)])
+  first.title = "One"
+  var shelf = Shelf(first)
+  shelf.last_opened = add_after(edit shelf, one, "Two")
+  shelf
+}
+
+// Two also teaches "shāy" and "biddi shāy", and then has a minute's practice.
+pub fn course_with_tea() -> Shelf {
+  var shelf = course()
+  change(edit shelf, two, lesson => {
+    enter(edit lesson, "شاي", "shāy", "tea")
+    enter(edit lesson, "بدي شاي", "biddi shāy", "I want tea")
+    lesson.insert_clip(2, :practice(600))
+  })
+
+  shelf
+}
+
+pub fn add_after(edit shelf: Shelf, previous: LessonId, title: Str) -> LessonId {
+  var made = Lesson(title)
+  made.follows = previous
+  shelf.add(made)
+}
+
+pub fn change(edit shelf: Shelf, id: LessonId, make_change: fn(edit Lesson)) {
+  var lesson = shelf.open(id)
+  make_change(edit lesson)
+  shelf.put(id, lesson)
+}
+
+// Enters a phrase and teaches it, as its form would.
+pub fn enter(edit lesson: Lesson, arabic: Str, sound: Str, meaning: Str) {
+  _ = PhraseDraft { arabic, sound, meaning, arabic_length: 10, meaning_length: 10 }.save(edit lesson)
+}
+
+pub fn id_of(lesson: Lesson, sound: Str) -> PhraseId {
+  found = lesson.phrases.keys().filter(id => lesson.phrase(id).sound == sound)
+  [id] = found else panic("just one phrase has this sound")
+  id
+}
+
+pub fn sounds(lesson: Lesson, ids: [PhraseId]) -> List<Text> { ids.map(id => lesson.phrase(id).sound) }

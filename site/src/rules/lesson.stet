@@ -11,11 +11,18 @@ import ./phrases { Phrase, PhraseId, Phrases, needs }
 
 pub type LessonId = Int
 
+// Where a phrase was entered, and its id there.
+pub data Source { lesson: LessonId, phrase: PhraseId }
+
+Source is Json
+
 pub type Lesson {
   pub title: Text,
   pub follows: LessonId? = none,
   pub pace: Pace = Pace {},
   pub readonly phrases: Phrases = Map(),
+  // These phrases are copies of an earlier lesson's, which borrowing.stet keeps up to date.
+  pub sources: Map<PhraseId, Source> = Map(),
   // These are in the order that they play.
   pub readonly clips: List<Clip> = [],
   next_id: Int = 1,
@@ -62,6 +69,20 @@ pub fn Lesson.skip_ids_of(edit self, earlier: Lesson) {
 
 pub fn Lesson.phrase(self, id: PhraseId) -> read Phrase {
   @phrases.get(id) else panic("no phrase has this id")
+}
+
+// Only its own phrases can be edited or deleted here.
+pub fn Lesson.owns(self, id: PhraseId) -> Bool { @phrases.has(id) and not @sources.has(id) }
+
+pub fn Lesson.own_ids(self) -> List<PhraseId> { @phrases.keys().filter(id => @owns(id)) }
+
+// A phrase that's new here has an id below 0, and so uses up none of the lesson's.
+pub fn Lesson.set_phrases(edit self, take phrases: Phrases) {
+  require phrases.all((id, phrase) => (id < 0 or @phrases.has(id)) and has_all(phrases, phrase.builds_on))
+  require @clips.all(clip => has_all(phrases, clip.content.phrases()))
+
+  @next_id = max(@next_id, 0)
+  @phrases = phrases
 }
 
 pub fn Lesson.position_of(self, id: ClipId) -> Size? { @clips.find_where(clip => clip.id == id) }

@@ -1,6 +1,9 @@
 // All of a teacher's lessons. There's always at least one, so that there's something to show.
 import json { Json }
-import ./lesson { Lesson, LessonId, LessonV1 }
+import ./borrowing { Earlier, with_earlier, without_unused }
+import ./lesson { Lesson, LessonId, LessonV1, Source }
+
+pub type Lessons = Map<LessonId, Lesson>
 
 pub type Shelf {
   pub readonly lessons: Map<LessonId, Lesson>,
@@ -63,7 +66,28 @@ pub fn Shelf.can_follow(self, id: LessonId, previous: LessonId?) -> Bool {
   @lessons.has(wanted) and wanted != id and not @earlier_ids(wanted).has(id)
 }
 
-// If it can't follow the lesson that it names, it goes on following the one that it did.
+// This lesson and those that follow it, however indirectly. Each comes after the one it follows.
+pub fn Shelf.with_later_ids(self, id: LessonId) -> List<LessonId> {
+  var found: List<LessonId> = [id], done = 0
+  while done < found.size {
+    for other, lesson in @lessons {
+      if lesson.follows == found[done] and other != id { found.push(other) }
+    }
+
+    done += 1
+  }
+
+  found
+}
+
+// The lesson as the page works on it, with every phrase of its earlier lessons.
+pub fn Shelf.open(self, id: LessonId) -> Lesson {
+  var earlier = Earlier()
+  for other in reverse @earlier_ids(id) { earlier.add(other, @lesson(other)) }
+  with_earlier(@lesson(id), earlier)
+}
+
+// Saves a lesson that was opened and changed, and passes the change on to the later ones.
 pub fn Shelf.put(edit self, id: LessonId, take lesson: Lesson) {
   // An id that a lesson has given out is never given again, since a form may still be open for it.
   claim every other, was in old @lessons {
@@ -71,9 +95,53 @@ pub fn Shelf.put(edit self, id: LessonId, take lesson: Lesson) {
   }
 
   was = @lessons.get(id) else return
+  saved = without_unused(lesson)
+  is_passed_on = saved.follows != was.follows or saved.phrases != was.phrases
+  @store(id, saved)
+  if is_passed_on { @catch_up(@with_later_ids(id)) }
+}
+
+// All that a change to this lesson can affect, as it's saved.
+pub fn Shelf.with_later(self, id: LessonId) -> Lessons {
+  ids = @with_later_ids(id)
+  @lessons.filter((other, _) => ids.has(other))
+}
+
+// Goes back to what `with_later` gave for this lesson.
+pub fn Shelf.restore(edit self, id: LessonId, versions: Lessons) {
+  claim every other, was in old @lessons {
+    @lessons.get(other) is some(now) and now.has_used_ids_of(was)
+  }
+
+  for other, version in versions { @store(other, version) }
+  @catch_up(@with_later_ids(id))
+}
+
+// If it can't follow the lesson that it names, it goes on following the one that it did.
+fn Shelf.store(edit self, id: LessonId, take lesson: Lesson) {
+  was = @lessons.get(id) else return
   lesson.skip_ids_of(was)
   if not @can_follow(id, lesson.follows) { lesson.follows = was.follows }
   @lessons[id] = lesson
+}
+
+// Brings each lesson's copies up to date. The first to keep a phrase that has gone becomes the one
+// that its later lessons have it from, so each has to come after the one that it follows.
+fn Shelf.catch_up(edit self, ids: [LessonId]) {
+  for id in ids {
+    opened = @open(id)
+    kept = @lesson(id).sources.filter((phrase, _) => opened.owns(phrase))
+    @store(id, without_unused(opened))
+    for phrase, gone in kept { @redirect(gone, Source { lesson: id, phrase }) }
+  }
+}
+
+fn Shelf.redirect(edit self, gone: Source, kept: Source) {
+  for later in @with_later_ids(kept.lesson) {
+    for _, edit source in @lessons[later].sources {
+      if source == gone { source = kept }
+    }
+  }
 }
 
 pub fn Shelf.add(edit self, take lesson: Lesson) -> LessonId {
@@ -89,6 +157,7 @@ pub fn Shelf.add(edit self, take lesson: Lesson) -> LessonId {
 // Those that followed it follow what it did. An empty lesson takes the place of the last one.
 pub fn Shelf.remove(edit self, id: LessonId) {
   previous = @earlier_ids(id).first()
+  later = @with_later_ids(id).filter(other => other != id)
   @lessons.retain((other, _) => other != id)
   for _, edit lesson in @lessons {
     if lesson.follows == id { lesson.follows = previous }
@@ -98,4 +167,6 @@ pub fn Shelf.remove(edit self, id: LessonId) {
     @lessons[@next_id] = Lesson("Untitled lesson")
     @next_id += 1
   }
+
+  @catch_up(later)
 }

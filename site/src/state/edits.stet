@@ -33,7 +33,8 @@ pub action delete_phrase(id: PhraseId) {
     if not is_sure or studio.open_id != asked_about { return }
   }
 
-  studio.change(lesson => lesson.remove_phrase(id))
+  // While she was being asked, another tab may have given it back to an earlier lesson.
+  studio.change(lesson => if lesson.owns(id) { lesson.remove_phrase(id) })
 }
 
 pub action delete_lesson(id: LessonId, title: Text) {

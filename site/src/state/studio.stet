@@ -3,7 +3,7 @@ import storage
 import extra/undo { History }
 import ../rules/lesson { Lesson, LessonId }
 import ../rules/sample
-import ../rules/shelf { Shelf }
+import ../rules/shelf { Lessons, Shelf }
 import ../rules/weave { weave }
 
 pub const shelf_key = "lessons"
@@ -16,7 +16,8 @@ live saved = storage.slot(
   on.outside_change: @history.clear(),
 )
 
-var history = History<Lesson>.new(max_steps: 200)
+// Each step has the open lesson and the later ones, since a change may be passed on to those.
+var history = History<Lessons>.new(max_steps: 200)
 var is_adjusting = false
 
 // Each tab has a lesson of its own open.
@@ -27,9 +28,7 @@ pub live lessons = @saved.value.lessons
 pub live is_unreadable = @saved.is_unreadable
 pub live open_id = @saved.value.nearest(@wanted_id)
 
-pub live current: Lesson =
-  @saved.value.lessons.get(@open_id) else panic("the open lesson is on the shelf")
-
+pub live current = @saved.value.open(@open_id)
 pub live timeline = weave(@current)
 pub live can_undo = @history.can_undo()
 pub live can_redo = @history.can_redo()
@@ -48,35 +47,37 @@ pub fn adjust(make_change: pure fn(edit Lesson)) {
 
 pub fn finish_adjusting() { @is_adjusting = false }
 
-// Returns the lesson as it was before, or none if nothing changed.
-fn save_change(make_change: pure fn(edit Lesson)) -> Lesson? {
+// Returns the lessons as they were before, or none if nothing changed.
+fn save_change(make_change: pure fn(edit Lesson)) -> Lessons? {
   id = copy @open_id
   @saved.change(all => {
-    was = copy (try all.lessons.get(id))
+    if not all.lessons.has(id) { return none }
+    was = all.open(id)
     var changed = copy was
     make_change(edit changed)
     if changed == was { return none }
+    before = all.with_later(id)
     all.put(id, changed)
-    some(was)
+    some(before)
   })
 }
 
 pub fn undo_change() {
-  var restored = copy @current
+  var restored = @shelf.with_later(@open_id)
   if @history.undo(edit restored) { save(restored) }
 }
 
 pub fn redo_change() {
-  var restored = copy @current
+  var restored = @shelf.with_later(@open_id)
   if @history.redo(edit restored) { save(restored) }
 }
 
 // A frozen tab can miss another's save, and then its history is of a lesson that has moved on.
-fn save(version: Lesson) {
-  (id, seen) = (copy @open_id, copy @current)
+fn save(versions: Lessons) {
+  (id, seen) = (copy @open_id, @shelf.with_later(@open_id))
   is_saved = @saved.change(all => {
-    is_as_seen = all.lessons.get(id) == seen
-    if is_as_seen { all.put(id, copy version) }
+    is_as_seen = all.with_later(id) == seen
+    if is_as_seen { all.restore(id, versions) }
     is_as_seen
   })
 
@@ -101,8 +102,9 @@ pub fn add_lessons(added: [Lesson]) {
   }))
 }
 
+// Deleting can't be undone, so neither can what came before it in the same course.
 pub fn remove_lesson(id: LessonId) {
-  if id == @open_id { @history.clear() }
+  if (@shelf.earlier_ids(@open_id) + @shelf.with_later_ids(@open_id)).has(id) { @history.clear() }
   @saved.change(all => all.remove(id))
 }
 

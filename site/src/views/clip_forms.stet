@@ -84,7 +84,7 @@ pub view DialogueForm(id: ClipId?, dialogue: Dialogue) {
         <Icon name={icons.plus}/>"Add a line"
       </button>
       <p class="hint">
-        "Each line is one of the lesson’s phrases. The student only listens, so it needn’t have been taught."
+        "Each line is a phrase of this lesson or an earlier one. The student only listens, so it needn’t have been taught."
       </p>
     </div>
   </FormDialog>

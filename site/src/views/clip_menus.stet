@@ -9,7 +9,7 @@ import ../state/player
 import ../state/studio
 
 pub view AddMenu() {
-  live untaught = studio.current.phrases.keys().filter(id => not studio.timeline.tracks.has(id))
+  live untaught = studio.current.own_ids().filter(id => not studio.timeline.tracks.has(id))
 
   <Menu class="primary">
     view label() { <Icon name={icons.plus}/>"Add" }
@@ -38,7 +38,9 @@ pub view AddMenu() {
 pub view ClipMenu(clip: Clip, start: Tenths, name: Str) {
   <Menu class="ghost icon" aria-label="Options for {name}">
     view label() { <Icon name={icons.ellipsis}/> }
-    <MenuItem on.click={forms.open_clip(clip)}>"Edit…"</MenuItem>
+    if not (clip.content is :teaching(phrase) and not studio.current.owns(phrase)) {
+      <MenuItem on.click={forms.open_clip(clip)}>"Edit…"</MenuItem>
+    }
     <MenuItem on.click={player.play_from(start)}>"Play from here"</MenuItem>
     if clip.content is not :teaching(_) {
       <MenuItem on.click={edits.add_clip(clip.content)}>"Add a copy"</MenuItem>

@@ -49,7 +49,7 @@ view LessonRow(id: LessonId, saved: Lesson) {
     >
       <strong>{saved.title}</strong>
       <small class="muted">
-        "{saved.phrases.size.with_noun("phrase", "phrases")} · {saved.clips.size.with_noun("clip", "clips")}"
+        "{saved.own_ids().size.with_noun("phrase", "phrases")} · {saved.clips.size.with_noun("clip", "clips")}"
       </small>
       if what_it_follows(studio.shelf, id) is some(follows) {
         <small class="follows muted">{follows}</small>

@@ -47,7 +47,7 @@ fn row_for(id: PhraseId, phrase: Phrase) -> Row {
 }
 
 pub view PhraseTable() {
-  live rows = studio.current.phrases.map((id, phrase) => row_for(id, phrase))
+  live rows = studio.current.own_ids().map(id => row_for(id, studio.current.phrase(id)))
   live columns = [
     column("arabic", "Arabic", cell_class: "wrap"),
     column("sound", "In Latin letters", cell_class: "wrap"),

@@ -1,0 +1,103 @@
+// How a lesson comes by the phrases of its earlier lessons. It's saved with a copy of each one that
+// it uses, so that it can keep the phrase whatever becomes of the lesson that it came from. When it's
+// opened, those copies are brought up to date, and it's given one of every other earlier phrase.
+import ./lesson { Lesson, LessonId, Source }
+import ./phrases { Phrase, PhraseId, Phrases, words_in }
+
+// A phrase's links are ids in its own lesson, so `words` says where each of them was entered.
+data Entered { phrase: Phrase, words: List<Source> }
+
+// What a lesson's earlier lessons have to offer it.
+pub type Earlier { phrases: Map<Source, Entered> = Map() }
+
+pub fn Earlier.new() -> Earlier { Earlier {} }
+
+// The lessons are added in the order of the course.
+pub fn Earlier.add(edit self, id: LessonId, lesson: Lesson) {
+  sources = Map.of(lesson.phrases.keys(), phrase => (phrase, @source_of(id, lesson, phrase)))
+  for phrase, source in sources {
+    if source.lesson != id { continue }
+    entered = lesson.phrase(phrase)
+    @phrases[source] = Entered { phrase: entered, words: entered.builds_on.map(word => sources[word]) }
+  }
+}
+
+// A copy whose phrase has gone is the lesson's own.
+fn Earlier.source_of(self, id: LessonId, lesson: Lesson, phrase: PhraseId) -> Source {
+  if lesson.sources.get(phrase) is some(source) and @phrases.has(source) { return source }
+  Source { lesson: id, phrase }
+}
+
+// The lesson with every earlier phrase as it is now. A phrase that's no longer among them becomes
+// its own if it uses it, and is otherwise dropped.
+pub fn with_earlier(saved: Lesson, earlier: Earlier) -> Lesson {
+  if saved.sources.is_empty() and earlier.phrases.is_empty() { return saved }
+
+  ids = ids_for(saved, earlier)
+  sources = Map.of(ids.keys(), source => (ids[source], source))
+  var phrases = saved.phrases.filter((id, _) => not sources.has(id))
+  for source, entered in earlier.phrases {
+    phrases[ids[source]] = Phrase { ..entered.phrase, builds_on: entered.words.map(word => ids[word]) }
+  }
+
+  used = used_by(saved, phrases)
+  var opened = copy saved
+  opened.set_phrases(phrases.filter((id, _) => sources.has(id) or used.has(id)))
+  opened.sources = sources
+  keep_words(edit opened, saved.phrases)
+  opened
+}
+
+// The id that each earlier phrase goes by in this lesson.
+fn ids_for(saved: Lesson, earlier: Earlier) -> Map<Source, PhraseId> {
+  var ids = Map<Source, PhraseId>(), taken = Set.of(saved.phrases.keys())
+  for id, source in saved.sources {
+    if earlier.phrases.has(source) and saved.phrases.has(id) { ids[source] = id }
+  }
+
+  for source, _ in earlier.phrases {
+    if ids.has(source) { continue }
+    var id = usual_id(source)
+    while taken.has(id) { id -= hue_count }
+    taken.add(id)
+    ids[source] = id
+  }
+
+  ids
+}
+
+const hue_count = 360
+
+// A form may be open while another tab changes an earlier lesson, so this id depends on nothing but
+// the source. It's a whole number of turns from the phrase's own id, and so has the same hue.
+fn usual_id(source: Source) -> PhraseId {
+  turns = (source.lesson *% 1_000_003 +% source.phrase).floor_mod(1_000_000_000_039)
+  source.phrase.floor_mod(hue_count) - hue_count * (turns + 1)
+}
+
+// Its own phrases, those that are spoken in its clips, and all the words of both.
+fn used_by(lesson: Lesson, phrases: Phrases) -> Set<PhraseId> {
+  direct = lesson.own_ids() + lesson.clips.flat_map(clip => clip.content.phrases())
+  Set.of(direct.flat_map(id => words_in(phrases, id)))
+}
+
+// As within one lesson, a phrase takes over any link that one of its parts has dropped.
+fn keep_words(edit lesson: Lesson, before: Phrases) {
+  for id in lesson.own_ids() {
+    for word in words_in(before, id) {
+      if lesson.phrases.has(word) and not words_in(lesson.phrases, id).has(word) {
+        lesson.link(id, word)
+      }
+    }
+  }
+}
+
+// The lesson as it's saved, with only those earlier phrases that it uses.
+pub fn without_unused(take lesson: Lesson) -> Lesson {
+  if lesson.sources.is_empty() { return lesson }
+
+  used = used_by(lesson, lesson.phrases)
+  lesson.set_phrases(lesson.phrases.filter((id, _) => used.has(id)))
+  lesson.sources.retain((id, _) => used.has(id))
+  lesson
+}
