@@ -15,9 +15,11 @@ pub FakeSpeech is Speech {
 }
 
 // Opens the page on the small lesson of rules/helpers.tests, with these clips.
-pub fn open_with(contents: [Content]) -> BrowserTab {
+pub fn open_with(contents: [Content]) -> BrowserTab { open_shelf(Shelf(lesson_of(contents))) }
+
+pub fn open_shelf(saved: Shelf) -> BrowserTab {
   tab = open_tab("/")
-  tab.store(:unsent, "lessons", json.encode(Shelf(lesson_of(contents))))
+  tab.store(:unsent, "lessons", json.encode(saved))
   tab.reload()
   tab
 }

@@ -1,14 +1,17 @@
 // How a lesson comes by the phrases of its earlier lessons. It's saved with a copy of each one that
 // it uses, so that it can keep the phrase whatever becomes of the lesson that it came from. When it's
 // opened, those copies are brought up to date, and it's given one of every other earlier phrase.
-import ./lesson { Lesson, LessonId, Source }
+import ./lesson { Lesson, LessonId, Source, Taught }
 import ./phrases { Phrase, PhraseId, Phrases, words_in }
 
 // A phrase's links are ids in its own lesson, so `words` says where each of them was entered.
 data Entered { phrase: Phrase, words: List<Source> }
 
+// The phrases that one lesson teaches, in the order of its clips.
+data Teachings { lesson: LessonId, phrases: List<Source> }
+
 // What a lesson's earlier lessons have to offer it.
-pub type Earlier { phrases: Map<Source, Entered> = Map() }
+pub type Earlier { phrases: Map<Source, Entered> = Map(), lessons: List<Teachings> = [] }
 
 pub fn Earlier.new() -> Earlier { Earlier {} }
 
@@ -20,6 +23,9 @@ pub fn Earlier.add(edit self, id: LessonId, lesson: Lesson) {
     entered = lesson.phrase(phrase)
     @phrases[source] = Entered { phrase: entered, words: entered.builds_on.map(word => sources[word]) }
   }
+
+  phrases = lesson.clips.filter_map(clip => if clip.content is :teaching(phrase) { sources[phrase] } else { none })
+  @lessons.push(Teachings { lesson: id, phrases })
 }
 
 // A copy whose phrase has gone is the lesson's own.
@@ -44,8 +50,21 @@ pub fn with_earlier(saved: Lesson, earlier: Earlier) -> Lesson {
   var opened = copy saved
   opened.set_phrases(phrases.filter((id, _) => sources.has(id) or used.has(id)))
   opened.sources = sources
+  opened.taught_earlier = last_taught(earlier.lessons, ids)
   keep_words(edit opened, saved.phrases)
   opened
+}
+
+fn last_taught(lessons: [Teachings], ids: Map<Source, PhraseId>) -> Map<PhraseId, Taught> {
+  var found = Map<PhraseId, Taught>()
+  for at, teachings in reverse lessons {
+    taught = Taught { lesson: teachings.lesson, lessons_ago: lessons.size - at }
+    for source in reverse teachings.phrases {
+      if not found.has(ids[source]) { found[ids[source]] = taught }
+    }
+  }
+
+  found
 }
 
 // The id that each earlier phrase goes by in this lesson.
@@ -99,5 +118,6 @@ pub fn without_unused(take lesson: Lesson) -> Lesson {
   used = used_by(lesson, lesson.phrases)
   lesson.set_phrases(lesson.phrases.filter((id, _) => used.has(id)))
   lesson.sources.retain((id, _) => used.has(id))
+  lesson.taught_earlier.clear()
   lesson
 }

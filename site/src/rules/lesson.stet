@@ -16,6 +16,9 @@ pub data Source { lesson: LessonId, phrase: PhraseId }
 
 Source is Json
 
+// The last earlier lesson to teach a phrase. The one that this lesson follows is 1 lesson ago.
+pub data Taught { lesson: LessonId, lessons_ago: Int }
+
 pub type Lesson {
   pub title: Text,
   pub follows: LessonId? = none,
@@ -23,6 +26,8 @@ pub type Lesson {
   pub readonly phrases: Phrases = Map(),
   // These phrases are copies of an earlier lesson's, which borrowing.stet keeps up to date.
   pub sources: Map<PhraseId, Source> = Map(),
+  // This is worked out as the lesson is opened, and has the most recently taught phrase first.
+  pub taught_earlier: Map<PhraseId, Taught> = Map(),
   // These are in the order that they play.
   pub readonly clips: List<Clip> = [],
   next_id: Int = 1,
@@ -45,7 +50,7 @@ pub type Lesson {
     every earlier in 0..later { not teach_the_same(@clips[earlier], @clips[later]) }
   }
 
-pub Lesson is Json
+pub Lesson is Json { skip taught_earlier }
 
 fn has_all(phrases: Phrases, ids: [PhraseId]) -> Bool { ids.all(id => phrases.has(id)) }
 
@@ -89,6 +94,11 @@ pub fn Lesson.position_of(self, id: ClipId) -> Size? { @clips.find_where(clip =>
 
 pub fn Lesson.position_of_teaching(self, phrase: PhraseId) -> Size? {
   @clips.find_where(clip => clip.content == :teaching(phrase))
+}
+
+// The phrase counts as taught from 0:00. If it's taught again here, it's new until that clip ends.
+pub fn Lesson.is_known(self, phrase: PhraseId) -> Bool {
+  @taught_earlier.has(phrase) and @position_of_teaching(phrase) is none
 }
 
 // A form may have been open while another tab deleted a phrase, so links to those are dropped.

@@ -71,6 +71,7 @@ spec fn is_true_of(timeline: Timeline, phrase: PhraseId, review: Review, cause: 
   closes = review.since + 2 * review.wait
   match cause {
     :untaught(word) => needs(timeline.lesson.phrases, phrase, word)
+      and not timeline.lesson.is_known(word)
       and every block in timeline.blocks { not block.teaches(word) or closes < block.span.end }
     :lesson_ends => timeline.end <= closes
     :covered(clip) => any block in timeline.blocks {
@@ -90,6 +91,7 @@ pub fn obstacle(timeline: Timeline, phrase: PhraseId, review: Review) -> Obstacl
   claim if is_missed { is_true_of(timeline, phrase, review, result) }
 
   for word in words_in(timeline.lesson.phrases, phrase) {
+    if timeline.lesson.is_known(word) { continue }
     track = timeline.tracks.get(word) else return :untaught(word)
     if track.taught.end > review.closes() { return :untaught(word) }
   }
@@ -101,12 +103,12 @@ pub fn obstacle(timeline: Timeline, phrase: PhraseId, review: Review) -> Obstacl
   }
 
   spec closes = review.closes()
-  prove is_ready(timeline.lesson.phrases, timeline.tracks, phrase, closes)
+  prove is_ready(timeline.lesson, timeline.tracks, phrase, closes)
   proof has_no_hole(timeline, closes)
   proof never_overlap(timeline)
   prove every block in timeline.blocks {
     if block.span.start <= closes < block.span.end {
-      is_ready(timeline.lesson.phrases, timeline.tracks, phrase, block.span.start)
+      is_ready(timeline.lesson, timeline.tracks, phrase, block.span.start)
     }
   }
 

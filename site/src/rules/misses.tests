@@ -1,5 +1,7 @@
 import ./clips { Content }
-import ./helpers { coffee, lesson_of, talk, want, want_coffee }
+import ./helpers {
+  change, coffee, course_with_tea, id_of, lesson_of, one, talk, two, want, want_coffee,
+}
 import ./phrases { Phrase }
 import ./weave { weave }
 
@@ -35,4 +37,19 @@ test "one long review can crowd out another" {
   var lesson = lesson_of([:teaching(want), :teaching(coffee), :practice(6000)])
   lesson.change_phrase(want, Phrase { ..lesson.phrase(want), arabic_length: 70 })
   expect explained(weave(lesson), coffee) == [(0, :crowded)]
+}
+
+test "a word that an earlier lesson teaches isn't waited for, unless it's taught again" {
+  var shelf = course_with_tea()
+  want_tea = id_of(shelf.open(two), "biddi shāy")
+  earlier_want = id_of(shelf.open(two), "biddi")
+  expect explained(weave(shelf.open(two)), want_tea) == [(2, :lesson_ends), (3, :lesson_ends)]
+
+  if each(true, false) {
+    change(edit shelf, two, lesson => lesson.insert_clip(3, :teaching(earlier_want)))
+  } else {
+    change(edit shelf, one, lesson => lesson.remove_clip(lesson.clips[0].id))
+  }
+
+  expect explained(weave(shelf.open(two)), want_tea)[0] == (0, :untaught(earlier_want))
 }

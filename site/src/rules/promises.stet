@@ -1,6 +1,7 @@
 // The brief's rules, as a student would put them. Timeline's own claims speak of tracks and of
 // words_in. These speak of what's heard, so a mistake in one of those can't hide here.
 import ./blocks { Block, Line }
+import ./lesson { Lesson }
 import ./phrases { PhraseId, Phrases, is_complete, needs, words_in }
 import ./room { is_ready }
 import ./timeline { Timeline, has_no_hole, never_overlap }
@@ -14,15 +15,20 @@ spec fn is_chain(phrases: Phrases, chain: [PhraseId]) -> Bool {
   }
 }
 
+spec fn is_from_earlier(lesson: Lesson, word: PhraseId) -> Bool {
+  lesson.taught_earlier.has(word) and every clip in lesson.clips { clip.content != :teaching(word) }
+}
+
 // If I hear a prompt for a phrase, then I've heard the whole of a clip that teaches it, and of one
-// for any word that it builds on, through however many other phrases.
+// for any word that it builds on, through however many other phrases. An earlier lesson's teaching
+// will do, unless this lesson has a clip of its own for that word.
 pub proof fn never_asked_too_soon(timeline: Timeline, block: Block, line: Line, chain: [PhraseId]) {
   require is_chain(timeline.lesson.phrases, chain)
   require timeline.blocks.has(block) and block.lines.has(line) and line.says == :prompt(chain[0])
 
   // words_in always ends, so this only leaves out a list that's too long for any memory.
   require words_in(timeline.lesson.phrases, chain[0]) returns _
-  claim any earlier in timeline.blocks {
+  claim is_from_earlier(timeline.lesson, chain[chain.size - 1]) or any earlier in timeline.blocks {
     earlier.kind is :clip(clip)
       and clip.content == :teaching(chain[chain.size - 1])
       and earlier.span.end <= line.span.start
@@ -54,11 +60,12 @@ pub proof fn has_time_to_answer(timeline: Timeline, block: Block, at: Size, id: 
   claim silence.span.length() >= answer.span.length() + second
 }
 
-// I've heard the whole of a teaching clip for the phrase, and for each of its words, by this time.
+// I've heard the whole of a teaching clip for the phrase, and for each of its words, by this time
+// or in an earlier lesson.
 spec fn have_learned(timeline: Timeline, phrase: PhraseId, time: Tenths) -> Bool {
   every word: PhraseId {
     if needs(timeline.lesson.phrases, phrase, word) {
-      any block in timeline.blocks { block.teaches(word) and block.span.end <= time }
+      is_from_earlier(timeline.lesson, word) or any block in timeline.blocks { block.teaches(word) and block.span.end <= time }
     }
   }
 }
@@ -77,7 +84,7 @@ pub proof fn asked_when_there_is_room(
   require have_learned(timeline, phrase, block.span.start)
   claim any asked in timeline.blocks { asked.kind == :review(phrase, round) }
 
-  prove is_ready(timeline.lesson.phrases, timeline.tracks, phrase, block.span.start)
+  prove is_ready(timeline.lesson, timeline.tracks, phrase, block.span.start)
 }
 
 // If a review that I'm ready for falls due during practice, then I get it, unless I'm busy with
@@ -103,13 +110,13 @@ pub proof fn practice_is_used(
       or (asked.kind is :review(_, _) and asked.span.start <= closes < asked.span.end)
   }
 
-  prove is_ready(timeline.lesson.phrases, timeline.tracks, phrase, block.span.start)
+  prove is_ready(timeline.lesson, timeline.tracks, phrase, block.span.start)
   if review.asked is none {
     has_no_hole(timeline, closes)
     never_overlap(timeline)
     prove every last in timeline.blocks {
       if last.span.start <= closes < last.span.end {
-        is_ready(timeline.lesson.phrases, timeline.tracks, phrase, last.span.start)
+        is_ready(timeline.lesson, timeline.tracks, phrase, last.span.start)
           and last.kind is :review(_, _)
       }
     }

@@ -1,6 +1,7 @@
 // What it means for a timeline to waste no room for reviews. Timeline claims this of itself.
 import ./blocks { Block }
-import ./phrases { PhraseId, Phrases, needs }
+import ./lesson { Lesson }
+import ./phrases { PhraseId, needs }
 import ./times { Span, Tenths }
 import ./tracks { Track }
 
@@ -8,48 +9,50 @@ pub type Tracks = Map<PhraseId, Track>
 
 // No clip begins while a review that's missed could have been asked in its place, or before the
 // practice ahead of it is done. And no window closes while the lesson is quiet.
-pub spec fn wastes_no_room(phrases: Phrases, blocks: [Block], tracks: Tracks) -> Bool {
+pub spec fn wastes_no_room(lesson: Lesson, blocks: [Block], tracks: Tracks) -> Bool {
   every block in blocks {
     start = block.span.start
     match block.kind {
-      :clip(_) => is_nothing_due(phrases, tracks, start, start, start)
-        and is_practice_done(phrases, blocks, tracks, start, 0)
-      :quiet => does_nothing_close(phrases, tracks, block.span)
+      :clip(_) => is_nothing_due(lesson, tracks, start, start, start)
+        and is_practice_done(lesson, blocks, tracks, start, 0)
+      :quiet => does_nothing_close(lesson, tracks, block.span)
       :review(_, _) => true
     }
   }
 }
 
 // The phrase and all its words have been taught by this time.
-pub spec fn is_ready(phrases: Phrases, tracks: Tracks, phrase: PhraseId, time: Tenths) -> Bool {
+pub spec fn is_ready(lesson: Lesson, tracks: Tracks, phrase: PhraseId, time: Tenths) -> Bool {
   every word: PhraseId {
-    if needs(phrases, phrase, word) { tracks.get(word) is some(track) and track.taught.end <= time }
+    if needs(lesson.phrases, phrase, word) {
+      lesson.is_known(word) or tracks.get(word) is some(track) and track.taught.end <= time
+    }
   }
 }
 
 // No phrase that was ready by `ready_by` goes without a review that's due from `now` to `until`.
 pub spec fn is_nothing_due(
-  phrases: Phrases,
+  lesson: Lesson,
   tracks: Tracks,
   ready_by: Tenths,
   now: Tenths,
   until: Tenths,
 ) -> Bool {
   every phrase, track in tracks {
-    if is_ready(phrases, tracks, phrase, ready_by) { track.is_clear(now, until) }
+    if is_ready(lesson, tracks, phrase, ready_by) { track.is_clear(now, until) }
   }
 }
 
-pub spec fn does_nothing_close(phrases: Phrases, tracks: Tracks, span: Span) -> Bool {
+pub spec fn does_nothing_close(lesson: Lesson, tracks: Tracks, span: Span) -> Bool {
   every phrase, track in tracks {
-    if is_ready(phrases, tracks, phrase, span.start) { track.loses_none(span) }
+    if is_ready(lesson, tracks, phrase, span.start) { track.loses_none(span) }
   }
 }
 
 // No practice clip before `now` leaves a review that falls due in its time, and whose window is
 // still to close. Practice that ends by `under_way` is let off.
 pub spec fn is_practice_done(
-  phrases: Phrases,
+  lesson: Lesson,
   blocks: [Block],
   tracks: Tracks,
   now: Tenths,
@@ -58,7 +61,7 @@ pub spec fn is_practice_done(
   every block in blocks {
     if block.kind is :clip(clip) and clip.content is :practice(length) and block.span.end <= now {
       block.span.end + length <= under_way
-        or is_nothing_due(phrases, tracks, block.span.start, now, block.span.end + length)
+        or is_nothing_due(lesson, tracks, block.span.start, now, block.span.end + length)
     }
   }
 }
@@ -80,7 +83,7 @@ pub spec fn are_over_by(blocks: [Block], now: Tenths) -> Bool {
 
 // What was true of these blocks stays true as the tracks go on.
 pub proof fn past_stays(
-  phrases: Phrases,
+  lesson: Lesson,
   blocks: [Block],
   before: Tracks,
   after: Tracks,
@@ -88,15 +91,15 @@ pub proof fn past_stays(
   under_way: Tenths,
 ) {
   require go_on(before, after, now) and are_over_by(blocks, now)
-  require wastes_no_room(phrases, blocks, before)
-    and is_practice_done(phrases, blocks, before, now, under_way)
-  claim wastes_no_room(phrases, blocks, after)
-    and is_practice_done(phrases, blocks, after, now, under_way)
+  require wastes_no_room(lesson, blocks, before)
+    and is_practice_done(lesson, blocks, before, now, under_way)
+  claim wastes_no_room(lesson, blocks, after)
+    and is_practice_done(lesson, blocks, after, now, under_way)
 
   prove every block in blocks {
     every phrase, track in after {
-      if is_ready(phrases, after, phrase, block.span.start) {
-        is_ready(phrases, before, phrase, block.span.start)
+      if is_ready(lesson, after, phrase, block.span.start) {
+        is_ready(lesson, before, phrase, block.span.start)
           and before.get(phrase) is some(earlier)
           and track.follows(earlier)
       }
@@ -106,18 +109,18 @@ pub proof fn past_stays(
 
 // A block can be added if it wastes no room itself.
 pub proof fn with_block(
-  phrases: Phrases,
+  lesson: Lesson,
   blocks: [Block],
   tracks: Tracks,
   block: Block,
   under_way: Tenths,
 ) {
   require are_over_by(blocks, block.span.start) and block.span.start < block.span.end
-  require wastes_no_room(phrases, blocks, tracks)
-  require is_practice_done(phrases, blocks, tracks, block.span.start, under_way)
+  require wastes_no_room(lesson, blocks, tracks)
+  require is_practice_done(lesson, blocks, tracks, block.span.start, under_way)
   require if block.kind is :clip(_) {
     is_nothing_due(
-      phrases,
+      lesson,
       tracks,
       block.span.start,
       block.span.start,
@@ -125,10 +128,10 @@ pub proof fn with_block(
     )
   }
 
-  require if block.kind is :quiet { does_nothing_close(phrases, tracks, block.span) }
-  claim wastes_no_room(phrases, blocks + [block], tracks)
+  require if block.kind is :quiet { does_nothing_close(lesson, tracks, block.span) }
+  claim wastes_no_room(lesson, blocks + [block], tracks)
   claim is_practice_done(
-    phrases,
+    lesson,
     blocks + [block],
     tracks,
     block.span.end,

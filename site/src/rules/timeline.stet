@@ -25,11 +25,11 @@ pub type Timeline {
   claim @end == end_of_first(@blocks, @blocks.size) and @end >= 0 and are_over_by(@blocks, @end)
   // Every line is as long as the teacher said.
   claim every block in @blocks { is_as_entered(@lesson, block) }
-  // No prompt asks for a word before the clip that teaches it has ended.
+  // No prompt asks for a word until an earlier lesson, or a clip that has ended, has taught it.
   claim every block in @blocks {
     if block.kind is :review(phrase, _) {
       every word in words_in(@lesson.phrases, phrase) {
-        @tracks.get(word) is some(track) and track.taught.end <= block.span.start
+        @lesson.is_known(word) or @tracks.get(word) is some(track) and track.taught.end <= block.span.start
       }
     }
   }
@@ -62,9 +62,9 @@ pub type Timeline {
     }
   }
   // A review is placed when there's room for it.
-  claim wastes_no_room(@lesson.phrases, @blocks, @tracks)
+  claim wastes_no_room(@lesson, @blocks, @tracks)
   claim is_practice_done(
-    @lesson.phrases,
+    @lesson,
     @blocks,
     @tracks,
     @end,
@@ -114,7 +114,7 @@ pub fn Timeline.asked_count(self) -> Int { @blocks.count(block => block.kind is 
 // Of the reviews still to come for phrases whose words have been taught, none opens by this time.
 pub spec fn Timeline.has_none_due_by(self, time: Tenths) -> Bool {
   every phrase, track in @tracks {
-    if is_ready(@lesson.phrases, @tracks, phrase, @end) and track.pending() is some(next) {
+    if is_ready(@lesson, @tracks, phrase, @end) and track.pending() is some(next) {
       time < next.since + next.wait
     }
   }
@@ -123,7 +123,7 @@ pub spec fn Timeline.has_none_due_by(self, time: Tenths) -> Bool {
 // None of those reviews has a window that closes before this time.
 pub spec fn Timeline.can_wait_until(self, time: Tenths) -> Bool {
   every phrase, track in @tracks {
-    if is_ready(@lesson.phrases, @tracks, phrase, @end) and track.pending() is some(next) {
+    if is_ready(@lesson, @tracks, phrase, @end) and track.pending() is some(next) {
       time <= next.since + 2 * next.wait
     }
   }
@@ -140,8 +140,8 @@ pub fn Timeline.add_clip(edit self, clip: Clip) {
     @tracks[phrase] = Track(block.span, @lesson.pace)
   }
 
-  proof past_stays(@lesson.phrases, @blocks, before, @tracks, @end, @practice_until)
-  proof with_block(@lesson.phrases, @blocks, @tracks, block, @practice_until)
+  proof past_stays(@lesson, @blocks, before, @tracks, @end, @practice_until)
+  proof with_block(@lesson, @blocks, @tracks, block, @practice_until)
   @end = block.span.end
   @practice_until = if clip.content is :practice(length) { @end + length } else { 0 }
   @blocks.push(block)
@@ -151,7 +151,12 @@ pub fn Timeline.add_clip(edit self, clip: Clip) {
 pub fn Timeline.can_ask(self, phrase: PhraseId) -> Bool {
   track = @tracks.get(phrase) else return false
   review = track.pending() else return false
-  @end <= review.closes() and words_in(@lesson.phrases, phrase).all(word => @tracks.has(word))
+  @end <= review.closes() and @untaught_word(phrase) is none
+}
+
+// A word of the phrase that hasn't been taught so far, here or in an earlier lesson.
+pub fn Timeline.untaught_word(self, phrase: PhraseId) -> PhraseId? {
+  words_in(@lesson.phrases, phrase).first_where(word => not @tracks.has(word) and not @lesson.is_known(word))
 }
 
 // Asks for the phrase, after a quiet wait if its window isn't open yet.
@@ -168,8 +173,8 @@ pub fn Timeline.add_review(edit self, phrase: PhraseId) {
   track.ask(block.span)
   spec before = @tracks
   @tracks[phrase] = track
-  proof past_stays(@lesson.phrases, @blocks, before, @tracks, @end, @practice_until)
-  proof with_block(@lesson.phrases, @blocks, @tracks, block, @practice_until)
+  proof past_stays(@lesson, @blocks, before, @tracks, @end, @practice_until)
+  proof with_block(@lesson, @blocks, @tracks, block, @practice_until)
   @end = block.span.end
   @blocks.push(block)
 }
@@ -181,7 +186,7 @@ fn Timeline.wait_until(edit self, time: Tenths) {
 
   if time <= @end { return }
   block = Block.quiet(@end, time)
-  proof with_block(@lesson.phrases, @blocks, @tracks, block, @practice_until)
+  proof with_block(@lesson, @blocks, @tracks, block, @practice_until)
   @blocks.push(block)
   @end = time
 }
@@ -194,7 +199,7 @@ pub fn Timeline.give_up(edit self) {
   spec before = @tracks
   give_up_each(edit @tracks, @end)
   proof past_stays(
-    @lesson.phrases,
+    @lesson,
     @blocks,
     before,
     @tracks,
@@ -213,7 +218,7 @@ pub fn Timeline.finish(edit self) {
   spec before = @tracks
   give_up_each(edit @tracks, none)
   @is_over = true
-  proof past_stays(@lesson.phrases, @blocks, before, @tracks, @end, 0)
+  proof past_stays(@lesson, @blocks, before, @tracks, @end, 0)
 }
 
 fn give_up_each(edit tracks: Tracks, now: Tenths?) {

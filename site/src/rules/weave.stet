@@ -132,7 +132,7 @@ fn candidates(timeline: Timeline) -> List<Candidate> {
   }
 
   claim every phrase, track in timeline.tracks {
-    if is_ready(timeline.lesson.phrases, timeline.tracks, phrase, timeline.end)
+    if is_ready(timeline.lesson, timeline.tracks, phrase, timeline.end)
         and track.pending() is some(review)
         and timeline.end <= review.since + 2 * review.wait {
       any candidate in result { is_window_of(candidate, review) }

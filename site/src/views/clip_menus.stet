@@ -9,7 +9,10 @@ import ../state/player
 import ../state/studio
 
 pub view AddMenu() {
-  live untaught = studio.current.own_ids().filter(id => not studio.timeline.tracks.has(id))
+  // What earlier lessons have taught would make this too long, and can be taught from the table.
+  live untaught = studio.current.phrases.keys().filter(
+    id => not studio.timeline.tracks.has(id) and not studio.current.is_known(id)
+  )
 
   <Menu class="primary">
     view label() { <Icon name={icons.plus}/>"Add" }

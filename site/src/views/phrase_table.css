@@ -12,3 +12,4 @@
 .warning { display: block }
 .row-buttons { display: flex; justify-content: end }
 .row-buttons :global(button) { margin-inline: 0 }
+.earlier { margin: 0 0.6rem 0 0 }

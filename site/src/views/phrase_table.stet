@@ -1,8 +1,9 @@
-// Every phrase of the lesson, with what became of it on the timeline.
+// Every phrase of the lesson, with what became of it on the timeline, and those of earlier lessons.
 import fields
 import icons { Icon }
 import extra/data_table { column }
 import ../rules/drafts { unlinked_words }
+import ../rules/lesson { LessonId }
 import ../rules/tracks { Track }
 import ../rules/phrases { Phrase, PhraseId }
 import ../rules/times { Tenths, clock, in_seconds }
@@ -20,14 +21,25 @@ data Row {
   builds_on: Text,
   unlinked: Text,
   length: Tenths,
+  last_taught_in: Text,
   taught_at: Tenths?,
   reviews: Int,
+  is_known: Bool,
+  // This is none for the lesson's own phrases.
+  entered_in: LessonId?,
 }
 
 Row is fields.Fields
 
 fn names(words: [PhraseId]) -> Text {
   words.map(word => studio.current.phrase(word).name()).join(" + ")
+}
+
+fn title_of(id: LessonId) -> Text { studio.lessons.get(id)?.title else "" }
+
+fn last_taught_in(id: PhraseId) -> Text {
+  if studio.timeline.tracks.has(id) { return studio.current.title }
+  title_of((studio.current.taught_earlier.get(id) else return "").lesson)
 }
 
 fn row_for(id: PhraseId, phrase: Phrase) -> Row {
@@ -39,25 +51,40 @@ fn row_for(id: PhraseId, phrase: Phrase) -> Row {
     sound: phrase.sound,
     meaning: phrase.meaning,
     builds_on: names(phrase.builds_on),
-    unlinked: names(unlinked_words(studio.current, id)),
+    unlinked: if studio.current.owns(id) { names(unlinked_words(studio.current, id)) } else { "" },
     length: phrase.arabic_length,
+    last_taught_in: last_taught_in(id),
     taught_at: track?.taught.start,
     reviews: track?.asked_count() else 0,
+    is_known: studio.current.is_known(id),
+    entered_in: studio.current.sources.get(id)?.lesson,
   }
 }
 
 pub view PhraseTable() {
-  live rows = studio.current.own_ids().map(id => row_for(id, studio.current.phrase(id)))
+  var shows_earlier = false
+  live is_following = studio.current.follows is not none
+  live rows = studio.current.phrases.filter_map((id, phrase) => {
+    is_shown = @shows_earlier or studio.current.owns(id) or studio.timeline.tracks.has(id)
+    if is_shown { row_for(id, phrase) } else { none }
+  })
+
   live columns = [
     column("arabic", "Arabic", cell_class: "wrap"),
     column("sound", "In Latin letters", cell_class: "wrap"),
     column("meaning", "English", cell_class: "wrap"),
     column("builds_on", "Builds on", cell_class: "wrap"),
     column("length", "Length", width: 90, searchable: false),
-    column("taught_at", "Taught at", width: 110, searchable: false),
+    column("last_taught_in", "Last taught in", cell_class: "wrap"),
+    column(
+      "taught_at",
+      "Taught at",
+      width: if @is_following { 130 } else { 110 },
+      searchable: false,
+    ),
     column("reviews", "Reviews", width: 100, searchable: false),
     data_table.actions_column("Actions", width: 96),
-  ]
+  ].filter(it => @is_following or it.field != "last_taught_in")
 
   live table = data_table.table(@rows, row => "{row.id}", @columns, is_paged: false)
 
@@ -68,6 +95,11 @@ pub view PhraseTable() {
         "A phrase is asked for only once it, and all that it builds on, have been taught."
       </p>
       <div class="tools">
+        if @is_following {
+          <label class="earlier">
+            <input type="checkbox" checked={edit @shows_earlier}/>"Show earlier lessons’ phrases"
+          </label>
+        }
         <data_table.Search table={@table}/>
         <button class="primary" on.click={forms.open(:phrase(none))}>
           <Icon name={icons.plus}/>"Add a phrase"
@@ -101,26 +133,35 @@ view Cell(row: Row, field: Str, text: Str) {
     "taught_at" => if row.taught_at is some(time) {
       {clock(time)}
     } else {
+      again = if row.is_known { " again" } else { "" }
       <button
         class="small"
-        aria-label="Teach {row.name}"
+        aria-label="Teach {row.name}{again}"
         on.click={edits.add_clip(:teaching(row.id))}
       >
-        "Teach"
+        "Teach{again}"
       </button>
     }
     "reviews" => if row.taught_at is not none { "{row.reviews} of {studio.current.pace.rounds}" }
     "actions" => <span class="row-buttons">
-      <IconButton
-        icon={icons.pencil}
-        label="Edit {row.name}"
-        on.click={forms.open(:phrase(row.id))}
-      />
-      <IconButton
-        icon={icons.trash_2}
-        label="Delete {row.name}"
-        on.click={edits.delete_phrase(row.id)}
-      />
+      if row.entered_in is some(earlier) {
+        <IconButton
+          icon={icons.corner_up_left}
+          label="Open {title_of(earlier)} to edit {row.name}"
+          on.click={studio.open_lesson(earlier)}
+        />
+      } else {
+        <IconButton
+          icon={icons.pencil}
+          label="Edit {row.name}"
+          on.click={forms.open(:phrase(row.id))}
+        />
+        <IconButton
+          icon={icons.trash_2}
+          label="Delete {row.name}"
+          on.click={edits.delete_phrase(row.id)}
+        />
+      }
     </span>
     else => "{text}"
   }

@@ -1,6 +1,8 @@
-import test_tabs { BrowserTab, css }
-import ../rules/helpers { chat, coffee, want, want_coffee }
-import ../visits { clip_titles, open_with, table_row }
+import test_tabs { BrowserTab, css, role }
+import ../rules/helpers {
+  add_after, change, chat, coffee, course, course_with_tea, id_of, one, two, want, want_coffee,
+}
+import ../visits { clip_titles, open_shelf, open_with, table_row }
 
 with test_tabs
 
@@ -40,4 +42,37 @@ test "deleting a dialogue's only phrase says that the dialogue goes too" {
   tab.click("Phrases")
   tab.click("Delete biddi gahwe")
   expect tab.is_visible("Dialogues lose 2 lines. That’s all of 1 dialogue, which goes too.")
+}
+
+test "earlier phrases can be shown, each with the lesson that last taught it" {
+  var shelf = course_with_tea()
+  change(edit shelf, one, lesson => lesson.remove_clip(lesson.clips[2].id))
+  change(edit shelf, two, lesson => lesson.insert_clip(0, :teaching(id_of(lesson, "gahwe"))))
+  shelf.last_opened = add_after(edit shelf, two, "Three")
+  tab = open_shelf(shelf)
+  tab.click("Phrases")
+  expect tab.count(css(".headword")) == 0
+  tab.click("Show earlier lessons’ phrases")
+  expect table_row(tab, "I want") == ["بدي", "biddi", "I want", "1.0 s", "One", "Teach again"]
+  expect table_row(tab, "coffee")[4] == "Two" and table_row(tab, "tea")[4] == "Two"
+  expect table_row(tab, "I want coffee")[4..] == ["1.0 s", "Teach"]
+}
+
+test "an earlier phrase can be taught again, but is only edited where it was entered" {
+  tab = open_shelf(course())
+  tab.click("Phrases")
+  tab.click("Show earlier lessons’ phrases")
+  tab.click("Teach gahwe again")
+  tab.click("Show earlier lessons’ phrases")
+  expect tab.texts(css(".headword")) == ["قهوة"] and table_row(tab, "coffee")[4] == "Two"
+  expect not tab.is_visible("Edit gahwe") and not tab.is_visible("Delete gahwe")
+
+  tab.click("Timeline")
+  tab.click(css(".clip-row button"))
+  expect tab.texts(role(:menuitem)) == ["Play from here", "Remove"]
+  tab.press("escape")
+
+  tab.click("Phrases")
+  tab.click("Open One to edit gahwe")
+  expect tab.is_visible("Edit gahwe") and tab.is_visible("Delete gahwe")
 }
