@@ -1,5 +1,5 @@
 // A block is a run of lines that play back to back, and that nothing can come between: one of the
-// teacher's clips, a review, or a quiet wait.
+// teacher's clips, a review, a recall of an earlier lesson's phrase, or a quiet wait.
 import ./clips { Clip, Content, Turn }
 import ./lesson { Lesson }
 import ./phrases { PhraseId, Phrases }
@@ -22,7 +22,7 @@ pub type Says =
   | meaning(PhraseId)
   | example(PhraseId)
   | echo(PhraseId)
-  // These three are a review.
+  // These three are a review or a recall.
   | prompt(PhraseId)
   | silence(PhraseId)
   | answer(PhraseId)
@@ -30,11 +30,12 @@ pub type Says =
 
 pub data Line { says: Says, span: Span }
 
-pub type Kind = clip(Clip) | review(phrase: PhraseId, round: Size) | quiet
+pub type Kind = clip(Clip) | review(phrase: PhraseId, round: Size) | recall(PhraseId) | quiet
 
 pub type Block { pub readonly kind: Kind, pub readonly span: Span, pub readonly lines: List<Line> }
   claim are_back_to_back(@lines, @span)
-  // A prompt, its silence and its answer are the whole of a review, and are found nowhere else.
+  // A prompt, its silence and its answer are the whole of a review or a recall, and are nowhere
+  // else.
   claim has_right_lines(@kind, @lines.map(line => line.says))
 
 // The lines fill the span, each beginning just as the one before it ends.
@@ -48,7 +49,8 @@ spec fn are_back_to_back(lines: [Line], span: Span) -> Bool {
 
 spec fn has_right_lines(kind: Kind, said: [Says]) -> Bool {
   match kind {
-    :review(phrase, _) => said == [:prompt(phrase), :silence(phrase), :answer(phrase)]
+    :review(phrase, _) | :recall(phrase) =>
+      said == [:prompt(phrase), :silence(phrase), :answer(phrase)]
     else => every says in said { says is not :prompt(_) | :silence(_) | :answer(_) }
   }
 }
@@ -63,7 +65,7 @@ spec fn lasts(line: Line, says: Says, length: Tenths) -> Bool {
 pub spec fn is_as_entered(lesson: Lesson, block: Block) -> Bool {
   lines = block.lines
   match block.kind {
-    :review(id, _) => lesson.phrases.get(id) is some(phrase)
+    :review(id, _) | :recall(id) => lesson.phrases.get(id) is some(phrase)
       and lines.size == 3
       and lasts(lines[0], :prompt(id), 10 + phrase.meaning_length)
       and lasts(lines[1], :silence(id), phrase.arabic_length + 10 * lesson.pace.thinking_seconds)
@@ -120,13 +122,24 @@ pub fn Block.review(lesson: Lesson, id: PhraseId, round: Size, start: Tenths) ->
   claim result.kind == :review(id, round) and result.span.start == start < result.span.end
   claim is_as_entered(lesson, result)
 
+  lay_out(:review(id, round), start, asking_parts(lesson, id))
+}
+
+pub fn Block.recall(lesson: Lesson, id: PhraseId, start: Tenths) -> Block {
+  claim result.kind == :recall(id) and result.span.start == start < result.span.end
+  claim is_as_entered(lesson, result)
+
+  lay_out(:recall(id), start, asking_parts(lesson, id))
+}
+
+fn asking_parts(lesson: Lesson, id: PhraseId) -> List<Part> {
   phrase = lesson.phrase(id)
   thinking = lesson.pace.thinking_seconds * second
-  lay_out(:review(id, round), start, [
+  [
     Part { says: :prompt(id), length: prompt_lead + phrase.meaning_length },
     Part { says: :silence(id), length: phrase.arabic_length + thinking },
     Part { says: :answer(id), length: phrase.arabic_length },
-  ])
+  ]
 }
 
 pub fn Block.quiet(start: Tenths, end: Tenths) -> Block {

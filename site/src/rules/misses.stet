@@ -1,4 +1,5 @@
 // The reviews that didn't fit their windows, listed by phrase, with what got in the way of each.
+// The same goes for the recalls that found no room.
 import ./clips { Clip }
 import ./phrases { PhraseId, needs, words_in }
 import ./room { is_ready }
@@ -113,4 +114,17 @@ pub fn obstacle(timeline: Timeline, phrase: PhraseId, review: Review) -> Obstacl
   }
 
   :crowded
+}
+
+// A recall is held up by a word that's still untaught as the lesson ends, or else by lack of room.
+pub type RecallObstacle = untaught(PhraseId) | no_room
+
+pub fn missed_recalls(timeline: Timeline) -> Map<PhraseId, RecallObstacle> {
+  var found = Map<PhraseId, RecallObstacle>()
+  for phrase in timeline.due {
+    if timeline.recalled.has(phrase) { continue }
+    found[phrase] = if timeline.untaught_word(phrase) is some(word) { :untaught(word) } else { :no_room }
+  }
+
+  found
 }

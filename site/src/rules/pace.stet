@@ -6,6 +6,7 @@ pub type FirstWait = Int where 5 <= it <= 30
 pub type Growth = Int where 25 <= it <= 50
 pub type Rounds = Int where 1 <= it <= 6
 pub type Thinking = Int where 1 <= it <= 6
+pub type WarmUp = Int where 0 <= it <= 600 and it % 10 == 0
 
 pub data Pace {
   first_wait_seconds: FirstWait = 8,
@@ -14,6 +15,8 @@ pub data Pace {
   rounds: Rounds = 4,
   // The silence after a prompt is this much longer than its answer.
   thinking_seconds: Thinking = 2,
+  // The most time that recalls may take before the first clip.
+  warm_up_seconds: WarmUp = 180,
 }
 
 Pace is Json

@@ -8,14 +8,14 @@ import ./tracks { Track }
 pub type Tracks = Map<PhraseId, Track>
 
 // No clip begins while a review that's missed could have been asked in its place, or before the
-// practice ahead of it is done. And no window closes while the lesson is quiet.
+// practice ahead of it is done. And no window closes while the lesson is quiet, or during a recall.
 pub spec fn wastes_no_room(lesson: Lesson, blocks: [Block], tracks: Tracks) -> Bool {
   every block in blocks {
     start = block.span.start
     match block.kind {
       :clip(_) => is_nothing_due(lesson, tracks, start, start, start)
         and is_practice_done(lesson, blocks, tracks, start, 0)
-      :quiet => does_nothing_close(lesson, tracks, block.span)
+      :quiet | :recall(_) => does_nothing_close(lesson, tracks, block.span)
       :review(_, _) => true
     }
   }
@@ -128,7 +128,7 @@ pub proof fn with_block(
     )
   }
 
-  require if block.kind is :quiet { does_nothing_close(lesson, tracks, block.span) }
+  require if block.kind is :quiet | :recall(_) { does_nothing_close(lesson, tracks, block.span) }
   claim wastes_no_room(lesson, blocks + [block], tracks)
   claim is_practice_done(
     lesson,

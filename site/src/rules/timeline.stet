@@ -4,10 +4,11 @@ import ./blocks { Block, is_as_entered }
 import ./clips { Clip }
 import ./lesson { Lesson }
 import ./phrases { PhraseId, words_in }
+import ./recalls { due_recalls, is_due }
 import ./room {
   Tracks, are_over_by, is_practice_done, is_ready, past_stays, wastes_no_room, with_block,
 }
-import ./times { Tenths }
+import ./times { Span, Tenths, second }
 import ./tracks { Track }
 
 pub type Timeline {
@@ -15,6 +16,9 @@ pub type Timeline {
   pub readonly blocks: List<Block> = [],
   // There's a track for each phrase that has been taught, in that order.
   pub readonly tracks: Tracks = Map(),
+  // The recalls that are due, in the order that they get room, and where those that got some are.
+  pub readonly due: List<PhraseId>,
+  pub readonly recalled: Map<PhraseId, Span> = Map(),
   pub readonly end: Tenths = 0,
   // If the last clip is practice, the lesson waits for the reviews that fall due by this time.
   pub readonly practice_until: Tenths = 0,
@@ -27,7 +31,7 @@ pub type Timeline {
   claim every block in @blocks { is_as_entered(@lesson, block) }
   // No prompt asks for a word until an earlier lesson, or a clip that has ended, has taught it.
   claim every block in @blocks {
-    if block.kind is :review(phrase, _) {
+    if block.kind is :review(phrase, _) | :recall(phrase) {
       every word in words_in(@lesson.phrases, phrase) {
         @lesson.is_known(word) or @tracks.get(word) is some(track) and track.taught.end <= block.span.start
       }
@@ -60,6 +64,14 @@ pub type Timeline {
         and round < track.reviews.size
         and track.reviews[round].asked == block.span
     }
+  }
+  // Only a recall that's due is heard, and `recalled` has the one place where it is.
+  claim every phrase: PhraseId { @due.has(phrase) == is_due(@lesson, phrase) }
+  claim every phrase, span in @recalled {
+    @due.has(phrase) and any block in @blocks { block.kind == :recall(phrase) and block.span == span }
+  }
+  claim every block in @blocks {
+    if block.kind is :recall(phrase) { @recalled.get(phrase) == block.span }
   }
   // A review is placed when there's room for it.
   claim wastes_no_room(@lesson, @blocks, @tracks)
@@ -102,7 +114,12 @@ pub proof fn has_no_hole(timeline: Timeline, time: Tenths) {
   claim any block in timeline.blocks { block.span.start <= time < block.span.end }
 }
 
-pub fn Timeline.new(take lesson: Lesson) -> Timeline { Timeline { lesson } }
+// It opens with the warm-up.
+pub fn Timeline.new(take lesson: Lesson) -> Timeline {
+  var timeline = Timeline { due: due_recalls(lesson), lesson }
+  timeline.recall_until(timeline.lesson.pace.warm_up_seconds * second)
+  timeline
+}
 
 // The teacher's own clips, without what was woven between them.
 pub fn Timeline.clips(self) -> List<Clip> {
@@ -184,11 +201,27 @@ fn Timeline.wait_until(edit self, time: Tenths) {
   claim identical(@lesson, old @lesson) and @clips() == old @clips() and not @is_over
   claim identical(@tracks, old @tracks) and @end == max(old @end, time)
 
+  if @end < time { @recall_until(time) }
   if time <= @end { return }
   block = Block.quiet(@end, time)
   proof with_block(@lesson, @blocks, @tracks, block, @practice_until)
   @blocks.push(block)
   @end = time
+}
+
+// Fills the room from now until this time with the recalls that are still due and that fit. Filling
+// each room in turn comes to the same as giving each recall in turn the earliest room that it fits.
+fn Timeline.recall_until(edit self, time: Tenths) {
+  proved require not @is_over and @can_wait_until(time)
+
+  for phrase in copy @due {
+    if @recalled.has(phrase) or @untaught_word(phrase) is not none { continue }
+    block = Block.recall(@lesson, phrase, @end)
+    if block.span.end > time { continue }
+    @recalled[phrase] = block.span
+    @end = block.span.end
+    @blocks.push(block)
+  }
 }
 
 // Gives up the reviews whose windows have closed.

@@ -113,7 +113,7 @@ fn woven(lesson: Lesson) -> List<Event> {
   weave(lesson).blocks.filter_map(block => match block.kind {
     :clip(_) => some(Event.clip(block.span.start))
     :review(id, _) => some(Event.prompt(id, block.span.start))
-    :quiet => none
+    :recall(_) | :quiet => none
   })
 }
 

@@ -43,6 +43,7 @@ pub fn block_title(lesson: Lesson, kind: Kind) -> Text {
   match kind {
     :clip(clip) => clip_title(lesson, clip.content)
     :review(id, round) => "Review {round + 1} of {lesson.phrase(id).name()}"
+    :recall(id) => "Recall of {lesson.phrase(id).name()}"
     :quiet => "Quiet"
   }
 }

@@ -67,7 +67,7 @@ pub view Lane(scale: Scale) {
         >
           <ClipIcon content={clip.content}/>
         </div>
-        :review(phrase, _) => <div
+        :review(phrase, _) | :recall(phrase) => <div
           class="review tinted"
           style.--hue={hue(phrase)}
           style.left="{scale.percent(block.span.start)}%"

@@ -1,6 +1,6 @@
 // The sliders that set the lesson's pace. The timeline is woven again as each one moves.
 import ../rules/pace { longest_wait }
-import ../rules/times { in_words }
+import ../rules/times { in_words, second }
 import ../state/studio
 
 pub view Pacing() {
@@ -40,6 +40,17 @@ pub view Pacing() {
       amount={chosen.thinking_seconds}
       on.slide={studio.adjust(lesson => lesson.pace.thinking_seconds = value)}
     />
+    if studio.current.follows is not none {
+      <Slider
+        label="Warm-up of at most"
+        shown={in_words(chosen.warm_up_seconds * second)}
+        least={0}
+        most={600}
+        step={10}
+        amount={chosen.warm_up_seconds}
+        on.slide={studio.adjust(lesson => lesson.pace.warm_up_seconds = value)}
+      />
+    }
     <p class="hint">
       "Counted from its last review, or its teaching clip, a phrase comes back after:"
     </p>
@@ -51,7 +62,15 @@ pub view Pacing() {
   </section>
 }
 
-view Slider(label: Str, shown: Str, least: Int, most: Int, amount: Int, on.slide: Int) {
+view Slider(
+  label: Str,
+  shown: Str,
+  least: Int,
+  most: Int,
+  amount: Int,
+  step: Int = 1,
+  on.slide: Int,
+) {
   <div class="slider">
     <span>{label}</span>
     <b>{shown}</b>
@@ -61,6 +80,7 @@ view Slider(label: Str, shown: Str, least: Int, most: Int, amount: Int, on.slide
       aria-valuetext={shown}
       min={least}
       max={most}
+      step={step}
       value={amount}
       on.input={on.slide(value)}
       on.pointerup={studio.finish_adjusting()}

@@ -1,6 +1,6 @@
 import test_tabs { css }
-import ../rules/helpers { want }
-import ../visits { open_with }
+import ../rules/helpers { course_with_tea, want }
+import ../visits { open_shelf, open_with }
 
 with test_tabs
 
@@ -26,4 +26,14 @@ test "all the moves of one slider are undone together" {
   expect tab.texts(css(".slider b")) == ["11 s", "× 3.0", "4", "2 s"]
   tab.click("Undo")
   expect tab.value("First review after") == "8" and tab.is_disabled("Undo")
+}
+
+test "the warm-up begins at three minutes, and moves the clips" {
+  tab = open_shelf(course_with_tea())
+  expect tab.texts(css(".slider b"))[4] == "3 min" and tab.texts(css(".clip-row time"))[0] == "0:18"
+  expect ["min", "max", "step"].map(name => tab.attribute("Warm-up of at most", name) else "")
+    == ["0", "600", "10"]
+  tab.type("Warm-up of at most", "10")
+  tab.reload()
+  expect tab.texts(css(".slider b"))[4] == "10 s" and tab.texts(css(".clip-row time"))[0] == "0:06"
 }
