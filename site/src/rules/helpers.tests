@@ -73,6 +73,18 @@ pub fn course_with_tea() -> Shelf {
   shelf
 }
 
+// One teaches six more words, and not "biddi". Two has room for just four of its eight recalls.
+pub fn course_with_misses() -> Shelf {
+  var shelf = course_with_tea()
+  change(edit shelf, one, lesson => {
+    lesson.remove_clip(lesson.clips[0].id)
+    for sound in ["a", "b", "c", "d", "e", "f"] { enter(edit lesson, "كلمة", sound, "word {sound}") }
+  })
+
+  change(edit shelf, two, lesson => lesson.pace.warm_up_seconds = 10)
+  shelf
+}
+
 pub fn add_after(edit shelf: Shelf, previous: LessonId, title: Str) -> LessonId {
   var made = Lesson(title)
   made.follows = previous

@@ -39,7 +39,8 @@ pub spec fn text_for(entry: Entry) -> [u8] {
 pub spec fn label_for(entry: Entry) -> [u8] {
   span = entry.line.span
   times = seconds(span.start) + "\t".bytes + seconds(span.end) + "\t".bytes
-  times + "{entry.cue.voice.label}: ".bytes + unbroken(words_of(entry)) + "\n".bytes
+  mark = if entry.is_recall { "(Recall) ".bytes } else { [] }
+  times + mark + "{entry.cue.voice.label}: ".bytes + unbroken(words_of(entry)) + "\n".bytes
 }
 
 pub spec fn is_row_for(entry: Entry, row: [Text]) -> Bool {

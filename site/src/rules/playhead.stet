@@ -2,7 +2,7 @@
 import ./blocks { Block, Line }
 import ./phrases { PhraseId }
 import ./timeline { Timeline }
-import ./times { Tenths }
+import ./times { Span, Tenths }
 import ./tracks { Review, Track }
 
 pub data Heard { block: Block, line: Line }
@@ -50,6 +50,11 @@ pub fn upcoming_at(timeline: Timeline, time: Tenths) -> List<Upcoming> {
   found.sorted_by(
     it => (Int(it.urgency), if it.urgency == :due { it.review.closes() } else { it.review.opens() })
   )
+}
+
+// The recalls that are playing or still to come, in the order that they're heard.
+pub fn recalls_from(timeline: Timeline, time: Tenths) -> Map<PhraseId, Span> {
+  timeline.recalled.filter((_, span) => time < span.end)
 }
 
 // Its answer has ended, or it wasn't asked and its window has closed.

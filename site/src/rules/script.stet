@@ -8,7 +8,7 @@ import ./lesson { Lesson }
 import ./misses
 import ./timeline { Timeline }
 import ./times { clock, in_seconds, timecode }
-import ./wording { block_title, explain, window_of }
+import ./wording { block_title, explain, explain_recall, window_of }
 
 pub data Entry {
   line: Line,
@@ -16,6 +16,7 @@ pub data Entry {
   // The title of the clip or review that the line is in, and whether it's the first line of that.
   section: Text,
   is_first: Bool,
+  is_recall: Bool,
 }
 
 pub fn entries(timeline: Timeline) -> List<Entry> {
@@ -32,6 +33,7 @@ fn entries_of(lesson: Lesson, block: Block) -> List<Entry> {
   claim result.map(entry => entry.line) == block.lines
   claim every entry in result { has_right_words(lesson.phrases, entry.line.says, entry.cue) }
   claim every at, entry in result { entry.is_first == (at == 0) }
+  claim every entry in result { entry.is_recall == (block.kind is :recall(_)) }
 
   section = block_title(lesson, block.kind)
   block.lines.map(line => Entry {
@@ -39,6 +41,7 @@ fn entries_of(lesson: Lesson, block: Block) -> List<Entry> {
     cue: cue_for(lesson, line.says),
     section,
     is_first: line.span.start == block.span.start,
+    is_recall: block.kind is :recall(_),
   })
 }
 
@@ -91,7 +94,9 @@ fn text_line(entry: Entry) -> Text {
   "{section}{start.pad_start(8)}  {entry.cue.voice.label.pad_end(9)}  {direction(entry)}\n"
 }
 
-fn missed_text(timeline: Timeline) -> Text {
+fn missed_text(timeline: Timeline) -> Text { missed_reviews(timeline) + missed_recalls(timeline) }
+
+fn missed_reviews(timeline: Timeline) -> Text {
   var text = ""
   for id, rounds in misses.by_phrase(timeline) {
     track = timeline.tracks.get(id) else panic("a phrase that's listed has a track")
@@ -104,6 +109,16 @@ fn missed_text(timeline: Timeline) -> Text {
   }
 
   if text.is_empty() { "" } else { "\nReviews that didn’t fit\n{text}" }
+}
+
+fn missed_recalls(timeline: Timeline) -> Text {
+  var text = ""
+  for id, obstacle in misses.missed_recalls(timeline) {
+    text.add("\n{on_one_line(timeline.lesson.phrase(id).name())}\n")
+    text.add("  {on_one_line(explain_recall(timeline.lesson, obstacle))}\n")
+  }
+
+  if text.is_empty() { "" } else { "\nRecalls that didn’t fit\n{text}" }
 }
 
 pub fn as_csv(timeline: Timeline) -> Text {
@@ -154,5 +169,8 @@ fn label(entry: Entry) -> Text {
   claim result.bytes == label_for(entry)
 
   (start, end) = (in_seconds(entry.line.span.start), in_seconds(entry.line.span.end))
-  "{start}\t{end}\t{entry.cue.voice.label}: {direction(entry)}\n"
+
+  // A label has no section to say so.
+  mark = if entry.is_recall { "(Recall) " } else { "" }
+  "{start}\t{end}\t{mark}{entry.cue.voice.label}: {direction(entry)}\n"
 }

@@ -2,7 +2,7 @@
 import ./blocks { Kind }
 import ./clips { Content }
 import ./lesson { Lesson, LessonId }
-import ./misses { Obstacle }
+import ./misses { Obstacle, RecallObstacle }
 import ./phrases { PhraseId }
 import ./shelf { Shelf }
 import ./timeline { Timeline }
@@ -59,6 +59,13 @@ pub fn explain(lesson: Lesson, obstacle: Obstacle) -> Text {
   }
 }
 
+pub fn explain_recall(lesson: Lesson, obstacle: RecallObstacle) -> Text {
+  match obstacle {
+    :untaught(word) => "“{lesson.phrase(word).name()}” hasn’t been taught."
+    :no_room => "There’s no room for it in the warm-up or the quiet."
+  }
+}
+
 // What else changes if this phrase is deleted. This is empty if nothing does.
 pub fn what_goes_with(lesson: Lesson, id: PhraseId) -> Text {
   dialogues = lesson.clips.filter(clip => clip.content is :dialogue(_))
@@ -87,7 +94,11 @@ pub fn what_goes_with(lesson: Lesson, id: PhraseId) -> Text {
 pub fn totals(timeline: Timeline) -> Text {
   planned = (timeline.tracks.size * timeline.lesson.pace.rounds).with_noun("review", "reviews")
   quiet = timeline.blocks.sum(block => if block.kind is :quiet { block.span.length() } else { 0 })
-  text = "{clock(timeline.end)} long · {timeline.asked_count()} of {planned} woven in"
+  var text = "{clock(timeline.end)} long · {timeline.asked_count()} of {planned} woven in"
+  if not timeline.due.is_empty() {
+    text.add(" · {timeline.recalled.size} of {timeline.due.size.with_noun("recall", "recalls")}")
+  }
+
   if quiet < second { text } else { "{text} · {in_words(quiet)} of quiet" }
 }
 

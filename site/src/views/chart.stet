@@ -1,5 +1,6 @@
 // The timeline as a picture. The top lane has all that the student hears, and under it each phrase
-// has a thread, which hops from its teaching clip to each of its reviews.
+// has a thread, which hops from its teaching clip to each of its reviews. Recalls may be many,
+// and each is heard once, so they share one row.
 import browser
 import icons
 import ../rules/scale { Scale }
@@ -9,7 +10,7 @@ import ../state/player
 import ../state/studio
 import ./lane { Lane }
 import ./parts { IconButton }
-import ./thread { Legend, Thread, ThreadName }
+import ./thread { Legend, Recalls, RecallsName, Thread, ThreadName }
 
 const most_zoom = 16
 
@@ -69,6 +70,7 @@ pub view Chart() {
     <div class="frame">
       <div class="names">
         <p class="lane-name">"The student hears"</p>
+        if not studio.timeline.due.is_empty() { <RecallsName/> }
         for phrase, track in studio.timeline.tracks { <ThreadName id={phrase} track={track}/> }
       </div>
       <div class="scroller" id="scroller">
@@ -84,6 +86,7 @@ pub view Chart() {
         >
           <Ruler/>
           <Lane scale={@axis}/>
+          if not studio.timeline.due.is_empty() { <Recalls scale={@axis}/> }
           for phrase, track in studio.timeline.tracks {
             <Thread id={phrase} track={track} scale={@axis}/>
           }

@@ -1,6 +1,8 @@
 import test_tabs { BrowserTab, css, wait }
-import ../rules/helpers { coffee, talk, want, want_coffee }
-import ../visits { open_with }
+import ../rules/helpers {
+  change, coffee, course, course_with_misses, enter, one, talk, two, want, want_coffee,
+}
+import ../visits { open_shelf, open_with }
 
 with test_tabs
 
@@ -53,4 +55,28 @@ test "a chart that's zoomed in follows the playhead" {
   tab.type("Playhead", "100")
   wait(1s)
   expect tab.bounding_box(css(".playhead")).overlaps(tab.bounding_box(css("#scroller")))
+}
+
+test "recalls are drawn at their times, and counted apart from reviews" {
+  tab = open_shelf(course_with_misses())
+  expect tab.texts(css(".totals"))
+    == ["1:00 long · 2 of 8 reviews woven in · 4 of 8 recalls · 3 s of quiet"]
+  times = [(0.0, 6.0), (33.0, 39.0), (39.0, 45.0), (45.0, 51.0)]
+  expect drawn(tab, ".lane .recall", 60.0) == times and drawn(tab, ".recalls span", 60.0) == times
+  expect drawn(tab, ".lane .review", 60.0) == [(24.0, 30.0), (54.0, 60.0)]
+  expect tab.name_of(css(".recalls")) == "Recalls: f at 0:00, e at 0:33, d at 0:39, c at 0:45"
+}
+
+test "sixty recalls take one row, and leave the lesson's own threads in view" {
+  var shelf = course()
+  change(edit shelf, one, lesson => for at in 0..57 { enter(edit lesson, "كلمة", "{at}", "word") })
+  change(edit shelf, two, lesson => {
+    lesson.pace.warm_up_seconds = 600
+    enter(edit lesson, "شاي", "shāy", "tea")
+  })
+
+  tab = open_shelf(shelf)
+  expect tab.texts(css(".thread-name small")) == ["60/60", "0/4"] and tab.count(css(".thread")) == 2
+  marks = tab.bounding_boxes(css(".recalls span"))
+  expect marks.size == 60 and marks.all(mark => mark.width >= 5.0)
 }

@@ -1,20 +1,30 @@
 // What's due for review at the playhead, and what will be next.
-import ../rules/playhead { Upcoming, upcoming_at }
-import ../rules/times { clock }
+import ../rules/phrases { PhraseId }
+import ../rules/playhead { Upcoming, recalls_from, upcoming_at }
+import ../rules/times { Span, clock }
 import ../state/player
 import ../state/studio
 import ./parts { hue }
 
 pub view DueList() {
   live upcoming = upcoming_at(studio.timeline, player.position)
+  live recalls = recalls_from(studio.timeline, player.position)
+  live has_taught = not studio.current.taught_earlier.is_empty()
+    or studio.timeline.tracks.any((_, track) => track.taught.end <= player.position)
 
   <section class="panel due" aria-label="Due for review">
     <header><h2>"Due for review"</h2></header>
-    if not @upcoming.is_empty() {
+    if not @upcoming.is_empty() or not @recalls.is_empty() {
       <ul>
+        for id, span in @recalls {
+          if span.has(player.position) { <RecallRow id={id} span={span}/> }
+        }
         for next in @upcoming { <DueRow next={next}/> }
+        for id, span in @recalls {
+          if player.position < span.start { <RecallRow id={id} span={span}/> }
+        }
       </ul>
-    } else if studio.timeline.tracks.any((_, track) => track.taught.end <= player.position) {
+    } else if @has_taught {
       <p class="hint">"Nothing is waiting for a review."</p>
     } else {
       <p class="hint">
@@ -30,6 +40,16 @@ view DueRow(next: Upcoming) {
   <li class="tinted is-{next.urgency.name}" style.--hue={hue(next.phrase)}>
     <bdi>{phrase.name()}</bdi>
     <small class.lost={next.review.asked is none}>{status(next)}</small>
+  </li>
+}
+
+view RecallRow(id: PhraseId, span: Span) {
+  phrase = studio.current.phrases.get(id) else return
+  is_asking = span.has(player.position)
+
+  <li class="tinted" class.is-asking={is_asking} class.is-later={not is_asking} style.--hue={hue(id)}>
+    <bdi>{phrase.name()}</bdi>
+    <small>if is_asking { "recalling now" } else { "recall at {clock(span.start)}" }</small>
   </li>
 }
 

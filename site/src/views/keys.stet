@@ -47,6 +47,7 @@ pub view HelpDialog() {
           "Drag teaching clips and dialogues into order. Recall prompts are woven between them, further and further apart."
         </li>
         <li>"Play it through, see to the reviews that didn’t fit, and record from the script."</li>
+        <li>"Let the next lesson follow this one, and it recalls what this one taught."</li>
       </ol>
       <shortcuts.Sheet commands={@commands}/>
       <button on.click={forms.close()}>"Close"</button>

@@ -5,7 +5,7 @@
   background: linear-gradient(var(--rule), var(--rule)) center / 100% 2px no-repeat;
 }
 
-.clip, .review {
+.clip, .review, .recall {
   position: absolute;
   min-width: 2px;
   border-radius: 0.3rem;
@@ -24,6 +24,13 @@
 }
 
 .review { inset-block: 1rem; border-radius: 1rem }
+
+.recall {
+  inset-block: 0.85rem;
+  border-radius: 0;
+  background: color-mix(in srgb, var(--tint) 35%, var(--paper));
+  border-block: 3px solid var(--tint);
+}
 
 .held {
   z-index: 2;

@@ -1,4 +1,4 @@
-// The chart's top lane, which has every clip and review in the order that they're heard. The clips
+// The chart's top lane, which has every clip, review and recall in the order that they're heard. The clips
 // can be dragged along it. The list of clips does the same jobs for the keyboard.
 import page
 import extra/sortable/dragging
@@ -68,7 +68,7 @@ pub view Lane(scale: Scale) {
           <ClipIcon content={clip.content}/>
         </div>
         :review(phrase, _) | :recall(phrase) => <div
-          class="review tinted"
+          class="tinted {if block.kind is :recall(_) { "recall" } else { "review" }}"
           style.--hue={hue(phrase)}
           style.left="{scale.percent(block.span.start)}%"
           style.width="{width}%"

@@ -1,11 +1,12 @@
-// The reviews that didn't fit, by phrase, each with its cause and a way to deal with it.
+// The reviews that didn't fit, by phrase, each with its cause and a way to deal with it, and the
+// recalls that didn't.
 import icons { Icon }
 import ../rules/misses { Obstacle }
 import ../rules/phrases { PhraseId }
 import ../rules/remedies
 import ../rules/times { in_words }
 import ../rules/tracks { Review }
-import ../rules/wording { explain, window_of }
+import ../rules/wording { explain, explain_recall, window_of }
 import ../state/player
 import ../state/studio
 import ./parts { Arabic, hue }
@@ -13,24 +14,41 @@ import ./parts { Arabic, hue }
 pub view MissedReviews() {
   live missed = misses.by_phrase(studio.timeline)
   live count = @missed.values().sum(rounds => rounds.size)
+  live recall_count = misses.missed_recalls(studio.timeline).size
 
   <section class="panel missed-reviews" aria-label="Didn’t fit" tabindex="-1">
     <header>
       <h2>"Didn’t fit"</h2>
       if @count > 0 {
         <span class="badge danger">{@count.with_noun("review", "reviews")}</span>
-        <PracticeOffer/>
       }
+      if @recall_count > 0 {
+        <span class="badge danger">{@recall_count.with_noun("recall", "recalls")}</span>
+      }
+      if @count > 0 { <PracticeOffer/> }
     </header>
     if studio.timeline.tracks.is_empty() {
-      <p class="hint">"A review that can’t fit its window will be listed here."</p>
+      if @recall_count == 0 {
+        <p class="hint">"A review that can’t fit its window will be listed here."</p>
+      }
     } else if @count == 0 {
       <p class="success"><Icon name={icons.circle_check}/>" Every review fits its window."</p>
     }
     <div class="phrases">
+      <MissedRecalls/>
       for id, rounds in @missed { <PhraseMisses id={id} rounds={rounds}/> }
     </div>
   </section>
+}
+
+pub view MissedRecalls() {
+  for id, obstacle in misses.missed_recalls(studio.timeline) {
+    phrase = studio.current.phrases.get(id) else continue
+    <div class="phrase tinted" style.--hue={hue(id)}>
+      <h3>{phrase.sound}" "<Arabic text={phrase.arabic}/></h3>
+      <ul><li><span><b>"Recall."</b>" {explain_recall(studio.current, obstacle)}"</span></li></ul>
+    </div>
+  }
 }
 
 view PracticeOffer() {

@@ -1,6 +1,6 @@
 import test_tabs { BrowserTab, css }
-import ../rules/helpers { coffee, talk, want, want_coffee }
-import ../visits { clip_titles, open_with }
+import ../rules/helpers { coffee, course_with_misses, talk, want, want_coffee }
+import ../visits { clip_titles, open_shelf, open_with }
 
 with test_tabs
 
@@ -40,4 +40,18 @@ test "a word that holds a phrase up can be taught first" {
   tab.click(css(".missed-reviews li:first-child button"))
   expect clip_titles(tab) == ["Teach biddi", "Teach gahwe", "Teach biddi gahwe", "Practice"]
   expect listed(tab).is_empty()
+}
+
+test "recalls that didn't fit are listed by phrase, here and on the script" {
+  tab = open_shelf(course_with_misses())
+  expect tab.texts(css(".missed-reviews .badge")) == ["6 reviews", "4 recalls"]
+  no_room = "Recall. There’s no room for it in the warm-up or the quiet."
+  expected: List<Text> = [
+    "b كلمة", no_room, "a كلمة", no_room,
+    "biddi gahwe بدي قهوة", "Recall. “biddi” hasn’t been taught.",
+    "gahwe قهوة", no_room,
+  ]
+  expect listed(tab)[..8] == expected
+  tab.click("Script")
+  expect tab.texts(css(".left-out :is(h3, li)")) == expected
 }

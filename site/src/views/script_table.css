@@ -11,3 +11,5 @@
 .spoken { display: flex; flex-wrap: wrap; align-items: baseline; column-gap: 0.75rem }
 .spoken i { color: var(--muted-foreground) }
 .unspoken { font-style: italic; color: var(--muted-foreground) }
+
+.left-out { display: grid; gap: 0.6rem; margin-block-start: 1.2rem }

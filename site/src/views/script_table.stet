@@ -5,9 +5,11 @@ import icons { Icon }
 import extra/data_table { column }
 import widgets/menus { Menu, MenuItem }
 import ../rules/cues { Voice, role_of }
+import ../rules/misses
 import ../rules/script { Entry }
 import ../rules/times { clock, in_seconds, timecode }
 import ../state/studio
+import ./missed { MissedRecalls }
 import ./parts { Arabic }
 
 data Row {
@@ -46,6 +48,7 @@ fn download(text: Str, ending: Str) {
 
 pub view ScriptTable() {
   live rows = script.entries(studio.timeline).map(row_for)
+  live has_missed_recalls = not misses.missed_recalls(studio.timeline).is_empty()
 
   // Sorting would part a prompt from its answer, so no column allows it.
   live columns = [
@@ -65,7 +68,7 @@ pub view ScriptTable() {
       <p class="hint">
         "{@rows.size.with_noun("line", "lines")} · {clock(studio.timeline.end)} long"
       </p>
-      if not @rows.is_empty() { <Exports/> }
+      if not @rows.is_empty() or @has_missed_recalls { <Exports/> }
     </header>
     <data_table.Table
       table={@table}
@@ -76,6 +79,9 @@ pub view ScriptTable() {
         <Cell row={row} field={field} text={@table.cell_text(row, field)}/>
       }
     </data_table.Table>
+    if @has_missed_recalls {
+      <div class="left-out"><h2>"Recalls that didn’t fit"</h2><MissedRecalls/></div>
+    }
   </section>
 }
 

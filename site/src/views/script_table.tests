@@ -1,9 +1,9 @@
 import csv
 import test_tabs { BrowserTab, css, open_tab }
-import ../rules/helpers { chat, want }
+import ../rules/helpers { chat, course, want }
 import ../rules/sample
 import ../rules/weave { weave }
-import ../visits { open_with, table_row }
+import ../visits { open_shelf, open_with, table_row }
 
 with test_tabs
 
@@ -140,4 +140,41 @@ test "the playhead and the script only have English for the narrator and the sil
   voices = tab.texts(css("tbody tr > :nth-child(4)"))
   expect voices.size == 12
   expect tab.count(css("tbody .spoken")) == voices.count(it => it != "Narrator" and it != "Silence")
+}
+
+test "every form of the script shows a recall as one" {
+  tab = open_shelf(course())
+  tab.type("Warm-up of at most", "10")
+  tab.click("Script")
+  expect table_row(tab, "0:00.0")[..3] == ["0:00.0", "Recall of biddi gahwe", "Prompt"]
+  for item in ["Text to read from", "Spreadsheet", "Labels for Audacity"] {
+    tab.click("Download")
+    tab.click(item)
+  }
+
+  files = tab.downloads().map(file => file.text())
+  expect files[0] == """
+    Two
+    Recording script, 0:06 long
+
+    Recall of biddi gahwe
+      0:00.0  Narrator   How do you say “I want coffee”?
+      0:02.0  Silence    (3.0 s) The student answers.
+      0:05.0  Teacher    biddi gahwe / بدي قهوة
+
+    Recalls that didn’t fit
+
+    gahwe
+      There’s no room for it in the warm-up or the quiet.
+
+    biddi
+      There’s no room for it in the warm-up or the quiet.
+
+    """
+  expect csv.rows(files[1], ',')[1..].map(row => row[2]) == List.filled(3, "Recall of biddi gahwe")
+  expect files[2].lines() == [
+    "0.0\t2.0\t(Recall) Narrator: How do you say “I want coffee”?",
+    "2.0\t5.0\t(Recall) Silence: (3.0 s) The student answers.",
+    "5.0\t6.0\t(Recall) Teacher: biddi gahwe / بدي قهوة",
+  ]
 }

@@ -1,6 +1,6 @@
 import test_tabs { BrowserTab, css, wait }
-import ../rules/helpers { chat, coffee, talk, want }
-import ../visits { open_with, pick_for_clip }
+import ../rules/helpers { chat, coffee, course, talk, want }
+import ../visits { open_shelf, open_with, pick_for_clip }
 
 with test_tabs
 
@@ -116,4 +116,14 @@ test "an empty lesson offers to teach a first phrase" {
   tab.type("English", "tea")
   tab.press("enter")
   expect shown(tab) == ["Narrator · Teach شاي", "Here’s how to say “tea”."]
+}
+
+test "the playhead shows a recall as one, and lists those to come" {
+  tab = open_shelf(course())
+  tab.type("Playhead", "6")
+  expect shown(tab) == ["Narrator · Recall of gahwe", "How do you say “coffee”?"]
+  expect tab.texts(css(".due :is(bdi, small)"))
+    == ["gahwe", "recalling now", "biddi", "recall at 0:12"]
+  tab.type("Playhead", "18")
+  expect tab.is_visible("Nothing is waiting for a review.")
 }

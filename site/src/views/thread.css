@@ -39,6 +39,16 @@
 .taught { height: 1.05rem; border-radius: 0.25rem; background: var(--tint) }
 .asked { height: 0.7rem; border-radius: 1rem; background: var(--tint) }
 
+.recalled {
+  box-sizing: border-box;
+  height: 1.05rem;
+  border-block: 3px solid var(--tint);
+  background: color-mix(in srgb, var(--tint) 35%, var(--paper));
+  box-shadow: inset 0 0 0 0.5px var(--paper);
+}
+
+.recalls-name { font-size: 0.85rem }
+
 .window {
   height: 0.7rem;
   border-radius: 1rem;

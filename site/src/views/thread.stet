@@ -1,4 +1,4 @@
-// One phrase's row of the chart.
+// One phrase's row of the chart, and the row that all the recalls share.
 import ../rules/phrases { PhraseId }
 import ../rules/scale { Scale }
 import ../rules/times { Span, clock, in_words }
@@ -70,6 +70,32 @@ view ReviewMarks(round: Int, review: Review, scale: Scale) {
   }
 }
 
+pub view RecallsName() {
+  (heard, due) = (studio.timeline.recalled.size, studio.timeline.due.size)
+
+  <p class="thread-name recalls-name">"Recalls" <small class.short={heard < due}>"{heard}/{due}"</small></p>
+}
+
+pub view Recalls(scale: Scale) {
+  <div class="thread recalls" role="img" aria-label="Recalls: {recalls_summary()}">
+    for id, span in studio.timeline.recalled {
+      phrase = studio.current.phrases.get(id) else continue
+      <Mark
+        span={span}
+        scale={scale}
+        class="recalled tinted"
+        style.--hue={hue(id)}
+        data-tip="Recall of {phrase.name()} at {clock(span.start)}"
+      />
+    }
+  </div>
+}
+
+fn recalls_summary() -> Text {
+  heard = studio.timeline.recalled.map((id, span) => "{studio.current.phrase(id).name()} at {clock(span.start)}")
+  if heard.is_empty() { "none fits" } else { heard.join(", ") }
+}
+
 view Mark(span: Span, scale: Scale, ...span) {
   <span style.left="{scale.percent(span.start)}%" style.width="{scale.width(span)}%" ...></span>
 }
@@ -85,6 +111,9 @@ pub view Legend() {
     <li><span class="taught"></span>"Taught"</li>
     <li><span class="asked"></span>"Prompt, silence and answer"</li>
     <li><span class="window"></span>"Window for the prompt"</li>
+    if not studio.timeline.due.is_empty() {
+      <li><span class="recalled"></span>"Recall from an earlier lesson"</li>
+    }
     <li><span class="missed"></span>"Didn’t fit"</li>
   </ul>
 }
