@@ -1,17 +1,30 @@
 // Gets what it can out of a saved shelf that can't be read as a whole.
 import json
-import ./lesson { Lesson, LessonV1 }
+import ./lesson { Lesson, LessonId, LessonV1 }
+import ./shelf { Lessons, spare_key }
 
-pub data Salvage { lessons: List<Lesson>, unread_count: Int }
+// The lessons have the ids that they were saved with, since that's how they follow one another.
+pub data Salvage { lessons: Lessons, unread_count: Int }
+
+data Entry { id: LessonId?, text: Text }
 
 pub fn salvage(shelf: Str) -> Salvage {
-  claim every lesson in result.lessons { lesson.has_ids_to_spare() }
+  claim every _, lesson in result.lessons { lesson.has_ids_to_spare() }
 
   // The first layout had no version, and its lessons are mended as they would be in the browser.
   is_first_layout = not shelf.contains(`"stet_version":`)
-  texts = lesson_texts(shelf)
-  lessons = texts.filter_map(text => read_lesson(text, is_first_layout))
-  Salvage { lessons, unread_count: texts.size - lessons.size }
+  entries = entries_of(shelf)
+  var lessons: Lessons = Map()
+  for entry in entries {
+    lesson = read_lesson(entry.text, is_first_layout) else continue
+
+    // If its id is garbled, or is another's too, there's no telling which lessons followed it.
+    is_clear = entries.count(other => other.id == entry.id) == 1
+    key = if is_clear and entry.id is some(id) and id >= 0 { id } else { spare_key(lessons) }
+    lessons[key] = lesson
+  }
+
+  Salvage { lessons, unread_count: entries.size - lessons.size }
 }
 
 fn read_lesson(text: Str, is_first_layout: Bool) -> Lesson? {
@@ -25,29 +38,42 @@ fn read_lesson(text: Str, is_first_layout: Bool) -> Lesson? {
 }
 
 // Each entry of a shelf is an id and a lesson.
-fn lesson_texts(shelf: Str) -> List<Text> {
+fn entries_of(shelf: Str) -> List<Entry> {
   parsed = json.parse(shelf) catch _ { return cut_out_lessons(shelf) }
-  var texts = List<Text>()
+  var entries = List<Entry>()
   for entry in parsed.at("lessons").as_list() else json.no_items {
-    texts.push(entry.item(1).json())
+    entries.push(Entry { id: entry.item(0).as_int(), text: entry.item(1).json() })
   }
 
-  texts
+  entries
 }
 
 // A text that's cut short or garbled isn't JSON, but may still have whole lessons. The page writes
 // each from its title to its next_id, and neither marker can be in a string, where quotes are
 // escaped.
-fn cut_out_lessons(shelf: Str) -> List<Text> {
-  (_, some(entries)) = shelf.cut_text(`"lessons":[`) else return []
-  var texts = entries.split_text(`{"title":`).list()[1..].map(piece => {
-    (fields, rest) = piece.cut_text(`"next_id":`)
+fn cut_out_lessons(shelf: Str) -> List<Entry> {
+  (_, some(listed)) = shelf.cut_text(`"lessons":[`) else return []
+  pieces = listed.split_text(`{"title":`).list()
+  var entries = List.filled_by(pieces.size - 1, at => {
+    (fields, rest) = pieces[at + 1].cut_text(`"next_id":`)
     (next_id, after) = (rest else "").cut('}')
-    if after is none { "" } else { `{"title":` + fields + `"next_id":` + next_id + "}" }
+    text: Text = if after is none {
+      ""
+    } else {
+      `{"title":` + fields + `"next_id":` + next_id + "}"
+    }
+
+    Entry { id: id_at_end(pieces[at]), text }
   })
 
   // A lesson that has lost its start is known by its pace, and counts as one that can't be read.
-  pace_count = entries.split_text(`"pace":`).list().size - 1
-  while texts.size < pace_count { texts.push("") }
-  texts
+  pace_count = listed.split_text(`"pace":`).list().size - 1
+  while entries.size < pace_count { entries.push(Entry { id: none, text: "" }) }
+  entries
+}
+
+// What comes before a lesson ends with its id, as in "[7,".
+fn id_at_end(before: Str) -> LessonId? {
+  (_, id) = (try before.strip_suffix(",")).cut_last('[')
+  (try id).to_int()
 }

@@ -1,4 +1,9 @@
-import ./helpers { chat, coffee, contents, lesson_of, talk, want }
+import ./helpers {
+  add_after, change, chat, coffee, contents, course_with_tea, id_of, lesson_of, sounds, talk, two,
+  want,
+}
+import ./script
+import ./weave { weave }
 import ./shelf { Shelf }
 
 // What's wrong with a lesson, as a change to its text.
@@ -43,12 +48,12 @@ test "each unharmed lesson comes back as it was, and each harmed one is counted"
   shelved: Shelved,
 ) {
   lessons = List.filled_by(shelved.size, at => titled("{at} {shelved[at].0.text}"))
-  var text = saved(lessons), unharmed = List<Lesson>()
+  var text = saved(lessons), unharmed: Lessons = Map()
   for at, lesson in lessons {
     whole = json.encode(lesson)
     match shelved[at].1 {
       some(harm) => text = text.replace(whole, whole.replace(harm.from, harm.to))
-      none => unharmed.push(lesson)
+      none => unharmed[at + 1] = lesson
     }
   }
 
@@ -60,7 +65,8 @@ test "wherever a text is cut short, just the lessons before the cut come back" {
   text = saved(lessons)
   for size in 0..=text.size {
     left = text.first_bytes(size)
-    expect salvage(left).lessons == lessons.filter(lesson => left.contains(json.encode(lesson)))
+    expect salvage(left).lessons.values()
+      == lessons.filter(lesson => left.contains(json.encode(lesson)))
   }
 }
 
@@ -73,17 +79,69 @@ test "every lesson comes back if the harm is outside them, or the text has been 
     json.pretty(saved(lessons)),
   )
 
-  expect salvage(text) == Salvage { lessons, unread_count: 0 }
+  expect salvage(text).lessons.values() == lessons and salvage(text).unread_count == 0
 }
 
 test "a lesson in the first layout that teaches a phrase twice loses only its later clip" {
   text =
     saved([titled("Old")]).replace(`"stet_version":2,`, "").replace(`"teaching":2`, `"teaching":1`)
-  expect salvage(text).lessons.map(contents) == [[:teaching(want), talk(10), chat([want])]]
+  expect salvage(text).lessons.values().map(contents) == [[:teaching(want), talk(10), chat([want])]]
 }
 
 test "nothing comes out of a lesson's own file, or of other JSON" {
   file = `{"listen_and_repeat_lesson":` + json.encode(titled("One"))
   text = each(file, file + "}", "", "[]", `{"lessons":7}`, `{"lessons":[{"title":"Algebra"}]}`)
   expect salvage(text).lessons.is_empty()
+}
+
+// One, Two, and a Three that speaks a phrase of each.
+fn three_lessons() -> Shelf {
+  var shelf = course_with_tea()
+  three = add_after(edit shelf, two, "Three")
+  change(edit shelf, three, lesson => {
+    lesson.insert_clip(0, chat([id_of(lesson, "biddi shāy"), id_of(lesson, "gahwe")]))
+  })
+
+  shelf
+}
+
+// They're added to a shelf that has lessons with the same ids, and so become 4, 5 and so on.
+fn recovered(text: Str) -> Shelf {
+  var shelf = three_lessons()
+  _ = shelf.add_all(salvage(text).lessons)
+  shelf
+}
+
+fn follows(shelf: Shelf) -> List<LessonId?> { shelf.lessons.values()[3..].map(it => it.follows) }
+
+fn own(shelf: Shelf, id: LessonId) -> List<Text> {
+  sounds(shelf.lesson(id), shelf.lesson(id).own_ids()).sorted()
+}
+
+test "recovered lessons follow each other as before, with the same scripts" {
+  text = json.encode(three_lessons()).replace(`"last_opened":`, each(`"last_opened":-`, "", `"x":`))
+  shelf = recovered(text)
+  expect follows(shelf) == [none, 4, 5]
+  for id in 1..=3 {
+    expect script.as_text(weave(shelf.open(id + 3))) == script.as_text(weave(shelf.open(id)))
+  }
+}
+
+test "one whose previous lesson can't be read follows none, and keeps what it uses" {
+  harm = each(`7`, `One`)
+  no_first = recovered(json.encode(three_lessons()).replace(`"One"`, harm))
+  expect follows(no_first) == [none, 4]
+  expect own(no_first, 4) == ["biddi", "biddi shāy", "shāy"] and own(no_first, 5) == ["gahwe"]
+
+  no_second = recovered(json.encode(three_lessons()).replace(`"Two"`, harm))
+  expect follows(no_second) == [none, none]
+  expect own(no_second, 5) == ["biddi", "biddi shāy", "gahwe", "shāy"]
+  expect contents(no_second.lesson(5)) == contents(no_second.lesson(3))
+}
+
+test "a garbled id doesn't make a lesson follow the wrong one, or itself" {
+  saved = json.encode(three_lessons())
+  expect follows(recovered(saved.replace(`[1,{"title"`, `[2,{"title"`))) == [none, none, none]
+  expect follows(recovered(saved.replace(`"title":"One",`, `"title":"One","follows":3,`)))
+    == [6, 4, none]
 }

@@ -5,6 +5,13 @@ import ./lesson { Lesson, LessonId, LessonV1, Source }
 
 pub type Lessons = Map<LessonId, Lesson>
 
+// A key for a lesson that no other follows. The page's own ids are never below 0.
+pub fn spare_key(lessons: Lessons) -> LessonId {
+  var key = -1
+  while lessons.has(key) { key -= 1 }
+  key
+}
+
 pub type Shelf {
   pub readonly lessons: Map<LessonId, Lesson>,
   // The lesson that the next visit begins with.
@@ -101,6 +108,11 @@ pub fn Shelf.put(edit self, id: LessonId, take lesson: Lesson) {
   if is_passed_on { @catch_up(@with_later_ids(id)) }
 }
 
+// These are as they're saved, and in the order of the course.
+pub fn Shelf.earlier_lessons(self, id: LessonId) -> Lessons {
+  Map.of(@earlier_ids(id).reversed(), other => (other, copy @lesson(other)))
+}
+
 // All that a change to this lesson can affect, as it's saved.
 pub fn Shelf.with_later(self, id: LessonId) -> Lessons {
   ids = @with_later_ids(id)
@@ -152,6 +164,36 @@ pub fn Shelf.add(edit self, take lesson: Lesson) -> LessonId {
   @lessons[@next_id] = lesson
   @next_id += 1
   @next_id - 1
+}
+
+// Adds lessons that name one another by their keys in `lessons`, as courses of their own. One that
+// names a lesson that isn't among them, or that would close a circle, follows none. Returns the id
+// of the last.
+pub fn Shelf.add_all(edit self, lessons: Lessons) -> LessonId? {
+  proved require every _, lesson in lessons { lesson.has_ids_to_spare() }
+
+  var ids = Map<LessonId, LessonId>()
+  for key, lesson in lessons {
+    var alone = copy lesson
+    alone.follows = none
+    ids[key] = @add(alone)
+  }
+
+  added = ids.values()
+  for key, lesson in lessons {
+    var joined = copy lesson
+    joined.follows = if lesson.follows is some(previous) { ids.get(previous) } else { none }
+
+    // Each lesson that's missing gets an id that's not on the shelf, to tell their phrases apart.
+    for _, edit source in joined.sources {
+      source.lesson = ids.get_or_insert(source.lesson, @next_id + ids.size)
+    }
+
+    @store(ids[key], joined)
+  }
+
+  @catch_up(added.sorted_by(id => @earlier_ids(id).size))
+  added.last()
 }
 
 // Those that followed it follow what it did. An empty lesson takes the place of the last one.

@@ -2,16 +2,19 @@
 import browser
 import json { Json }
 import widgets/toasts
-import ../rules/lesson { Lesson }
+import ../rules/lesson { Lesson, LessonId }
 import ../rules/salvage { Salvage, salvage }
+import ../rules/shelf { Lessons, spare_key }
 import ./studio
 
 // The long name keeps any other JSON that has a title from passing for an empty lesson.
-data LessonFile { listen_and_repeat_lesson: Lesson }
+data LessonFile { listen_and_repeat_lesson: Lesson, earlier: Lessons = Map() }
 LessonFile is Json { is_saved = true }
 
-pub fn download(saved: Lesson) {
-  text = json.encode(LessonFile { listen_and_repeat_lesson: saved })
+pub fn download(id: LessonId) {
+  saved = studio.lessons.get(id) else return
+  earlier = studio.shelf.earlier_lessons(id)
+  text = json.encode(LessonFile { listen_and_repeat_lesson: saved, earlier })
   Files.download(File([text], "{saved.title}.lesson.json"))
 }
 
@@ -19,9 +22,10 @@ pub action open(file: File) {
   queue if running
 
   text = await Files.read_text(file) else ""
-  if json.try_decode<LessonFile>(text) is some(found)
-      and found.listen_and_repeat_lesson.has_ids_to_spare() {
-    return studio.add_lessons([found.listen_and_repeat_lesson])
+  if json.try_decode<LessonFile>(text) is some(found) {
+    var course = copy found.earlier
+    course[spare_key(found.earlier)] = found.listen_and_repeat_lesson
+    if course.all((_, lesson) => lesson.has_ids_to_spare()) { return studio.add_lessons(course) }
   }
 
   // It may be the download of saved lessons that couldn't be read.

@@ -91,15 +91,17 @@ pub fn open_lesson(id: LessonId) {
   @saved.change(all => all.last_opened = id)
 }
 
-// Opens the last of them.
-pub fn add_lessons(added: [Lesson]) {
-  proved require every lesson in added { lesson.has_ids_to_spare() }
+pub fn add_lesson(added: Lesson) {
+  proved require added.has_ids_to_spare()
 
-  open_lesson(@saved.change(all => {
-    var last = all.last_opened
-    for lesson in added { last = all.add(copy lesson) }
-    last
-  }))
+  open_lesson(@saved.change(all => all.add(copy added)))
+}
+
+// These follow one another, and none that's already here. It opens the last of them.
+pub fn add_lessons(added: Lessons) {
+  proved require every _, lesson in added { lesson.has_ids_to_spare() }
+
+  open_lesson(@saved.change(all => all.add_all(added)) else return)
 }
 
 // Deleting can't be undone, so neither can what came before it in the same course.

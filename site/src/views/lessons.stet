@@ -17,7 +17,7 @@ pub view LessonsDialog() {
   <dialog.Dialog class="lessons" aria-labelledby="lessons-title" on.close={forms.close()}>
     <h2 id="lessons-title">"Your lessons"</h2>
     <p class="hint">
-      "They’re kept in this browser only. Download one to keep it safe, or to share it."
+      "They’re kept in this browser only. Download one, with its earlier lessons, to keep it safe or to share it."
     </p>
     <ul tabindex="-1">
       for id, saved in studio.lessons { <LessonRow id={id} saved={saved}/> }
@@ -58,7 +58,7 @@ view LessonRow(id: LessonId, saved: Lesson) {
     <IconButton
       icon={icons.download}
       label="Download {saved.title}"
-      on.click={lesson_files.download(saved)}
+      on.click={lesson_files.download(id)}
     />
     <IconButton
       icon={icons.trash_2}
@@ -92,7 +92,7 @@ pub view TitleForm(is_new: Bool) {
     if is_new {
       var made = Lesson(title)
       made.follows = follows
-      studio.add_lessons([made])
+      studio.add_lesson(made)
     } else {
       studio.change(it => {
         it.title = merged(was.title, title, it.title)

@@ -1,7 +1,9 @@
 import json
 import test_tabs { BrowserTab, css, open_tab, wait }
-import ../rules/helpers { coffee, lesson_of, talk, want }
-import ../visits { add_phrase, begin_lesson, clip_titles, open_file, open_with, pick_for_clip }
+import ../rules/helpers { coffee, course_with_tea, lesson_of, talk, want }
+import ../visits {
+  add_phrase, begin_lesson, clip_titles, open_file, open_shelf, open_with, pick_for_clip,
+}
 
 with test_tabs
 
@@ -143,4 +145,42 @@ test "a file is refused if it's near the last id, and otherwise takes a phrase a
   add_phrase(tab, "شاي", "tea")
   tab.reload()
   expect clip_titles(tab) == ["Teach شاي"]
+}
+
+test "a download has the earlier lessons, and opens as a separate course" {
+  tab = open_shelf(course_with_tea())
+  before = tab.texts(css(".clip-row time, .totals"))
+  tab.click("Lessons")
+  tab.click("Download Two")
+  tab.click("Close")
+  open_file(tab, tab.downloads()[0].body)
+  expect tab.texts(css(".clip-row time, .totals")) == before
+
+  tab.click("Lessons")
+  expect tab.texts(css(".lessons :is(strong, .follows)"))
+    == ["One", "Two", "Follows One", "One", "Two", "Follows One"]
+  tab.click(css(".lessons li:nth-child(3) .plain"))
+  pick_for_clip(tab, "Teach biddi at 0:00", "Remove")
+  for (row, length) in [
+    (css(".lessons li:nth-child(4) .plain"), "1:00"),
+    (css(".lessons li:nth-child(2) .plain"), "1:21"),
+  ] {
+    tab.click("Lessons")
+    tab.click(row)
+    expect tab.has_text(css(".totals"), "{length} long")
+  }
+}
+
+test "a file is refused if one of its earlier lessons couldn't be added to" {
+  tab = open_with([])
+  earlier = `"earlier":[[1,{"title":"Big","next_id":9223372036854775807}]]`
+  open_file(tab, (`{"listen_and_repeat_lesson":{"title":"Two","follows":1},` + earlier + "}").bytes)
+  expect tab.is_visible("“given.json” isn’t a lesson that this page can read.")
+  expect tab.count(css(".lessons li")) == 1
+}
+
+test "a file can't follow a lesson that's already here" {
+  tab = open_with([:teaching(want)])
+  open_file(tab, `{"listen_and_repeat_lesson":{"title":"Two","follows":1}}`.bytes)
+  expect tab.texts(css("h1, .follows")) == ["Two"]
 }
