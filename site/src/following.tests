@@ -1,7 +1,11 @@
-// Choosing which lesson another follows.
+// Choosing which lesson another follows, and what a change to one does to those after it.
 import test_tabs { BrowserTab, css, open_tab, role }
+import ./rules/helpers { course, course_with_tea }
 import ./state/speech { Speech }
-import ./visits { FakeSpeech, begin_lesson, delete_lesson, follow, open_lesson, open_with }
+import ./visits {
+  FakeSpeech, add_phrase, begin_lesson, delete_lesson, follow, open_lesson, open_shelf, open_with,
+  table_row,
+}
 
 with test_tabs
 with Speech = FakeSpeech { has_arabic: true }
@@ -79,4 +83,99 @@ test "those that followed a deleted lesson follow what it did" {
   expect heading(tab) == ["Taxis", "Follows Coffee"]
   delete_lesson(tab, "Coffee")
   expect heading(tab) == ["Taxis"]
+}
+
+fn script_of(tab: BrowserTab) -> Text {
+  tab.click("Script")
+  tab.click("Download")
+  tab.click("Text to read from")
+  (tab.downloads().last() else panic("it has been downloaded")).text()
+}
+
+// The first tab has One open, and the second Two.
+fn open_both() -> (BrowserTab, BrowserTab) {
+  first = open_shelf(course_with_tea())
+  second = open_tab("/")
+  open_lesson(first, "One")
+  first.click("Phrases")
+  (first, second)
+}
+
+test "the form finds an earlier word, and a dialogue can speak one" {
+  tab = open_shelf(course())
+  add_phrase(tab, "شاي", "tea")
+  add_phrase(tab, "بدي شاي", "I want tea")
+  tab.click("Add")
+  tab.click("Dialogue…")
+  tab.type("The narrator sets the scene", "At home.")
+  tab.click("Add a line")
+  tab.type("Line 1", "gahwe (coffee)")
+  tab.click("Save")
+  tab.reload()
+  expect script_of(tab).contains("Speaker A  gahwe / قهوة")
+  tab.click("Phrases")
+  expect table_row(tab, "I want tea")[2] == "شاي + biddi"
+}
+
+test "a correction shows in a later lesson, and Undo takes back what a deletion did to it" {
+  (first, second) = open_both()
+  first.click("Edit biddi")
+  first.type("English", "I'd like")
+  first.click("Save")
+  before = script_of(second)
+  expect before.contains("0:12.0  Narrator   How do you say “I'd like”?")
+
+  first.click("Delete biddi")
+  expect first.has_text(css("dialog"), "Later lessons that use it keep it")
+  first.click("Delete")
+  without = script_of(second)
+  expect not without.contains("I'd like") and not without.contains("How do you say “I want tea”")
+
+  first.click("Undo")
+  expect script_of(second) == before
+  second.click("Phrases")
+  second.click("Show earlier lessons’ phrases")
+  expect second.texts(css(".headword")) == ["شاي", "بدي شاي", "بدي", "قهوة", "بدي قهوة"]
+  first.click("Redo")
+  expect script_of(second) == without
+}
+
+test "a new word is linked to a later lesson's phrase that has it, unless she says not to" {
+  (first, second) = open_both()
+  add_phrase(second, "بدي مي", "I want water")
+  second.click("Phrases")
+  first.press("n")
+  first.type(role(:field, "Arabic"), "مي")
+  first.type("English", "water")
+  is_declined = each(false, true)
+  if is_declined { first.click("Make “بدي مي” in Two build on this") }
+  first.click("Save")
+  expect table_row(second, "I want water")[2].starts_with("biddi + مي") == not is_declined
+
+  first.click("Undo")
+  expect table_row(second, "I want water")[2] == "biddi" and second.count(css(".headword")) == 3
+}
+
+test "Undo doesn't erase work on a later lesson that this tab hasn't heard of" {
+  (first, _) = open_both()
+  first.click("Delete biddi")
+  first.click("Delete")
+  saved = first.stored(:unsent, "lessons") else panic("the lessons have been saved")
+  first.store(:unsent, "lessons", saved.replace(`"Two"`, `"Tea"`), is_heard: false)
+  first.click("Undo")
+  first.click("Lessons")
+  expect first.texts(css(".lessons strong")) == ["One", "Tea"]
+}
+
+test "deleting a lesson of the same course clears Undo, and deleting another doesn't" {
+  tab = open_shelf(course())
+  begin_lesson(tab, "Apart")
+  open_lesson(tab, "Two")
+  add_phrase(tab, "بدي شاي", "I want tea")
+  delete_lesson(tab, "Apart")
+  expect not tab.is_disabled("Undo")
+  delete_lesson(tab, "One")
+  expect tab.is_disabled("Undo")
+  tab.click("Phrases")
+  expect table_row(tab, "I want").last() == "Teach" and tab.is_visible("Edit biddi")
 }

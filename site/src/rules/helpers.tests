@@ -64,7 +64,7 @@ pub fn course() -> Shelf {
 // Two also teaches "shāy" and "biddi shāy", and then has a minute's practice.
 pub fn course_with_tea() -> Shelf {
   var shelf = course()
-  change(edit shelf, two, lesson => {
+  shelf.change(two, lesson => {
     enter(edit lesson, "شاي", "shāy", "tea")
     enter(edit lesson, "بدي شاي", "biddi shāy", "I want tea")
     lesson.insert_clip(2, :practice(600))
@@ -76,12 +76,12 @@ pub fn course_with_tea() -> Shelf {
 // One teaches six more words, and not "biddi". Two has room for just four of its eight recalls.
 pub fn course_with_misses() -> Shelf {
   var shelf = course_with_tea()
-  change(edit shelf, one, lesson => {
+  shelf.change(one, lesson => {
     lesson.remove_clip(lesson.clips[0].id)
     for sound in ["a", "b", "c", "d", "e", "f"] { enter(edit lesson, "كلمة", sound, "word {sound}") }
   })
 
-  change(edit shelf, two, lesson => lesson.pace.warm_up_seconds = 10)
+  shelf.change(two, lesson => lesson.pace.warm_up_seconds = 10)
   shelf
 }
 
@@ -89,12 +89,6 @@ pub fn add_after(edit shelf: Shelf, previous: LessonId, title: Str) -> LessonId 
   var made = Lesson(title)
   made.follows = previous
   shelf.add(made)
-}
-
-pub fn change(edit shelf: Shelf, id: LessonId, make_change: fn(edit Lesson)) {
-  var lesson = shelf.open(id)
-  make_change(edit lesson)
-  shelf.put(id, lesson)
 }
 
 // Enters a phrase and teaches it, as its form would.

@@ -81,6 +81,10 @@ pub fn Lesson.owns(self, id: PhraseId) -> Bool { @phrases.has(id) and not @sourc
 
 pub fn Lesson.own_ids(self) -> List<PhraseId> { @phrases.keys().filter(id => @owns(id)) }
 
+pub fn Lesson.id_for(self, source: Source) -> PhraseId? {
+  @phrases.keys().first_where(id => @sources.get(id) == source)
+}
+
 // A phrase that's new here has an id below 0, and so uses up none of the lesson's.
 pub fn Lesson.set_phrases(edit self, take phrases: Phrases) {
   require phrases.all((id, phrase) => (id < 0 or @phrases.has(id)) and has_all(phrases, phrase.builds_on))

@@ -123,7 +123,11 @@ pub fn missed_recalls(timeline: Timeline) -> Map<PhraseId, RecallObstacle> {
   var found = Map<PhraseId, RecallObstacle>()
   for phrase in timeline.due {
     if timeline.recalled.has(phrase) { continue }
-    found[phrase] = if timeline.untaught_word(phrase) is some(word) { :untaught(word) } else { :no_room }
+    found[phrase] = if timeline.untaught_word(phrase) is some(word) {
+      :untaught(word)
+    } else {
+      :no_room
+    }
   }
 
   found

@@ -1,7 +1,5 @@
 import ./clips { Content }
-import ./helpers {
-  change, coffee, course_with_tea, id_of, lesson_of, one, talk, two, want, want_coffee,
-}
+import ./helpers { coffee, course_with_tea, id_of, lesson_of, one, talk, two, want, want_coffee }
 import ./phrases { Phrase }
 import ./weave { weave }
 
@@ -46,9 +44,9 @@ test "a word that an earlier lesson teaches isn't waited for, unless it's taught
   expect explained(weave(shelf.open(two)), want_tea) == [(2, :lesson_ends), (3, :lesson_ends)]
 
   if each(true, false) {
-    change(edit shelf, two, lesson => lesson.insert_clip(3, :teaching(earlier_want)))
+    shelf.change(two, lesson => lesson.insert_clip(3, :teaching(earlier_want)))
   } else {
-    change(edit shelf, one, lesson => lesson.remove_clip(lesson.clips[0].id))
+    shelf.change(one, lesson => lesson.remove_clip(lesson.clips[0].id))
   }
 
   expect explained(weave(shelf.open(two)), want_tea)[0] == (0, :untaught(earlier_want))

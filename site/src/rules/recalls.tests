@@ -1,5 +1,5 @@
 // The ticket's cases of a course. A teaching clip takes 9 s, and a review or a recall 6 s.
-import ./helpers { add_after, change, course, course_with_tea, id_of, one, sounds, talk, two, want }
+import ./helpers { add_after, course, course_with_tea, id_of, one, sounds, talk, two, want }
 import ./misses { missed_recalls }
 import ./phrases { Phrase }
 import ./script
@@ -29,7 +29,7 @@ fn recalled(shelf: Shelf, id: Int) -> List<Text> {
 }
 
 fn set_warm_up(edit shelf: Shelf, seconds: Int) {
-  change(edit shelf, two, lesson => lesson.pace.warm_up_seconds = seconds)
+  shelf.change(two, lesson => lesson.pace.warm_up_seconds = seconds)
 }
 
 test "an empty lesson is just its recalls, which come 1, 3, 7 and 15 lessons on" {
@@ -88,7 +88,7 @@ test "what doesn't fit the warm-up goes in the quiet, or is listed" {
 test "a recall that fills its room exactly fits, and a shorter one may pass a longer" {
   var shelf = course()
   set_warm_up(edit shelf, 10)
-  change(edit shelf, one, lesson => {
+  shelf.change(one, lesson => {
     lesson.change_phrase(want, Phrase {
       ..lesson.phrase(want),
       arabic_length: 2,
@@ -102,7 +102,7 @@ test "a recall that fills its room exactly fits, and a shorter one may pass a lo
 
 test "a recall waits for a word that no lesson teaches" {
   var shelf = course_with_tea()
-  change(edit shelf, one, lesson => lesson.remove_clip(lesson.clips[0].id))
+  shelf.change(one, lesson => lesson.remove_clip(lesson.clips[0].id))
   expect without_clips(heard(shelf, two)) == [
     "0:00 Recall of gahwe",
     "0:24 Review 1 of shāy",
@@ -114,7 +114,7 @@ test "a recall waits for a word that no lesson teaches" {
 
 test "a phrase that's taught again is new, and its recalls are counted from there" {
   var shelf = course_with_tea()
-  change(edit shelf, two, lesson => lesson.insert_clip(0, :teaching(id_of(lesson, "gahwe"))))
+  shelf.change(two, lesson => lesson.insert_clip(0, :teaching(id_of(lesson, "gahwe"))))
   lines = heard(shelf, two)
   expect lines.filter(line => line.ends_with("of gahwe") or line.ends_with("Teach gahwe"))
     == ["0:06 Teach gahwe", "0:24 Review 1 of gahwe", "0:54 Review 2 of gahwe"]
@@ -128,7 +128,7 @@ test "a phrase that's taught again is new, and its recalls are counted from ther
 
 test "a word that's taught too late for any room isn't blamed" {
   var shelf = course()
-  change(edit shelf, two, lesson => {
+  shelf.change(two, lesson => {
     lesson.insert_clip(0, talk(10))
     lesson.insert_clip(1, :teaching(id_of(lesson, "gahwe")))
   })
@@ -145,7 +145,7 @@ test "a phrase that's kept from a deleted lesson is untaught until it's taught h
   expect without_clips(heard(shelf, two))
     == ["0:18 Review 1 of shāy", "0:48 Review 2 of shāy", "0:54 End"]
 
-  change(edit shelf, two, lesson => lesson.insert_clip(0, :teaching(id_of(lesson, "biddi"))))
+  shelf.change(two, lesson => lesson.insert_clip(0, :teaching(id_of(lesson, "biddi"))))
   expect heard(shelf, two).filter(line => line.ends_with("of biddi shāy"))
     == ["0:42 Review 1 of biddi shāy", "1:12 Review 2 of biddi shāy"]
 }

@@ -1,6 +1,5 @@
 import ./helpers {
-  add_after, change, chat, coffee, contents, course_with_tea, id_of, lesson_of, sounds, talk, two,
-  want,
+  add_after, chat, coffee, contents, course_with_tea, id_of, lesson_of, sounds, talk, two, want,
 }
 import ./script
 import ./weave { weave }
@@ -98,7 +97,7 @@ test "nothing comes out of a lesson's own file, or of other JSON" {
 fn three_lessons() -> Shelf {
   var shelf = course_with_tea()
   three = add_after(edit shelf, two, "Three")
-  change(edit shelf, three, lesson => {
+  shelf.change(three, lesson => {
     lesson.insert_clip(0, chat([id_of(lesson, "biddi shāy"), id_of(lesson, "gahwe")]))
   })
 

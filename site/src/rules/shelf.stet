@@ -94,6 +94,12 @@ pub fn Shelf.open(self, id: LessonId) -> Lesson {
   with_earlier(@lesson(id), earlier)
 }
 
+pub fn Shelf.change(edit self, id: LessonId, make_change: fn(edit Lesson)) {
+  var lesson = @open(id)
+  make_change(edit lesson)
+  @put(id, lesson)
+}
+
 // Saves a lesson that was opened and changed, and passes the change on to the later ones.
 pub fn Shelf.put(edit self, id: LessonId, take lesson: Lesson) {
   // An id that a lesson has given out is never given again, since a form may still be open for it.
@@ -119,13 +125,13 @@ pub fn Shelf.with_later(self, id: LessonId) -> Lessons {
   @lessons.filter((other, _) => ids.has(other))
 }
 
-// Goes back to what `with_later` gave for this lesson.
-pub fn Shelf.restore(edit self, id: LessonId, versions: Lessons) {
+// Saves this lesson or later ones all at once, so that none is caught up with only some of them.
+pub fn Shelf.put_all(edit self, id: LessonId, versions: Lessons) {
   claim every other, was in old @lessons {
     @lessons.get(other) is some(now) and now.has_used_ids_of(was)
   }
 
-  for other, version in versions { @store(other, version) }
+  for other, version in versions { @store(other, without_unused(version)) }
   @catch_up(@with_later_ids(id))
 }
 

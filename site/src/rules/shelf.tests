@@ -1,7 +1,7 @@
 import ./drafts { PhraseDraft }
 import ./helpers {
-  add_after, change, chat, coffee, contents, course, course_with_tea, enter, id_of, one, sounds,
-  two, want, want_coffee,
+  add_after, chat, coffee, contents, course, course_with_tea, enter, id_of, one, sounds, two, want,
+  want_coffee,
 }
 import ./phrases { Phrase }
 
@@ -16,11 +16,11 @@ fn links(shelf: Shelf, id: LessonId, sound: Str) -> List<Text> {
 }
 
 fn speak(edit shelf: Shelf, id: LessonId, sound: Str) {
-  change(edit shelf, id, lesson => lesson.insert_clip(0, chat([id_of(lesson, sound)])))
+  shelf.change(id, lesson => lesson.insert_clip(0, chat([id_of(lesson, sound)])))
 }
 
 fn reword(edit shelf: Shelf, id: LessonId, sound: Str, meaning: Str) {
-  change(edit shelf, id, lesson => {
+  shelf.change(id, lesson => {
     _ = PhraseDraft { ..PhraseDraft.of(lesson, id_of(lesson, sound)), meaning }.save(edit lesson)
   })
 }
@@ -39,7 +39,7 @@ test "an earlier phrase is found in Arabic, and only those that are used are sav
 
 test "a new word isn't linked to an earlier lesson's phrase that has it" {
   var shelf = course()
-  change(edit shelf, one, lesson => enter(edit lesson, "بدي شاي", "biddi shāy", "I want tea"))
+  shelf.change(one, lesson => enter(edit lesson, "بدي شاي", "biddi shāy", "I want tea"))
   expect PhraseDraft { arabic: "شاي" }.wholes(shelf.open(two)).is_empty()
 }
 
@@ -53,8 +53,8 @@ test "a correction shows in later lessons, and is what they keep" {
 
 test "a later phrase takes over the link that its earlier part drops" {
   var shelf = course()
-  change(edit shelf, two, lesson => enter(edit lesson, "بدي قهوة سادة", "sāda", "Plain coffee"))
-  change(edit shelf, one, lesson => {
+  shelf.change(two, lesson => enter(edit lesson, "بدي قهوة سادة", "sāda", "Plain coffee"))
+  shelf.change(one, lesson => {
     lesson.change_phrase(want_coffee, Phrase { ..lesson.phrase(want_coffee), builds_on: [want] })
   })
 
@@ -68,7 +68,7 @@ test "the first lesson that uses a deleted phrase keeps it, and the next has it 
   beside = add_after(edit shelf, two, "Beside")
   for id in [three, four, beside] { speak(edit shelf, id, "biddi gahwe") }
   before = contents(shelf.open(four))
-  change(edit shelf, one, lesson => lesson.remove_phrase(want_coffee))
+  shelf.change(one, lesson => lesson.remove_phrase(want_coffee))
   expect [two, three, four, beside].map(id => own(shelf, id).size) == [0, 1, 0, 1]
   expect links(shelf, four, "biddi gahwe") == ["biddi", "gahwe"]
   expect contents(shelf.open(four)) == before
@@ -80,7 +80,7 @@ test "the first lesson that uses a deleted phrase keeps it, and the next has it 
 test "a deleted word isn't kept just because an earlier phrase had it" {
   var shelf = course()
   speak(edit shelf, two, "biddi gahwe")
-  change(edit shelf, one, lesson => lesson.remove_phrase(coffee))
+  shelf.change(one, lesson => lesson.remove_phrase(coffee))
   expect own(shelf, two).is_empty() and links(shelf, two, "biddi gahwe") == ["biddi"]
 }
 
@@ -91,7 +91,7 @@ test "when a lesson stops being an earlier one, what's used of it is kept with i
   if each(true, false) {
     shelf.remove(one)
   } else {
-    change(edit shelf, two, lesson => lesson.follows = none)
+    shelf.change(two, lesson => lesson.follows = none)
   }
 
   expect own(shelf, two) == ["biddi", "biddi shāy", "shāy"]
@@ -101,9 +101,9 @@ test "when a lesson stops being an earlier one, what's used of it is kept with i
 
 test "a phrase that was kept stays apart if its lesson is followed again" {
   var shelf = course_with_tea()
-  change(edit shelf, two, lesson => lesson.follows = none)
+  shelf.change(two, lesson => lesson.follows = none)
   reword(edit shelf, two, "biddi", "I need")
-  change(edit shelf, two, lesson => lesson.follows = one)
+  shelf.change(two, lesson => lesson.follows = one)
   expect shelf.open(two).phrases.values().filter(it => it.sound == "biddi").map(it => it.meaning)
     == ["I need", "I want"]
 }
@@ -117,20 +117,20 @@ test "a form's words stay the same while another tab changes the earlier lessons
     picked: [id_of(shelf.open(two), "gahwe")],
   }
 
-  change(edit shelf, one, lesson => lesson.remove_phrase(want))
-  change(edit shelf, two, lesson => enter(edit lesson, "شاي", "shāy", "tea"))
-  change(edit shelf, two, lesson => _ = draft.save(edit lesson))
+  shelf.change(one, lesson => lesson.remove_phrase(want))
+  shelf.change(two, lesson => enter(edit lesson, "شاي", "shāy", "tea"))
+  shelf.change(two, lesson => _ = draft.save(edit lesson))
   expect links(shelf, two, "gahāwi") == ["gahwe"]
 }
 
 test "a form for a kept phrase saves a new one, if that has gone back to its own lesson" {
   var shelf = course_with_tea()
   before = shelf.with_later(one)
-  change(edit shelf, one, lesson => lesson.remove_phrase(want))
+  shelf.change(one, lesson => lesson.remove_phrase(want))
   opened = shelf.open(two)
   draft = PhraseDraft { ..PhraseDraft.of(opened, id_of(opened, "biddi")), sound: "baddi" }
-  shelf.restore(one, before)
-  change(edit shelf, two, lesson => _ = draft.save(edit lesson))
+  shelf.put_all(one, before)
+  shelf.change(two, lesson => _ = draft.save(edit lesson))
   expect own(shelf, two) == ["baddi", "biddi shāy", "shāy"]
   expect shelf.lesson(one).phrase(want).sound == "biddi"
 
@@ -142,7 +142,7 @@ test "a lesson can use earlier phrases whatever its ids are" {
   next_id = each(Int.max_value(), Int.min_value(), 0)
   saved = json.encode(course()).replace(`"next_id":1}`, `"next_id":` + "{next_id}}")
   var shelf = json.decode<Shelf>(saved)
-  change(edit shelf, one, lesson => enter(edit lesson, "شاي", "shāy", "tea"))
+  shelf.change(one, lesson => enter(edit lesson, "شاي", "shāy", "tea"))
   expect shelf.open(two).phrases.size == 4
   if next_id == Int.max_value() { return }
   speak(edit shelf, two, "shāy")

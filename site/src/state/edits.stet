@@ -5,7 +5,7 @@ import ../rules/clips { ClipId, Content }
 import ../rules/lesson { LessonId }
 import ../rules/phrases { PhraseId }
 import ../rules/remedies { end_position }
-import ../rules/wording { what_goes_with }
+import ../rules/wording { what_goes_with, what_later_lessons_keep }
 import ./studio
 
 pub fn add_clip(content: Content) {
@@ -21,7 +21,8 @@ pub action delete_phrase(id: PhraseId) {
   skip if running
 
   name = (studio.current.phrases.get(id) else return).name()
-  detail = what_goes_with(studio.current, id)
+  kept = what_later_lessons_keep(studio.shelf, studio.open_id, id)
+  detail: Text = "{what_goes_with(studio.current, id)} {kept}".trim()
   asked_about = copy studio.open_id
   if not detail.is_empty() {
     is_sure = await dialog.confirm(
@@ -42,7 +43,7 @@ pub action delete_lesson(id: LessonId, title: Text) {
 
   if await dialog.confirm(
     "Delete “{title}”?",
-    detail: "This can’t be undone.",
+    detail: "{what_later_lessons_keep(studio.shelf, id, none)} This can’t be undone.".trim(),
     accept: "Delete",
     is_destructive: true,
   ) {

@@ -34,13 +34,18 @@ pub live can_undo = @history.can_undo()
 pub live can_redo = @history.can_redo()
 
 pub fn change(make_change: pure fn(edit Lesson)) {
+  change_onward((all, id) => all.change(id, make_change))
+}
+
+// This may change the open lesson, whose id it's given, and the later ones.
+pub fn change_onward(make_change: pure fn(edit Shelf, LessonId)) {
   if save_change(make_change) is some(before) { @history.record(before) }
   finish_adjusting()
 }
 
 // A run of these changes, as from one drag of a slider, is undone as a single step.
 pub fn adjust(make_change: pure fn(edit Lesson)) {
-  before = save_change(make_change) else return
+  before = save_change((all, id) => all.change(id, make_change)) else return
   if not @is_adjusting { @history.record(before) }
   @is_adjusting = true
 }
@@ -48,17 +53,13 @@ pub fn adjust(make_change: pure fn(edit Lesson)) {
 pub fn finish_adjusting() { @is_adjusting = false }
 
 // Returns the lessons as they were before, or none if nothing changed.
-fn save_change(make_change: pure fn(edit Lesson)) -> Lessons? {
+fn save_change(make_change: pure fn(edit Shelf, LessonId)) -> Lessons? {
   id = copy @open_id
   @saved.change(all => {
     if not all.lessons.has(id) { return none }
-    was = all.open(id)
-    var changed = copy was
-    make_change(edit changed)
-    if changed == was { return none }
     before = all.with_later(id)
-    all.put(id, changed)
-    some(before)
+    make_change(edit all, id)
+    if all.with_later(id) == before { none } else { some(before) }
   })
 }
 
@@ -77,7 +78,7 @@ fn save(versions: Lessons) {
   (id, seen) = (copy @open_id, @shelf.with_later(@open_id))
   is_saved = @saved.change(all => {
     is_as_seen = all.with_later(id) == seen
-    if is_as_seen { all.restore(id, versions) }
+    if is_as_seen { all.put_all(id, versions) }
     is_as_seen
   })
 

@@ -1,6 +1,6 @@
 import test_tabs { BrowserTab, css, wait }
 import ../rules/helpers {
-  change, coffee, course, course_with_misses, enter, one, talk, two, want, want_coffee,
+  coffee, course, course_with_misses, enter, one, talk, two, want, want_coffee,
 }
 import ../visits { open_shelf, open_with }
 
@@ -69,8 +69,8 @@ test "recalls are drawn at their times, and counted apart from reviews" {
 
 test "sixty recalls take one row, and leave the lesson's own threads in view" {
   var shelf = course()
-  change(edit shelf, one, lesson => for at in 0..57 { enter(edit lesson, "كلمة", "{at}", "word") })
-  change(edit shelf, two, lesson => {
+  shelf.change(one, lesson => for at in 0..57 { enter(edit lesson, "كلمة", "{at}", "word") })
+  shelf.change(two, lesson => {
     lesson.pace.warm_up_seconds = 600
     enter(edit lesson, "شاي", "shāy", "tea")
   })

@@ -2,6 +2,7 @@
 import text_search
 import widgets/combobox { MultiSelect, Option }
 import ../rules/drafts { PhraseDraft }
+import ../rules/later_wholes { later_wholes, save_phrase }
 import ../rules/phrases { PhraseId }
 import ../rules/times { guess_arabic, guess_english }
 import ../state/studio
@@ -9,12 +10,16 @@ import ./form_parts { FormDialog, LengthField }
 
 pub view PhraseForm(id: PhraseId?) {
   var draft = PhraseDraft.of(studio.current, id)
-  live wholes =
-    @draft.wholes(studio.current).map(whole => "“{studio.current.phrase(whole).name()}”")
+  live wholes = @draft.wholes(studio.current)
+      .map(whole => "“{studio.current.phrase(whole).name()}”")
+    + later_wholes(studio.shelf, studio.open_id, id, @draft.arabic).map(whole => {
+      lesson = studio.shelf.lesson(whole.lesson)
+      "“{lesson.phrase(whole.phrase).name()}” in {lesson.title}"
+    })
 
   fn save() {
     finished = copy @draft
-    studio.change(lesson => _ = finished.save(edit lesson))
+    studio.change_onward((all, open_id) => save_phrase(edit all, open_id, finished))
   }
 
   <FormDialog

@@ -1,6 +1,6 @@
 import test_tabs { BrowserTab, css, role }
 import ../rules/helpers {
-  add_after, change, chat, coffee, course, course_with_tea, id_of, one, two, want, want_coffee,
+  add_after, chat, coffee, course, course_with_tea, id_of, one, two, want, want_coffee,
 }
 import ../visits { clip_titles, open_shelf, open_with, table_row }
 
@@ -46,8 +46,8 @@ test "deleting a dialogue's only phrase says that the dialogue goes too" {
 
 test "earlier phrases can be shown, each with the lesson that last taught it" {
   var shelf = course_with_tea()
-  change(edit shelf, one, lesson => lesson.remove_clip(lesson.clips[2].id))
-  change(edit shelf, two, lesson => lesson.insert_clip(0, :teaching(id_of(lesson, "gahwe"))))
+  shelf.change(one, lesson => lesson.remove_clip(lesson.clips[2].id))
+  shelf.change(two, lesson => lesson.insert_clip(0, :teaching(id_of(lesson, "gahwe"))))
   shelf.last_opened = add_after(edit shelf, two, "Three")
   tab = open_shelf(shelf)
   tab.click("Phrases")
