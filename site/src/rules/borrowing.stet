@@ -1,7 +1,7 @@
 // How a lesson comes by the phrases of its earlier lessons. It's saved with a copy of each one that
 // it uses, so that it can keep the phrase whatever becomes of the lesson that it came from. When it's
 // opened, those copies are brought up to date, and it's given one of every other earlier phrase.
-import ./lesson { Lesson, LessonId, Source, Taught }
+import ./lesson { Lesson, LessonId, Source, LastTaught }
 import ./phrases { Phrase, PhraseId, Phrases, words_in }
 
 // A phrase's links are ids in its own lesson, so `words` says where each of them was entered.
@@ -55,10 +55,10 @@ pub fn with_earlier(saved: Lesson, earlier: Earlier) -> Lesson {
   opened
 }
 
-fn last_taught(lessons: [Teachings], ids: Map<Source, PhraseId>) -> Map<PhraseId, Taught> {
-  var found = Map<PhraseId, Taught>()
+fn last_taught(lessons: [Teachings], ids: Map<Source, PhraseId>) -> Map<PhraseId, LastTaught> {
+  var found = Map<PhraseId, LastTaught>()
   for at, teachings in reverse lessons {
-    taught = Taught { lesson: teachings.lesson, lessons_ago: lessons.size - at }
+    taught = LastTaught { lesson: teachings.lesson, lessons_ago: lessons.size - at }
     for source in reverse teachings.phrases {
       if not found.has(ids[source]) { found[ids[source]] = taught }
     }

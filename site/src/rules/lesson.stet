@@ -17,7 +17,7 @@ pub data Source { lesson: LessonId, phrase: PhraseId }
 Source is Json
 
 // The last earlier lesson to teach a phrase. The one that this lesson follows is 1 lesson ago.
-pub data Taught { lesson: LessonId, lessons_ago: Int }
+pub data LastTaught { lesson: LessonId, lessons_ago: Int }
 
 pub type Lesson {
   pub title: Text,
@@ -27,7 +27,7 @@ pub type Lesson {
   // These phrases are copies of an earlier lesson's, which borrowing.stet keeps up to date.
   pub sources: Map<PhraseId, Source> = Map(),
   // This is worked out as the lesson is opened, and has the most recently taught phrase first.
-  pub taught_earlier: Map<PhraseId, Taught> = Map(),
+  pub taught_earlier: Map<PhraseId, LastTaught> = Map(),
   // These are in the order that they play.
   pub readonly clips: List<Clip> = [],
   next_id: Int = 1,

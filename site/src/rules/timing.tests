@@ -4,19 +4,22 @@
 import random
 import ./clips { Content }
 import ./helpers { chat, talk }
-import ./lesson { Lesson }
+import ./lesson { LastTaught, Lesson }
 import ./pace { Pace }
 import ./phrases { Phrase, PhraseId }
 import ./sample
 import ./weave { weave }
 
 // What plays, and the time in tenths that it begins.
-type Event = clip(Int) | prompt(PhraseId, Int)
+type Event = clip(Int) | prompt(PhraseId, Int) | recall(PhraseId, Int)
 
 // A phrase that has been taught, with the waits that it has still to go through.
 data Taught { id: PhraseId, heard: Int, waits: List<Int> }
 
 data Window { id: PhraseId, opens: Int, closes: Int }
+
+// Time that recalls may fill, and the phrases that have been taught here by then.
+data Room { start: Int, end: Int, taught: List<PhraseId>, used: Int = 0 }
 
 data Model {
   lesson: Lesson,
@@ -24,6 +27,7 @@ data Model {
   practice_ends: Int = 0,
   taught: List<Taught> = [],
   events: List<Event> = [],
+  quiet: List<Room> = [],
 }
 
 fn Model.clip_length(self, content: Content) -> Int {
@@ -43,17 +47,25 @@ fn Model.review_length(self, id: PhraseId) -> Int {
 }
 
 // These lessons have no circles of links.
-fn Model.knows(self, id: PhraseId) -> Bool {
-  @taught.any(it => it.id == id) and @lesson.phrase(id).builds_on.all(word => @knows(word))
+fn Model.knows(self, id: PhraseId, taught: [PhraseId]) -> Bool {
+  is_taught = if @teaches(id) { taught.has(id) } else { @lesson.taught_earlier.has(id) }
+  is_taught and @lesson.phrase(id).builds_on.all(word => @knows(word, taught))
+}
+
+fn Model.teaches(self, id: PhraseId) -> Bool {
+  @lesson.clips.any(it => it.content == :teaching(id))
 }
 
 // `clip_length` is none before a clip that ends the lesson.
 fn Model.next_review(self, clip_length: Int?) -> Window? {
-  windows = @taught.filter(it => @knows(it.id) and not it.waits.is_empty()).map(it => Window {
-    id: it.id,
-    opens: it.heard + it.waits[0],
-    closes: it.heard + 2 * it.waits[0],
-  })
+  taught = @taught.map(it => it.id)
+  windows = @taught
+    .filter(it => @knows(it.id, taught) and not it.waits.is_empty())
+    .map(it => Window {
+      id: it.id,
+      opens: it.heard + it.waits[0],
+      closes: it.heard + 2 * it.waits[0],
+    })
 
   // The sorts are stable, so a tie goes to the phrase that was taught first.
   by_closing = windows.sorted_by(it => it.closes)
@@ -75,6 +87,10 @@ fn Model.review(edit self, clip_length: Int?) {
     for edit phrase in @taught { phrase.waits.retain(wait => now <= phrase.heard + 2 * wait) }
     window = copy (@next_review(clip_length) else return)
     start = max(@now, window.opens)
+    if @now < start {
+      @quiet.push(Room { start: @now, end: start, taught: @taught.map(it => it.id) })
+    }
+
     @events.push(:prompt(window.id, start))
     end = start + @review_length(window.id)
     @now = end
@@ -106,19 +122,47 @@ fn modeled(lesson: Lesson) -> List<Event> {
     }
   }
 
-  model.events
+  model.with_recalls()
+}
+
+// The clips and reviews were placed as if there were no recalls, and only move by the warm-up.
+fn Model.with_recalls(self) -> List<Event> {
+  var rooms = [Room { start: 0, end: 10 * @lesson.pace.warm_up_seconds, taught: [] }] + @quiet
+  var placed = List<(PhraseId, Size, Int)>()
+  for id, taught in @lesson.taught_earlier {
+    if not [1, 3, 7, 15].has(taught.lessons_ago) or @teaches(id) { continue }
+    length = @review_length(id)
+    at = rooms.find_where(it => it.start + it.used + length <= it.end and @knows(id, it.taught))
+      else continue
+    placed.push((id, at, rooms[at].start + rooms[at].used))
+    rooms[at].used += length
+  }
+
+  warm_up = rooms[0].used
+  moved = @events.map(event => match event {
+    :clip(time) => Event.clip(time + warm_up)
+    :prompt(id, time) | :recall(id, time) => Event.prompt(id, time + warm_up)
+  })
+
+  recalls = placed.map(
+    ((id, room, time)) => Event.recall(id, if room == 0 { time } else { time + warm_up })
+  )
+  (moved + recalls).sorted_by(event => match event {
+    :clip(time) | :prompt(_, time) | :recall(_, time) => time
+  })
 }
 
 fn woven(lesson: Lesson) -> List<Event> {
   weave(lesson).blocks.filter_map(block => match block.kind {
     :clip(_) => some(Event.clip(block.span.start))
     :review(id, _) => some(Event.prompt(id, block.span.start))
-    :recall(_) | :quiet => none
+    :recall(id) => some(Event.recall(id, block.span.start))
+    :quiet => none
   })
 }
 
 // Times that are whole seconds often tie, and those in tenths try each side of a limit.
-fn drawn_lesson(edit rng: random.Rng) -> Lesson {
+fn drawn_lesson(edit rng: random.Rng, phrase_count: Int = 6) -> Lesson {
   step = if rng.below(2) == 0 { 10 } else { 1 }
   var made = Lesson("Drawn")
   made.pace = Pace {
@@ -128,7 +172,7 @@ fn drawn_lesson(edit rng: random.Rng) -> Lesson {
     thinking_seconds: 1 + rng.below(6),
   }
 
-  for _ in 0..6 {
+  for _ in 0..phrase_count {
     _ = made.add_phrase(Phrase {
       arabic: "كلمة",
       meaning: "word",
@@ -154,6 +198,23 @@ test "every clip and prompt begins when the model says" (seed: u64) {
   var rng = random.new(seed)
   for _ in 0..25 {
     lesson = drawn_lesson(edit rng)
+    expect woven(lesson) == modeled(lesson)
+  }
+}
+
+test "every recall begins when the model says, and moves the rest only by the warm-up" (seed: u64) {
+  var rng = random.new(seed)
+  for _ in 0..10 {
+    var lesson = drawn_lesson(edit rng, phrase_count: 14)
+    var ids = lesson.phrases.keys()
+    var lessons_ago = 1
+    lesson.pace.warm_up_seconds = 10 * rng.below(4)
+    rng.shuffle(edit ids)
+    for id in ids[..rng.below(15)] {
+      if rng.below(5) == 0 { lessons_ago += 1 + rng.below(4) }
+      lesson.taught_earlier[id] = LastTaught { lesson: 1, lessons_ago }
+    }
+
     expect woven(lesson) == modeled(lesson)
   }
 }
