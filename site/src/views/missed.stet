@@ -35,8 +35,8 @@ pub view MissedReviews() {
       <p class="success"><Icon name={icons.circle_check}/>" Every review fits its window."</p>
     }
     <div class="phrases">
-      <MissedRecalls/>
       for id, rounds in @missed { <PhraseMisses id={id} rounds={rounds}/> }
+      <MissedRecalls/>
     </div>
   </section>
 }

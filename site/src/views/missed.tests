@@ -51,7 +51,8 @@ test "recalls that didn't fit are listed by phrase, here and on the script" {
     "biddi gahwe بدي قهوة", "Recall. “biddi” hasn’t been taught.",
     "gahwe قهوة", no_room,
   ]
-  expect listed(tab)[..8] == expected
+  all = listed(tab)
+  expect all[all.size - 8..] == expected
   tab.click("Script")
   expect tab.texts(css(".left-out :is(h3, li)")) == expected
 }

@@ -146,7 +146,7 @@ view Cell(row: Row, field: Str, text: Str) {
     "actions" => <span class="row-buttons">
       if row.entered_in is some(earlier) {
         <IconButton
-          icon={icons.corner_up_left}
+          icon={icons.book_open}
           label="Open {title_of(earlier)} to edit {row.name}"
           on.click={studio.open_lesson(earlier)}
         />
