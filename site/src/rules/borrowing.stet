@@ -1,6 +1,7 @@
 // How a lesson comes by the phrases of its earlier lessons. It's saved with a copy of each one that
-// it uses, so that it can keep the phrase whatever becomes of the lesson that it came from. When it's
-// opened, those copies are brought up to date, and it's given one of every other earlier phrase.
+// it uses, so that it can keep the phrase whatever becomes of the lesson that it came from. When
+// it's opened, those copies are brought up to date, and it's given one of every other earlier
+// phrase.
 import ./lesson { Lesson, LessonId, Source, LastTaught }
 import ./phrases { Phrase, PhraseId, Phrases, words_in }
 
@@ -21,10 +22,18 @@ pub fn Earlier.add(edit self, id: LessonId, lesson: Lesson) {
   for phrase, source in sources {
     if source.lesson != id { continue }
     entered = lesson.phrase(phrase)
-    @phrases[source] = Entered { phrase: entered, words: entered.builds_on.map(word => sources[word]) }
+    @phrases[source] = Entered {
+      phrase: entered,
+      words: entered.builds_on.map(word => sources[word]),
+    }
   }
 
-  phrases = lesson.clips.filter_map(clip => if clip.content is :teaching(phrase) { sources[phrase] } else { none })
+  phrases = lesson.clips.filter_map(clip => if clip.content is :teaching(phrase) {
+    sources[phrase]
+  } else {
+    none
+  })
+
   @lessons.push(Teachings { lesson: id, phrases })
 }
 
@@ -43,7 +52,10 @@ pub fn with_earlier(saved: Lesson, earlier: Earlier) -> Lesson {
   sources = Map.of(ids.keys(), source => (ids[source], source))
   var phrases = saved.phrases.filter((id, _) => not sources.has(id))
   for source, entered in earlier.phrases {
-    phrases[ids[source]] = Phrase { ..entered.phrase, builds_on: entered.words.map(word => ids[word]) }
+    phrases[ids[source]] = Phrase {
+      ..entered.phrase,
+      builds_on: entered.words.map(word => ids[word]),
+    }
   }
 
   used = used_by(saved, phrases)

@@ -78,7 +78,9 @@ pub fn course_with_misses() -> Shelf {
   var shelf = course_with_tea()
   shelf.change(one, lesson => {
     lesson.remove_clip(lesson.clips[0].id)
-    for sound in ["a", "b", "c", "d", "e", "f"] { enter(edit lesson, "كلمة", sound, "word {sound}") }
+    for sound in ["a", "b", "c", "d", "e", "f"] {
+      enter(edit lesson, "كلمة", sound, "word {sound}")
+    }
   })
 
   shelf.change(two, lesson => lesson.pace.warm_up_seconds = 10)
@@ -93,7 +95,9 @@ pub fn add_after(edit shelf: Shelf, previous: LessonId, title: Str) -> LessonId 
 
 // Enters a phrase and teaches it, as its form would.
 pub fn enter(edit lesson: Lesson, arabic: Str, sound: Str, meaning: Str) {
-  _ = PhraseDraft { arabic, sound, meaning, arabic_length: 10, meaning_length: 10 }.save(edit lesson)
+  _ = PhraseDraft { arabic, sound, meaning, arabic_length: 10, meaning_length: 10 }.save(
+    edit lesson
+  )
 }
 
 pub fn id_of(lesson: Lesson, sound: Str) -> PhraseId {
@@ -102,4 +106,6 @@ pub fn id_of(lesson: Lesson, sound: Str) -> PhraseId {
   id
 }
 
-pub fn sounds(lesson: Lesson, ids: [PhraseId]) -> List<Text> { ids.map(id => lesson.phrase(id).sound) }
+pub fn sounds(lesson: Lesson, ids: [PhraseId]) -> List<Text> {
+  ids.map(id => lesson.phrase(id).sound)
+}

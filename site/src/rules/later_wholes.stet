@@ -8,7 +8,12 @@ import ./spelling { has_part }
 
 // The later lessons' phrases that have this Arabic, and didn't have the word as it's saved.
 pub fn later_wholes(shelf: Shelf, id: LessonId, word: PhraseId?, arabic: Str) -> List<Source> {
-  before: Text = if word is some(saved) { shelf.lesson(id).phrases.get(saved)?.arabic else "" } else { "" }
+  before: Text = if word is some(saved) {
+    shelf.lesson(id).phrases.get(saved)?.arabic else ""
+  } else {
+    ""
+  }
+
   var found = List<Source>()
   if arabic == before { return found }
   for later in shelf.with_later_ids(id).filter(other => other != id) {
@@ -27,14 +32,20 @@ pub fn later_wholes(shelf: Shelf, id: LessonId, word: PhraseId?, arabic: Str) ->
 pub fn save_phrase(edit shelf: Shelf, id: LessonId, draft: PhraseDraft) {
   var lesson = shelf.open(id)
   word = draft.save(edit lesson)
-  wholes = if draft.links_wholes { later_wholes(shelf, id, word, lesson.phrase(word).arabic) } else { [] }
+  wholes = if draft.links_wholes {
+    later_wholes(shelf, id, word, lesson.phrase(word).arabic)
+  } else {
+    []
+  }
+
   shelf.put(id, lesson)
   if wholes.is_empty() { return }
 
   var linked: Lessons = Map()
   for whole in wholes {
     edit later = linked.get_or_insert_by(whole.lesson, () => shelf.open(whole.lesson))
-    part = later.id_for(Source { lesson: id, phrase: word }) else panic("it has every earlier phrase")
+    part =
+      later.id_for(Source { lesson: id, phrase: word }) else panic("it has every earlier phrase")
     if later.owns(whole.phrase) and not words_in(later.phrases, whole.phrase).has(part) {
       later.link(whole.phrase, part)
     }

@@ -87,7 +87,9 @@ pub fn Lesson.id_for(self, source: Source) -> PhraseId? {
 
 // A phrase that's new here has an id below 0, and so uses up none of the lesson's.
 pub fn Lesson.set_phrases(edit self, take phrases: Phrases) {
-  require phrases.all((id, phrase) => (id < 0 or @phrases.has(id)) and has_all(phrases, phrase.builds_on))
+  require phrases.all(
+    (id, phrase) => (id < 0 or @phrases.has(id)) and has_all(phrases, phrase.builds_on)
+  )
   require @clips.all(clip => has_all(phrases, clip.content.phrases()))
 
   @next_id = max(@next_id, 0)

@@ -2,6 +2,7 @@
 // The same goes for the recalls that found no room.
 import ./clips { Clip }
 import ./phrases { PhraseId, needs, words_in }
+import ./recalls { is_due }
 import ./room { is_ready }
 import ./timeline { Timeline, has_no_hole, never_overlap }
 import ./tracks { Review, Track }
@@ -105,7 +106,11 @@ pub fn obstacle(timeline: Timeline, phrase: PhraseId, review: Review) -> Obstacl
 
   spec closes = review.closes()
   prove is_ready(timeline.lesson, timeline.tracks, phrase, closes)
-  proof has_no_hole(timeline, closes)
+  prove closes < 0
+      or any block in timeline.blocks { block.span.start <= closes < block.span.end } by {
+    if closes >= 0 { has_no_hole(timeline, closes) }
+  }
+
   proof never_overlap(timeline)
   prove every block in timeline.blocks {
     if block.span.start <= closes < block.span.end {
@@ -119,9 +124,31 @@ pub fn obstacle(timeline: Timeline, phrase: PhraseId, review: Review) -> Obstacl
 // A recall is held up by a word that's still untaught as the lesson ends, or else by lack of room.
 pub type RecallObstacle = untaught(PhraseId) | no_room
 
+spec fn is_true_of_recall(timeline: Timeline, phrase: PhraseId, cause: RecallObstacle) -> Bool {
+  match cause {
+    :untaught(word) => needs(timeline.lesson.phrases, phrase, word)
+      and not timeline.lesson.is_known(word)
+      and every block in timeline.blocks { not block.teaches(word) }
+    :no_room => is_ready(timeline.lesson, timeline.tracks, phrase, timeline.end)
+  }
+}
+
 pub fn missed_recalls(timeline: Timeline) -> Map<PhraseId, RecallObstacle> {
+  // Each recall that's due is either heard or listed, and never both.
+  claim every phrase: PhraseId {
+    result.has(phrase)
+      == (is_due(timeline.lesson, phrase)
+        and every block in timeline.blocks { block.kind != :recall(phrase) })
+  }
+
+  claim every phrase, cause in result { is_true_of_recall(timeline, phrase, cause) }
+
   var found = Map<PhraseId, RecallObstacle>()
-  for phrase in timeline.due {
+  for at, phrase in timeline.due {
+    invariant every other: PhraseId {
+      found.has(other) == (timeline.due[..at].has(other) and not timeline.recalled.has(other))
+    }
+
     if timeline.recalled.has(phrase) { continue }
     found[phrase] = if timeline.untaught_word(phrase) is some(word) {
       :untaught(word)

@@ -3,6 +3,7 @@
 import ./blocks { Block, Line }
 import ./lesson { Lesson }
 import ./phrases { PhraseId, Phrases, is_complete, needs, words_in }
+import ./recalls { is_due, recall_length }
 import ./room { is_ready }
 import ./timeline { Timeline, has_no_hole, never_overlap }
 import ./times { Tenths, second }
@@ -65,7 +66,8 @@ pub proof fn has_time_to_answer(timeline: Timeline, block: Block, at: Size, id: 
 spec fn have_learned(timeline: Timeline, phrase: PhraseId, time: Tenths) -> Bool {
   every word: PhraseId {
     if needs(timeline.lesson.phrases, phrase, word) {
-      is_from_earlier(timeline.lesson, word) or any block in timeline.blocks { block.teaches(word) and block.span.end <= time }
+      is_from_earlier(timeline.lesson, word)
+        or any block in timeline.blocks { block.teaches(word) and block.span.end <= time }
     }
   }
 }
@@ -121,4 +123,23 @@ pub proof fn practice_is_used(
       }
     }
   }
+}
+
+// If I hear a recall, then it's due in this lesson, and I don't hear it again.
+pub proof fn recalled_once(timeline: Timeline, phrase: PhraseId, at: Size, again: Size) {
+  require at < timeline.blocks.size and timeline.blocks[at].kind == :recall(phrase)
+  claim is_due(timeline.lesson, phrase)
+  claim if at < again < timeline.blocks.size { timeline.blocks[again].kind != :recall(phrase) }
+}
+
+// If I never hear a recall that's due, then I'm never left in quiet for as long as it would take,
+// once I've learned its words.
+pub proof fn quiet_is_used(timeline: Timeline, phrase: PhraseId, quiet: Block) {
+  require is_due(timeline.lesson, phrase)
+  require every block in timeline.blocks { block.kind != :recall(phrase) }
+  require timeline.blocks.has(quiet) and quiet.kind is :quiet
+  require have_learned(timeline, phrase, quiet.span.start)
+  claim quiet.span.end - quiet.span.start < recall_length(timeline.lesson, phrase)
+
+  prove is_ready(timeline.lesson, timeline.tracks, phrase, quiet.span.start)
 }

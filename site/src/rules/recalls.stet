@@ -1,6 +1,12 @@
-// Which of the phrases that earlier lessons taught come back in this one.
+// Which of the phrases that earlier lessons taught come back in this one, and what it means to
+// waste no room for them.
+import ./blocks { Block }
 import ./lesson { Lesson }
 import ./phrases { PhraseId }
+import ./room { Tracks, are_over_by, go_on, is_ready }
+import ./times { Span, Tenths }
+
+pub type Recalled = Map<PhraseId, Span>
 
 // A phrase is recalled this many lessons after the one that last taught it.
 const recall_gaps = [1, 3, 7, 15]
@@ -18,4 +24,61 @@ pub fn due_recalls(lesson: Lesson) -> List<PhraseId> {
   lesson.taught_earlier.keys().filter(
     phrase => recall_gaps.has(lesson.taught_earlier[phrase].lessons_ago) and lesson.is_known(phrase)
   )
+}
+
+pub spec fn recall_length(lesson: Lesson, id: PhraseId) -> Int {
+  phrase = lesson.phrases.get(id) else return 0
+  10 + phrase.meaning_length + 2 * phrase.arabic_length + 10 * lesson.pace.thinking_seconds
+}
+
+// Each recall that's still due, and whose words are taught by `start`, would run past `end`.
+pub spec fn has_no_room(
+  lesson: Lesson,
+  tracks: Tracks,
+  recalled: Recalled,
+  start: Tenths,
+  end: Tenths,
+) -> Bool {
+  every phrase: PhraseId {
+    if is_due(lesson, phrase)
+        and not recalled.has(phrase)
+        and is_ready(lesson, tracks, phrase, start) {
+      end < start + recall_length(lesson, phrase)
+    }
+  }
+}
+
+// That's so of each stretch of quiet.
+pub spec fn leaves_no_room(
+  lesson: Lesson,
+  blocks: [Block],
+  tracks: Tracks,
+  recalled: Recalled,
+) -> Bool {
+  every block in blocks {
+    if block.kind is :quiet {
+      has_no_room(lesson, tracks, recalled, block.span.start, block.span.end)
+    }
+  }
+}
+
+pub proof fn no_room_stays(
+  lesson: Lesson,
+  blocks: [Block],
+  before: Tracks,
+  after: Tracks,
+  recalled: Recalled,
+  now: Tenths,
+) {
+  require go_on(lesson, before, after, now) and are_over_by(blocks, now)
+  require leaves_no_room(lesson, blocks, before, recalled)
+  claim leaves_no_room(lesson, blocks, after, recalled)
+
+  prove every block in blocks {
+    every phrase: PhraseId {
+      if is_ready(lesson, after, phrase, block.span.start) {
+        is_ready(lesson, before, phrase, block.span.start)
+      }
+    }
+  }
 }

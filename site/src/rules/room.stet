@@ -67,12 +67,12 @@ pub spec fn is_practice_done(
 }
 
 // The tracks have only gone on from where they were at `now`.
-pub spec fn go_on(before: Tracks, after: Tracks, now: Tenths) -> Bool {
+pub spec fn go_on(lesson: Lesson, before: Tracks, after: Tracks, now: Tenths) -> Bool {
   every phrase, track in after {
     if before.get(phrase) is some(earlier) {
       track.follows(earlier)
     } else {
-      track.taught.end > now
+      track.taught.end > now and not lesson.is_known(phrase)
     }
   }
 }
@@ -90,7 +90,7 @@ pub proof fn past_stays(
   now: Tenths,
   under_way: Tenths,
 ) {
-  require go_on(before, after, now) and are_over_by(blocks, now)
+  require go_on(lesson, before, after, now) and are_over_by(blocks, now)
   require wastes_no_room(lesson, blocks, before)
     and is_practice_done(lesson, blocks, before, now, under_way)
   claim wastes_no_room(lesson, blocks, after)

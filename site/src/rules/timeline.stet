@@ -4,11 +4,13 @@ import ./blocks { Block, is_as_entered }
 import ./clips { Clip }
 import ./lesson { Lesson }
 import ./phrases { PhraseId, words_in }
-import ./recalls { due_recalls, is_due }
+import ./recalls {
+  Recalled, due_recalls, has_no_room, is_due, leaves_no_room, no_room_stays, recall_length,
+}
 import ./room {
   Tracks, are_over_by, is_practice_done, is_ready, past_stays, wastes_no_room, with_block,
 }
-import ./times { Span, Tenths, second }
+import ./times { Tenths, second }
 import ./tracks { Track }
 
 pub type Timeline {
@@ -18,7 +20,7 @@ pub type Timeline {
   pub readonly tracks: Tracks = Map(),
   // The recalls that are due, in the order that they get room, and where those that got some are.
   pub readonly due: List<PhraseId>,
-  pub readonly recalled: Map<PhraseId, Span> = Map(),
+  pub readonly recalled: Recalled = Map(),
   pub readonly end: Tenths = 0,
   // If the last clip is practice, the lesson waits for the reviews that fall due by this time.
   pub readonly practice_until: Tenths = 0,
@@ -33,7 +35,8 @@ pub type Timeline {
   claim every block in @blocks {
     if block.kind is :review(phrase, _) | :recall(phrase) {
       every word in words_in(@lesson.phrases, phrase) {
-        @lesson.is_known(word) or @tracks.get(word) is some(track) and track.taught.end <= block.span.start
+        @lesson.is_known(word)
+          or @tracks.get(word) is some(track) and track.taught.end <= block.span.start
       }
     }
   }
@@ -49,6 +52,8 @@ pub type Timeline {
       }
     }
   }
+  // A phrase that's taught here is new, whatever an earlier lesson did.
+  claim every phrase, _ in @tracks { not @lesson.is_known(phrase) }
   claim every _, track in @tracks { track.waits == @lesson.pace.waits() }
   // A track says that a review was asked if, and only if, it's on the timeline at that time.
   claim every phrase, track in @tracks {
@@ -68,11 +73,14 @@ pub type Timeline {
   // Only a recall that's due is heard, and `recalled` has the one place where it is.
   claim every phrase: PhraseId { @due.has(phrase) == is_due(@lesson, phrase) }
   claim every phrase, span in @recalled {
-    @due.has(phrase) and any block in @blocks { block.kind == :recall(phrase) and block.span == span }
+    @due.has(phrase)
+      and any block in @blocks { block.kind == :recall(phrase) and block.span == span }
   }
   claim every block in @blocks {
     if block.kind is :recall(phrase) { @recalled.get(phrase) == block.span }
   }
+  // The lesson is never quiet for long enough to hold a recall that's still due and could be asked.
+  claim leaves_no_room(@lesson, @blocks, @tracks, @recalled)
   // A review is placed when there's room for it.
   claim wastes_no_room(@lesson, @blocks, @tracks)
   claim is_practice_done(
@@ -116,6 +124,14 @@ pub proof fn has_no_hole(timeline: Timeline, time: Tenths) {
 
 // It opens with the warm-up.
 pub fn Timeline.new(take lesson: Lesson) -> Timeline {
+  spec limit = 10 * (old lesson).pace.warm_up_seconds
+  claim identical(result.lesson, old lesson) and result.clips() == [] and not result.is_over
+  claim result.tracks.is_empty() and result.practice_until == 0
+
+  // It has nothing but recalls, and stops short of its limit only if no other would fit.
+  claim result.end <= limit and every block in result.blocks { block.kind is :recall(_) }
+  claim has_no_room(result.lesson, result.tracks, result.recalled, result.end, limit)
+
   var timeline = Timeline { due: due_recalls(lesson), lesson }
   timeline.recall_until(timeline.lesson.pace.warm_up_seconds * second)
   timeline
@@ -148,6 +164,7 @@ pub spec fn Timeline.can_wait_until(self, time: Tenths) -> Bool {
 
 pub fn Timeline.add_clip(edit self, clip: Clip) {
   proved require not @is_over and @has_none_due_by(max(@end, @practice_until))
+  proved require @lesson.clips.has(clip)
   claim identical(@lesson, old @lesson) and @clips() == old @clips() + [clip] and not @is_over
   claim if clip.content is not :practice(_) { @practice_until == 0 }
 
@@ -157,6 +174,7 @@ pub fn Timeline.add_clip(edit self, clip: Clip) {
     @tracks[phrase] = Track(block.span, @lesson.pace)
   }
 
+  proof no_room_stays(@lesson, @blocks, before, @tracks, @recalled, @end)
   proof past_stays(@lesson, @blocks, before, @tracks, @end, @practice_until)
   proof with_block(@lesson, @blocks, @tracks, block, @practice_until)
   @end = block.span.end
@@ -173,7 +191,8 @@ pub fn Timeline.can_ask(self, phrase: PhraseId) -> Bool {
 
 // A word of the phrase that hasn't been taught so far, here or in an earlier lesson.
 pub fn Timeline.untaught_word(self, phrase: PhraseId) -> PhraseId? {
-  words_in(@lesson.phrases, phrase).first_where(word => not @tracks.has(word) and not @lesson.is_known(word))
+  words_in(@lesson.phrases, phrase)
+    .first_where(word => not @tracks.has(word) and not @lesson.is_known(word))
 }
 
 // Asks for the phrase, after a quiet wait if its window isn't open yet.
@@ -190,6 +209,7 @@ pub fn Timeline.add_review(edit self, phrase: PhraseId) {
   track.ask(block.span)
   spec before = @tracks
   @tracks[phrase] = track
+  proof no_room_stays(@lesson, @blocks, before, @tracks, @recalled, @end)
   proof past_stays(@lesson, @blocks, before, @tracks, @end, @practice_until)
   proof with_block(@lesson, @blocks, @tracks, block, @practice_until)
   @end = block.span.end
@@ -212,16 +232,48 @@ fn Timeline.wait_until(edit self, time: Tenths) {
 // Fills the room from now until this time with the recalls that are still due and that fit. Filling
 // each room in turn comes to the same as giving each recall in turn the earliest room that it fits.
 fn Timeline.recall_until(edit self, time: Tenths) {
-  proved require not @is_over and @can_wait_until(time)
+  proved require not @is_over and @can_wait_until(time) and @end <= time
+  claim identical(@lesson, old @lesson) and @clips() == old @clips() and not @is_over
+  claim identical(@tracks, old @tracks) and @practice_until == old @practice_until
+  claim old @end <= @end <= time and @can_wait_until(time)
+  claim every block in @blocks { (old @blocks).has(block) or block.kind is :recall(_) }
+  claim has_no_room(@lesson, @tracks, @recalled, @end, time)
 
-  for phrase in copy @due {
-    if @recalled.has(phrase) or @untaught_word(phrase) is not none { continue }
-    block = Block.recall(@lesson, phrase, @end)
-    if block.span.end > time { continue }
-    @recalled[phrase] = block.span
-    @end = block.span.end
-    @blocks.push(block)
+  for at, phrase in copy @due {
+    invariant identical(@lesson, old @lesson) and @clips() == old @clips() and not @is_over
+    invariant identical(@tracks, old @tracks)
+      and @practice_until == old @practice_until
+      and @due == old @due
+    invariant old @end <= @end <= time
+    invariant every block in @blocks { (old @blocks).has(block) or block.kind is :recall(_) }
+    invariant every tried in @due[..at] {
+      if not @recalled.has(tried) and is_ready(@lesson, @tracks, tried, @end) {
+        time < @end + recall_length(@lesson, tried)
+      }
+    }
+
+    @recall_by(phrase, time)
   }
+}
+
+// Adds the recall, unless it has been heard, has an untaught word, or wouldn't end by this time.
+fn Timeline.recall_by(edit self, phrase: PhraseId, time: Tenths) {
+  proved require not @is_over and @can_wait_until(time) and @due.has(phrase) and @end <= time
+  claim identical(self, Timeline { ..old self, blocks: @blocks, recalled: @recalled, end: @end })
+  claim @clips() == old @clips() and old @end <= @end <= time
+  claim every block in @blocks { (old @blocks).has(block) or block.kind is :recall(_) }
+  claim every heard, _ in old @recalled { @recalled.has(heard) }
+  claim @recalled.has(phrase)
+    or not is_ready(@lesson, @tracks, phrase, @end)
+    or time < @end + recall_length(@lesson, phrase)
+
+  if @recalled.has(phrase) or @untaught_word(phrase) is not none { return }
+  block = Block.recall(@lesson, phrase, @end)
+  if block.span.end > time { return }
+  proof with_block(@lesson, @blocks, @tracks, block, @practice_until)
+  @recalled[phrase] = block.span
+  @end = block.span.end
+  @blocks.push(block)
 }
 
 // Gives up the reviews whose windows have closed.
@@ -231,6 +283,7 @@ pub fn Timeline.give_up(edit self) {
 
   spec before = @tracks
   give_up_each(edit @tracks, @end)
+  proof no_room_stays(@lesson, @blocks, before, @tracks, @recalled, @end)
   proof past_stays(
     @lesson,
     @blocks,
@@ -251,6 +304,7 @@ pub fn Timeline.finish(edit self) {
   spec before = @tracks
   give_up_each(edit @tracks, none)
   @is_over = true
+  proof no_room_stays(@lesson, @blocks, before, @tracks, @recalled, @end)
   proof past_stays(@lesson, @blocks, before, @tracks, @end, 0)
 }
 

@@ -91,8 +91,8 @@ pub fn what_goes_with(lesson: Lesson, id: PhraseId) -> Text {
   sentences.join(" ")
 }
 
-// What becomes of the later lessons if this one is deleted, or just a phrase of it. This is empty if
-// they don't need it.
+// What becomes of the later lessons if this one is deleted, or just a phrase of it. This is empty
+// if they don't need it.
 pub fn what_later_lessons_keep(shelf: Shelf, id: LessonId, phrase: PhraseId?) -> Text {
   later = shelf.with_later_ids(id).filter(other => other != id)
   if phrase is some(deleted) {
@@ -101,7 +101,11 @@ pub fn what_later_lessons_keep(shelf: Shelf, id: LessonId, phrase: PhraseId?) ->
     return "Later lessons that use it keep it, untaught until one of them teaches it."
   }
 
-  if later.is_empty() { "" } else { "Later lessons keep the phrases that they use, but its teaching no longer counts." }
+  if later.is_empty() {
+    ""
+  } else {
+    "Later lessons keep the phrases that they use, but its teaching no longer counts."
+  }
 }
 
 pub fn totals(timeline: Timeline) -> Text {

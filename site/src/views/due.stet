@@ -47,9 +47,16 @@ view RecallRow(id: PhraseId, span: Span) {
   phrase = studio.current.phrases.get(id) else return
   is_asking = span.has(player.position)
 
-  <li class="tinted" class.is-asking={is_asking} class.is-later={not is_asking} style.--hue={hue(id)}>
+  <li
+    class="tinted"
+    class.is-asking={is_asking}
+    class.is-later={not is_asking}
+    style.--hue={hue(id)}
+  >
     <bdi>{phrase.name()}</bdi>
-    <small>if is_asking { "recalling now" } else { "recall at {clock(span.start)}" }</small>
+    <small>
+      if is_asking { "recalling now" } else { "recall at {clock(span.start)}" }
+    </small>
   </li>
 }
 

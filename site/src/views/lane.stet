@@ -1,5 +1,5 @@
-// The chart's top lane, which has every clip, review and recall in the order that they're heard. The clips
-// can be dragged along it. The list of clips does the same jobs for the keyboard.
+// The chart's top lane, which has every clip, review and recall in the order that they're heard.
+// The clips can be dragged along it. The list of clips does the same jobs for the keyboard.
 import page
 import extra/sortable/dragging
 import ../rules/blocks { Block }

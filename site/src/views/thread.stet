@@ -73,7 +73,9 @@ view ReviewMarks(round: Int, review: Review, scale: Scale) {
 pub view RecallsName() {
   (heard, due) = (studio.timeline.recalled.size, studio.timeline.due.size)
 
-  <p class="thread-name recalls-name">"Recalls" <small class.short={heard < due}>"{heard}/{due}"</small></p>
+  <p class="thread-name recalls-name">
+    "Recalls" <small class.short={heard < due}>"{heard}/{due}"</small>
+  </p>
 }
 
 pub view Recalls(scale: Scale) {
@@ -92,7 +94,9 @@ pub view Recalls(scale: Scale) {
 }
 
 fn recalls_summary() -> Text {
-  heard = studio.timeline.recalled.map((id, span) => "{studio.current.phrase(id).name()} at {clock(span.start)}")
+  heard = studio.timeline.recalled.map(
+    (id, span) => "{studio.current.phrase(id).name()} at {clock(span.start)}"
+  )
   if heard.is_empty() { "none fits" } else { heard.join(", ") }
 }
 
