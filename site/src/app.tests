@@ -1,6 +1,6 @@
 import test_tabs { BrowserTab, css, open_tab }
-import ./rules/helpers { chat, coffee, talk, want }
-import ./visits { add_phrase, clip_titles, open_with, pick_for_clip, table_row }
+import ./rules/helpers { chat, coffee, course_with_misses, talk, want }
+import ./visits { add_phrase, clip_titles, open_shelf, open_with, pick_for_clip, table_row }
 
 with test_tabs
 
@@ -54,7 +54,7 @@ test "leaving the timeline pauses it" {
 }
 
 test "every screen fits a phone" {
-  tab = open_tab("/")
+  tab = if each(false, true) { open_shelf(course_with_misses()) } else { open_tab("/") }
   tab.resize(360, 740)
   for name in ["Phrases", "Timeline", "Script"] {
     tab.click(name)
@@ -65,6 +65,11 @@ test "every screen fits a phone" {
 test "clicking and typing at random breaks nothing" {
   set_time_limit(3m)
   open_tab("/").run_random_steps(150)
+}
+
+test "nor does it in a course" {
+  set_time_limit(3m)
+  open_shelf(course_with_misses()).run_random_steps(150)
 }
 
 // With no clip, this opens the form for the lesson's title.

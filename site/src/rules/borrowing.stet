@@ -2,8 +2,8 @@
 // it uses, so that it can keep the phrase whatever becomes of the lesson that it came from. When
 // it's opened, those copies are brought up to date, and it's given one of every other earlier
 // phrase.
-import ./lesson { Lesson, LessonId, Source, LastTaught }
-import ./phrases { Phrase, PhraseId, Phrases, words_in }
+import ./lesson { LastTaught, Lesson, LessonId, Source }
+import ./phrases { Phrase, PhraseId, Phrases, needs, words_in }
 
 // A phrase's links are ids in its own lesson, so `words` says where each of them was entered.
 data Entered { phrase: Phrase, words: List<Source> }
@@ -46,6 +46,12 @@ fn Earlier.source_of(self, id: LessonId, lesson: Lesson, phrase: PhraseId) -> So
 // The lesson with every earlier phrase as it is now. A phrase that's no longer among them becomes
 // its own if it uses it, and is otherwise dropped.
 pub fn with_earlier(saved: Lesson, earlier: Earlier) -> Lesson {
+  // It keeps its clips. Each phrase of its own goes on waiting for every word that's still here.
+  claim result.clips == saved.clips
+  claim every id, _ in result.phrases {
+    not result.owns(id) or has_words(result.phrases, saved.phrases, id)
+  }
+
   if saved.sources.is_empty() and earlier.phrases.is_empty() { return saved }
 
   ids = ids_for(saved, earlier)
@@ -67,7 +73,25 @@ pub fn with_earlier(saved: Lesson, earlier: Earlier) -> Lesson {
   opened
 }
 
+spec fn teaches(teachings: Teachings, ids: Map<Source, PhraseId>, id: PhraseId) -> Bool {
+  any source in teachings.phrases { ids.get(source) == id }
+}
+
 fn last_taught(lessons: [Teachings], ids: Map<Source, PhraseId>) -> Map<PhraseId, LastTaught> {
+  // A phrase only counts as taught if that lesson teaches it, and none after it does.
+  claim every id, taught in result {
+    1 <= taught.lessons_ago <= lessons.size
+      and lessons[lessons.size - taught.lessons_ago].lesson == taught.lesson
+      and teaches(lessons[lessons.size - taught.lessons_ago], ids, id)
+      and every at in lessons.size - taught.lessons_ago + 1..lessons.size {
+        not teaches(lessons[at], ids, id)
+      }
+  }
+
+  claim every teachings in lessons {
+    every source in teachings.phrases { ids.get(source) is some(id) and result.has(id) }
+  }
+
   var found = Map<PhraseId, LastTaught>()
   for at, teachings in reverse lessons {
     taught = LastTaught { lesson: teachings.lesson, lessons_ago: lessons.size - at }
@@ -108,23 +132,74 @@ fn usual_id(source: Source) -> PhraseId {
 
 // Its own phrases, those that are spoken in its clips, and all the words of both.
 fn used_by(lesson: Lesson, phrases: Phrases) -> Set<PhraseId> {
+  claim every id, _ in lesson.phrases { not lesson.owns(id) or result.has(id) }
+
+  var used = Set<PhraseId>()
   direct = lesson.own_ids() + lesson.clips.flat_map(clip => clip.content.phrases())
-  Set.of(direct.flat_map(id => words_in(phrases, id)))
+  for id in direct {
+    for word in words_in(phrases, id) { used.add(word) }
+  }
+
+  used
 }
 
 // As within one lesson, a phrase takes over any link that one of its parts has dropped.
 fn keep_words(edit lesson: Lesson, before: Phrases) {
-  for id in lesson.own_ids() {
-    for word in words_in(before, id) {
-      if lesson.phrases.has(word) and not words_in(lesson.phrases, id).has(word) {
-        lesson.link(id, word)
-      }
+  claim only_gains_links(old lesson, lesson)
+  claim every id, _ in lesson.phrases {
+    not lesson.owns(id) or has_words(lesson.phrases, before, id)
+  }
+
+  own = lesson.own_ids()
+  for at, id in own {
+    invariant only_gains_links(old lesson, lesson)
+    invariant every done in own[..at] { has_words(lesson.phrases, before, done) }
+
+    take_over(edit lesson, id, words_in(before, id))
+  }
+}
+
+fn take_over(edit lesson: Lesson, id: PhraseId, words: [PhraseId]) {
+  proved require lesson.phrases.has(id)
+  claim only_gains_links(old lesson, lesson)
+  claim every word in words {
+    not lesson.phrases.has(word) or needs(lesson.phrases, id, word)
+  }
+
+  for at, word in words {
+    invariant only_gains_links(old lesson, lesson)
+    invariant every done in words[..at] {
+      not lesson.phrases.has(done) or needs(lesson.phrases, id, done)
+    }
+
+    if lesson.phrases.has(word) and not words_in(lesson.phrases, id).has(word) {
+      lesson.link(id, word)
     }
   }
 }
 
+spec fn has_words(phrases: Phrases, before: Phrases, id: PhraseId) -> Bool {
+  every word, _ in phrases { not needs(before, id, word) or needs(phrases, id, word) }
+}
+
+spec fn only_gains_links(before: Lesson, after: Lesson) -> Bool {
+  after.clips == before.clips
+    and identical(after.sources, before.sources)
+    and every id: PhraseId { after.phrases.has(id) == before.phrases.has(id) }
+    and every id: PhraseId {
+      every word: PhraseId {
+        not needs(before.phrases, id, word) or needs(after.phrases, id, word)
+      }
+    }
+}
+
 // The lesson as it's saved, with only those earlier phrases that it uses.
 pub fn without_unused(take lesson: Lesson) -> Lesson {
+  claim result.clips == (old lesson).clips
+  claim every id, phrase in (old lesson).phrases {
+    not (old lesson).owns(id) or result.phrases.get(id) == phrase
+  }
+
   if lesson.sources.is_empty() { return lesson }
 
   used = used_by(lesson, lesson.phrases)

@@ -12,6 +12,47 @@ pub fn spare_key(lessons: Lessons) -> LessonId {
   key
 }
 
+// Whichever lesson one of these follows is also one of them.
+spec fn is_closed(lessons: Lessons, ids: [LessonId]) -> Bool {
+  every id in ids {
+    if lessons.get(id)?.follows is some(previous) and lessons.has(previous) { ids.has(previous) }
+  }
+}
+
+// Whether `id` is `first`, or follows it however indirectly. That's so just if no list that has
+// `id` is closed without `first`.
+spec fn comes_from(lessons: Lessons, id: LessonId, first: LessonId) -> Bool {
+  every some_of: Ids {
+    if some_of.ids.has(id) and is_closed(lessons, some_of.ids) { some_of.ids.has(first) }
+  }
+}
+
+// A list in a spec record may be of any size.
+spec data Ids { ids: List<LessonId> }
+
+// They have the same lessons. An id that a lesson has given out is never given again, since a form
+// may still be open for it.
+spec fn keeps_ids(before: Lessons, after: Lessons) -> Bool {
+  every id, _ in after { before.has(id) }
+    and every id, was in before { after.get(id) is some(now) and now.has_used_ids_of(was) }
+}
+
+// Each lesson but this one has the clips that it had.
+spec fn others_keep_clips(before: Lessons, after: Lessons, changed: LessonId?) -> Bool {
+  every id, was in before {
+    id == changed or after.get(id) is some(now) and now.clips == was.clips
+  }
+}
+
+// No lesson has changed but these, and those that follow them.
+spec fn only_changes_onward(before: Lessons, after: Lessons, firsts: [LessonId]) -> Bool {
+  every apart: Ids {
+    if is_closed(before, apart.ids) and every first in firsts { not apart.ids.has(first) } {
+      every id in apart.ids { identical(after.get(id), before.get(id)) }
+    }
+  }
+}
+
 pub type Shelf {
   pub readonly lessons: Map<LessonId, Lesson>,
   // The lesson that the next visit begins with.
@@ -59,8 +100,19 @@ pub fn Shelf.lesson(self, id: LessonId) -> read Lesson {
 // The lesson that this one follows, the one before that, and so on. Only a text that was saved by
 // hand could have a circle, or follow a lesson that isn't there, and the list stops short of those.
 pub fn Shelf.earlier_ids(self, id: LessonId) -> List<LessonId> {
+  claim is_closed(@lessons, [id] + result) and not result.has(id)
+  claim every other in result { @lessons.has(other) and comes_from(@lessons, id, other) }
+
   var found = List<LessonId>(), last = id
   loop {
+    invariant not found.has(id)
+      and (last == id or found.has(last))
+      and comes_from(@lessons, id, last)
+    invariant every other in found { @lessons.has(other) and comes_from(@lessons, id, other) }
+    invariant every other in [id] + found {
+      other == last or @lessons.get(other)?.follows is some(its) and found.has(its)
+    }
+
     previous = @lessons.get(last)?.follows else return found
     if previous == id or found.has(previous) or not @lessons.has(previous) { return found }
     found.push(previous)
@@ -69,12 +121,24 @@ pub fn Shelf.earlier_ids(self, id: LessonId) -> List<LessonId> {
 }
 
 pub fn Shelf.can_follow(self, id: LessonId, previous: LessonId?) -> Bool {
+  // It may follow any lesson but itself and those that follow it.
+  claim result
+    == if previous is some(it) {
+      @lessons.has(it) and not comes_from(@lessons, it, id)
+    } else {
+      true
+    }
+
   wanted = previous else return true
   @lessons.has(wanted) and wanted != id and not @earlier_ids(wanted).has(id)
 }
 
 // This lesson and those that follow it, however indirectly. Each comes after the one it follows.
 pub fn Shelf.with_later_ids(self, id: LessonId) -> List<LessonId> {
+  claim if @lessons.has(id) {
+    every other in result { @lessons.has(other) and comes_from(@lessons, other, id) }
+  }
+
   var found: List<LessonId> = [id], done = 0
   while done < found.size {
     for other, lesson in @lessons {
@@ -102,9 +166,12 @@ pub fn Shelf.change(edit self, id: LessonId, make_change: fn(edit Lesson)) {
 
 // Saves a lesson that was opened and changed, and passes the change on to the later ones.
 pub fn Shelf.put(edit self, id: LessonId, take lesson: Lesson) {
-  // An id that a lesson has given out is never given again, since a form may still be open for it.
+  claim keeps_ids(old @lessons, @lessons)
+  claim others_keep_clips(old @lessons, @lessons, id)
+
+  // A lesson never changes an earlier one, or any other that doesn't follow it.
   claim every other, was in old @lessons {
-    @lessons.get(other) is some(now) and now.has_used_ids_of(was)
+    comes_from(old @lessons, other, id) or identical(@lessons.get(other), some(was))
   }
 
   was = @lessons.get(id) else return
@@ -127,9 +194,7 @@ pub fn Shelf.with_later(self, id: LessonId) -> Lessons {
 
 // Saves this lesson or later ones all at once, so that none is caught up with only some of them.
 pub fn Shelf.put_all(edit self, id: LessonId, versions: Lessons) {
-  claim every other, was in old @lessons {
-    @lessons.get(other) is some(now) and now.has_used_ids_of(was)
-  }
+  claim keeps_ids(old @lessons, @lessons)
 
   for other, version in versions { @store(other, without_unused(version)) }
   @catch_up(@with_later_ids(id))
@@ -137,6 +202,16 @@ pub fn Shelf.put_all(edit self, id: LessonId, versions: Lessons) {
 
 // If it can't follow the lesson that it names, it goes on following the one that it did.
 fn Shelf.store(edit self, id: LessonId, take lesson: Lesson) {
+  claim keeps_ids(old @lessons, @lessons)
+  claim every other: LessonId {
+    other == id or identical(@lessons.get(other), (old @lessons).get(other))
+  }
+
+  // No lesson is made to follow itself, however indirectly.
+  claim if @lessons.get(id)?.follows is some(previous) {
+    (old @lessons).get(id)?.follows == previous or not comes_from(old @lessons, previous, id)
+  }
+
   was = @lessons.get(id) else return
   lesson.skip_ids_of(was)
   if not @can_follow(id, lesson.follows) { lesson.follows = was.follows }
@@ -146,16 +221,37 @@ fn Shelf.store(edit self, id: LessonId, take lesson: Lesson) {
 // Brings each lesson's copies up to date. The first to keep a phrase that has gone becomes the one
 // that its later lessons have it from, so each has to come after the one that it follows.
 fn Shelf.catch_up(edit self, ids: [LessonId]) {
+  claim others_keep_clips(old @lessons, @lessons, none)
+  claim keeps_ids(old @lessons, @lessons) and only_changes_onward(old @lessons, @lessons, ids)
+
   for id in ids {
+    invariant others_keep_clips(old @lessons, @lessons, none)
+    invariant keeps_ids(old @lessons, @lessons) and only_changes_onward(old @lessons, @lessons, ids)
+
     opened = @open(id)
     kept = @lesson(id).sources.filter((phrase, _) => opened.owns(phrase))
     @store(id, without_unused(opened))
-    for phrase, gone in kept { @redirect(gone, Source { lesson: id, phrase }) }
+    for phrase, gone in kept {
+      invariant others_keep_clips(old @lessons, @lessons, none)
+      invariant keeps_ids(old @lessons, @lessons)
+        and only_changes_onward(old @lessons, @lessons, ids)
+
+      @redirect(gone, Source { lesson: id, phrase })
+    }
   }
 }
 
 fn Shelf.redirect(edit self, gone: Source, kept: Source) {
+  proved require @lessons.has(kept.lesson)
+  claim others_keep_clips(old @lessons, @lessons, none)
+  claim keeps_ids(old @lessons, @lessons)
+    and only_changes_onward(old @lessons, @lessons, [kept.lesson])
+
   for later in @with_later_ids(kept.lesson) {
+    invariant others_keep_clips(old @lessons, @lessons, none)
+    invariant keeps_ids(old @lessons, @lessons)
+      and only_changes_onward(old @lessons, @lessons, [kept.lesson])
+
     for _, edit source in @lessons[later].sources {
       if source == gone { source = kept }
     }
@@ -204,6 +300,8 @@ pub fn Shelf.add_all(edit self, lessons: Lessons) -> LessonId? {
 
 // Those that followed it follow what it did. An empty lesson takes the place of the last one.
 pub fn Shelf.remove(edit self, id: LessonId) {
+  claim others_keep_clips(old @lessons, @lessons, id)
+
   previous = @earlier_ids(id).first()
   later = @with_later_ids(id).filter(other => other != id)
   @lessons.retain((other, _) => other != id)
