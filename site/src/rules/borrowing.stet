@@ -152,7 +152,6 @@ fn keep_words(edit lesson: Lesson, before: Phrases) {
 
   own = lesson.own_ids()
   for at, id in own {
-    invariant only_gains_links(old lesson, lesson)
     invariant every done in own[..at] { has_words(lesson.phrases, before, done) }
 
     take_over(edit lesson, id, words_in(before, id))
@@ -166,11 +165,8 @@ fn take_over(edit lesson: Lesson, id: PhraseId, words: [PhraseId]) {
     not lesson.phrases.has(word) or needs(lesson.phrases, id, word)
   }
 
-  for at, word in words {
+  for word in words {
     invariant only_gains_links(old lesson, lesson)
-    invariant every done in words[..at] {
-      not lesson.phrases.has(done) or needs(lesson.phrases, id, done)
-    }
 
     if lesson.phrases.has(word) and not words_in(lesson.phrases, id).has(word) {
       lesson.link(id, word)

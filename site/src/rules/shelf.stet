@@ -225,9 +225,6 @@ fn Shelf.catch_up(edit self, ids: [LessonId]) {
   claim keeps_ids(old @lessons, @lessons) and only_changes_onward(old @lessons, @lessons, ids)
 
   for id in ids {
-    invariant others_keep_clips(old @lessons, @lessons, none)
-    invariant keeps_ids(old @lessons, @lessons) and only_changes_onward(old @lessons, @lessons, ids)
-
     opened = @open(id)
     kept = @lesson(id).sources.filter((phrase, _) => opened.owns(phrase))
     @store(id, without_unused(opened))

@@ -240,12 +240,6 @@ fn Timeline.recall_until(edit self, time: Tenths) {
   claim has_no_room(@lesson, @tracks, @recalled, @end, time)
 
   for at, phrase in copy @due {
-    invariant identical(@lesson, old @lesson) and @clips() == old @clips() and not @is_over
-    invariant identical(@tracks, old @tracks)
-      and @practice_until == old @practice_until
-      and @due == old @due
-    invariant old @end <= @end <= time
-    invariant every block in @blocks { (old @blocks).has(block) or block.kind is :recall(_) }
     invariant every tried in @due[..at] {
       if not @recalled.has(tried) and is_ready(@lesson, @tracks, tried, @end) {
         time < @end + recall_length(@lesson, tried)
