@@ -2,7 +2,7 @@
 // teacher's clips, a review, a recall of an earlier lesson's phrase, or a quiet wait.
 import ./clips { Clip, Content, Turn }
 import ./lesson { Lesson }
-import ./phrases { PhraseId, Phrases }
+import ./phrases { PhraseId }
 import ./times { Span, Tenths, second }
 
 // How long the narrator's own words take, before the phrase's meaning.
@@ -17,7 +17,12 @@ const practice_lead = 3 * second
 
 pub type Says =
   | narration(Text)
+  // A line of a dialogue that the student only listens to.
   | turn(Turn)
+  // These three are a line of a dialogue that the student is asked for.
+  | turn_prompt(Turn)
+  | turn_silence(Turn)
+  | turn_answer(Turn)
   // A teaching clip gives a meaning, and then examples, each with a silence in which to echo it.
   | meaning(PhraseId)
   | example(PhraseId)
@@ -34,8 +39,8 @@ pub type Kind = clip(Clip) | review(phrase: PhraseId, round: Size) | recall(Phra
 
 pub type Block { pub readonly kind: Kind, pub readonly span: Span, pub readonly lines: List<Line> }
   claim are_back_to_back(@lines, @span)
-  // A prompt, its silence and its answer are the whole of a review or a recall, and are nowhere
-  // else.
+  // A review or a recall is just its prompt, its silence and its answer, which are nowhere else. A
+  // dialogue's own three stay together too.
   claim has_right_lines(@kind, @lines.map(line => line.says))
 
 // The lines fill the span, each beginning just as the one before it ends.
@@ -52,7 +57,32 @@ spec fn has_right_lines(kind: Kind, said: [Says]) -> Bool {
     :review(phrase, _) | :recall(phrase) =>
       said == [:prompt(phrase), :silence(phrase), :answer(phrase)]
     else => every says in said { says is not :prompt(_) | :silence(_) | :answer(_) }
+      and are_turns_whole(said)
   }
+}
+
+spec fn are_turns_whole(said: [Says]) -> Bool {
+  every at, says in said {
+    match says {
+      :turn_prompt(turn) => is_asked_at(said, at, turn)
+      :turn_silence(turn) => is_asked_at(said, at - 1, turn)
+      :turn_answer(turn) => is_asked_at(said, at - 2, turn)
+      else => true
+    }
+  }
+}
+
+spec fn is_asked_at(said: [Says], at: Int, turn: Turn) -> Bool {
+  0 <= at
+    and at + 2 < said.size
+    and said[at] == :turn_prompt(turn)
+    and said[at + 1] == :turn_silence(turn)
+    and said[at + 2] == :turn_answer(turn)
+}
+
+// The line of a dialogue that its speaker says here, whether or not it's an answer.
+pub spec fn spoken_turn(says: Says) -> Turn? {
+  if says is :turn(turn) | :turn_answer(turn) { turn } else { none }
 }
 
 spec fn lasts(line: Line, says: Says, length: Tenths) -> Bool {
@@ -70,29 +100,40 @@ pub spec fn is_as_entered(lesson: Lesson, block: Block) -> Bool {
       and lasts(lines[0], :prompt(id), 10 + phrase.meaning_length)
       and lasts(lines[1], :silence(id), phrase.arabic_length + 10 * lesson.pace.thinking_seconds)
       and lasts(lines[2], :answer(id), phrase.arabic_length)
-    :clip(clip) => is_clip_as_entered(lesson.phrases, clip.content, lines)
+    :clip(clip) => is_clip_as_entered(lesson, clip.content, lines)
     :quiet => lines.size == 1 and lines[0].says == :quiet
   }
 }
 
-spec fn is_clip_as_entered(phrases: Phrases, content: Content, lines: [Line]) -> Bool {
+spec fn is_clip_as_entered(lesson: Lesson, content: Content, lines: [Line]) -> Bool {
   match content {
-    :teaching(id) => phrases.get(id) is some(phrase)
+    :teaching(id) => lesson.phrases.get(id) is some(phrase)
       and lines.size == 5
       and lasts(lines[0], :meaning(id), 20 + phrase.meaning_length)
       and every at in [1, 3] {
         lasts(lines[at], :example(id), phrase.arabic_length)
           and lasts(lines[at + 1], :echo(id), phrase.arabic_length + 10)
       }
-    :dialogue(dialogue) => lines.size == 1 + dialogue.turns.size
+    :dialogue(dialogue) => lines.size > 0
       and lasts(lines[0], :narration(dialogue.scene.text), dialogue.scene.length)
-      and every at, turn in dialogue.turns {
-        phrases.get(turn.phrase) is some(phrase)
-          and lasts(lines[at + 1], :turn(turn), phrase.arabic_length)
+      and lines.filter_map(line => spoken_turn(line.says)) == dialogue.turns
+      and every at in 1..lines.size {
+        turn_length(lesson, lines[at].says) == lines[at].span.end - lines[at].span.start
       }
     :narration(narration) =>
       lines.size == 1 and lasts(lines[0], :narration(narration.text), narration.length)
     :practice(_) => lines.size == 1 and lasts(lines[0], :narration(practice_words), 30)
+  }
+}
+
+// This is none for what can't follow a dialogue's scene.
+spec fn turn_length(lesson: Lesson, says: Says) -> Int? {
+  match says {
+    :turn(turn) | :turn_answer(turn) => (try lesson.phrases.get(turn.phrase)).arabic_length
+    :turn_prompt(turn) => 10 + (try lesson.phrases.get(turn.phrase)).meaning_length
+    :turn_silence(turn) =>
+      (try lesson.phrases.get(turn.phrase)).arabic_length + 10 * lesson.pace.thinking_seconds
+    else => none
   }
 }
 
@@ -122,23 +163,33 @@ pub fn Block.review(lesson: Lesson, id: PhraseId, round: Size, start: Tenths) ->
   claim result.kind == :review(id, round) and result.span.start == start < result.span.end
   claim is_as_entered(lesson, result)
 
-  lay_out(:review(id, round), start, asking_parts(lesson, id))
+  lay_out(:review(id, round), start, review_parts(lesson, id))
 }
 
 pub fn Block.recall(lesson: Lesson, id: PhraseId, start: Tenths) -> Block {
   claim result.kind == :recall(id) and result.span.start == start < result.span.end
   claim is_as_entered(lesson, result)
 
-  lay_out(:recall(id), start, asking_parts(lesson, id))
+  lay_out(:recall(id), start, review_parts(lesson, id))
 }
 
-fn asking_parts(lesson: Lesson, id: PhraseId) -> List<Part> {
+fn review_parts(lesson: Lesson, id: PhraseId) -> List<Part> {
+  asking_parts(lesson, id, :prompt(id), :silence(id), :answer(id))
+}
+
+fn asking_parts(
+  lesson: Lesson,
+  id: PhraseId,
+  prompt: Says,
+  silence: Says,
+  answer: Says,
+) -> List<Part> {
   phrase = lesson.phrase(id)
   thinking = lesson.pace.thinking_seconds * second
   [
-    Part { says: :prompt(id), length: prompt_lead + phrase.meaning_length },
-    Part { says: :silence(id), length: phrase.arabic_length + thinking },
-    Part { says: :answer(id), length: phrase.arabic_length },
+    Part { says: prompt, length: prompt_lead + phrase.meaning_length },
+    Part { says: silence, length: phrase.arabic_length + thinking },
+    Part { says: answer, length: phrase.arabic_length },
   ]
 }
 
@@ -151,14 +202,15 @@ pub fn Block.quiet(start: Tenths, end: Tenths) -> Block {
   Block { kind: :quiet, span, lines: [Line { says: :quiet, span }] }
 }
 
-pub fn Block.clip(lesson: Lesson, clip: Clip, start: Tenths) -> Block {
+// `asked` has the lines of a dialogue that the student is asked for.
+pub fn Block.clip(lesson: Lesson, clip: Clip, start: Tenths, asked: [Turn]) -> Block {
   claim result.kind == :clip(clip) and result.span.start == start < result.span.end
   claim is_as_entered(lesson, result)
 
-  lay_out(:clip(clip), start, parts_of(lesson, clip.content))
+  lay_out(:clip(clip), start, parts_of(lesson, clip.content, asked))
 }
 
-fn parts_of(lesson: Lesson, content: Content) -> List<Part> {
+fn parts_of(lesson: Lesson, content: Content, asked: [Turn]) -> List<Part> {
   claim result.size > 0
   claim every part in result { part.says is not :prompt(_) | :silence(_) | :answer(_) }
 
@@ -171,12 +223,25 @@ fn parts_of(lesson: Lesson, content: Content) -> List<Part> {
       [meaning, example, echo, example, echo]
     }
     :dialogue(dialogue) => {
-      turns = dialogue.turns.map(turn => Part {
-        says: :turn(turn),
-        length: lesson.phrase(turn.phrase).arabic_length,
-      })
+      var parts: List<Part> = [
+        Part { says: :narration(dialogue.scene.text), length: dialogue.scene.length },
+      ]
+      for turn in dialogue.turns {
+        id = turn.phrase
+        if asked.has(turn) {
+          parts += asking_parts(
+            lesson,
+            id,
+            :turn_prompt(turn),
+            :turn_silence(turn),
+            :turn_answer(turn),
+          )
+        } else {
+          parts.push(Part { says: :turn(turn), length: lesson.phrase(id).arabic_length })
+        }
+      }
 
-      [Part { says: :narration(dialogue.scene.text), length: dialogue.scene.length }] + turns
+      parts
     }
     :narration(narration) => [Part { says: :narration(narration.text), length: narration.length }]
     :practice(_) => [Part { says: :narration(practice_words), length: practice_lead }]

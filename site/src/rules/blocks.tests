@@ -21,7 +21,7 @@ test "a review is a prompt, time to think and speak, and the answer" {
 
 test "a teaching clip says the phrase twice, with time to repeat it" {
   made = with_slow_want([:teaching(want)])
-  expect timed(Block.clip(made, made.clips[0], 0)) == [
+  expect timed(Block.clip(made, made.clips[0], 0, [])) == [
     (:meaning(want), 0, 26),
     (:example(want), 26, 43),
     (:echo(want), 43, 70),
@@ -32,9 +32,22 @@ test "a teaching clip says the phrase twice, with time to repeat it" {
 
 test "a dialogue is its scene, and then each turn" {
   made = with_slow_want([chat([want, coffee])])
-  expect timed(Block.clip(made, made.clips[0], 5)) == [
+  expect timed(Block.clip(made, made.clips[0], 5, [])) == [
     (:narration("In a café."), 5, 25),
     (:turn(Turn { speaker: :a, phrase: want }), 25, 42),
     (:turn(Turn { speaker: :b, phrase: coffee }), 42, 52),
+  ]
+}
+
+test "a line that's asked for is a prompt, time to think and speak, and the answer" {
+  var made = with_slow_want([chat([want, want], student: :a)])
+  made.pace.thinking_seconds = 3
+  hers = Turn { speaker: :a, phrase: want }
+  expect timed(Block.clip(made, made.clips[0], 80, [hers])) == [
+    (:narration("In a café."), 80, 100),
+    (:turn_prompt(hers), 100, 116),
+    (:turn_silence(hers), 116, 163),
+    (:turn_answer(hers), 163, 180),
+    (:turn(Turn { speaker: :b, phrase: want }), 180, 197),
   ]
 }

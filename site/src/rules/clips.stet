@@ -19,9 +19,10 @@ pub fn Narration.entered_length(self) -> Length? {
   as_entered(@length, @is_timed, guess_english(@text))
 }
 
-// The narrator sets the scene, and then the student only listens. So a dialogue may have phrases
-// that haven't been taught yet.
-pub data Dialogue { scene: Narration, turns: List<Turn> }
+// The narrator sets the scene, and then the speakers take their turns. `student` is the speaker
+// that the student plays. A phrase that hasn't been taught yet is only listened to, whoever says
+// it.
+pub data Dialogue { scene: Narration, turns: List<Turn>, student: Speaker? = none }
 
 pub type Content =
   | teaching(PhraseId)
@@ -46,6 +47,12 @@ pub fn Content.phrases(self) -> List<PhraseId> {
     :dialogue(dialogue) => dialogue.turns.map(turn => turn.phrase)
     :narration(_) | :practice(_) => []
   }
+}
+
+// The lines of the speaker that the student plays.
+pub fn Content.student_turns(self) -> List<Turn> {
+  :dialogue(dialogue) = self else return []
+  dialogue.turns.filter(turn => turn.speaker == dialogue.student)
 }
 
 // What's left of the clip once a phrase has been deleted, if anything is.

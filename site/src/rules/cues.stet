@@ -26,12 +26,15 @@ pub spec fn has_right_words(phrases: Phrases, says: Says, cue: Cue) -> Bool {
       and is_english(cue, "Here’s how to say “{phrase.meaning}”.".bytes)
     :prompt(id) => phrases.get(id) is some(phrase)
       and is_english(cue, "How do you say “{phrase.meaning}”?".bytes)
+    :turn_prompt(turn) =>
+      phrases.get(turn.phrase) is some(phrase) and is_english(cue, "Say “{phrase.meaning}”.".bytes)
     :example(id) | :answer(id) => cue.voice == :teacher and is_arabic(cue, phrases.get(id))
-    :turn(turn) => cue.voice == (match turn.speaker {
+    :turn(turn) | :turn_answer(turn) => cue.voice == (match turn.speaker {
       :a => Voice.speaker_a
       :b => Voice.speaker_b
     }) and is_arabic(cue, phrases.get(turn.phrase))
-    :echo(_) | :silence(_) | :quiet => cue.voice == :nobody and cue.arabic == "" and cue.sound == ""
+    :echo(_) | :silence(_) | :turn_silence(_) | :quiet =>
+      cue.voice == :nobody and cue.arabic == "" and cue.sound == ""
   }
 }
 
@@ -51,13 +54,14 @@ pub fn cue_for(lesson: Lesson, says: Says) -> Cue {
 
   match says {
     :narration(text) => narrated(text)
-    :turn(turn) =>
+    :turn(turn) | :turn_answer(turn) =>
       spoken(if turn.speaker == :a { :speaker_a } else { :speaker_b }, lesson.phrase(turn.phrase))
     :meaning(id) => narrated("Here’s how to say “{lesson.phrase(id).meaning}”.")
     :example(id) | :answer(id) => spoken(:teacher, lesson.phrase(id))
     :echo(_) => silent("The student repeats it.")
     :prompt(id) => narrated("How do you say “{lesson.phrase(id).meaning}”?")
-    :silence(_) => silent("The student answers.")
+    :turn_prompt(turn) => narrated("Say “{lesson.phrase(turn.phrase).meaning}”.")
+    :silence(_) | :turn_silence(_) => silent("The student answers.")
     :quiet => silent("The student walks on.")
   }
 }
@@ -78,9 +82,9 @@ pub fn role_of(says: Says) -> Literal {
     :meaning(_) => "Meaning"
     :example(_) => "Listen"
     :echo(_) => "Repeat"
-    :prompt(_) => "Prompt"
-    :silence(_) => "Silence"
-    :answer(_) => "Answer"
+    :prompt(_) | :turn_prompt(_) => "Prompt"
+    :silence(_) | :turn_silence(_) => "Silence"
+    :answer(_) | :turn_answer(_) => "Answer"
     :quiet => "Quiet"
   }
 }

@@ -1,5 +1,5 @@
 // Small lessons for the tests, with round lengths that are easy to add up by hand.
-import ./clips { Content, Dialogue, Narration, Turn }
+import ./clips { Content, Dialogue, Narration, Speaker, Turn }
 import ./drafts { PhraseDraft }
 import ./lesson { Lesson, LessonId }
 import ./phrases { Phrase, PhraseId }
@@ -37,13 +37,13 @@ pub fn lesson_of(contents: [Content]) -> Lesson {
 pub fn talk(length: Length) -> Content { :narration(Narration { text: "A story.", length }) }
 
 // The two speakers take turns.
-pub fn chat(lines: [PhraseId]) -> Content {
+pub fn chat(lines: [PhraseId], student: Speaker? = none) -> Content {
   turns = List.filled_by(lines.size, at => Turn {
     speaker: if at % 2 == 0 { :a } else { :b },
     phrase: lines[at],
   })
 
-  :dialogue(Dialogue { scene: Narration { text: "In a café.", length: 20 }, turns })
+  :dialogue(Dialogue { scene: Narration { text: "In a café.", length: 20 }, turns, student })
 }
 
 pub fn contents(made: Lesson) -> List<Content> { made.clips.map(clip => clip.content) }
@@ -91,6 +91,29 @@ pub fn add_after(edit shelf: Shelf, previous: LessonId, title: Str) -> LessonId 
   var made = Lesson(title)
   made.follows = previous
   shelf.add(made)
+}
+
+// "One" teaches "marhaba" and "shukran", and then has the dialogue below and a minute's practice.
+pub fn greetings(student: Speaker?) -> Lesson {
+  var made = Lesson("One")
+  enter(edit made, "مرحبا", "marhaba", "hello")
+  enter(edit made, "شكراً", "shukran", "thank you")
+  made.insert_clip(2, greeting(made, student))
+  made.insert_clip(3, :practice(600))
+  made
+}
+
+pub fn greeting(lesson: Lesson, student: Speaker?) -> Content {
+  (hello, thanks) = (id_of(lesson, "marhaba"), id_of(lesson, "shukran"))
+  :dialogue(Dialogue {
+    scene: Narration { text: "At the door.", length: 30 },
+    turns: [
+      Turn { speaker: :a, phrase: hello },
+      Turn { speaker: :b, phrase: hello },
+      Turn { speaker: :a, phrase: thanks },
+    ],
+    student,
+  })
 }
 
 // Enters a phrase and teaches it, as its form would.

@@ -19,6 +19,8 @@ fn woven(given: Given) -> Timeline {
     :narration(Narration { text: given.story, length: 300 }),
     :teaching(coffee),
     :practice(1500),
+    chat([want_coffee, want, coffee], student: :a),
+    chat([coffee, want], student: :b),
   ])
   for (id, typed) in [(want, copy given.one), (want_coffee, copy given.other)] {
     Typed { arabic, sound, meaning, arabic_length, meaning_length } = copy typed
@@ -71,12 +73,16 @@ fn expected_line(lesson: Lesson, line: Line) -> Expected {
     :narration(text) => ("Narration", "Narrator", text, none)
     :turn(turn) =>
       ("Line", if turn.speaker == :a { "Speaker A" } else { "Speaker B" }, "", turn.phrase)
+    :turn_prompt(turn) =>
+      ("Prompt", "Narrator", "Say “{lesson.phrase(turn.phrase).meaning}”.", none)
+    :turn_answer(turn) =>
+      ("Answer", if turn.speaker == :a { "Speaker A" } else { "Speaker B" }, "", turn.phrase)
     :meaning(id) =>
       ("Meaning", "Narrator", "Here’s how to say “{lesson.phrase(id).meaning}”.", none)
     :example(id) => ("Listen", "Teacher", "", id)
     :echo(_) => ("Repeat", "Silence", "The student repeats it.", none)
     :prompt(id) => ("Prompt", "Narrator", "How do you say “{lesson.phrase(id).meaning}”?", none)
-    :silence(_) => ("Silence", "Silence", "The student answers.", none)
+    :silence(_) | :turn_silence(_) => ("Silence", "Silence", "The student answers.", none)
     :answer(id) => ("Answer", "Teacher", "", id)
     :quiet => ("Quiet", "Silence", "The student walks on.", none)
   }

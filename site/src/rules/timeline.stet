@@ -162,13 +162,20 @@ pub spec fn Timeline.can_wait_until(self, time: Tenths) -> Bool {
   }
 }
 
+// The clip as it would play next. The student is only asked for a line whose words have all been
+// taught, and listens to any other.
+pub fn Timeline.block_for(self, clip: Clip) -> Block {
+  asked = clip.content.student_turns().filter(turn => @untaught_word(turn.phrase) is none)
+  Block.clip(@lesson, clip, @end, asked)
+}
+
 pub fn Timeline.add_clip(edit self, clip: Clip) {
   proved require not @is_over and @has_none_due_by(max(@end, @practice_until))
   proved require @lesson.clips.has(clip)
   claim identical(@lesson, old @lesson) and @clips() == old @clips() + [clip] and not @is_over
   claim if clip.content is not :practice(_) { @practice_until == 0 }
 
-  block = Block.clip(@lesson, clip, @end)
+  block = @block_for(clip)
   spec before = @tracks
   if clip.content is :teaching(phrase) and not @tracks.has(phrase) {
     @tracks[phrase] = Track(block.span, @lesson.pace)

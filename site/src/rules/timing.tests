@@ -2,7 +2,7 @@
 // already recorded. This is a slow model of it, from README.md, that shares no code with
 // weave.stet.
 import random
-import ./clips { Content }
+import ./clips { Content, Dialogue, Speaker, Turn }
 import ./helpers { chat, talk }
 import ./lesson { LastTaught, Lesson }
 import ./pace { Pace }
@@ -11,7 +11,7 @@ import ./sample
 import ./weave { weave }
 
 // What plays, and the time in tenths that it begins.
-type Event = clip(Int) | prompt(PhraseId, Int) | recall(PhraseId, Int)
+type Event = clip(Int) | prompt(PhraseId, Int) | recall(PhraseId, Int) | say(PhraseId, Int)
 
 // A phrase that has been taught, with the waits that it has still to go through.
 data Taught { id: PhraseId, heard: Int, waits: List<Int> }
@@ -34,11 +34,20 @@ fn Model.clip_length(self, content: Content) -> Int {
   match content {
     :teaching(id) =>
       20 + @lesson.phrase(id).meaning_length + 2 * (2 * @lesson.phrase(id).arabic_length + 10)
-    :dialogue(dialogue) => dialogue.scene.length
-      + dialogue.turns.sum(turn => Int(@lesson.phrase(turn.phrase).arabic_length))
+    :dialogue(dialogue) =>
+      dialogue.scene.length + dialogue.turns.sum(turn => @turn_length(dialogue, turn))
     :narration(narration) => narration.length
     :practice(_) => 30
   }
+}
+
+fn Model.asks_for(self, dialogue: Dialogue, turn: Turn) -> Bool {
+  dialogue.student == turn.speaker and @knows(turn.phrase, @taught.map(it => it.id))
+}
+
+fn Model.turn_length(self, dialogue: Dialogue, turn: Turn) -> Int {
+  if @asks_for(dialogue, turn) { return @review_length(turn.phrase) }
+  @lesson.phrase(turn.phrase).arabic_length
 }
 
 fn Model.review_length(self, id: PhraseId) -> Int {
@@ -118,7 +127,14 @@ fn modeled(lesson: Lesson) -> List<Event> {
         model.practice_ends = model.now + time
         model.review(0)
       }
-      else => {}
+      :dialogue(dialogue) => {
+        var start = model.now - length + dialogue.scene.length
+        for turn in dialogue.turns {
+          if model.asks_for(dialogue, turn) { model.events.push(:say(turn.phrase, start)) }
+          start += model.turn_length(dialogue, turn)
+        }
+      }
+      :narration(_) => {}
     }
   }
 
@@ -142,23 +158,33 @@ fn Model.with_recalls(self) -> List<Event> {
   moved = @events.map(event => match event {
     :clip(time) => Event.clip(time + warm_up)
     :prompt(id, time) | :recall(id, time) => Event.prompt(id, time + warm_up)
+    :say(id, time) => Event.say(id, time + warm_up)
   })
 
   recalls = placed.map(
     ((id, room, time)) => Event.recall(id, if room == 0 { time } else { time + warm_up })
   )
   (moved + recalls).sorted_by(event => match event {
-    :clip(time) | :prompt(_, time) | :recall(_, time) => time
+    :clip(time) | :prompt(_, time) | :recall(_, time) | :say(_, time) => time
   })
 }
 
 fn woven(lesson: Lesson) -> List<Event> {
-  weave(lesson).blocks.filter_map(block => match block.kind {
-    :clip(_) => some(Event.clip(block.span.start))
-    :review(id, _) => some(Event.prompt(id, block.span.start))
-    :recall(id) => some(Event.recall(id, block.span.start))
-    :quiet => none
-  })
+  var events = List<Event>()
+  for block in weave(lesson).blocks {
+    match block.kind {
+      :clip(_) => events.push(:clip(block.span.start))
+      :review(id, _) => events.push(:prompt(id, block.span.start))
+      :recall(id) => events.push(:recall(id, block.span.start))
+      :quiet => {}
+    }
+
+    for line in block.lines {
+      if line.says is :turn_prompt(turn) { events.push(:say(turn.phrase, line.span.start)) }
+    }
+  }
+
+  events
 }
 
 // Times that are whole seconds often tie, and those in tenths try each side of a limit.
@@ -186,7 +212,10 @@ fn drawn_lesson(edit rng: random.Rng, phrase_count: Int = 6) -> Lesson {
     made.insert_clip(made.clips.size, match rng.below(8) {
       0..=3 => :teaching(1 + rng.below(6))
       4 | 5 => talk(step * (1 + rng.below(200 / step)))
-      6 => chat([1 + rng.below(6), 1 + rng.below(6)])
+      6 => chat(
+        List.filled_by(rng.below(6), _ => 1 + rng.below(6)),
+        student: Speaker.all.get(rng.below(3)),
+      )
       else => :practice(step * (1 + rng.below(1200 / step)))
     })
   }

@@ -29,7 +29,7 @@ pub fn weave(lesson: Lesson) -> Timeline {
     invariant timeline.practice_until == 0 or timeline.has_none_due_by(timeline.practice_until)
 
     is_last_chance = at == lesson.clips.size - 1 and clip.content is not :practice(_)
-    length = Block.clip(lesson, clip, 0).span.length()
+    length = timeline.block_for(clip).span.length()
     ask_what_is_due(edit timeline, next_break: if is_last_chance { none } else { length })
     timeline.add_clip(clip)
     if clip.content is :practice(_) { ask_what_is_due(edit timeline) }

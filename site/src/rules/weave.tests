@@ -1,4 +1,4 @@
-import ./clips { Content }
+import ./clips { Content, Speaker }
 import ./helpers { chat, coffee, lesson_of, talk, want, want_coffee }
 import ./pace { Pace }
 import ./phrases { Phrase }
@@ -109,7 +109,7 @@ type Step =
   | link(Few, Few)
   | time(Few, Short, Short)
   | say(Short)
-  | converse(Few, Few)
+  | converse(Few, Few, Speaker?)
   | practice(Short)
 
 fn generated(steps: [Step], pace: Pace) -> Lesson {
@@ -127,7 +127,7 @@ fn generated(steps: [Step], pace: Pace) -> Lesson {
       :time(id, arabic_length, meaning_length) =>
         made.change_phrase(id, Phrase { ..made.phrase(id), arabic_length, meaning_length })
       :say(length) => made.insert_clip(end, talk(length * 5))
-      :converse(one, other) => made.insert_clip(end, chat([one, other]))
+      :converse(one, other, student) => made.insert_clip(end, chat([one, other], student: student))
       :practice(length) => made.insert_clip(end, :practice(length * 20))
     }
   }
@@ -149,6 +149,9 @@ test "a student is only asked for what they've been taught" (steps: List<Step>, 
   timeline = weave(generated(steps, pace))
   for line in timeline.blocks.flat_map(block => block.lines) {
     if line.says is :prompt(id) { expect is_taught_by(timeline, id, line.span.start) }
+    if line.says is :turn_prompt(turn) {
+      expect is_taught_by(timeline, turn.phrase, line.span.start)
+    }
   }
 }
 

@@ -115,6 +115,24 @@ test "lessons are read as each earlier page wrote them" {
   expect (tab.value("Seconds in Arabic"), tab.value("Seconds in English")) == ("2.5", "")
 }
 
+test "a dialogue that an earlier page wrote is played by nobody, in the browser or in a file" {
+  phrases = `[[1,{"arabic":"بدي","sound":"biddi","meaning":"I want","arabic_length":10,"meaning_length":10}]]`
+  dialogue = `{"scene":{"text":"At home.","length":20},"turns":[{"speaker":"a","phrase":1},{"speaker":"b","phrase":1}]}`
+  clips = `[{"id":2,"content":{"teaching":1}},{"id":3,"content":{"dialogue":` + dialogue + "}}]"
+  lesson = `{"title":"Old","phrases":` + phrases + `,"clips":` + clips + `,"next_id":4}`
+  tab = open_tab("/")
+  if each(false, true) {
+    open_file(tab, (`{"listen_and_repeat_lesson":` + lesson + "}").bytes)
+  } else {
+    shelf = `"lessons":[[1,` + lesson + `]],"last_opened":1,"next_id":2}`
+    tab.store(:unsent, "lessons", each("\{", `{"stet_version":2,`) + shelf)
+    tab.reload()
+  }
+
+  expect tab.texts(css(".clip-row small")) == ["I want", "At home."]
+  expect tab.texts(css(".transport time")) == ["0:00 / 0:13"]
+}
+
 test "a file that couldn't be added to is refused" {
   tab = open_with([talk(10)])
   open_file(tab, `{"listen_and_repeat_lesson":{"title":"Big","next_id":9223372036854775807}}`.bytes)
