@@ -84,6 +84,7 @@ test "saving a form keeps what another tab has put in a field that this one left
     ("Narration at 0:00", "Seconds to say it", "2.5"),
     ("Dialogue at 0:01", "The narrator sets the scene", "At home."),
     ("Dialogue at 0:01", "Line 1", "gahwe (coffee)"),
+    ("Dialogue at 0:01", "The student plays", "Speaker A"),
     ("Practice at 0:04", "Up to 1 min", "900"),
     ("", "Title", "Tea"),
   )

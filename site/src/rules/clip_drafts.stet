@@ -43,6 +43,7 @@ fn merged_content(opened: Content, typed: Content, latest: Content) -> Content {
     (:dialogue(was), :dialogue(hers), :dialogue(now)) => :dialogue(Dialogue {
       scene: merged_narration(was.scene, hers.scene, now.scene),
       turns: merged(was.turns, hers.turns, now.turns),
+      student: merged(was.student, hers.student, now.student),
     })
     else => merged(opened, typed, latest)
   }

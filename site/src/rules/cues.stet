@@ -1,5 +1,6 @@
 // The words of each line, and who says them.
 import ./blocks { Says }
+import ./clips { Speaker }
 import ./lesson { Lesson }
 import ./phrases { Phrase, Phrases }
 
@@ -10,6 +11,8 @@ pub table Voice | label: Str {
   speaker_b     | "Speaker B"
   nobody        | "Silence"
 }
+
+pub fn Voice.of(speaker: Speaker) -> Voice { if speaker == :a { :speaker_a } else { :speaker_b } }
 
 pub fn Voice.speaks_arabic(self) -> Bool { self is :teacher | :speaker_a | :speaker_b }
 
@@ -55,7 +58,7 @@ pub fn cue_for(lesson: Lesson, says: Says) -> Cue {
   match says {
     :narration(text) => narrated(text)
     :turn(turn) | :turn_answer(turn) =>
-      spoken(if turn.speaker == :a { :speaker_a } else { :speaker_b }, lesson.phrase(turn.phrase))
+      spoken(Voice.of(turn.speaker), lesson.phrase(turn.phrase))
     :meaning(id) => narrated("Here’s how to say “{lesson.phrase(id).meaning}”.")
     :example(id) | :answer(id) => spoken(:teacher, lesson.phrase(id))
     :echo(_) => silent("The student repeats it.")

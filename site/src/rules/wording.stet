@@ -1,6 +1,7 @@
 // What the page calls the parts of a lesson.
-import ./blocks { Kind }
+import ./blocks { Block, Kind }
 import ./clips { Content }
+import ./cues { Voice }
 import ./lesson { Lesson, LessonId, Source }
 import ./misses { Obstacle, RecallObstacle }
 import ./phrases { PhraseId }
@@ -37,6 +38,22 @@ pub fn clip_detail(lesson: Lesson, content: Content) -> Text {
     :narration(narration) => narration.text
     :practice(length) => "Reviews for up to {in_words(length)}"
   }
+}
+
+// Whom the student plays in this block, and how many of their lines they can't be asked for.
+pub fn part_notes(block: Block) -> List<Text> {
+  :clip(clip) = block.kind else return []
+  :dialogue(dialogue) = clip.content else return []
+  student = dialogue.student else return []
+  var notes: List<Text> = ["The student plays {Voice.of(student).label}"]
+  unasked = block.lines.count(line => line.says is :turn(turn) and turn.speaker == student)
+  if unasked > 0 {
+    notes.push(
+      "{unasked.with_noun("line isn’t", "lines aren’t")} asked for, as a word isn’t taught yet"
+    )
+  }
+
+  notes
 }
 
 pub fn block_title(lesson: Lesson, kind: Kind) -> Text {

@@ -57,6 +57,7 @@ pub view PracticeForm(id: ClipId?, length: Length) {
 pub view DialogueForm(id: ClipId?, dialogue: Dialogue) {
   var scene = NarrationDraft.of(dialogue.scene)
   var turns = dialogue.turns
+  var student = dialogue.student
   live has_lines =
     not @turns.is_empty() and @turns.all(turn => studio.current.phrases.has(turn.phrase))
 
@@ -72,10 +73,18 @@ pub view DialogueForm(id: ClipId?, dialogue: Dialogue) {
     on.save={edits.save_clip(
       id,
       :dialogue(dialogue),
-      :dialogue(Dialogue { scene: @scene.finish(), turns: @turns }),
+      :dialogue(Dialogue { scene: @scene.finish(), turns: @turns, student: @student }),
     )}
   >
     <NarrationFields label="The narrator sets the scene" draft={edit @scene}/>
+    <label>
+      "The student plays"
+      <select value={edit @student}>
+        <option value="">"Nobody"</option>
+        <option value="a">"Speaker A"</option>
+        <option value="b">"Speaker B"</option>
+      </select>
+    </label>
     <div class="turns" tabindex="-1">
       for at in 0..@turns.size {
         <TurnFields number={at + 1} turn={edit @turns[at]} on.remove={_ = @turns.remove(at)}/>
@@ -84,7 +93,7 @@ pub view DialogueForm(id: ClipId?, dialogue: Dialogue) {
         <Icon name={icons.plus}/>"Add a line"
       </button>
       <p class="hint">
-        "Each line is a phrase of this lesson or an earlier one. The student only listens, so it needn’t have been taught."
+        "Each line is a phrase of this lesson or an earlier one. The student is asked for their own lines, but only listens to one that has a word that isn’t taught yet."
       </p>
     </div>
   </FormDialog>

@@ -19,5 +19,6 @@
 .clip-words > * { overflow: hidden; text-overflow: ellipsis; white-space: nowrap }
 .clip-words strong { font-size: 0.92rem; font-weight: 600 }
 .clip-words small { color: var(--muted-foreground) }
+.clip-words .part { white-space: normal; font-style: italic }
 
 .playing :is(strong, time) { font-weight: 700; color: var(--primary-text) }

@@ -2,13 +2,13 @@
 import extra/sortable { Sortable }
 import ../rules/clips { Clip }
 import ../rules/times { Span, clock }
-import ../rules/wording { clip_detail, clip_title, kind_of }
+import ../rules/wording { clip_detail, clip_title, kind_of, part_notes }
 import ../state/player
 import ../state/studio
 import ./clip_menus { AddMenu, ClipMenu }
 import ./parts { ClipIcon, clip_hue }
 
-data Row { clip: Clip, span: Span, title: Text, detail: Text }
+data Row { clip: Clip, span: Span, title: Text, detail: Text, notes: List<Text> }
 
 live rows = studio.timeline.blocks.filter_map(block => {
   :clip(clip) = block.kind else return none
@@ -17,6 +17,7 @@ live rows = studio.timeline.blocks.filter_map(block => {
     span: block.span,
     title: clip_title(studio.current, clip.content),
     detail: clip_detail(studio.current, clip.content),
+    notes: part_notes(block),
   })
 })
 
@@ -54,6 +55,7 @@ view ClipRow(row: Row) {
     <div class="clip-words">
       <strong>{row.title}</strong>
       <small>{row.detail}</small>
+      for note in row.notes { <small class="part">{note}</small> }
     </div>
     <time>{clock(row.span.start)}</time>
     <ClipMenu clip={row.clip} start={row.span.start} name={row.label()}/>

@@ -39,6 +39,7 @@ view CurrentLine(heard: Heard) {
       <p class="words" class.hushed={cue.voice == :nobody}>{cue.english}</p>
       match heard.line.says {
         :silence(id) => <p class="gloss">"“{studio.current.phrase(id).meaning}”"</p>
+        :turn_silence(turn) => <p class="gloss">"“{studio.current.phrase(turn.phrase).meaning}”"</p>
         :echo(id) => <p class="gloss">{studio.current.phrase(id).name()}</p>
         else => {}
       }
