@@ -1,6 +1,6 @@
 // A block is a run of lines that play back to back, and that nothing can come between: one of the
 // teacher's clips, a review, a recall of an earlier lesson's phrase, or a quiet wait.
-import ./clips { Clip, Content, Turn }
+import ./clips { Clip, Content, Dialogue, Turn }
 import ./lesson { Lesson }
 import ./phrases { PhraseId }
 import ./times { Span, Tenths, second }
@@ -145,6 +145,8 @@ fn lay_out(kind: Kind, start: Tenths, parts: [Part]) -> Block {
   claim result.kind == kind and result.span.start == start < result.span.end
   claim result.lines.size == parts.size
   claim every at, part in parts { lasts(result.lines[at], part.says, part.length) }
+  claim result.lines.filter_map(line => spoken_turn(line.says))
+    == parts.filter_map(part => spoken_turn(part.says))
 
   var lines = List<Line>(), now = start
   for at, part in parts {
@@ -206,8 +208,22 @@ pub fn Block.quiet(start: Tenths, end: Tenths) -> Block {
 pub fn Block.clip(lesson: Lesson, clip: Clip, start: Tenths, asked: [Turn]) -> Block {
   claim result.kind == :clip(clip) and result.span.start == start < result.span.end
   claim is_as_entered(lesson, result)
+  claim every line in result.lines { keeps_to(asked, line.says) }
+  claim every line in result.lines {
+    if line.says is :turn(turn) {
+      clip.content is :dialogue(dialogue) and dialogue.turns.has(turn)
+    }
+  }
 
   lay_out(:clip(clip), start, parts_of(lesson, clip.content, asked))
+}
+
+spec fn keeps_to(asked: [Turn], says: Says) -> Bool {
+  match says {
+    :turn_prompt(turn) => asked.has(turn)
+    :turn(turn) => not asked.has(turn)
+    else => true
+  }
 }
 
 fn parts_of(lesson: Lesson, content: Content, asked: [Turn]) -> List<Part> {
@@ -222,30 +238,32 @@ fn parts_of(lesson: Lesson, content: Content, asked: [Turn]) -> List<Part> {
       echo = Part { says: :echo(id), length: phrase.arabic_length + echo_spare }
       [meaning, example, echo, example, echo]
     }
-    :dialogue(dialogue) => {
-      var parts: List<Part> = [
-        Part { says: :narration(dialogue.scene.text), length: dialogue.scene.length },
-      ]
-      for turn in dialogue.turns {
-        id = turn.phrase
-        if asked.has(turn) {
-          parts += asking_parts(
-            lesson,
-            id,
-            :turn_prompt(turn),
-            :turn_silence(turn),
-            :turn_answer(turn),
-          )
-        } else {
-          parts.push(Part { says: :turn(turn), length: lesson.phrase(id).arabic_length })
-        }
-      }
-
-      parts
-    }
+    :dialogue(dialogue) => dialogue_parts(lesson, dialogue, asked)
     :narration(narration) => [Part { says: :narration(narration.text), length: narration.length }]
     :practice(_) => [Part { says: :narration(practice_words), length: practice_lead }]
   }
+}
+
+fn dialogue_parts(lesson: Lesson, dialogue: Dialogue, asked: [Turn]) -> List<Part> {
+  claim result.size > 0 and are_turns_whole(result.map(part => part.says))
+  claim result[0].says == :narration(dialogue.scene.text)
+    and result[0].length == dialogue.scene.length
+  claim result.filter_map(part => spoken_turn(part.says)) == dialogue.turns
+  claim every at in 1..result.size { turn_length(lesson, result[at].says) == result[at].length }
+  claim every part in result { keeps_to(asked, part.says) }
+
+  scene = dialogue.scene
+  var parts: List<Part> = [Part { says: :narration(scene.text), length: scene.length }]
+  for turn in dialogue.turns {
+    id = turn.phrase
+    if asked.has(turn) {
+      parts += asking_parts(lesson, id, :turn_prompt(turn), :turn_silence(turn), :turn_answer(turn))
+    } else {
+      parts.push(Part { says: :turn(turn), length: lesson.phrase(id).arabic_length })
+    }
+  }
+
+  parts
 }
 
 pub fn Block.teaches(self, phrase: PhraseId) -> Bool {

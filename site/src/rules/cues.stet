@@ -12,7 +12,9 @@ pub table Voice | label: Str {
   nobody        | "Silence"
 }
 
-pub fn Voice.of(speaker: Speaker) -> Voice { if speaker == :a { :speaker_a } else { :speaker_b } }
+pub fn Voice.of(speaker: Speaker) -> Voice {
+  if speaker == :a { :speaker_a } else { :speaker_b }
+}
 
 pub fn Voice.speaks_arabic(self) -> Bool { self is :teacher | :speaker_a | :speaker_b }
 
@@ -57,8 +59,7 @@ pub fn cue_for(lesson: Lesson, says: Says) -> Cue {
 
   match says {
     :narration(text) => narrated(text)
-    :turn(turn) | :turn_answer(turn) =>
-      spoken(Voice.of(turn.speaker), lesson.phrase(turn.phrase))
+    :turn(turn) | :turn_answer(turn) => spoken(Voice.of(turn.speaker), lesson.phrase(turn.phrase))
     :meaning(id) => narrated("Here’s how to say “{lesson.phrase(id).meaning}”.")
     :example(id) | :answer(id) => spoken(:teacher, lesson.phrase(id))
     :echo(_) => silent("The student repeats it.")

@@ -1,6 +1,7 @@
 // The brief's rules, as a student would put them. Timeline's own claims speak of tracks and of
 // words_in. These speak of what's heard, so a mistake in one of those can't hide here.
-import ./blocks { Block, Line }
+import ./blocks { Block, Line, Says, spoken_turn }
+import ./clips { Dialogue, Turn }
 import ./lesson { Lesson }
 import ./phrases { PhraseId, Phrases, is_complete, needs, words_in }
 import ./recalls { is_due, recall_length }
@@ -20,12 +21,16 @@ spec fn is_from_earlier(lesson: Lesson, word: PhraseId) -> Bool {
   lesson.taught_earlier.has(word) and every clip in lesson.clips { clip.content != :teaching(word) }
 }
 
-// If I hear a prompt for a phrase, then I've heard the whole of a clip that teaches it, and of one
-// for any word that it builds on, through however many other phrases. An earlier lesson's teaching
-// will do, unless this lesson has a clip of its own for that word.
+spec fn asks_for(says: Says, phrase: PhraseId) -> Bool {
+  says == :prompt(phrase) or says is :turn_prompt(turn) and turn.phrase == phrase
+}
+
+// If I hear a prompt for a phrase, even in a dialogue, then I've heard the whole of a clip that
+// teaches it, and of one for any word that it builds on, through however many other phrases. An
+// earlier lesson's teaching will do, unless this lesson has a clip of its own for that word.
 pub proof fn never_asked_too_soon(timeline: Timeline, block: Block, line: Line, chain: [PhraseId]) {
   require is_chain(timeline.lesson.phrases, chain)
-  require timeline.blocks.has(block) and block.lines.has(line) and line.says == :prompt(chain[0])
+  require timeline.blocks.has(block) and block.lines.has(line) and asks_for(line.says, chain[0])
 
   // words_in always ends, so this only leaves out a list that's too long for any memory.
   require words_in(timeline.lesson.phrases, chain[0]) returns _
@@ -37,6 +42,8 @@ pub proof fn never_asked_too_soon(timeline: Timeline, block: Block, line: Line, 
 
   phrases = timeline.lesson.phrases
   chain_stays_in(phrases, words_in(phrases, chain[0]), chain, chain.size - 1)
+  prove is_ready(timeline.lesson, timeline.tracks, chain[0], block.span.start)
+  prove needs(phrases, chain[0], chain[chain.size - 1]) and block.span.start <= line.span.start
 }
 
 proof fn chain_stays_in(phrases: Phrases, words: [PhraseId], chain: [PhraseId], at: Size) {
@@ -61,6 +68,19 @@ pub proof fn has_time_to_answer(timeline: Timeline, block: Block, at: Size, id: 
   claim silence.span.length() >= answer.span.length() + second
 }
 
+// So it is in a dialogue, where the line's own speaker gives the answer.
+pub proof fn has_time_to_reply(timeline: Timeline, block: Block, at: Size, turn: Turn) {
+  require timeline.blocks.has(block) and at < block.lines.size
+  require block.lines[at].says == :turn_prompt(turn)
+  claim at + 2 < block.lines.size
+
+  spec (prompt, silence, answer) = (block.lines[at], block.lines[at + 1], block.lines[at + 2])
+  claim silence.says == :turn_silence(turn) and silence.span.start == prompt.span.end
+  claim answer.says == :turn_answer(turn) and answer.span.start == silence.span.end
+  claim timeline.lesson.phrases.get(turn.phrase)?.arabic_length == answer.span.length()
+  claim silence.span.length() >= answer.span.length() + second
+}
+
 // I've heard the whole of a teaching clip for the phrase, and for each of its words, by this time
 // or in an earlier lesson.
 spec fn have_learned(timeline: Timeline, phrase: PhraseId, time: Tenths) -> Bool {
@@ -70,6 +90,51 @@ spec fn have_learned(timeline: Timeline, phrase: PhraseId, time: Tenths) -> Bool
         or any block in timeline.blocks { block.teaches(word) and block.span.end <= time }
     }
   }
+}
+
+// Whichever part I play, I hear each line of a dialogue once, from its own speaker and in order.
+// I'm asked for no line but my own, and for each of those that I've learned.
+pub proof fn plays_my_part(timeline: Timeline, block: Block, dialogue: Dialogue) {
+  require timeline.blocks.has(block)
+  require block.kind is :clip(clip) and clip.content == :dialogue(dialogue)
+  claim block.lines.filter_map(line => spoken_turn(line.says)) == dialogue.turns
+  claim every line in block.lines {
+    if line.says is :turn_prompt(turn) | :turn_silence(turn) | :turn_answer(turn) {
+      dialogue.student == turn.speaker
+    }
+  }
+
+  claim every line in block.lines {
+    if line.says is :turn(turn) and dialogue.student == turn.speaker {
+      not have_learned(timeline, turn.phrase, block.span.start)
+    }
+  }
+}
+
+// If I play nobody, I hear just the scene, and then each line for as long as its Arabic takes.
+pub proof fn only_listens(timeline: Timeline, block: Block, dialogue: Dialogue) {
+  require timeline.blocks.has(block) and dialogue.student is none
+  require block.kind is :clip(clip) and clip.content == :dialogue(dialogue)
+  claim block.lines.size == 1 + dialogue.turns.size
+  claim every at, turn in dialogue.turns {
+    block.lines[at + 1].says == :turn(turn)
+      and timeline.lesson.phrases.get(turn.phrase)?.arabic_length
+        == block.lines[at + 1].span.length()
+  }
+
+  plays_my_part(timeline, block, dialogue)
+  prove every at in 1..block.lines.size { block.lines[at].says is :turn(_) }
+  all_are_spoken(block.lines, block.lines.size)
+}
+
+proof fn all_are_spoken(lines: [Line], count: Size) {
+  require 1 <= count <= lines.size and lines[0].says is :narration(_)
+  require every at in 1..lines.size { lines[at].says is :turn(_) }
+
+  spec turns = lines[..count].filter_map(line => spoken_turn(line.says))
+  claim turns.size == count - 1 and every at, turn in turns { lines[at + 1].says == :turn(turn) }
+
+  if count > 1 { all_are_spoken(lines, count - 1) }
 }
 
 // If a clip begins inside the window of a review that I'm ready for, then I get that review.

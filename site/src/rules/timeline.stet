@@ -2,8 +2,9 @@
 // methods here. So they hold whichever reviews weave.stet chooses to ask for.
 import ./blocks { Block, is_as_entered }
 import ./clips { Clip }
+import ./dialogues { all_ask_rightly, asking_stays, asks_rightly }
 import ./lesson { Lesson }
-import ./phrases { PhraseId, words_in }
+import ./phrases { PhraseId, needs, words_in }
 import ./recalls {
   Recalled, due_recalls, has_no_room, is_due, leaves_no_room, no_room_stays, recall_length,
 }
@@ -40,6 +41,8 @@ pub type Timeline {
       }
     }
   }
+  // Nor does a dialogue's, and that's the only reason to pass over one of the student's lines.
+  claim all_ask_rightly(@lesson, @blocks, @tracks)
   // A track's `taught` is where its teaching clip really is, and each such clip has a track.
   claim every phrase, track in @tracks {
     track.taught.end <= @end
@@ -165,7 +168,14 @@ pub spec fn Timeline.can_wait_until(self, time: Tenths) -> Bool {
 // The clip as it would play next. The student is only asked for a line whose words have all been
 // taught, and listens to any other.
 pub fn Timeline.block_for(self, clip: Clip) -> Block {
+  claim result.kind == :clip(clip) and result.span.start == @end < result.span.end
+  claim is_as_entered(@lesson, result) and asks_rightly(@lesson, @tracks, result)
+
   asked = clip.content.student_turns().filter(turn => @untaught_word(turn.phrase) is none)
+  prove every turn in clip.content.student_turns() {
+    asked.has(turn) == is_ready(@lesson, @tracks, turn.phrase, @end)
+  }
+
   Block.clip(@lesson, clip, @end, asked)
 }
 
@@ -182,6 +192,7 @@ pub fn Timeline.add_clip(edit self, clip: Clip) {
   }
 
   proof no_room_stays(@lesson, @blocks, before, @tracks, @recalled, @end)
+  proof asking_stays(@lesson, @blocks, before, @tracks, @end)
   proof past_stays(@lesson, @blocks, before, @tracks, @end, @practice_until)
   proof with_block(@lesson, @blocks, @tracks, block, @practice_until)
   @end = block.span.end
@@ -198,6 +209,11 @@ pub fn Timeline.can_ask(self, phrase: PhraseId) -> Bool {
 
 // A word of the phrase that hasn't been taught so far, here or in an earlier lesson.
 pub fn Timeline.untaught_word(self, phrase: PhraseId) -> PhraseId? {
+  claim (result is none) == is_ready(@lesson, @tracks, phrase, @end)
+  claim if result is some(word) {
+    needs(@lesson.phrases, phrase, word) and not @tracks.has(word) and not @lesson.is_known(word)
+  }
+
   words_in(@lesson.phrases, phrase)
     .first_where(word => not @tracks.has(word) and not @lesson.is_known(word))
 }
@@ -217,6 +233,7 @@ pub fn Timeline.add_review(edit self, phrase: PhraseId) {
   spec before = @tracks
   @tracks[phrase] = track
   proof no_room_stays(@lesson, @blocks, before, @tracks, @recalled, @end)
+  proof asking_stays(@lesson, @blocks, before, @tracks, @end)
   proof past_stays(@lesson, @blocks, before, @tracks, @end, @practice_until)
   proof with_block(@lesson, @blocks, @tracks, block, @practice_until)
   @end = block.span.end
@@ -285,6 +302,7 @@ pub fn Timeline.give_up(edit self) {
   spec before = @tracks
   give_up_each(edit @tracks, @end)
   proof no_room_stays(@lesson, @blocks, before, @tracks, @recalled, @end)
+  proof asking_stays(@lesson, @blocks, before, @tracks, @end)
   proof past_stays(
     @lesson,
     @blocks,
@@ -306,6 +324,7 @@ pub fn Timeline.finish(edit self) {
   give_up_each(edit @tracks, none)
   @is_over = true
   proof no_room_stays(@lesson, @blocks, before, @tracks, @recalled, @end)
+  proof asking_stays(@lesson, @blocks, before, @tracks, @end)
   proof past_stays(@lesson, @blocks, before, @tracks, @end, 0)
 }
 
