@@ -70,3 +70,78 @@ README.md names each of these gaps. They were all seen, and could hurt.
 - **"Other reviews take all the room" may be said of a review that could fit.** Set one review, after
   30 s. Teach a phrase of 15 s and one of 1 s, each with 1 s of English, and then add 31 s of
   narration and practice. The short one is listed, though both fit if it's asked first.
+
+## 2027-01-09, second review, at f518c82
+
+### What was tried
+
+It looked where the first review didn't, in the released site, in Chromium. These showed nothing
+wrong:
+
+- Printing to PDF in light and dark mode, and a script of 1,992 lines, which printed and scrolled
+  whole. The three downloads of the sample, and a lesson file with an Arabic title.
+- Dragging on the chart by mouse, by touch and zoomed in, dragging in the list, both remedies, the
+  stopwatch, the word picker, a phone's screen, and K and Ctrl+Z on an Arabic keyboard.
+- The words and times given to the voices for the sample's first minute, with the tab in view. The
+  machine has no voices, so still nobody has listened.
+- 3,500 random steps in the page's forms and menus, in courses of up to five lessons. Undo and Redo
+  each gave back what had been saved, after 1,743 edits. Each of the 24 lessons that were left had
+  the same script once it was downloaded and opened again.
+
+### Bugs
+
+Each begins from a first visit, with lengths left to the guess. The first review's three weren't
+tried again, as the code hasn't changed.
+
+**4. A word that begins with الل isn't found after *li-*, so a prompt comes too soon.**
+
+- Input: in a new lesson, add الحمد لله (with the English "whole"), then شاي (tea), and then الله.
+- Right: the phrase is linked to الله and waits for it. README.md says that words are matched after
+  *li-*, and البيت is found in رايح للبيت.
+- Seen: there's no offer to link it, and no note. The phrase is asked for at 0:19.2, and the word's
+  clip begins at 0:32.6. اللغة isn't found in مدرسة للغة العربية either. This is like bug 2, but
+  those spellings are different ones.
+
+**5. Behind another tab, the lesson plays on but most of its lines aren't read aloud.**
+
+- Input: press Play in the sample, switch to another tab, and wait for two and a half minutes.
+- Right: every line is read, or the lesson pauses, as it does when you leave the Timeline screen.
+  SPEC.md says that a prompt, its silence and its answer always stay together.
+- Seen: *How do you say “hello”?* at 0:58 gets no answer. After that, just two lines were given to
+  the voices: *How do you say “coffee”?* at 1:22, and *biddi gahwe law samaht* at 2:22. The playhead
+  went on to 2:31. A second run also fell silent at 0:58, and before that it skipped *biddi* twice,
+  once as the answer to "I want" at 0:49.
+- This was seen in the page's calls to the browser's speech. A browser that's really making sound
+  may treat a hidden tab differently, so try it on one with voices too.
+
+**6. If the first bytes of the saved text are garbled, none of its whole lessons comes back.**
+
+- Input: save a second lesson. In the browser's saved text, change `"lessons"` to `"lessXns"`, or
+  cut off its first 25 characters. Reload, download the unreadable text, and open that file.
+- Right: both lessons are added, as neither is damaged. README.md says "If the text was cut short or
+  garbled, its whole lessons are still added", and they are if its end is cut off.
+- Seen: the file "isn’t a lesson that this page can read", and nothing is added. The text is kept.
+
+**7. The stopwatch can bring up a false warning that work wasn't saved.**
+
+- Input: edit *gahwe*, and type `2 s` or `0` for its seconds in Arabic. Press Time it, then Stop, and
+  save.
+- Right: no warning, since she replaced the length herself and it's saved. There's none after `2`.
+- Seen: "This page has changed, and your text may not have been saved. You had typed: “2 s”". It's
+  still showing 15 seconds after Save, beside a table that has the timed length.
+
+### For the owner to decide
+
+These were all seen, and could hurt. README.md names or allows each.
+
+- **More words aren't found, and nothing says so.** Add the phrase, then شاي, then the word, and the
+  phrase is asked for before the word's clip. That's so of أم in هاي أمي and مع in تعال معي, which
+  have two letters, though the form promises a match "even with an ending such as “my”". It's also
+  so of قهوة عربية in القهوة العربية طيبة, and of أهلا وسهلا in أهلا و سهلا فيك.
+- **Taking out a wrong link puts it into later lessons, with no notice.** Enter مكتب without teaching
+  it, and teach مكتبة. In the next lesson, teach وين المكتبة. Now unlink مكتب from مكتبة, as README.md
+  suggests. The later phrase gains that link, and still loses all four reviews to it.
+- **Opening a lesson in another tab clears this tab's Undo,** though nothing was edited there.
+- **Practice doesn't wait for recalls.** Follow the sample, set the warm-up to 0, and add only a
+  minute's practice. The lesson is 3 s long, and all 8 recalls are listed as having no room.
+- **A number in digits is guessed to take 0.4 s,** whether it's ٢٥ or ٠٧٩٥٥٥١٢٣٤.
