@@ -1,4 +1,4 @@
-import ./helpers { coffee, contents, lesson_of, talk, want, want_coffee }
+import ./helpers { coffee, contents, enter, id_of, lesson_of, talk, want, want_coffee }
 
 test "a draft builds on the largest phrases that are found in it" {
   made = lesson_of([])
@@ -85,4 +85,22 @@ test "two forms that are open at once save the same as one after the other" (
   _ = early.save(edit made)
   _ = late.save(edit in_turn)
   expect made == in_turn
+}
+
+test "an everyday spelling is linked, whichever of the two is entered first" {
+  (word, whole, is_found) = each(
+    ("مساء", "مسا الخير", true),
+    ("مسا", "مساء الخير", true),
+    ("شيء", "بدك شي؟", true),
+    ("طريق", "عهالطريق", true),
+    ("البلد", "بحب هالبلد", true),
+    ("البلد", "وبهالبلد", true),
+    ("اللغة", "مدرسة للغة العربية", true),
+    ("لو", "حلو كتير", false),
+    ("بيت", "عندي بيوت", false),
+  )
+
+  var made = Lesson("One")
+  for arabic in each([word, whole], [whole, word]) { enter(edit made, arabic, arabic, "it") }
+  expect made.phrase(id_of(made, whole)).builds_on.has(id_of(made, word)) == is_found
 }

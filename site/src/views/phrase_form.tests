@@ -219,6 +219,23 @@ test "a phrase waits for a word that it has with an ending, though the word is e
   expect tab.count(css(`[aria-label="قهوتي سادة: taught at 0:00, never reviewed"]`)) == 1
 }
 
+test "a phrase waits for a word that it has after li-, though that drops two of its letters" {
+  tab = open_with([])
+  begin_lesson(tab, "Thanks")
+  for (arabic, english) in [("الحمد لله", "thank God"), ("شاي", "tea"), ("الله", "God")] {
+    begin_phrase(tab, arabic, english)
+    tab.type("Seconds in Arabic", "1")
+    tab.type("Seconds in English", "1")
+    expect tab.is_visible("Make “الحمد لله” build on this") == (english == "God")
+    tab.click("Save")
+  }
+
+  tab.click("Timeline")
+  expect clip_titles(tab) == ["Teach الله", "Teach الحمد لله", "Teach شاي"]
+  expect tab.texts(css(".clip-row time")) == ["0:00", "0:09", "0:32"]
+  expect tab.count(css(`[aria-label^="الحمد لله: taught at 0:09, reviewed at 0:26"]`)) == 1
+}
+
 test "a saved phrase whose word is only now found keeps its links, and the table notes the word" {
   var saved = lesson_of([:teaching(coffee)])
   _ = saved.add_phrase(helpers.phrase("قهوتي", "gahwti", "my coffee"))
