@@ -18,21 +18,48 @@ table Filler | text: Str {
   quranic    | "\u{6e1}"
   direction  | "\u{200f}"
   joiner     | "\u{200d}"
+  hamza_mark | "\u{654}"
+  lone_hamza | "\u{621}"
+  pdf_hamza  | "\u{fe80}"
 }
 
-table Prefix | text: Str {
-  bare       | ""
-  the        | "ال"
-  this       | "هال"
-  by         | "ب"
-  by_the     | "بال"
-  by_this    | "بهال"
-  to         | "ل"
-  to_the     | "لل"
-  to_this    | "لهال"
-  on         | "ع"
-  on_the     | "عال"
-  like_the   | "كال"
+table Preposition | text: Str {
+  bare            | ""
+  by              | "ب"
+  to              | "ل"
+  on              | "ع"
+}
+
+table Article | text: Str {
+  bare        | ""
+  the         | "ال"
+  this        | "هال"
+}
+
+// Any preposition goes with any article. Ka- is only known with al-.
+type Prefix = both(Preposition, Article) | like_the
+
+// Li- drops the alef of the article.
+fn Prefix.text(self) -> Text {
+  match self {
+    :both(:to, :the) => "لل"
+    :both(preposition, article) => "{preposition.text}{article.text}"
+    :like_the => "كال"
+  }
+}
+
+fn all_prefixes() -> List<Prefix> {
+  Preposition.all.flat_map(it => Article.all.map(article => Prefix.both(it, article))) + [:like_the]
+}
+
+// The ways to write the prefix on this text. If that has an article, the prefix's may stand for it,
+// and then three lams in a row may be written as two.
+fn Prefix.on(self, text: Str) -> List<Text> {
+  var ways: List<Text> = ["{@text()}{text}"]
+  stem = text.strip_prefix("ال") else return ways
+  if self is not :both(_, :bare) { ways.push("{@text()}{stem}") }
+  if self == :both(:to, :the) and stem.starts_with("ل") { ways.push("ل{stem}") }
+  ways
 }
 
 table Joining | text: Str {
@@ -88,7 +115,7 @@ test "a word is found however either is written, and no other word is" (
   ending: Ending?,
   neighbor: Neighbor,
 ) {
-  whole = "{joining.text}{prefix.text}{inside.text(ending: ending)}{neighbor.text}"
+  whole = "{joining.text}{prefix.text()}{inside.text(ending: ending)}{neighbor.text}"
   expect has_part(whole, Written { ..wanted, word: inside.word }.text())
   expect has_part(whole, wanted.text()) == (wanted.word == inside.word)
 }
@@ -124,8 +151,9 @@ fn spellings(words: [List<Letter>]) -> Set<Text> {
   var all = Set<Text>()
   for text in ended {
     for joining in Joining.all {
-      for prefix in Prefix.all { all.add("{joining.text}{prefix.text}{text}") }
-      if text.strip_prefix("ال") is some(stem) { all.add("{joining.text}لل{stem}") }
+      for way in all_prefixes().flat_map(prefix => prefix.on(text)) {
+        all.add("{joining.text}{way}")
+      }
     }
   }
 
@@ -155,10 +183,40 @@ test "a phrase is found in just the spellings that a model lists" (
     for other in lookalikes(word) {
       var written = copy plain
       written[at] = other
-      text = "{joining.text}{prefix.text}{written.join(" ")}".replace("لال", "لل")
-      expect has_part("شو {text} بس", plain.join(" ")) == listed.has(text)
+      for way in prefix.on(written.join(" ")) {
+        for text in ["{joining.text}{way}", "{joining.text}{way}".replace("لال", "لل")] {
+          expect has_part("شو {text} بس", plain.join(" ")) == listed.has(text)
+        }
+      }
     }
   }
+}
+
+test "a word that has its article is found after every prefix" {
+  word = each("البلد", "اللغة", "الله", "الأردن")
+  for joining in Joining.all {
+    for way in all_prefixes().flat_map(prefix => prefix.on(word)) {
+      expect has_part("شو {joining.text}{way}", word)
+    }
+  }
+}
+
+test "a closing hamza counts as a letter, and may sit on a waw or a ya before an ending" (
+  letters: Letters,
+  prefix: Prefix,
+  ending: Ending,
+) {
+  start = spelled(letters)
+  expect has_part("شو {prefix.text()}{start}ء", "{start}ء")
+  for hamza in ["ء", "ؤ", "ئ"] {
+    expect has_part("شو {prefix.text()}س{start}{hamza}{ending.typed}", "س{start}ء")
+  }
+}
+
+test "a hamza that's a word by itself is found, but a hamza alone doesn't make another phrase" {
+  expect has_part("حرف ء", "ء") and has_part("حرف ء", "حرف")
+  expect not has_part("مساء", "مسا") and not has_part("مسا", "مساء")
+  expect not has_part("مساء الخير", "ء")
 }
 
 test "a word that has its article is found after li-, which drops the alef" {
