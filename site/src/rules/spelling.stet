@@ -5,9 +5,10 @@ import unicode
 // wrong match is there for her to take out, where a missed one is silent, so these are generous.
 const joinings: List<Text> = ["", "و", "ف"]
 
-const prefixes: List<Text> = [
-  "", "ال", "هال", "ب", "بال", "بهال", "ل", "لل", "لهال", "ع", "عال", "كال",
-]
+const prepositions: List<Text> = ["", "ب", "ل", "ع"]
+
+// "The" and "this", alone and after a preposition.
+const articles: List<Text> = ["ال", "هال", "بال", "بهال", "لل", "لهال", "عال", "عهال", "كال"]
 
 // "My", "your", "his", "her", "our" and "their" are written as part of the word before.
 const endings: List<Text> = ["ي", "ك", "ه", "ها", "نا", "كم", "هم"]
@@ -15,6 +16,16 @@ const endings: List<Text> = ["ي", "ك", "ه", "ها", "نا", "كم", "هم"]
 // Whether the words of `part` are in `whole`, in a row, and the two aren't the same phrase.
 pub fn has_part(whole: Str, part: Str) -> Bool {
   (words, wanted) = (bare_words(whole), bare_words(part))
+
+  // A lone hamza may be left out of either. Where it's written, it also counts as a letter.
+  has_words(words, wanted) or has_words(without_hamzas(words), without_hamzas(wanted))
+}
+
+fn without_hamzas(words: [Text]) -> List<Text> {
+  words.map(word => word.replace("ء", "")).filter(word => not word.is_empty())
+}
+
+fn has_words(words: [Text], wanted: [Text]) -> Bool {
   if wanted.is_empty() or wanted == words { return false }
   for start in 0..=words.size - wanted.size {
     if begins_with(words[start..], wanted) { return true }
@@ -51,6 +62,11 @@ fn stems_of(written: Str) -> List<Text> {
 
     // A closing ta marbuta, which is a ha by now, becomes a ta before an ending.
     if stem.strip_suffix("ت") is some(root) { stems.push("{root}ه") }
+
+    // A closing hamza moves onto a ya or a waw.
+    for seat in ["ي", "و"] {
+      if stem.strip_suffix(seat) is some(root) { stems.push("{root}ء") }
+    }
   }
 
   stems
@@ -60,15 +76,18 @@ fn stems_of(written: Str) -> List<Text> {
 fn is_form_of(written: Str, word: Str) -> Bool {
   // One letter would be found at the end of too many others.
   if word.char_count() == 1 { return written == word }
-  if written.strip_suffix(word) is some(front) {
-    return joinings.any(
-      joining => front.strip_prefix(joining) is some(rest) and prefixes.any(it => it == rest)
-    )
-  }
+  if is_after(prepositions, written, word) or is_after(articles, written, word) { return true }
 
-  // After "to", the word's own article loses its alef.
+  // A prefix's article may stand for the word's own. Three lams in a row are written as two.
   stem = word.strip_prefix("ال") else return false
-  joinings.any(joining => written == "{joining}لل{stem}")
+  is_after(articles, written, stem) or (stem.starts_with("ل") and is_after(["ل"], written, stem))
+}
+
+fn is_after(prefixes: [Text], written: Str, word: Str) -> Bool {
+  front = written.strip_suffix(word) else return false
+  joinings.any(
+    joining => front.strip_prefix(joining) is some(rest) and prefixes.any(it => it == rest)
+  )
 }
 
 // The words and numbers without marks or punctuation, and with one form for letters that people mix
