@@ -1,10 +1,10 @@
 // Choosing which lesson another follows, and what a change to one does to those after it.
 import test_tabs { BrowserTab, css, open_tab, role }
-import ./rules/helpers { course, course_with_tea }
+import ./rules/helpers { course, course_with_later_word, course_with_tea, id_of, two }
 import ./state/speech { Speech }
 import ./visits {
-  FakeSpeech, add_phrase, begin_lesson, delete_lesson, follow, open_lesson, open_shelf, open_with,
-  table_row,
+  FakeSpeech, add_phrase, begin_lesson, delete_lesson, follow, open_file, open_lesson, open_shelf,
+  open_with, pick_for_clip, table_row,
 }
 
 with test_tabs
@@ -154,6 +154,37 @@ test "a new word is linked to a later lesson's phrase that has it, unless she sa
 
   first.click("Undo")
   expect table_row(second, "I want water")[2] == "biddi" and second.count(css(".headword")) == 3
+}
+
+test "an earlier phrase builds on a later word just where that has a clip" {
+  tab = open_shelf(course_with_later_word())
+  tab.click("Phrases")
+  tab.click("Show earlier lessons’ phrases")
+  expect table_row(tab, "welcome")[3] == "ahla"
+  open_lesson(tab, "One")
+  expect table_row(tab, "welcome")[3] == "1.0 s"
+
+  open_lesson(tab, "Two")
+  tab.click("Timeline")
+  pick_for_clip(tab, "Teach ahla at 0:09", "Remove")
+  tab.click("Phrases")
+  tab.click("Show earlier lessons’ phrases")
+  expect table_row(tab, "welcome")[3] == "1.0 s"
+}
+
+test "a miss names a later word, and a download has the same script" {
+  var shelf = course_with_later_word()
+  shelf.change(two, lesson => lesson.insert_clip(0, :teaching(id_of(lesson, "ahla w sahla"))))
+  tab = open_shelf(shelf)
+  expect tab.has_text(css(".missed-reviews"), "0:17–0:25. “ahla” hasn’t been taught by then.")
+  before = script_of(tab)
+  tab.click("Lessons")
+  tab.click("Download Two")
+  tab.click("Close")
+  open_file(tab, tab.downloads()[1].body)
+  expect script_of(tab) == before
+  tab.click("Lessons")
+  expect tab.texts(css(".lessons strong")) == ["One", "Two", "One", "Two"]
 }
 
 test "Undo doesn't erase work on a later lesson that this tab hasn't heard of" {

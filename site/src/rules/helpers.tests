@@ -87,6 +87,21 @@ pub fn course_with_misses() -> Shelf {
   shelf
 }
 
+// "One" teaches "ahla w sahla". "Two" teaches "shāy" and then "ahla", and has a minute's practice.
+pub fn course_with_later_word() -> Shelf {
+  var first = Lesson("One")
+  enter(edit first, "أهلا وسهلا", "ahla w sahla", "welcome")
+  var shelf = Shelf(first)
+  shelf.last_opened = add_after(edit shelf, one, "Two")
+  shelf.change(two, lesson => {
+    enter(edit lesson, "شاي", "shāy", "tea")
+    enter(edit lesson, "أهلا", "ahla", "hi")
+    lesson.insert_clip(2, :practice(600))
+  })
+
+  shelf
+}
+
 pub fn add_after(edit shelf: Shelf, previous: LessonId, title: Str) -> LessonId {
   var made = Lesson(title)
   made.follows = previous

@@ -1,7 +1,10 @@
 // The ticket's cases of a course. A teaching clip takes 9 s, and a review or a recall 6 s.
-import ./helpers { add_after, course, course_with_tea, id_of, one, sounds, talk, two, want }
+import ./helpers {
+  add_after, course, course_with_later_word, course_with_tea, id_of, one, sounds, talk, two, want,
+}
 import ./misses { missed_recalls }
 import ./phrases { Phrase }
+import ./sample
 import ./script
 import ./shelf { Shelf }
 import ./times { clock }
@@ -148,4 +151,46 @@ test "a phrase that's kept from a deleted lesson is untaught until it's taught h
   shelf.change(two, lesson => lesson.insert_clip(0, :teaching(id_of(lesson, "biddi"))))
   expect heard(shelf, two).filter(line => line.ends_with("of biddi shāy"))
     == ["0:42 Review 1 of biddi shāy", "1:12 Review 2 of biddi shāy"]
+}
+
+fn script_of(shelf: Shelf, id: Int) -> Text { script.as_text(weave(shelf.open(id))) }
+
+test "a recall waits for a later lesson's word, for as long as that has a clip here" {
+  var shelf = course_with_later_word()
+  expect heard(shelf, two)[..2] == ["0:00 Teach shāy", "0:09 Teach ahla"]
+  expect just_recalls(heard(shelf, two)) == ["0:33 Recall of ahla w sahla", "1:03 End"]
+
+  first = script_of(shelf, one)
+  shelf.change(two, lesson => lesson.remove_clip(lesson.clips[1].id))
+  expect just_recalls(heard(shelf, two)) == ["0:00 Recall of ahla w sahla", "0:59 End"]
+  expect script_of(shelf, one) == first
+}
+
+test "so does a review, whose miss names the word" {
+  var shelf = course_with_later_word()
+  shelf.change(two, lesson => lesson.insert_clip(0, :teaching(id_of(lesson, "ahla w sahla"))))
+  lines = heard(shelf, two)
+  expect lines.first_where(line => line.ends_with("of ahla w sahla"))
+    == "0:33 Review 2 of ahla w sahla"
+  expect lines.last() == "1:15 End"
+  expect script_of(shelf, two).contains("Review 1, 0:17–0:25. “ahla” hasn’t been taught by then.")
+}
+
+test "deleting a word where it was entered doesn't move a lesson that teaches it again" {
+  var shelf = Shelf(sample.coffee_lesson())
+  _ = add_after(edit shelf, one, "Two")
+  shelf.change(two, lesson => {
+    lesson.insert_clip(0, :teaching(id_of(lesson, "gahwe")))
+    lesson.insert_clip(1, :practice(600))
+  })
+
+  lesson = shelf.open(two)
+  timeline = weave(lesson)
+  expect timeline.tracks[id_of(lesson, "gahwe")].taught.start == 314
+  expect timeline.recalled[id_of(lesson, "biddi gahwe law samaht")].start == 540
+  expect timeline.recalled[id_of(lesson, "biddi gahwe")].start == 640
+
+  before = script_of(shelf, two)
+  shelf.change(one, first => first.remove_phrase(id_of(first, "gahwe")))
+  expect script_of(shelf, two) == before
 }
