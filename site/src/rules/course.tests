@@ -8,12 +8,13 @@ import ./lesson { Lesson, LessonId }
 import ./phrases { Phrase, PhraseId, words_in }
 import ./script
 import ./shelf { Shelf, spare_key }
+import ./timeline { Timeline }
 import ./weave { weave }
 
 type Name = Int
 
 // `home` is the lesson that can edit it, and is none once it has been deleted.
-data Word { home: LessonId?, links: List<Name>, meaning: Text = "new" }
+data Word { home: LessonId?, links: List<Name>, arabic: Text, meaning: Text = "new" }
 data Use { name: Name, is_teaching: Bool }
 data Plan { follows: LessonId?, clips: List<Use> = [] }
 data Model { plans: Map<LessonId, Plan>, words: List<Word> = [] }
@@ -34,6 +35,25 @@ fn Model.needed(self, name: Name) -> List<Name> {
   }
 
   found.keys().sorted()
+}
+
+// The links as this lesson plays them. An earlier lesson's phrase also waits for each word in its
+// Arabic that has a clip here, if that belongs to a later lesson than it does.
+fn Model.as_played_in(self, id: LessonId) -> Model {
+  var played = copy self
+  line = @line(id)
+  for clip in @plans[id].clips.filter(it => it.is_teaching) {
+    word = @words[clip.name]
+    home = line.find_where(it => it == word.home) else panic("a lesson keeps what it teaches")
+    for name in @names_in(line[home + 1..]) {
+      whole = @words[name].arabic
+      if whole != word.arabic and whole.contains(word.arabic) {
+        played.words[name].links.push(clip.name)
+      }
+    }
+  }
+
+  played
 }
 
 // Phrases in these lessons that build on `part` take over these links.
@@ -115,6 +135,33 @@ fn check(shelf: Shelf, model: Model) {
     expect lesson.taught_earlier.map(
       (phrase, it) => (name_of(lesson, phrase), it.lesson, it.lessons_ago)
     ) == taught
+
+    check_prompts(weave(lesson), model.as_played_in(id))
+  }
+}
+
+// Each phrase waits for just what the model says, and no prompt comes before one of those clips
+// ends.
+fn check_prompts(timeline: Timeline, played: Model) {
+  lesson = timeline.lesson
+  for phrase, _ in lesson.phrases {
+    expect words_in(lesson.phrases, phrase).map(it => name_of(lesson, it)).sorted()
+      == played.needed(name_of(lesson, phrase))
+  }
+
+  for line in timeline.blocks.flat_map(block => block.lines) {
+    asked = match line.says {
+      :prompt(phrase) => phrase
+      :turn_prompt(turn) => turn.phrase
+      else => continue
+    }
+
+    words = played.needed(name_of(lesson, asked))
+    for block in timeline.blocks {
+      if block.kind is :clip(clip) and clip.content is :teaching(word) {
+        expect block.span.end <= line.span.start or not words.has(name_of(lesson, word))
+      }
+    }
   }
 }
 
@@ -133,7 +180,7 @@ fn content_for(lesson: Lesson, clip: Use) -> Content {
   if clip.is_teaching {
     :teaching(id_of(lesson, clip.name))
   } else {
-    chat([id_of(lesson, clip.name)])
+    chat([id_of(lesson, clip.name)], student: :a)
   }
 }
 
@@ -141,16 +188,20 @@ fn pick(edit rng: random.Rng, among: [Int]) -> Int? {
   among.get(rng.below(max(among.size, 1))).map(it => it)
 }
 
+// These are often found in one another.
+const wordings: List<Text> = ["باب", "بيت", "باب بيت", "بيت كبير", "باب بيت كبير"]
+
 // Makes one change to this lesson, in both.
 fn change_one(edit rng: random.Rng, edit shelf: Shelf, edit model: Model, id: LessonId) {
   known = model.names_in(model.line(id))
   links = known.filter(_ => rng.below(known.size) == 0)
   var lesson = shelf.open(id)
   builds_on = links.map(it => id_of(lesson, it))
+  arabic = wordings[rng.below(wordings.size)]
   match rng.below(12) {
     0..=2 => {
-      _ = lesson.add_phrase(helpers.phrase("كلمة", "{model.words.size}", "new", builds_on))
-      model.words.push(Word { home: id, links })
+      _ = lesson.add_phrase(helpers.phrase(arabic, "{model.words.size}", "new", builds_on))
+      model.words.push(Word { home: id, links, arabic })
     }
     3..=6 => {
       clip = Use { name: pick(edit rng, known) else return, is_teaching: rng.below(4) > 0 }
@@ -169,12 +220,13 @@ fn change_one(edit rng: random.Rng, edit shelf: Shelf, edit model: Model, id: Le
       meaning = "meaning {rng.below(1000)}"
       lesson.change_phrase(id_of(lesson, name), Phrase {
         ..lesson.phrase(id_of(lesson, name)),
+        arabic,
         meaning,
         builds_on,
       })
 
       model.hand_over(model.plans.keys(), name, copy model.words[name].links)
-      model.words[name] = Word { home: id, links, meaning }
+      model.words[name] = Word { home: id, links, arabic, meaning }
     }
     9 => {
       name = pick(edit rng, model.names_in([id])) else return
