@@ -161,6 +161,9 @@ test "an earlier phrase builds on a later word just where that has a clip" {
   tab.click("Phrases")
   tab.click("Show earlier lessons’ phrases")
   expect table_row(tab, "welcome")[3] == "ahla"
+  tab.click("Delete ahla")
+  expect tab.is_visible("Its teaching clip goes too. 1 phrase will no longer build on it.")
+  tab.click("Cancel")
   open_lesson(tab, "One")
   expect table_row(tab, "welcome")[3] == "1.0 s"
 

@@ -69,6 +69,7 @@ pub fn with_earlier(saved: Lesson, earlier: Earlier) -> Lesson {
   opened.set_phrases(phrases.filter((id, _) => sources.has(id) or used.has(id)))
   opened.sources = sources
   opened.taught_earlier = last_taught(earlier.lessons, ids)
+  opened.ages = ages_of(earlier.lessons, sources)
   keep_words(edit opened, saved.phrases)
   opened
 }
@@ -101,6 +102,12 @@ fn last_taught(lessons: [Teachings], ids: Map<Source, PhraseId>) -> Map<PhraseId
   }
 
   found
+}
+
+fn ages_of(lessons: [Teachings], sources: Map<PhraseId, Source>) -> Map<PhraseId, Int> {
+  var by_lesson = Map<LessonId, Int>()
+  for at, teachings in lessons { by_lesson[teachings.lesson] = lessons.size - at }
+  Map.of(sources.keys(), id => (id, by_lesson[sources[id].lesson]))
 }
 
 // The id that each earlier phrase goes by in this lesson.
@@ -202,5 +209,6 @@ pub fn without_unused(take lesson: Lesson) -> Lesson {
   lesson.set_phrases(lesson.phrases.filter((id, _) => used.has(id)))
   lesson.sources.retain((id, _) => used.has(id))
   lesson.taught_earlier.clear()
+  lesson.ages.clear()
   lesson
 }

@@ -28,6 +28,8 @@ pub type Lesson {
   pub sources: Map<PhraseId, Source> = Map(),
   // This is worked out as the lesson is opened, and has the most recently taught phrase first.
   pub taught_earlier: Map<PhraseId, LastTaught> = Map(),
+  // So is this, which says how many lessons ago each of those copies was entered or kept.
+  pub ages: Map<PhraseId, Int> = Map(),
   // These are in the order that they play.
   pub readonly clips: List<Clip> = [],
   next_id: Int = 1,
@@ -50,7 +52,10 @@ pub type Lesson {
     every earlier in 0..later { not teach_the_same(@clips[earlier], @clips[later]) }
   }
 
-pub Lesson is Json { skip taught_earlier }
+pub Lesson is Json {
+  skip taught_earlier
+  skip ages
+}
 
 fn has_all(phrases: Phrases, ids: [PhraseId]) -> Bool { ids.all(id => phrases.has(id)) }
 
@@ -80,6 +85,9 @@ pub fn Lesson.phrase(self, id: PhraseId) -> read Phrase {
 pub fn Lesson.owns(self, id: PhraseId) -> Bool { @phrases.has(id) and not @sources.has(id) }
 
 pub fn Lesson.own_ids(self) -> List<PhraseId> { @phrases.keys().filter(id => @owns(id)) }
+
+// This is 0 for its own phrases, 1 for those of the lesson that it follows, and so on.
+pub fn Lesson.age_of(self, id: PhraseId) -> Int { @ages.get(id) else 0 }
 
 pub fn Lesson.id_for(self, source: Source) -> PhraseId? {
   @phrases.keys().first_where(id => @sources.get(id) == source)

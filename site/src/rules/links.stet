@@ -18,11 +18,11 @@ pub spec fn others_say_the_same(before: Phrases, after: Phrases, edited: PhraseI
   }
 }
 
-spec fn says_the_same(one: Phrase, other: Phrase) -> Bool {
+pub spec fn says_the_same(one: Phrase, other: Phrase) -> Bool {
   other == Phrase { ..one, builds_on: other.builds_on }
 }
 
-spec fn is_linked(phrases: Phrases, id: PhraseId, word: PhraseId) -> Bool {
+pub spec fn is_linked(phrases: Phrases, id: PhraseId, word: PhraseId) -> Bool {
   phrases.get(id) is some(phrase) and phrase.builds_on.has(word)
 }
 

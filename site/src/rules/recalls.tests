@@ -1,6 +1,7 @@
 // The ticket's cases of a course. A teaching clip takes 9 s, and a review or a recall 6 s.
 import ./helpers {
-  add_after, course, course_with_later_word, course_with_tea, id_of, one, sounds, talk, two, want,
+  add_after, course, course_with_later_word, course_with_tea, enter, id_of, one, sounds, talk, two,
+  want,
 }
 import ./misses { missed_recalls }
 import ./phrases { Phrase }
@@ -174,6 +175,14 @@ test "so does a review, whose miss names the word" {
     == "0:33 Review 2 of ahla w sahla"
   expect lines.last() == "1:15 End"
   expect script_of(shelf, two).contains("Review 1, 0:17–0:25. “ahla” hasn’t been taught by then.")
+}
+
+test "a phrase that's entered meanwhile is linked to the later word itself, and stays so" {
+  var shelf = course_with_later_word()
+  shelf.change(two, lesson => enter(edit lesson, "أهلا وسهلا فيك", "fīk", "welcome to you"))
+  shelf.change(two, lesson => lesson.remove_clip(lesson.clips[1].id))
+  lesson = shelf.open(two)
+  expect sounds(lesson, lesson.phrase(id_of(lesson, "fīk")).builds_on) == ["ahla", "ahla w sahla"]
 }
 
 test "deleting a word where it was entered doesn't move a lesson that teaches it again" {

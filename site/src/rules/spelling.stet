@@ -14,15 +14,32 @@ const articles: List<Text> = ["ال", "هال", "بال", "بهال", "لل", "�
 const endings: List<Text> = ["ي", "ك", "ه", "ها", "نا", "كم", "هم"]
 
 // Whether the words of `part` are in `whole`, in a row, and the two aren't the same phrase.
-pub fn has_part(whole: Str, part: Str) -> Bool {
-  (words, wanted) = (bare_words(whole), bare_words(part))
+pub fn has_part(whole: Str, part: Str) -> Bool { Spelling(whole).has(Spelling(part)) }
 
-  // A lone hamza may be left out of either. Where it's written, it also counts as a letter.
-  has_words(words, wanted) or has_words(without_hamzas(words), without_hamzas(wanted))
+// A phrase that's ready to be compared with many others.
+pub type Spelling {
+  words: List<Text>,
+  without_hamzas: List<Text>,
+  // The letters of its first word that no prefix or ending changes. They rule most others out fast.
+  core: Text,
 }
 
-fn without_hamzas(words: [Text]) -> List<Text> {
-  words.map(word => word.replace("ء", "")).filter(word => not word.is_empty())
+pub fn Spelling.new(text: Str) -> Spelling {
+  words = bare_words(text)
+  without_hamzas = words.map(word => word.replace("ء", "")).filter(word => not word.is_empty())
+  first = without_hamzas.first() else ""
+  stem = first.strip_prefix("ال") else first
+  core: Text = stem.strip_suffix("ه") else stem
+  Spelling { words, without_hamzas, core }
+}
+
+// A lone hamza may be left out of either. Where it's written, it also counts as a letter.
+pub fn Spelling.has(self, part: Spelling) -> Bool {
+  if not part.core.is_empty() and not @without_hamzas.any(word => word.contains(part.core)) {
+    return false
+  }
+
+  has_words(@words, part.words) or has_words(@without_hamzas, part.without_hamzas)
 }
 
 fn has_words(words: [Text], wanted: [Text]) -> Bool {

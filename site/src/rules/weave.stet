@@ -1,6 +1,7 @@
 // Weaves recall prompts between a lesson's clips. It works from start to end, and before each clip
 // asks whatever is due, most urgent first. It never goes back to try another order.
 import ./blocks { Block }
+import ./later_words { is_as_played, with_later_words }
 import ./lesson { Lesson }
 import ./phrases { PhraseId }
 import ./room { is_ready }
@@ -15,15 +16,16 @@ const patience = 4 * second
 data Candidate { phrase: PhraseId, opens: Tenths, closes: Tenths }
 
 pub fn weave(lesson: Lesson) -> Timeline {
-  claim identical(result.lesson, lesson) and result.clips() == lesson.clips
+  claim is_as_played(result.lesson, lesson) and result.clips() == lesson.clips
 
   // Every round of every phrase that's taught is accounted for, as asked or as missed.
   claim every _, track in result.tracks { track.reviews.size == lesson.pace.rounds }
   claim result.is_over
 
-  var timeline = Timeline(lesson)
+  var timeline = Timeline(with_later_words(lesson))
+  spec played = timeline.lesson
   for at, clip in lesson.clips {
-    invariant identical(timeline.lesson, lesson) and timeline.clips() == lesson.clips[..at]
+    invariant identical(timeline.lesson, played) and timeline.clips() == lesson.clips[..at]
 
     // Any practice has had all its reviews, so the lesson may end here.
     invariant timeline.practice_until == 0 or timeline.has_none_due_by(timeline.practice_until)

@@ -52,7 +52,7 @@ pub view MissedRecalls() {
 }
 
 view PracticeOffer() {
-  live needed = remedies.practice_needed(studio.current)
+  live needed = remedies.practice_needed(studio.timeline.lesson)
 
   length = @needed else return
 

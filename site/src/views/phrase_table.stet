@@ -64,7 +64,9 @@ fn row_for(id: PhraseId, phrase: Phrase) -> Row {
 pub view PhraseTable() {
   var shows_earlier = false
   live is_following = studio.current.follows is not none
-  live rows = studio.current.phrases.filter_map((id, phrase) => {
+
+  // The timeline's phrases also have the later lessons' words that they wait for here.
+  live rows = studio.timeline.lesson.phrases.filter_map((id, phrase) => {
     is_shown = @shows_earlier or studio.current.owns(id) or studio.timeline.tracks.has(id)
     if is_shown { row_for(id, phrase) } else { none }
   })
