@@ -2,7 +2,9 @@
 // words_in. These speak of what's heard, so a mistake in one of those can't hide here.
 import ./blocks { Block, Line, Says, spoken_turn }
 import ./clips { Dialogue, Turn }
+import ./later_words { is_as_played, is_later_word }
 import ./lesson { Lesson }
+import ./links { is_linked }
 import ./phrases { PhraseId, Phrases, is_complete, needs, words_in }
 import ./recalls { is_due, recall_length }
 import ./room { is_ready }
@@ -44,6 +46,31 @@ pub proof fn never_asked_too_soon(timeline: Timeline, block: Block, line: Line, 
   chain_stays_in(phrases, words_in(phrases, chain[0]), chain, chain.size - 1)
   prove is_ready(timeline.lesson, timeline.tracks, chain[0], block.span.start)
   prove needs(phrases, chain[0], chain[chain.size - 1]) and block.span.start <= line.span.start
+}
+
+// Nor am I asked for an earlier lesson's phrase, or for one that builds on it, until I've heard the
+// whole of this lesson's clip for any later word that's in it.
+pub proof fn waits_for_later_words(
+  written: Lesson,
+  timeline: Timeline,
+  block: Block,
+  line: Line,
+  asked: PhraseId,
+  phrase: PhraseId,
+  word: PhraseId,
+) {
+  require is_as_played(timeline.lesson, written) and is_later_word(written, phrase, word)
+  require timeline.blocks.has(block) and block.lines.has(line) and asks_for(line.says, asked)
+  require needs(timeline.lesson.phrases, asked, phrase)
+  require words_in(timeline.lesson.phrases, asked) returns _
+  claim any earlier in timeline.blocks {
+    earlier.teaches(word) and earlier.span.end <= line.span.start
+  }
+
+  prove is_linked(timeline.lesson.phrases, phrase, word)
+  prove needs(timeline.lesson.phrases, asked, word) and not timeline.lesson.is_known(word)
+  prove is_ready(timeline.lesson, timeline.tracks, asked, block.span.start)
+  prove block.span.start <= line.span.start
 }
 
 proof fn chain_stays_in(phrases: Phrases, words: [PhraseId], chain: [PhraseId], at: Size) {
