@@ -1,4 +1,4 @@
-import test_tabs { css, wait }
+import test_tabs { css, open_tab, wait }
 import ../rules/helpers { want }
 import ../visits { FakeSpeech, open_with }
 
@@ -38,4 +38,23 @@ test "K says nothing on the Script screen, and plays on the timeline"
   expect tab.texts(css(".transport time")).join("") == "0:00 / 0:09"
   tab.press("k")
   expect tab.is_visible("Pause") and Speech.say.calls.size == 1
+}
+
+test "hiding the tab pauses the lesson, until she presses Play"
+    with test_tabs, Speech = FakeSpeech { has_arabic: true } {
+  tab = open_tab("/")
+  tab.click("Play")
+  wait(5s)
+  (said, hushes) = (Speech.say.calls.size, Speech.hush.calls.size)
+  tab.hide()
+  wait(1m)
+  expect Speech.say.calls.size == said and Speech.hush.calls.size == hushes + 1
+  tab.show()
+  wait(5s)
+  expect Speech.say.calls.size == said
+  expect tab.value("Playhead") == "5" and tab.is_visible("Play")
+
+  tab.click("Play")
+  wait(2.5s)
+  expect tab.value("Playhead") == "7" and Speech.say.calls.size > said
 }
