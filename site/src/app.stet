@@ -1,3 +1,4 @@
+import tab
 import widgets/dialog
 import widgets/tabs
 import widgets/toasts
@@ -30,8 +31,8 @@ claim never uses studio.save_afresh except [unreadable.erase]
 
 var screen = Screen.timeline
 
-// The other screens have no Pause button.
-tested claim if player.is_playing { @screen == :timeline }
+// The other screens have no Pause button, and a hidden tab's timers are too slow for every line.
+tested claim if player.is_playing { @screen == :timeline and tab.visible }
 
 task pause_between_screens {
   restart on @screen

@@ -1,5 +1,5 @@
 import test_tabs { css, open_tab, wait }
-import ../rules/helpers { want }
+import ../rules/helpers { talk, want }
 import ../visits { FakeSpeech, open_with }
 
 test "each line is read once, in its language"
@@ -57,4 +57,37 @@ test "hiding the tab pauses the lesson, until she presses Play"
   tab.click("Play")
   wait(2.5s)
   expect tab.value("Playhead") == "7" and Speech.say.calls.size > said
+}
+
+type Move = press_k | leave_tab | listen
+type Moves = List<Move> where it.size <= 8
+
+test "the playhead only moves, and lines are only read, between Play and hiding the tab" (
+  moves: Moves,
+) with test_tabs, Speech = FakeSpeech { has_arabic: true } {
+  tab = open_with([:teaching(want), talk(600)])
+  var is_playing = false
+  for move in [Move.press_k] + moves {
+    (time, said) = (tab.value("Playhead"), Speech.say.calls.size)
+    match move {
+      :press_k => tab.press("k")
+      :leave_tab => {
+        tab.hide()
+        wait(4s)
+        tab.show()
+      }
+      :listen => wait(1.5s)
+    }
+
+    is_playing = match move {
+      :press_k => not is_playing
+      :leave_tab => false
+      :listen => is_playing
+    }
+
+    expect tab.is_visible(if is_playing { "Pause" } else { "Play" })
+    if not is_playing {
+      expect tab.value("Playhead") == time and Speech.say.calls.size == said
+    }
+  }
 }
