@@ -34,8 +34,8 @@ var screen = Screen.timeline
 // The other screens have no Pause button, and a hidden tab's timers are too slow for every line.
 tested claim if player.is_playing { @screen == :timeline and tab.visible }
 
-task pause_between_screens {
-  restart on @screen
+task pause_on_leaving {
+  restart on @screen, tab.visible
 
   player.pause()
 }
