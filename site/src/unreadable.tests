@@ -1,9 +1,12 @@
 // What becomes of saved lessons that the page can't read.
 import json
 import test_tabs { BrowserTab, css, open_tab, wait }
+import ./rules/helpers { add_after, chat, course_with_tea, enter, id_of, one }
 import ./rules/lesson { Lesson }
 import ./rules/sample { coffee_lesson }
+import ./rules/script
 import ./rules/shelf { Shelf }
+import ./rules/weave { weave }
 import ./state/speech { Speech }
 import ./visits { FakeSpeech, open_file, open_with }
 
@@ -69,6 +72,36 @@ test "a download whose lessons can all be read adds them all" {
   expect tab.texts(css("h1")) == ["Taxis"]
   tab.click("Lessons")
   expect tab.texts(css(".lessons strong")) == ["Coffee", "Coffee on Rainbow Street", "Taxis"]
+}
+
+test "a course comes back as it was if the start of its text is damaged"
+    with Speech = FakeSpeech { has_arabic: true } {
+  var course = Shelf(coffee_lesson())
+  course.change(add_after(edit course, one, "Two"), lesson => {
+    enter(edit lesson, "بدي مي", "biddi mayy", "I want water")
+    lesson.insert_clip(1, chat([id_of(lesson, "biddi mayy")], student: :a))
+  })
+
+  saved = json.encode(course)
+  tab = open_on(
+    if each(true, false) { saved[25..] } else { saved.replace(`"lessons"`, `"lessXns"`) }
+  )
+  tab.click("Download unreadable text 1")
+  open_file(tab, tab.downloads()[0].body)
+  expect tab.is_visible("Added 2 lessons from “given.json”. None was left out.")
+
+  // The page had put the sample in the place of what it couldn't read.
+  now = json.decode<Shelf>(tab.stored(:unsent, "lessons") else "")
+  expect now.lessons.values().map(lesson => lesson.follows) == [none, none, 2]
+  for id in 1..=2 {
+    expect script.as_text(weave(now.open(id + 1))) == script.as_text(weave(course.open(id)))
+  }
+}
+
+test "a lesson still follows another if just the name of the text's version is garbled" {
+  tab = open_on(json.encode(course_with_tea()).replace("stet_version", "stet_versiXn"))
+  expect tab.texts(css("h1, .follows")) == ["Two", "Follows One"]
+  expect tab.has_text(css(".totals"), "1:21 long")
 }
 
 test "a download with no lesson that can be read is refused" {
