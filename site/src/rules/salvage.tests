@@ -89,7 +89,15 @@ test "a lesson in the first layout that teaches a phrase twice loses only its la
 
 test "nothing comes out of a lesson's own file, or of other JSON" {
   file = `{"listen_and_repeat_lesson":` + json.encode(titled("One"))
-  text = each(file, file + "}", "", "[]", `{"lessons":7}`, `{"lessons":[{"title":"Algebra"}]}`)
+  text = each(
+    file,
+    file + "}",
+    "",
+    "[]",
+    `{"lessons":7}`,
+    `{"lessons":[{"title":"Algebra"}]}`,
+    `{"title":"Shopping","next_id":3}`,
+  )
   expect salvage(text).lessons.is_empty()
 }
 
@@ -143,4 +151,69 @@ test "a garbled id doesn't make a lesson follow the wrong one, or itself" {
   expect follows(recovered(saved.replace(`[1,{"title"`, `[2,{"title"`))) == [none, none, none]
   expect follows(recovered(saved.replace(`"title":"One",`, `"title":"One","follows":3,`)))
     == [6, 4, none]
+}
+
+// What she gets back, whether the page can still read the text or she has to open its download.
+fn got_back(text: Str) -> Salvage {
+  shelf = json.try_decode<Shelf>(text) else return salvage(text)
+  Salvage { lessons: shelf.lessons, unread_count: 0 }
+}
+
+test "wherever a text's start is cut off, the lessons after the cut come back under their own ids" {
+  shelf = three_lessons()
+  text = json.encode(shelf)
+  last = text.find_bytes(`{"title":"Three"`) else panic("it has three lessons")
+  for size in 0..=last {
+    left = text.bytes[size..].utf8() else continue
+    found = got_back(left)
+    expect found.lessons == shelf.lessons.filter((_, lesson) => left.contains(json.encode(lesson)))
+
+    // A lesson is counted for as long as the end of its entry is left.
+    traces = [`],[2,{"title"`, `],[3,{"title"`].count(end => left.contains(end)) + 1
+    expect found.unread_count == max(traces - found.lessons.size, 0)
+  }
+}
+
+table Garbage | text: Str {
+  nothing     | ""
+  letter      | "X"
+  quote       | `"`
+  comma       | ","
+  zero_byte   | "\u{0}"
+}
+
+test "whatever is lost or garbled ahead of the first lesson, they all come back as they were" {
+  shelf = three_lessons()
+  text = json.encode(shelf)
+  first = text.find_bytes(`{"title"`) else panic("it has a lesson")
+  garbage = each(Garbage.all).text
+  for from in 0..first {
+    for to in from + 1..=first {
+      expect got_back("{text[..from]}{garbage.repeat(to - from)}{text[to..]}")
+        == Salvage { lessons: shelf.lessons, unread_count: 0 }
+    }
+  }
+}
+
+test "wherever a stretch is lost or garbled, each lesson that's whole comes back" (
+  start: u16,
+  length: u8,
+  garbage: Garbage,
+) {
+  shelf = three_lessons()
+  text = json.encode(shelf)
+  from = Int(start) * 7919 % text.size
+  before = text.first_bytes(from)
+  after = text[text.first_bytes(from + length).size..]
+  left = "{before}{garbage.text.repeat(length)}{after}"
+  for _, lesson in shelf.lessons {
+    if left.contains(json.encode(lesson)) { expect salvage(left).lessons.values().has(lesson) }
+  }
+}
+
+test "a lesson that has lost its id isn't taken for an earlier one that has been cut off" {
+  var shelf = three_lessons()
+  shelf.change(3, lesson => lesson.follows = 1)
+  (_, rest) = json.encode(shelf).cut_text(`],[2,{"title"`)
+  expect follows(recovered(`{"title"` + (rest else ""))) == [none, none]
 }
