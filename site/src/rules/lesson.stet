@@ -223,11 +223,14 @@ pub fn Lesson.remove_clip(edit self, id: ClipId) {
   @clips.retain(clip => clip.id != id)
 }
 
-// A lesson as the page first kept it. One that came from a file could teach a phrase twice.
+// A lesson as the page first kept it. One that came from a file could teach a phrase twice. A text
+// whose version has been lost is read this way too, so this has every field that's saved today.
 pub type LessonV1 {
   title: Text,
+  follows: LessonId? = none,
   pace: Pace = Pace {},
   phrases: Phrases = Map(),
+  sources: Map<PhraseId, Source> = Map(),
   clips: List<Clip> = [],
   next_id: Int = 1,
 }
@@ -253,5 +256,13 @@ pub fn LessonV1.upgraded(self) -> Lesson {
     if not clips.any(kept => teach_the_same(kept, clip)) { clips.push(clip) }
   }
 
-  Lesson { title: @title, pace: @pace, phrases: @phrases, clips, next_id: @next_id }
+  Lesson {
+    title: @title,
+    follows: @follows,
+    pace: @pace,
+    phrases: @phrases,
+    sources: @sources,
+    clips,
+    next_id: @next_id,
+  }
 }

@@ -13,7 +13,18 @@ pub fn salvage(shelf: Str) -> Salvage {
 
   // The first layout had no version, and its lessons are mended as they would be in the browser.
   is_first_layout = not shelf.contains(`"stet_version":`)
-  entries = entries_of(shelf)
+
+  // A text that has been laid out has to be parsed. One that's damaged may be JSON even so.
+  parsed = read_all(entries_of(shelf), is_first_layout)
+  cut_out = read_all(cut_out_lessons(shelf), is_first_layout)
+  is_parsed_better =
+    (parsed.lessons.size, parsed.unread_count) > (cut_out.lessons.size, cut_out.unread_count)
+  if is_parsed_better { parsed } else { cut_out }
+}
+
+fn read_all(entries: [Entry], is_first_layout: Bool) -> Salvage {
+  claim every _, lesson in result.lessons { lesson.has_ids_to_spare() }
+
   var lessons: Lessons = Map()
   for entry in entries {
     lesson = read_lesson(entry.text, is_first_layout) else continue
@@ -39,7 +50,7 @@ fn read_lesson(text: Str, is_first_layout: Bool) -> Lesson? {
 
 // Each entry of a shelf is an id and a lesson.
 fn entries_of(shelf: Str) -> List<Entry> {
-  parsed = json.parse(shelf) catch _ { return cut_out_lessons(shelf) }
+  parsed = json.parse(shelf) catch _ { return [] }
   var entries = List<Entry>()
   for entry in parsed.at("lessons").as_list() else json.no_items {
     entries.push(Entry { id: entry.item(0).as_int(), text: entry.item(1).json() })
@@ -48,12 +59,15 @@ fn entries_of(shelf: Str) -> List<Entry> {
   entries
 }
 
-// A text that's cut short or garbled isn't JSON, but may still have whole lessons. The page writes
-// each from its title to its next_id, and neither marker can be in a string, where quotes are
-// escaped.
+// A text that's cut short or garbled may still have whole lessons. The page writes each from its
+// title to its next_id, and no marker here can be in a string, where quotes are escaped.
 fn cut_out_lessons(shelf: Str) -> List<Entry> {
-  (_, some(listed)) = shelf.cut_text(`"lessons":[`) else return []
-  pieces = listed.split_text(`{"title":`).list()
+  // Other JSON has no lessons, and a lesson's own file is opened whole or not at all.
+  if not shelf.contains(`"phrases":[`) or shelf.contains(`"listen_and_repeat_lesson":`) {
+    return []
+  }
+
+  pieces = shelf.split_text(`{"title":`).list()
   var entries = List.filled_by(pieces.size - 1, at => {
     (fields, rest) = pieces[at + 1].cut_text(`"next_id":`)
     (next_id, after) = (rest else "").cut('}')
@@ -63,12 +77,15 @@ fn cut_out_lessons(shelf: Str) -> List<Entry> {
       `{"title":` + fields + `"next_id":` + next_id + "}"
     }
 
-    Entry { id: id_at_end(pieces[at]), text }
+    Entry { id: id_at_end(pieces[at]) else id_ahead_of(after else ""), text }
   })
 
   // A lesson that has lost its start is known by its pace, and counts as one that can't be read.
-  pace_count = listed.split_text(`"pace":`).list().size - 1
+  pace_count = shelf.split_text(`"pace":`).list().size - 1
   while entries.size < pace_count { entries.push(Entry { id: none, text: "" }) }
+
+  // One that has lost its pace too has left the end of an entry.
+  if pieces[0].cut_text(`"pace":`).0.contains("],[") { entries.push(Entry { id: none, text: "" }) }
   entries
 }
 
@@ -76,4 +93,11 @@ fn cut_out_lessons(shelf: Str) -> List<Entry> {
 fn id_at_end(before: Str) -> LessonId? {
   (_, id) = (try before.strip_suffix(",")).cut_last('[')
   (try id).to_int()
+}
+
+// What comes after a lesson has the next one's id, as in "],[8,". Lessons are saved in the order of
+// their ids, so if any follows lesson 7, it's this one.
+fn id_ahead_of(after: Str) -> LessonId? {
+  next = try (try after.strip_prefix("],[")).strip_suffix(",")
+  (try next.to_int()).checked_sub(1)
 }

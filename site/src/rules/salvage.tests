@@ -166,7 +166,11 @@ test "wherever a text's start is cut off, the lessons after the cut come back un
   for size in 0..=last {
     left = text.bytes[size..].utf8() else continue
     found = got_back(left)
-    expect found.lessons == shelf.lessons.filter((_, lesson) => left.contains(json.encode(lesson)))
+    whole = shelf.lessons.filter((_, lesson) => left.contains(json.encode(lesson)))
+    expect found.lessons.values() == whole.values()
+
+    // Once the last lesson's id has gone, there's no other left to follow it.
+    if left.contains(`[3,{"title"`) { expect found.lessons.keys() == whole.keys() }
 
     // A lesson is counted for as long as the end of its entry is left.
     traces = [`],[2,{"title"`, `],[3,{"title"`].count(end => left.contains(end)) + 1
