@@ -201,6 +201,28 @@ test "Undo doesn't erase work on a later lesson that this tab hasn't heard of" {
   expect first.texts(css(".lessons strong")) == ["One", "Tea"]
 }
 
+test "looking at a later lesson in another tab leaves Undo, and editing it there clears it" {
+  first = open_tab("/")
+  begin_lesson(first, "Two", follows: "Coffee on Rainbow Street")
+  open_lesson(first, "Coffee on Rainbow Street")
+  first.click("Phrases")
+  rows = first.texts(css("tbody tr"))
+  first.click("Delete gahwe")
+  first.click("Delete")
+
+  second = open_tab("/")
+  open_lesson(second, "Two")
+  expect not first.is_disabled("Undo")
+  if each(false, true) {
+    add_phrase(second, "شاي", "tea")
+    expect first.is_disabled("Undo")
+  } else {
+    first.click("Undo")
+    expect first.texts(css("tbody tr")) == rows and not first.is_disabled("Redo")
+    expect table_row(first, "I want coffee")[3] == "biddi + gahwe"
+  }
+}
+
 test "deleting a lesson of the same course clears Undo, and deleting another doesn't" {
   tab = open_shelf(course())
   begin_lesson(tab, "Apart")
