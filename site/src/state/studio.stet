@@ -8,17 +8,19 @@ import ../rules/weave { weave }
 
 pub const shelf_key = "lessons"
 
-// Undo would erase what another tab has done, so its changes clear the history.
 live saved = storage.slot(
   shelf_key,
   Shelf(sample.coffee_lesson()),
   area: :unsent,
-  on.outside_change: @history.clear(),
+  on.outside_change: hear_other_tab(),
 )
 
 // Each step has the open lesson and the later ones, since a change may be passed on to those.
 var history = History<Lessons>.new(max_steps: 200)
 var is_adjusting = false
+
+// The lessons as this tab last saved them or heard of them.
+var known = @saved.value.lessons
 
 // Each tab has a lesson of its own open.
 var wanted_id = @saved.value.last_opened
@@ -32,6 +34,19 @@ pub live current = @saved.value.open(@open_id)
 pub live timeline = weave(@current)
 pub live can_undo = @history.can_undo()
 pub live can_redo = @history.can_redo()
+
+// Undo would erase another tab's edit, so that clears the history. It also saves when it only opens
+// a lesson, which doesn't.
+fn hear_other_tab() {
+  if @lessons != @known { @history.clear() }
+  @known = @lessons
+}
+
+fn change_shelf<R: Owned>(make_change: pure fn(edit Shelf) -> R) -> R {
+  answer = @saved.change(make_change)
+  @known = @lessons
+  answer
+}
 
 pub fn change(make_change: pure fn(edit Lesson)) {
   change_onward((all, id) => all.change(id, make_change))
@@ -55,7 +70,7 @@ pub fn finish_adjusting() { @is_adjusting = false }
 // Returns the lessons as they were before, or none if nothing changed.
 fn save_change(make_change: pure fn(edit Shelf, LessonId)) -> Lessons? {
   id = copy @open_id
-  @saved.change(all => {
+  change_shelf(all => {
     if not all.lessons.has(id) { return none }
     before = all.with_later(id)
     make_change(edit all, id)
@@ -76,7 +91,7 @@ pub fn redo_change() {
 // A frozen tab can miss another's save, and then its history is of a lesson that has moved on.
 fn save(versions: Lessons) {
   (id, seen) = (copy @open_id, @shelf.with_later(@open_id))
-  is_saved = @saved.change(all => {
+  is_saved = change_shelf(all => {
     is_as_seen = all.with_later(id) == seen
     if is_as_seen { all.put_all(id, versions) }
     is_as_seen
@@ -89,26 +104,26 @@ fn save(versions: Lessons) {
 pub fn open_lesson(id: LessonId) {
   if id != @open_id { @history.clear() }
   @wanted_id = id
-  @saved.change(all => all.last_opened = id)
+  change_shelf(all => all.last_opened = id)
 }
 
 pub fn add_lesson(added: Lesson) {
   proved require added.has_ids_to_spare()
 
-  open_lesson(@saved.change(all => all.add(copy added)))
+  open_lesson(change_shelf(all => all.add(copy added)))
 }
 
 // These follow one another, and none that's already here. It opens the last of them.
 pub fn add_lessons(added: Lessons) {
   proved require every _, lesson in added { lesson.has_ids_to_spare() }
 
-  open_lesson(@saved.change(all => all.add_all(added)) else return)
+  open_lesson(change_shelf(all => all.add_all(added)) else return)
 }
 
 // Deleting can't be undone, so neither can what came before it in the same course.
 pub fn remove_lesson(id: LessonId) {
   if (@shelf.earlier_ids(@open_id) + @shelf.with_later_ids(@open_id)).has(id) { @history.clear() }
-  @saved.change(all => all.remove(id))
+  change_shelf(all => all.remove(id))
 }
 
 // Erases what's saved, so that it isn't set aside, and saves the lessons that are showing, which
