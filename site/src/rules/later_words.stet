@@ -53,7 +53,6 @@ pub fn with_later_words(lesson: Lesson) -> Lesson {
 
     (whole, part) = link
     prove is_later_word(lesson, whole, part)
-    prove linked.phrases.has(whole) and linked.phrases.has(part)
     linked.link(whole, part)
   }
 
