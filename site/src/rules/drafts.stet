@@ -6,7 +6,7 @@ import ./links { keeping_twice, others_keep_their_words, others_say_the_same }
 import ./merging { merged }
 import ./phrases { Phrase, PhraseId, Phrases, needs, words_in }
 import ./remedies { end_position }
-import ./spelling { has_part }
+import ./spelling { Spelling, has_part }
 import ./times { Length, guess_arabic, guess_english }
 
 pub data PhraseDraft {
@@ -61,7 +61,8 @@ fn parts_of(lesson: Lesson, arabic: Str) -> List<PhraseId> {
   claim every id in result { lesson.phrases.has(id) }
   claim every id, phrase in lesson.phrases { result.has(id) == has_part(arabic, phrase.arabic) }
 
-  lesson.phrases.keys().filter(id => has_part(arabic, lesson.phrase(id).arabic))
+  whole = Spelling(arabic)
+  lesson.phrases.keys().filter(id => whole.has(Spelling(lesson.phrase(id).arabic)))
 }
 
 // The phrases that this one could build on, which leaves out itself and those that build on it.
