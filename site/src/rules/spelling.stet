@@ -80,8 +80,8 @@ fn stems_of(written: Str) -> List<Text> {
     // A closing ta marbuta, which is a ha by now, becomes a ta before an ending.
     if stem.strip_suffix("ت") is some(root) { stems.push("{root}ه") }
 
-    // A closing hamza moves onto a ya or a waw.
-    for seat in ["ي", "و"] {
+    // A closing hamza moves onto a ya or a waw, or is left out.
+    for seat in ["ي", "و", ""] {
       if stem.strip_suffix(seat) is some(root) { stems.push("{root}ء") }
     }
   }

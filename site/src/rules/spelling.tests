@@ -201,14 +201,14 @@ test "a word that has its article is found after every prefix" {
   }
 }
 
-test "a closing hamza counts as a letter, and may sit on a waw or a ya before an ending" (
+test "a closing hamza counts as a letter, and may move or be left out before an ending" (
   letters: Letters,
   prefix: Prefix,
   ending: Ending,
 ) {
   start = spelled(letters)
   expect has_part("شو {prefix.text()}{start}ء", "{start}ء")
-  for hamza in ["ء", "ؤ", "ئ"] {
+  for hamza in ["ء", "ؤ", "ئ", ""] {
     expect has_part("شو {prefix.text()}س{start}{hamza}{ending.typed}", "س{start}ء")
   }
 }
