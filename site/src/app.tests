@@ -1,6 +1,8 @@
 import test_tabs { BrowserTab, css, open_tab }
 import ./rules/helpers { chat, coffee, course_with_misses, talk, want }
-import ./visits { add_phrase, clip_titles, open_shelf, open_with, pick_for_clip, table_row }
+import ./visits {
+  add_phrase, clip_titles, open_shelf, open_with, patch_saved, pick_for_clip, saved_text, table_row,
+}
 
 with test_tabs
 
@@ -93,12 +95,12 @@ test "saving a form keeps what another tab has put in a field that this one left
   other = open_tab("/")
   open_form(tab, clip)
   open_form(other, clip)
-  before = tab.stored(:unsent, "lessons")
+  before = saved_text(tab)
   other.type(field, typed)
   other.click("Save")
-  after = tab.stored(:unsent, "lessons")
+  after = saved_text(tab)
   tab.click("Save")
-  expect after != before and tab.stored(:unsent, "lessons") == after
+  expect after != before and saved_text(tab) == after
 }
 
 test "a form for a phrase that was undone isn't saved over the next one that's added" {
@@ -115,10 +117,7 @@ test "a form for a phrase that was undone isn't saved over the next one that's a
 }
 
 // Another tab renames the lesson, while this one is frozen and doesn't hear of it.
-fn rename_unheard(tab: BrowserTab) {
-  saved = tab.stored(:unsent, "lessons") else panic("the lesson has been saved")
-  tab.store(:unsent, "lessons", saved.replace(`"Coffee"`, `"Tea"`), is_heard: false)
-}
+fn rename_unheard(tab: BrowserTab) { patch_saved(tab, `"Coffee"`, `"Tea"`, is_heard: false) }
 
 test "Undo doesn't erase another tab's work that this one hasn't heard of" {
   tab = open_with([talk(10), talk(20)])

@@ -3,8 +3,8 @@ import test_tabs { BrowserTab, css, open_tab, role }
 import ./rules/helpers { course, course_with_later_word, course_with_tea, id_of, two }
 import ./state/speech { Speech }
 import ./visits {
-  FakeSpeech, add_phrase, begin_lesson, delete_lesson, follow, open_file, open_lesson, open_shelf,
-  open_with, pick_for_clip, table_row,
+  FakeSpeech, add_phrase, begin_lesson, delete_lesson, download_and_open, download_script, follow,
+  open_lesson, open_shelf, open_with, patch_saved, pick_for_clip, table_row,
 }
 
 with test_tabs
@@ -59,9 +59,7 @@ test "two tabs can't make a circle between them" {
 test "nor can a tab that hasn't heard of the other's choice" {
   tab = open_with([])
   begin_lesson(tab, "Tea")
-  saved = tab.stored(:unsent, "lessons") else panic("the lessons have been saved")
-  followed = saved.replace(`"title":"Coffee",`, `"title":"Coffee","follows":2,`)
-  tab.store(:unsent, "lessons", followed, is_heard: false)
+  patch_saved(tab, `"title":"Coffee",`, `"title":"Coffee","follows":2,`, is_heard: false)
   follow(tab, "Coffee")
   tab.click("Lessons")
   expect tab.texts(css(".lessons :is(strong, .follows)")) == ["Coffee", "Follows Tea", "Tea"]
@@ -85,13 +83,6 @@ test "those that followed a deleted lesson follow what it did" {
   expect heading(tab) == ["Taxis"]
 }
 
-fn script_of(tab: BrowserTab) -> Text {
-  tab.click("Script")
-  tab.click("Download")
-  tab.click("Text to read from")
-  (tab.downloads().last() else panic("it has been downloaded")).text()
-}
-
 // The first tab has One open, and the second Two.
 fn open_both() -> (BrowserTab, BrowserTab) {
   first = open_shelf(course_with_tea())
@@ -112,7 +103,7 @@ test "the form finds an earlier word, and a dialogue can speak one" {
   tab.type("Line 1", "gahwe (coffee)")
   tab.click("Save")
   tab.reload()
-  expect script_of(tab).contains("Speaker A  gahwe / قهوة")
+  expect download_script(tab).contains("Speaker A  gahwe / قهوة")
   tab.click("Phrases")
   expect table_row(tab, "I want tea")[2] == "شاي + biddi"
 }
@@ -122,22 +113,22 @@ test "a correction shows in a later lesson, and Undo takes back what a deletion 
   first.click("Edit biddi")
   first.type("English", "I'd like")
   first.click("Save")
-  before = script_of(second)
+  before = download_script(second)
   expect before.contains("0:12.0  Narrator   How do you say “I'd like”?")
 
   first.click("Delete biddi")
   expect first.has_text(css("dialog"), "Later lessons that use it keep it")
   first.click("Delete")
-  without = script_of(second)
+  without = download_script(second)
   expect not without.contains("I'd like") and not without.contains("How do you say “I want tea”")
 
   first.click("Undo")
-  expect script_of(second) == before
+  expect download_script(second) == before
   second.click("Phrases")
   second.click("Show earlier lessons’ phrases")
   expect second.texts(css(".headword")) == ["شاي", "بدي شاي", "بدي", "قهوة", "بدي قهوة"]
   first.click("Redo")
-  expect script_of(second) == without
+  expect download_script(second) == without
 }
 
 test "a new word is linked to a later lesson's phrase that has it, unless she says not to" {
@@ -180,12 +171,9 @@ test "a miss names a later word, and a download has the same script" {
   shelf.change(two, lesson => lesson.insert_clip(0, :teaching(id_of(lesson, "ahla w sahla"))))
   tab = open_shelf(shelf)
   expect tab.has_text(css(".missed-reviews"), "0:17–0:25. “ahla” hasn’t been taught by then.")
-  before = script_of(tab)
-  tab.click("Lessons")
-  tab.click("Download Two")
-  tab.click("Close")
-  open_file(tab, tab.downloads()[1].body)
-  expect script_of(tab) == before
+  before = download_script(tab)
+  download_and_open(tab, "Two")
+  expect download_script(tab) == before
   tab.click("Lessons")
   expect tab.texts(css(".lessons strong")) == ["One", "Two", "One", "Two"]
 }
@@ -194,8 +182,7 @@ test "Undo doesn't erase work on a later lesson that this tab hasn't heard of" {
   (first, _) = open_both()
   first.click("Delete biddi")
   first.click("Delete")
-  saved = first.stored(:unsent, "lessons") else panic("the lessons have been saved")
-  first.store(:unsent, "lessons", saved.replace(`"Two"`, `"Tea"`), is_heard: false)
+  patch_saved(first, `"Two"`, `"Tea"`, is_heard: false)
   first.click("Undo")
   first.click("Lessons")
   expect first.texts(css(".lessons strong")) == ["One", "Tea"]

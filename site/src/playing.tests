@@ -4,7 +4,9 @@ import ./rules/clips { Speaker }
 import ./rules/helpers { add_after, chat, coffee, greeting, greetings, one, two, want }
 import ./rules/shelf { Shelf }
 import ./state/speech { Speech }
-import ./visits { FakeSpeech, open_file, open_shelf, open_with, pick_for_clip, table_row }
+import ./visits {
+  FakeSpeech, download_and_open, download_script, open_shelf, open_with, pick_for_clip, table_row,
+}
 
 with test_tabs
 with Speech = FakeSpeech { has_arabic: true }
@@ -12,6 +14,7 @@ with Speech = FakeSpeech { has_arabic: true }
 fn open_greetings(student: Speaker?) -> BrowserTab { open_shelf(Shelf(greetings(student))) }
 
 fn choose_part(tab: BrowserTab, clip: Str, part: Str) {
+  tab.click("Timeline")
   pick_for_clip(tab, clip, "Edit…")
   tab.type("The student plays", part)
   tab.click("Save")
@@ -20,14 +23,6 @@ fn choose_part(tab: BrowserTab, clip: Str, part: Str) {
 fn notes(tab: BrowserTab) -> List<Text> { tab.texts(css(".clip-row .part")) }
 
 fn totals(tab: BrowserTab) -> Text { tab.texts(css(".totals")).join("") }
-
-fn downloaded(tab: BrowserTab, item: Str = "Text to read from") -> Text {
-  tab.click("Script")
-  tab.click("Download")
-  tab.click(item)
-  tab.click("Timeline")
-  (tab.downloads().last() else panic("it was downloaded")).text()
-}
 
 test "the student plays nobody in a new dialogue, unless she chooses" {
   tab = open_with([:teaching(want)])
@@ -52,12 +47,12 @@ test "the choice is listed, saved and undone" {
   tab.reload()
   expect notes(tab) == ["The student plays Speaker A"]
   expect totals(tab).starts_with("1:03 long · 4 of 8 reviews woven in")
-  as_a = downloaded(tab)
+  as_a = download_script(tab)
 
   choose_part(tab, "Dialogue at 0:32", "Speaker B")
   expect notes(tab) == ["The student plays Speaker B"] and totals(tab).starts_with("1:02 long")
   tab.click("Undo")
-  expect downloaded(tab) == as_a
+  expect download_script(tab) == as_a
 
   choose_part(tab, "Dialogue at 0:32", "Nobody")
   expect notes(tab).is_empty() and totals(tab).starts_with("1:06 long")
@@ -83,7 +78,7 @@ test "her choice and another tab's scene and lines are all kept, whichever is sa
   other.type("The narrator sets the scene", "In the street.")
   other.click("Remove line 3")
   for each_tab in each([tab, other], [other, tab]) { each_tab.click("Save") }
-  expect downloaded(tab).contains("""
+  expect download_script(tab).contains("""
     Dialogue
       0:24.0  Narrator   In the street.
       0:27.0  Speaker A  marhaba / مرحبا
@@ -118,11 +113,10 @@ test "the playhead and the voices have the prompt, the silence and the answer" {
 
 test "the script and its files have them as lines of the dialogue" {
   tab = open_greetings(:a)
-  expect downloaded(tab, item: "Spreadsheet")
+  expect download_script(tab, format: "Spreadsheet")
     .contains("40.0,1.0,Dialogue,Answer,Speaker A,مرحبا,marhaba,hello")
-  expect downloaded(tab, item: "Labels for Audacity")
+  expect download_script(tab, format: "Labels for Audacity")
     .contains("35.0\t37.0\tNarrator: Say “hello”.\n")
-  tab.click("Script")
   expect table_row(tab, "0:35.0") == ["0:35.0", "Prompt", "Narrator", "Say “hello”.", "2.0 s"]
   expect table_row(tab, "0:37.0")
     == ["0:37.0", "Silence", "Silence", "The student answers.", "3.0 s"]
@@ -134,15 +128,12 @@ test "a later lesson that's downloaded and opened has the same script" {
   shelf.last_opened = add_after(edit shelf, one, "Two")
   shelf.change(two, lesson => lesson.insert_clip(0, greeting(lesson, :a)))
   tab = open_shelf(shelf)
-  before = downloaded(tab)
+  before = download_script(tab)
   expect before.contains("0:22.0  Narrator   Say “thank you”.")
-  tab.click("Lessons")
-  tab.click("Download Two")
-  tab.click("Close")
-  open_file(tab, tab.downloads()[1].body)
+  download_and_open(tab, "Two")
   tab.click("Lessons")
   expect tab.texts(css(".lessons strong")) == ["One", "Two", "One", "Two"]
   expect tab.count(css(".lessons li.open:last-child")) == 1
   tab.click("Close")
-  expect downloaded(tab) == before
+  expect download_script(tab) == before
 }

@@ -3,9 +3,8 @@ import json
 import test_tabs { BrowserTab }
 import ./rules/helpers { course, one, two }
 import ./rules/lesson { Lesson }
-import ./rules/shelf { Shelf }
 import ./state/speech { Speech }
-import ./visits { FakeSpeech, delete_lesson, open_lesson, open_shelf }
+import ./visits { FakeSpeech, delete_lesson, open_lesson, open_shelf, save_text, saved_shelf }
 
 with test_tabs
 with Speech = FakeSpeech { has_arabic: true }
@@ -25,12 +24,8 @@ type Moves = List<Move> where it.size <= 6
 // The open lesson's time to think, with what Undo and Redo would make it.
 data Model { seconds: Int = 2, undos: List<Int> = [], redos: List<Int> = [], title: Text = "Two" }
 
-fn stored(tab: BrowserTab) -> Shelf {
-  json.decode<Shelf>(tab.stored(:unsent, "lessons") else panic("the lessons have been saved"))
-}
-
 fn make_move(tab: BrowserTab, edit model: Model, move: Move) {
-  var shelf = stored(tab)
+  var shelf = saved_shelf(tab)
   match move {
     :slide => {
       model.undos.push(model.seconds)
@@ -51,12 +46,12 @@ fn make_move(tab: BrowserTab, edit model: Model, move: Move) {
     :delete_unrelated => if shelf.lessons.has(3) { delete_lesson(tab, "Apart") }
     :other_opens(is_heard) => {
       shelf.last_opened = if shelf.last_opened == one { two } else { one }
-      tab.store(:unsent, "lessons", json.encode(shelf), is_heard: is_heard)
+      save_text(tab, json.encode(shelf), is_heard: is_heard)
     }
     :other_edits(is_heard) => {
       model = Model { seconds: model.seconds, title: "{model.title}!" }
       shelf.change(two, lesson => lesson.title = copy model.title)
-      tab.store(:unsent, "lessons", json.encode(shelf), is_heard: is_heard)
+      save_text(tab, json.encode(shelf), is_heard: is_heard)
     }
   }
 }
@@ -69,7 +64,7 @@ test "Undo and Redo last until another tab edits, and never erase its edit" (mov
   tab = open_shelf(shelf)
   for move in [Move.slide, :slide, :undo] + moves + [:redo, :undo, :undo] {
     make_move(tab, edit model, move)
-    saved = stored(tab)
+    saved = saved_shelf(tab)
     expect saved.lesson(one).pace.thinking_seconds == model.seconds
     expect saved.lesson(two).title == model.title
   }

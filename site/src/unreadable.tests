@@ -8,7 +8,7 @@ import ./rules/script
 import ./rules/shelf { Shelf }
 import ./rules/weave { weave }
 import ./state/speech { Speech }
-import ./visits { FakeSpeech, open_file, open_with }
+import ./visits { FakeSpeech, open_file, open_text, open_with, save_text, saved_shelf }
 
 with test_tabs
 
@@ -17,13 +17,6 @@ fn damaged_shelf() -> Text {
   var both = Shelf(coffee_lesson())
   _ = both.add(Lesson("Taxis"))
   json.encode(both).replace(`"growth":25`, `"growth":24`)
-}
-
-fn open_on(saved: Str) -> BrowserTab {
-  tab = open_tab("/")
-  tab.store(:unsent, "lessons", saved)
-  tab.reload()
-  tab
 }
 
 fn rename(tab: BrowserTab, title: Str) {
@@ -37,7 +30,7 @@ fn is_warned(tab: BrowserTab) -> Bool {
 }
 
 test "the warning outlasts an edit and a reload, and offers the text until she discards it" {
-  tab = open_on(damaged_shelf())
+  tab = open_text(damaged_shelf())
   expect is_warned(tab)
   rename(tab, "Mine")
   tab.reload()
@@ -56,7 +49,7 @@ test "the warning outlasts an edit and a reload, and offers the text until she d
 }
 
 test "opening the download adds the lesson that can be read, and counts the one that can't" {
-  tab = open_on(damaged_shelf())
+  tab = open_text(damaged_shelf())
   rename(tab, "Mine")
   open_file(tab, damaged_shelf().bytes)
   expect tab.is_visible("Added 1 lesson from “given.json”. 1 lesson couldn’t be read.")
@@ -83,7 +76,7 @@ test "a course comes back as it was if the start of its text is damaged"
   })
 
   saved = json.encode(course)
-  tab = open_on(
+  tab = open_text(
     if each(true, false) { saved[25..] } else { saved.replace(`"lessons"`, `"lessXns"`) }
   )
   tab.click("Download unreadable text 1")
@@ -91,7 +84,7 @@ test "a course comes back as it was if the start of its text is damaged"
   expect tab.is_visible("Added 2 lessons from “given.json”. None was left out.")
 
   // The page had put the sample in the place of what it couldn't read.
-  now = json.decode<Shelf>(tab.stored(:unsent, "lessons") else "")
+  now = saved_shelf(tab)
   expect now.lessons.values().map(lesson => lesson.follows) == [none, none, 2]
   for id in 1..=2 {
     expect script.as_text(weave(now.open(id + 1))) == script.as_text(weave(course.open(id)))
@@ -99,7 +92,7 @@ test "a course comes back as it was if the start of its text is damaged"
 }
 
 test "a lesson still follows another if just the name of the text's version is garbled" {
-  tab = open_on(json.encode(course_with_tea()).replace("stet_version", "stet_versiXn"))
+  tab = open_text(json.encode(course_with_tea()).replace("stet_version", "stet_versiXn"))
   expect tab.texts(css("h1, .follows")) == ["Two", "Follows One"]
   expect tab.has_text(css(".totals"), "1:21 long")
 }
@@ -155,12 +148,12 @@ test "two tabs both offer each unreadable text, exactly, until she discards that
     match step {
       :damage(damage) => {
         rename(tab, "Before {at}")
-        tab.store(:unsent, "lessons", damage.text)
+        save_text(tab, damage.text)
         kept.add(damage.text)
       }
       :damage_and_rename(damage) => {
         rename(tab, "Before {at}")
-        tab.store(:unsent, "lessons", damage.text, is_heard: false)
+        save_text(tab, damage.text, is_heard: false)
         rename(tab, "After {at}")
         kept.add(damage.text)
       }
@@ -200,7 +193,7 @@ test "texts that an earlier page set aside are offered, each once" {
 test "a text that there's no room to set aside is offered, and discarding it saves her edits" {
   set_time_limit(2m)
   large = "x".repeat(3_000_000)
-  tab = open_on(large)
+  tab = open_text(large)
   rename(tab, "Mine")
   expect offered(tab) == [large]
   tab.click("Discard unreadable text 1")
@@ -210,7 +203,7 @@ test "a text that there's no room to set aside is offered, and discarding it sav
 }
 
 test "the warning fits a phone, and isn't printed with the script" {
-  tab = open_on(damaged_shelf())
+  tab = open_text(damaged_shelf())
   tab.resize(360, 740)
   tab.click("Script")
   expect is_warned(tab) and not tab.overflows_horizontally(css("html"))

@@ -17,11 +17,31 @@ pub FakeSpeech is Speech {
 // Opens the page on the small lesson of rules/helpers.tests, with these clips.
 pub fn open_with(contents: [Content]) -> BrowserTab { open_shelf(Shelf(lesson_of(contents))) }
 
-pub fn open_shelf(saved: Shelf) -> BrowserTab {
+pub fn open_shelf(saved: Shelf) -> BrowserTab { open_text(json.encode(saved)) }
+
+// Opens the page in a browser that has this text as its saved lessons.
+pub fn open_text(saved: Str) -> BrowserTab {
   tab = open_tab("/")
-  tab.store(:unsent, "lessons", json.encode(saved))
+  save_text(tab, saved)
   tab.reload()
   tab
+}
+
+pub fn saved_text(tab: BrowserTab) -> Text {
+  tab.stored(:unsent, "lessons") else panic("the lessons have been saved")
+}
+
+pub fn saved_shelf(tab: BrowserTab) -> Shelf { json.decode<Shelf>(saved_text(tab)) }
+
+// Saves as another tab would. A tab that's frozen doesn't hear of that.
+pub fn save_text(tab: BrowserTab, text: Str, is_heard: Bool = true) {
+  tab.store(:unsent, "lessons", text, is_heard: is_heard)
+}
+
+pub fn patch_saved(tab: BrowserTab, from: Str, to: Str, is_heard: Bool = true) {
+  saved = saved_text(tab)
+  expect saved.contains(from)
+  save_text(tab, saved.replace(from, to), is_heard: is_heard)
 }
 
 pub fn clip_titles(tab: BrowserTab) -> List<Text> { tab.texts(css(".clip-row strong")) }
@@ -78,4 +98,22 @@ pub fn open_file(tab: BrowserTab, contents: [u8]) {
   tab.click("Lessons")
   tab.add_file("given.json", "application/json", contents)
   tab.type(css("input[type=file]"), "given.json")
+}
+
+// Downloads a lesson, and opens that file in the same browser.
+pub fn download_and_open(tab: BrowserTab, title: Str) {
+  tab.click("Lessons")
+  tab.click("Download {title}")
+  tab.click("Close")
+  open_file(tab, (tab.downloads().last() else panic("it has been downloaded")).body)
+}
+
+pub const script_formats: List<Text> = ["Text to read from", "Spreadsheet", "Labels for Audacity"]
+
+// This leaves the tab on the Script screen.
+pub fn download_script(tab: BrowserTab, format: Str = "Text to read from") -> Text {
+  tab.click("Script")
+  tab.click("Download")
+  tab.click(format)
+  (tab.downloads().last() else panic("it has been downloaded")).text()
 }

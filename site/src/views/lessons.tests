@@ -2,7 +2,8 @@ import json
 import test_tabs { BrowserTab, css, open_tab, wait }
 import ../rules/helpers { coffee, course_with_tea, lesson_of, talk, want }
 import ../visits {
-  add_phrase, begin_lesson, clip_titles, open_file, open_shelf, open_with, pick_for_clip,
+  add_phrase, begin_lesson, clip_titles, download_and_open, open_file, open_shelf, open_text,
+  open_with, pick_for_clip,
 }
 
 with test_tabs
@@ -86,30 +87,29 @@ test "a file that teaches a phrase twice is refused" {
 }
 
 test "such a lesson that an earlier page kept loses its second clip, and nothing else" {
-  tab = open_tab("/")
   lessons = "[[1,{taught_twice()}],[2,{json.encode(lesson_of([talk(10)]))}]]"
-  tab.store(:unsent, "lessons", `{"lessons":` + lessons + `,"last_opened":1,"next_id":3}`)
-  tab.reload()
+  tab = open_text(`{"lessons":` + lessons + `,"last_opened":1,"next_id":3}`)
   expect clip_titles(tab) == ["Teach biddi", "Narration"]
   tab.click("Lessons")
   expect tab.texts(css(".lessons small")) == ["3 phrases · 2 clips", "3 phrases · 1 clip"]
 }
 
 test "saved lessons that can't be read are reported" {
-  tab = open_tab("/")
-  tab.store(:unsent, "lessons", "damaged")
-  tab.reload()
+  tab = open_text("damaged")
   expect tab.has_text(css(".alert"), "couldn’t be read")
+}
+
+// Opens the page on this one lesson, as each layout of the saved text had it.
+fn open_in_each_layout(lesson: Str) -> BrowserTab {
+  shelf = `"lessons":[[1,` + lesson + `]],"last_opened":1,"next_id":2}`
+  open_text(each("\{", `{"stet_version":2,`) + shelf)
 }
 
 test "lessons are read as each earlier page wrote them" {
   phrases = `[[1,{"arabic":"بدي","sound":"biddi","meaning":"I want","arabic_length":25,"meaning_length":12,"builds_on":[]}]]`
   clips = `[{"id":2,"content":{"narration":{"text":"A story.","length":70}}},{"id":3,"content":{"teaching":1}}]`
   lesson = `{"title":"Old","phrases":` + phrases + `,"clips":` + clips + `,"next_id":4}`
-  tab = open_tab("/")
-  shelf = `"lessons":[[1,` + lesson + `]],"last_opened":1,"next_id":2}`
-  tab.store(:unsent, "lessons", each("\{", `{"stet_version":2,`) + shelf)
-  tab.reload()
+  tab = open_in_each_layout(lesson)
   expect tab.texts(css(".clip-row time")) == ["0:00", "0:07"]
   pick_for_clip(tab, "Teach biddi at 0:07", "Edit…")
   expect (tab.value("Seconds in Arabic"), tab.value("Seconds in English")) == ("2.5", "")
@@ -120,13 +120,10 @@ test "a dialogue that an earlier page wrote is played by nobody, in the browser 
   dialogue = `{"scene":{"text":"At home.","length":20},"turns":[{"speaker":"a","phrase":1},{"speaker":"b","phrase":1}]}`
   clips = `[{"id":2,"content":{"teaching":1}},{"id":3,"content":{"dialogue":` + dialogue + "}}]"
   lesson = `{"title":"Old","phrases":` + phrases + `,"clips":` + clips + `,"next_id":4}`
-  tab = open_tab("/")
-  if each(false, true) {
+  is_in_file = each(false, true)
+  tab = if is_in_file { open_tab("/") } else { open_in_each_layout(lesson) }
+  if is_in_file {
     open_file(tab, (`{"listen_and_repeat_lesson":` + lesson + "}").bytes)
-  } else {
-    shelf = `"lessons":[[1,` + lesson + `]],"last_opened":1,"next_id":2}`
-    tab.store(:unsent, "lessons", each("\{", `{"stet_version":2,`) + shelf)
-    tab.reload()
   }
 
   expect tab.texts(css(".clip-row small")) == ["I want", "At home."]
@@ -168,10 +165,7 @@ test "a file is refused if it's near the last id, and otherwise takes a phrase a
 test "a download has the earlier lessons, and opens as a separate course" {
   tab = open_shelf(course_with_tea())
   before = tab.texts(css(".clip-row time, .totals"))
-  tab.click("Lessons")
-  tab.click("Download Two")
-  tab.click("Close")
-  open_file(tab, tab.downloads()[0].body)
+  download_and_open(tab, "Two")
   expect tab.texts(css(".clip-row time, .totals")) == before
 
   tab.click("Lessons")

@@ -2,7 +2,10 @@ import json
 import test_tabs { BrowserTab, css, open_tab, role, wait }
 import ../rules/helpers { coffee, lesson_of, want }
 import ../rules/shelf { Shelf }
-import ../visits { begin_lesson, clip_titles, open_with, pick_for_clip, table_row }
+import ../visits {
+  begin_lesson, clip_titles, download_script, open_with, pick_for_clip, save_text, saved_text,
+  table_row,
+}
 
 with test_tabs
 
@@ -110,10 +113,7 @@ test "changing the middle of a phrase doesn't let the whole be asked for too soo
   tab.press("space")
   expect clip_titles(tab)[10..] == ["Teach gahwe", "Narration"]
 
-  tab.click("Script")
-  tab.click("Download")
-  tab.click("Text to read from")
-  text = tab.downloads()[0].text()
+  text = download_script(tab)
   before = text.cut_text("Teach gahwe\n").0
   expect before.contains("Teach biddi gahwe law samaht") and before.contains("How do you say")
   expect not before.contains("How do you say “I’d like a coffee, please”?")
@@ -240,10 +240,10 @@ test "a saved phrase whose word is only now found keeps its links, and the table
   var saved = lesson_of([:teaching(coffee)])
   _ = saved.add_phrase(helpers.phrase("قهوتي", "gahwti", "my coffee"))
   tab = open_tab("/")
-  tab.store(:unsent, "lessons", json.encode(Shelf(saved)))
+  save_text(tab, json.encode(Shelf(saved)))
   tab.click("Phrases")
   expect tab.texts(css("td .warning")) == ["Has gahwe, but isn’t linked"]
   tab.click("Edit gahwti")
   tab.click("Save")
-  expect tab.stored(:unsent, "lessons") == json.encode(Shelf(saved))
+  expect saved_text(tab) == json.encode(Shelf(saved))
 }

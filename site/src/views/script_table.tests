@@ -3,17 +3,15 @@ import test_tabs { BrowserTab, css, open_tab }
 import ../rules/helpers { chat, course, want }
 import ../rules/sample
 import ../rules/weave { weave }
-import ../visits { open_shelf, open_with, table_row }
+import ../visits { download_script, open_shelf, open_with, patch_saved, script_formats, table_row }
 
 with test_tabs
 
-fn downloaded(item: Str) -> Text {
+// A short lesson that has one review, and misses another.
+fn open_short() -> BrowserTab {
   tab = open_with([:teaching(want), :practice(100)])
   tab.type("Reviews of each phrase", "2")
-  tab.click("Script")
-  tab.click("Download")
-  tab.click(item)
-  tab.downloads()[0].text()
+  tab
 }
 
 test "the script has a review's three lines, with their times" {
@@ -35,7 +33,7 @@ test "an empty lesson has nothing to download" {
 }
 
 test "the text has every line, and then the reviews that didn't fit" {
-  expect downloaded("Text to read from") == """
+  expect download_script(open_short()) == """
     Coffee
     Recording script, 0:23 long
 
@@ -76,26 +74,21 @@ SheetRow is csv.Csv {
 }
 
 test "the spreadsheet has a row for each line" {
-  rows = csv.decode<SheetRow>(downloaded("Spreadsheet"), ',')
+  rows = csv.decode<SheetRow>(download_script(open_short(), format: "Spreadsheet"), ',')
   expect rows.size == 10
   expect rows[9]
     == SheetRow { start: "22.0", length: "1.0", part: "Answer", arabic: "بدي", english: "I want" }
 }
 
 test "each label has its start and its end" {
-  labels = downloaded("Labels for Audacity")
+  labels = download_script(open_short(), format: "Labels for Audacity")
   expect labels.lines()[8..]
     == ["19.0\t22.0\tSilence: (3.0 s) The student answers.", "22.0\t23.0\tTeacher: biddi / بدي"]
 }
 
 test "the sample's three files are those of the timeline that's on the page" {
   tab = open_tab("/")
-  tab.click("Script")
-  for item in ["Text to read from", "Spreadsheet", "Labels for Audacity"] {
-    tab.click("Download")
-    tab.click(item)
-  }
-
+  for format in script_formats { _ = download_script(tab, format: format) }
   woven = weave(sample.coffee_lesson())
   expect tab.downloads().map(file => file.body) == [
     script.as_text(woven).into_bytes(),
@@ -116,8 +109,7 @@ test "a long script is printed with every line, and not just those in view" {
 // The form won't save a phrase with no Arabic, but a file may have one.
 fn open_without_arabic() -> BrowserTab {
   tab = open_with([:teaching(want), chat([want]), :practice(100)])
-  saved = tab.stored(:unsent, "lessons") else panic("the lesson has been saved")
-  tab.store(:unsent, "lessons", saved.replace(`"بدي"`, `""`))
+  patch_saved(tab, `"بدي"`, `""`)
   tab
 }
 
@@ -147,12 +139,8 @@ test "every form of the script shows a recall as one" {
   tab.type("Warm-up of at most", "10")
   tab.click("Script")
   expect table_row(tab, "0:00.0")[..3] == ["0:00.0", "Recall of biddi gahwe", "Prompt"]
-  for item in ["Text to read from", "Spreadsheet", "Labels for Audacity"] {
-    tab.click("Download")
-    tab.click(item)
-  }
 
-  files = tab.downloads().map(file => file.text())
+  files = script_formats.map(format => download_script(tab, format: format))
   expect files[0] == """
     Two
     Recording script, 0:06 long
