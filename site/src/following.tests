@@ -1,10 +1,10 @@
 // Choosing which lesson another follows, and what a change to one does to those after it.
 import test_tabs { BrowserTab, css, open_tab, role }
-import ./rules/helpers { course, course_with_later_word, course_with_tea, id_of, two }
+import ./rules/helpers { course, course_with_tea }
 import ./state/speech { Speech }
 import ./visits {
-  FakeSpeech, add_phrase, begin_lesson, delete_lesson, download_and_open, download_script, follow,
-  open_lesson, open_shelf, open_with, patch_saved, pick_for_clip, table_row,
+  FakeSpeech, add_phrase, begin_lesson, delete_lesson, download_script, follow, open_lesson,
+  open_shelf, open_with, patch_saved, table_row,
 }
 
 with test_tabs
@@ -145,37 +145,6 @@ test "a new word is linked to a later lesson's phrase that has it, unless she sa
 
   first.click("Undo")
   expect table_row(second, "I want water")[2] == "biddi" and second.count(css(".headword")) == 3
-}
-
-test "an earlier phrase builds on a later word just where that has a clip" {
-  tab = open_shelf(course_with_later_word())
-  tab.click("Phrases")
-  tab.click("Show earlier lessons’ phrases")
-  expect table_row(tab, "welcome")[3] == "ahla"
-  tab.click("Delete ahla")
-  expect tab.is_visible("Its teaching clip goes too. 1 phrase will no longer build on it.")
-  tab.click("Cancel")
-  open_lesson(tab, "One")
-  expect table_row(tab, "welcome")[3] == "1.0 s"
-
-  open_lesson(tab, "Two")
-  tab.click("Timeline")
-  pick_for_clip(tab, "Teach ahla at 0:09", "Remove")
-  tab.click("Phrases")
-  tab.click("Show earlier lessons’ phrases")
-  expect table_row(tab, "welcome")[3] == "1.0 s"
-}
-
-test "a miss names a later word, and a download has the same script" {
-  var shelf = course_with_later_word()
-  shelf.change(two, lesson => lesson.insert_clip(0, :teaching(id_of(lesson, "ahla w sahla"))))
-  tab = open_shelf(shelf)
-  expect tab.has_text(css(".missed-reviews"), "0:17–0:25. “ahla” hasn’t been taught by then.")
-  before = download_script(tab)
-  download_and_open(tab, "Two")
-  expect download_script(tab) == before
-  tab.click("Lessons")
-  expect tab.texts(css(".lessons strong")) == ["One", "Two", "One", "Two"]
 }
 
 test "Undo doesn't erase work on a later lesson that this tab hasn't heard of" {

@@ -1,12 +1,10 @@
 // What becomes of saved lessons that the page can't read.
 import json
 import test_tabs { BrowserTab, css, open_tab, wait }
-import ./rules/helpers { add_after, chat, course_with_tea, enter, id_of, one }
+import ./rules/helpers { add_after, chat, course_with_tea, enter, id_of, one, script_of }
 import ./rules/lesson { Lesson }
 import ./rules/sample { coffee_lesson }
-import ./rules/script
 import ./rules/shelf { Shelf }
-import ./rules/weave { weave }
 import ./state/speech { Speech }
 import ./visits { FakeSpeech, open_file, open_text, open_with, save_text, saved_shelf }
 
@@ -86,9 +84,7 @@ test "a course comes back as it was if the start of its text is damaged"
   // The page had put the sample in the place of what it couldn't read.
   now = saved_shelf(tab)
   expect now.lessons.values().map(lesson => lesson.follows) == [none, none, 2]
-  for id in 1..=2 {
-    expect script.as_text(weave(now.open(id + 1))) == script.as_text(weave(course.open(id)))
-  }
+  for id in 1..=2 { expect script_of(now, id + 1) == script_of(course, id) }
 }
 
 test "a lesson still follows another if just the name of the text's version is garbled" {

@@ -2,9 +2,13 @@
 import ./clips { Content, Dialogue, Narration, Speaker, Turn }
 import ./drafts { PhraseDraft }
 import ./lesson { Lesson, LessonId }
+import ./misses { missed_recalls }
 import ./phrases { Phrase, PhraseId }
+import ./script
 import ./shelf { Shelf }
-import ./times { Length }
+import ./times { Length, clock }
+import ./weave { weave }
+import ./wording { block_title }
 
 pub const want = 1
 pub const coffee = 2
@@ -146,4 +150,29 @@ pub fn id_of(lesson: Lesson, sound: Str) -> PhraseId {
 
 pub fn sounds(lesson: Lesson, ids: [PhraseId]) -> List<Text> {
   ids.map(id => lesson.phrase(id).sound)
+}
+
+pub fn script_of(shelf: Shelf, id: LessonId) -> Text { script.as_text(weave(shelf.open(id))) }
+
+// All that's heard but the quiet, then the end, and then the recalls that didn't fit.
+pub fn heard(shelf: Shelf, id: LessonId) -> List<Text> {
+  lesson = shelf.open(id)
+  timeline = weave(lesson)
+  blocks = timeline.blocks.filter(block => block.kind is not :quiet)
+  missed = missed_recalls(timeline).map((phrase, cause) => match cause {
+    :untaught(word) => "{lesson.phrase(phrase).sound} needs {lesson.phrase(word).sound}"
+    :no_room => "No room for {lesson.phrase(phrase).sound}"
+  })
+
+  blocks.map(block => "{clock(block.span.start)} {block_title(lesson, block.kind)}")
+    + ["{clock(timeline.end)} End"]
+    + missed
+}
+
+pub fn without_clips(lines: [Text]) -> List<Text> {
+  lines.filter(line => not line.contains("Teach") and not line.contains("Practice"))
+}
+
+pub fn just_recalls(lines: [Text]) -> List<Text> {
+  without_clips(lines).filter(line => not line.contains("Review"))
 }

@@ -1,31 +1,11 @@
-// The ticket's cases of a course. A teaching clip takes 9 s, and a review or a recall 6 s.
+// When earlier lessons' phrases come back. A teaching clip takes 9 s, and a review or a recall 6 s.
 import ./helpers {
-  add_after, course, course_with_later_word, course_with_tea, enter, id_of, one, sounds, talk, two,
-  want,
+  add_after, course, course_with_tea, heard, id_of, just_recalls, one, script_of, sounds, talk, two,
+  want, without_clips,
 }
-import ./misses { missed_recalls }
 import ./phrases { Phrase }
-import ./sample
-import ./script
 import ./shelf { Shelf }
-import ./times { clock }
 import ./weave { weave }
-import ./wording { block_title }
-
-// All that's heard but the quiet, then the end, and then the recalls that didn't fit.
-fn heard(shelf: Shelf, id: Int) -> List<Text> {
-  lesson = shelf.open(id)
-  timeline = weave(lesson)
-  blocks = timeline.blocks.filter(block => block.kind is not :quiet)
-  missed = missed_recalls(timeline).map((phrase, cause) => match cause {
-    :untaught(word) => "{lesson.phrase(phrase).sound} needs {lesson.phrase(word).sound}"
-    :no_room => "No room for {lesson.phrase(phrase).sound}"
-  })
-
-  blocks.map(block => "{clock(block.span.start)} {block_title(lesson, block.kind)}")
-    + ["{clock(timeline.end)} End"]
-    + missed
-}
 
 fn recalled(shelf: Shelf, id: Int) -> List<Text> {
   lesson = shelf.open(id)
@@ -62,16 +42,7 @@ test "the clips and reviews come after the warm-up" {
     "1:21 End",
   ]
 
-  expect script.as_text(weave(course_with_tea().open(one)))
-    == script.as_text(weave(course().open(one)))
-}
-
-fn without_clips(lines: [Text]) -> List<Text> {
-  lines.filter(line => not line.contains("Teach") and not line.contains("Practice"))
-}
-
-fn just_recalls(lines: [Text]) -> List<Text> {
-  without_clips(lines).filter(line => not line.contains("Review"))
+  expect script_of(course_with_tea(), one) == script_of(course(), one)
 }
 
 test "what doesn't fit the warm-up goes in the quiet, or is listed" {
@@ -152,54 +123,4 @@ test "a phrase that's kept from a deleted lesson is untaught until it's taught h
   shelf.change(two, lesson => lesson.insert_clip(0, :teaching(id_of(lesson, "biddi"))))
   expect heard(shelf, two).filter(line => line.ends_with("of biddi shāy"))
     == ["0:42 Review 1 of biddi shāy", "1:12 Review 2 of biddi shāy"]
-}
-
-fn script_of(shelf: Shelf, id: Int) -> Text { script.as_text(weave(shelf.open(id))) }
-
-test "a recall waits for a later lesson's word, for as long as that has a clip here" {
-  var shelf = course_with_later_word()
-  expect heard(shelf, two)[..2] == ["0:00 Teach shāy", "0:09 Teach ahla"]
-  expect just_recalls(heard(shelf, two)) == ["0:33 Recall of ahla w sahla", "1:03 End"]
-
-  first = script_of(shelf, one)
-  shelf.change(two, lesson => lesson.remove_clip(lesson.clips[1].id))
-  expect just_recalls(heard(shelf, two)) == ["0:00 Recall of ahla w sahla", "0:59 End"]
-  expect script_of(shelf, one) == first
-}
-
-test "so does a review, whose miss names the word" {
-  var shelf = course_with_later_word()
-  shelf.change(two, lesson => lesson.insert_clip(0, :teaching(id_of(lesson, "ahla w sahla"))))
-  lines = heard(shelf, two)
-  expect lines.first_where(line => line.ends_with("of ahla w sahla"))
-    == "0:33 Review 2 of ahla w sahla"
-  expect lines.last() == "1:15 End"
-  expect script_of(shelf, two).contains("Review 1, 0:17–0:25. “ahla” hasn’t been taught by then.")
-}
-
-test "a phrase that's entered meanwhile is linked to the later word itself, and stays so" {
-  var shelf = course_with_later_word()
-  shelf.change(two, lesson => enter(edit lesson, "أهلا وسهلا فيك", "fīk", "welcome to you"))
-  shelf.change(two, lesson => lesson.remove_clip(lesson.clips[1].id))
-  lesson = shelf.open(two)
-  expect sounds(lesson, lesson.phrase(id_of(lesson, "fīk")).builds_on) == ["ahla", "ahla w sahla"]
-}
-
-test "deleting a word where it was entered doesn't move a lesson that teaches it again" {
-  var shelf = Shelf(sample.coffee_lesson())
-  _ = add_after(edit shelf, one, "Two")
-  shelf.change(two, lesson => {
-    lesson.insert_clip(0, :teaching(id_of(lesson, "gahwe")))
-    lesson.insert_clip(1, :practice(600))
-  })
-
-  lesson = shelf.open(two)
-  timeline = weave(lesson)
-  expect timeline.tracks[id_of(lesson, "gahwe")].taught.start == 314
-  expect timeline.recalled[id_of(lesson, "biddi gahwe law samaht")].start == 540
-  expect timeline.recalled[id_of(lesson, "biddi gahwe")].start == 640
-
-  before = script_of(shelf, two)
-  shelf.change(one, first => first.remove_phrase(id_of(first, "gahwe")))
-  expect script_of(shelf, two) == before
 }

@@ -1,8 +1,7 @@
 import ./helpers {
-  add_after, chat, coffee, contents, course_with_tea, id_of, lesson_of, sounds, talk, two, want,
+  add_after, chat, coffee, contents, course_with_tea, id_of, lesson_of, script_of, sounds, talk,
+  two, want,
 }
-import ./script
-import ./weave { weave }
 import ./shelf { Shelf }
 
 // What's wrong with a lesson, as a change to its text.
@@ -129,9 +128,7 @@ test "recovered lessons follow each other as before, with the same scripts" {
   text = json.encode(three_lessons()).replace(`"last_opened":`, each(`"last_opened":-`, "", `"x":`))
   shelf = recovered(text)
   expect follows(shelf) == [none, 4, 5]
-  for id in 1..=3 {
-    expect script.as_text(weave(shelf.open(id + 3))) == script.as_text(weave(shelf.open(id)))
-  }
+  for id in 1..=3 { expect script_of(shelf, id + 3) == script_of(shelf, id) }
 }
 
 test "one whose previous lesson can't be read follows none, and keeps what it uses" {
