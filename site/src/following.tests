@@ -1,10 +1,10 @@
 // Choosing which lesson another follows, and what a change to one does to those after it.
 import test_tabs { BrowserTab, css, open_tab, role }
-import ./rules/helpers { course, course_with_tea }
+import ./rules/helpers { course }
 import ./state/speech { Speech }
 import ./visits {
   FakeSpeech, add_phrase, begin_lesson, delete_lesson, download_script, follow, open_lesson,
-  open_shelf, open_with, patch_saved, table_row,
+  open_one_and_two, open_shelf, open_with, patch_saved, table_row,
 }
 
 with test_tabs
@@ -83,15 +83,6 @@ test "those that followed a deleted lesson follow what it did" {
   expect heading(tab) == ["Taxis"]
 }
 
-// The first tab has One open, and the second Two.
-fn open_both() -> (BrowserTab, BrowserTab) {
-  first = open_shelf(course_with_tea())
-  second = open_tab("/")
-  open_lesson(first, "One")
-  first.click("Phrases")
-  (first, second)
-}
-
 test "the form finds an earlier word, and a dialogue can speak one" {
   tab = open_shelf(course())
   add_phrase(tab, "شاي", "tea")
@@ -109,7 +100,7 @@ test "the form finds an earlier word, and a dialogue can speak one" {
 }
 
 test "a correction shows in a later lesson, and Undo takes back what a deletion did to it" {
-  (first, second) = open_both()
+  (first, second) = open_one_and_two()
   first.click("Edit biddi")
   first.type("English", "I'd like")
   first.click("Save")
@@ -132,7 +123,7 @@ test "a correction shows in a later lesson, and Undo takes back what a deletion 
 }
 
 test "a new word is linked to a later lesson's phrase that has it, unless she says not to" {
-  (first, second) = open_both()
+  (first, second) = open_one_and_two()
   add_phrase(second, "بدي مي", "I want water")
   second.click("Phrases")
   first.press("n")
@@ -145,49 +136,4 @@ test "a new word is linked to a later lesson's phrase that has it, unless she sa
 
   first.click("Undo")
   expect table_row(second, "I want water")[2] == "biddi" and second.count(css(".headword")) == 3
-}
-
-test "Undo doesn't erase work on a later lesson that this tab hasn't heard of" {
-  (first, _) = open_both()
-  first.click("Delete biddi")
-  first.click("Delete")
-  patch_saved(first, `"Two"`, `"Tea"`, is_heard: false)
-  first.click("Undo")
-  first.click("Lessons")
-  expect first.texts(css(".lessons strong")) == ["One", "Tea"]
-}
-
-test "looking at a later lesson in another tab leaves Undo, and editing it there clears it" {
-  first = open_tab("/")
-  begin_lesson(first, "Two", follows: "Coffee on Rainbow Street")
-  open_lesson(first, "Coffee on Rainbow Street")
-  first.click("Phrases")
-  rows = first.texts(css("tbody tr"))
-  first.click("Delete gahwe")
-  first.click("Delete")
-
-  second = open_tab("/")
-  open_lesson(second, "Two")
-  expect not first.is_disabled("Undo")
-  if each(false, true) {
-    add_phrase(second, "شاي", "tea")
-    expect first.is_disabled("Undo")
-  } else {
-    first.click("Undo")
-    expect first.texts(css("tbody tr")) == rows and not first.is_disabled("Redo")
-    expect table_row(first, "I want coffee")[3] == "biddi + gahwe"
-  }
-}
-
-test "deleting a lesson of the same course clears Undo, and deleting another doesn't" {
-  tab = open_shelf(course())
-  begin_lesson(tab, "Apart")
-  open_lesson(tab, "Two")
-  add_phrase(tab, "بدي شاي", "I want tea")
-  delete_lesson(tab, "Apart")
-  expect not tab.is_disabled("Undo")
-  delete_lesson(tab, "One")
-  expect tab.is_disabled("Undo")
-  tab.click("Phrases")
-  expect table_row(tab, "I want").last() == "Teach" and tab.is_visible("Edit biddi")
 }

@@ -2,7 +2,7 @@
 import json
 import test_tabs { BrowserTab, css, open_tab, role }
 import ./rules/clips { Content }
-import ./rules/helpers { lesson_of }
+import ./rules/helpers { course_with_tea, lesson_of }
 import ./rules/shelf { Shelf }
 import ./state/speech { Speech }
 
@@ -18,6 +18,15 @@ pub FakeSpeech is Speech {
 pub fn open_with(contents: [Content]) -> BrowserTab { open_shelf(Shelf(lesson_of(contents))) }
 
 pub fn open_shelf(saved: Shelf) -> BrowserTab { open_text(json.encode(saved)) }
+
+// Two tabs on one course. The first has the phrases of One open, and the second has Two.
+pub fn open_one_and_two() -> (BrowserTab, BrowserTab) {
+  first = open_shelf(course_with_tea())
+  second = open_tab("/")
+  open_lesson(first, "One")
+  first.click("Phrases")
+  (first, second)
+}
 
 // Opens the page in a browser that has this text as its saved lessons.
 pub fn open_text(saved: Str) -> BrowserTab {
