@@ -27,6 +27,11 @@ fn is_warned(tab: BrowserTab) -> Bool {
   tab.texts(css(".alert")).any(text => text.contains("couldn’t be read"))
 }
 
+test "saved lessons that can't be read are reported" {
+  tab = open_text("damaged")
+  expect tab.has_text(css(".alert"), "couldn’t be read")
+}
+
 test "the warning outlasts an edit and a reload, and offers the text until she discards it" {
   tab = open_text(damaged_shelf())
   expect is_warned(tab)

@@ -1,4 +1,5 @@
 // Small lessons for the tests, with round lengths that are easy to add up by hand.
+import json
 import ./clips { Content, Dialogue, Narration, Speaker, Turn }
 import ./drafts { PhraseDraft }
 import ./lesson { Lesson, LessonId }
@@ -175,4 +176,10 @@ pub fn without_clips(lines: [Text]) -> List<Text> {
 
 pub fn just_recalls(lines: [Text]) -> List<Text> {
   without_clips(lines).filter(line => not line.contains("Review"))
+}
+
+// The page can't make this lesson, so it's as if someone had edited a file by hand.
+pub fn taught_twice() -> Text {
+  json.encode(lesson_of([:teaching(want), talk(10), :teaching(coffee)]))
+    .replace(`"teaching":2`, `"teaching":1`)
 }
