@@ -1,6 +1,6 @@
 import test_tabs { BrowserTab, css, open_tab }
 import ./rules/helpers { chat, coffee, course_with_misses, talk, want }
-import ./visits { clip_titles, open_shelf, open_with, pick_for_clip, saved_text }
+import ./visits { clip_times, clip_titles, open_shelf, open_with, pick_for_clip, saved_text }
 
 with test_tabs
 
@@ -13,7 +13,7 @@ test "a first visit opens the sample lesson" {
 test "each clip shows when it starts, allowing for the reviews before it" {
   tab = open_with([:teaching(want), :teaching(coffee), talk(10)])
   expect clip_titles(tab) == ["Teach biddi", "Teach gahwe", "Narration"]
-  expect tab.texts(css(".clip-row time")) == ["0:00", "0:09", "0:32"]
+  expect clip_times(tab) == ["0:00", "0:09", "0:32"]
 }
 
 test "a clip can be moved with the keys, and stays there after a reload" {

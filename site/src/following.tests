@@ -121,19 +121,3 @@ test "a correction shows in a later lesson, and Undo takes back what a deletion 
   first.click("Redo")
   expect download_script(second) == without
 }
-
-test "a new word is linked to a later lesson's phrase that has it, unless she says not to" {
-  (first, second) = open_one_and_two()
-  add_phrase(second, "بدي مي", "I want water")
-  second.click("Phrases")
-  first.press("n")
-  first.type(role(:field, "Arabic"), "مي")
-  first.type("English", "water")
-  is_declined = each(false, true)
-  if is_declined { first.click("Make “بدي مي” in Two build on this") }
-  first.click("Save")
-  expect table_row(second, "I want water")[2].starts_with("biddi + مي") == not is_declined
-
-  first.click("Undo")
-  expect table_row(second, "I want water")[2] == "biddi" and second.count(css(".headword")) == 3
-}

@@ -2,7 +2,7 @@
 import json
 import test_tabs { BrowserTab, css, open_tab }
 import ./rules/helpers { lesson_of, talk, taught_twice }
-import ./visits { clip_titles, open_file, open_text, pick_for_clip }
+import ./visits { clip_times, clip_titles, open_file, open_text, pick_for_clip }
 
 with test_tabs
 
@@ -17,7 +17,7 @@ test "lessons are read as each earlier page wrote them" {
   clips = `[{"id":2,"content":{"narration":{"text":"A story.","length":70}}},{"id":3,"content":{"teaching":1}}]`
   lesson = `{"title":"Old","phrases":` + phrases + `,"clips":` + clips + `,"next_id":4}`
   tab = open_in_each_layout(lesson)
-  expect tab.texts(css(".clip-row time")) == ["0:00", "0:07"]
+  expect clip_times(tab) == ["0:00", "0:07"]
   pick_for_clip(tab, "Teach biddi at 0:07", "Edit…")
   expect (tab.value("Seconds in Arabic"), tab.value("Seconds in English")) == ("2.5", "")
 }

@@ -6,6 +6,7 @@ import ./rules/shelf { Shelf }
 import ./state/speech { Speech }
 import ./visits {
   FakeSpeech, download_and_open, download_script, open_shelf, open_with, pick_for_clip, table_row,
+  totals,
 }
 
 with test_tabs
@@ -21,8 +22,6 @@ fn choose_part(tab: BrowserTab, clip: Str, part: Str) {
 }
 
 fn notes(tab: BrowserTab) -> List<Text> { tab.texts(css(".clip-row .part")) }
-
-fn totals(tab: BrowserTab) -> Text { tab.texts(css(".totals")).join("") }
 
 test "the student plays nobody in a new dialogue, unless she chooses" {
   tab = open_with([:teaching(want)])

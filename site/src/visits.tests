@@ -55,6 +55,10 @@ pub fn patch_saved(tab: BrowserTab, from: Str, to: Str, is_heard: Bool = true) {
 
 pub fn clip_titles(tab: BrowserTab) -> List<Text> { tab.texts(css(".clip-row strong")) }
 
+pub fn clip_times(tab: BrowserTab) -> List<Text> { tab.texts(css(".clip-row time")) }
+
+pub fn totals(tab: BrowserTab) -> Text { tab.texts(css(".totals")).join("") }
+
 // The cells that aren't empty, from the first row of the table that has a cell with this text.
 pub fn table_row(tab: BrowserTab, text: Str) -> List<Text> {
   cells = tab.texts(css("tbody tr > :is(td, th):not([colspan])"))

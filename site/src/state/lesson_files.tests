@@ -1,7 +1,8 @@
 import test_tabs { css, open_tab }
 import ../rules/helpers { course_with_tea, talk, taught_twice, want }
 import ../visits {
-  add_phrase, clip_titles, download_and_open, open_file, open_shelf, open_with, pick_for_clip,
+  add_phrase, begin_lesson, clip_titles, download_and_open, open_file, open_shelf, open_with,
+  pick_for_clip,
 }
 
 with test_tabs
@@ -47,6 +48,18 @@ test "a file that isn't a lesson is refused" {
   open_file(tab, each("", `{"title":"Shopping"}`).bytes)
   expect tab.is_visible("“given.json” isn’t a lesson that this page can read.")
   expect tab.count(css(".lessons li")) == 1
+}
+
+test "a lesson's file that's cut short is refused, though its earlier lesson is whole" {
+  tab = open_tab("/")
+  begin_lesson(tab, "Two", follows: "Coffee on Rainbow Street")
+  tab.click("Lessons")
+  tab.click("Download Two")
+  tab.click("Close")
+  file = tab.downloads()[0].body
+  open_file(tab, file[..file.size - 1])
+  expect tab.is_visible("“given.json” isn’t a lesson that this page can read.")
+  expect tab.count(css(".lessons li")) == 2
 }
 
 test "a file that teaches a phrase twice is refused" {

@@ -1,6 +1,6 @@
 import test_tabs { css, open_tab, wait }
 import ../rules/helpers { chat, coffee, talk, want, want_coffee }
-import ../visits { clip_titles, open_with, pick_for_clip }
+import ../visits { clip_times, clip_titles, open_with, pick_for_clip }
 
 with test_tabs
 
@@ -68,5 +68,5 @@ test "a length that she typed is kept when the text changes, even if it was just
   pick_for_clip(tab, "Narration at 0:00", "Edit…")
   tab.type("What the narrator says", "Welcome to lesson 2.1, and good luck to you.")
   tab.click("Save")
-  expect tab.texts(css(".clip-row time")) == ["0:00", "0:02"]
+  expect clip_times(tab) == ["0:00", "0:02"]
 }

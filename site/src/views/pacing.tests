@@ -1,6 +1,6 @@
 import test_tabs { css }
 import ../rules/helpers { course_with_tea, want }
-import ../visits { open_shelf, open_with }
+import ../visits { clip_times, open_shelf, open_with }
 
 with test_tabs
 
@@ -30,10 +30,10 @@ test "all the moves of one slider are undone together" {
 
 test "the warm-up begins at three minutes, and moves the clips" {
   tab = open_shelf(course_with_tea())
-  expect tab.texts(css(".slider b"))[4] == "3 min" and tab.texts(css(".clip-row time"))[0] == "0:18"
+  expect tab.texts(css(".slider b"))[4] == "3 min" and clip_times(tab)[0] == "0:18"
   expect ["min", "max", "step"].map(name => tab.attribute("Warm-up of at most", name) else "")
     == ["0", "600", "10"]
   tab.type("Warm-up of at most", "10")
   tab.reload()
-  expect tab.texts(css(".slider b"))[4] == "10 s" and tab.texts(css(".clip-row time"))[0] == "0:06"
+  expect tab.texts(css(".slider b"))[4] == "10 s" and clip_times(tab)[0] == "0:06"
 }

@@ -3,8 +3,8 @@ import test_tabs { BrowserTab, css, open_tab, role, wait }
 import ../rules/helpers { coffee, lesson_of, want }
 import ../rules/shelf { Shelf }
 import ../visits {
-  begin_lesson, clip_titles, download_script, open_with, pick_for_clip, save_text, saved_text,
-  table_row,
+  begin_lesson, clip_times, clip_titles, download_script, open_with, pick_for_clip, save_text,
+  saved_text, table_row,
 }
 
 with test_tabs
@@ -232,7 +232,7 @@ test "a phrase waits for a word that it has after li-, though that drops two of 
 
   tab.click("Timeline")
   expect clip_titles(tab) == ["Teach الله", "Teach الحمد لله", "Teach شاي"]
-  expect tab.texts(css(".clip-row time")) == ["0:00", "0:09", "0:32"]
+  expect clip_times(tab) == ["0:00", "0:09", "0:32"]
   expect tab.count(css(`[aria-label^="الحمد لله: taught at 0:09, reviewed at 0:26"]`)) == 1
 }
 

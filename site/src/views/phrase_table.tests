@@ -1,8 +1,8 @@
-import test_tabs { BrowserTab, css, role }
+import test_tabs { BrowserTab, css, open_tab, role }
 import ../rules/helpers {
   add_after, chat, coffee, course, course_with_tea, id_of, one, two, want, want_coffee,
 }
-import ../visits { clip_titles, open_shelf, open_with, table_row }
+import ../visits { begin_lesson, clip_titles, open_shelf, open_with, table_row }
 
 with test_tabs
 
@@ -75,4 +75,16 @@ test "an earlier phrase can be taught again, but is only edited where it was ent
   tab.click("Phrases")
   tab.click("Open One to edit gahwe")
   expect tab.is_visible("Edit gahwe") and tab.is_visible("Delete gahwe")
+}
+
+test "an earlier phrase has the color that it has in its own lesson" {
+  tab = open_tab("/")
+  dots = ["بدي", "قهوة"].map(arabic => css(".headword", text: arabic))
+  tab.click("Phrases")
+  colors = dots.map(dot => tab.attribute(dot, "style"))
+  expect colors[0] != colors[1]
+
+  begin_lesson(tab, "Two", follows: "Coffee on Rainbow Street")
+  tab.click("Show earlier lessons’ phrases")
+  expect dots.map(dot => tab.attribute(dot, "style")) == colors
 }
