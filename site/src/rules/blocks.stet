@@ -1,8 +1,8 @@
 // A block is a run of lines that play back to back, and that nothing can come between: one of the
 // teacher's clips, a review, a recall of an earlier lesson's phrase, or a quiet wait.
 import ./clips { Clip, Content, Dialogue, Turn }
-import ./lesson { Lesson }
 import ./phrases { PhraseId }
+import ./played_lesson { PlayedLesson }
 import ./times { Span, Tenths, second }
 
 // How long the narrator's own words take, before the phrase's meaning.
@@ -92,7 +92,7 @@ spec fn lasts(line: Line, says: Says, length: Tenths) -> Bool {
 // The block has the lines that the lesson calls for, and each takes as long as the teacher entered,
 // plus the time for the narrator's own words or for the student to think. Those times are written
 // out here, in tenths, so that a slip in a constant above is caught.
-pub spec fn is_as_entered(lesson: Lesson, block: Block) -> Bool {
+pub spec fn is_as_entered(lesson: PlayedLesson, block: Block) -> Bool {
   lines = block.lines
   match block.kind {
     :review(id, _) | :recall(id) => lesson.phrases.get(id) is some(phrase)
@@ -105,7 +105,7 @@ pub spec fn is_as_entered(lesson: Lesson, block: Block) -> Bool {
   }
 }
 
-spec fn is_clip_as_entered(lesson: Lesson, content: Content, lines: [Line]) -> Bool {
+spec fn is_clip_as_entered(lesson: PlayedLesson, content: Content, lines: [Line]) -> Bool {
   match content {
     :teaching(id) => lesson.phrases.get(id) is some(phrase)
       and lines.size == 5
@@ -127,7 +127,7 @@ spec fn is_clip_as_entered(lesson: Lesson, content: Content, lines: [Line]) -> B
 }
 
 // This is none for what can't follow a dialogue's scene.
-spec fn turn_length(lesson: Lesson, says: Says) -> Int? {
+spec fn turn_length(lesson: PlayedLesson, says: Says) -> Int? {
   match says {
     :turn(turn) | :turn_answer(turn) => (try lesson.phrases.get(turn.phrase)).arabic_length
     :turn_prompt(turn) => 10 + (try lesson.phrases.get(turn.phrase)).meaning_length
@@ -161,26 +161,26 @@ fn lay_out(kind: Kind, start: Tenths, parts: [Part]) -> Block {
   Block { kind, span: Span { start, end: now }, lines }
 }
 
-pub fn Block.review(lesson: Lesson, id: PhraseId, round: Size, start: Tenths) -> Block {
+pub fn Block.review(lesson: PlayedLesson, id: PhraseId, round: Size, start: Tenths) -> Block {
   claim result.kind == :review(id, round) and result.span.start == start < result.span.end
   claim is_as_entered(lesson, result)
 
   lay_out(:review(id, round), start, review_parts(lesson, id))
 }
 
-pub fn Block.recall(lesson: Lesson, id: PhraseId, start: Tenths) -> Block {
+pub fn Block.recall(lesson: PlayedLesson, id: PhraseId, start: Tenths) -> Block {
   claim result.kind == :recall(id) and result.span.start == start < result.span.end
   claim is_as_entered(lesson, result)
 
   lay_out(:recall(id), start, review_parts(lesson, id))
 }
 
-fn review_parts(lesson: Lesson, id: PhraseId) -> List<Part> {
+fn review_parts(lesson: PlayedLesson, id: PhraseId) -> List<Part> {
   asking_parts(lesson, id, :prompt(id), :silence(id), :answer(id))
 }
 
 fn asking_parts(
-  lesson: Lesson,
+  lesson: PlayedLesson,
   id: PhraseId,
   prompt: Says,
   silence: Says,
@@ -205,7 +205,7 @@ pub fn Block.quiet(start: Tenths, end: Tenths) -> Block {
 }
 
 // `asked` has the lines of a dialogue that the student is asked for.
-pub fn Block.clip(lesson: Lesson, clip: Clip, start: Tenths, asked: [Turn]) -> Block {
+pub fn Block.clip(lesson: PlayedLesson, clip: Clip, start: Tenths, asked: [Turn]) -> Block {
   claim result.kind == :clip(clip) and result.span.start == start < result.span.end
   claim is_as_entered(lesson, result)
   claim every line in result.lines { keeps_to(asked, line.says) }
@@ -226,7 +226,7 @@ spec fn keeps_to(asked: [Turn], says: Says) -> Bool {
   }
 }
 
-fn parts_of(lesson: Lesson, content: Content, asked: [Turn]) -> List<Part> {
+fn parts_of(lesson: PlayedLesson, content: Content, asked: [Turn]) -> List<Part> {
   claim result.size > 0
   claim every part in result { part.says is not :prompt(_) | :silence(_) | :answer(_) }
 
@@ -244,7 +244,7 @@ fn parts_of(lesson: Lesson, content: Content, asked: [Turn]) -> List<Part> {
   }
 }
 
-fn dialogue_parts(lesson: Lesson, dialogue: Dialogue, asked: [Turn]) -> List<Part> {
+fn dialogue_parts(lesson: PlayedLesson, dialogue: Dialogue, asked: [Turn]) -> List<Part> {
   claim result.size > 0 and are_turns_whole(result.map(part => part.says))
   claim result[0].says == :narration(dialogue.scene.text)
     and result[0].length == dialogue.scene.length

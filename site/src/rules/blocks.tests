@@ -1,4 +1,5 @@
 import ./helpers { chat, coffee, lesson_of, want }
+import ./later_words { with_later_words }
 import ./phrases { Phrase }
 
 fn timed(block: Block) -> List<(Says, Tenths, Tenths)> {
@@ -6,10 +7,10 @@ fn timed(block: Block) -> List<(Says, Tenths, Tenths)> {
 }
 
 // The two lengths differ, so that a test notices if they're swapped.
-fn with_slow_want(contents: [Content]) -> Lesson {
+fn with_slow_want(contents: [Content]) -> PlayedLesson {
   var made = lesson_of(contents)
   made.change_phrase(want, Phrase { ..made.phrase(want), arabic_length: 17, meaning_length: 6 })
-  made
+  with_later_words(made)
 }
 
 test "a review is a prompt, time to think and speak, and the answer" {

@@ -5,7 +5,7 @@ import random
 import ./clips { Content }
 import ./helpers { chat }
 import ./lesson { Lesson, LessonId }
-import ./phrases { Phrase, PhraseId, words_in }
+import ./phrases { Phrase, PhraseId, Phrases, words_in }
 import ./script
 import ./shelf { Shelf, spare_key }
 import ./timeline { Timeline }
@@ -101,8 +101,8 @@ fn Model.keep(edit self, before: Model) -> List<(LessonId, Name, Name)> {
   kept
 }
 
-fn name_of(lesson: Lesson, id: PhraseId) -> Name {
-  lesson.phrase(id).sound.to_int() else panic("it's a number")
+fn name_of(phrases: Phrases, id: PhraseId) -> Name {
+  phrases[id].sound.to_int() else panic("it's a number")
 }
 
 fn id_of(lesson: Lesson, name: Name) -> PhraseId { helpers.id_of(lesson, "{name}") }
@@ -113,13 +113,14 @@ fn check(shelf: Shelf, model: Model) {
     lesson = shelf.open(id)
     line = model.line(id)
     expect lesson.follows == plan.follows
-    expect lesson.phrases.keys().map(it => name_of(lesson, it)).sorted() == model.names_in(line)
-    expect lesson.own_ids().map(it => name_of(lesson, it)).sorted() == model.names_in([id])
+    expect lesson.phrases.keys().map(it => name_of(lesson.phrases, it)).sorted()
+      == model.names_in(line)
+    expect lesson.own_ids().map(it => name_of(lesson.phrases, it)).sorted() == model.names_in([id])
     expect lesson.clips.map(clip => clip.content) == plan.clips.map(it => content_for(lesson, it))
     for phrase, its in lesson.phrases {
-      name = name_of(lesson, phrase)
+      name = name_of(lesson.phrases, phrase)
       expect its.meaning == model.words[name].meaning
-      expect words_in(lesson.phrases, phrase).map(it => name_of(lesson, it)).sorted()
+      expect words_in(lesson.phrases, phrase).map(it => name_of(lesson.phrases, it)).sorted()
         == model.needed(name)
     }
 
@@ -133,7 +134,7 @@ fn check(shelf: Shelf, model: Model) {
     }
 
     expect lesson.taught_earlier.map(
-      (phrase, it) => (name_of(lesson, phrase), it.lesson, it.lessons_ago)
+      (phrase, it) => (name_of(lesson.phrases, phrase), it.lesson, it.lessons_ago)
     ) == taught
 
     check_prompts(weave(lesson), model.as_played_in(id))
@@ -143,10 +144,10 @@ fn check(shelf: Shelf, model: Model) {
 // Each phrase waits for just what the model says, and no prompt comes before one of those clips
 // ends.
 fn check_prompts(timeline: Timeline, played: Model) {
-  lesson = timeline.lesson
+  lesson = timeline.played
   for phrase, _ in lesson.phrases {
-    expect words_in(lesson.phrases, phrase).map(it => name_of(lesson, it)).sorted()
-      == played.needed(name_of(lesson, phrase))
+    expect words_in(lesson.phrases, phrase).map(it => name_of(lesson.phrases, it)).sorted()
+      == played.needed(name_of(lesson.phrases, phrase))
   }
 
   for line in timeline.blocks.flat_map(block => block.lines) {
@@ -156,10 +157,10 @@ fn check_prompts(timeline: Timeline, played: Model) {
       else => continue
     }
 
-    words = played.needed(name_of(lesson, asked))
+    words = played.needed(name_of(lesson.phrases, asked))
     for block in timeline.blocks {
       if block.kind is :clip(clip) and clip.content is :teaching(word) {
-        expect block.span.end <= line.span.start or not words.has(name_of(lesson, word))
+        expect block.span.end <= line.span.start or not words.has(name_of(lesson.phrases, word))
       }
     }
   }
@@ -170,8 +171,8 @@ fn check_prompts(timeline: Timeline, played: Model) {
 fn copy_links(shelf: Shelf, edit model: Model) {
   for _, lesson in shelf.lessons {
     for id in lesson.own_ids() {
-      model.words[name_of(lesson, id)].links =
-        lesson.phrase(id).builds_on.map(it => name_of(lesson, it))
+      model.words[name_of(lesson.phrases, id)].links =
+        lesson.phrase(id).builds_on.map(it => name_of(lesson.phrases, it))
     }
   }
 }

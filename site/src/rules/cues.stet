@@ -1,8 +1,8 @@
 // The words of each line, and who says them.
 import ./blocks { Says }
 import ./clips { Speaker }
-import ./lesson { Lesson }
 import ./phrases { Phrase, Phrases }
+import ./played_lesson { PlayedLesson }
 
 pub table Voice | label: Str {
   narrator      | "Narrator"
@@ -54,7 +54,7 @@ spec fn is_arabic(cue: Cue, said: Phrase?) -> Bool {
     and cue.english == phrase.meaning
 }
 
-pub fn cue_for(lesson: Lesson, says: Says) -> Cue {
+pub fn cue_for(lesson: PlayedLesson, says: Says) -> Cue {
   claim has_right_words(lesson.phrases, says, result)
 
   match says {

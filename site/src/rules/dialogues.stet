@@ -1,7 +1,7 @@
 // Which lines of a dialogue the student is asked for. Timeline claims this of itself.
 import ./blocks { Block }
 import ./clips { Turn }
-import ./lesson { Lesson }
+import ./played_lesson { PlayedLesson }
 import ./room { Tracks, are_over_by, go_on, is_ready }
 import ./times { Tenths }
 
@@ -14,7 +14,7 @@ pub spec fn is_students(block: Block, turn: Turn) -> Bool {
 
 // They're asked for each line of theirs whose words are taught as the dialogue begins, and no
 // other.
-pub spec fn asks_rightly(lesson: Lesson, tracks: Tracks, block: Block) -> Bool {
+pub spec fn asks_rightly(lesson: PlayedLesson, tracks: Tracks, block: Block) -> Bool {
   every line in block.lines {
     match line.says {
       :turn_prompt(turn) =>
@@ -26,12 +26,12 @@ pub spec fn asks_rightly(lesson: Lesson, tracks: Tracks, block: Block) -> Bool {
   }
 }
 
-pub spec fn all_ask_rightly(lesson: Lesson, blocks: [Block], tracks: Tracks) -> Bool {
+pub spec fn all_ask_rightly(lesson: PlayedLesson, blocks: [Block], tracks: Tracks) -> Bool {
   every block in blocks { asks_rightly(lesson, tracks, block) }
 }
 
 pub proof fn asking_stays(
-  lesson: Lesson,
+  lesson: PlayedLesson,
   blocks: [Block],
   before: Tracks,
   after: Tracks,

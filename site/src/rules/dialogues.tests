@@ -20,8 +20,9 @@ fn dialogues(lesson: Lesson) -> List<Block> {
 // Each line of the last dialogue, and then its end.
 fn heard(lesson: Lesson) -> List<Text> {
   block = dialogues(lesson).last() else panic("it has a dialogue")
+  played = weave(lesson).played
   lines = block.lines.map(line => {
-    cue = cue_for(lesson, line.says)
+    cue = cue_for(played, line.says)
     start = "{timecode(line.span.start)} {cue.voice.label}"
     if cue.voice == :narrator and line.says is not :narration(_) {
       "{start}: {cue.english}"

@@ -165,7 +165,7 @@ pub fn heard(shelf: Shelf, id: LessonId) -> List<Text> {
     :no_room => "No room for {lesson.phrase(phrase).sound}"
   })
 
-  blocks.map(block => "{clock(block.span.start)} {block_title(lesson, block.kind)}")
+  blocks.map(block => "{clock(block.span.start)} {block_title(timeline.played, block.kind)}")
     + ["{clock(timeline.end)} End"]
     + missed
 }

@@ -4,6 +4,7 @@
 import ./lesson { Lesson }
 import ./links { is_linked, says_the_same }
 import ./phrases { PhraseId }
+import ./played_lesson { PlayedLesson }
 import ./spelling { Spelling, has_part }
 
 // The word has a clip here, is in the phrase's Arabic, and belongs to a later lesson than it does.
@@ -17,7 +18,7 @@ pub spec fn is_later_word(lesson: Lesson, id: PhraseId, word: PhraseId) -> Bool 
 }
 
 // It has a link for each of those, and all else that's heard is as she wrote it.
-pub spec fn is_as_played(played: Lesson, written: Lesson) -> Bool {
+pub spec fn is_as_played(played: PlayedLesson, written: Lesson) -> Bool {
   differs_only_in_links(played, written) and every id: PhraseId {
     every word: PhraseId {
       is_linked(played.phrases, id, word)
@@ -26,7 +27,7 @@ pub spec fn is_as_played(played: Lesson, written: Lesson) -> Bool {
   }
 }
 
-spec fn differs_only_in_links(one: Lesson, other: Lesson) -> Bool {
+spec fn differs_only_in_links(one: PlayedLesson, other: Lesson) -> Bool {
   one.title == other.title
     and one.pace == other.pace
     and one.clips == other.clips
@@ -37,28 +38,33 @@ spec fn differs_only_in_links(one: Lesson, other: Lesson) -> Bool {
     }
 }
 
-pub fn with_later_words(lesson: Lesson) -> Lesson {
+pub fn with_later_words(lesson: Lesson) -> PlayedLesson {
   claim is_as_played(result, lesson)
 
   links = later_links(lesson)
-  var linked = copy lesson
+  var played = PlayedLesson {
+    title: lesson.title,
+    pace: lesson.pace,
+    phrases: lesson.phrases,
+    clips: lesson.clips,
+    taught_earlier: lesson.taught_earlier,
+  }
+
   for at, link in links {
-    invariant differs_only_in_links(linked, lesson)
+    invariant differs_only_in_links(played, lesson)
     invariant every id: PhraseId {
       every word: PhraseId {
-        is_linked(linked.phrases, id, word)
+        is_linked(played.phrases, id, word)
           == (is_linked(lesson.phrases, id, word) or links[..at].has((id, word)))
       }
     }
 
     (whole, part) = link
     prove is_later_word(lesson, whole, part)
-    linked.link(whole, part)
+    played.phrases[whole].builds_on.push(part)
   }
 
-  // Without these, weaving it again to try out a remedy doesn't repeat the search.
-  linked.ages.clear()
-  linked
+  played
 }
 
 // Each phrase, with each of its later words.

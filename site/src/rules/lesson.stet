@@ -110,11 +110,6 @@ pub fn Lesson.position_of_teaching(self, phrase: PhraseId) -> Size? {
   @clips.find_where(clip => clip.content == :teaching(phrase))
 }
 
-// The phrase counts as taught from 0:00. If it's taught again here, it's new until that clip ends.
-pub fn Lesson.is_known(self, phrase: PhraseId) -> Bool {
-  @taught_earlier.has(phrase) and @position_of_teaching(phrase) is none
-}
-
 // A form may have been open while another tab deleted a phrase, so links to those are dropped.
 fn with_known_words(phrases: Phrases, phrase: Phrase) -> Phrase {
   Phrase { ..phrase, builds_on: phrase.builds_on.filter(word => phrases.has(word)) }

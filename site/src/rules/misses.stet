@@ -72,8 +72,8 @@ spec fn is_true_of(timeline: Timeline, phrase: PhraseId, review: Review, cause: 
   opens = review.since + review.wait
   closes = review.since + 2 * review.wait
   match cause {
-    :untaught(word) => needs(timeline.lesson.phrases, phrase, word)
-      and not timeline.lesson.is_known(word)
+    :untaught(word) => needs(timeline.played.phrases, phrase, word)
+      and not timeline.played.is_known(word)
       and every block in timeline.blocks { not block.teaches(word) or closes < block.span.end }
     :lesson_ends => timeline.end <= closes
     :covered(clip) => any block in timeline.blocks {
@@ -92,8 +92,8 @@ pub fn obstacle(timeline: Timeline, phrase: PhraseId, review: Review) -> Obstacl
     and review.asked is none
   claim if is_missed { is_true_of(timeline, phrase, review, result) }
 
-  for word in words_in(timeline.lesson.phrases, phrase) {
-    if timeline.lesson.is_known(word) { continue }
+  for word in words_in(timeline.played.phrases, phrase) {
+    if timeline.played.is_known(word) { continue }
     track = timeline.tracks.get(word) else return :untaught(word)
     if track.taught.end > review.closes() { return :untaught(word) }
   }
@@ -105,7 +105,7 @@ pub fn obstacle(timeline: Timeline, phrase: PhraseId, review: Review) -> Obstacl
   }
 
   spec closes = review.closes()
-  prove is_ready(timeline.lesson, timeline.tracks, phrase, closes)
+  prove is_ready(timeline.played, timeline.tracks, phrase, closes)
   prove closes < 0
       or any block in timeline.blocks { block.span.start <= closes < block.span.end } by {
     if closes >= 0 { has_no_hole(timeline, closes) }
@@ -114,7 +114,7 @@ pub fn obstacle(timeline: Timeline, phrase: PhraseId, review: Review) -> Obstacl
   proof never_overlap(timeline)
   prove every block in timeline.blocks {
     if block.span.start <= closes < block.span.end {
-      is_ready(timeline.lesson, timeline.tracks, phrase, block.span.start)
+      is_ready(timeline.played, timeline.tracks, phrase, block.span.start)
     }
   }
 
@@ -126,10 +126,10 @@ pub type RecallObstacle = untaught(PhraseId) | no_room
 
 spec fn is_true_of_recall(timeline: Timeline, phrase: PhraseId, cause: RecallObstacle) -> Bool {
   match cause {
-    :untaught(word) => needs(timeline.lesson.phrases, phrase, word)
-      and not timeline.lesson.is_known(word)
+    :untaught(word) => needs(timeline.played.phrases, phrase, word)
+      and not timeline.played.is_known(word)
       and every block in timeline.blocks { not block.teaches(word) }
-    :no_room => is_ready(timeline.lesson, timeline.tracks, phrase, timeline.end)
+    :no_room => is_ready(timeline.played, timeline.tracks, phrase, timeline.end)
   }
 }
 
@@ -137,7 +137,7 @@ pub fn missed_recalls(timeline: Timeline) -> Map<PhraseId, RecallObstacle> {
   // Each recall that's due is either heard or listed, and never both.
   claim every phrase: PhraseId {
     result.has(phrase)
-      == (is_due(timeline.lesson, phrase)
+      == (is_due(timeline.played, phrase)
         and every block in timeline.blocks { block.kind != :recall(phrase) })
   }
 

@@ -6,6 +6,7 @@ import ./later_words { is_as_played, is_later_word }
 import ./lesson { Lesson }
 import ./links { is_linked }
 import ./phrases { PhraseId, Phrases, is_complete, needs, words_in }
+import ./played_lesson { PlayedLesson }
 import ./recalls { is_due, recall_length }
 import ./room { is_ready }
 import ./timeline { Timeline, has_no_hole, never_overlap }
@@ -19,7 +20,7 @@ spec fn is_chain(phrases: Phrases, chain: [PhraseId]) -> Bool {
   }
 }
 
-spec fn is_from_earlier(lesson: Lesson, word: PhraseId) -> Bool {
+spec fn is_from_earlier(lesson: PlayedLesson, word: PhraseId) -> Bool {
   lesson.taught_earlier.has(word) and every clip in lesson.clips { clip.content != :teaching(word) }
 }
 
@@ -31,20 +32,20 @@ spec fn asks_for(says: Says, phrase: PhraseId) -> Bool {
 // teaches it, and of one for any word that it builds on, through however many other phrases. An
 // earlier lesson's teaching will do, unless this lesson has a clip of its own for that word.
 pub proof fn never_asked_too_soon(timeline: Timeline, block: Block, line: Line, chain: [PhraseId]) {
-  require is_chain(timeline.lesson.phrases, chain)
+  require is_chain(timeline.played.phrases, chain)
   require timeline.blocks.has(block) and block.lines.has(line) and asks_for(line.says, chain[0])
 
   // words_in always ends, so this only leaves out a list that's too long for any memory.
-  require words_in(timeline.lesson.phrases, chain[0]) returns _
-  claim is_from_earlier(timeline.lesson, chain[chain.size - 1]) or any earlier in timeline.blocks {
+  require words_in(timeline.played.phrases, chain[0]) returns _
+  claim is_from_earlier(timeline.played, chain[chain.size - 1]) or any earlier in timeline.blocks {
     earlier.kind is :clip(clip)
       and clip.content == :teaching(chain[chain.size - 1])
       and earlier.span.end <= line.span.start
   }
 
-  phrases = timeline.lesson.phrases
+  phrases = timeline.played.phrases
   chain_stays_in(phrases, words_in(phrases, chain[0]), chain, chain.size - 1)
-  prove is_ready(timeline.lesson, timeline.tracks, chain[0], block.span.start)
+  prove is_ready(timeline.played, timeline.tracks, chain[0], block.span.start)
   prove needs(phrases, chain[0], chain[chain.size - 1]) and block.span.start <= line.span.start
 }
 
@@ -59,17 +60,17 @@ pub proof fn waits_for_later_words(
   phrase: PhraseId,
   word: PhraseId,
 ) {
-  require is_as_played(timeline.lesson, written) and is_later_word(written, phrase, word)
+  require is_as_played(timeline.played, written) and is_later_word(written, phrase, word)
   require timeline.blocks.has(block) and block.lines.has(line) and asks_for(line.says, asked)
-  require needs(timeline.lesson.phrases, asked, phrase)
-  require words_in(timeline.lesson.phrases, asked) returns _
+  require needs(timeline.played.phrases, asked, phrase)
+  require words_in(timeline.played.phrases, asked) returns _
   claim any earlier in timeline.blocks {
     earlier.teaches(word) and earlier.span.end <= line.span.start
   }
 
-  prove is_linked(timeline.lesson.phrases, phrase, word)
-  prove needs(timeline.lesson.phrases, asked, word) and not timeline.lesson.is_known(word)
-  prove is_ready(timeline.lesson, timeline.tracks, asked, block.span.start)
+  prove is_linked(timeline.played.phrases, phrase, word)
+  prove needs(timeline.played.phrases, asked, word) and not timeline.played.is_known(word)
+  prove is_ready(timeline.played, timeline.tracks, asked, block.span.start)
   prove block.span.start <= line.span.start
 }
 
@@ -91,7 +92,7 @@ pub proof fn has_time_to_answer(timeline: Timeline, block: Block, at: Size, id: 
   spec (prompt, silence, answer) = (block.lines[at], block.lines[at + 1], block.lines[at + 2])
   claim silence.says == :silence(id) and silence.span.start == prompt.span.end
   claim answer.says == :answer(id) and answer.span.start == silence.span.end
-  claim timeline.lesson.phrases.get(id)?.arabic_length == answer.span.length()
+  claim timeline.played.phrases.get(id)?.arabic_length == answer.span.length()
   claim silence.span.length() >= answer.span.length() + second
 }
 
@@ -104,7 +105,7 @@ pub proof fn has_time_to_reply(timeline: Timeline, block: Block, at: Size, turn:
   spec (prompt, silence, answer) = (block.lines[at], block.lines[at + 1], block.lines[at + 2])
   claim silence.says == :turn_silence(turn) and silence.span.start == prompt.span.end
   claim answer.says == :turn_answer(turn) and answer.span.start == silence.span.end
-  claim timeline.lesson.phrases.get(turn.phrase)?.arabic_length == answer.span.length()
+  claim timeline.played.phrases.get(turn.phrase)?.arabic_length == answer.span.length()
   claim silence.span.length() >= answer.span.length() + second
 }
 
@@ -112,8 +113,8 @@ pub proof fn has_time_to_reply(timeline: Timeline, block: Block, at: Size, turn:
 // or in an earlier lesson.
 spec fn have_learned(timeline: Timeline, phrase: PhraseId, time: Tenths) -> Bool {
   every word: PhraseId {
-    if needs(timeline.lesson.phrases, phrase, word) {
-      is_from_earlier(timeline.lesson, word)
+    if needs(timeline.played.phrases, phrase, word) {
+      is_from_earlier(timeline.played, word)
         or any block in timeline.blocks { block.teaches(word) and block.span.end <= time }
     }
   }
@@ -145,7 +146,7 @@ pub proof fn only_listens(timeline: Timeline, block: Block, dialogue: Dialogue) 
   claim block.lines.size == 1 + dialogue.turns.size
   claim every at, turn in dialogue.turns {
     block.lines[at + 1].says == :turn(turn)
-      and timeline.lesson.phrases.get(turn.phrase)?.arabic_length
+      and timeline.played.phrases.get(turn.phrase)?.arabic_length
         == block.lines[at + 1].span.length()
   }
 
@@ -178,7 +179,7 @@ pub proof fn asked_when_there_is_room(
   require have_learned(timeline, phrase, block.span.start)
   claim any asked in timeline.blocks { asked.kind == :review(phrase, round) }
 
-  prove is_ready(timeline.lesson, timeline.tracks, phrase, block.span.start)
+  prove is_ready(timeline.played, timeline.tracks, phrase, block.span.start)
 }
 
 // If a review that I'm ready for falls due during practice, then I get it, unless I'm busy with
@@ -204,13 +205,13 @@ pub proof fn practice_is_used(
       or (asked.kind is :review(_, _) and asked.span.start <= closes < asked.span.end)
   }
 
-  prove is_ready(timeline.lesson, timeline.tracks, phrase, block.span.start)
+  prove is_ready(timeline.played, timeline.tracks, phrase, block.span.start)
   if review.asked is none {
     has_no_hole(timeline, closes)
     never_overlap(timeline)
     prove every last in timeline.blocks {
       if last.span.start <= closes < last.span.end {
-        is_ready(timeline.lesson, timeline.tracks, phrase, last.span.start)
+        is_ready(timeline.played, timeline.tracks, phrase, last.span.start)
           and last.kind is :review(_, _)
       }
     }
@@ -220,18 +221,18 @@ pub proof fn practice_is_used(
 // If I hear a recall, then it's due in this lesson, and I don't hear it again.
 pub proof fn recalled_once(timeline: Timeline, phrase: PhraseId, at: Size, again: Size) {
   require at < timeline.blocks.size and timeline.blocks[at].kind == :recall(phrase)
-  claim is_due(timeline.lesson, phrase)
+  claim is_due(timeline.played, phrase)
   claim if at < again < timeline.blocks.size { timeline.blocks[again].kind != :recall(phrase) }
 }
 
 // If I never hear a recall that's due, then I'm never left in quiet for as long as it would take,
 // once I've learned its words.
 pub proof fn quiet_is_used(timeline: Timeline, phrase: PhraseId, quiet: Block) {
-  require is_due(timeline.lesson, phrase)
+  require is_due(timeline.played, phrase)
   require every block in timeline.blocks { block.kind != :recall(phrase) }
   require timeline.blocks.has(quiet) and quiet.kind is :quiet
   require have_learned(timeline, phrase, quiet.span.start)
-  claim quiet.span.end - quiet.span.start < recall_length(timeline.lesson, phrase)
+  claim quiet.span.end - quiet.span.start < recall_length(timeline.played, phrase)
 
-  prove is_ready(timeline.lesson, timeline.tracks, phrase, quiet.span.start)
+  prove is_ready(timeline.played, timeline.tracks, phrase, quiet.span.start)
 }

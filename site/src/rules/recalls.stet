@@ -1,8 +1,8 @@
 // Which of the phrases that earlier lessons taught come back in this one, and what it means to
 // waste no room for them.
 import ./blocks { Block }
-import ./lesson { Lesson }
 import ./phrases { PhraseId }
+import ./played_lesson { PlayedLesson }
 import ./room { Tracks, are_over_by, go_on, is_ready }
 import ./times { Span, Tenths }
 
@@ -11,14 +11,14 @@ pub type Recalled = Map<PhraseId, Span>
 // A phrase is recalled this many lessons after the one that last taught it.
 const recall_gaps = [1, 3, 7, 15]
 
-pub spec fn is_due(lesson: Lesson, phrase: PhraseId) -> Bool {
+pub spec fn is_due(lesson: PlayedLesson, phrase: PhraseId) -> Bool {
   lesson.taught_earlier.get(phrase) is some(taught)
     and taught.lessons_ago is 1 | 3 | 7 | 15
     and every clip in lesson.clips { clip.content != :teaching(phrase) }
 }
 
 // The most recently taught is first.
-pub fn due_recalls(lesson: Lesson) -> List<PhraseId> {
+pub fn due_recalls(lesson: PlayedLesson) -> List<PhraseId> {
   claim every phrase: PhraseId { result.has(phrase) == is_due(lesson, phrase) }
 
   lesson.taught_earlier.keys().filter(
@@ -26,14 +26,14 @@ pub fn due_recalls(lesson: Lesson) -> List<PhraseId> {
   )
 }
 
-pub spec fn recall_length(lesson: Lesson, id: PhraseId) -> Int {
+pub spec fn recall_length(lesson: PlayedLesson, id: PhraseId) -> Int {
   phrase = lesson.phrases.get(id) else return 0
   10 + phrase.meaning_length + 2 * phrase.arabic_length + 10 * lesson.pace.thinking_seconds
 }
 
 // Each recall that's still due, and whose words are taught by `start`, would run past `end`.
 pub spec fn has_no_room(
-  lesson: Lesson,
+  lesson: PlayedLesson,
   tracks: Tracks,
   recalled: Recalled,
   start: Tenths,
@@ -50,7 +50,7 @@ pub spec fn has_no_room(
 
 // That's so of each stretch of quiet.
 pub spec fn leaves_no_room(
-  lesson: Lesson,
+  lesson: PlayedLesson,
   blocks: [Block],
   tracks: Tracks,
   recalled: Recalled,
@@ -63,7 +63,7 @@ pub spec fn leaves_no_room(
 }
 
 pub proof fn no_room_stays(
-  lesson: Lesson,
+  lesson: PlayedLesson,
   blocks: [Block],
   before: Tracks,
   after: Tracks,

@@ -1,8 +1,10 @@
 // Changes to a lesson that make room for a missed review.
 import ./lesson { Lesson }
 import ./phrases { PhraseId }
+import ./played_lesson { PlayedLesson }
+import ./timeline { Timeline }
 import ./times { Length, minute }
-import ./weave { weave }
+import ./weave { weave_played }
 
 // Where a new clip goes. That's the end, unless the lesson already closes with a farewell.
 pub fn end_position(lesson: Lesson) -> Size {
@@ -30,15 +32,20 @@ pub fn end_with_practice(edit lesson: Lesson, length: Length) {
 }
 
 // The fewest whole minutes of closing practice that fit as many reviews as any amount would. This
-// is none if no amount fits more than the lesson has now.
-pub fn practice_needed(lesson: Lesson) -> Length? {
-  most = count_with_practice(lesson, times.longest)
-  if most <= weave(lesson).asked_count() { return none }
+// is none if no amount fits more than the lesson's timeline has now.
+pub fn practice_needed(lesson: Lesson, timeline: Timeline) -> Length? {
+  most = count_with_practice(lesson, timeline.played, times.longest)
+  if most <= timeline.asked_count() { return none }
   lengths = List.filled_by(times.longest / minute, at => (at + 1) * minute)
-  lengths[lengths.partition_point(length => count_with_practice(copy lesson, length) < most)]
+  lengths[
+    lengths.partition_point(
+      length => count_with_practice(copy lesson, timeline.played, length) < most
+    )
+  ]
 }
 
-fn count_with_practice(take lesson: Lesson, length: Length) -> Int {
+// Practice changes no link, so the search for later words isn't repeated.
+fn count_with_practice(take lesson: Lesson, played: PlayedLesson, length: Length) -> Int {
   end_with_practice(edit lesson, length)
-  weave(lesson).asked_count()
+  weave_played(PlayedLesson { ..played, clips: lesson.clips }).asked_count()
 }

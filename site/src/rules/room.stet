@@ -1,7 +1,7 @@
 // What it means for a timeline to waste no room for reviews. Timeline claims this of itself.
 import ./blocks { Block }
-import ./lesson { Lesson }
 import ./phrases { PhraseId, needs }
+import ./played_lesson { PlayedLesson }
 import ./times { Span, Tenths }
 import ./tracks { Track }
 
@@ -9,7 +9,7 @@ pub type Tracks = Map<PhraseId, Track>
 
 // No clip begins while a review that's missed could have been asked in its place, or before the
 // practice ahead of it is done. And no window closes while the lesson is quiet, or during a recall.
-pub spec fn wastes_no_room(lesson: Lesson, blocks: [Block], tracks: Tracks) -> Bool {
+pub spec fn wastes_no_room(lesson: PlayedLesson, blocks: [Block], tracks: Tracks) -> Bool {
   every block in blocks {
     start = block.span.start
     match block.kind {
@@ -22,7 +22,7 @@ pub spec fn wastes_no_room(lesson: Lesson, blocks: [Block], tracks: Tracks) -> B
 }
 
 // The phrase and all its words have been taught by this time.
-pub spec fn is_ready(lesson: Lesson, tracks: Tracks, phrase: PhraseId, time: Tenths) -> Bool {
+pub spec fn is_ready(lesson: PlayedLesson, tracks: Tracks, phrase: PhraseId, time: Tenths) -> Bool {
   every word: PhraseId {
     if needs(lesson.phrases, phrase, word) {
       lesson.is_known(word) or tracks.get(word) is some(track) and track.taught.end <= time
@@ -32,7 +32,7 @@ pub spec fn is_ready(lesson: Lesson, tracks: Tracks, phrase: PhraseId, time: Ten
 
 // No phrase that was ready by `ready_by` goes without a review that's due from `now` to `until`.
 pub spec fn is_nothing_due(
-  lesson: Lesson,
+  lesson: PlayedLesson,
   tracks: Tracks,
   ready_by: Tenths,
   now: Tenths,
@@ -43,7 +43,7 @@ pub spec fn is_nothing_due(
   }
 }
 
-pub spec fn does_nothing_close(lesson: Lesson, tracks: Tracks, span: Span) -> Bool {
+pub spec fn does_nothing_close(lesson: PlayedLesson, tracks: Tracks, span: Span) -> Bool {
   every phrase, track in tracks {
     if is_ready(lesson, tracks, phrase, span.start) { track.loses_none(span) }
   }
@@ -52,7 +52,7 @@ pub spec fn does_nothing_close(lesson: Lesson, tracks: Tracks, span: Span) -> Bo
 // No practice clip before `now` leaves a review that falls due in its time, and whose window is
 // still to close. Practice that ends by `under_way` is let off.
 pub spec fn is_practice_done(
-  lesson: Lesson,
+  lesson: PlayedLesson,
   blocks: [Block],
   tracks: Tracks,
   now: Tenths,
@@ -67,7 +67,7 @@ pub spec fn is_practice_done(
 }
 
 // The tracks have only gone on from where they were at `now`.
-pub spec fn go_on(lesson: Lesson, before: Tracks, after: Tracks, now: Tenths) -> Bool {
+pub spec fn go_on(lesson: PlayedLesson, before: Tracks, after: Tracks, now: Tenths) -> Bool {
   every phrase, track in after {
     if before.get(phrase) is some(earlier) {
       track.follows(earlier)
@@ -83,7 +83,7 @@ pub spec fn are_over_by(blocks: [Block], now: Tenths) -> Bool {
 
 // What was true of these blocks stays true as the tracks go on.
 pub proof fn past_stays(
-  lesson: Lesson,
+  lesson: PlayedLesson,
   blocks: [Block],
   before: Tracks,
   after: Tracks,
@@ -109,7 +109,7 @@ pub proof fn past_stays(
 
 // A block can be added if it wastes no room itself.
 pub proof fn with_block(
-  lesson: Lesson,
+  lesson: PlayedLesson,
   blocks: [Block],
   tracks: Tracks,
   block: Block,

@@ -4,8 +4,8 @@ import csv
 import ./blocks { Block, Line }
 import ./cues { Cue, cue_for, has_right_words, role_of }
 import ./layouts { is_row_for, label_for, text_for, unbroken, words_of }
-import ./lesson { Lesson }
 import ./misses
+import ./played_lesson { PlayedLesson }
 import ./timeline { Timeline }
 import ./times { clock, in_seconds, timecode }
 import ./wording { block_title, explain, explain_recall, window_of }
@@ -23,13 +23,13 @@ pub fn entries(timeline: Timeline) -> List<Entry> {
   // The script has the timeline's lines, in order, with none added or left out.
   claim result.map(entry => entry.line) == timeline.blocks.flat_map(block => block.lines)
   claim every entry in result {
-    has_right_words(timeline.lesson.phrases, entry.line.says, entry.cue)
+    has_right_words(timeline.played.phrases, entry.line.says, entry.cue)
   }
 
-  timeline.blocks.flat_map(block => entries_of(timeline.lesson, block))
+  timeline.blocks.flat_map(block => entries_of(timeline.played, block))
 }
 
-fn entries_of(lesson: Lesson, block: Block) -> List<Entry> {
+fn entries_of(lesson: PlayedLesson, block: Block) -> List<Entry> {
   claim result.map(entry => entry.line) == block.lines
   claim every entry in result { has_right_words(lesson.phrases, entry.line.says, entry.cue) }
   claim every at, entry in result { entry.is_first == (at == 0) }
@@ -75,7 +75,7 @@ pub fn as_text(timeline: Timeline) -> Text {
 }
 
 fn heading(timeline: Timeline) -> Text {
-  "{on_one_line(timeline.lesson.title)}\nRecording script, {clock(timeline.end)} long\n"
+  "{on_one_line(timeline.played.title)}\nRecording script, {clock(timeline.end)} long\n"
 }
 
 fn text_lines(all: [Entry]) -> Text {
@@ -100,10 +100,10 @@ fn missed_reviews(timeline: Timeline) -> Text {
   var text = ""
   for id, rounds in misses.by_phrase(timeline) {
     track = timeline.tracks.get(id) else panic("a phrase that's listed has a track")
-    text.add("\n{on_one_line(timeline.lesson.phrase(id).name())}\n")
+    text.add("\n{on_one_line(timeline.played.phrase(id).name())}\n")
     for round in rounds {
       review = track.reviews[round]
-      cause = explain(timeline.lesson, misses.obstacle(timeline, id, review))
+      cause = explain(timeline.played, misses.obstacle(timeline, id, review))
       text.add("  Review {round + 1}, {window_of(review)}. {on_one_line(cause)}\n")
     }
   }
@@ -114,8 +114,8 @@ fn missed_reviews(timeline: Timeline) -> Text {
 fn missed_recalls(timeline: Timeline) -> Text {
   var text = ""
   for id, obstacle in misses.missed_recalls(timeline) {
-    text.add("\n{on_one_line(timeline.lesson.phrase(id).name())}\n")
-    text.add("  {on_one_line(explain_recall(timeline.lesson, obstacle))}\n")
+    text.add("\n{on_one_line(timeline.played.phrase(id).name())}\n")
+    text.add("  {on_one_line(explain_recall(timeline.played, obstacle))}\n")
   }
 
   if text.is_empty() { "" } else { "\nRecalls that didn’t fit\n{text}" }

@@ -68,7 +68,7 @@ data Expected {
   english: Text,
 }
 
-fn expected_line(lesson: Lesson, line: Line) -> Expected {
+fn expected_line(lesson: PlayedLesson, line: Line) -> Expected {
   (part, voice, english, spoken): (Text, Text, Text, Int?) = match line.says {
     :narration(text) => ("Narration", "Narrator", text, none)
     :turn(turn) =>
@@ -93,7 +93,7 @@ fn expected_line(lesson: Lesson, line: Line) -> Expected {
 }
 
 fn expected(timeline: Timeline) -> List<Expected> {
-  timeline.blocks.flat_map(block => block.lines).map(line => expected_line(timeline.lesson, line))
+  timeline.blocks.flat_map(block => block.lines).map(line => expected_line(timeline.played, line))
 }
 
 fn seconds(tenths: Int) -> Text { (F64(tenths) / 10.0).to_fixed(1) }
@@ -124,7 +124,7 @@ fn check_sheet(timeline: Timeline) {
   rows =
     csv.rows(as_csv(timeline), ',')[1..].map(row => row.map(cell => csv.unescape_formula(cell)))
   sections = timeline.blocks.flat_map(
-    block => List.filled(block.lines.size, block_title(timeline.lesson, block.kind))
+    block => List.filled(block.lines.size, block_title(timeline.played, block.kind))
   )
   expect rows.size == sections.size
   for at, it in expected(timeline) {
@@ -142,7 +142,7 @@ fn check_sheet(timeline: Timeline) {
 }
 
 fn check_text(timeline: Timeline) {
-  lesson = timeline.lesson
+  lesson = timeline.played
   var lines: List<Text> = ["Coffee", "Recording script, {minutes(timeline.end).cut('.').0} long"]
   for block in timeline.blocks {
     lines += ["", spaced(block_title(lesson, block.kind))]

@@ -3,8 +3,8 @@
 import ./blocks { Block, is_as_entered }
 import ./clips { Clip }
 import ./dialogues { all_ask_rightly, asking_stays, asks_rightly }
-import ./lesson { Lesson }
 import ./phrases { PhraseId, needs, words_in }
+import ./played_lesson { PlayedLesson }
 import ./recalls {
   Recalled, due_recalls, has_no_room, is_due, leaves_no_room, no_room_stays, recall_length,
 }
@@ -15,7 +15,7 @@ import ./times { Tenths, second }
 import ./tracks { Track }
 
 pub type Timeline {
-  pub readonly lesson: Lesson,
+  pub readonly played: PlayedLesson,
   pub readonly blocks: List<Block> = [],
   // There's a track for each phrase that has been taught, in that order.
   pub readonly tracks: Tracks = Map(),
@@ -31,18 +31,18 @@ pub type Timeline {
   claim every at, block in @blocks { block.span.start == end_of_first(@blocks, at) }
   claim @end == end_of_first(@blocks, @blocks.size) and @end >= 0 and are_over_by(@blocks, @end)
   // Every line is as long as the teacher said.
-  claim every block in @blocks { is_as_entered(@lesson, block) }
+  claim every block in @blocks { is_as_entered(@played, block) }
   // No prompt asks for a word until an earlier lesson, or a clip that has ended, has taught it.
   claim every block in @blocks {
     if block.kind is :review(phrase, _) | :recall(phrase) {
-      every word in words_in(@lesson.phrases, phrase) {
-        @lesson.is_known(word)
+      every word in words_in(@played.phrases, phrase) {
+        @played.is_known(word)
           or @tracks.get(word) is some(track) and track.taught.end <= block.span.start
       }
     }
   }
   // Nor does a dialogue's, and that's the only reason to pass over one of the student's lines.
-  claim all_ask_rightly(@lesson, @blocks, @tracks)
+  claim all_ask_rightly(@played, @blocks, @tracks)
   // A track's `taught` is where its teaching clip really is, and each such clip has a track.
   claim every phrase, track in @tracks {
     track.taught.end <= @end
@@ -56,8 +56,8 @@ pub type Timeline {
     }
   }
   // A phrase that's taught here is new, whatever an earlier lesson did.
-  claim every phrase, _ in @tracks { not @lesson.is_known(phrase) }
-  claim every _, track in @tracks { track.waits == @lesson.pace.waits() }
+  claim every phrase, _ in @tracks { not @played.is_known(phrase) }
+  claim every _, track in @tracks { track.waits == @played.pace.waits() }
   // A track says that a review was asked if, and only if, it's on the timeline at that time.
   claim every phrase, track in @tracks {
     every round, review in track.reviews {
@@ -74,7 +74,7 @@ pub type Timeline {
     }
   }
   // Only a recall that's due is heard, and `recalled` has the one place where it is.
-  claim every phrase: PhraseId { @due.has(phrase) == is_due(@lesson, phrase) }
+  claim every phrase: PhraseId { @due.has(phrase) == is_due(@played, phrase) }
   claim every phrase, span in @recalled {
     @due.has(phrase)
       and any block in @blocks { block.kind == :recall(phrase) and block.span == span }
@@ -83,11 +83,11 @@ pub type Timeline {
     if block.kind is :recall(phrase) { @recalled.get(phrase) == block.span }
   }
   // The lesson is never quiet for long enough to hold a recall that's still due and could be asked.
-  claim leaves_no_room(@lesson, @blocks, @tracks, @recalled)
+  claim leaves_no_room(@played, @blocks, @tracks, @recalled)
   // A review is placed when there's room for it.
-  claim wastes_no_room(@lesson, @blocks, @tracks)
+  claim wastes_no_room(@played, @blocks, @tracks)
   claim is_practice_done(
-    @lesson,
+    @played,
     @blocks,
     @tracks,
     @end,
@@ -126,17 +126,17 @@ pub proof fn has_no_hole(timeline: Timeline, time: Tenths) {
 }
 
 // It opens with the warm-up.
-pub fn Timeline.new(take lesson: Lesson) -> Timeline {
-  spec limit = 10 * (old lesson).pace.warm_up_seconds
-  claim identical(result.lesson, old lesson) and result.clips() == [] and not result.is_over
+pub fn Timeline.new(take played: PlayedLesson) -> Timeline {
+  spec limit = 10 * (old played).pace.warm_up_seconds
+  claim identical(result.played, old played) and result.clips() == [] and not result.is_over
   claim result.tracks.is_empty() and result.practice_until == 0
 
   // It has nothing but recalls, and stops short of its limit only if no other would fit.
   claim result.end <= limit and every block in result.blocks { block.kind is :recall(_) }
-  claim has_no_room(result.lesson, result.tracks, result.recalled, result.end, limit)
+  claim has_no_room(result.played, result.tracks, result.recalled, result.end, limit)
 
-  var timeline = Timeline { due: due_recalls(lesson), lesson }
-  timeline.recall_until(timeline.lesson.pace.warm_up_seconds * second)
+  var timeline = Timeline { due: due_recalls(played), played }
+  timeline.recall_until(timeline.played.pace.warm_up_seconds * second)
   timeline
 }
 
@@ -150,7 +150,7 @@ pub fn Timeline.asked_count(self) -> Int { @blocks.count(block => block.kind is 
 // Of the reviews still to come for phrases whose words have been taught, none opens by this time.
 pub spec fn Timeline.has_none_due_by(self, time: Tenths) -> Bool {
   every phrase, track in @tracks {
-    if is_ready(@lesson, @tracks, phrase, @end) and track.pending() is some(next) {
+    if is_ready(@played, @tracks, phrase, @end) and track.pending() is some(next) {
       time < next.since + next.wait
     }
   }
@@ -159,7 +159,7 @@ pub spec fn Timeline.has_none_due_by(self, time: Tenths) -> Bool {
 // None of those reviews has a window that closes before this time.
 pub spec fn Timeline.can_wait_until(self, time: Tenths) -> Bool {
   every phrase, track in @tracks {
-    if is_ready(@lesson, @tracks, phrase, @end) and track.pending() is some(next) {
+    if is_ready(@played, @tracks, phrase, @end) and track.pending() is some(next) {
       time <= next.since + 2 * next.wait
     }
   }
@@ -169,32 +169,32 @@ pub spec fn Timeline.can_wait_until(self, time: Tenths) -> Bool {
 // taught, and listens to any other.
 pub fn Timeline.block_for(self, clip: Clip) -> Block {
   claim result.kind == :clip(clip) and result.span.start == @end < result.span.end
-  claim is_as_entered(@lesson, result) and asks_rightly(@lesson, @tracks, result)
+  claim is_as_entered(@played, result) and asks_rightly(@played, @tracks, result)
 
   asked = clip.content.student_turns().filter(turn => @untaught_word(turn.phrase) is none)
   prove every turn in clip.content.student_turns() {
-    asked.has(turn) == is_ready(@lesson, @tracks, turn.phrase, @end)
+    asked.has(turn) == is_ready(@played, @tracks, turn.phrase, @end)
   }
 
-  Block.clip(@lesson, clip, @end, asked)
+  Block.clip(@played, clip, @end, asked)
 }
 
 pub fn Timeline.add_clip(edit self, clip: Clip) {
   proved require not @is_over and @has_none_due_by(max(@end, @practice_until))
-  proved require @lesson.clips.has(clip)
-  claim identical(@lesson, old @lesson) and @clips() == old @clips() + [clip] and not @is_over
+  proved require @played.clips.has(clip)
+  claim identical(@played, old @played) and @clips() == old @clips() + [clip] and not @is_over
   claim if clip.content is not :practice(_) { @practice_until == 0 }
 
   block = @block_for(clip)
   spec before = @tracks
   if clip.content is :teaching(phrase) and not @tracks.has(phrase) {
-    @tracks[phrase] = Track(block.span, @lesson.pace)
+    @tracks[phrase] = Track(block.span, @played.pace)
   }
 
-  proof no_room_stays(@lesson, @blocks, before, @tracks, @recalled, @end)
-  proof asking_stays(@lesson, @blocks, before, @tracks, @end)
-  proof past_stays(@lesson, @blocks, before, @tracks, @end, @practice_until)
-  proof with_block(@lesson, @blocks, @tracks, block, @practice_until)
+  proof no_room_stays(@played, @blocks, before, @tracks, @recalled, @end)
+  proof asking_stays(@played, @blocks, before, @tracks, @end)
+  proof past_stays(@played, @blocks, before, @tracks, @end, @practice_until)
+  proof with_block(@played, @blocks, @tracks, block, @practice_until)
   @end = block.span.end
   @practice_until = if clip.content is :practice(length) { @end + length } else { 0 }
   @blocks.push(block)
@@ -209,13 +209,13 @@ pub fn Timeline.can_ask(self, phrase: PhraseId) -> Bool {
 
 // A word of the phrase that hasn't been taught so far, here or in an earlier lesson.
 pub fn Timeline.untaught_word(self, phrase: PhraseId) -> PhraseId? {
-  claim (result is none) == is_ready(@lesson, @tracks, phrase, @end)
+  claim (result is none) == is_ready(@played, @tracks, phrase, @end)
   claim if result is some(word) {
-    needs(@lesson.phrases, phrase, word) and not @tracks.has(word) and not @lesson.is_known(word)
+    needs(@played.phrases, phrase, word) and not @tracks.has(word) and not @played.is_known(word)
   }
 
-  words_in(@lesson.phrases, phrase)
-    .first_where(word => not @tracks.has(word) and not @lesson.is_known(word))
+  words_in(@played.phrases, phrase)
+    .first_where(word => not @tracks.has(word) and not @played.is_known(word))
 }
 
 // Asks for the phrase, after a quiet wait if its window isn't open yet.
@@ -223,32 +223,32 @@ pub fn Timeline.add_review(edit self, phrase: PhraseId) {
   proved require not @is_over and @can_ask(phrase)
   proved require @tracks.get(phrase)?.pending() is some(due)
     and @can_wait_until(due.since + due.wait)
-  claim identical(@lesson, old @lesson) and @clips() == old @clips() and not @is_over
+  claim identical(@played, old @played) and @clips() == old @clips() and not @is_over
 
   var track = copy (@tracks.get(phrase) else never)
   review = track.pending() else never
   @wait_until(review.opens())
-  block = Block.review(@lesson, phrase, track.reviews.size, @end)
+  block = Block.review(@played, phrase, track.reviews.size, @end)
   track.ask(block.span)
   spec before = @tracks
   @tracks[phrase] = track
-  proof no_room_stays(@lesson, @blocks, before, @tracks, @recalled, @end)
-  proof asking_stays(@lesson, @blocks, before, @tracks, @end)
-  proof past_stays(@lesson, @blocks, before, @tracks, @end, @practice_until)
-  proof with_block(@lesson, @blocks, @tracks, block, @practice_until)
+  proof no_room_stays(@played, @blocks, before, @tracks, @recalled, @end)
+  proof asking_stays(@played, @blocks, before, @tracks, @end)
+  proof past_stays(@played, @blocks, before, @tracks, @end, @practice_until)
+  proof with_block(@played, @blocks, @tracks, block, @practice_until)
   @end = block.span.end
   @blocks.push(block)
 }
 
 fn Timeline.wait_until(edit self, time: Tenths) {
   proved require not @is_over and @can_wait_until(time)
-  claim identical(@lesson, old @lesson) and @clips() == old @clips() and not @is_over
+  claim identical(@played, old @played) and @clips() == old @clips() and not @is_over
   claim identical(@tracks, old @tracks) and @end == max(old @end, time)
 
   if @end < time { @recall_until(time) }
   if time <= @end { return }
   block = Block.quiet(@end, time)
-  proof with_block(@lesson, @blocks, @tracks, block, @practice_until)
+  proof with_block(@played, @blocks, @tracks, block, @practice_until)
   @blocks.push(block)
   @end = time
 }
@@ -257,16 +257,16 @@ fn Timeline.wait_until(edit self, time: Tenths) {
 // each room in turn comes to the same as giving each recall in turn the earliest room that it fits.
 fn Timeline.recall_until(edit self, time: Tenths) {
   proved require not @is_over and @can_wait_until(time) and @end <= time
-  claim identical(@lesson, old @lesson) and @clips() == old @clips() and not @is_over
+  claim identical(@played, old @played) and @clips() == old @clips() and not @is_over
   claim identical(@tracks, old @tracks) and @practice_until == old @practice_until
   claim old @end <= @end <= time and @can_wait_until(time)
   claim every block in @blocks { (old @blocks).has(block) or block.kind is :recall(_) }
-  claim has_no_room(@lesson, @tracks, @recalled, @end, time)
+  claim has_no_room(@played, @tracks, @recalled, @end, time)
 
   for at, phrase in copy @due {
     invariant every tried in @due[..at] {
-      if not @recalled.has(tried) and is_ready(@lesson, @tracks, tried, @end) {
-        time < @end + recall_length(@lesson, tried)
+      if not @recalled.has(tried) and is_ready(@played, @tracks, tried, @end) {
+        time < @end + recall_length(@played, tried)
       }
     }
 
@@ -282,13 +282,13 @@ fn Timeline.recall_by(edit self, phrase: PhraseId, time: Tenths) {
   claim every block in @blocks { (old @blocks).has(block) or block.kind is :recall(_) }
   claim every heard, _ in old @recalled { @recalled.has(heard) }
   claim @recalled.has(phrase)
-    or not is_ready(@lesson, @tracks, phrase, @end)
-    or time < @end + recall_length(@lesson, phrase)
+    or not is_ready(@played, @tracks, phrase, @end)
+    or time < @end + recall_length(@played, phrase)
 
   if @recalled.has(phrase) or @untaught_word(phrase) is not none { return }
-  block = Block.recall(@lesson, phrase, @end)
+  block = Block.recall(@played, phrase, @end)
   if block.span.end > time { return }
-  proof with_block(@lesson, @blocks, @tracks, block, @practice_until)
+  proof with_block(@played, @blocks, @tracks, block, @practice_until)
   @recalled[phrase] = block.span
   @end = block.span.end
   @blocks.push(block)
@@ -296,15 +296,15 @@ fn Timeline.recall_by(edit self, phrase: PhraseId, time: Tenths) {
 
 // Gives up the reviews whose windows have closed.
 pub fn Timeline.give_up(edit self) {
-  claim identical(@lesson, old @lesson) and @blocks == old @blocks and @is_over == old @is_over
+  claim identical(@played, old @played) and @blocks == old @blocks and @is_over == old @is_over
   claim @can_wait_until(@end)
 
   spec before = @tracks
   give_up_each(edit @tracks, @end)
-  proof no_room_stays(@lesson, @blocks, before, @tracks, @recalled, @end)
-  proof asking_stays(@lesson, @blocks, before, @tracks, @end)
+  proof no_room_stays(@played, @blocks, before, @tracks, @recalled, @end)
+  proof asking_stays(@played, @blocks, before, @tracks, @end)
   proof past_stays(
-    @lesson,
+    @played,
     @blocks,
     before,
     @tracks,
@@ -317,15 +317,15 @@ pub fn Timeline.give_up(edit self) {
 pub fn Timeline.finish(edit self) {
   proved require @practice_until == 0 or @has_none_due_by(@practice_until)
   proved require not @is_over
-  claim identical(@lesson, old @lesson) and @blocks == old @blocks and @is_over
+  claim identical(@played, old @played) and @blocks == old @blocks and @is_over
   claim every _, track in @tracks { track.pending() is none }
 
   spec before = @tracks
   give_up_each(edit @tracks, none)
   @is_over = true
-  proof no_room_stays(@lesson, @blocks, before, @tracks, @recalled, @end)
-  proof asking_stays(@lesson, @blocks, before, @tracks, @end)
-  proof past_stays(@lesson, @blocks, before, @tracks, @end, 0)
+  proof no_room_stays(@played, @blocks, before, @tracks, @recalled, @end)
+  proof asking_stays(@played, @blocks, before, @tracks, @end)
+  proof past_stays(@played, @blocks, before, @tracks, @end, 0)
 }
 
 fn give_up_each(edit tracks: Tracks, now: Tenths?) {

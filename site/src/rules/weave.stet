@@ -4,6 +4,7 @@ import ./blocks { Block }
 import ./later_words { is_as_played, with_later_words }
 import ./lesson { Lesson }
 import ./phrases { PhraseId }
+import ./played_lesson { PlayedLesson }
 import ./room { is_ready }
 import ./timeline { Timeline }
 import ./times { Tenths, second }
@@ -16,21 +17,29 @@ const patience = 4 * second
 data Candidate { phrase: PhraseId, opens: Tenths, closes: Tenths }
 
 pub fn weave(lesson: Lesson) -> Timeline {
-  claim is_as_played(result.lesson, lesson) and result.clips() == lesson.clips
+  claim is_as_played(result.played, lesson) and result.clips() == lesson.clips
 
   // Every round of every phrase that's taught is accounted for, as asked or as missed.
   claim every _, track in result.tracks { track.reviews.size == lesson.pace.rounds }
   claim result.is_over
 
-  var timeline = Timeline(with_later_words(lesson))
-  spec played = timeline.lesson
-  for at, clip in lesson.clips {
-    invariant identical(timeline.lesson, played) and timeline.clips() == lesson.clips[..at]
+  weave_played(with_later_words(lesson))
+}
+
+pub fn weave_played(take played: PlayedLesson) -> Timeline {
+  claim identical(result.played, old played) and result.clips() == (old played).clips
+  claim every _, track in result.tracks { track.reviews.size == (old played).pace.rounds }
+  claim result.is_over
+
+  clips = copy played.clips
+  var timeline = Timeline(played)
+  for at, clip in clips {
+    invariant identical(timeline.played, old played) and timeline.clips() == clips[..at]
 
     // Any practice has had all its reviews, so the lesson may end here.
     invariant timeline.practice_until == 0 or timeline.has_none_due_by(timeline.practice_until)
 
-    is_last_chance = at == lesson.clips.size - 1 and clip.content is not :practice(_)
+    is_last_chance = at == clips.size - 1 and clip.content is not :practice(_)
     length = timeline.block_for(clip).span.length()
     ask_what_is_due(edit timeline, next_break: if is_last_chance { none } else { length })
     timeline.add_clip(clip)
@@ -45,7 +54,7 @@ pub fn weave(lesson: Lesson) -> Timeline {
 // comes, and is none if the lesson ends first.
 fn ask_what_is_due(edit timeline: Timeline, next_break: Tenths? = 0) {
   proved require not timeline.is_over
-  claim identical(timeline.lesson, old timeline.lesson) and timeline.clips() == old timeline.clips()
+  claim identical(timeline.played, old timeline.played) and timeline.clips() == old timeline.clips()
   claim not timeline.is_over
     and timeline.has_none_due_by(max(timeline.end, timeline.practice_until))
 
@@ -92,7 +101,7 @@ fn choose(timeline: Timeline, next_break: Tenths?) -> PhraseId? {
       if waiting_review(timeline, other) is some(urgent) and closing(urgent) < closing(next) {
         timeline.end < opening(urgent)
           and (timeline.end + 40 < opening(urgent)
-            or Block.review(timeline.lesson, phrase, 0, timeline.end).span.end <= closing(urgent))
+            or Block.review(timeline.played, phrase, 0, timeline.end).span.end <= closing(urgent))
       }
     }
   }
@@ -114,7 +123,7 @@ fn choose(timeline: Timeline, next_break: Tenths?) -> PhraseId? {
 
   // A review goes ahead of whatever plays next if it would have no chance after that.
   next_chance: Tenths? = match due {
-    some(next) => Block.review(timeline.lesson, next.phrase, 0, now).span.end
+    some(next) => Block.review(timeline.played, next.phrase, 0, now).span.end
     none => next_break.map(length => now + length)
   }
 
@@ -134,7 +143,7 @@ fn candidates(timeline: Timeline) -> List<Candidate> {
   }
 
   claim every phrase, track in timeline.tracks {
-    if is_ready(timeline.lesson, timeline.tracks, phrase, timeline.end)
+    if is_ready(timeline.played, timeline.tracks, phrase, timeline.end)
         and track.pending() is some(review)
         and timeline.end <= review.since + 2 * review.wait {
       any candidate in result { is_window_of(candidate, review) }

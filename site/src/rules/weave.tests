@@ -141,7 +141,7 @@ fn is_taught_by(timeline: Timeline, id: PhraseId, time: Tenths, depth: Int = 5) 
     block => block.span.end <= time and block.lines.any(line => line.says == :example(id))
   )
     and (depth == 0
-      or Set.of(timeline.lesson.phrase(id).builds_on)
+      or Set.of(timeline.played.phrase(id).builds_on)
         .all(word => is_taught_by(timeline, word, time, depth: depth - 1)))
 }
 

@@ -2,9 +2,10 @@
 import ./blocks { Block, Kind }
 import ./clips { Content }
 import ./cues { Voice }
-import ./lesson { Lesson, LessonId, Source }
+import ./lesson { LessonId, Source }
 import ./misses { Obstacle, RecallObstacle }
 import ./phrases { PhraseId }
+import ./played_lesson { PlayedLesson }
 import ./shelf { Shelf }
 import ./timeline { Timeline }
 import ./times { clock, in_words, second }
@@ -26,12 +27,12 @@ pub fn kind_of(content: Content) -> ClipKind {
   }
 }
 
-pub fn clip_title(lesson: Lesson, content: Content) -> Text {
+pub fn clip_title(lesson: PlayedLesson, content: Content) -> Text {
   label = kind_of(content).label
   if content is :teaching(id) { "{label} {lesson.phrase(id).name()}" } else { label }
 }
 
-pub fn clip_detail(lesson: Lesson, content: Content) -> Text {
+pub fn clip_detail(lesson: PlayedLesson, content: Content) -> Text {
   match content {
     :teaching(id) => lesson.phrase(id).meaning
     :dialogue(dialogue) => dialogue.scene.text
@@ -56,7 +57,7 @@ pub fn part_notes(block: Block) -> List<Text> {
   notes
 }
 
-pub fn block_title(lesson: Lesson, kind: Kind) -> Text {
+pub fn block_title(lesson: PlayedLesson, kind: Kind) -> Text {
   match kind {
     :clip(clip) => clip_title(lesson, clip.content)
     :review(id, round) => "Review {round + 1} of {lesson.phrase(id).name()}"
@@ -67,7 +68,7 @@ pub fn block_title(lesson: Lesson, kind: Kind) -> Text {
 
 pub fn window_of(review: Review) -> Text { "{clock(review.opens())}–{clock(review.closes())}" }
 
-pub fn explain(lesson: Lesson, obstacle: Obstacle) -> Text {
+pub fn explain(lesson: PlayedLesson, obstacle: Obstacle) -> Text {
   match obstacle {
     :untaught(word) => "“{lesson.phrase(word).name()}” hasn’t been taught by then."
     :lesson_ends => "The lesson ends first."
@@ -76,22 +77,23 @@ pub fn explain(lesson: Lesson, obstacle: Obstacle) -> Text {
   }
 }
 
-pub fn explain_recall(lesson: Lesson, obstacle: RecallObstacle) -> Text {
+pub fn explain_recall(lesson: PlayedLesson, obstacle: RecallObstacle) -> Text {
   match obstacle {
     :untaught(word) => "“{lesson.phrase(word).name()}” hasn’t been taught."
     :no_room => "There’s no room for it in the warm-up or the quiet."
   }
 }
 
-// What else changes if this phrase is deleted. This is empty if nothing does.
-pub fn what_goes_with(lesson: Lesson, id: PhraseId) -> Text {
+// What else changes if this phrase is deleted. This is empty if nothing does. An earlier phrase
+// that waits for it as a later word counts too, so this takes the lesson as it's played.
+pub fn what_goes_with(lesson: PlayedLesson, id: PhraseId) -> Text {
   dialogues = lesson.clips.filter(clip => clip.content is :dialogue(_))
   lines = dialogues.sum(clip => clip.content.phrases().count(spoken => spoken == id))
   emptied = dialogues.count(clip => clip.without(id) is none)
   builders = lesson.phrases.count((_, phrase) => phrase.builds_on.has(id))
 
   var sentences = List<Text>()
-  if lesson.position_of_teaching(id) is not none { sentences.push("Its teaching clip goes too.") }
+  if lesson.teaches(id) { sentences.push("Its teaching clip goes too.") }
   if lines > 0 {
     sentences.push("Dialogues lose {lines.with_noun("line", "lines")}.")
   }
@@ -126,7 +128,7 @@ pub fn what_later_lessons_keep(shelf: Shelf, id: LessonId, phrase: PhraseId?) ->
 }
 
 pub fn totals(timeline: Timeline) -> Text {
-  planned = (timeline.tracks.size * timeline.lesson.pace.rounds).with_noun("review", "reviews")
+  planned = (timeline.tracks.size * timeline.played.pace.rounds).with_noun("review", "reviews")
   quiet = timeline.blocks.sum(block => if block.kind is :quiet { block.span.length() } else { 0 })
   var text = "{clock(timeline.end)} long · {timeline.asked_count()} of {planned} woven in"
   if not timeline.due.is_empty() {

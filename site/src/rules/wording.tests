@@ -1,4 +1,6 @@
 import ./helpers { chat, lesson_of, talk }
+import ./later_words { with_later_words }
+import ./lesson { Lesson }
 
 type Known = Int where 1 <= it <= 3
 type Lines = List<Known> where 1 <= it.size <= 3
@@ -26,7 +28,7 @@ test "the warning owns up to each clip and line that a deletion takes" (
   lost_dialogues = dialogues(before).size - dialogues(after).size
   lost_others = before.clips.size - after.clips.size - lost_dialogues
 
-  warning = what_goes_with(before, id)
+  warning = what_goes_with(with_later_words(before), id)
   expect warning.contains("lose {lost_lines} line") == (lost_lines > 0)
   expect warning.contains("all of {lost_dialogues} dialogue") == (lost_dialogues > 0)
   expect lost_others == if warning.contains("Its teaching clip") { 1 } else { 0 }

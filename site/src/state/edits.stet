@@ -22,7 +22,7 @@ pub action delete_phrase(id: PhraseId) {
 
   name = (studio.current.phrases.get(id) else return).name()
   kept = what_later_lessons_keep(studio.shelf, studio.open_id, id)
-  detail: Text = "{what_goes_with(studio.timeline.lesson, id)} {kept}".trim()
+  detail: Text = "{what_goes_with(studio.timeline.played, id)} {kept}".trim()
   asked_about = copy studio.open_id
   if not detail.is_empty() {
     is_sure = await dialog.confirm(

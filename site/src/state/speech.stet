@@ -42,7 +42,11 @@ pub fn toggle() { @is_on = not @is_on }
 task read_aloud {
   restart on @line
 
-  if @line is some(heard) { speak(cue_for(studio.current, heard.says)) } else { Speech.hush() }
+  if @line is some(heard) {
+    speak(cue_for(studio.timeline.played, heard.says))
+  } else {
+    Speech.hush()
+  }
 }
 
 // A silence cuts nothing off, so a slow voice can finish its line. Many devices have no Arabic

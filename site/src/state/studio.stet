@@ -30,8 +30,12 @@ pub live lessons = @saved.value.lessons
 pub live is_unreadable = @saved.is_unreadable
 pub live open_id = @saved.value.nearest(@wanted_id)
 
+// Forms and edits begin from this, which has only the links that are saved.
 pub live current = @saved.value.open(@open_id)
+
+// All that's heard comes from this. Its `played` lesson also has the links to later words.
 pub live timeline = weave(@current)
+
 pub live can_undo = @history.can_undo()
 pub live can_redo = @history.can_redo()
 

@@ -11,7 +11,7 @@ import ../state/studio
 pub view AddMenu() {
   // What earlier lessons have taught would make this too long, and can be taught from the table.
   live untaught = studio.current.phrases.keys()
-    .filter(id => not studio.timeline.tracks.has(id) and not studio.current.is_known(id))
+    .filter(id => not studio.timeline.tracks.has(id) and not studio.timeline.played.is_known(id))
 
   <Menu class="primary">
     view label() { <Icon name={icons.plus}/>"Add" }

@@ -9,7 +9,7 @@ import ./parts { hue }
 pub view DueList() {
   live upcoming = upcoming_at(studio.timeline, player.position)
   live recalls = recalls_from(studio.timeline, player.position)
-  live has_taught = not studio.current.taught_earlier.is_empty()
+  live has_taught = not studio.timeline.played.taught_earlier.is_empty()
     or studio.timeline.tracks.any((_, track) => track.taught.end <= player.position)
 
   <section class="panel due" aria-label="Due for review">

@@ -87,5 +87,5 @@ pub view Lane(scale: Scale) {
 }
 
 fn tip(block: Block) -> Text {
-  "{block_title(studio.current, block.kind)} at {clock(block.span.start)}"
+  "{block_title(studio.timeline.played, block.kind)} at {clock(block.span.start)}"
 }

@@ -46,13 +46,15 @@ pub view MissedRecalls() {
     phrase = studio.current.phrases.get(id) else continue
     <div class="phrase tinted" style.--hue={hue(id)}>
       <h3>{phrase.sound}" "<Arabic text={phrase.arabic}/></h3>
-      <ul><li><span><b>"Recall."</b>" {explain_recall(studio.current, obstacle)}"</span></li></ul>
+      <ul>
+        <li><span><b>"Recall."</b>" {explain_recall(studio.timeline.played, obstacle)}"</span></li>
+      </ul>
     </div>
   }
 }
 
 view PracticeOffer() {
-  live needed = remedies.practice_needed(studio.timeline.lesson)
+  live needed = remedies.practice_needed(studio.current, studio.timeline)
 
   length = @needed else return
 
@@ -76,7 +78,8 @@ view PhraseMisses(id: PhraseId, rounds: [Size]) {
         obstacle = misses.obstacle(studio.timeline, id, review)
         <li>
           <span>
-            <b>"Review {round + 1}, {window_of(review)}."</b>" {explain(studio.current, obstacle)}"
+            <b>"Review {round + 1}, {window_of(review)}."</b>
+            " {explain(studio.timeline.played, obstacle)}"
           </span>
           <Remedy id={id} review={review} obstacle={obstacle}/>
         </li>

@@ -39,7 +39,7 @@ fn title_of(id: LessonId) -> Text { studio.lessons.get(id)?.title else "" }
 
 fn last_taught_in(id: PhraseId) -> Text {
   if studio.timeline.tracks.has(id) { return studio.current.title }
-  title_of((studio.current.taught_earlier.get(id) else return "").lesson)
+  title_of((studio.timeline.played.taught_earlier.get(id) else return "").lesson)
 }
 
 fn row_for(id: PhraseId, phrase: Phrase) -> Row {
@@ -56,7 +56,7 @@ fn row_for(id: PhraseId, phrase: Phrase) -> Row {
     last_taught_in: last_taught_in(id),
     taught_at: track?.taught.start,
     reviews: track?.asked_count() else 0,
-    is_known: studio.current.is_known(id),
+    is_known: studio.timeline.played.is_known(id),
     entered_in: studio.current.sources.get(id)?.lesson,
   }
 }
@@ -65,8 +65,8 @@ pub view PhraseTable() {
   var shows_earlier = false
   live is_following = studio.current.follows is not none
 
-  // The timeline's phrases also have the later lessons' words that they wait for here.
-  live rows = studio.timeline.lesson.phrases.filter_map((id, phrase) => {
+  // As they're played, earlier phrases also build on the later words that they wait for here.
+  live rows = studio.timeline.played.phrases.filter_map((id, phrase) => {
     is_shown = @shows_earlier or studio.current.owns(id) or studio.timeline.tracks.has(id)
     if is_shown { row_for(id, phrase) } else { none }
   })

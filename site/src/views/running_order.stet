@@ -15,8 +15,8 @@ live rows = studio.timeline.blocks.filter_map(block => {
   some(Row {
     clip,
     span: block.span,
-    title: clip_title(studio.current, clip.content),
-    detail: clip_detail(studio.current, clip.content),
+    title: clip_title(studio.timeline.played, clip.content),
+    detail: clip_detail(studio.timeline.played, clip.content),
     notes: part_notes(block),
   })
 })

@@ -29,10 +29,10 @@ pub view Stage() {
 }
 
 view CurrentLine(heard: Heard) {
-  cue = cue_for(studio.current, heard.line.says)
+  cue = cue_for(studio.timeline.played, heard.line.says)
 
   <p class="eyebrow">
-    <b>{cue.voice.label}</b>" · {block_title(studio.current, heard.block.kind)}"
+    <b>{cue.voice.label}</b>" · {block_title(studio.timeline.played, heard.block.kind)}"
   </p>
   <div class="line">
     if not cue.voice.speaks_arabic() {
