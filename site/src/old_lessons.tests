@@ -1,6 +1,7 @@
 // Lessons that earlier versions of the page saved, which have to go on opening as they did.
 import json
 import test_tabs { BrowserTab, css, open_tab }
+import ./rules/borrowing { without_unused }
 import ./rules/helpers { lesson_of, talk, taught_twice }
 import ./visits { clip_times, clip_titles, open_file, open_text, pick_for_clip }
 
@@ -38,7 +39,7 @@ test "a dialogue that an earlier page wrote is played by nobody, in the browser 
 }
 
 test "a saved lesson that teaches a phrase twice loses its second clip, and nothing else" {
-  lessons = "[[1,{taught_twice()}],[2,{json.encode(lesson_of([talk(10)]))}]]"
+  lessons = "[[1,{taught_twice()}],[2,{json.encode(without_unused(lesson_of([talk(10)])))}]]"
   tab = open_text(`{"lessons":` + lessons + `,"last_opened":1,"next_id":3}`)
   expect clip_titles(tab) == ["Teach biddi", "Narration"]
   tab.click("Lessons")

@@ -2,7 +2,7 @@
 import json
 import test_tabs { BrowserTab, css, open_tab }
 import ./rules/helpers { coffee, course, one, talk, two, want }
-import ./rules/lesson { Lesson }
+import ./rules/saved_lesson { SavedLesson }
 import ./state/speech { Speech }
 import ./visits {
   FakeSpeech, add_phrase, begin_lesson, clip_titles, delete_lesson, open_lesson, open_one_and_two,
@@ -177,7 +177,7 @@ test "Undo and Redo last until another tab edits, and never erase its edit" (mov
   set_time_limit(2m)
   var shelf = course(), model = Model {}
   shelf.last_opened = one
-  _ = shelf.add(Lesson("Apart"))
+  _ = shelf.add(SavedLesson("Apart"))
   tab = open_shelf(shelf)
   for move in [Move.slide, :slide, :undo] + moves + [:redo, :undo, :undo] {
     make_move(tab, edit model, move)

@@ -2,8 +2,8 @@
 import json
 import test_tabs { BrowserTab, css, open_tab, wait }
 import ./rules/helpers { add_after, chat, course_with_tea, enter, id_of, one, script_of }
-import ./rules/lesson { Lesson }
 import ./rules/sample { coffee_lesson }
+import ./rules/saved_lesson { SavedLesson }
 import ./rules/shelf { Shelf }
 import ./state/speech { Speech }
 import ./visits { FakeSpeech, open_file, open_text, open_with, save_text, saved_shelf }
@@ -13,7 +13,7 @@ with test_tabs
 // The sample and "Taxis", with one bad value in the sample.
 fn damaged_shelf() -> Text {
   var both = Shelf(coffee_lesson())
-  _ = both.add(Lesson("Taxis"))
+  _ = both.add(SavedLesson("Taxis"))
   json.encode(both).replace(`"growth":25`, `"growth":24`)
 }
 

@@ -2,8 +2,10 @@
 // it uses, so that it can keep the phrase whatever becomes of the lesson that it came from. When
 // it's opened, those copies are brought up to date, and it's given one of every other earlier
 // phrase.
+import ./clips { Clip }
 import ./lesson { LastTaught, Lesson, LessonId, Source }
 import ./phrases { Phrase, PhraseId, Phrases, needs, words_in }
+import ./saved_lesson { SavedLesson }
 
 // A phrase's links are ids in its own lesson, so `words` says where each of them was entered.
 data Entered { phrase: Phrase, words: List<Source> }
@@ -17,11 +19,11 @@ pub type Earlier { phrases: Map<Source, Entered> = Map(), lessons: List<Teaching
 pub fn Earlier.new() -> Earlier { Earlier {} }
 
 // The lessons are added in the order of the course.
-pub fn Earlier.add(edit self, id: LessonId, lesson: Lesson) {
+pub fn Earlier.add(edit self, id: LessonId, lesson: SavedLesson) {
   sources = Map.of(lesson.phrases.keys(), phrase => (phrase, @source_of(id, lesson, phrase)))
   for phrase, source in sources {
     if source.lesson != id { continue }
-    entered = lesson.phrase(phrase)
+    entered = lesson.phrases[phrase]
     @phrases[source] = Entered {
       phrase: entered,
       words: entered.builds_on.map(word => sources[word]),
@@ -38,21 +40,21 @@ pub fn Earlier.add(edit self, id: LessonId, lesson: Lesson) {
 }
 
 // A copy whose phrase has gone is the lesson's own.
-fn Earlier.source_of(self, id: LessonId, lesson: Lesson, phrase: PhraseId) -> Source {
+fn Earlier.source_of(self, id: LessonId, lesson: SavedLesson, phrase: PhraseId) -> Source {
   if lesson.sources.get(phrase) is some(source) and @phrases.has(source) { return source }
   Source { lesson: id, phrase }
 }
 
 // The lesson with every earlier phrase as it is now. A phrase that's no longer among them becomes
 // its own if it uses it, and is otherwise dropped.
-pub fn with_earlier(saved: Lesson, earlier: Earlier) -> Lesson {
+pub fn with_earlier(saved: SavedLesson, earlier: Earlier) -> Lesson {
   // It keeps its clips. Each phrase of its own goes on waiting for every word that's still here.
   claim result.clips == saved.clips
   claim every id, _ in result.phrases {
     not result.owns(id) or has_words(result.phrases, saved.phrases, id)
   }
 
-  if saved.sources.is_empty() and earlier.phrases.is_empty() { return saved }
+  if saved.sources.is_empty() and earlier.phrases.is_empty() { return Lesson.alone(saved) }
 
   ids = ids_for(saved, earlier)
   sources = Map.of(ids.keys(), source => (ids[source], source))
@@ -64,12 +66,10 @@ pub fn with_earlier(saved: Lesson, earlier: Earlier) -> Lesson {
     }
   }
 
-  used = used_by(saved, phrases)
-  var opened = copy saved
-  opened.set_phrases(phrases.filter((id, _) => sources.has(id) or used.has(id)))
-  opened.sources = sources
-  opened.taught_earlier = last_taught(earlier.lessons, ids)
-  opened.ages = ages_of(earlier.lessons, sources)
+  used = used_by(saved.own_ids(), saved.clips, phrases)
+  phrases.retain((id, _) => sources.has(id) or used.has(id))
+  ages = ages_of(earlier.lessons, sources)
+  var opened = Lesson.in_course(saved, phrases, sources, ages, last_taught(earlier.lessons, ids))
   keep_words(edit opened, saved.phrases)
   opened
 }
@@ -111,7 +111,7 @@ fn ages_of(lessons: [Teachings], sources: Map<PhraseId, Source>) -> Map<PhraseId
 }
 
 // The id that each earlier phrase goes by in this lesson.
-fn ids_for(saved: Lesson, earlier: Earlier) -> Map<Source, PhraseId> {
+fn ids_for(saved: SavedLesson, earlier: Earlier) -> Map<Source, PhraseId> {
   var ids = Map<Source, PhraseId>(), taken = Set.of(saved.phrases.keys())
   for id, source in saved.sources {
     if earlier.phrases.has(source) and saved.phrases.has(id) { ids[source] = id }
@@ -137,12 +137,12 @@ fn usual_id(source: Source) -> PhraseId {
   source.phrase.floor_mod(hue_count) - hue_count * (turns + 1)
 }
 
-// Its own phrases, those that are spoken in its clips, and all the words of both.
-fn used_by(lesson: Lesson, phrases: Phrases) -> Set<PhraseId> {
-  claim every id, _ in lesson.phrases { not lesson.owns(id) or result.has(id) }
+// A lesson's own phrases, those that are spoken in its clips, and all the words of both.
+fn used_by(own: [PhraseId], clips: [Clip], phrases: Phrases) -> Set<PhraseId> {
+  claim every id in own { result.has(id) }
 
   var used = Set<PhraseId>()
-  direct = lesson.own_ids() + lesson.clips.flat_map(clip => clip.content.phrases())
+  direct = own + clips.flat_map(clip => clip.content.phrases())
   for id in direct {
     for word in words_in(phrases, id) { used.add(word) }
   }
@@ -197,18 +197,14 @@ spec fn only_gains_links(before: Lesson, after: Lesson) -> Bool {
 }
 
 // The lesson as it's saved, with only those earlier phrases that it uses.
-pub fn without_unused(take lesson: Lesson) -> Lesson {
-  claim result.clips == (old lesson).clips
-  claim every id, phrase in (old lesson).phrases {
-    not (old lesson).owns(id) or result.phrases.get(id) == phrase
+pub fn without_unused(lesson: Lesson) -> SavedLesson {
+  claim result.clips == lesson.clips
+  claim every id, phrase in lesson.phrases {
+    not lesson.owns(id) or result.phrases.get(id) == phrase
   }
 
-  if lesson.sources.is_empty() { return lesson }
+  if lesson.sources.is_empty() { return SavedLesson.of(lesson, lesson.phrases) }
 
-  used = used_by(lesson, lesson.phrases)
-  lesson.set_phrases(lesson.phrases.filter((id, _) => used.has(id)))
-  lesson.sources.retain((id, _) => used.has(id))
-  lesson.taught_earlier.clear()
-  lesson.ages.clear()
-  lesson
+  used = used_by(lesson.own_ids(), lesson.clips, lesson.phrases)
+  SavedLesson.of(lesson, lesson.phrases.filter((id, _) => used.has(id)))
 }

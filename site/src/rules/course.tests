@@ -172,7 +172,7 @@ fn copy_links(shelf: Shelf, edit model: Model) {
   for _, lesson in shelf.lessons {
     for id in lesson.own_ids() {
       model.words[name_of(lesson.phrases, id)].links =
-        lesson.phrase(id).builds_on.map(it => name_of(lesson.phrases, it))
+        lesson.phrases[id].builds_on.map(it => name_of(lesson.phrases, it))
     }
   }
 }

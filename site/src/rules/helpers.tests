@@ -1,10 +1,12 @@
 // Small lessons for the tests, with round lengths that are easy to add up by hand.
 import json
+import ./borrowing { without_unused }
 import ./clips { Content, Dialogue, Narration, Speaker, Turn }
 import ./drafts { PhraseDraft }
 import ./lesson { Lesson, LessonId }
 import ./misses { missed_recalls }
 import ./phrases { Phrase, PhraseId }
+import ./saved_lesson { SavedLesson }
 import ./script
 import ./shelf { Shelf }
 import ./times { Length, clock }
@@ -108,9 +110,7 @@ pub fn course_with_later_word() -> Shelf {
 }
 
 pub fn add_after(edit shelf: Shelf, previous: LessonId, title: Str) -> LessonId {
-  var made = Lesson(title)
-  made.follows = previous
-  shelf.add(made)
+  shelf.add(SavedLesson(title, follows: previous))
 }
 
 // "One" teaches "marhaba" and "shukran", and then has the dialogue below and a minute's practice.
@@ -180,6 +180,6 @@ pub fn just_recalls(lines: [Text]) -> List<Text> {
 
 // The page can't make this lesson, so it's as if someone had edited a file by hand.
 pub fn taught_twice() -> Text {
-  json.encode(lesson_of([:teaching(want), talk(10), :teaching(coffee)]))
+  json.encode(without_unused(lesson_of([:teaching(want), talk(10), :teaching(coffee)])))
     .replace(`"teaching":2`, `"teaching":1`)
 }

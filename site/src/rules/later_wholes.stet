@@ -1,9 +1,10 @@
 // A word that's entered after the phrases that have it is linked to them. This does that for the
 // phrases of later lessons, as drafts.stet does for the lesson's own.
+import ./borrowing { without_unused }
 import ./drafts { PhraseDraft }
-import ./lesson { LessonId, Source }
+import ./lesson { Lesson, LessonId, Source }
 import ./phrases { PhraseId, words_in }
-import ./shelf { Lessons, Shelf }
+import ./shelf { Shelf }
 import ./spelling { has_part }
 
 // The later lessons' phrases that have this Arabic, and didn't have the word as it's saved.
@@ -19,7 +20,7 @@ pub fn later_wholes(shelf: Shelf, id: LessonId, word: PhraseId?, arabic: Str) ->
   for later in shelf.with_later_ids(id).filter(other => other != id) {
     lesson = shelf.lesson(later)
     for phrase in lesson.own_ids() {
-      whole = lesson.phrase(phrase).arabic
+      whole = lesson.phrases[phrase].arabic
       if has_part(whole, arabic) and not has_part(whole, before) {
         found.push(Source { lesson: later, phrase })
       }
@@ -41,7 +42,7 @@ pub fn save_phrase(edit shelf: Shelf, id: LessonId, draft: PhraseDraft) {
   shelf.put(id, lesson)
   if wholes.is_empty() { return }
 
-  var linked: Lessons = Map()
+  var linked = Map<LessonId, Lesson>()
   for whole in wholes {
     edit later = linked.get_or_insert_by(whole.lesson, () => shelf.open(whole.lesson))
     part =
@@ -51,5 +52,5 @@ pub fn save_phrase(edit shelf: Shelf, id: LessonId, draft: PhraseDraft) {
     }
   }
 
-  shelf.put_all(id, linked)
+  shelf.put_all(id, Map.of(linked.keys(), later => (later, without_unused(linked[later]))))
 }

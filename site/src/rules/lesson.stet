@@ -1,5 +1,10 @@
-// A lesson as the teacher writes it. It has no reviews, since those are woven in afresh after every
-// change, and so no edit can leave one in the wrong place.
+// A lesson while the teacher has it open. It has no reviews, since those are woven in afresh after
+// every change, and so no edit can leave one in the wrong place.
+//
+// A lesson has a type for each of its three states:
+// - A SavedLesson is what's stored or downloaded, with only the earlier phrases that it uses.
+// - A Lesson has every earlier phrase, and is what's edited. borrowing.stet opens and saves one.
+// - A PlayedLesson also has the links to later words, and is what's woven into a timeline.
 import json { Json }
 import ./clips { Clip, ClipId, Content }
 import ./links {
@@ -8,6 +13,7 @@ import ./links {
 }
 import ./pace { Pace }
 import ./phrases { Phrase, PhraseId, Phrases, needs }
+import ./saved_lesson { SavedLesson }
 
 pub type LessonId = Int
 
@@ -23,58 +29,83 @@ pub type Lesson {
   pub title: Text,
   pub follows: LessonId? = none,
   pub pace: Pace = Pace {},
+  // These are its own, and a copy of every phrase of its earlier lessons.
   pub readonly phrases: Phrases = Map(),
-  // These phrases are copies of an earlier lesson's, which borrowing.stet keeps up to date.
-  pub sources: Map<PhraseId, Source> = Map(),
-  // This is worked out as the lesson is opened, and has the most recently taught phrase first.
-  pub taught_earlier: Map<PhraseId, LastTaught> = Map(),
-  // So is this, which says how many lessons ago each of those copies was entered or kept.
-  pub ages: Map<PhraseId, Int> = Map(),
+  // Where each copy came from, and how many lessons ago it was entered or kept.
+  pub readonly sources: Map<PhraseId, Source> = Map(),
+  pub readonly ages: Map<PhraseId, Int> = Map(),
+  // The most recently taught phrase is first.
+  pub readonly taught_earlier: Map<PhraseId, LastTaught> = Map(),
   // These are in the order that they play.
   pub readonly clips: List<Clip> = [],
-  next_id: Int = 1,
+  pub readonly next_id: Int = 1,
 }
-  // Nothing refers to a phrase that has gone.
-  // allow(slow-guard): The inner loop looks each link up just once.
-  claim every _, phrase in @phrases { has_all(@phrases, phrase.builds_on) }
-  // allow(slow-guard): The inner loop looks each line up just once.
-  claim every clip in @clips { has_all(@phrases, clip.content.phrases()) }
-  // No two phrases or clips share an id.
-  claim every id, _ in @phrases { id < @next_id }
-  claim every clip in @clips { clip.id < @next_id }
-  // allow(slow-guard): Clips are arranged by hand, so there are a few hundred at most.
-  claim every later in 0..@clips.size {
-    every earlier in 0..later { @clips[earlier].id != @clips[later].id }
-  }
-  // A phrase has at most one teaching clip.
-  // allow(slow-guard): Clips are arranged by hand, so there are a few hundred at most.
-  claim every later in 0..@clips.size {
-    every earlier in 0..later { not teach_the_same(@clips[earlier], @clips[later]) }
-  }
+  claim has_sound_ids(@phrases, @clips, @next_id)
+  claim teaches_once(@clips)
 
-pub Lesson is Json {
-  skip taught_earlier
-  skip ages
+// Nothing refers to a phrase that has gone, and no two phrases or clips share an id.
+pub spec fn has_sound_ids(phrases: Phrases, clips: [Clip], next_id: Int) -> Bool {
+  every _, phrase in phrases { has_all(phrases, phrase.builds_on) }
+    and every clip in clips { has_all(phrases, clip.content.phrases()) }
+    and every id, _ in phrases { id < next_id }
+    and every clip in clips { clip.id < next_id }
+    and every later in 0..clips.size {
+      every earlier in 0..later { clips[earlier].id != clips[later].id }
+    }
 }
 
-fn has_all(phrases: Phrases, ids: [PhraseId]) -> Bool { ids.all(id => phrases.has(id)) }
+// A phrase has at most one teaching clip.
+pub spec fn teaches_once(clips: [Clip]) -> Bool {
+  every later in 0..clips.size {
+    every earlier in 0..later { not teach_the_same(clips[earlier], clips[later]) }
+  }
+}
 
-fn teach_the_same(one: Clip, other: Clip) -> Bool {
+pub fn has_all(phrases: Phrases, ids: [PhraseId]) -> Bool { ids.all(id => phrases.has(id)) }
+
+pub fn teach_the_same(one: Clip, other: Clip) -> Bool {
   one.content is :teaching(_) and one.content == other.content
 }
 
 pub fn Lesson.new(title: Str) -> Lesson { Lesson { title } }
 
-// Each phrase and clip uses up an id, and nobody will add a billion of them by hand.
-pub fn Lesson.has_ids_to_spare(self) -> Bool { @next_id <= Int.max_value() - 1_000_000_000 }
+// Opens a lesson that has no earlier phrases.
+pub fn Lesson.alone(saved: SavedLesson) -> Lesson {
+  Lesson {
+    title: saved.title,
+    follows: saved.follows,
+    pace: saved.pace,
+    phrases: saved.phrases,
+    clips: saved.clips,
+    next_id: saved.next_id,
+  }
+}
 
-// No phrase or clip that's added from now on gets an id that the earlier version had given out.
-pub spec fn Lesson.has_used_ids_of(self, earlier: Lesson) -> Bool { @next_id >= earlier.next_id }
+// Opens one that has some. A copy that's new here has an id below 0, and so uses up none of its
+// ids.
+pub fn Lesson.in_course(
+  saved: SavedLesson,
+  take phrases: Phrases,
+  take sources: Map<PhraseId, Source>,
+  take ages: Map<PhraseId, Int>,
+  take taught_earlier: Map<PhraseId, LastTaught>,
+) -> Lesson {
+  require phrases.all(
+    (id, phrase) => (id < 0 or saved.phrases.has(id)) and has_all(phrases, phrase.builds_on)
+  )
+  require saved.clips.all(clip => has_all(phrases, clip.content.phrases()))
 
-pub fn Lesson.skip_ids_of(edit self, earlier: Lesson) {
-  claim @has_used_ids_of(earlier) and identical(self, Lesson { ..old self, next_id: @next_id })
-
-  @next_id = max(@next_id, earlier.next_id)
+  Lesson {
+    title: saved.title,
+    follows: saved.follows,
+    pace: saved.pace,
+    phrases,
+    sources,
+    ages,
+    taught_earlier,
+    clips: saved.clips,
+    next_id: max(saved.next_id, 0),
+  }
 }
 
 pub fn Lesson.phrase(self, id: PhraseId) -> read Phrase {
@@ -91,17 +122,6 @@ pub fn Lesson.age_of(self, id: PhraseId) -> Int { @ages.get(id) else 0 }
 
 pub fn Lesson.id_for(self, source: Source) -> PhraseId? {
   @phrases.keys().first_where(id => @sources.get(id) == source)
-}
-
-// A phrase that's new here has an id below 0, and so uses up none of the lesson's.
-pub fn Lesson.set_phrases(edit self, take phrases: Phrases) {
-  require phrases.all(
-    (id, phrase) => (id < 0 or @phrases.has(id)) and has_all(phrases, phrase.builds_on)
-  )
-  require @clips.all(clip => has_all(phrases, clip.content.phrases()))
-
-  @next_id = max(@next_id, 0)
-  @phrases = phrases
 }
 
 pub fn Lesson.position_of(self, id: ClipId) -> Size? { @clips.find_where(clip => clip.id == id) }
@@ -216,48 +236,4 @@ pub fn Lesson.remove_clip(edit self, id: ClipId) {
   claim every clip in old @clips { @clips.has(clip) == (clip.id != id) }
 
   @clips.retain(clip => clip.id != id)
-}
-
-// A lesson as the page first kept it. One that came from a file could teach a phrase twice. A text
-// whose version has been lost is read this way too, so this has every field that's saved today.
-pub type LessonV1 {
-  title: Text,
-  follows: LessonId? = none,
-  pace: Pace = Pace {},
-  phrases: Phrases = Map(),
-  sources: Map<PhraseId, Source> = Map(),
-  clips: List<Clip> = [],
-  next_id: Int = 1,
-}
-  // allow(slow-guard): The inner loop looks each link up just once.
-  claim every _, phrase in @phrases { has_all(@phrases, phrase.builds_on) }
-  // allow(slow-guard): The inner loop looks each line up just once.
-  claim every clip in @clips { has_all(@phrases, clip.content.phrases()) }
-  claim every id, _ in @phrases { id < @next_id }
-  claim every clip in @clips { clip.id < @next_id }
-  // allow(slow-guard): Clips are arranged by hand, so there are a few hundred at most.
-  claim every later in 0..@clips.size {
-    every earlier in 0..later { @clips[earlier].id != @clips[later].id }
-  }
-
-pub LessonV1 is Json
-
-// Keeps the first teaching clip of each phrase, which is the one that its reviews counted from.
-pub fn LessonV1.upgraded(self) -> Lesson {
-  var clips = List<Clip>()
-  for at, clip in @clips {
-    invariant every kept in clips { @clips[..at].has(kept) }
-
-    if not clips.any(kept => teach_the_same(kept, clip)) { clips.push(clip) }
-  }
-
-  Lesson {
-    title: @title,
-    follows: @follows,
-    pace: @pace,
-    phrases: @phrases,
-    sources: @sources,
-    clips,
-    next_id: @next_id,
-  }
 }

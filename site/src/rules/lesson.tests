@@ -63,13 +63,6 @@ test "clips can be moved, changed and removed" {
   expect contents(lesson) == [talk(7), talk(2)]
 }
 
-test "a saved lesson reads back, unless it names a phrase that it lacks" {
-  lesson = lesson_of([:teaching(want), chat([want, coffee]), :practice(600)])
-  saved = json.encode(lesson)
-  expect json.try_decode<Lesson>(saved) == lesson
-  expect json.try_decode<Lesson>(saved.replace(`"teaching":1`, `"teaching":9`)) is none
-}
-
 test "deleting a phrase leaves a dialogue that had no lines, as one from a file may" {
   var lesson = lesson_of([chat([])])
   lesson.remove_phrase(coffee)

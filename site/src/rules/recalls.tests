@@ -71,7 +71,7 @@ test "a recall that fills its room exactly fits, and a shorter one may pass a lo
     })
   })
 
-  fits = shelf.lesson(one).phrase(want).meaning_length == 6
+  fits = shelf.lesson(one).phrases[want].meaning_length == 6
   expect recalled(shelf, two) == if fits { ["biddi gahwe", "biddi"] } else { ["biddi gahwe"] }
 }
 

@@ -1,6 +1,7 @@
 // Gets what it can out of a saved shelf that can't be read as a whole.
 import json
-import ./lesson { Lesson, LessonId, LessonV1 }
+import ./lesson { LessonId }
+import ./saved_lesson { SavedLesson, UnmendedLesson }
 import ./shelf { Lessons, spare_key }
 
 // The lessons have the ids that they were saved with, since that's how they follow one another.
@@ -38,11 +39,11 @@ fn read_all(entries: [Entry], is_first_layout: Bool) -> Salvage {
   Salvage { lessons, unread_count: entries.size - lessons.size }
 }
 
-fn read_lesson(text: Str, is_first_layout: Bool) -> Lesson? {
+fn read_lesson(text: Str, is_first_layout: Bool) -> SavedLesson? {
   found = if is_first_layout {
-    (try json.try_decode<LessonV1>(text)).upgraded()
+    (try json.try_decode<UnmendedLesson>(text)).mended()
   } else {
-    try json.try_decode<Lesson>(text)
+    try json.try_decode<SavedLesson>(text)
   }
 
   if found.has_ids_to_spare() { found } else { none }

@@ -1,7 +1,8 @@
+import ./borrowing { without_unused }
 import ./helpers {
-  add_after, chat, coffee, contents, course_with_tea, id_of, lesson_of, script_of, sounds, talk,
-  two, want,
+  add_after, chat, coffee, contents, course_with_tea, id_of, lesson_of, script_of, talk, two, want,
 }
+import ./lesson { Lesson }
 import ./shelf { Shelf }
 
 // What's wrong with a lesson, as a change to its text.
@@ -28,14 +29,14 @@ table Title | text: Str {
   escaped   | "\\\"\n"
 }
 
-fn titled(title: Str) -> Lesson {
+fn titled(title: Str) -> SavedLesson {
   var made = lesson_of([:teaching(want), talk(10), :teaching(coffee), chat([want])])
   made.title = title
-  made
+  without_unused(made)
 }
 
-fn saved(lessons: [Lesson]) -> Text {
-  var all = Shelf(lessons[0])
+fn saved(lessons: [SavedLesson]) -> Text {
+  var all = Shelf(Lesson.alone(lessons[0]))
   for lesson in lessons[1..] { _ = all.add(lesson) }
   json.encode(all)
 }
@@ -83,7 +84,8 @@ test "every lesson comes back if the harm is outside them, or the text has been 
 test "a lesson in the first layout that teaches a phrase twice loses only its later clip" {
   text =
     saved([titled("Old")]).replace(`"stet_version":2,`, "").replace(`"teaching":2`, `"teaching":1`)
-  expect salvage(text).lessons.values().map(contents) == [[:teaching(want), talk(10), chat([want])]]
+  expect salvage(text).lessons.values().map(it => contents(Lesson.alone(it)))
+    == [[:teaching(want), talk(10), chat([want])]]
 }
 
 test "nothing comes out of a lesson's own file, or of other JSON" {
@@ -121,7 +123,7 @@ fn recovered(text: Str) -> Shelf {
 fn follows(shelf: Shelf) -> List<LessonId?> { shelf.lessons.values()[3..].map(it => it.follows) }
 
 fn own(shelf: Shelf, id: LessonId) -> List<Text> {
-  sounds(shelf.lesson(id), shelf.lesson(id).own_ids()).sorted()
+  shelf.lesson(id).own_ids().map(it => shelf.lesson(id).phrases[it].sound).sorted()
 }
 
 test "recovered lessons follow each other as before, with the same scripts" {
@@ -140,7 +142,7 @@ test "one whose previous lesson can't be read follows none, and keeps what it us
   no_second = recovered(json.encode(three_lessons()).replace(`"Two"`, harm))
   expect follows(no_second) == [none, none]
   expect own(no_second, 5) == ["biddi", "biddi shāy", "gahwe", "shāy"]
-  expect contents(no_second.lesson(5)) == contents(no_second.lesson(3))
+  expect no_second.lesson(5).clips == no_second.lesson(3).clips
 }
 
 test "a garbled id doesn't make a lesson follow the wrong one, or itself" {

@@ -1,9 +1,10 @@
 // All of a teacher's lessons. There's always at least one, so that there's something to show.
 import json { Json }
 import ./borrowing { Earlier, with_earlier, without_unused }
-import ./lesson { Lesson, LessonId, LessonV1, Source }
+import ./lesson { Lesson, LessonId, Source }
+import ./saved_lesson { SavedLesson, UnmendedLesson }
 
-pub type Lessons = Map<LessonId, Lesson>
+pub type Lessons = Map<LessonId, SavedLesson>
 
 // A key for a lesson that no other follows. The page's own ids are never below 0.
 pub fn spare_key(lessons: Lessons) -> LessonId {
@@ -54,7 +55,7 @@ spec fn only_changes_onward(before: Lessons, after: Lessons, firsts: [LessonId])
 }
 
 pub type Shelf {
-  pub readonly lessons: Map<LessonId, Lesson>,
+  pub readonly lessons: Map<LessonId, SavedLesson>,
   // The lesson that the next visit begins with.
   pub last_opened: LessonId,
   next_id: LessonId,
@@ -68,21 +69,21 @@ pub Shelf is Json {
   version = 2
 
   fn upgrade(take old: ShelfV1) -> Shelf {
-    var lessons = Map<LessonId, Lesson>()
-    for id, lesson in old.lessons { lessons[id] = lesson.upgraded() }
+    var lessons = Map<LessonId, SavedLesson>()
+    for id, lesson in old.lessons { lessons[id] = lesson.mended() }
     Shelf { lessons, last_opened: old.last_opened, next_id: old.next_id }
   }
 }
 
-type ShelfV1 { lessons: Map<LessonId, LessonV1>, last_opened: LessonId, next_id: LessonId }
+type ShelfV1 { lessons: Map<LessonId, UnmendedLesson>, last_opened: LessonId, next_id: LessonId }
   claim @lessons.size > 0
   claim every id, _ in @lessons { id < @next_id }
 
 pub ShelfV1 is Json
 
-pub fn Shelf.new(take first: Lesson) -> Shelf {
-  var lessons = Map<LessonId, Lesson>()
-  lessons[1] = first
+pub fn Shelf.new(first: Lesson) -> Shelf {
+  var lessons = Map<LessonId, SavedLesson>()
+  lessons[1] = without_unused(first)
   Shelf { lessons, last_opened: 1, next_id: 2 }
 }
 
@@ -93,7 +94,7 @@ pub fn Shelf.nearest(self, wanted: LessonId) -> LessonId {
   if @lessons.has(wanted) { wanted } else { @lessons.keys()[0] }
 }
 
-pub fn Shelf.lesson(self, id: LessonId) -> read Lesson {
+pub fn Shelf.lesson(self, id: LessonId) -> read SavedLesson {
   @lessons.get(id) else panic("no lesson has this id")
 }
 
@@ -165,7 +166,7 @@ pub fn Shelf.change(edit self, id: LessonId, make_change: fn(edit Lesson)) {
 }
 
 // Saves a lesson that was opened and changed, and passes the change on to the later ones.
-pub fn Shelf.put(edit self, id: LessonId, take lesson: Lesson) {
+pub fn Shelf.put(edit self, id: LessonId, lesson: Lesson) {
   claim keeps_ids(old @lessons, @lessons)
   claim others_keep_clips(old @lessons, @lessons, id)
 
@@ -181,12 +182,12 @@ pub fn Shelf.put(edit self, id: LessonId, take lesson: Lesson) {
   if is_passed_on { @catch_up(@with_later_ids(id)) }
 }
 
-// These are as they're saved, and in the order of the course.
+// These are in the order of the course.
 pub fn Shelf.earlier_lessons(self, id: LessonId) -> Lessons {
   Map.of(@earlier_ids(id).reversed(), other => (other, copy @lesson(other)))
 }
 
-// All that a change to this lesson can affect, as it's saved.
+// All that a change to this lesson can affect.
 pub fn Shelf.with_later(self, id: LessonId) -> Lessons {
   ids = @with_later_ids(id)
   @lessons.filter((other, _) => ids.has(other))
@@ -196,12 +197,12 @@ pub fn Shelf.with_later(self, id: LessonId) -> Lessons {
 pub fn Shelf.put_all(edit self, id: LessonId, versions: Lessons) {
   claim keeps_ids(old @lessons, @lessons)
 
-  for other, version in versions { @store(other, without_unused(version)) }
+  for other, version in versions { @store(other, version) }
   @catch_up(@with_later_ids(id))
 }
 
 // If it can't follow the lesson that it names, it goes on following the one that it did.
-fn Shelf.store(edit self, id: LessonId, take lesson: Lesson) {
+fn Shelf.store(edit self, id: LessonId, take lesson: SavedLesson) {
   claim keeps_ids(old @lessons, @lessons)
   claim every other: LessonId {
     other == id or identical(@lessons.get(other), (old @lessons).get(other))
@@ -255,7 +256,7 @@ fn Shelf.redirect(edit self, gone: Source, kept: Source) {
   }
 }
 
-pub fn Shelf.add(edit self, take lesson: Lesson) -> LessonId {
+pub fn Shelf.add(edit self, take lesson: SavedLesson) -> LessonId {
   proved require lesson.has_ids_to_spare()
   claim every id, kept in old @lessons { @lessons.get(id) == kept }
 
@@ -307,7 +308,7 @@ pub fn Shelf.remove(edit self, id: LessonId) {
   }
 
   if @lessons.is_empty() {
-    @lessons[@next_id] = Lesson("Untitled lesson")
+    @lessons[@next_id] = SavedLesson("Untitled lesson")
     @next_id += 1
   }
 

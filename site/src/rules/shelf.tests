@@ -132,7 +132,7 @@ test "a form for a kept phrase saves a new one, if that has gone back to its own
   shelf.put_all(one, before)
   shelf.change(two, lesson => _ = draft.save(edit lesson))
   expect own(shelf, two) == ["baddi", "biddi shāy", "shāy"]
-  expect shelf.lesson(one).phrase(want).sound == "biddi"
+  expect shelf.lesson(one).phrases[want].sound == "biddi"
 
   // It's linked wherever it's found, as any new word is.
   expect links(shelf, two, "biddi shāy") == ["baddi", "biddi", "shāy"]

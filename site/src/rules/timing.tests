@@ -2,6 +2,7 @@
 // already recorded. This is a slow model of it, from README.md, that shares no code with
 // weave.stet.
 import random
+import ./borrowing { without_unused }
 import ./clips { Content, Dialogue, Speaker, Turn }
 import ./helpers { chat, talk }
 import ./lesson { LastTaught, Lesson }
@@ -236,15 +237,16 @@ test "every recall begins when the model says, and moves the rest only by the wa
   for _ in 0..10 {
     var lesson = drawn_lesson(edit rng, phrase_count: 14)
     var ids = lesson.phrases.keys()
-    var lessons_ago = 1
+    var lessons_ago = 1, taught_earlier = Map<PhraseId, LastTaught>()
     lesson.pace.warm_up_seconds = 10 * rng.below(4)
     rng.shuffle(edit ids)
     for id in ids[..rng.below(15)] {
       if rng.below(5) == 0 { lessons_ago += 1 + rng.below(4) }
-      lesson.taught_earlier[id] = LastTaught { lesson: 1, lessons_ago }
+      taught_earlier[id] = LastTaught { lesson: 1, lessons_ago }
     }
 
-    expect woven(lesson) == modeled(lesson)
+    later = Lesson.in_course(without_unused(lesson), lesson.phrases, Map(), Map(), taught_earlier)
+    expect woven(later) == modeled(later)
   }
 }
 

@@ -116,7 +116,7 @@ pub fn what_later_lessons_keep(shelf: Shelf, id: LessonId, phrase: PhraseId?) ->
   later = shelf.with_later_ids(id).filter(other => other != id)
   if phrase is some(deleted) {
     source = Source { lesson: id, phrase: deleted }
-    if later.all(other => shelf.lesson(other).id_for(source) is none) { return "" }
+    if not later.any(other => shelf.lesson(other).has_copy_of(source)) { return "" }
     return "Later lessons that use it keep it, untaught until one of them teaches it."
   }
 

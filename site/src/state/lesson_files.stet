@@ -2,13 +2,14 @@
 import browser
 import json { Json }
 import widgets/toasts
-import ../rules/lesson { Lesson, LessonId }
+import ../rules/lesson { LessonId }
 import ../rules/salvage { Salvage, salvage }
+import ../rules/saved_lesson { SavedLesson }
 import ../rules/shelf { Lessons, spare_key }
 import ./studio
 
 // The long name keeps any other JSON that has a title from passing for an empty lesson.
-data LessonFile { listen_and_repeat_lesson: Lesson, earlier: Lessons = Map() }
+data LessonFile { listen_and_repeat_lesson: SavedLesson, earlier: Lessons = Map() }
 LessonFile is Json { is_saved = true }
 
 pub fn download(id: LessonId) {

@@ -3,6 +3,7 @@ import storage
 import extra/undo { History }
 import ../rules/lesson { Lesson, LessonId }
 import ../rules/sample
+import ../rules/saved_lesson { SavedLesson }
 import ../rules/shelf { Lessons, Shelf }
 import ../rules/weave { weave }
 
@@ -111,7 +112,7 @@ pub fn open_lesson(id: LessonId) {
   change_shelf(all => all.last_opened = id)
 }
 
-pub fn add_lesson(added: Lesson) {
+pub fn add_lesson(added: SavedLesson) {
   proved require added.has_ids_to_spare()
 
   open_lesson(change_shelf(all => all.add(copy added)))

@@ -5,6 +5,7 @@ import uploads
 import widgets/dialog
 import ../rules/lesson { Lesson, LessonId }
 import ../rules/merging { merged }
+import ../rules/saved_lesson { SavedLesson }
 import ../rules/wording { what_it_follows }
 import ../state/edits
 import ../state/forms
@@ -34,7 +35,7 @@ pub view LessonsDialog() {
   </dialog.Dialog>
 }
 
-view LessonRow(id: LessonId, saved: Lesson) {
+view LessonRow(id: LessonId, saved: SavedLesson) {
   fn open() {
     studio.open_lesson(id)
     forms.close()
@@ -90,9 +91,7 @@ pub view TitleForm(is_new: Bool) {
     title: Text = unicode.trim(@typed.title)
     follows = @typed.follows
     if is_new {
-      var made = Lesson(title)
-      made.follows = follows
-      studio.add_lesson(made)
+      studio.add_lesson(SavedLesson(title, follows: follows))
     } else {
       studio.change(it => {
         it.title = merged(was.title, title, it.title)

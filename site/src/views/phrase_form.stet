@@ -14,7 +14,7 @@ pub view PhraseForm(id: PhraseId?) {
       .map(whole => "“{studio.current.phrase(whole).name()}”")
     + later_wholes(studio.shelf, studio.open_id, id, @draft.arabic).map(whole => {
       lesson = studio.shelf.lesson(whole.lesson)
-      "“{lesson.phrase(whole.phrase).name()}” in {lesson.title}"
+      "“{lesson.phrases[whole.phrase].name()}” in {lesson.title}"
     })
 
   fn save() {
