@@ -2,9 +2,9 @@
 import json
 import ./borrowing { without_unused }
 import ./clips { Content, Dialogue, Narration, Speaker, Turn }
-import ./drafts { PhraseDraft }
 import ./lesson { Lesson, LessonId }
 import ./misses { missed_recalls }
+import ./phrase_drafts { PhraseDraft }
 import ./phrases { Phrase, PhraseId }
 import ./saved_lesson { SavedLesson }
 import ./script

@@ -1,7 +1,7 @@
 // Runs of adds, edits and deletions, made as the phrase form makes them. The checks find words and
 // follow links by themselves, so that they don't share a mistake with the code.
-import ./drafts { PhraseDraft }
 import ./lesson { Lesson }
+import ./phrase_drafts { PhraseDraft }
 
 // With only three words, phrases are often found in one another. One comes with an ending too.
 table Word  | arabic: Str {
@@ -75,7 +75,7 @@ fn fill_in(edit made: Lesson, opened: PhraseDraft, changes: [Change]) -> (Phrase
     }
   }
 
-  left = if draft.links_wholes { [] } else { draft.wholes(made) }
+  left = if draft.links_wholes { [] } else { draft.own_wholes(made) }
   id = draft.save(edit made)
   (id, taken_out.map(word => (id, word)) + left.map(whole => (whole, id)))
 }

@@ -152,6 +152,10 @@ pub fn Shelf.with_later_ids(self, id: LessonId) -> List<LessonId> {
   found
 }
 
+pub fn Shelf.later_ids(self, id: LessonId) -> List<LessonId> {
+  @with_later_ids(id).filter(other => other != id)
+}
+
 // The lesson as the page works on it, with every phrase of its earlier lessons.
 pub fn Shelf.open(self, id: LessonId) -> Lesson {
   var earlier = Earlier()
@@ -301,7 +305,7 @@ pub fn Shelf.remove(edit self, id: LessonId) {
   claim others_keep_clips(old @lessons, @lessons, id)
 
   previous = @earlier_ids(id).first()
-  later = @with_later_ids(id).filter(other => other != id)
+  later = @later_ids(id)
   @lessons.retain((other, _) => other != id)
   for _, edit lesson in @lessons {
     if lesson.follows == id { lesson.follows = previous }

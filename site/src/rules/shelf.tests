@@ -1,8 +1,8 @@
-import ./drafts { PhraseDraft }
 import ./helpers {
   add_after, chat, coffee, contents, course, course_with_tea, enter, id_of, one, sounds, two, want,
   want_coffee,
 }
+import ./phrase_drafts { PhraseDraft }
 import ./phrases { Phrase }
 
 fn own(shelf: Shelf, id: LessonId) -> List<Text> {
@@ -40,7 +40,7 @@ test "an earlier phrase is found in Arabic, and only those that are used are sav
 test "a new word isn't linked to an earlier lesson's phrase that has it" {
   var shelf = course()
   shelf.change(one, lesson => enter(edit lesson, "بدي شاي", "biddi shāy", "I want tea"))
-  expect PhraseDraft { arabic: "شاي" }.wholes(shelf.open(two)).is_empty()
+  expect PhraseDraft { arabic: "شاي" }.own_wholes(shelf.open(two)).is_empty()
 }
 
 test "a correction shows in later lessons, and is what they keep" {

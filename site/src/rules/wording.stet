@@ -84,6 +84,17 @@ pub fn explain_recall(lesson: PlayedLesson, obstacle: RecallObstacle) -> Text {
   }
 }
 
+// The offer to link a word of this lesson to the phrases that have it.
+pub fn link_offer(shelf: Shelf, id: LessonId, wholes: [Source]) -> Text {
+  names = wholes.map(whole => {
+    lesson = shelf.lesson(whole.lesson)
+    name = "“{lesson.phrases[whole.phrase].name()}”"
+    if whole.lesson == id { name } else { "{name} in {lesson.title}" }
+  })
+
+  "Make {names.join(" and ")} build on this"
+}
+
 // What else changes if this phrase is deleted. This is empty if nothing does. An earlier phrase
 // that waits for it as a later word counts too, so this takes the lesson as it's played.
 pub fn what_goes_with(lesson: PlayedLesson, id: PhraseId) -> Text {
@@ -113,7 +124,7 @@ pub fn what_goes_with(lesson: PlayedLesson, id: PhraseId) -> Text {
 // What becomes of the later lessons if this one is deleted, or just a phrase of it. This is empty
 // if they don't need it.
 pub fn what_later_lessons_keep(shelf: Shelf, id: LessonId, phrase: PhraseId?) -> Text {
-  later = shelf.with_later_ids(id).filter(other => other != id)
+  later = shelf.later_ids(id)
   if phrase is some(deleted) {
     source = Source { lesson: id, phrase: deleted }
     if not later.any(other => shelf.lesson(other).has_copy_of(source)) { return "" }

@@ -3,6 +3,7 @@ import widgets/dialog
 import ../rules/clip_drafts
 import ../rules/clips { ClipId, Content }
 import ../rules/lesson { LessonId }
+import ../rules/phrase_drafts { PhraseDraft }
 import ../rules/phrases { PhraseId }
 import ../rules/remedies { end_position }
 import ../rules/wording { what_goes_with, what_later_lessons_keep }
@@ -14,6 +15,10 @@ pub fn add_clip(content: Content) {
 
 pub fn save_clip(id: ClipId?, opened: Content, typed: Content) {
   studio.change(lesson => clip_drafts.save_clip(edit lesson, id, opened, typed))
+}
+
+pub fn save_phrase(draft: PhraseDraft) {
+  studio.change_onward((shelf, id) => phrase_drafts.save_phrase(edit shelf, id, draft))
 }
 
 // This asks first if the deletion would change anything that isn't in the phrase's own row.

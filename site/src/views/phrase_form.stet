@@ -1,31 +1,22 @@
 // The form that adds or changes a phrase.
 import text_search
 import widgets/combobox { MultiSelect, Option }
-import ../rules/drafts { PhraseDraft }
-import ../rules/later_wholes { later_wholes, save_phrase }
+import ../rules/phrase_drafts { PhraseDraft }
 import ../rules/phrases { PhraseId }
 import ../rules/times { guess_arabic, guess_english }
+import ../rules/wording { link_offer }
+import ../state/edits
 import ../state/studio
 import ./form_parts { FormDialog, LengthField }
 
 pub view PhraseForm(id: PhraseId?) {
   var draft = PhraseDraft.of(studio.current, id)
-  live wholes = @draft.wholes(studio.current)
-      .map(whole => "“{studio.current.phrase(whole).name()}”")
-    + later_wholes(studio.shelf, studio.open_id, id, @draft.arabic).map(whole => {
-      lesson = studio.shelf.lesson(whole.lesson)
-      "“{lesson.phrases[whole.phrase].name()}” in {lesson.title}"
-    })
-
-  fn save() {
-    finished = copy @draft
-    studio.change_onward((all, open_id) => save_phrase(edit all, open_id, finished))
-  }
+  live wholes = @draft.wholes(studio.shelf, studio.open_id, studio.current)
 
   <FormDialog
     title={if id is none { "New phrase" } else { "Edit phrase" }}
     can_save={@draft.is_complete()}
-    on.save={save()}
+    on.save={edits.save_phrase(@draft)}
   >
     <div class="with-length">
       <label>
@@ -52,7 +43,7 @@ pub view PhraseForm(id: PhraseId?) {
     if not @wholes.is_empty() {
       <label>
         <input type="checkbox" checked={edit @draft.links_wholes}/>
-        "Make {@wholes.join(" and ")} build on this"
+        {link_offer(studio.shelf, studio.open_id, @wholes)}
       </label>
     }
     if id is none {

@@ -2,11 +2,11 @@
 import fields
 import icons { Icon }
 import extra/data_table { column }
-import ../rules/drafts { unlinked_words }
 import ../rules/lesson { LessonId }
-import ../rules/tracks { Track }
+import ../rules/phrase_drafts { unlinked_words }
 import ../rules/phrases { Phrase, PhraseId }
 import ../rules/times { Tenths, clock, in_seconds }
+import ../rules/tracks { Track }
 import ../state/edits
 import ../state/forms
 import ../state/studio

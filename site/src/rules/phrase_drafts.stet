@@ -1,13 +1,15 @@
 // A phrase while it's being typed. A forgotten link would let a prompt ask for a word too soon, so
 // a draft links itself to the phrases that it shares words with, unless the teacher says not to.
 import unicode
-import ./lesson { Lesson }
+import ./lesson { Lesson, LessonId, Source }
 import ./links { keeping_twice, others_keep_their_words, others_say_the_same }
 import ./merging { merged }
 import ./phrases { Phrase, PhraseId, Phrases, needs, words_in }
 import ./remedies { end_position }
+import ./shelf { Shelf }
 import ./spelling { Spelling, has_part }
 import ./times { Length, guess_arabic, guess_english }
+import ./wholes { later_wholes, link_later_wholes, newly_found_in }
 
 pub data PhraseDraft {
   // This is none for a new phrase.
@@ -175,7 +177,7 @@ spec fn PhraseDraft.is_new_in(self, phrases: Phrases, whole: Phrase) -> Bool {
 
 // The lesson's other phrases that this one is new in, and that don't wait for it yet. An earlier
 // lesson's are left as they are.
-pub fn PhraseDraft.wholes(self, lesson: Lesson) -> List<PhraseId> {
+pub fn PhraseDraft.own_wholes(self, lesson: Lesson) -> List<PhraseId> {
   claim every whole in result { lesson.owns(whole) and whole != @id }
   claim every other, whole in lesson.phrases {
     if lesson.owns(other) and @is_new_in(lesson.phrases, whole) and not result.has(other) {
@@ -183,19 +185,38 @@ pub fn PhraseDraft.wholes(self, lesson: Lesson) -> List<PhraseId> {
     }
   }
 
-  before: read Phrase? = if @id is some(id) { lesson.phrases.get(id) } else { none }
-  @possible_words(lesson).filter(other => {
-    whole = lesson.phrase(other).arabic
-    lesson.owns(other)
-      and has_part(whole, @arabic)
-      and not (before is some(was) and has_part(whole, was.arabic))
-  })
+  saved: read Phrase? = if @id is some(id) { lesson.phrases.get(id) } else { none }
+  others = @possible_words(lesson).filter(other => lesson.owns(other))
+  newly_found_in(lesson.phrases, others, @arabic, saved)
+}
+
+// All that the form offers to link to this phrase. `lesson` is the one with this id, as it's open.
+pub fn PhraseDraft.wholes(self, shelf: Shelf, id: LessonId, lesson: Lesson) -> List<Source> {
+  @own_wholes(lesson).map(phrase => Source { lesson: id, phrase })
+    + later_wholes(shelf, id, @id, @arabic)
 }
 
 pub fn PhraseDraft.is_complete(self) -> Bool {
   not unicode.trim(@arabic).is_empty() and not unicode.trim(@meaning).is_empty()
 }
 
+// Saves a phrase's form to the lesson with this id, and links the later lessons' phrases to it.
+pub fn save_phrase(edit shelf: Shelf, id: LessonId, draft: PhraseDraft) {
+  var lesson = shelf.open(id)
+  word = draft.save(edit lesson)
+
+  // These are looked for while the shelf still has the word as it was.
+  later = if draft.links_wholes {
+    later_wholes(shelf, id, word, lesson.phrase(word).arabic)
+  } else {
+    []
+  }
+
+  shelf.put(id, lesson)
+  link_later_wholes(edit shelf, Source { lesson: id, phrase: word }, later)
+}
+
+// The part of save_phrase that's within one lesson.
 pub fn PhraseDraft.save(self, edit lesson: Lesson) -> PhraseId {
   // `store` has the full claims. These are the ones that no other tab's typing can affect.
   spec before = (old lesson).phrases
@@ -283,7 +304,7 @@ fn PhraseDraft.store(self, edit lesson: Lesson) -> PhraseId {
   claim others_say_the_same(before, lesson.phrases, result)
   claim every clip in (old lesson).clips { lesson.clips.has(clip) }
 
-  wholes = if @links_wholes { @wholes(lesson) } else { [] }
+  wholes = if @links_wholes { @own_wholes(lesson) } else { [] }
   phrase = @to_phrase(lesson)
   id = if @id is some(own) and lesson.phrases.has(own) { own } else { lesson.add_phrase(phrase) }
   spec added = lesson.phrases
