@@ -2,7 +2,7 @@ import ./borrowing { without_unused }
 import ./helpers {
   add_after, chat, coffee, contents, course_with_tea, id_of, lesson_of, script_of, talk, two, want,
 }
-import ./lesson { Lesson }
+import ./lesson { Lesson, LessonId }
 import ./shelf { Shelf }
 
 // What's wrong with a lesson, as a change to its text.

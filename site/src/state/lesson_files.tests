@@ -1,3 +1,4 @@
+import json
 import test_tabs { css, open_tab }
 import ../rules/helpers { course_with_tea, talk, taught_twice, want }
 import ../visits {
