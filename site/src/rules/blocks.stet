@@ -52,6 +52,10 @@ spec fn are_back_to_back(lines: [Line], span: Span) -> Bool {
     and every line in lines { span.start <= line.span.start < line.span.end <= span.end }
 }
 
+pub spec fn are_over_by(blocks: [Block], now: Tenths) -> Bool {
+  every block in blocks { 0 <= block.span.start < block.span.end <= now }
+}
+
 spec fn has_right_lines(kind: Kind, said: [Says]) -> Bool {
   match kind {
     :review(phrase, _) | :recall(phrase) =>

@@ -1,9 +1,10 @@
 // Which lines of a dialogue the student is asked for. Timeline claims this of itself.
-import ./blocks { Block }
+import ./blocks { Block, are_over_by }
 import ./clips { Turn }
 import ./played_lesson { PlayedLesson }
-import ./room { Tracks, are_over_by, go_on, is_ready }
+import ./readiness { go_on, is_ready }
 import ./times { Tenths }
+import ./tracks { Tracks }
 
 // The block is a dialogue, and the student plays this line's speaker.
 pub spec fn is_students(block: Block, turn: Turn) -> Bool {

@@ -2,8 +2,8 @@
 // The same goes for the recalls that found no room.
 import ./clips { Clip }
 import ./phrases { PhraseId, needs, words_in }
-import ./recalls { is_due }
-import ./room { is_ready }
+import ./readiness { is_ready }
+import ./recalls { is_recall_due }
 import ./timeline { Timeline, has_no_hole, never_overlap }
 import ./tracks { Review, Track }
 
@@ -137,16 +137,17 @@ pub fn missed_recalls(timeline: Timeline) -> Map<PhraseId, RecallObstacle> {
   // Each recall that's due is either heard or listed, and never both.
   claim every phrase: PhraseId {
     result.has(phrase)
-      == (is_due(timeline.played, phrase)
+      == (is_recall_due(timeline.played, phrase)
         and every block in timeline.blocks { block.kind != :recall(phrase) })
   }
 
   claim every phrase, cause in result { is_true_of_recall(timeline, phrase, cause) }
 
   var found = Map<PhraseId, RecallObstacle>()
-  for at, phrase in timeline.due {
+  for at, phrase in timeline.due_recalls {
     invariant every other: PhraseId {
-      found.has(other) == (timeline.due[..at].has(other) and not timeline.recalled.has(other))
+      found.has(other)
+        == (timeline.due_recalls[..at].has(other) and not timeline.recalled.has(other))
     }
 
     if timeline.recalled.has(phrase) { continue }

@@ -7,8 +7,8 @@ import ./lesson { Lesson }
 import ./links { is_linked }
 import ./phrases { PhraseId, Phrases, is_complete, needs, words_in }
 import ./played_lesson { PlayedLesson }
-import ./recalls { is_due, recall_length }
-import ./room { is_ready }
+import ./readiness { is_ready }
+import ./recalls { is_recall_due, recall_length }
 import ./timeline { Timeline, has_no_hole, never_overlap }
 import ./times { Tenths, second }
 import ./tracks { Review }
@@ -221,14 +221,14 @@ pub proof fn practice_is_used(
 // If I hear a recall, then it's due in this lesson, and I don't hear it again.
 pub proof fn recalled_once(timeline: Timeline, phrase: PhraseId, at: Size, again: Size) {
   require at < timeline.blocks.size and timeline.blocks[at].kind == :recall(phrase)
-  claim is_due(timeline.played, phrase)
+  claim is_recall_due(timeline.played, phrase)
   claim if at < again < timeline.blocks.size { timeline.blocks[again].kind != :recall(phrase) }
 }
 
 // If I never hear a recall that's due, then I'm never left in quiet for as long as it would take,
 // once I've learned its words.
 pub proof fn quiet_is_used(timeline: Timeline, phrase: PhraseId, quiet: Block) {
-  require is_due(timeline.played, phrase)
+  require is_recall_due(timeline.played, phrase)
   require every block in timeline.blocks { block.kind != :recall(phrase) }
   require timeline.blocks.has(quiet) and quiet.kind is :quiet
   require have_learned(timeline, phrase, quiet.span.start)

@@ -1,17 +1,18 @@
 // Which of the phrases that earlier lessons taught come back in this one, and what it means to
 // waste no room for them.
-import ./blocks { Block }
+import ./blocks { Block, are_over_by }
 import ./phrases { PhraseId }
 import ./played_lesson { PlayedLesson }
-import ./room { Tracks, are_over_by, go_on, is_ready }
+import ./readiness { go_on, is_ready }
 import ./times { Span, Tenths }
+import ./tracks { Tracks }
 
 pub type Recalled = Map<PhraseId, Span>
 
 // A phrase is recalled this many lessons after the one that last taught it.
 const recall_gaps = [1, 3, 7, 15]
 
-pub spec fn is_due(lesson: PlayedLesson, phrase: PhraseId) -> Bool {
+pub spec fn is_recall_due(lesson: PlayedLesson, phrase: PhraseId) -> Bool {
   lesson.taught_earlier.get(phrase) is some(taught)
     and taught.lessons_ago is 1 | 3 | 7 | 15
     and every clip in lesson.clips { clip.content != :teaching(phrase) }
@@ -19,7 +20,7 @@ pub spec fn is_due(lesson: PlayedLesson, phrase: PhraseId) -> Bool {
 
 // The most recently taught is first.
 pub fn due_recalls(lesson: PlayedLesson) -> List<PhraseId> {
-  claim every phrase: PhraseId { result.has(phrase) == is_due(lesson, phrase) }
+  claim every phrase: PhraseId { result.has(phrase) == is_recall_due(lesson, phrase) }
 
   lesson.taught_earlier.keys().filter(
     phrase => recall_gaps.has(lesson.taught_earlier[phrase].lessons_ago) and lesson.is_known(phrase)
@@ -40,7 +41,7 @@ pub spec fn has_no_room(
   end: Tenths,
 ) -> Bool {
   every phrase: PhraseId {
-    if is_due(lesson, phrase)
+    if is_recall_due(lesson, phrase)
         and not recalled.has(phrase)
         and is_ready(lesson, tracks, phrase, start) {
       end < start + recall_length(lesson, phrase)

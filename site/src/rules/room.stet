@@ -1,11 +1,9 @@
 // What it means for a timeline to waste no room for reviews. Timeline claims this of itself.
-import ./blocks { Block }
-import ./phrases { PhraseId, needs }
+import ./blocks { Block, are_over_by }
 import ./played_lesson { PlayedLesson }
+import ./readiness { go_on, is_ready }
 import ./times { Span, Tenths }
-import ./tracks { Track }
-
-pub type Tracks = Map<PhraseId, Track>
+import ./tracks { Tracks }
 
 // No clip begins while a review that's missed could have been asked in its place, or before the
 // practice ahead of it is done. And no window closes while the lesson is quiet, or during a recall.
@@ -13,7 +11,7 @@ pub spec fn wastes_no_room(lesson: PlayedLesson, blocks: [Block], tracks: Tracks
   every block in blocks {
     start = block.span.start
     match block.kind {
-      :clip(_) => is_nothing_due(lesson, tracks, start, start, start)
+      :clip(_) => is_no_review_due(lesson, tracks, start, start, start)
         and is_practice_done(lesson, blocks, tracks, start, 0)
       :quiet | :recall(_) => does_nothing_close(lesson, tracks, block.span)
       :review(_, _) => true
@@ -21,17 +19,8 @@ pub spec fn wastes_no_room(lesson: PlayedLesson, blocks: [Block], tracks: Tracks
   }
 }
 
-// The phrase and all its words have been taught by this time.
-pub spec fn is_ready(lesson: PlayedLesson, tracks: Tracks, phrase: PhraseId, time: Tenths) -> Bool {
-  every word: PhraseId {
-    if needs(lesson.phrases, phrase, word) {
-      lesson.is_known(word) or tracks.get(word) is some(track) and track.taught.end <= time
-    }
-  }
-}
-
 // No phrase that was ready by `ready_by` goes without a review that's due from `now` to `until`.
-pub spec fn is_nothing_due(
+pub spec fn is_no_review_due(
   lesson: PlayedLesson,
   tracks: Tracks,
   ready_by: Tenths,
@@ -61,24 +50,9 @@ pub spec fn is_practice_done(
   every block in blocks {
     if block.kind is :clip(clip) and clip.content is :practice(length) and block.span.end <= now {
       block.span.end + length <= under_way
-        or is_nothing_due(lesson, tracks, block.span.start, now, block.span.end + length)
+        or is_no_review_due(lesson, tracks, block.span.start, now, block.span.end + length)
     }
   }
-}
-
-// The tracks have only gone on from where they were at `now`.
-pub spec fn go_on(lesson: PlayedLesson, before: Tracks, after: Tracks, now: Tenths) -> Bool {
-  every phrase, track in after {
-    if before.get(phrase) is some(earlier) {
-      track.follows(earlier)
-    } else {
-      track.taught.end > now and not lesson.is_known(phrase)
-    }
-  }
-}
-
-pub spec fn are_over_by(blocks: [Block], now: Tenths) -> Bool {
-  every block in blocks { 0 <= block.span.start < block.span.end <= now }
 }
 
 // What was true of these blocks stays true as the tracks go on.
@@ -119,7 +93,7 @@ pub proof fn with_block(
   require wastes_no_room(lesson, blocks, tracks)
   require is_practice_done(lesson, blocks, tracks, block.span.start, under_way)
   require if block.kind is :clip(_) {
-    is_nothing_due(
+    is_no_review_due(
       lesson,
       tracks,
       block.span.start,

@@ -1,18 +1,17 @@
 // The timeline that a student hears. Its claims are the page's rules, and it can only grow by the
 // methods here. So they hold whichever reviews weave.stet chooses to ask for.
-import ./blocks { Block, is_as_entered }
+import ./blocks { Block, are_over_by, is_as_entered }
 import ./clips { Clip }
 import ./dialogues { all_ask_rightly, asking_stays, asks_rightly }
 import ./phrases { PhraseId, needs, words_in }
 import ./played_lesson { PlayedLesson }
+import ./readiness { go_on, is_ready }
 import ./recalls {
-  Recalled, due_recalls, has_no_room, is_due, leaves_no_room, no_room_stays, recall_length,
+  Recalled, due_recalls, has_no_room, is_recall_due, leaves_no_room, no_room_stays, recall_length,
 }
-import ./room {
-  Tracks, are_over_by, is_practice_done, is_ready, past_stays, wastes_no_room, with_block,
-}
+import ./room { is_practice_done, past_stays, wastes_no_room, with_block }
 import ./times { Tenths, second }
-import ./tracks { Track }
+import ./tracks { Track, Tracks }
 
 pub type Timeline {
   pub readonly played: PlayedLesson,
@@ -20,7 +19,7 @@ pub type Timeline {
   // There's a track for each phrase that has been taught, in that order.
   pub readonly tracks: Tracks = Map(),
   // The recalls that are due, in the order that they get room, and where those that got some are.
-  pub readonly due: List<PhraseId>,
+  pub readonly due_recalls: List<PhraseId>,
   pub readonly recalled: Recalled = Map(),
   pub readonly end: Tenths = 0,
   // If the last clip is practice, the lesson waits for the reviews that fall due by this time.
@@ -74,9 +73,9 @@ pub type Timeline {
     }
   }
   // Only a recall that's due is heard, and `recalled` has the one place where it is.
-  claim every phrase: PhraseId { @due.has(phrase) == is_due(@played, phrase) }
+  claim every phrase: PhraseId { @due_recalls.has(phrase) == is_recall_due(@played, phrase) }
   claim every phrase, span in @recalled {
-    @due.has(phrase)
+    @due_recalls.has(phrase)
       and any block in @blocks { block.kind == :recall(phrase) and block.span == span }
   }
   claim every block in @blocks {
@@ -135,7 +134,7 @@ pub fn Timeline.new(take played: PlayedLesson) -> Timeline {
   claim result.end <= limit and every block in result.blocks { block.kind is :recall(_) }
   claim has_no_room(result.played, result.tracks, result.recalled, result.end, limit)
 
-  var timeline = Timeline { due: due_recalls(played), played }
+  var timeline = Timeline { due_recalls: due_recalls(played), played }
   timeline.recall_until(timeline.played.pace.warm_up_seconds * second)
   timeline
 }
@@ -148,7 +147,7 @@ pub fn Timeline.clips(self) -> List<Clip> {
 pub fn Timeline.asked_count(self) -> Int { @blocks.count(block => block.kind is :review(_, _)) }
 
 // Of the reviews still to come for phrases whose words have been taught, none opens by this time.
-pub spec fn Timeline.has_none_due_by(self, time: Tenths) -> Bool {
+pub spec fn Timeline.has_no_review_due_by(self, time: Tenths) -> Bool {
   every phrase, track in @tracks {
     if is_ready(@played, @tracks, phrase, @end) and track.pending() is some(next) {
       time < next.since + next.wait
@@ -180,7 +179,7 @@ pub fn Timeline.block_for(self, clip: Clip) -> Block {
 }
 
 pub fn Timeline.add_clip(edit self, clip: Clip) {
-  proved require not @is_over and @has_none_due_by(max(@end, @practice_until))
+  proved require not @is_over and @has_no_review_due_by(max(@end, @practice_until))
   proved require @played.clips.has(clip)
   claim identical(@played, old @played) and @clips() == old @clips() + [clip] and not @is_over
   claim if clip.content is not :practice(_) { @practice_until == 0 }
@@ -191,9 +190,7 @@ pub fn Timeline.add_clip(edit self, clip: Clip) {
     @tracks[phrase] = Track(block.span, @played.pace)
   }
 
-  proof no_room_stays(@played, @blocks, before, @tracks, @recalled, @end)
-  proof asking_stays(@played, @blocks, before, @tracks, @end)
-  proof past_stays(@played, @blocks, before, @tracks, @end, @practice_until)
+  proof blocks_stay_right(@played, @blocks, @recalled, before, @tracks, @end, @practice_until)
   proof with_block(@played, @blocks, @tracks, block, @practice_until)
   @end = block.span.end
   @practice_until = if clip.content is :practice(length) { @end + length } else { 0 }
@@ -232,9 +229,7 @@ pub fn Timeline.add_review(edit self, phrase: PhraseId) {
   track.ask(block.span)
   spec before = @tracks
   @tracks[phrase] = track
-  proof no_room_stays(@played, @blocks, before, @tracks, @recalled, @end)
-  proof asking_stays(@played, @blocks, before, @tracks, @end)
-  proof past_stays(@played, @blocks, before, @tracks, @end, @practice_until)
+  proof blocks_stay_right(@played, @blocks, @recalled, before, @tracks, @end, @practice_until)
   proof with_block(@played, @blocks, @tracks, block, @practice_until)
   @end = block.span.end
   @blocks.push(block)
@@ -263,8 +258,8 @@ fn Timeline.recall_until(edit self, time: Tenths) {
   claim every block in @blocks { (old @blocks).has(block) or block.kind is :recall(_) }
   claim has_no_room(@played, @tracks, @recalled, @end, time)
 
-  for at, phrase in copy @due {
-    invariant every tried in @due[..at] {
+  for at, phrase in copy @due_recalls {
+    invariant every tried in @due_recalls[..at] {
       if not @recalled.has(tried) and is_ready(@played, @tracks, tried, @end) {
         time < @end + recall_length(@played, tried)
       }
@@ -276,7 +271,10 @@ fn Timeline.recall_until(edit self, time: Tenths) {
 
 // Adds the recall, unless it has been heard, has an untaught word, or wouldn't end by this time.
 fn Timeline.recall_by(edit self, phrase: PhraseId, time: Tenths) {
-  proved require not @is_over and @can_wait_until(time) and @due.has(phrase) and @end <= time
+  proved require not @is_over
+    and @can_wait_until(time)
+    and @due_recalls.has(phrase)
+    and @end <= time
   claim identical(self, Timeline { ..old self, blocks: @blocks, recalled: @recalled, end: @end })
   claim @clips() == old @clips() and old @end <= @end <= time
   claim every block in @blocks { (old @blocks).has(block) or block.kind is :recall(_) }
@@ -300,22 +298,14 @@ pub fn Timeline.give_up(edit self) {
   claim @can_wait_until(@end)
 
   spec before = @tracks
+  spec under_way = if @is_over { 0 } else { @practice_until }
   give_up_each(edit @tracks, @end)
-  proof no_room_stays(@played, @blocks, before, @tracks, @recalled, @end)
-  proof asking_stays(@played, @blocks, before, @tracks, @end)
-  proof past_stays(
-    @played,
-    @blocks,
-    before,
-    @tracks,
-    @end,
-    if @is_over { 0 } else { @practice_until },
-  )
+  proof blocks_stay_right(@played, @blocks, @recalled, before, @tracks, @end, under_way)
 }
 
 // Ends the lesson, and gives up all the reviews that are left.
 pub fn Timeline.finish(edit self) {
-  proved require @practice_until == 0 or @has_none_due_by(@practice_until)
+  proved require @practice_until == 0 or @has_no_review_due_by(@practice_until)
   proved require not @is_over
   claim identical(@played, old @played) and @blocks == old @blocks and @is_over
   claim every _, track in @tracks { track.pending() is none }
@@ -323,9 +313,7 @@ pub fn Timeline.finish(edit self) {
   spec before = @tracks
   give_up_each(edit @tracks, none)
   @is_over = true
-  proof no_room_stays(@played, @blocks, before, @tracks, @recalled, @end)
-  proof asking_stays(@played, @blocks, before, @tracks, @end)
-  proof past_stays(@played, @blocks, before, @tracks, @end, 0)
+  proof blocks_stay_right(@played, @blocks, @recalled, before, @tracks, @end, 0)
 }
 
 fn give_up_each(edit tracks: Tracks, now: Tenths?) {
@@ -335,4 +323,38 @@ fn give_up_each(edit tracks: Tracks, now: Tenths?) {
   }
 
   for _, edit track in tracks { track.give_up(now) }
+}
+
+// All that a timeline claims of the blocks that it already has stays true as its tracks go on.
+proof fn blocks_stay_right(
+  played: PlayedLesson,
+  blocks: [Block],
+  recalled: Recalled,
+  before: Tracks,
+  after: Tracks,
+  now: Tenths,
+  under_way: Tenths,
+) {
+  require go_on(played, before, after, now) and are_over_by(blocks, now)
+  require every phrase, _ in before { after.has(phrase) }
+  require are_right(played, blocks, recalled, before, now, under_way)
+  claim are_right(played, blocks, recalled, after, now, under_way)
+
+  asking_stays(played, blocks, before, after, now)
+  no_room_stays(played, blocks, before, after, recalled, now)
+  past_stays(played, blocks, before, after, now, under_way)
+}
+
+spec fn are_right(
+  played: PlayedLesson,
+  blocks: [Block],
+  recalled: Recalled,
+  tracks: Tracks,
+  now: Tenths,
+  under_way: Tenths,
+) -> Bool {
+  all_ask_rightly(played, blocks, tracks)
+    and leaves_no_room(played, blocks, tracks, recalled)
+    and wastes_no_room(played, blocks, tracks)
+    and is_practice_done(played, blocks, tracks, now, under_way)
 }

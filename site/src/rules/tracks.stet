@@ -1,5 +1,6 @@
 // A track follows one phrase through the lesson, from its teaching clip to its last review.
 import ./pace { Pace, are_widening, longest_wait }
+import ./phrases { PhraseId }
 import ./times { Span, Tenths }
 
 pub data Review {
@@ -29,6 +30,8 @@ pub type Track {
   claim every review in @reviews {
     if review.asked is some(asked) { review.wait <= asked.start - review.since <= 2 * review.wait }
   }
+
+pub type Tracks = Map<PhraseId, Track>
 
 fn heard_before(taught: Span, reviews: [Review], round: Size) -> Tenths {
   if round == 0 { return taught.end }

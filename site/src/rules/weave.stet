@@ -5,7 +5,7 @@ import ./later_words { is_as_played, with_later_words }
 import ./lesson { Lesson }
 import ./phrases { PhraseId }
 import ./played_lesson { PlayedLesson }
-import ./room { is_ready }
+import ./readiness { is_ready }
 import ./timeline { Timeline }
 import ./times { Tenths, second }
 import ./tracks { Review }
@@ -37,13 +37,13 @@ pub fn weave_played(take played: PlayedLesson) -> Timeline {
     invariant identical(timeline.played, old played) and timeline.clips() == clips[..at]
 
     // Any practice has had all its reviews, so the lesson may end here.
-    invariant timeline.practice_until == 0 or timeline.has_none_due_by(timeline.practice_until)
+    invariant timeline.practice_until == 0 or timeline.has_no_review_due_by(timeline.practice_until)
 
     is_last_chance = at == clips.size - 1 and clip.content is not :practice(_)
     length = timeline.block_for(clip).span.length()
-    ask_what_is_due(edit timeline, next_break: if is_last_chance { none } else { length })
+    ask_due_reviews(edit timeline, next_break: if is_last_chance { none } else { length })
     timeline.add_clip(clip)
-    if clip.content is :practice(_) { ask_what_is_due(edit timeline) }
+    if clip.content is :practice(_) { ask_due_reviews(edit timeline) }
   }
 
   timeline.finish()
@@ -52,11 +52,11 @@ pub fn weave_played(take played: PlayedLesson) -> Timeline {
 
 // Asks reviews until none is due. `next_break` is how long after them the next chance to ask one
 // comes, and is none if the lesson ends first.
-fn ask_what_is_due(edit timeline: Timeline, next_break: Tenths? = 0) {
+fn ask_due_reviews(edit timeline: Timeline, next_break: Tenths? = 0) {
   proved require not timeline.is_over
   claim identical(timeline.played, old timeline.played) and timeline.clips() == old timeline.clips()
   claim not timeline.is_over
-    and timeline.has_none_due_by(max(timeline.end, timeline.practice_until))
+    and timeline.has_no_review_due_by(max(timeline.end, timeline.practice_until))
 
   loop {
     timeline.give_up()
@@ -73,7 +73,7 @@ fn choose(timeline: Timeline, next_break: Tenths?) -> PhraseId? {
   }
 
   claim if result is none {
-    timeline.has_none_due_by(max(timeline.end, timeline.practice_until))
+    timeline.has_no_review_due_by(max(timeline.end, timeline.practice_until))
   }
 
   // The lesson only waits for a review that falls due during practice, or within four seconds.

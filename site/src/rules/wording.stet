@@ -142,8 +142,10 @@ pub fn totals(timeline: Timeline) -> Text {
   planned = (timeline.tracks.size * timeline.played.pace.rounds).with_noun("review", "reviews")
   quiet = timeline.blocks.sum(block => if block.kind is :quiet { block.span.length() } else { 0 })
   var text = "{clock(timeline.end)} long · {timeline.asked_count()} of {planned} woven in"
-  if not timeline.due.is_empty() {
-    text.add(" · {timeline.recalled.size} of {timeline.due.size.with_noun("recall", "recalls")}")
+  if not timeline.due_recalls.is_empty() {
+    text.add(
+      " · {timeline.recalled.size} of {timeline.due_recalls.size.with_noun("recall", "recalls")}"
+    )
   }
 
   if quiet < second { text } else { "{text} · {in_words(quiet)} of quiet" }

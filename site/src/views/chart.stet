@@ -70,7 +70,7 @@ pub view Chart() {
     <div class="frame">
       <div class="names">
         <p class="lane-name">"The student hears"</p>
-        if not studio.timeline.due.is_empty() { <RecallsName/> }
+        if not studio.timeline.due_recalls.is_empty() { <RecallsName/> }
         for phrase, track in studio.timeline.tracks { <ThreadName id={phrase} track={track}/> }
       </div>
       <div class="scroller" id="scroller">
@@ -86,7 +86,7 @@ pub view Chart() {
         >
           <Ruler/>
           <Lane scale={@axis}/>
-          if not studio.timeline.due.is_empty() { <Recalls scale={@axis}/> }
+          if not studio.timeline.due_recalls.is_empty() { <Recalls scale={@axis}/> }
           for phrase, track in studio.timeline.tracks {
             <Thread id={phrase} track={track} scale={@axis}/>
           }

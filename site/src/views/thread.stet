@@ -71,7 +71,7 @@ view ReviewMarks(round: Int, review: Review, scale: Scale) {
 }
 
 pub view RecallsName() {
-  (heard, due) = (studio.timeline.recalled.size, studio.timeline.due.size)
+  (heard, due) = (studio.timeline.recalled.size, studio.timeline.due_recalls.size)
 
   <p class="thread-name recalls-name">
     "Recalls" <small class.short={heard < due}>"{heard}/{due}"</small>
@@ -115,7 +115,7 @@ pub view Legend() {
     <li><span class="taught"></span>"Taught"</li>
     <li><span class="asked"></span>"Prompt, silence and answer"</li>
     <li><span class="window"></span>"Window for the prompt"</li>
-    if not studio.timeline.due.is_empty() {
+    if not studio.timeline.due_recalls.is_empty() {
       <li><span class="recalled"></span>"Recall from an earlier lesson"</li>
     }
     <li><span class="missed"></span>"Didn’t fit"</li>
