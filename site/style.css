@@ -36,7 +36,7 @@ html, body { background: var(--limestone) }
 .due { grid-area: due }
 .chart { grid-area: chart }
 .order { grid-area: order }
-.missed-reviews { grid-area: missed }
+.misses { grid-area: missed }
 .pacing { grid-area: pacing }
 
 .panel {

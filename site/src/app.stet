@@ -14,7 +14,7 @@ import ./state/player
 import ./state/speech { BrowserSpeech, Speech }
 import ./state/studio
 import ./state/unreadable
-import ./views/missed { MissedReviews }
+import ./views/missed { Misses }
 import ./views/pacing { Pacing }
 import ./views/phrase_table { PhraseTable }
 import ./views/running_order { RunningOrder }
@@ -66,7 +66,7 @@ view Desk() {
     <DueList/>
     <Chart/>
     <RunningOrder/>
-    <MissedReviews/>
+    <Misses/>
     <Pacing/>
   </div>
 }

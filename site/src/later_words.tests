@@ -42,7 +42,7 @@ fn thread_of_phrase(tab: BrowserTab) -> Text { tab.name_of(css(`[aria-label^="ah
 
 test "a miss names a later word, and a download has the same script" {
   tab = open_with_phrase_first()
-  expect tab.has_text(css(".missed-reviews"), "0:17–0:25. “ahla” hasn’t been taught by then.")
+  expect tab.has_text(css(".misses"), "0:17–0:25. “ahla” hasn’t been taught by then.")
   before = download_script(tab)
   download_and_open(tab, "Two")
   expect download_script(tab) == before

@@ -3,6 +3,7 @@
 // it's opened, those copies are brought up to date, and it's given one of every other earlier
 // phrase.
 import ./clips { Clip }
+import ./hues { hue, hue_count }
 import ./lesson { LastTaught, Lesson, LessonId, Source }
 import ./phrases { Phrase, PhraseId, Phrases, needs, words_in }
 import ./saved_lesson { SavedLesson }
@@ -128,11 +129,11 @@ fn ids_for(saved: SavedLesson, earlier: Earlier) -> Map<Source, PhraseId> {
   ids
 }
 
-const hue_count = 360
-
 // A form may be open while another tab changes an earlier lesson, so this id depends on nothing but
-// the source. It's a whole number of turns from the phrase's own id, and so has the same hue.
+// the source.
 fn usual_id(source: Source) -> PhraseId {
+  claim result < 0 and hue(result) == hue(source.phrase)
+
   turns = (source.lesson *% 1_000_003 +% source.phrase).floor_mod(1_000_000_000_039)
   source.phrase.floor_mod(hue_count) - hue_count * (turns + 1)
 }

@@ -121,21 +121,17 @@ pub fn what_goes_with(lesson: PlayedLesson, id: PhraseId) -> Text {
   sentences.join(" ")
 }
 
-// What becomes of the later lessons if this one is deleted, or just a phrase of it. This is empty
-// if they don't need it.
-pub fn what_later_lessons_keep(shelf: Shelf, id: LessonId, phrase: PhraseId?) -> Text {
-  later = shelf.later_ids(id)
-  if phrase is some(deleted) {
-    source = Source { lesson: id, phrase: deleted }
-    if not later.any(other => shelf.lesson(other).has_copy_of(source)) { return "" }
-    return "Later lessons that use it keep it, untaught until one of them teaches it."
-  }
+// What the later lessons keep if this phrase is deleted. This is empty if none uses it.
+pub fn what_is_kept_of_phrase(shelf: Shelf, id: LessonId, phrase: PhraseId) -> Text {
+  source = Source { lesson: id, phrase }
+  if not shelf.later_ids(id).any(later => shelf.lesson(later).has_copy_of(source)) { return "" }
+  "Later lessons that use it keep it, untaught until one of them teaches it."
+}
 
-  if later.is_empty() {
-    ""
-  } else {
-    "Later lessons keep the phrases that they use, but its teaching no longer counts."
-  }
+// What they keep if this lesson is deleted. This is empty if none follows it.
+pub fn what_is_kept_of_lesson(shelf: Shelf, id: LessonId) -> Text {
+  if shelf.later_ids(id).is_empty() { return "" }
+  "Later lessons keep the phrases that they use, but its teaching no longer counts."
 }
 
 pub fn totals(timeline: Timeline) -> Text {

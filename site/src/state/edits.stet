@@ -6,7 +6,7 @@ import ../rules/lesson { LessonId }
 import ../rules/phrase_drafts { PhraseDraft }
 import ../rules/phrases { PhraseId }
 import ../rules/remedies { end_position }
-import ../rules/wording { what_goes_with, what_later_lessons_keep }
+import ../rules/wording { what_goes_with, what_is_kept_of_lesson, what_is_kept_of_phrase }
 import ./studio
 
 pub fn add_clip(content: Content) {
@@ -26,7 +26,7 @@ pub action delete_phrase(id: PhraseId) {
   skip if running
 
   name = (studio.current.phrases.get(id) else return).name()
-  kept = what_later_lessons_keep(studio.shelf, studio.open_id, id)
+  kept = what_is_kept_of_phrase(studio.shelf, studio.open_id, id)
   detail: Text = "{what_goes_with(studio.timeline.played, id)} {kept}".trim()
   asked_about = copy studio.open_id
   if not detail.is_empty() {
@@ -48,7 +48,7 @@ pub action delete_lesson(id: LessonId, title: Text) {
 
   if await dialog.confirm(
     "Delete “{title}”?",
-    detail: "{what_later_lessons_keep(studio.shelf, id, none)} This can’t be undone.".trim(),
+    detail: "{what_is_kept_of_lesson(studio.shelf, id)} This can’t be undone.".trim(),
     accept: "Delete",
     is_destructive: true,
   ) {

@@ -84,17 +84,18 @@ fn save_change(make_change: pure fn(edit Shelf, LessonId)) -> Lessons? {
 }
 
 pub fn undo_change() {
-  var restored = @shelf.with_later(@open_id)
-  if @history.undo(edit restored) { save(restored) }
+  var versions = @shelf.with_later(@open_id)
+  if @history.undo(edit versions) { restore(versions) }
 }
 
 pub fn redo_change() {
-  var restored = @shelf.with_later(@open_id)
-  if @history.redo(edit restored) { save(restored) }
+  var versions = @shelf.with_later(@open_id)
+  if @history.redo(edit versions) { restore(versions) }
 }
 
-// A frozen tab can miss another's save, and then its history is of a lesson that has moved on.
-fn save(versions: Lessons) {
+// Saves a step of the history. A frozen tab can miss another's save, and then its history is of a
+// lesson that has moved on.
+fn restore(versions: Lessons) {
   (id, seen) = (copy @open_id, @shelf.with_later(@open_id))
   is_saved = change_shelf(all => {
     is_as_seen = all.with_later(id) == seen

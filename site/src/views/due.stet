@@ -1,10 +1,10 @@
 // What's due for review at the playhead, and what will be next.
+import ../rules/hues { hue }
 import ../rules/phrases { PhraseId }
 import ../rules/playhead { Upcoming, recalls_from, upcoming_at }
 import ../rules/times { Span, clock }
 import ../state/player
 import ../state/studio
-import ./parts { hue }
 
 pub view DueList() {
   live upcoming = upcoming_at(studio.timeline, player.position)

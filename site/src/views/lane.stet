@@ -5,12 +5,13 @@ import extra/sortable/dragging
 import ../rules/blocks { Block }
 import ../rules/clips { ClipId }
 import ../rules/dropping { landing_at }
+import ../rules/hues { hue }
 import ../rules/scale { Scale }
 import ../rules/times { Tenths, clock }
 import ../rules/wording { block_title, kind_of }
 import ../state/player
 import ../state/studio
-import ./parts { ClipIcon, clip_hue, hue }
+import ./parts { ClipIcon, clip_hue }
 
 pub view Lane(scale: Scale) {
   var held: ClipId? = none

@@ -1,6 +1,7 @@
 // The reviews that didn't fit, by phrase, each with its cause and a way to deal with it, and the
 // recalls that didn't.
 import icons { Icon }
+import ../rules/hues { hue }
 import ../rules/misses { Obstacle }
 import ../rules/phrases { PhraseId }
 import ../rules/remedies
@@ -9,14 +10,14 @@ import ../rules/tracks { Review }
 import ../rules/wording { explain, explain_recall, window_of }
 import ../state/player
 import ../state/studio
-import ./parts { Arabic, hue }
+import ./parts { Arabic }
 
-pub view MissedReviews() {
+pub view Misses() {
   live missed = misses.by_phrase(studio.timeline)
   live count = @missed.values().sum(rounds => rounds.size)
   live recall_count = misses.missed_recalls(studio.timeline).size
 
-  <section class="panel missed-reviews" aria-label="Didn’t fit" tabindex="-1">
+  <section class="panel misses" aria-label="Didn’t fit" tabindex="-1">
     <header>
       <h2>"Didn’t fit"</h2>
       if @count > 0 {

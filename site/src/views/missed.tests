@@ -4,13 +4,11 @@ import ../visits { clip_titles, open_shelf, open_with }
 
 with test_tabs
 
-fn listed(tab: BrowserTab) -> List<Text> {
-  tab.texts(css(".missed-reviews h3, .missed-reviews li > span"))
-}
+fn listed(tab: BrowserTab) -> List<Text> { tab.texts(css(".misses h3, .misses li > span")) }
 
 test "missed reviews are listed under their phrases, with windows and causes" {
   tab = open_with([:teaching(want), talk(300), :teaching(coffee)])
-  expect tab.texts(css(".missed-reviews .badge")) == ["7 reviews"]
+  expect tab.texts(css(".misses .badge")) == ["7 reviews"]
   expect listed(tab) == [
     "biddi بدي",
     "Review 1, 0:17–0:25. “Narration” plays right through it.",
@@ -37,14 +35,14 @@ test "a word that holds a phrase up can be taught first" {
   tab = open_with([:teaching(want), :teaching(want_coffee), :practice(6000)])
   expect listed(tab)[..2]
     == ["biddi gahwe بدي قهوة", "Review 1, 0:26–0:34. “gahwe” hasn’t been taught by then."]
-  tab.click(css(".missed-reviews li:first-child button"))
+  tab.click(css(".misses li:first-child button"))
   expect clip_titles(tab) == ["Teach biddi", "Teach gahwe", "Teach biddi gahwe", "Practice"]
   expect listed(tab).is_empty()
 }
 
 test "recalls that didn't fit are listed by phrase, here and on the script" {
   tab = open_shelf(course_with_misses())
-  expect tab.texts(css(".missed-reviews .badge")) == ["6 reviews", "4 recalls"]
+  expect tab.texts(css(".misses .badge")) == ["6 reviews", "4 recalls"]
   no_room = "Recall. There’s no room for it in the warm-up or the quiet."
   expected: List<Text> = [
     "b كلمة", no_room, "a كلمة", no_room,

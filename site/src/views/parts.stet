@@ -1,11 +1,7 @@
 // Small pieces that several views share.
 import icons { Icon }
 import ../rules/clips { Content }
-import ../rules/phrases { PhraseId }
-
-// A phrase has the same hue wherever it's shown. Steps of about the golden angle keep neighbors
-// apart.
-pub fn hue(phrase: PhraseId) -> Int { (phrase.floor_mod(360) * 137 + 40) % 360 }
+import ../rules/hues { hue }
 
 // Only a teaching clip has a hue. style.css colors the other kinds.
 pub fn clip_hue(content: Content) -> Int {

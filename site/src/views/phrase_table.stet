@@ -2,6 +2,7 @@
 import fields
 import icons { Icon }
 import extra/data_table { column }
+import ../rules/hues { hue }
 import ../rules/lesson { LessonId }
 import ../rules/phrase_drafts { unlinked_words }
 import ../rules/phrases { Phrase, PhraseId }
@@ -10,7 +11,7 @@ import ../rules/tracks { Track }
 import ../state/edits
 import ../state/forms
 import ../state/studio
-import ./parts { Arabic, IconButton, hue }
+import ./parts { Arabic, IconButton }
 
 data Row {
   id: PhraseId,

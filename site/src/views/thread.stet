@@ -1,11 +1,12 @@
 // One phrase's row of the chart, and the row that all the recalls share.
+import ../rules/hues { hue }
 import ../rules/phrases { PhraseId }
 import ../rules/scale { Scale }
 import ../rules/times { Span, clock, in_words }
 import ../rules/tracks { Review, Track }
 import ../rules/wording { window_of }
 import ../state/studio
-import ./parts { Arabic, hue }
+import ./parts { Arabic }
 
 pub view ThreadName(id: PhraseId, track: Track) {
   phrase = studio.current.phrases.get(id) else return
