@@ -8,7 +8,7 @@
 import json { Json }
 import ./clips { Clip, ClipId, Content }
 import ./links {
-  handing_over_keeps_words, others_keep_their_words, others_say_the_same, with_heirs,
+  handing_over_keeps_words, is_linked, others_keep_their_words, others_say_the_same, with_heirs,
   without_phrase,
 }
 import ./pace { Pace }
@@ -197,7 +197,20 @@ pub fn Lesson.remove_phrase(edit self, id: PhraseId) {
   dropped = copy (@phrases.get(id) else return).builds_on
   spec before = @phrases
   @clips = @clips.filter_map(clip => clip.without(id))
-  @phrases = without_phrase(with_heirs(@phrases, id, dropped), id)
+  heirs = with_heirs(@phrases, id, dropped)
+  prove every _, heir in heirs {
+    every word in heir.builds_on { before.has(word) }
+  }
+
+  @phrases = without_phrase(heirs, id)
+  prove every other, phrase in @phrases {
+    every word in phrase.builds_on { is_linked(heirs, other, word) and @phrases.has(word) }
+  }
+
+  prove every clip in @clips {
+    every spoken in clip.content.phrases() { @phrases.has(spoken) }
+  }
+
   proof handing_over_keeps_words(before, @phrases, id)
 }
 

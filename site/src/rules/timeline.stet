@@ -229,6 +229,17 @@ pub fn Timeline.add_review(edit self, phrase: PhraseId) {
   track.ask(block.span)
   spec before = @tracks
   @tracks[phrase] = track
+
+  // Each review that's been asked is this one, or was on the timeline already.
+  prove every id, its in @tracks {
+    every round, heard in its.reviews {
+      if heard.asked is some(asked) {
+        (block.kind == :review(id, round) and block.span == asked)
+          or any earlier in @blocks { earlier.kind == :review(id, round) and earlier.span == asked }
+      }
+    }
+  }
+
   proof blocks_stay_right(@played, @blocks, @recalled, before, @tracks, @end, @practice_until)
   proof with_block(@played, @blocks, @tracks, block, @practice_until)
   @end = block.span.end
