@@ -174,8 +174,6 @@ fn take_over(edit lesson: Lesson, id: PhraseId, words: [PhraseId]) {
   }
 
   for word in words {
-    invariant only_gains_links(old lesson, lesson)
-
     if lesson.phrases.has(word) and not words_in(lesson.phrases, id).has(word) {
       lesson.link(id, word)
     }

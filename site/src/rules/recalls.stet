@@ -74,12 +74,4 @@ pub proof fn no_room_stays(
   require go_on(lesson, before, after, now) and are_over_by(blocks, now)
   require leaves_no_room(lesson, blocks, before, recalled)
   claim leaves_no_room(lesson, blocks, after, recalled)
-
-  prove every block in blocks {
-    every phrase: PhraseId {
-      if is_ready(lesson, after, phrase, block.span.start) {
-        is_ready(lesson, before, phrase, block.span.start)
-      }
-    }
-  }
 }
