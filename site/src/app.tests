@@ -1,6 +1,9 @@
-import test_tabs { BrowserTab, css, open_tab }
+import test_tabs { BrowserTab, css, open_tab, role }
 import ./rules/helpers { chat, coffee, course_with_misses, talk, want }
-import ./visits { clip_times, clip_titles, open_shelf, open_with, pick_for_clip, saved_text }
+import ./visits {
+  begin_lesson, clip_times, clip_titles, download_script, open_shelf, open_with, pick_for_clip,
+  saved_text,
+}
 
 with test_tabs
 
@@ -8,6 +11,21 @@ test "a first visit opens the sample lesson" {
   tab = open_tab("/")
   expect tab.texts(css("h1")) == ["Coffee on Rainbow Street"]
   expect clip_titles(tab).size == 12
+}
+
+const readme: Str = embed "../../README.md"
+
+test "the example in README.md runs as shown" {
+  tab = open_tab("/")
+  begin_lesson(tab, "Tea")
+  tab.click("Teach a first phrase")
+  tab.type(role(:field, "Arabic"), "شاي")
+  tab.type("English", "tea")
+  tab.type("In Latin letters (optional)", "shāy")
+  for length in ["Seconds in Arabic", "Seconds in English"] { tab.type(length, "1") }
+  for step in ["Save", "Add", "Practice…", "Save"] { tab.click(step) }
+  expect tab.is_visible("End with 6 min of practice")
+  expect readme.contains("```text\n{download_script(tab)}```")
 }
 
 test "each clip shows when it starts, allowing for the reviews before it" {
