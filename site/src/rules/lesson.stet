@@ -81,8 +81,7 @@ pub fn Lesson.alone(saved: SavedLesson) -> Lesson {
   }
 }
 
-// Opens one that has some. A copy that's new here has an id below 0, and so uses up none of its
-// ids.
+// Opens one that has some. A new copy's id is below 0, so it uses up none of the lesson's own.
 pub fn Lesson.in_course(
   saved: SavedLesson,
   take phrases: Phrases,

@@ -1,5 +1,5 @@
-// A lesson as the student hears it, which is what a timeline is woven from. It can't be edited or
-// saved. later_words.stet makes one from the lesson that's open.
+// A lesson as the student hears it, which is what a timeline is woven from. later_words.stet makes
+// one from the lesson that's open, and nothing leads back from it to what's edited or saved.
 import ./clips { Clip }
 import ./lesson { LastTaught }
 import ./pace { Pace }
